@@ -1,0 +1,14 @@
+# Notes
+
+## Open questions about the spec
+- Does a node reach itself when it isn't on a loop? The spec doesn't say. Here it does, as it would in a plain search that starts there.
+- Do additions have to remove older entries that they make redundant? Here they don't. Those stay until the labels are next rebuilt.
+
+## What must always hold
+1. I'm told that one node leads to another exactly when a plain search of my edges finds a way, with or without loops, and after any additions.
+2. A path that I'm given starts and ends where I asked, and uses only edges that I supplied. I get one whenever there is one.
+3. An edge that creates no new reachability adds no label entries.
+4. The same input in the same order always gives me the same labels.
+5. Freshly built labels have no entry that the others already imply.
+6. The size that the index reports is the size that it has.
+7. A node that doesn't exist is refused, and the index stays as it was.
