@@ -1,0 +1,11 @@
+test "an edge is kept once, and can be followed both ways" {
+  graph = Digraph.of(4, [(0, 2), (1, 1), (0, 1), (2, 0), (0, 2)])
+  expect graph.successors == [[1, 2], [1], [0], []]
+  expect graph.predecessors == [[2], [0, 1], [0], []]
+  expect graph.node_count() == 4 and graph.edge_count == 4
+}
+
+test "a graph may have no nodes" {
+  graph = Digraph.of(0, [])
+  expect graph.node_count() == 0 and graph.edge_count == 0
+}
