@@ -1,0 +1,99 @@
+// Pruned landmark labeling. Each node has two labels: some hubs that it reaches, and some that
+// reach it. Of all the nodes that lie between two nodes, the heaviest is in both their labels, so
+// one leads to the other exactly when they share a hub.
+//
+// Hubs are spread through the graph heaviest first, and each stops wherever a heavier one already
+// accounts for it.
+import ./digraph { Digraph, Links, Node }
+import ./ranking { Weight }
+
+// Hubs, in increasing order of their node numbers.
+type Label = List<Node>
+
+pub type Labels {
+  // For each node, the hubs that it reaches.
+  pub readonly outgoing: List<Label>,
+  // For each node, the hubs that reach it.
+  pub readonly incoming: List<Label>,
+  weights: List<Weight>,
+  // Scratch space with a flag for each node. They're all false between calls.
+  is_marked: List<Bool>,
+}
+
+pub fn Labels.of(graph: Digraph) -> Labels {
+  node_count = graph.node_count()
+  var labels = Labels {
+    outgoing: List.filled(node_count, Label()),
+    incoming: List.filled(node_count, Label()),
+    weights: ranking.weights(graph),
+    is_marked: List.filled(node_count, false),
+  }
+
+  for hub in labels.heaviest_first(List.filled_by(node_count, node => Node(node))) {
+    labels.spread_downstream(graph, hub, hub)
+    labels.spread_upstream(graph, hub, hub)
+  }
+
+  labels
+}
+
+pub fn Labels.share_hub(self, from: Node, to: Node) -> Bool {
+  intersect(@outgoing[from], @incoming[to])
+}
+
+fn intersect(left: [Node], right: [Node]) -> Bool {
+  var i = 0, j = 0
+  while i < left.size and j < right.size {
+    (a, b) = (left[i], right[j])
+    if a == b { return true }
+
+    // Which list is behind is hard to predict, so this avoids a branch.
+    i += Int(a < b)
+    j += Int(b < a)
+  }
+
+  false
+}
+
+fn Labels.heaviest_first(self, take nodes: List<Node>) -> List<Node> {
+  nodes.sort_by_int(node => -@weights[node])
+  nodes
+}
+
+// Records that hub reaches start, and so everything downstream of it.
+fn Labels.spread_downstream(edit self, graph: Digraph, hub: Node, start: Node) {
+  mark_blockers(edit @is_marked, hub, @outgoing[hub], @weights)
+  spread(edit @incoming, graph.successors, hub, start, @is_marked)
+  clear_marks(edit @is_marked, hub, @outgoing[hub])
+}
+
+// Records that start, and so everything upstream of it, reaches hub.
+fn Labels.spread_upstream(edit self, graph: Digraph, hub: Node, start: Node) {
+  mark_blockers(edit @is_marked, hub, @incoming[hub], @weights)
+  spread(edit @outgoing, graph.predecessors, hub, start, @is_marked)
+  clear_marks(edit @is_marked, hub, @incoming[hub])
+}
+
+// Marks the hubs that make this one needless in a label: itself, and any heavier hub that lies
+// ahead of it.
+fn mark_blockers(edit is_marked: [Bool], hub: Node, ahead: [Node], weights: [Weight]) {
+  for other in ahead { is_marked[other] = weights[other] > weights[hub] }
+  is_marked[hub] = true
+}
+
+fn clear_marks(edit is_marked: [Bool], hub: Node, ahead: [Node]) {
+  for other in ahead { is_marked[other] = false }
+  is_marked[hub] = false
+}
+
+// Follows links from start, and adds hub to each label on the way. It doesn't enter or go past a
+// label that has a blocker. Hub is one itself, so a loop is only followed once.
+fn spread(edit labels: [Label], links: Links, hub: Node, start: Node, is_blocker: [Bool]) {
+  var pending: List<Node> = [start]
+  while pending.pop() is some(node) {
+    edit label = labels[node]
+    if label.any(other => is_blocker[other]) { continue }
+    label.insert(label.partition_point(other => other < hub), hub)
+    pending.extend(links[node])
+  }
+}

@@ -1,0 +1,63 @@
+// The plain search that the index is compared with, and the graphs to compare them on. It calls
+// nothing of the package's.
+import random
+import reachability { Index }
+
+// How many edges it takes to get from start to each node, or none if there's no way.
+pub fn distances(node_count: Int, edges: [(Int, Int)], start: Int) -> List<Int?> {
+  var found = List<Int?>.filled(node_count, none)
+  found[start] = 0
+  for steps in 0..node_count {
+    if not found.has(steps) { break }
+    for (from, to) in edges {
+      if found[from] == steps and found[to] is none { found[to] = steps + 1 }
+    }
+  }
+
+  found
+}
+
+// For each node, whether it leads to each node.
+pub fn closure(node_count: Int, edges: [(Int, Int)]) -> List<List<Bool>> {
+  List.filled_by(node_count, from => distances(node_count, edges, from).map(d => d is not none))
+}
+
+// The same table, as the index gives it.
+pub fn answers(index: Index) -> List<List<Bool>> {
+  n = index.node_count()
+  List.filled_by(n, from => List.filled_by(n, to => index.reaches(from, to)))
+}
+
+// One of the graphs on a few nodes. Each bit of its number says whether an edge is there. Edges
+// from a node to itself are left to the other graphs.
+pub fn numbered_graph(node_count: Int, number: Int) -> List<(Int, Int)> {
+  var edges = List<(Int, Int)>(), bits = number
+  for from in 0..node_count {
+    for to in 0..node_count {
+      if from == to { continue }
+      if bits % 2 == 1 { edges.push((from, to)) }
+      bits /= 2
+    }
+  }
+
+  edges
+}
+
+pub data Sample { node_count: Int, edges: List<(Int, Int)> }
+
+// A random graph of up to 40 nodes. Edges that point anywhere soon make one big loop, in which
+// every answer is yes, so most of these have few edges that point back, or none.
+pub fn sample(seed: Int) -> Sample {
+  var rng = random.new(seed), edges = List<(Int, Int)>()
+  node_count = rng.between(1, 40)
+  backward_share = [0.0, 0.05, 0.5][rng.below(3)]
+  var numbers = List.filled_by(node_count, node => node)
+  rng.shuffle(edit numbers)
+  for _ in 0..rng.below(3 * node_count) {
+    (a, b) = (rng.below(node_count), rng.below(node_count))
+    (early, late) = (numbers[min(a, b)], numbers[max(a, b)])
+    edges.push(if rng.chance(backward_share) { (late, early) } else { (early, late) })
+  }
+
+  Sample { node_count, edges }
+}
