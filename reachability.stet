@@ -41,10 +41,26 @@ pub fn Index.build(node_count: Int, edges: [(Int, Int)]) -> Index
 
 pub fn Index.node_count(self) -> Size { @graph.node_count() }
 
+// An edge that was supplied more than once is counted once.
+pub fn Index.edge_count(self) -> Size { @graph.edge_count }
+
+// The size of the index: how many hubs are listed, in both labels of every node.
+pub fn Index.entry_count(self) -> Size { @labels.entry_count }
+
 // Whether following edges can lead from one node to the other. Every node reaches itself.
 pub fn Index.reaches(self, from: Int, to: Int) -> Bool fails UnknownNode {
   (source, target) = checked_ends(from, to, @node_count())
   @labels.share_hub(source, target)
+}
+
+// The hubs in a node's label that it reaches, in increasing order.
+pub fn Index.hubs_reached_by(self, node: Int) -> [u32] fails UnknownNode {
+  @labels.outgoing[checked(node, @node_count())]
+}
+
+// The hubs in a node's label that reach it, in increasing order.
+pub fn Index.hubs_reaching(self, node: Int) -> [u32] fails UnknownNode {
+  @labels.incoming[checked(node, @node_count())]
 }
 
 fn checked_ends(from: Int, to: Int, node_count: Int) -> (Node, Node) {

@@ -15,6 +15,7 @@ pub type Labels {
   pub readonly outgoing: List<Label>,
   // For each node, the hubs that reach it.
   pub readonly incoming: List<Label>,
+  pub readonly entry_count: Size,
   weights: List<Weight>,
   // Scratch space with a flag for each node. They're all false between calls.
   is_marked: List<Bool>,
@@ -25,6 +26,7 @@ pub fn Labels.of(graph: Digraph) -> Labels {
   var labels = Labels {
     outgoing: List.filled(node_count, Label()),
     incoming: List.filled(node_count, Label()),
+    entry_count: 0,
     weights: ranking.weights(graph),
     is_marked: List.filled(node_count, false),
   }
@@ -63,14 +65,14 @@ fn Labels.heaviest_first(self, take nodes: List<Node>) -> List<Node> {
 // Records that hub reaches start, and so everything downstream of it.
 fn Labels.spread_downstream(edit self, graph: Digraph, hub: Node, start: Node) {
   mark_blockers(edit @is_marked, hub, @outgoing[hub], @weights)
-  spread(edit @incoming, graph.successors, hub, start, @is_marked)
+  @entry_count += spread(edit @incoming, graph.successors, hub, start, @is_marked)
   clear_marks(edit @is_marked, hub, @outgoing[hub])
 }
 
 // Records that start, and so everything upstream of it, reaches hub.
 fn Labels.spread_upstream(edit self, graph: Digraph, hub: Node, start: Node) {
   mark_blockers(edit @is_marked, hub, @incoming[hub], @weights)
-  spread(edit @outgoing, graph.predecessors, hub, start, @is_marked)
+  @entry_count += spread(edit @outgoing, graph.predecessors, hub, start, @is_marked)
   clear_marks(edit @is_marked, hub, @incoming[hub])
 }
 
@@ -87,13 +89,17 @@ fn clear_marks(edit is_marked: [Bool], hub: Node, ahead: [Node]) {
 }
 
 // Follows links from start, and adds hub to each label on the way. It doesn't enter or go past a
-// label that has a blocker. Hub is one itself, so a loop is only followed once.
-fn spread(edit labels: [Label], links: Links, hub: Node, start: Node, is_blocker: [Bool]) {
-  var pending: List<Node> = [start]
+// label that has a blocker. Hub is one itself, so a loop is only followed once. Returns how many
+// entries it added.
+fn spread(edit labels: [Label], links: Links, hub: Node, start: Node, is_blocker: [Bool]) -> Size {
+  var pending: List<Node> = [start], added: Size = 0
   while pending.pop() is some(node) {
     edit label = labels[node]
     if label.any(other => is_blocker[other]) { continue }
     label.insert(label.partition_point(other => other < hub), hub)
+    added += 1
     pending.extend(links[node])
   }
+
+  added
 }

@@ -61,3 +61,15 @@ pub fn sample(seed: Int) -> Sample {
 
   Sample { node_count, edges }
 }
+
+// Both labels of every node.
+pub data AllLabels { outgoing: List<List<u32>>, incoming: List<List<u32>> }
+
+pub fn all_labels(index: Index) -> AllLabels {
+  AllLabels {
+    outgoing: List.filled_by(index.node_count(), node => copy index.hubs_reached_by(node)),
+    incoming: List.filled_by(index.node_count(), node => copy index.hubs_reaching(node)),
+  }
+}
+
+pub fn AllLabels.counted(self) -> Int { (@outgoing + @incoming).sum(label => label.size) }

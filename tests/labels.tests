@@ -1,0 +1,65 @@
+import random
+import reachability { Index, UnknownNode }
+import ./model { AllLabels, all_labels, closure, numbered_graph, sample }
+
+fn shared_hubs(labels: AllLabels, from: Int, to: Int) -> List<u32> {
+  labels.outgoing[from].filter(hub => labels.incoming[to].has(hub))
+}
+
+// An entry is implied if the node and its hub also share some other hub.
+fn expect_no_implied_entry(labels: AllLabels) {
+  for node in 0..labels.outgoing.size {
+    for hub in labels.outgoing[node] { expect shared_hubs(labels, node, hub) == [hub] }
+    for hub in labels.incoming[node] { expect shared_hubs(labels, hub, node) == [hub] }
+  }
+}
+
+test "no entry is implied by the others, on every graph of four nodes" {
+  for number in 0..1 << 12 {
+    expect_no_implied_entry(all_labels(Index.build(4, numbered_graph(4, number))))
+  }
+}
+
+test "no entry is implied by the others, on random graphs" (seed: Int) {
+  graph = sample(seed)
+  expect_no_implied_entry(all_labels(Index.build(graph.node_count, graph.edges)))
+}
+
+test "a node's labels are in order, and list hubs that it reaches or that reach it" (seed: Int) {
+  graph = sample(seed)
+  labels = all_labels(Index.build(graph.node_count, graph.edges))
+  leads = closure(graph.node_count, graph.edges)
+  for node in 0..graph.node_count {
+    expect labels.outgoing[node].is_sorted() and labels.incoming[node].is_sorted()
+    expect labels.outgoing[node].all(hub => leads[node][hub])
+    expect labels.incoming[node].all(hub => leads[hub][node])
+  }
+}
+
+test "the reported size is what can be counted" (seed: Int) {
+  graph = sample(seed)
+  index = Index.build(graph.node_count, graph.edges)
+  expect index.node_count() == graph.node_count
+  expect index.edge_count() == Set.of(graph.edges).size
+  expect index.entry_count() == all_labels(index).counted()
+}
+
+test "a loop needs only one hub" {
+  index = Index.build(100, List.filled_by(100, node => (node, (node + 1) % 100)))
+  expect index.entry_count() == 200
+}
+
+test "the order of the edges, and repeats, don't change the labels" (seed: Int) {
+  graph = sample(seed)
+  var rng = random.new(seed), shuffled = graph.edges + graph.edges
+  rng.shuffle(edit shuffled)
+  expect all_labels(Index.build(graph.node_count, shuffled))
+    == all_labels(Index.build(graph.node_count, graph.edges))
+}
+
+test "a node that doesn't exist has no labels" {
+  node = each(-1, 2)
+  index = Index.build(2, [])
+  expect index.hubs_reached_by(node) fails UnknownNode { node, node_count: 2 }
+  expect index.hubs_reaching(node) fails UnknownNode { node, node_count: 2 }
+}
