@@ -1,0 +1,20 @@
+test "a bottleneck outweighs nodes that have more edges" {
+  // 0, 1 and 2 lead to 3, which leads through 4 to 5, and so to 6, 7 and 8. 9 has five successors.
+  narrow = [(0, 3), (1, 3), (2, 3), (3, 4), (4, 5), (5, 6), (5, 7), (5, 8)]
+  ranked = weights(Digraph.of(15, List.filled_by(5, i => (9, 10 + i)) + narrow))
+  expect [0, 1, 2, 6, 7, 8, 9].all(other => ranked[4] > ranked[other])
+}
+
+test "a node's total is divided among the nodes that link to it" {
+  diamond = Digraph.of(4, [(0, 1), (0, 2), (1, 3), (2, 3)])
+  expect shares_ahead(diamond.successors, diamond.predecessors) == [4.0, 1.5, 1.5, 1.0]
+}
+
+test "postorder lists each node once, even on a loop" {
+  expect postorder(Digraph.of(5, [(0, 1), (1, 2), (2, 0), (1, 3), (4, 4)]).successors)
+    == [2, 3, 1, 0, 4]
+}
+
+test "nodes of equal worth have different weights" {
+  expect Set.of(weights(Digraph.of(10_000, []))).size == 10_000
+}
