@@ -53,6 +53,25 @@ pub fn Index.reaches(self, from: Int, to: Int) -> Bool fails UnknownNode {
   @labels.share_hub(source, target)
 }
 
+// Adds a node that has no edges, and returns its number.
+pub fn Index.add_node(edit self) -> Int fails InvalidNodeCount {
+  node = @node_count()
+  if node >= max_nodes { fail InvalidNodeCount { node_count: node + 1 } }
+  @graph.add_node()
+  @labels.add_node()
+  node
+}
+
+// Adds an edge, and returns whether it created any new reachability. If it didn't, the labels stay
+// as they were.
+pub fn Index.add_edge(edit self, from: Int, to: Int) -> ignorable Bool fails UnknownNode {
+  (source, target) = checked_ends(from, to, @node_count())
+  @graph.add_edge(source, target)
+  if @labels.share_hub(source, target) { return false }
+  @labels.cross_edge(@graph, source, target)
+  true
+}
+
 // The hubs in a node's label that it reaches, in increasing order.
 pub fn Index.hubs_reached_by(self, node: Int) -> [u32] fails UnknownNode {
   @labels.outgoing[checked(node, @node_count())]

@@ -37,3 +37,25 @@ fn reversed(links: Links) -> List<List<Node>> {
 }
 
 pub fn Digraph.node_count(self) -> Size { @successors.size }
+
+pub fn Digraph.add_node(edit self) {
+  @successors.push([])
+  @predecessors.push([])
+}
+
+// Does nothing if the edge is there already.
+pub fn Digraph.add_edge(edit self, from: Node, to: Node) {
+  if @has_edge(from, to) { return }
+  @successors[from].push(to)
+  @predecessors[to].push(from)
+  @edge_count += 1
+}
+
+// This looks in the shorter list, so that adding a million edges to one node stays quick.
+fn Digraph.has_edge(self, from: Node, to: Node) -> Bool {
+  if @successors[from].size <= @predecessors[to].size {
+    @successors[from].has(to)
+  } else {
+    @predecessors[to].has(from)
+  }
+}

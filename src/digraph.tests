@@ -9,3 +9,12 @@ test "a graph may have no nodes" {
   graph = Digraph.of(0, [])
   expect graph.node_count() == 0 and graph.edge_count == 0
 }
+
+test "an added edge is kept once, whichever of its ends has more edges" {
+  var graph = Digraph.of(3, [(0, 1), (0, 2), (1, 2)])
+  graph.add_node()
+  for (from, to) in [(0, 1), (1, 2), (3, 0), (3, 0)] { graph.add_edge(Node(from), Node(to)) }
+  expect graph.successors == [[1, 2], [2], [], [0]]
+  expect graph.predecessors == [[3], [0], [0, 1], []]
+  expect graph.edge_count == 4
+}

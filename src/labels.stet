@@ -39,6 +39,27 @@ pub fn Labels.of(graph: Digraph) -> Labels {
   labels
 }
 
+// Labels a new node that has no edges.
+pub fn Labels.add_node(edit self) {
+  node = Node(@weights.size)
+  @outgoing.push([node])
+  @incoming.push([node])
+  @entry_count += 2
+  @weights.push(ranking.lone_weight(node))
+  @is_marked.push(false)
+}
+
+// Catches up with an edge that has just been added to the graph. Only the hubs that had got as far
+// as one of its ends can cross it, so their searches are resumed from the other.
+pub fn Labels.cross_edge(edit self, graph: Digraph, from: Node, to: Node) {
+  behind = copy @incoming[from]
+  ahead = copy @outgoing[to]
+  for hub in @heaviest_first(behind + ahead) {
+    if behind.has(hub) { @spread_downstream(graph, hub, to) }
+    if ahead.has(hub) { @spread_upstream(graph, hub, from) }
+  }
+}
+
 pub fn Labels.share_hub(self, from: Node, to: Node) -> Bool {
   intersect(@outgoing[from], @incoming[to])
 }

@@ -15,6 +15,9 @@ pub fn weights(graph: Digraph) -> List<Weight> {
   })
 }
 
+// The weight that `weights` gives a node that has no edges.
+pub fn lone_weight(node: Node) -> Weight { weight(node, 0.5) }
+
 // Only the worth's power of two counts, and the shuffle decides the rest. Along a chain, worth
 // changes a little at each step, so exact values would put its nodes in order.
 fn weight(node: Node, worth: F64) -> Weight {

@@ -18,3 +18,5 @@ test "postorder lists each node once, even on a loop" {
 test "nodes of equal worth have different weights" {
   expect Set.of(weights(Digraph.of(10_000, []))).size == 10_000
 }
+
+expect weights(Digraph.of(3, [(0, 1)]))[2] == lone_weight(2)

@@ -2,15 +2,11 @@ import random
 import reachability { Index, UnknownNode }
 import ./model { AllLabels, all_labels, closure, numbered_graph, sample }
 
-fn shared_hubs(labels: AllLabels, from: Int, to: Int) -> List<u32> {
-  labels.outgoing[from].filter(hub => labels.incoming[to].has(hub))
-}
-
 // An entry is implied if the node and its hub also share some other hub.
 fn expect_no_implied_entry(labels: AllLabels) {
   for node in 0..labels.outgoing.size {
-    for hub in labels.outgoing[node] { expect shared_hubs(labels, node, hub) == [hub] }
-    for hub in labels.incoming[node] { expect shared_hubs(labels, hub, node) == [hub] }
+    for hub in labels.outgoing[node] { expect labels.shared_hubs(node, hub) == [hub] }
+    for hub in labels.incoming[node] { expect labels.shared_hubs(hub, node) == [hub] }
   }
 }
 

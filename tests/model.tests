@@ -73,3 +73,7 @@ pub fn all_labels(index: Index) -> AllLabels {
 }
 
 pub fn AllLabels.counted(self) -> Int { (@outgoing + @incoming).sum(label => label.size) }
+
+pub fn AllLabels.shared_hubs(self, from: Int, to: Int) -> List<u32> {
+  @outgoing[from].filter(hub => @incoming[to].has(hub))
+}

@@ -1,0 +1,83 @@
+import reachability { Index, UnknownNode }
+import ./model { all_labels, answers, closure, numbered_graph, sample }
+
+test "an added edge connects what's behind it to what's ahead" {
+  var index = Index.build(4, [(0, 1), (2, 3)])
+  expect index.add_edge(1, 2)
+  expect index.reaches(0, 3) and not index.reaches(3, 0)
+  expect index.add_edge(3, 0)
+  expect index.reaches(2, 1)
+}
+
+test "a shortcut, a repeat or an edge to itself adds no entries" {
+  var index = Index.build(3, [(0, 1), (1, 2)])
+  before = all_labels(index)
+  expect not index.add_edge(0, 2) and not index.add_edge(0, 1) and not index.add_edge(1, 1)
+  expect all_labels(index) == before
+  expect index.edge_count() == 4
+}
+
+// Adds an edge to both the index and the list, and checks all that should follow.
+fn add_and_compare(edit index: Index, edit edges: List<(Int, Int)>, from: Int, to: Int) {
+  closure_before = closure(index.node_count(), edges)
+  labels_before = all_labels(index)
+  is_new = index.add_edge(from, to)
+  edges.push((from, to))
+
+  closure_after = closure(index.node_count(), edges)
+  labels = all_labels(index)
+  expect answers(index) == closure_after
+  expect is_new == (closure_after != closure_before)
+  if closure_after == closure_before { expect labels == labels_before }
+  expect index.edge_count() == Set.of(edges).size and index.entry_count() == labels.counted()
+
+  // No new entry is implied by the others.
+  for node in 0..index.node_count() {
+    for hub in labels.outgoing[node] {
+      expect labels_before.outgoing[node].has(hub) or labels.shared_hubs(node, hub) == [hub]
+    }
+
+    for hub in labels.incoming[node] {
+      expect labels_before.incoming[node].has(hub) or labels.shared_hubs(hub, node) == [hub]
+    }
+  }
+}
+
+test "any edge can be added to any graph of four nodes" {
+  (from, to) = (each(0..4), each(0..4))
+  for number in 0..1 << 12 {
+    var edges = numbered_graph(4, number), index = Index.build(4, edges)
+    add_and_compare(edit index, edit edges, from, to)
+  }
+}
+
+test "a random graph can be built in part, and the rest added" (seed: Int, split: u8) {
+  graph = sample(seed)
+  built = Int(split) % (graph.edges.size + 1)
+  var edges = copy graph.edges[..built], index = Index.build(graph.node_count, edges)
+  for (from, to) in graph.edges[built..] { add_and_compare(edit index, edit edges, from, to) }
+}
+
+test "a random graph can be grown from nothing" (seed: Int) {
+  var edges = List<(Int, Int)>(), index = Index.build(0, [])
+  for (from, to) in sample(seed).edges {
+    for node in index.node_count()..=max(from, to) { expect index.add_node() == node }
+    add_and_compare(edit index, edit edges, from, to)
+  }
+}
+
+test "a new node reaches only itself" {
+  var index = Index.build(2, [(0, 1)])
+  expect index.add_node() == 2
+  expect answers(index) == closure(3, [(0, 1)])
+  expect index.entry_count() == all_labels(index).counted()
+}
+
+test "an edge with an unknown end is refused, and changes nothing" {
+  var index = Index.build(3, [(0, 1)])
+  before = all_labels(index)
+  node = each(-1, 3, 1 << 32)
+  expect index.add_edge(node, 2) fails UnknownNode { node, node_count: 3 }
+  expect index.add_edge(2, node) fails UnknownNode { node, node_count: 3 }
+  expect all_labels(index) == before and index.edge_count() == 1
+}
