@@ -12,3 +12,6 @@
 5. Freshly built labels have no entry that the others already imply.
 6. The size that the index reports is the size that it has.
 7. A node that doesn't exist is refused, and the index stays as it was.
+
+## Other rules
+- An addition rebuilds the labels if it would take them past twice their size when last built, where each node added since counts as two entries. An edge that creates no new reachability never does.

@@ -63,7 +63,7 @@ pub fn Index.add_node(edit self) -> Int fails InvalidNodeCount {
 }
 
 // Adds an edge, and returns whether it created any new reachability. If it didn't, the labels stay
-// as they were.
+// as they were. If it would take them past twice their size when last built, it rebuilds them.
 pub fn Index.add_edge(edit self, from: Int, to: Int) -> ignorable Bool fails UnknownNode {
   (source, target) = checked_ends(from, to, @node_count())
   @graph.add_edge(source, target)
@@ -71,6 +71,10 @@ pub fn Index.add_edge(edit self, from: Int, to: Int) -> ignorable Bool fails Unk
   @labels.cross_edge(@graph, source, target)
   true
 }
+
+// Chooses the hubs afresh, and drops any entries that additions have made redundant. No answer
+// changes.
+pub fn Index.rebuild(edit self) { @labels = Labels.of(@graph) }
 
 // The hubs in a node's label that it reaches, in increasing order.
 pub fn Index.hubs_reached_by(self, node: Int) -> [u32] fails UnknownNode {

@@ -16,6 +16,8 @@ pub type Labels {
   // For each node, the hubs that reach it.
   pub readonly incoming: List<Label>,
   pub readonly entry_count: Size,
+  // How many entries there were when the labels were built, with two for each node added since.
+  built_count: Size,
   weights: List<Weight>,
   // Scratch space with a flag for each node. They're all false between calls.
   is_marked: List<Bool>,
@@ -27,6 +29,7 @@ pub fn Labels.of(graph: Digraph) -> Labels {
     outgoing: List.filled(node_count, Label()),
     incoming: List.filled(node_count, Label()),
     entry_count: 0,
+    built_count: 0,
     weights: ranking.weights(graph),
     is_marked: List.filled(node_count, false),
   }
@@ -36,6 +39,7 @@ pub fn Labels.of(graph: Digraph) -> Labels {
     labels.spread_upstream(graph, hub, hub)
   }
 
+  labels.built_count = labels.entry_count
   labels
 }
 
@@ -45,6 +49,7 @@ pub fn Labels.add_node(edit self) {
   @outgoing.push([node])
   @incoming.push([node])
   @entry_count += 2
+  @built_count += 2
   @weights.push(ranking.lone_weight(node))
   @is_marked.push(false)
 }
@@ -57,6 +62,13 @@ pub fn Labels.cross_edge(edit self, graph: Digraph, from: Node, to: Node) {
   for hub in @heaviest_first(behind + ahead) {
     if behind.has(hub) { @spread_downstream(graph, hub, to) }
     if ahead.has(hub) { @spread_upstream(graph, hub, from) }
+
+    // The weights were chosen for an older graph, and may have missed what's now a bottleneck. Then
+    // one edge could take an entry for every pair that it connects, so this can't wait for the end.
+    if @entry_count > 2 * @built_count {
+      self = Labels.of(graph)
+      return
+    }
   }
 }
 

@@ -1,6 +1,6 @@
 import random
 import reachability { Index, UnknownNode }
-import ./model { AllLabels, all_labels, closure, numbered_graph, sample }
+import ./model { AllLabels, all_labels, answers, closure, numbered_graph, sample }
 
 // An entry is implied if the node and its hub also share some other hub.
 fn expect_no_implied_entry(labels: AllLabels) {
@@ -19,6 +19,16 @@ test "no entry is implied by the others, on every graph of four nodes" {
 test "no entry is implied by the others, on random graphs" (seed: Int) {
   graph = sample(seed)
   expect_no_implied_entry(all_labels(Index.build(graph.node_count, graph.edges)))
+}
+
+test "a rebuild leaves no implied entry, and changes no answer" (seed: Int) {
+  graph = sample(seed)
+  var index = Index.build(graph.node_count, [])
+  for (from, to) in graph.edges { index.add_edge(from, to) }
+  index.rebuild()
+  expect_no_implied_entry(all_labels(index))
+  expect answers(index) == closure(graph.node_count, graph.edges)
+  expect index.entry_count() == all_labels(index).counted()
 }
 
 test "a node's labels are in order, and list hubs that it reaches or that reach it" (seed: Int) {
@@ -58,4 +68,22 @@ test "a node that doesn't exist has no labels" {
   index = Index.build(2, [])
   expect index.hubs_reached_by(node) fails UnknownNode { node, node_count: 2 }
   expect index.hubs_reaching(node) fails UnknownNode { node, node_count: 2 }
+}
+
+fn grown_labels(node_count: Int, edges: [(Int, Int)]) -> AllLabels {
+  var index = Index.build(node_count, edges[..edges.size / 2])
+  for (from, to) in edges[edges.size / 2..] { index.add_edge(from, to) }
+  all_labels(index)
+}
+
+test "the same additions in the same order give the same labels" (seed: Int) {
+  graph = sample(seed)
+  expect grown_labels(graph.node_count, graph.edges) == grown_labels(graph.node_count, graph.edges)
+}
+
+// This would notice labels that differ from one run, machine or compiler to the next.
+test "a known input gives known labels" {
+  labels = grown_labels(6, [(0, 2), (1, 2), (2, 3), (3, 4), (3, 5), (4, 3)])
+  expect labels.outgoing == [[0, 2], [1, 2], [2], [3], [3, 4], [5]]
+  expect labels.incoming == [[0], [1], [2], [2, 3], [2, 3, 4], [2, 3, 5]]
 }
