@@ -7,6 +7,7 @@ pub module
 
 import ./src/digraph { Digraph, Node }
 import ./src/labels { Labels }
+import ./src/paths
 
 pub const max_nodes = digraph.max_nodes
 
@@ -51,6 +52,13 @@ pub fn Index.entry_count(self) -> Size { @labels.entry_count }
 pub fn Index.reaches(self, from: Int, to: Int) -> Bool fails UnknownNode {
   (source, target) = checked_ends(from, to, @node_count())
   @labels.share_hub(source, target)
+}
+
+// Returns the nodes of a path with the fewest edges, including both ends, or none if there's no
+// path. Unlike `reaches`, this searches the part of the graph that lies between the two.
+pub fn Index.path(self, from: Int, to: Int) -> List<Int>? fails UnknownNode {
+  (source, target) = checked_ends(from, to, @node_count())
+  paths.shortest(@graph, @labels, source, target)
 }
 
 // Adds a node that has no edges, and returns its number.

@@ -1,0 +1,55 @@
+import reachability { Index, UnknownNode }
+import ../bench/shapes { Shape }
+import ./model { distances, numbered_graph, sample }
+
+test "a path lists its nodes, from one end to the other" {
+  index = Index.build(5, [(0, 1), (1, 2), (2, 1), (2, 3), (0, 4)])
+  expect index.path(0, 3) == [0, 1, 2, 3]
+  expect index.path(1, 1) == [1]
+  expect index.path(3, 0) is none
+}
+
+test "a path takes a shortcut that added nothing to the labels" {
+  var index = Index.build(4, [(0, 1), (1, 2), (2, 3)])
+  index.add_edge(0, 2)
+  expect index.path(0, 3) == [0, 2, 3]
+}
+
+fn expect_shortest_paths(index: Index, edges: [(Int, Int)]) {
+  for from in 0..index.node_count() {
+    for to, distance in distances(index.node_count(), edges, from) {
+      found = index.path(from, to)
+      expect found.map(path => path.size - 1) == distance
+      path = found else continue
+      expect path.first() == from and path.last() == to
+      for step in 1..path.size { expect edges.has((path[step - 1], path[step])) }
+    }
+  }
+}
+
+test "paths are real and shortest on every graph of four nodes" {
+  for number in 0..1 << 12 {
+    edges = numbered_graph(4, number)
+    expect_shortest_paths(Index.build(4, edges), edges)
+  }
+}
+
+test "paths are real and shortest on random graphs, after additions" (seed: Int, split: u8) {
+  graph = sample(seed)
+  built = Int(split) % (graph.edges.size + 1)
+  var index = Index.build(graph.node_count, graph.edges[..built])
+  for (from, to) in graph.edges[built..] { index.add_edge(from, to) }
+  expect_shortest_paths(index, graph.edges)
+}
+
+test "a path can be far longer than a stack is deep" {
+  index = Index.build(100_000, Shape.chain.edges(100_000))
+  expect index.path(0, 99_999) == List.filled_by(100_000, node => node)
+}
+
+test "a path to or from an unknown node is refused" {
+  node = each(-1, 2)
+  index = Index.build(2, [])
+  expect index.path(node, 0) fails UnknownNode { node, node_count: 2 }
+  expect index.path(0, node) fails UnknownNode { node, node_count: 2 }
+}
