@@ -1,0 +1,135 @@
+// What it means for one node to lead to another, with the facts about that which the proofs use.
+// Nothing here is compiled.
+import ./digraph { Links, are_opposite, is_link }
+
+pub spec data Steps { count: Int }
+
+// Whether a plain search that starts at one node would find the other.
+pub spec fn leads(links: Links, from: Int, to: Int) -> Bool {
+  opaque
+  any steps: Steps { leads_within(links, from, to, steps.count) }
+}
+
+pub spec fn leads_within(links: Links, from: Int, to: Int, steps: Int) -> Bool {
+  decreases steps
+
+  if from == to { return true }
+  if steps <= 0 { return false }
+  any before in 0..links.size {
+    is_link(links, before, to) and leads_within(links, from, before, steps - 1)
+  }
+}
+
+// Every link of the first is a link of the second.
+pub spec fn is_part_of(links: Links, more: Links) -> Bool {
+  links.size <= more.size and every a, targets in links {
+    every b in targets { is_link(more, a, b) }
+  }
+}
+
+proof fn leads_in_steps(links: Links, from: Int, to: Int, steps: Steps) {
+  require leads_within(links, from, to, steps.count)
+  claim leads(links, from, to)
+}
+
+pub proof fn leads_to_itself(links: Links, node: Int) {
+  claim leads(links, node, node)
+
+  leads_in_steps(links, node, node, Steps { count: 0 })
+}
+
+pub proof fn leads_one_further(links: Links, from: Int, before: Int, to: Int) {
+  require leads(links, from, before), is_link(links, before, to)
+  claim leads(links, from, to)
+
+  prove every steps: Steps {
+    if leads_within(links, from, before, steps.count) { leads(links, from, to) }
+  } by {
+    leads_in_steps(links, from, to, Steps { count: max(steps.count, 0) + 1 })
+  }
+}
+
+pub proof fn leads_through(links: Links, from: Int, middle: Int, to: Int) {
+  require leads(links, from, middle), leads(links, middle, to)
+  claim leads(links, from, to)
+
+  prove every steps: Steps {
+    if leads_within(links, middle, to, steps.count) { leads(links, from, to) }
+  } by {
+    leads_through_within(links, from, middle, to, steps.count)
+  }
+}
+
+proof fn leads_through_within(links: Links, from: Int, middle: Int, to: Int, steps: Int) {
+  require leads(links, from, middle), leads_within(links, middle, to, steps)
+  claim leads(links, from, to)
+  decreases steps
+
+  if middle == to { return }
+  prove every before in 0..links.size {
+    if is_link(links, before, to) and leads_within(links, middle, before, steps - 1) {
+      leads(links, from, to)
+    }
+  } by {
+    leads_through_within(links, from, middle, before, steps - 1)
+    leads_one_further(links, from, before, to)
+  }
+}
+
+// Adding nodes and edges takes no reachability away.
+pub proof fn still_leads(links: Links, more: Links, from: Int, to: Int) {
+  require is_part_of(links, more), leads(links, from, to)
+  claim leads(more, from, to)
+
+  prove every steps: Steps {
+    if leads_within(links, from, to, steps.count) { leads(more, from, to) }
+  } by {
+    still_leads_within(links, more, from, to, steps.count)
+  }
+}
+
+proof fn still_leads_within(links: Links, more: Links, from: Int, to: Int, steps: Int) {
+  require is_part_of(links, more), leads_within(links, from, to, steps)
+  claim leads(more, from, to)
+  decreases steps
+
+  leads_to_itself(more, from)
+  if from == to { return }
+  prove every before in 0..links.size {
+    if is_link(links, before, to) and leads_within(links, from, before, steps - 1) {
+      leads(more, from, to)
+    }
+  } by {
+    still_leads_within(links, more, from, before, steps - 1)
+    leads_one_further(more, from, before, to)
+  }
+}
+
+pub proof fn leads_back(links: Links, back_links: Links, from: Int, to: Int) {
+  require are_opposite(links, back_links), leads(links, from, to)
+  claim leads(back_links, to, from)
+
+  prove every steps: Steps {
+    if leads_within(links, from, to, steps.count) { leads(back_links, to, from) }
+  } by {
+    leads_back_within(links, back_links, from, to, steps.count)
+  }
+}
+
+proof fn leads_back_within(links: Links, back_links: Links, from: Int, to: Int, steps: Int) {
+  require are_opposite(links, back_links), leads_within(links, from, to, steps)
+  claim leads(back_links, to, from)
+  decreases steps
+
+  leads_to_itself(back_links, to)
+  if from == to { return }
+  prove every before in 0..links.size {
+    if is_link(links, before, to) and leads_within(links, from, before, steps - 1) {
+      leads(back_links, to, from)
+    }
+  } by {
+    leads_back_within(links, back_links, from, before, steps - 1)
+    leads_one_further(back_links, to, to, before)
+    leads_through(back_links, to, before, from)
+  }
+}
