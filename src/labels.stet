@@ -4,11 +4,9 @@
 //
 // Hubs are spread through the graph heaviest first, and each stops wherever a heavier one already
 // accounts for it.
-import ./digraph { Digraph, Links, Node }
+import ./digraph { Digraph, Node }
 import ./ranking { Weight }
-
-// Hubs, in increasing order of their node numbers.
-type Label = List<Node>
+import ./spreading { Label, spread }
 
 pub type Labels {
   // For each node, the hubs that it reaches.
@@ -97,42 +95,28 @@ fn Labels.heaviest_first(self, take nodes: List<Node>) -> List<Node> {
 
 // Records that hub reaches start, and so everything downstream of it.
 fn Labels.spread_downstream(edit self, graph: Digraph, hub: Node, start: Node) {
-  mark_blockers(edit @is_marked, hub, @outgoing[hub], @weights)
-  @entry_count += spread(edit @incoming, graph.successors, hub, start, @is_marked)
-  clear_marks(edit @is_marked, hub, @outgoing[hub])
+  ahead = @outgoing[hub]
+  @entry_count += spread(
+    edit @incoming,
+    graph.successors,
+    @weights,
+    hub,
+    start,
+    ahead,
+    edit @is_marked,
+  )
 }
 
 // Records that start, and so everything upstream of it, reaches hub.
 fn Labels.spread_upstream(edit self, graph: Digraph, hub: Node, start: Node) {
-  mark_blockers(edit @is_marked, hub, @incoming[hub], @weights)
-  @entry_count += spread(edit @outgoing, graph.predecessors, hub, start, @is_marked)
-  clear_marks(edit @is_marked, hub, @incoming[hub])
-}
-
-// Marks the hubs that make this one needless in a label: itself, and any heavier hub that lies
-// ahead of it.
-fn mark_blockers(edit is_marked: [Bool], hub: Node, ahead: [Node], weights: [Weight]) {
-  for other in ahead { is_marked[other] = weights[other] > weights[hub] }
-  is_marked[hub] = true
-}
-
-fn clear_marks(edit is_marked: [Bool], hub: Node, ahead: [Node]) {
-  for other in ahead { is_marked[other] = false }
-  is_marked[hub] = false
-}
-
-// Follows links from start, and adds hub to each label on the way. It doesn't enter or go past a
-// label that has a blocker. Hub is one itself, so a loop is only followed once. Returns how many
-// entries it added.
-fn spread(edit labels: [Label], links: Links, hub: Node, start: Node, is_blocker: [Bool]) -> Size {
-  var pending: List<Node> = [start], added: Size = 0
-  while pending.pop() is some(node) {
-    edit label = labels[node]
-    if label.any(other => is_blocker[other]) { continue }
-    label.insert(label.partition_point(other => other < hub), hub)
-    added += 1
-    pending.extend(links[node])
-  }
-
-  added
+  ahead = @incoming[hub]
+  @entry_count += spread(
+    edit @outgoing,
+    graph.predecessors,
+    @weights,
+    hub,
+    start,
+    ahead,
+    edit @is_marked,
+  )
 }
