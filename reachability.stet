@@ -28,6 +28,7 @@ InvalidNodeCount is Shown {
 }
 
 pub type Index { graph: Digraph, labels: Labels }
+  claim @labels.fit(@graph)
 
 // Indexes a graph whose nodes are 0..node_count. Each edge is a pair (from, to), and may repeat.
 pub fn Index.build(node_count: Int, edges: [(Int, Int)]) -> Index
@@ -66,7 +67,7 @@ pub fn Index.add_node(edit self) -> Int fails InvalidNodeCount {
   node = @node_count()
   if node >= max_nodes { fail InvalidNodeCount { node_count: node + 1 } }
   @graph.add_node()
-  @labels.add_node()
+  @labels.add_node(proof_only(old @graph), proof_only(@graph))
   node
 }
 
@@ -75,6 +76,7 @@ pub fn Index.add_node(edit self) -> Int fails InvalidNodeCount {
 pub fn Index.add_edge(edit self, from: Int, to: Int) -> ignorable Bool fails UnknownNode {
   (source, target) = checked_ends(from, to, @node_count())
   @graph.add_edge(source, target)
+  proof @labels.still_fit(old @graph, @graph)
   if @labels.share_hub(source, target) { return false }
   @labels.cross_edge(@graph, source, target)
   true

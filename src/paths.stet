@@ -13,6 +13,8 @@ type Search {
 
 // Returns the nodes of a path with the fewest edges, including both ends.
 pub fn shortest(graph: Digraph, labels: Labels, from: Node, to: Node) -> List<Int>? {
+  proved require labels.fit(graph) and from < graph.successors.size and to < graph.successors.size
+
   if not labels.share_hub(from, to) { return none }
 
   var forward = Search.from(from), backward = Search.from(to)

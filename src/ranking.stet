@@ -8,6 +8,8 @@ pub type Weight = Int
 // A hub with a nodes behind it and b ahead connects a * b pairs with a + b entries, so that ratio
 // is its worth. The number of its edges is a poor guide, since a bottleneck may have only two.
 pub fn weights(graph: Digraph) -> List<Weight> {
+  claim result.size == graph.successors.size
+
   ahead = shares_ahead(graph.successors, graph.predecessors)
   behind = shares_ahead(graph.predecessors, graph.successors)
   List.filled_by(graph.node_count(), node => {
