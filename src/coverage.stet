@@ -1,0 +1,213 @@
+// Why the labels miss nothing. Each spread keeps a rule about single links, and it follows from
+// that rule that two connected nodes share a hub. Nothing here is compiled.
+import ./digraph { Links, Node, adds_link, are_opposite, is_link, stays_inside }
+import ./ranking { Weight }
+import ./spreading { Label, accounts_for, is_outweighed, is_sound }
+import ./walks {
+  Steps, is_part_of, leads, leads_back, leads_one_further, leads_through, leads_within, still_leads,
+}
+
+// Every hub is accounted for at its own node, and one link beyond each label that has it.
+pub spec fn is_complete(labels: [Label], links: Links, weights: [Weight]) -> Bool {
+  labels.size == links.size
+    and weights.size == links.size
+    and (every hub: Node {
+      if hub < links.size { accounts_for(labels, links, weights, hub, hub) }
+    })
+    and every node, label in labels {
+      every hub in label {
+        every next in links[node] { accounts_for(labels, links, weights, hub, next) }
+      }
+    }
+}
+
+// The same, except that the link from `from` to `to` may not have been crossed.
+pub spec fn is_complete_but(
+  labels: [Label],
+  links: Links,
+  weights: [Weight],
+  from: Node,
+  to: Node,
+) -> Bool {
+  labels.size == links.size
+    and weights.size == links.size
+    and (every hub: Node {
+      if hub < links.size { accounts_for(labels, links, weights, hub, hub) }
+    })
+    and every node, label in labels {
+      every hub in label {
+        every next in links[node] {
+          (node == from and next == to) or accounts_for(labels, links, weights, hub, next)
+        }
+      }
+    }
+}
+
+// A hub is accounted for at every node that it leads to.
+pub proof fn is_accounted_for(
+  labels: [Label],
+  links: Links,
+  weights: [Weight],
+  hub: Node,
+  node: Int,
+) {
+  require is_complete(labels, links, weights), stays_inside(links)
+  require hub < links.size, leads(links, hub, node)
+  claim accounts_for(labels, links, weights, hub, node)
+
+  prove every steps: Steps {
+    if leads_within(links, hub, node, steps.count) {
+      accounts_for(labels, links, weights, hub, node)
+    }
+  } by {
+    is_accounted_for_within(labels, links, weights, hub, node, steps.count)
+  }
+}
+
+proof fn is_accounted_for_within(
+  labels: [Label],
+  links: Links,
+  weights: [Weight],
+  hub: Node,
+  node: Int,
+  steps: Int,
+) {
+  require is_complete(labels, links, weights), stays_inside(links)
+  require hub < links.size, leads_within(links, hub, node, steps)
+  claim accounts_for(labels, links, weights, hub, node)
+  decreases steps
+
+  if hub == node { return }
+  prove every before in 0..links.size {
+    if is_link(links, before, node) and leads_within(links, hub, before, steps - 1) {
+      accounts_for(labels, links, weights, hub, node)
+    }
+  } by {
+    is_accounted_for_within(labels, links, weights, hub, before, steps - 1)
+    outweighed_one_further(links, weights, hub, before, node)
+  }
+}
+
+proof fn outweighed_one_further(links: Links, weights: [Weight], hub: Node, node: Int, next: Int) {
+  require is_link(links, node, next)
+  claim if is_outweighed(links, weights, hub, node) { is_outweighed(links, weights, hub, next) }
+
+  prove every other in 0..weights.size {
+    if leads(links, other, node) { leads(links, other, next) }
+  } by {
+    leads_one_further(links, other, node, next)
+  }
+}
+
+// A hub that was outweighed still is, in a graph that has grown.
+pub proof fn stays_outweighed(
+  links: Links,
+  weights: [Weight],
+  more: Links,
+  more_weights: [Weight],
+) {
+  require is_part_of(links, more), weights.is_prefix_of(more_weights)
+  claim every hub: Node {
+    every node: Node {
+      if is_outweighed(links, weights, hub, node) { is_outweighed(more, more_weights, hub, node) }
+    }
+  } by {
+    prove every other in 0..weights.size {
+      if leads(links, hub, other) and leads(links, other, node) {
+        leads(more, hub, other) and leads(more, other, node)
+      }
+    } by {
+      still_leads(links, more, hub, other)
+      still_leads(links, more, other, node)
+    }
+  }
+}
+
+// If any node lies between two others, they share a hub. Either that node is in both labels, or a
+// heavier one lies between them too, and weights can't go up forever.
+pub proof fn hub_is_shared(
+  outgoing: [Label],
+  incoming: [Label],
+  links: Links,
+  back_links: Links,
+  weights: [Weight],
+  from: Node,
+  between: Node,
+  to: Node,
+) {
+  require are_opposite(links, back_links), links.size <= 1 << 32
+  require is_complete(incoming, links, weights), is_complete(outgoing, back_links, weights)
+  require from < links.size, between < links.size, to < links.size
+  require leads(links, from, between), leads(links, between, to)
+  claim any hub in outgoing[from] { incoming[to].has(hub) }
+  decreases Int.max_value() - weights[between]
+
+  spec is_shared = any hub in outgoing[from] { incoming[to].has(hub) }
+  leads_back(links, back_links, from, between)
+  is_accounted_for(incoming, links, weights, between, to)
+  is_accounted_for(outgoing, back_links, weights, between, from)
+
+  prove every other in 0..weights.size {
+    if weights[other] > weights[between]
+        and leads(links, between, other)
+        and leads(links, other, to) {
+      is_shared
+    }
+  } by {
+    leads_through(links, from, between, other)
+    hub_is_shared(outgoing, incoming, links, back_links, weights, from, Node(other), to)
+  }
+
+  prove every other in 0..weights.size {
+    if weights[other] > weights[between]
+        and leads(back_links, between, other)
+        and leads(back_links, other, from) {
+      is_shared
+    }
+  } by {
+    leads_back(back_links, links, between, other)
+    leads_back(back_links, links, other, from)
+    leads_through(links, other, between, to)
+    hub_is_shared(outgoing, incoming, links, back_links, weights, from, Node(other), to)
+  }
+}
+
+// A new link is the only one that complete labels may not have crossed.
+pub proof fn lacks_only_new_link(
+  labels: [Label],
+  links: Links,
+  more: Links,
+  weights: [Weight],
+  from: Node,
+  to: Node,
+) {
+  require is_complete(labels, links, weights), adds_link(links, more, from, to)
+  require stays_inside(links), stays_inside(more)
+  claim is_complete_but(labels, more, weights, from, to)
+
+  stays_outweighed(links, weights, more, weights)
+}
+
+// Labels stay complete if a new link is only a shortcut.
+pub proof fn shortcut_needs_nothing(
+  labels: [Label],
+  links: Links,
+  more: Links,
+  weights: [Weight],
+  from: Node,
+  to: Node,
+) {
+  require is_complete(labels, links, weights),
+    is_sound(labels, links),
+    adds_link(links, more, from, to)
+  require stays_inside(links), stays_inside(more), from < links.size, leads(links, from, to)
+  claim is_complete(labels, more, weights)
+
+  prove every hub in labels[from] { accounts_for(labels, links, weights, hub, to) } by {
+    leads_through(links, hub, from, to)
+    is_accounted_for(labels, links, weights, hub, to)
+  }
+
+  stays_outweighed(links, weights, more, weights)
+  lacks_only_new_link(labels, links, more, weights, from, to)
+}
