@@ -5,9 +5,10 @@
 
 pub module
 
-import ./src/digraph { Digraph, Node }
+import ./src/digraph { Digraph, Node, is_link }
 import ./src/labels { Labels }
 import ./src/paths
+import ./src/walks
 
 pub const max_nodes = digraph.max_nodes
 
@@ -28,11 +29,34 @@ InvalidNodeCount is Shown {
 }
 
 pub type Index { graph: Digraph, labels: Labels }
-  claim @labels.fit(@graph)
+  claim @labels.describe(@graph)
+
+// The claims are written in terms of these definitions, which are never compiled.
+
+pub spec fn Index.has_node(self, node: Int) -> Bool { 0 <= node < @graph.successors.size }
+
+pub spec fn Index.has_edge(self, from: Int, to: Int) -> Bool {
+  is_link(@graph.successors, from, to)
+}
+
+// Whether a plain search of the edges finds a way. It doesn't look at the labels.
+pub spec fn Index.leads(self, from: Int, to: Int) -> Bool {
+  walks.leads(@graph.successors, from, to)
+}
 
 // Indexes a graph whose nodes are 0..node_count. Each edge is a pair (from, to), and may repeat.
 pub fn Index.build(node_count: Int, edges: [(Int, Int)]) -> Index
     fails InvalidNodeCount | UnknownNode {
+  claim succeeds
+    == (0 <= node_count <= 1 << 32
+      and every edge in edges { 0 <= edge.0 < node_count and 0 <= edge.1 < node_count })
+  claim if succeeds { result.node_count() == node_count }
+  claim if succeeds {
+    every from: Int {
+      every to: Int { result.has_edge(from, to) == edges.has((from, to)) }
+    }
+  }
+
   if not 0 <= node_count <= max_nodes { fail InvalidNodeCount { node_count } }
   for (from, to) in edges { _ = checked_ends(from, to, node_count) }
 
@@ -47,11 +71,19 @@ pub fn Index.node_count(self) -> Size { @graph.node_count() }
 pub fn Index.edge_count(self) -> Size { @graph.edge_count }
 
 // The size of the index: how many hubs are listed, in both labels of every node.
-pub fn Index.entry_count(self) -> Size { @labels.entry_count }
+pub fn Index.entry_count(self) -> Size {
+  claim result == (@labels.outgoing + @labels.incoming).sum(label => label.size)
+
+  @labels.entry_count
+}
 
 // Whether following edges can lead from one node to the other. Every node reaches itself.
 pub fn Index.reaches(self, from: Int, to: Int) -> Bool fails UnknownNode {
+  claim succeeds == (@has_node(from) and @has_node(to))
+  claim if succeeds { result == @leads(from, to) }
+
   (source, target) = checked_ends(from, to, @node_count())
+  proof @labels.agree_with_search(@graph, source, target)
   @labels.share_hub(source, target)
 }
 
@@ -64,6 +96,17 @@ pub fn Index.path(self, from: Int, to: Int) -> List<Int>? fails UnknownNode {
 
 // Adds a node that has no edges, and returns its number.
 pub fn Index.add_node(edit self) -> Int fails InvalidNodeCount {
+  claim succeeds == ((old self).node_count() < 1 << 32)
+  claim if succeeds {
+    result == (old self).node_count() and @node_count() == result + 1
+  } else {
+    identical(self, old self)
+  }
+
+  claim every from: Int {
+    every to: Int { @has_edge(from, to) == (old self).has_edge(from, to) }
+  }
+
   node = @node_count()
   if node >= max_nodes { fail InvalidNodeCount { node_count: node + 1 } }
   @graph.add_node()
@@ -74,9 +117,24 @@ pub fn Index.add_node(edit self) -> Int fails InvalidNodeCount {
 // Adds an edge, and returns whether it created any new reachability. If it didn't, the labels stay
 // as they were. If it would take them past twice their size when last built, it rebuilds them.
 pub fn Index.add_edge(edit self, from: Int, to: Int) -> ignorable Bool fails UnknownNode {
+  claim succeeds == (@has_node(from) and @has_node(to))
+  claim if fails { identical(self, old self) }
+  claim @node_count() == (old self).node_count()
+  claim if succeeds {
+    every a: Int {
+      every b: Int {
+        @has_edge(a, b) == ((old self).has_edge(a, b) or (a == from and b == to))
+      }
+    }
+  }
+
+  claim if succeeds { result == not (old self).leads(from, to) }
+  claim if (old self).leads(from, to) { identical(@labels, old @labels) }
+
   (source, target) = checked_ends(from, to, @node_count())
+  proof @labels.agree_with_search(@graph, source, target)
   @graph.add_edge(source, target)
-  proof @labels.still_fit(old @graph, @graph)
+  proof @labels.lack_only_edge(old @graph, @graph, source, target)
   if @labels.share_hub(source, target) { return false }
   @labels.cross_edge(@graph, source, target)
   true
@@ -84,7 +142,11 @@ pub fn Index.add_edge(edit self, from: Int, to: Int) -> ignorable Bool fails Unk
 
 // Chooses the hubs afresh, and drops any entries that additions have made redundant. No answer
 // changes.
-pub fn Index.rebuild(edit self) { @labels = Labels.of(@graph) }
+pub fn Index.rebuild(edit self) {
+  claim identical(@graph, old @graph)
+
+  @labels = Labels.of(@graph)
+}
 
 // The hubs in a node's label that it reaches, in increasing order.
 pub fn Index.hubs_reached_by(self, node: Int) -> [u32] fails UnknownNode {

@@ -2,7 +2,7 @@
 // that rule that two connected nodes share a hub. Nothing here is compiled.
 import ./digraph { Links, Node, adds_link, are_opposite, is_link, stays_inside }
 import ./ranking { Weight }
-import ./spreading { Label, accounts_for, is_outweighed, is_sound }
+import ./spreading { Label, accounts_for, extends, is_outweighed, is_sound }
 import ./walks {
   Steps, is_part_of, leads, leads_back, leads_one_further, leads_through, leads_within, still_leads,
 }
@@ -210,4 +210,19 @@ pub proof fn shortcut_needs_nothing(
 
   stays_outweighed(links, weights, more, weights)
   lacks_only_new_link(labels, links, more, weights, from, to)
+}
+
+// Labels are complete again once every hub at a new link's start has been spread across it.
+pub proof fn crossing_completes(
+  before: [Label],
+  after: [Label],
+  links: Links,
+  weights: [Weight],
+  from: Node,
+  to: Node,
+) {
+  require is_complete_but(before, links, weights, from, to), extends(before, after, links, weights)
+  require from < links.size,
+    every hub in before[from] { accounts_for(after, links, weights, hub, to) }
+  claim is_complete(after, links, weights)
 }

@@ -4,12 +4,16 @@
 //
 // Hubs are spread through the graph heaviest first, and each stops wherever a heavier one already
 // accounts for it.
-import ./digraph { Digraph, Node, is_link, max_nodes }
+import ./coverage {
+  crossing_completes, hub_is_shared, is_complete, is_complete_but, lacks_only_new_link,
+  shortcut_needs_nothing, stays_outweighed,
+}
+import ./digraph { Digraph, Node, adds_link, is_link }
 import ./ranking { Weight }
 import ./spreading {
   Label, accounts_for, entries_in, extends, is_increasing, is_sound, spread, stays_sound,
 }
-import ./walks { is_part_of, leads, leads_back, leads_one_further, leads_through, leads_to_itself }
+import ./walks { leads, leads_back, leads_one_further, leads_through, leads_to_itself }
 
 pub type Labels {
   // For each node, the hubs that it reaches.
@@ -34,8 +38,31 @@ pub spec fn Labels.fit(self, graph: Digraph) -> Bool {
     and @entry_count == entries_in(@incoming) + entries_in(@outgoing)
 }
 
+// No entry is missing either, and they're within their limit.
+pub spec fn Labels.describe(self, graph: Digraph) -> Bool {
+  @fit(graph)
+    and @entry_count <= 2 * @built_count
+    and is_complete(@incoming, graph.successors, @weights)
+    and is_complete(@outgoing, graph.predecessors, @weights)
+}
+
+// They would describe the graph, but for one edge that they haven't crossed.
+pub spec fn Labels.describe_but(self, graph: Digraph, from: Node, to: Node) -> Bool {
+  @fit(graph)
+    and @entry_count <= 2 * @built_count
+    and is_complete_but(@incoming, graph.successors, @weights, from, to)
+    and is_complete_but(@outgoing, graph.predecessors, @weights, to, from)
+}
+
+// Both directions have only gained entries, and have followed each of those through.
+spec fn Labels.extend(self, before: Labels, graph: Digraph) -> Bool {
+  @weights == before.weights
+    and extends(before.incoming, @incoming, graph.successors, @weights)
+    and extends(before.outgoing, @outgoing, graph.predecessors, @weights)
+}
+
 pub fn Labels.of(graph: Digraph) -> Labels {
-  claim result.fit(graph)
+  claim result.describe(graph)
 
   node_count = graph.node_count()
   var labels = Labels {
@@ -48,8 +75,13 @@ pub fn Labels.of(graph: Digraph) -> Labels {
   }
 
   hubs = labels.heaviest_first(List.filled_by(node_count, node => Node(node)))
-  for hub in hubs {
-    invariant labels.fit(graph)
+  spec empty = labels
+  for at, hub in hubs {
+    invariant labels.fit(graph) and labels.extend(empty, graph)
+    invariant every done in hubs[..at] {
+      accounts_for(labels.incoming, graph.successors, labels.weights, done, done)
+        and accounts_for(labels.outgoing, graph.predecessors, labels.weights, done, done)
+    }
 
     proof leads_to_itself(graph.successors, hub)
     proof leads_to_itself(graph.predecessors, hub)
@@ -63,10 +95,10 @@ pub fn Labels.of(graph: Digraph) -> Labels {
 
 // Catches up with a node that has just been added to the graph.
 pub fn Labels.add_node(edit self, before: ProofOnly<Digraph>, graph: ProofOnly<Digraph>) {
-  proved require @fit(before)
+  proved require @describe(before)
   proved require graph.successors == before.successors + [List<Node>()]
   proved require graph.predecessors == before.predecessors + [List<Node>()]
-  claim @fit(graph)
+  claim @describe(graph)
 
   proof stays_sound(@incoming, before.successors, graph.successors)
   proof stays_sound(@outgoing, before.predecessors, graph.predecessors)
@@ -79,13 +111,15 @@ pub fn Labels.add_node(edit self, before: ProofOnly<Digraph>, graph: ProofOnly<D
   @built_count += 2
   @weights.push(ranking.lone_weight(node))
   @is_marked.push(false)
+  proof stays_outweighed(before.successors, old @weights, graph.successors, @weights)
+  proof stays_outweighed(before.predecessors, old @weights, graph.predecessors, @weights)
 }
 
 // Catches up with an edge that has just been added to the graph. Only the hubs that had got as far
 // as one of its ends can cross it, so their searches are resumed from the other.
 pub fn Labels.cross_edge(edit self, graph: Digraph, from: Node, to: Node) {
-  proved require @fit(graph) and is_link(graph.successors, from, to)
-  claim @fit(graph)
+  proved require @describe_but(graph, from, to) and is_link(graph.successors, from, to)
+  claim @describe(graph)
 
   behind = copy @incoming[from]
   ahead = copy @outgoing[to]
@@ -98,8 +132,16 @@ pub fn Labels.cross_edge(edit self, graph: Digraph, from: Node, to: Node) {
   }
 
   hubs = @heaviest_first(behind + ahead)
-  for hub in hubs {
-    invariant @fit(graph)
+  for at, hub in hubs {
+    invariant @fit(graph) and @extend(old self, graph) and @entry_count <= 2 * @built_count
+    invariant every done in hubs[..at] {
+      (if behind.has(done) {
+        accounts_for(@incoming, graph.successors, @weights, done, to)
+      })
+        and if ahead.has(done) {
+          accounts_for(@outgoing, graph.predecessors, @weights, done, from)
+        }
+    }
 
     if behind.has(hub) { @spread_downstream(graph, hub, to) }
     if ahead.has(hub) { @spread_upstream(graph, hub, from) }
@@ -111,6 +153,9 @@ pub fn Labels.cross_edge(edit self, graph: Digraph, from: Node, to: Node) {
       return
     }
   }
+
+  proof crossing_completes(old @incoming, @incoming, graph.successors, @weights, from, to)
+  proof crossing_completes(old @outgoing, @outgoing, graph.predecessors, @weights, to, from)
 }
 
 pub fn Labels.share_hub(self, from: Node, to: Node) -> Bool {
@@ -197,13 +242,40 @@ fn Labels.spread_upstream(edit self, graph: Digraph, hub: Node, start: Node) {
   )
 }
 
-// The labels still fit a graph that has gained edges.
-pub proof fn Labels.still_fit(self, graph: Digraph, more: Digraph) {
-  require @fit(graph), more.successors.size == graph.successors.size
-  require is_part_of(graph.successors, more.successors)
-  require is_part_of(graph.predecessors, more.predecessors)
-  claim @fit(more)
+// Two nodes share a hub exactly when one leads to the other.
+pub proof fn Labels.agree_with_search(self, graph: Digraph, from: Node, to: Node) {
+  require @describe(graph), from < graph.successors.size, to < graph.successors.size
+  claim (any hub in @outgoing[from] { @incoming[to].has(hub) }) == leads(graph.successors, from, to)
 
-  stays_sound(@incoming, graph.successors, more.successors)
-  stays_sound(@outgoing, graph.predecessors, more.predecessors)
+  (links, back_links) = (graph.successors, graph.predecessors)
+  prove every hub in @outgoing[from] {
+    if @incoming[to].has(hub) { leads(links, from, to) }
+  } by {
+    leads_back(back_links, links, hub, from)
+    leads_through(links, from, hub, to)
+  }
+
+  if leads(links, from, to) {
+    leads_to_itself(links, from)
+    hub_is_shared(@outgoing, @incoming, links, back_links, @weights, from, from, to)
+  }
+}
+
+// A new edge is all that the labels lack, and if it's only a shortcut they lack nothing.
+pub proof fn Labels.lack_only_edge(self, before: Digraph, graph: Digraph, from: Node, to: Node) {
+  require @describe(before), from < before.successors.size, to < before.successors.size
+  require adds_link(before.successors, graph.successors, from, to)
+  require adds_link(before.predecessors, graph.predecessors, to, from)
+  claim @describe_but(graph, from, to)
+  claim if leads(before.successors, from, to) { @describe(graph) }
+
+  stays_sound(@incoming, before.successors, graph.successors)
+  stays_sound(@outgoing, before.predecessors, graph.predecessors)
+  lacks_only_new_link(@incoming, before.successors, graph.successors, @weights, from, to)
+  lacks_only_new_link(@outgoing, before.predecessors, graph.predecessors, @weights, to, from)
+  if leads(before.successors, from, to) {
+    leads_back(before.successors, before.predecessors, from, to)
+    shortcut_needs_nothing(@incoming, before.successors, graph.successors, @weights, from, to)
+    shortcut_needs_nothing(@outgoing, before.predecessors, graph.predecessors, @weights, to, from)
+  }
 }
