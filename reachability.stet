@@ -90,6 +90,14 @@ pub fn Index.reaches(self, from: Int, to: Int) -> Bool fails UnknownNode {
 // Returns the nodes of a path with the fewest edges, including both ends, or none if there's no
 // path. Unlike `reaches`, this searches the part of the graph that lies between the two.
 pub fn Index.path(self, from: Int, to: Int) -> List<Int>? fails UnknownNode {
+  claim succeeds == (@has_node(from) and @has_node(to))
+  claim if succeeds { (result is not none) == @leads(from, to) }
+  claim if succeeds and result is some(nodes) {
+    nodes.first() == from
+      and nodes.last() == to
+      and every at in 1..nodes.size { @has_edge(nodes[at - 1], nodes[at]) }
+  }
+
   (source, target) = checked_ends(from, to, @node_count())
   paths.shortest(@graph, @labels, source, target)
 }

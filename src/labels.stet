@@ -159,22 +159,25 @@ pub fn Labels.cross_edge(edit self, graph: Digraph, from: Node, to: Node) {
 }
 
 pub fn Labels.share_hub(self, from: Node, to: Node) -> Bool {
-  proved require from < @outgoing.size and to < @incoming.size
-  proved require is_increasing(@outgoing[from]) and is_increasing(@incoming[to])
-  claim result == any hub in @outgoing[from] { @incoming[to].has(hub) }
+  claim if is_increasing(@outgoing[from]) and is_increasing(@incoming[to]) {
+    result == any hub in @outgoing[from] { @incoming[to].has(hub) }
+  }
 
   intersect(@outgoing[from], @incoming[to])
 }
 
 fn intersect(left: [Node], right: [Node]) -> Bool {
-  proved require is_increasing(left) and is_increasing(right)
-  claim result == any hub in left { right.has(hub) }
+  spec is_ordered = is_increasing(left) and is_increasing(right)
+
+  claim if is_ordered {
+    result == any hub in left { right.has(hub) }
+  }
 
   var i = 0, j = 0
   while i < left.size and j < right.size {
     invariant every x in 0..left.size {
       every y in 0..right.size {
-        if left[x] == right[y] { x >= i and y >= j }
+        if is_ordered and left[x] == right[y] { x >= i and y >= j }
       }
     }
 

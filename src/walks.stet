@@ -20,6 +20,14 @@ pub spec fn leads_within(links: Links, from: Int, to: Int, steps: Int) -> Bool {
   }
 }
 
+// It runs from one node to the other, and each of its steps is a link.
+pub spec fn is_path(links: Links, path: [Int], from: Int, to: Int) -> Bool {
+  path.size > 0
+    and path[0] == from
+    and path[path.size - 1] == to
+    and every at in 1..path.size { is_link(links, path[at - 1], path[at]) }
+}
+
 // Every link of the first is a link of the second.
 pub spec fn is_part_of(links: Links, more: Links) -> Bool {
   links.size <= more.size and every a, targets in links {
