@@ -28,6 +28,7 @@ InvalidNodeCount is Shown {
   }
 }
 
+// Whatever makes or changes one says `uses nothing`, so its labels depend only on the input.
 pub type Index { graph: Digraph, labels: Labels }
   claim @labels.describe(@graph)
 
@@ -46,7 +47,7 @@ pub spec fn Index.leads(self, from: Int, to: Int) -> Bool {
 
 // Indexes a graph whose nodes are 0..node_count. Each edge is a pair (from, to), and may repeat.
 pub fn Index.build(node_count: Int, edges: [(Int, Int)]) -> Index
-    fails InvalidNodeCount | UnknownNode {
+    fails InvalidNodeCount | UnknownNode uses nothing {
   claim succeeds
     == (0 <= node_count <= 1 << 32
       and every edge in edges { 0 <= edge.0 < node_count and 0 <= edge.1 < node_count })
@@ -103,7 +104,7 @@ pub fn Index.path(self, from: Int, to: Int) -> List<Int>? fails UnknownNode {
 }
 
 // Adds a node that has no edges, and returns its number.
-pub fn Index.add_node(edit self) -> Int fails InvalidNodeCount {
+pub fn Index.add_node(edit self) -> Int fails InvalidNodeCount uses nothing {
   claim succeeds == ((old self).node_count() < 1 << 32)
   claim if succeeds {
     result == (old self).node_count() and @node_count() == result + 1
@@ -124,7 +125,8 @@ pub fn Index.add_node(edit self) -> Int fails InvalidNodeCount {
 
 // Adds an edge, and returns whether it created any new reachability. If it didn't, the labels stay
 // as they were. If it would take them past twice their size when last built, it rebuilds them.
-pub fn Index.add_edge(edit self, from: Int, to: Int) -> ignorable Bool fails UnknownNode {
+pub fn Index.add_edge(edit self, from: Int, to: Int) -> ignorable Bool fails UnknownNode
+    uses nothing {
   claim succeeds == (@has_node(from) and @has_node(to))
   claim if fails { identical(self, old self) }
   claim @node_count() == (old self).node_count()
@@ -139,6 +141,20 @@ pub fn Index.add_edge(edit self, from: Int, to: Int) -> ignorable Bool fails Unk
   claim if succeeds { result == not (old self).leads(from, to) }
   claim if (old self).leads(from, to) { identical(@labels, old @labels) }
 
+  // The edge is followed, and nothing that was downstream stops being so.
+  claim if succeeds { @leads(from, to) } by {
+    walks.leads_to_itself(@graph.successors, from)
+    walks.leads_one_further(@graph.successors, from, from, to)
+  }
+
+  claim every a: Int {
+    every b: Int {
+      if (old self).leads(a, b) { @leads(a, b) }
+    }
+  } by {
+    walks.still_leads(old @graph.successors, @graph.successors, a, b)
+  }
+
   (source, target) = checked_ends(from, to, @node_count())
   proof @labels.agree_with_search(@graph, source, target)
   @graph.add_edge(source, target)
@@ -150,7 +166,7 @@ pub fn Index.add_edge(edit self, from: Int, to: Int) -> ignorable Bool fails Unk
 
 // Chooses the hubs afresh, and drops any entries that additions have made redundant. No answer
 // changes.
-pub fn Index.rebuild(edit self) {
+pub fn Index.rebuild(edit self) uses nothing {
   claim identical(@graph, old @graph)
 
   @labels = Labels.of(@graph)

@@ -33,7 +33,7 @@ test "labels stay short when a graph is grown an edge at a time" {
 }
 
 test "one edge that connects a million pairs doesn't take an entry for each" {
-  // Every source and sink has an edge of its own, which makes it outweigh the two new nodes.
+  // The bottleneck is two nodes that are added later, so their weights say nothing about it.
   var index = Index.build(4000, List.filled_by(2000, i => (2 * i, 2 * i + 1)))
   (inlet, outlet) = (index.add_node(), index.add_node())
   for i in 0..1000 {
