@@ -1,10 +1,11 @@
 // Why the labels miss nothing. Each spread keeps a rule about single links, and it follows from
 // that rule that two connected nodes share a hub. Nothing here is compiled.
 import ./digraph { Links, Node, adds_link, are_opposite, is_link, stays_inside }
-import ./ranking { Weight }
+import ./ranking { Weight, weight_limit }
 import ./spreading { Label, accounts_for, extends, is_outweighed, is_sound }
 import ./walks {
-  Steps, is_part_of, leads, leads_back, leads_one_further, leads_through, leads_within, still_leads,
+  Steps, is_part_of, leads, leads_back, leads_one_further, leads_through, leads_to_itself,
+  leads_within, still_leads,
 }
 
 // Every hub is accounted for at its own node, and one link beyond each label that has it.
@@ -123,8 +124,79 @@ pub proof fn stays_outweighed(
   }
 }
 
-// If any node lies between two others, they share a hub. Either that node is in both labels, or a
-// heavier one lies between them too, and weights can't go up forever.
+spec fn lies_between(links: Links, from: Int, node: Int, to: Int) -> Bool {
+  leads(links, from, node) and leads(links, node, to)
+}
+
+spec fn is_heaviest_between(links: Links, weights: [Weight], from: Int, hub: Int, to: Int) -> Bool {
+  0 <= hub < weights.size
+    and lies_between(links, from, hub, to)
+    and every other in 0..weights.size {
+      if lies_between(links, from, other, to) { weights[other] <= weights[hub] }
+    }
+}
+
+// If any node lies between two others, some node is the heaviest that does.
+proof fn heaviest_exists(links: Links, weights: [Weight], from: Int, node: Int, to: Int) {
+  require 0 <= node < weights.size, lies_between(links, from, node, to)
+  claim any hub in 0..weights.size { is_heaviest_between(links, weights, from, hub, to) }
+  decreases weight_limit - weights[node]
+
+  if is_heaviest_between(links, weights, from, node, to) { return }
+  prove every other in 0..weights.size {
+    if lies_between(links, from, other, to) and weights[other] > weights[node] {
+      any hub in 0..weights.size { is_heaviest_between(links, weights, from, hub, to) }
+    }
+  } by {
+    heaviest_exists(links, weights, from, other, to)
+  }
+}
+
+// Nothing can outweigh the heaviest node between two others, so the far one's label has it.
+proof fn heaviest_is_listed(
+  labels: [Label],
+  links: Links,
+  weights: [Weight],
+  from: Int,
+  hub: Node,
+  to: Node,
+) {
+  require is_complete(labels, links, weights), stays_inside(links), to < links.size
+  require is_heaviest_between(links, weights, from, hub, to)
+  claim labels[to].has(hub)
+
+  is_accounted_for(labels, links, weights, hub, to)
+  prove every other in 0..weights.size {
+    if leads(links, hub, other) { leads(links, from, other) }
+  } by {
+    leads_through(links, from, hub, other)
+  }
+
+  prove not is_outweighed(links, weights, hub, to)
+}
+
+proof fn heaviest_both_ways(
+  links: Links,
+  back_links: Links,
+  weights: [Weight],
+  from: Int,
+  hub: Int,
+  to: Int,
+) {
+  require are_opposite(links, back_links), is_heaviest_between(links, weights, from, hub, to)
+  claim is_heaviest_between(back_links, weights, to, hub, from)
+
+  leads_back(links, back_links, from, hub)
+  leads_back(links, back_links, hub, to)
+  prove every other in 0..weights.size {
+    if lies_between(back_links, to, other, from) { lies_between(links, from, other, to) }
+  } by {
+    leads_back(back_links, links, to, other)
+    leads_back(back_links, links, other, from)
+  }
+}
+
+// If one node leads to another, the heaviest node between them is in both their labels.
 pub proof fn hub_is_shared(
   outgoing: [Label],
   incoming: [Label],
@@ -132,43 +204,25 @@ pub proof fn hub_is_shared(
   back_links: Links,
   weights: [Weight],
   from: Node,
-  between: Node,
   to: Node,
 ) {
   require are_opposite(links, back_links), links.size <= 1 << 32
   require is_complete(incoming, links, weights), is_complete(outgoing, back_links, weights)
-  require from < links.size, between < links.size, to < links.size
-  require leads(links, from, between), leads(links, between, to)
+  require from < links.size, to < links.size, leads(links, from, to)
   claim any hub in outgoing[from] { incoming[to].has(hub) }
-  decreases Int.max_value() - weights[between]
 
-  spec is_shared = any hub in outgoing[from] { incoming[to].has(hub) }
-  leads_back(links, back_links, from, between)
-  is_accounted_for(incoming, links, weights, between, to)
-  is_accounted_for(outgoing, back_links, weights, between, from)
+  prove weights.size == links.size and outgoing.size == links.size and incoming.size == links.size
 
-  prove every other in 0..weights.size {
-    if weights[other] > weights[between]
-        and leads(links, between, other)
-        and leads(links, other, to) {
-      is_shared
+  leads_to_itself(links, from)
+  heaviest_exists(links, weights, from, from, to)
+  prove every hub in 0..weights.size {
+    if is_heaviest_between(links, weights, from, hub, to) {
+      outgoing[from].has(Node(hub)) and incoming[to].has(Node(hub))
     }
   } by {
-    leads_through(links, from, between, other)
-    hub_is_shared(outgoing, incoming, links, back_links, weights, from, Node(other), to)
-  }
-
-  prove every other in 0..weights.size {
-    if weights[other] > weights[between]
-        and leads(back_links, between, other)
-        and leads(back_links, other, from) {
-      is_shared
-    }
-  } by {
-    leads_back(back_links, links, between, other)
-    leads_back(back_links, links, other, from)
-    leads_through(links, other, between, to)
-    hub_is_shared(outgoing, incoming, links, back_links, weights, from, Node(other), to)
+    heaviest_both_ways(links, back_links, weights, from, hub, to)
+    heaviest_is_listed(incoming, links, weights, from, Node(hub), to)
+    heaviest_is_listed(outgoing, back_links, weights, to, Node(hub), from)
   }
 }
 
@@ -186,6 +240,19 @@ pub proof fn lacks_only_new_link(
   claim is_complete_but(labels, more, weights, from, to)
 
   stays_outweighed(links, weights, more, weights)
+  prove every node, label in labels {
+    every hub in label {
+      every next in more[node] {
+        (node == from and next == to) or accounts_for(labels, more, weights, hub, next)
+      }
+    }
+  } by {
+    prove is_link(more, node, next)
+    if node != from or next != to {
+      prove is_link(links, node, next)
+      prove accounts_for(labels, links, weights, hub, next)
+    }
+  }
 }
 
 // Labels stay complete if a new link is only a shortcut.

@@ -67,14 +67,19 @@ pub fn Digraph.of(node_count: Size, edges: [(Int, Int)]) -> Digraph {
   for node in 0..node_count {
     invariant holds_exactly(successors, edges) and successors.size == node_count
 
-    edit targets = successors[node]
-    targets.sort()
-    targets.dedup()
+    drop_repeats(edit successors[node])
   }
 
   edge_count = successors.sum(targets => targets.size)
   predecessors = reversed(successors)
   Digraph { successors, predecessors, edge_count }
+}
+
+fn drop_repeats(edit nodes: List<Node>) {
+  claim every node: Node { nodes.has(node) == (old nodes).has(node) }
+
+  nodes.sort()
+  nodes.dedup()
 }
 
 fn reversed(links: Links) -> List<List<Node>> {

@@ -11,7 +11,8 @@ import ./coverage {
 import ./digraph { Digraph, Node, adds_link, is_link }
 import ./ranking { Weight }
 import ./spreading {
-  Label, accounts_for, entries_in, extends, is_increasing, is_sound, spread, stays_sound,
+  Label, accounts_for, entries_in, extends, extends_twice, is_increasing, is_sound, spread,
+  stays_sound,
 }
 import ./walks { leads, leads_back, leads_one_further, leads_through, leads_to_itself }
 
@@ -143,8 +144,11 @@ pub fn Labels.cross_edge(edit self, graph: Digraph, from: Node, to: Node) {
         }
     }
 
+    spec earlier = self
     if behind.has(hub) { @spread_downstream(graph, hub, to) }
     if ahead.has(hub) { @spread_upstream(graph, hub, from) }
+    proof extends_twice(old @incoming, earlier.incoming, @incoming, graph.successors, @weights)
+    proof extends_twice(old @outgoing, earlier.outgoing, @outgoing, graph.predecessors, @weights)
 
     // The weights were chosen for an older graph, and may have missed what's now a bottleneck. Then
     // one edge could take an entry for every pair that it connects, so this can't wait for the end.
@@ -259,8 +263,7 @@ pub proof fn Labels.agree_with_search(self, graph: Digraph, from: Node, to: Node
   }
 
   if leads(links, from, to) {
-    leads_to_itself(links, from)
-    hub_is_shared(@outgoing, @incoming, links, back_links, @weights, from, from, to)
+    hub_is_shared(@outgoing, @incoming, links, back_links, @weights, from, to)
   }
 }
 

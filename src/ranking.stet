@@ -2,8 +2,10 @@
 // much shorter labels.
 import ./digraph { Digraph, Links, Node }
 
+pub const weight_limit = 1 << 44  // A weight has 12 bits for its worth, and 32 for the shuffle.
+
 // A heavier node is preferred. No two nodes have the same weight.
-pub type Weight = Int
+pub type Weight = Int where 0 <= it < weight_limit
 
 // A hub with a nodes behind it and b ahead connects a * b pairs with a + b entries, so that ratio
 // is its worth. The number of its edges is a poor guide, since a bottleneck may have only two.

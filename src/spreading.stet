@@ -65,6 +65,24 @@ pub spec fn extends(before: [Label], after: [Label], links: Links, weights: [Wei
     }
 }
 
+pub proof fn extends_twice(
+  first: [Label],
+  second: [Label],
+  third: [Label],
+  links: Links,
+  weights: [Weight],
+) {
+  require extends(first, second, links, weights), extends(second, third, links, weights)
+  claim extends(first, third, links, weights)
+  claim every hub: Node {
+    every node: Node {
+      if accounts_for(second, links, weights, hub, node) {
+        accounts_for(third, links, weights, hub, node)
+      }
+    }
+  }
+}
+
 pub spec fn entries_in(labels: [Label]) -> Int { labels.sum(label => label.size) }
 
 // Records that hub leads to start, and so to everything beyond it, wherever a heavier hub doesn't
