@@ -143,7 +143,6 @@ pub fn Index.add_edge(edit self, from: Int, to: Int) -> ignorable Bool fails Unk
 
   // The edge is followed, and nothing that was downstream stops being so.
   claim if succeeds { @leads(from, to) } by {
-    walks.leads_to_itself(@graph.successors, from)
     walks.leads_one_further(@graph.successors, from, from, to)
   }
 

@@ -4,8 +4,7 @@ import ./digraph { Links, Node, adds_link, are_opposite, is_link, stays_inside }
 import ./ranking { Weight, weight_limit }
 import ./spreading { Label, accounts_for, extends, is_outweighed, is_sound }
 import ./walks {
-  Steps, is_part_of, leads, leads_back, leads_one_further, leads_through, leads_to_itself,
-  leads_within, still_leads,
+  Steps, is_part_of, leads, leads_back, leads_one_further, leads_through, leads_within, still_leads,
 }
 
 // Every hub is accounted for at its own node, and one link beyond each label that has it.
@@ -119,7 +118,7 @@ pub proof fn stays_outweighed(
       }
     } by {
       still_leads(links, more, hub, other)
-      still_leads(links, more, other, node)
+      still_leads(links, more, other, node)  // So the same heavier hub is still between them.
     }
   }
 }
@@ -171,8 +170,6 @@ proof fn heaviest_is_listed(
   } by {
     leads_through(links, from, hub, other)
   }
-
-  prove not is_outweighed(links, weights, hub, to)
 }
 
 proof fn heaviest_both_ways(
@@ -187,7 +184,9 @@ proof fn heaviest_both_ways(
   claim is_heaviest_between(back_links, weights, to, hub, from)
 
   leads_back(links, back_links, from, hub)
-  leads_back(links, back_links, hub, to)
+  leads_back(links, back_links, hub, to)  // So the hub is still between them.
+
+  // And no other node has come to be.
   prove every other in 0..weights.size {
     if lies_between(back_links, to, other, from) { lies_between(links, from, other, to) }
   } by {
@@ -211,9 +210,6 @@ pub proof fn hub_is_shared(
   require from < links.size, to < links.size, leads(links, from, to)
   claim any hub in outgoing[from] { incoming[to].has(hub) }
 
-  prove weights.size == links.size and outgoing.size == links.size and incoming.size == links.size
-
-  leads_to_itself(links, from)
   heaviest_exists(links, weights, from, from, to)
   prove every hub in 0..weights.size {
     if is_heaviest_between(links, weights, from, hub, to) {
@@ -248,10 +244,6 @@ pub proof fn lacks_only_new_link(
     }
   } by {
     prove is_link(more, node, next)
-    if node != from or next != to {
-      prove is_link(links, node, next)
-      prove accounts_for(labels, links, weights, hub, next)
-    }
   }
 }
 

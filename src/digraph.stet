@@ -89,11 +89,6 @@ fn reversed(links: Links) -> List<List<Node>> {
   var sources = List.filled(links.size, List<Node>())
   for from, targets in links {
     invariant sources.size == links.size and stays_inside(sources)
-    invariant every a in 0..links.size {
-      every b in 0..links.size {
-        is_link(sources, b, a) == (a < from and is_link(links, a, b))
-      }
-    }
 
     for at, to in targets {
       invariant sources.size == links.size and stays_inside(sources)

@@ -84,8 +84,6 @@ pub fn Labels.of(graph: Digraph) -> Labels {
         and accounts_for(labels.outgoing, graph.predecessors, labels.weights, done, done)
     }
 
-    proof leads_to_itself(graph.successors, hub)
-    proof leads_to_itself(graph.predecessors, hub)
     labels.spread_downstream(graph, hub, hub)
     labels.spread_upstream(graph, hub, hub)
   }
@@ -128,6 +126,7 @@ pub fn Labels.cross_edge(edit self, graph: Digraph, from: Node, to: Node) {
     leads_one_further(graph.successors, hub, from, to)
   }
 
+  // The same, going upstream.
   prove every hub in ahead { leads(graph.predecessors, hub, from) } by {
     leads_one_further(graph.predecessors, hub, to, from)
   }
@@ -179,6 +178,7 @@ fn intersect(left: [Node], right: [Node]) -> Bool {
 
   var i = 0, j = 0
   while i < left.size and j < right.size {
+    // No match has been passed.
     invariant every x in 0..left.size {
       every y in 0..right.size {
         if is_ordered and left[x] == right[y] { x >= i and y >= j }

@@ -74,10 +74,6 @@ fn Search.advance(edit self, links: Links, other: Search, is_between: fn(Node) -
     }
 
     for next in links[node] {
-      invariant every end: Node {
-        if (old self).follows(links, end) { @follows(links, end) }
-      }
-
       if @parents.has(next) or not is_between(next) { continue }
       @parents[next] = node
       @frontier.push(next)
@@ -97,7 +93,6 @@ fn Search.way_back(self, found: Node) -> List<Node> {
   var way: List<Node> = [found], node = found
   while (@parents.get(node) else panic("a parent is a node that was found")) is some(parent) {
     invariant way.size > 0 and way[0] == found and way[way.size - 1] == node
-    invariant every at in 1..way.size { @parents.get(way[at - 1]) == some(some(way[at])) }
 
     way.push(parent)
     node = parent

@@ -106,16 +106,8 @@ pub fn spread(
   claim accounts_for(labels, links, weights, hub, start)
   claim entries_in(labels) == entries_in(old labels) + result
 
-  for at, other in ahead {
-    invariant every node in 0..links.size {
-      if is_marked[node] {
-        weights[node] > weights[hub] and any x in ahead { x == node }
-      }
-    }
-
-    is_marked[other] = weights[other] > weights[hub]
-  }
-
+  // Mark the hubs that make this one needless in a label: any heavier one ahead of it, and itself.
+  for other in ahead { is_marked[other] = weights[other] > weights[hub] }
   is_marked[hub] = true
 
   added = flood(edit labels, links, hub, start, is_marked)

@@ -40,11 +40,7 @@ proof fn leads_in_steps(links: Links, from: Int, to: Int, steps: Steps) {
   claim leads(links, from, to)
 }
 
-pub proof fn leads_to_itself(links: Links, node: Int) {
-  claim leads(links, node, node)
-
-  leads_in_steps(links, node, node, Steps { count: 0 })
-}
+pub proof fn leads_to_itself(links: Links, node: Int) { claim leads(links, node, node) }
 
 pub proof fn leads_one_further(links: Links, from: Int, before: Int, to: Int) {
   require leads(links, from, before), is_link(links, before, to)
@@ -101,7 +97,6 @@ proof fn still_leads_within(links: Links, more: Links, from: Int, to: Int, steps
   claim leads(more, from, to)
   decreases steps
 
-  leads_to_itself(more, from)
   if from == to { return }
   prove every before in 0..links.size {
     if is_link(links, before, to) and leads_within(links, from, before, steps - 1) {
@@ -129,7 +124,6 @@ proof fn leads_back_within(links: Links, back_links: Links, from: Int, to: Int, 
   claim leads(back_links, to, from)
   decreases steps
 
-  leads_to_itself(back_links, to)
   if from == to { return }
   prove every before in 0..links.size {
     if is_link(links, before, to) and leads_within(links, from, before, steps - 1) {
