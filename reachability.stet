@@ -5,10 +5,10 @@
 
 pub module
 
-import ./src/digraph { Digraph, Node, is_link }
+import ./src/digraph { Digraph, Node }
 import ./src/labels { Labels }
 import ./src/paths
-import ./src/walks
+import ./src/walks { is_link }
 
 pub const max_nodes = digraph.max_nodes
 

@@ -1,10 +1,11 @@
 // Why the labels miss nothing. Each spread keeps a rule about single links, and it follows from
 // that rule that two connected nodes share a hub. Nothing here is compiled.
-import ./digraph { Links, Node, adds_link, are_opposite, is_link, stays_inside }
+import ./digraph { Node }
 import ./ranking { Weight, weight_limit }
 import ./spreading { Label, accounts_for, extends, is_outweighed, is_sound }
 import ./walks {
-  Steps, is_part_of, leads, leads_back, leads_one_further, leads_through, leads_within, still_leads,
+  Links, Steps, adds_link, are_opposite, is_link, is_part_of, leads, leads_back, leads_one_further,
+  leads_through, leads_within, stays_inside, still_leads,
 }
 
 // Every hub is accounted for at its own node, and one link beyond each label that has it.

@@ -8,13 +8,15 @@ import ./coverage {
   crossing_completes, hub_is_shared, is_complete, is_complete_but, lacks_only_new_link,
   shortcut_needs_nothing, stays_outweighed,
 }
-import ./digraph { Digraph, Node, adds_link, is_link }
+import ./digraph { Digraph, Node }
 import ./ranking { Weight }
 import ./spreading {
   Label, accounts_for, entries_in, extends, extends_twice, is_increasing, is_sound, spread,
   stays_sound,
 }
-import ./walks { leads, leads_back, leads_one_further, leads_through, leads_to_itself }
+import ./walks {
+  adds_link, is_link, leads, leads_back, leads_one_further, leads_through, leads_to_itself,
+}
 
 pub type Labels {
   // For each node, the hubs that it reaches.

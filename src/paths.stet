@@ -1,8 +1,8 @@
 // Finds a shortest path by searching breadth first from both ends. The labels keep each search to
 // the nodes that lie between the two.
-import ./digraph { Digraph, Links, Node, is_link, stays_inside }
+import ./digraph { Digraph, Node }
 import ./labels { Labels }
-import ./walks { is_path, leads }
+import ./walks { Links, is_link, is_path, leads, stays_inside }
 
 // The search from one end.
 type Search {

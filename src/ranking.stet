@@ -1,6 +1,7 @@
 // Decides which nodes are preferred as hubs. Any weights give correct answers, but good ones give
 // much shorter labels.
-import ./digraph { Digraph, Links, Node }
+import ./digraph { Digraph, Node }
+import ./walks { Links }
 
 pub const weight_limit = 1 << 44  // A weight has 12 bits for its worth, and 32 for the shuffle.
 

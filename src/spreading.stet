@@ -1,8 +1,8 @@
 // Spreads one hub through the labels of one direction. Downstream, the links are the successors and
 // a label has hubs that reach its node. Upstream, it's the same with every edge reversed.
-import ./digraph { Links, Node, is_link, stays_inside }
+import ./digraph { Node }
 import ./ranking { Weight }
-import ./walks { is_part_of, leads, leads_one_further, still_leads }
+import ./walks { Links, is_link, is_part_of, leads, leads_one_further, stays_inside, still_leads }
 
 // Hubs, in increasing order of their node numbers.
 pub type Label = List<Node>

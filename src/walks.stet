@@ -1,6 +1,43 @@
 // What it means for one node to lead to another, with the facts about that which the proofs use.
 // Nothing here is compiled.
-import ./digraph { Links, are_opposite, is_link }
+
+// For each node, the nodes that are one step away in some direction.
+pub type Links = [List<u32>]
+
+pub spec fn is_link(links: Links, from: Int, to: Int) -> Bool {
+  0 <= from < links.size and any next in links[from] { next == to }
+}
+
+pub spec fn stays_inside(links: Links) -> Bool {
+  every targets in links {
+    every next in targets { next < links.size }
+  }
+}
+
+pub spec fn holds_exactly(links: Links, edges: [(Int, Int)]) -> Bool {
+  stays_inside(links) and every a in 0..links.size {
+    every b in 0..links.size { is_link(links, a, b) == edges.has((a, b)) }
+  }
+}
+
+// They're the same edges, followed in opposite directions.
+pub spec fn are_opposite(links: Links, back_links: Links) -> Bool {
+  links.size == back_links.size
+    and stays_inside(links)
+    and stays_inside(back_links)
+    and every a in 0..links.size {
+      every b in 0..links.size { is_link(links, a, b) == is_link(back_links, b, a) }
+    }
+}
+
+// The later links are the earlier ones, and one more.
+pub spec fn adds_link(before: Links, after: Links, from: Int, to: Int) -> Bool {
+  after.size == before.size and every a in 0..after.size {
+    every b in 0..after.size {
+      is_link(after, a, b) == (is_link(before, a, b) or (a == from and b == to))
+    }
+  }
+}
 
 pub spec data Steps { count: Int }
 

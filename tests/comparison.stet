@@ -1,0 +1,79 @@
+// Takes the package and its plain version through the same session, and finds where they differ.
+import random
+import reachability { Index }
+import ./plain/index as plain
+
+pub data Difference { what: Text }
+
+type Twins { fast: Index, slow: plain.Index, edges: List<(Int, Int)>, rng: random.Rng }
+
+// Builds both from the first `built_count` edges, adds the rest and some nodes, and rebuilds them.
+// After each stage, it compares every label and `pair_count` pairs of each kind.
+pub fn compare(node_count: Int, edges: [(Int, Int)], built_count: Int, pair_count: Int) {
+  var twins = Twins {
+    fast: Index.build(node_count, edges[..built_count]),
+    slow: plain.Index.build(node_count, edges[..built_count]),
+    edges: edges[..built_count],
+    rng: random.new(edges.size),
+  }
+
+  twins.compare_all(pair_count)
+  for at, (from, to) in edges[built_count..] {
+    twins.add_edge(from, to)
+    if at % 16 == 0 { twins.add_node() }
+  }
+
+  twins.compare_all(pair_count)
+  twins.fast.rebuild()
+  twins.slow.rebuild()
+  twins.compare_all(pair_count)
+}
+
+fn Twins.add_edge(edit self, from: Int, to: Int) {
+  @edges.push((from, to))
+  is_new = @fast.add_edge(from, to)
+  if is_new != @slow.add_edge(from, to) or @fast.entry_count() != @slow.entry_count() {
+    fail Difference { what: "adding {from} -> {to}" }
+  }
+}
+
+// Adds a node with an edge in, an edge out, or both.
+fn Twins.add_node(edit self) {
+  node = @fast.add_node()
+  if node != @slow.add_node() { fail Difference { what: "adding node {node}" } }
+  kind = @rng.below(3)
+  if kind != 0 { @add_edge(@rng.below(node), node) }
+  if kind != 1 { @add_edge(node, @rng.below(node)) }
+}
+
+fn Twins.compare_all(edit self, pair_count: Int) {
+  node_count = @slow.node_count()
+  if (@fast.node_count(), @fast.edge_count(), @fast.entry_count())
+      != (node_count, @slow.edge_count(), @slow.entry_count()) {
+    fail Difference { what: "the sizes" }
+  }
+
+  for node in 0..node_count {
+    if @fast.hubs_reached_by(node) != @slow.hubs_reached_by(node)
+        or @fast.hubs_reaching(node) != @slow.hubs_reaching(node) {
+      fail Difference { what: "the labels of {node}" }
+    }
+  }
+
+  var successors = List.filled(node_count, List<Int>())
+  for (from, to) in @edges { successors[from].push(to) }
+  for at in 0..pair_count {
+    from = @rng.below(node_count)
+    var near = from
+    for _ in 0..@rng.between(1, 10) { near = @rng.choice(successors[near]) else break }
+    for (a, b) in [(from, near), (near, from), (from, @rng.below(node_count))] {
+      if @fast.reaches(a, b) != @slow.reaches(a, b) {
+        fail Difference { what: "whether {a} reaches {b}" }
+      }
+    }
+
+    if at % 8 == 0 and @fast.path(from, near) != @slow.path(from, near) {
+      fail Difference { what: "the path from {from} to {near}" }
+    }
+  }
+}
