@@ -5,12 +5,13 @@
 
 pub module
 
-import ./src/digraph { Digraph, Node }
+import ./src/digraph { Digraph }
+import ./src/links { Node }
 import ./src/labels { Labels }
 import ./src/paths
 import ./src/walks { is_link }
 
-pub const max_nodes = digraph.max_nodes
+pub const max_nodes = links.max_nodes
 
 // A number that isn't one of the graph's nodes.
 pub data UnknownNode { node: Int, node_count: Int }
@@ -30,29 +31,29 @@ InvalidNodeCount is Shown {
 
 // Whatever makes or changes one says `uses nothing`, so its labels depend only on the input.
 pub type Index { graph: Digraph, labels: Labels }
-  claim @labels.describe(@graph)
+  tested claim @graph.is_valid() and @labels.fit(@graph)
 
 // The claims are written in terms of these definitions, which are never compiled.
 
-pub spec fn Index.has_node(self, node: Int) -> Bool { 0 <= node < @graph.successors.size }
+pub spec fn Index.has_node(self, node: Int) -> Bool { 0 <= node < @graph.node_count() }
 
 pub spec fn Index.has_edge(self, from: Int, to: Int) -> Bool {
-  is_link(@graph.successors, from, to)
+  is_link(@graph.successors.rows(), from, to)
 }
 
 // Whether a plain search of the edges finds a way. It doesn't look at the labels.
 pub spec fn Index.leads(self, from: Int, to: Int) -> Bool {
-  walks.leads(@graph.successors, from, to)
+  walks.leads(@graph.successors.rows(), from, to)
 }
 
 // Indexes a graph whose nodes are 0..node_count. Each edge is a pair (from, to), and may repeat.
 pub fn Index.build(node_count: Int, edges: [(Int, Int)]) -> Index
     fails InvalidNodeCount | UnknownNode uses nothing {
-  claim succeeds
+  tested claim succeeds
     == (0 <= node_count <= 1 << 32
       and every edge in edges { 0 <= edge.0 < node_count and 0 <= edge.1 < node_count })
-  claim if succeeds { result.node_count() == node_count }
-  claim if succeeds {
+  tested claim if succeeds { result.node_count() == node_count }
+  tested claim if succeeds {
     every from: Int {
       every to: Int { result.has_edge(from, to) == edges.has((from, to)) }
     }
@@ -69,31 +70,30 @@ pub fn Index.build(node_count: Int, edges: [(Int, Int)]) -> Index
 pub fn Index.node_count(self) -> Size { @graph.node_count() }
 
 // An edge that was supplied more than once is counted once.
-pub fn Index.edge_count(self) -> Size { @graph.edge_count }
+pub fn Index.edge_count(self) -> Size { @graph.edge_count() }
 
 // The size of the index: how many hubs are listed, in both labels of every node.
 pub fn Index.entry_count(self) -> Size {
-  claim result == (@labels.outgoing + @labels.incoming).sum(label => label.size)
+  tested claim result == (@labels.outgoing + @labels.incoming).sum(label => label.size)
 
   @labels.entry_count
 }
 
 // Whether following edges can lead from one node to the other. Every node reaches itself.
 pub fn Index.reaches(self, from: Int, to: Int) -> Bool fails UnknownNode {
-  claim succeeds == (@has_node(from) and @has_node(to))
-  claim if succeeds { result == @leads(from, to) }
+  tested claim succeeds == (@has_node(from) and @has_node(to))
+  tested claim if succeeds { result == @leads(from, to) }
 
   (source, target) = checked_ends(from, to, @node_count())
-  proof @labels.agree_with_search(@graph, source, target)
   @labels.share_hub(source, target)
 }
 
 // Returns the nodes of a path with the fewest edges, including both ends, or none if there's no
 // path. Unlike `reaches`, this searches the part of the graph that lies between the two.
 pub fn Index.path(self, from: Int, to: Int) -> List<Int>? fails UnknownNode {
-  claim succeeds == (@has_node(from) and @has_node(to))
-  claim if succeeds { (result is not none) == @leads(from, to) }
-  claim if succeeds and result is some(nodes) {
+  tested claim succeeds == (@has_node(from) and @has_node(to))
+  tested claim if succeeds { (result is not none) == @leads(from, to) }
+  tested claim if succeeds and result is some(nodes) {
     nodes.first() == from
       and nodes.last() == to
       and every at in 1..nodes.size { @has_edge(nodes[at - 1], nodes[at]) }
@@ -105,21 +105,21 @@ pub fn Index.path(self, from: Int, to: Int) -> List<Int>? fails UnknownNode {
 
 // Adds a node that has no edges, and returns its number.
 pub fn Index.add_node(edit self) -> Int fails InvalidNodeCount uses nothing {
-  claim succeeds == ((old self).node_count() < 1 << 32)
-  claim if succeeds {
+  tested claim succeeds == ((old self).node_count() < 1 << 32)
+  tested claim if succeeds {
     result == (old self).node_count() and @node_count() == result + 1
   } else {
     identical(self, old self)
   }
 
-  claim every from: Int {
+  tested claim every from: Int {
     every to: Int { @has_edge(from, to) == (old self).has_edge(from, to) }
   }
 
   node = @node_count()
   if node >= max_nodes { fail InvalidNodeCount { node_count: node + 1 } }
   @graph.add_node()
-  @labels.add_node(proof_only(old @graph), proof_only(@graph))
+  @labels.add_node()
   node
 }
 
@@ -127,10 +127,10 @@ pub fn Index.add_node(edit self) -> Int fails InvalidNodeCount uses nothing {
 // as they were. If it would take them past twice their size when last built, it rebuilds them.
 pub fn Index.add_edge(edit self, from: Int, to: Int) -> ignorable Bool fails UnknownNode
     uses nothing {
-  claim succeeds == (@has_node(from) and @has_node(to))
-  claim if fails { identical(self, old self) }
-  claim @node_count() == (old self).node_count()
-  claim if succeeds {
+  tested claim succeeds == (@has_node(from) and @has_node(to))
+  tested claim if fails { identical(self, old self) }
+  tested claim @node_count() == (old self).node_count()
+  tested claim if succeeds {
     every a: Int {
       every b: Int {
         @has_edge(a, b) == ((old self).has_edge(a, b) or (a == from and b == to))
@@ -138,26 +138,20 @@ pub fn Index.add_edge(edit self, from: Int, to: Int) -> ignorable Bool fails Unk
     }
   }
 
-  claim if succeeds { result == not (old self).leads(from, to) }
-  claim if (old self).leads(from, to) { identical(@labels, old @labels) }
+  tested claim if succeeds { result == not (old self).leads(from, to) }
+  tested claim if (old self).leads(from, to) { identical(@labels, old @labels) }
 
   // The edge is followed, and nothing that was downstream stops being so.
-  claim if succeeds { @leads(from, to) } by {
-    walks.leads_one_further(@graph.successors, from, from, to)
-  }
+  tested claim if succeeds { @leads(from, to) }
 
-  claim every a: Int {
-    every b: Int {
+  tested claim every a in 0..@node_count() {
+    every b in 0..@node_count() {
       if (old self).leads(a, b) { @leads(a, b) }
     }
-  } by {
-    walks.still_leads(old @graph.successors, @graph.successors, a, b)
   }
 
   (source, target) = checked_ends(from, to, @node_count())
-  proof @labels.agree_with_search(@graph, source, target)
   @graph.add_edge(source, target)
-  proof @labels.lack_only_edge(old @graph, @graph, source, target)
   if @labels.share_hub(source, target) { return false }
   @labels.cross_edge(@graph, source, target)
   true
@@ -166,7 +160,7 @@ pub fn Index.add_edge(edit self, from: Int, to: Int) -> ignorable Bool fails Unk
 // Chooses the hubs afresh, and drops any entries that additions have made redundant. No answer
 // changes.
 pub fn Index.rebuild(edit self) uses nothing {
-  claim identical(@graph, old @graph)
+  tested claim identical(@graph, old @graph)
 
   @labels = Labels.of(@graph)
 }

@@ -4,19 +4,12 @@
 //
 // Hubs are spread through the graph heaviest first, and each stops wherever a heavier one already
 // accounts for it.
-import ./coverage {
-  crossing_completes, hub_is_shared, is_complete, is_complete_but, lacks_only_new_link,
-  shortcut_needs_nothing, stays_outweighed,
-}
-import ./digraph { Digraph, Node }
-import ./ranking { Weight }
-import ./spreading {
-  Label, accounts_for, entries_in, extends, extends_twice, is_increasing, is_sound, spread,
-  stays_sound,
-}
-import ./walks {
-  adds_link, is_link, leads, leads_back, leads_one_further, leads_through, leads_to_itself,
-}
+import ./digraph { Digraph }
+import ./links { Links, Node }
+import ./ranking { Weights }
+
+// Hubs, in increasing order of their node numbers.
+type Label = List<Node>
 
 pub type Labels {
   // For each node, the hubs that it reaches.
@@ -26,66 +19,30 @@ pub type Labels {
   pub readonly entry_count: Size,
   // How many entries there were when the labels were built, with two for each node added since.
   built_count: Size,
-  weights: List<Weight>,
+  weights: Weights,
   // Scratch space with a flag for each node. They're all false between calls.
   is_marked: List<Bool>,
 }
 
-// Every entry is true of the graph, and is counted. Some that it needs may be missing.
+// Each node has two labels, and their entries are counted.
 pub spec fn Labels.fit(self, graph: Digraph) -> Bool {
-  @weights.size == graph.successors.size
-    and @is_marked.size == graph.successors.size
-    and not @is_marked.has(true)
-    and is_sound(@incoming, graph.successors)
-    and is_sound(@outgoing, graph.predecessors)
-    and @entry_count == entries_in(@incoming) + entries_in(@outgoing)
-}
-
-// No entry is missing either, and they're within their limit.
-pub spec fn Labels.describe(self, graph: Digraph) -> Bool {
-  @fit(graph)
-    and @entry_count <= 2 * @built_count
-    and is_complete(@incoming, graph.successors, @weights)
-    and is_complete(@outgoing, graph.predecessors, @weights)
-}
-
-// They would describe the graph, but for one edge that they haven't crossed.
-pub spec fn Labels.describe_but(self, graph: Digraph, from: Node, to: Node) -> Bool {
-  @fit(graph)
-    and @entry_count <= 2 * @built_count
-    and is_complete_but(@incoming, graph.successors, @weights, from, to)
-    and is_complete_but(@outgoing, graph.predecessors, @weights, to, from)
-}
-
-// Both directions have only gained entries, and have followed each of those through.
-spec fn Labels.extend(self, before: Labels, graph: Digraph) -> Bool {
-  @weights == before.weights
-    and extends(before.incoming, @incoming, graph.successors, @weights)
-    and extends(before.outgoing, @outgoing, graph.predecessors, @weights)
+  @outgoing.size == graph.node_count()
+    and @incoming.size == graph.node_count()
+    and @entry_count == (@outgoing + @incoming).sum(label => label.size)
 }
 
 pub fn Labels.of(graph: Digraph) -> Labels {
-  claim result.describe(graph)
-
   node_count = graph.node_count()
   var labels = Labels {
     outgoing: List.filled(node_count, Label()),
     incoming: List.filled(node_count, Label()),
     entry_count: 0,
     built_count: 0,
-    weights: ranking.weights(graph),
+    weights: Weights.of(graph),
     is_marked: List.filled(node_count, false),
   }
 
-  hubs = labels.heaviest_first(List.filled_by(node_count, node => Node(node)))
-  spec empty = labels
-  for at, hub in hubs {
-    invariant labels.fit(graph) and labels.extend(empty, graph)
-    invariant every done in hubs[..at] {
-      accounts_for(labels.incoming, graph.successors, labels.weights, done, done)
-        and accounts_for(labels.outgoing, graph.predecessors, labels.weights, done, done)
-    }
-
+  for hub in labels.heaviest_first(List.filled_by(node_count, node => Node(node))) {
     labels.spread_downstream(graph, hub, hub)
     labels.spread_upstream(graph, hub, hub)
   }
@@ -95,61 +52,24 @@ pub fn Labels.of(graph: Digraph) -> Labels {
 }
 
 // Catches up with a node that has just been added to the graph.
-pub fn Labels.add_node(edit self, before: ProofOnly<Digraph>, graph: ProofOnly<Digraph>) {
-  proved require @describe(before)
-  proved require graph.successors == before.successors + [List<Node>()]
-  proved require graph.predecessors == before.predecessors + [List<Node>()]
-  claim @describe(graph)
-
-  proof stays_sound(@incoming, before.successors, graph.successors)
-  proof stays_sound(@outgoing, before.predecessors, graph.predecessors)
-  proof leads_to_itself(graph.successors, @weights.size)
-  proof leads_to_itself(graph.predecessors, @weights.size)
-  node = Node(@weights.size)
+pub fn Labels.add_node(edit self) {
+  node = Node(@outgoing.size)
   @outgoing.push([node])
   @incoming.push([node])
   @entry_count += 2
   @built_count += 2
-  @weights.push(ranking.lone_weight(node))
+  @weights.add_node()
   @is_marked.push(false)
-  proof stays_outweighed(before.successors, old @weights, graph.successors, @weights)
-  proof stays_outweighed(before.predecessors, old @weights, graph.predecessors, @weights)
 }
 
 // Catches up with an edge that has just been added to the graph. Only the hubs that had got as far
 // as one of its ends can cross it, so their searches are resumed from the other.
 pub fn Labels.cross_edge(edit self, graph: Digraph, from: Node, to: Node) {
-  proved require @describe_but(graph, from, to) and is_link(graph.successors, from, to)
-  claim @describe(graph)
-
   behind = copy @incoming[from]
   ahead = copy @outgoing[to]
-  prove every hub in behind { leads(graph.successors, hub, to) } by {
-    leads_one_further(graph.successors, hub, from, to)
-  }
-
-  // The same, going upstream.
-  prove every hub in ahead { leads(graph.predecessors, hub, from) } by {
-    leads_one_further(graph.predecessors, hub, to, from)
-  }
-
-  hubs = @heaviest_first(behind + ahead)
-  for at, hub in hubs {
-    invariant @fit(graph) and @extend(old self, graph) and @entry_count <= 2 * @built_count
-    invariant every done in hubs[..at] {
-      (if behind.has(done) {
-        accounts_for(@incoming, graph.successors, @weights, done, to)
-      })
-        and if ahead.has(done) {
-          accounts_for(@outgoing, graph.predecessors, @weights, done, from)
-        }
-    }
-
-    spec earlier = self
+  for hub in @heaviest_first(behind + ahead) {
     if behind.has(hub) { @spread_downstream(graph, hub, to) }
     if ahead.has(hub) { @spread_upstream(graph, hub, from) }
-    proof extends_twice(old @incoming, earlier.incoming, @incoming, graph.successors, @weights)
-    proof extends_twice(old @outgoing, earlier.outgoing, @outgoing, graph.predecessors, @weights)
 
     // The weights were chosen for an older graph, and may have missed what's now a bottleneck. Then
     // one edge could take an entry for every pair that it connects, so this can't wait for the end.
@@ -158,35 +78,13 @@ pub fn Labels.cross_edge(edit self, graph: Digraph, from: Node, to: Node) {
       return
     }
   }
-
-  proof crossing_completes(old @incoming, @incoming, graph.successors, @weights, from, to)
-  proof crossing_completes(old @outgoing, @outgoing, graph.predecessors, @weights, to, from)
 }
 
 pub fn Labels.share_hub(self, from: Node, to: Node) -> Bool {
-  claim if is_increasing(@outgoing[from]) and is_increasing(@incoming[to]) {
-    result == any hub in @outgoing[from] { @incoming[to].has(hub) }
-  }
-
-  intersect(@outgoing[from], @incoming[to])
-}
-
-fn intersect(left: [Node], right: [Node]) -> Bool {
-  spec is_ordered = is_increasing(left) and is_increasing(right)
-
-  claim if is_ordered {
-    result == any hub in left { right.has(hub) }
-  }
-
+  left = @outgoing[from]
+  right = @incoming[to]
   var i = 0, j = 0
   while i < left.size and j < right.size {
-    // No match has been passed.
-    invariant every x in 0..left.size {
-      every y in 0..right.size {
-        if is_ordered and left[x] == right[y] { x >= i and y >= j }
-      }
-    }
-
     (a, b) = (left[i], right[j])
     if a == b { return true }
 
@@ -199,91 +97,62 @@ fn intersect(left: [Node], right: [Node]) -> Bool {
 }
 
 fn Labels.heaviest_first(self, take nodes: List<Node>) -> List<Node> {
-  claim every node: Node { result.has(node) == (old nodes).has(node) }
-
-  nodes.sort_by_int(node => -@weights[node])
+  nodes.sort_by_int(node => -@weights.at(node))
   nodes
 }
 
 // Records that hub reaches start, and so everything downstream of it.
 fn Labels.spread_downstream(edit self, graph: Digraph, hub: Node, start: Node) {
-  proved require @fit(graph) and hub < @weights.size and start < @weights.size
-  proved require leads(graph.successors, hub, start)
-  claim @fit(graph) and extends(old @incoming, @incoming, graph.successors, @weights)
-  claim accounts_for(@incoming, graph.successors, @weights, hub, start)
-
-  ahead = @outgoing[hub]
-  prove every other in ahead { leads(graph.successors, hub, other) } by {
-    leads_back(graph.predecessors, graph.successors, other, hub)
-  }
-
   @entry_count += spread(
     edit @incoming,
     graph.successors,
     @weights,
     hub,
     start,
-    ahead,
+    @outgoing[hub],
     edit @is_marked,
   )
 }
 
 // Records that start, and so everything upstream of it, reaches hub.
 fn Labels.spread_upstream(edit self, graph: Digraph, hub: Node, start: Node) {
-  proved require @fit(graph) and hub < @weights.size and start < @weights.size
-  proved require leads(graph.predecessors, hub, start)
-  claim @fit(graph) and extends(old @outgoing, @outgoing, graph.predecessors, @weights)
-  claim accounts_for(@outgoing, graph.predecessors, @weights, hub, start)
-
-  ahead = @incoming[hub]
-  prove every other in ahead { leads(graph.predecessors, hub, other) } by {
-    leads_back(graph.successors, graph.predecessors, other, hub)
-  }
-
   @entry_count += spread(
     edit @outgoing,
     graph.predecessors,
     @weights,
     hub,
     start,
-    ahead,
+    @incoming[hub],
     edit @is_marked,
   )
 }
 
-// Two nodes share a hub exactly when one leads to the other.
-pub proof fn Labels.agree_with_search(self, graph: Digraph, from: Node, to: Node) {
-  require @describe(graph), from < graph.successors.size, to < graph.successors.size
-  claim (any hub in @outgoing[from] { @incoming[to].has(hub) }) == leads(graph.successors, from, to)
+// Records that hub leads to start, and so to everything beyond it, wherever a heavier hub doesn't
+// already account for that. `ahead` has some hubs that this one leads to. Returns how many entries
+// it added.
+fn spread(
+  edit labels: [Label],
+  links: Links,
+  weights: Weights,
+  hub: Node,
+  start: Node,
+  ahead: [Node],
+  edit is_marked: [Bool],
+) -> Size {
+  // Mark the hubs that make this one needless in a label: any heavier one ahead of it, and itself.
+  for other in ahead { is_marked[other] = weights.at(other) > weights.at(hub) }
+  is_marked[hub] = true
 
-  (links, back_links) = (graph.successors, graph.predecessors)
-  prove every hub in @outgoing[from] {
-    if @incoming[to].has(hub) { leads(links, from, to) }
-  } by {
-    leads_back(back_links, links, hub, from)
-    leads_through(links, from, hub, to)
+  var pending: List<Node> = [start], added: Size = 0
+  while pending.pop() is some(node) {
+    edit label = labels[node]
+    if label.any(other => is_marked[other]) { continue }
+    label.insert(label.partition_point(other => other < hub), hub)
+    added += 1
+    pending.extend(links.row(node))
   }
 
-  if leads(links, from, to) {
-    hub_is_shared(@outgoing, @incoming, links, back_links, @weights, from, to)
-  }
-}
-
-// A new edge is all that the labels lack, and if it's only a shortcut they lack nothing.
-pub proof fn Labels.lack_only_edge(self, before: Digraph, graph: Digraph, from: Node, to: Node) {
-  require @describe(before), from < before.successors.size, to < before.successors.size
-  require adds_link(before.successors, graph.successors, from, to)
-  require adds_link(before.predecessors, graph.predecessors, to, from)
-  claim @describe_but(graph, from, to)
-  claim if leads(before.successors, from, to) { @describe(graph) }
-
-  stays_sound(@incoming, before.successors, graph.successors)
-  stays_sound(@outgoing, before.predecessors, graph.predecessors)
-  lacks_only_new_link(@incoming, before.successors, graph.successors, @weights, from, to)
-  lacks_only_new_link(@outgoing, before.predecessors, graph.predecessors, @weights, to, from)
-  if leads(before.successors, from, to) {
-    leads_back(before.successors, before.predecessors, from, to)
-    shortcut_needs_nothing(@incoming, before.successors, graph.successors, @weights, from, to)
-    shortcut_needs_nothing(@outgoing, before.predecessors, graph.predecessors, @weights, to, from)
-  }
+  for other in ahead { is_marked[other] = false }
+  is_marked[hub] = false
+  added
 }

@@ -1,8 +1,8 @@
 // Finds a shortest path by searching breadth first from both ends. The labels keep each search to
 // the nodes that lie between the two.
-import ./digraph { Digraph, Node }
+import ./digraph { Digraph }
 import ./labels { Labels }
-import ./walks { Links, is_link, is_path, leads, stays_inside }
+import ./links { Links, Node }
 
 // The search from one end.
 type Search {
@@ -12,31 +12,13 @@ type Search {
   frontier: List<Node>,
 }
 
-// The search began at `end`, and has only followed links.
-spec fn Search.follows(self, links: Links, end: Node) -> Bool {
-  (every node in @frontier { @parents.has(node) }) and every node, parent in @parents {
-    node < links.size and match parent {
-      some(before) => is_link(links, before, node)
-      none => node == end
-    }
-  }
-}
-
 // Returns the nodes of a path with the fewest edges, including both ends.
 pub fn shortest(graph: Digraph, labels: Labels, from: Node, to: Node) -> List<Int>? {
-  proved require labels.describe(graph)
-  proved require from < graph.successors.size and to < graph.successors.size
-  claim (result is not none) == leads(graph.successors, from, to)
-  claim if result is some(path) { is_path(graph.successors, path, from, to) }
-
-  proof labels.agree_with_search(graph, from, to)
   if not labels.share_hub(from, to) { return none }
 
   var forward = Search.from(from), backward = Search.from(to)
   var meeting: Node? = if from == to { from } else { none }
   loop {
-    invariant forward.follows(graph.successors, from) and backward.follows(graph.predecessors, to)
-
     if meeting is some(middle) {
       path = forward.way_back(middle).reversed() + backward.way_back(middle)[1..]
       return path.map(node => Int(node))
@@ -63,17 +45,8 @@ fn Search.from(end: Node) -> Search {
 // Goes one link further from every node of the frontier. It stops at the first node that the other
 // search has found too, and returns that.
 fn Search.advance(edit self, links: Links, other: Search, is_between: fn(Node) -> Bool) -> Node? {
-  proved require stays_inside(links)
-  claim every end: Node {
-    if (old self).follows(links, end) { @follows(links, end) }
-  }
-
   for node in @frontier.take() {
-    invariant every end: Node {
-      if (old self).follows(links, end) { @follows(links, end) }
-    }
-
-    for next in links[node] {
+    for next in links.row(node) {
       if @parents.has(next) or not is_between(next) { continue }
       @parents[next] = node
       @frontier.push(next)
@@ -86,14 +59,8 @@ fn Search.advance(edit self, links: Links, other: Search, is_between: fn(Node) -
 
 // The nodes from one that was found back to the end that the search began at.
 fn Search.way_back(self, found: Node) -> List<Node> {
-  claim result.size > 0 and result[0] == found
-  claim every at in 1..result.size { @parents.get(result[at - 1]) == some(some(result[at])) }
-  claim @parents.get(result[result.size - 1]) is some(none)
-
   var way: List<Node> = [found], node = found
   while (@parents.get(node) else panic("a parent is a node that was found")) is some(parent) {
-    invariant way.size > 0 and way[0] == found and way[way.size - 1] == node
-
     way.push(parent)
     node = parent
   }

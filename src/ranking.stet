@@ -1,68 +1,77 @@
 // Decides which nodes are preferred as hubs. Any weights give correct answers, but good ones give
 // much shorter labels.
-import ./digraph { Digraph, Node }
-import ./walks { Links }
+import parallel
+import ./digraph { Digraph }
+import ./links { Links, Node }
 
 pub const weight_limit = 1 << 44  // A weight has 12 bits for its worth, and 32 for the shuffle.
 
 // A heavier node is preferred. No two nodes have the same weight.
 pub type Weight = Int where 0 <= it < weight_limit
 
+// The power of two of each node's worth. The rest of its weight comes from its number.
+pub type Weights { exponents: List<u16> }
+
 // A hub with a nodes behind it and b ahead connects a * b pairs with a + b entries, so that ratio
 // is its worth. The number of its edges is a poor guide, since a bottleneck may have only two.
-pub fn weights(graph: Digraph) -> List<Weight> {
-  claim result.size == graph.successors.size
+pub fn Weights.of(graph: Digraph) -> Weights {
+  (ahead, behind) = parallel.both_complete(
+    () => shares_ahead(graph.successors, graph.predecessors),
+    () => shares_ahead(graph.predecessors, graph.successors),
+  )
 
-  ahead = shares_ahead(graph.successors, graph.predecessors)
-  behind = shares_ahead(graph.predecessors, graph.successors)
-  List.filled_by(graph.node_count(), node => {
-    weight(Node(node), ahead[node] * behind[node] / (ahead[node] + behind[node]))
-  })
+  Weights {
+    exponents: List.filled_by(graph.node_count(), node => {
+      exponent(ahead[node] * behind[node] / (ahead[node] + behind[node]))
+    }),
+  }
 }
 
-// The weight that `weights` gives a node that has no edges.
-pub fn lone_weight(node: Node) -> Weight { weight(node, 0.5) }
+// The new node gets the weight that `of` gives one that has no edges.
+pub fn Weights.add_node(edit self) { @exponents.push(exponent(0.5)) }
+
+pub inline fn Weights.at(self, node: Node) -> Weight {
+  (Int(@exponents[node]) << 32) + scrambled(node)
+}
 
 // Only the worth's power of two counts, and the shuffle decides the rest. Along a chain, worth
 // changes a little at each step, so exact values would put its nodes in order.
-fn weight(node: Node, worth: F64) -> Weight {
-  exponent = Int(worth.bits() >> 52)
-  (exponent << 32) + scrambled(node)
-}
+fn exponent(worth: F64) -> u16 { u16(worth.bits() >> 52) }
+
+// A node on the way down, with how many of its links have been followed, and what they brought.
+type Visit { node: Node, followed: Size, total: F64 }
+
+const unseen = -1.0
 
 // Estimates how many nodes lie ahead of each node, counting itself. A node's total is divided among
 // the nodes that link to it, so none is counted twice, and a node that can be bypassed gets less. A
 // link that closes a loop brings nothing.
 fn shares_ahead(links: Links, back_links: Links) -> List<F64> {
-  var totals = List.filled(links.size, 0.0)
-  for node in postorder(links) {
-    var total = 1.0
-    for next in links[node] { total += totals[next] / F64(back_links[next].size) }
-    totals[node] = total
-  }
+  var totals = List.filled(links.node_count(), unseen), trail = List<Visit>()
+  for root in 0..links.node_count() {
+    if totals[root] != unseen { continue }
+    var node = Node(root), followed: Size = 0, total = 1.0
+    totals[node] = 0.0
+    loop {
+      row = links.row(node)
+      while followed < row.size and totals[row[followed]] != unseen {
+        total += totals[row[followed]] / F64(back_links.row(row[followed]).size)
+        followed += 1
+      }
 
-  totals
-}
-
-// Lists every node after those that it links to, as far as loops allow.
-fn postorder(links: Links) -> List<Node> {
-  var order = List<Node>(), is_seen = List.filled(links.size, false)
-
-  // The nodes on the way down, each with the number of its links that have been followed.
-  var trail = List<(Node, Size)>()
-  for root in 0..links.size {
-    if not replace(edit is_seen[root], true) { trail.push((Node(root), 0)) }
-    while trail.pop() is some((node, followed)) {
-      if links[node].get(followed) is some(next) {
-        trail.push((node, followed + 1))
-        if not replace(edit is_seen[next], true) { trail.push((next, 0)) }
+      if followed < row.size {
+        trail.push(Visit { node, followed, total })
+        (node, followed, total) = (row[followed], 0, 1.0)
+        totals[node] = 0.0
       } else {
-        order.push(node)
+        totals[node] = total
+        visit = trail.pop() else break
+        (node, followed, total) = (visit.node, visit.followed, visit.total)
       }
     }
   }
 
-  order
+  totals
 }
 
 // A fixed shuffle of the node numbers. If hubs were taken in order along a chain of n nodes, its

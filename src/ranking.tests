@@ -1,3 +1,8 @@
+fn weights(graph: Digraph) -> List<Weight> {
+  all = Weights.of(graph)
+  List.filled_by(graph.node_count(), node => all.at(Node(node)))
+}
+
 test "a bottleneck outweighs nodes that have more edges" {
   // 0, 1 and 2 lead to 3, which leads through 4 to 5, and so to 6, 7 and 8. 9 has five successors.
   narrow = [(0, 3), (1, 3), (2, 3), (3, 4), (4, 5), (5, 6), (5, 7), (5, 8)]
@@ -10,13 +15,17 @@ test "a node's total is divided among the nodes that link to it" {
   expect shares_ahead(diamond.successors, diamond.predecessors) == [4.0, 1.5, 1.5, 1.0]
 }
 
-test "postorder lists each node once, even on a loop" {
-  expect postorder(Digraph.of(5, [(0, 1), (1, 2), (2, 0), (1, 3), (4, 4)]).successors)
-    == [2, 3, 1, 0, 4]
+test "a link that closes a loop brings nothing" {
+  graph = Digraph.of(5, [(0, 1), (1, 2), (2, 0), (1, 3), (4, 4)])
+  expect shares_ahead(graph.successors, graph.predecessors) == [4.0, 3.0, 1.0, 1.0, 1.0]
 }
 
 test "nodes of equal worth have different weights" {
   expect Set.of(weights(Digraph.of(10_000, []))).size == 10_000
 }
 
-expect weights(Digraph.of(3, [(0, 1)]))[2] == lone_weight(2)
+test "a new node weighs what one with no edges does" {
+  var grown = Weights.of(Digraph.of(2, [(0, 1)]))
+  grown.add_node()
+  expect grown.at(2) == weights(Digraph.of(3, [(0, 1)]))[2]
+}
