@@ -74,9 +74,10 @@ pub fn Index.edge_count(self) -> Size { @graph.edge_count() }
 
 // The size of the index: how many hubs are listed, in both labels of every node.
 pub fn Index.entry_count(self) -> Size {
-  tested claim result == (@labels.outgoing + @labels.incoming).sum(label => label.size)
+  tested claim result == range_list(0, @node_count())
+    .sum(node => @labels.outgoing.label(Node(node)).size + @labels.incoming.label(Node(node)).size)
 
-  @labels.entry_count
+  @labels.entry_count()
 }
 
 // Whether following edges can lead from one node to the other. Every node reaches itself.
@@ -119,7 +120,7 @@ pub fn Index.add_node(edit self) -> Int fails InvalidNodeCount uses nothing {
   node = @node_count()
   if node >= max_nodes { fail InvalidNodeCount { node_count: node + 1 } }
   @graph.add_node()
-  @labels.add_node()
+  @labels.add_node(Node(node))
   node
 }
 
@@ -167,12 +168,12 @@ pub fn Index.rebuild(edit self) uses nothing {
 
 // The hubs in a node's label that it reaches, in increasing order.
 pub fn Index.hubs_reached_by(self, node: Int) -> [u32] fails UnknownNode {
-  @labels.outgoing[checked(node, @node_count())]
+  @labels.outgoing.label(checked(node, @node_count()))
 }
 
 // The hubs in a node's label that reach it, in increasing order.
 pub fn Index.hubs_reaching(self, node: Int) -> [u32] fails UnknownNode {
-  @labels.incoming[checked(node, @node_count())]
+  @labels.incoming.label(checked(node, @node_count()))
 }
 
 fn checked_ends(from: Int, to: Int, node_count: Int) -> (Node, Node) {
