@@ -6,14 +6,16 @@ pub const block_size = 16
 const keys_per_step = 8
 
 // A strictly increasing list, which is the first `size` of `items`. A short one is read as a whole
-// block, so whatever stores one leaves a block of padding after its last.
+// block, so whatever stores one leaves a block of padding after its last, unless it's empty.
 pub data Run { items: [Node], size: Size }
 
 pub inline fn Run.nodes(self) -> [Node] { @items[..@size] }
 
 pub inline fn intersect(left: Run, right: Run) -> Bool {
   (short, long) = if left.size <= right.size { (left, right) } else { (right, left) }
-  if long.size <= block_size {
+  if short.size == 0 {
+    false
+  } else if long.size <= block_size {
     any_in_block(short.nodes(), long)
   } else if short.size < keys_per_step or long.size > 6 * short.size {
     any_found(short.nodes(), long.nodes())

@@ -1,6 +1,8 @@
 // One label for each node, all in one list. A label's hubs are in increasing order.
+import parallel
 import ./intersection { Run, block_size }
 import ./links { Node }
+import ./shards { Shard, shard_size }
 
 // Where a label is in the list.
 pub data Header { start: Size, size: Size }
@@ -21,16 +23,47 @@ pub spec fn LabelTable.is_valid(self, node_count: Int) -> Bool {
     and @entry_count == @headers.sum(header => header.size)
 }
 
-pub fn LabelTable.of(labels: [List<Node>]) -> LabelTable {
-  var hubs = List<Node>(), headers = List<Header>()
-  for label in labels {
-    headers.push(Header { start: hubs.size, size: label.size })
-    hubs.extend(label)
+// Lays out the labels that were built, and puts each node that's a hub in its own.
+pub fn LabelTable.of(take shards: List<Shard>, is_hub: [Bool]) -> LabelTable {
+  var bounds: List<Int> = [0]
+  for number, shard in shards {
+    own_count = is_hub.chunk_up_to(number, shard_size).count(flag => flag)
+    bounds.push(bounds[number] + shard.entry_count() + own_count)
   }
 
-  size = hubs.size
-  hubs.grow_by(block_size, 0)
+  var headers = List.filled(is_hub.size, Header { start: 0, size: 0 })
+  headers.parallel_chunks(shard_size, (first, edit chunk) => {
+    var start: Size = bounds[first / shard_size]
+    for place, edit header in chunk {
+      size = shards[first / shard_size].run(place).size + Int(is_hub[first + place])
+      header = Header { start, size }
+      start += size
+    }
+  })
+
+  size = bounds[shards.size]
+  var hubs = List<Node>.filled(size + block_size, 0)
+  parallel.parts(edit hubs, bounds, (number, edit part) => {
+    lay_out(edit part, shards[number], number * shard_size, is_hub.chunk_up_to(number, shard_size))
+  })
+
   LabelTable { headers, hubs, packed_size: size, entry_count: size }
+}
+
+fn lay_out(edit hubs: [Node], shard: Shard, first_node: Size, is_hub: [Bool]) {
+  var start: Size = 0
+  for place, has_own in is_hub {
+    node = Node(first_node + place)
+    label = shard.run(place).nodes()
+    var own_place: Size = 0
+    for at, hub in label {
+      hubs[start + at + Int(has_own & (hub > node))] = hub
+      own_place += Int(hub < node)
+    }
+
+    if has_own { hubs[start + own_place] = node }
+    start += label.size + Int(has_own)
+  }
 }
 
 pub inline fn LabelTable.label(self, node: Node) -> [Node] { @run(node).nodes() }

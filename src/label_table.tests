@@ -1,8 +1,8 @@
 import random
 
 test "labels keep their hubs as they grow, move and are packed" (seed: Int) {
-  var rng = random.new(seed), expected: List<List<Node>> = [[3, 900], [], [7]]
-  var table = LabelTable.of(expected)
+  var rng = random.new(seed), expected: List<List<Node>> = [[0], [], [2]]
+  var table = LabelTable.of([Shard.empty()], [true, false, true])
   for _ in 0..150 {
     if rng.chance(0.03) {
       table.add_node()
