@@ -6,12 +6,14 @@
 import parallel
 import sorted/numbers
 import ./digraph { Digraph }
+import ./header { Code, Tags }
 import ./intersection { intersect }
 import ./label_table { LabelTable }
 import ./links { Node }
 import ./ranking { Weights }
 import ./searching { Direction, Finds, search }
 import ./shards { Delivery, Shard, run_of, shard_count, shard_size }
+import ./sketching { Found, Sketcher }
 
 // Each batch is this many times the last. Larger ones find more entries that have to be dropped,
 // and smaller ones rewrite the labels more often.
@@ -23,8 +25,9 @@ const max_jobs = 64
 // Both labels of every node, for the hubs of some batches.
 type Draft { outgoing: List<Shard>, incoming: List<Shard> }
 
-// Returns the outgoing labels and the incoming ones.
-pub fn label_tables(graph: Digraph, weights: Weights) -> (LabelTable, LabelTable) {
+pub data Built { outgoing: LabelTable, incoming: LabelTable, codes: List<Code>, tags: Tags }
+
+pub fn build(graph: Digraph, weights: Weights) -> Built {
   node_count = graph.node_count()
   var hubs = List.filled_by(node_count, node => Node(node))
   parallel.sort_by_int(edit hubs, hub => -weights.at(hub))
@@ -33,51 +36,69 @@ pub fn label_tables(graph: Digraph, weights: Weights) -> (LabelTable, LabelTable
 
   empty = List.filled(shard_count(node_count), Shard.empty())
   var draft = Draft { outgoing: empty, incoming: empty }, done = 0, batch_size = 1
+  var sketcher = Sketcher.new(node_count), unsketched = List<Found>()
   while done < node_count {
-    var batch = copy hubs[done..min(done + batch_size, node_count)]
-    numbers.sort_u32s(edit batch)
-    if draft.search_from(batch, graph, ranks) is some(fresh) {
-      draft.absorb(fresh)
-      done += batch.size
+    size = min(batch_size, node_count - done)
+
+    // Sketching can't be divided much, so it goes on beside the next batch.
+    (found, _) = parallel.both_complete(
+      () => draft.add(hubs[done..done + size], graph, ranks),
+      () => sketcher.add(unsketched.take()),
+    )
+
+    if take found is some(batch) {
+      unsketched = batch
+      done += size
       batch_size *= growth
     } else {
-      batch_size = max(batch.size / growth, 1)
+      batch_size = max(size / growth, 1)
     }
   }
 
-  draft.finish(node_count)
+  (is_hub, _) =
+    parallel.both_complete(() => draft.hub_flags(node_count), () => sketcher.add(unsketched.take()))
+  var sketches = sketcher.finish()
+  Built {
+    outgoing: LabelTable.of(take sketches.outgoing, take draft.outgoing, is_hub),
+    incoming: LabelTable.of(take sketches.incoming, take draft.incoming, is_hub),
+    codes: take sketches.codes,
+    tags: sketches.tags,
+  }
 }
 
-// Returns the entries that a batch finds, or none if they're so many that it should be smaller.
-// That's how it goes when its hubs mostly imply each other, as those on one large loop do.
-fn Draft.search_from(self, batch: [Node], graph: Digraph, ranks: [u32]) -> Draft? {
+// Adds the entries of a batch of hubs, and returns what their searches found. If that's so much
+// that the batch should be smaller, it adds nothing and returns none. That's how it goes when its
+// hubs mostly imply each other, as those on one large loop do.
+fn Draft.add(edit self, hubs: [Node], graph: Digraph, ranks: [u32]) -> List<Found>? {
+  var batch = copy hubs
+  numbers.sort_u32s(edit batch)
   jobs = divided(batch, graph)
-  entry_count =
-    @outgoing.sum(shard => shard.entry_count()) + @incoming.sum(shard => shard.entry_count())
   limit = if batch.size == 1 {
     ranks.size
   } else {
-    (4 * ranks.size + entry_count) / min(jobs.size, 8)
+    (4 * ranks.size + @entry_count()) / min(jobs.size, 8)
   }
 
-  directions = [
-    Direction { links: graph.predecessors, ranks, labels: @outgoing, opposite: @incoming },
-    Direction { links: graph.successors, ranks, labels: @incoming, opposite: @outgoing },
-  ]
+  upstream = Direction { links: graph.predecessors, ranks, labels: @outgoing, opposite: @incoming }
+  downstream = Direction { links: graph.successors, ranks, labels: @incoming, opposite: @outgoing }
+  results = parallel.map(jobs, job => {
+    outgoing = try search(upstream, job, limit)
+    incoming = try search(downstream, job, limit)
+    some(Found { hubs: job, outgoing, incoming })
+  })
 
-  var deliveries = List<Delivery>()
-  for delivery in take parallel.filled_by(2 * jobs.size, number => {
-    hubs = jobs[number % jobs.size]
-    finds = try search(directions[number / jobs.size], hubs, limit)
-    some(Delivery.of(hubs, finds.bounds, finds.nodes, @outgoing.size))
-  }) {
-    deliveries.push(try delivery)
-  }
+  var found = List<Found>()
+  for result in take results { found.push(try result) }
+  @absorb(Draft {
+    outgoing: gathered(found, ranks.size, job => job.outgoing),
+    incoming: gathered(found, ranks.size, job => job.incoming),
+  })
 
-  Draft {
-    outgoing: gathered(deliveries[..jobs.size], ranks.size),
-    incoming: gathered(deliveries[jobs.size..], ranks.size),
-  }
+  found
+}
+
+fn Draft.entry_count(self) -> Int {
+  @outgoing.sum(shard => shard.entry_count()) + @incoming.sum(shard => shard.entry_count())
 }
 
 // Divides a batch into runs of hubs that have about as many edges as each other.
@@ -97,7 +118,12 @@ fn divided(batch: [Node], graph: Digraph) -> List<[Node]> {
   jobs
 }
 
-fn gathered(deliveries: [Delivery], node_count: Size) -> List<Shard> {
+// Turns lists of nodes for each hub into lists of hubs for each node.
+fn gathered(found: [Found], node_count: Size, side: pure fn(Found) -> read Finds) -> List<Shard> {
+  deliveries = parallel.map(found, job => {
+    Delivery.of(job.hubs, side(job).bounds, side(job).nodes, shard_count(node_count))
+  })
+
   parallel.filled_by(shard_count(node_count), number => Shard.of(deliveries, number, node_count))
 }
 
@@ -119,14 +145,14 @@ simd fn absorb_needed(edit shard: Shard, fresh: Shard, opposite: [Shard]) {
   )
 }
 
-// Puts each node in its own labels, unless it's on a loop with a heavier one.
-fn Draft.finish(take self, node_count: Size) -> (LabelTable, LabelTable) {
+// Each node belongs in its own labels, unless it's on a loop with a heavier one.
+fn Draft.hub_flags(self, node_count: Size) -> List<Bool> {
   var is_hub = List.filled(node_count, false)
   is_hub.parallel_chunks(shard_size, (start, edit flags) => {
     mark_hubs(edit flags, @outgoing[start / shard_size], @incoming[start / shard_size])
   })
 
-  (LabelTable.of(take @outgoing, is_hub), LabelTable.of(take @incoming, is_hub))
+  is_hub
 }
 
 simd fn mark_hubs(edit is_hub: [Bool], outgoing: Shard, incoming: Shard) {

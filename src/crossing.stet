@@ -5,6 +5,7 @@
 // Either way the node's label shows it, so a whole group of hubs can share one search, with a bit
 // for each.
 import masks
+import ./header { Code }
 import ./label_table { LabelTable }
 import ./links { Links, Node }
 import ./ranking { Weights }
@@ -18,6 +19,7 @@ pub data Side {
   links: read Links,
   opposite: read LabelTable,
   weights: read Weights,
+  codes: [Code],
   near_end: Node,
   far_end: Node,
 }
@@ -103,7 +105,7 @@ fn Crossing.flood(
       rest = masks.clear_first_set_bit(rest)
     }
 
-    labels.insert(node, @gained)
+    labels.insert(node, @gained, side.codes)
     for target in side.links.row(node) { @pending.push((target, passing)) }
   }
 }

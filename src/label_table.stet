@@ -1,14 +1,12 @@
 // One label for each node, all in one list. A label's hubs are in increasing order.
 import parallel
+import ./header { Code, Header }
 import ./intersection { Run, block_size }
 import ./links { Node }
 import ./shards { Shard, shard_size }
 
-// Where a label is in the list.
-pub data Header { start: Size, size: Size }
-
 pub type LabelTable {
-  headers: List<Header>,
+  pub readonly headers: List<Header>,
   // The labels, and then a block of padding.
   hubs: List<Node>,
   // Labels before this place have no room to grow. One that has to is moved to the end.
@@ -23,20 +21,24 @@ pub spec fn LabelTable.is_valid(self, node_count: Int) -> Bool {
     and @entry_count == @headers.sum(header => header.size)
 }
 
-// Lays out the labels that were built, and puts each node that's a hub in its own.
-pub fn LabelTable.of(take shards: List<Shard>, is_hub: [Bool]) -> LabelTable {
+// Lays out the labels that were built, and puts each node that's a hub in its own. The headers
+// have their sketches already.
+pub fn LabelTable.of(
+  take headers: List<Header>,
+  take shards: List<Shard>,
+  is_hub: [Bool],
+) -> LabelTable {
   var bounds: List<Int> = [0]
   for number, shard in shards {
     own_count = is_hub.chunk_up_to(number, shard_size).count(flag => flag)
     bounds.push(bounds[number] + shard.entry_count() + own_count)
   }
 
-  var headers = List.filled(is_hub.size, Header { start: 0, size: 0 })
   headers.parallel_chunks(shard_size, (first, edit chunk) => {
     var start: Size = bounds[first / shard_size]
     for place, edit header in chunk {
       size = shards[first / shard_size].run(place).size + Int(is_hub[first + place])
-      header = Header { start, size }
+      (header.start, header.size) = (start, size)
       start += size
     }
   })
@@ -74,10 +76,10 @@ pub inline fn LabelTable.run(self, node: Node) -> Run {
 }
 
 // Adds a node whose label is empty.
-pub fn LabelTable.add_node(edit self) { @headers.push(Header { start: 0, size: 0 }) }
+pub fn LabelTable.add_node(edit self) { @headers.push(Header {}) }
 
 // Adds some hubs that the node's label doesn't have, which are in increasing order.
-pub fn LabelTable.insert(edit self, node: Node, new_hubs: [Node]) {
+pub fn LabelTable.insert(edit self, node: Node, new_hubs: [Node], codes: [Code]) {
   size = @headers[node].size
   new_size = size + new_hubs.size
   if size == 0 or @headers[node].start < @packed_size or new_size > room_for(size) {
@@ -94,6 +96,7 @@ pub fn LabelTable.insert(edit self, node: Node, new_hubs: [Node]) {
     }
 
     label[unmoved + earlier] = hub
+    @headers[node].show(codes[hub])
   }
 
   @headers[node].size = new_size
@@ -108,10 +111,10 @@ fn room_for(size: Size) -> Size {
 fn LabelTable.move_to_end(edit self, node: Node, room: Size) {
   if 2 * @hubs.size > 3 * @entry_count + 2 * @headers.size + 1024 { @pack() }
 
-  header = @headers[node]
+  (old_start, size) = (@headers[node].start, @headers[node].size)
   start = @hubs.size - block_size
   @hubs.grow_by(room, 0)
-  @hubs.copy_items(header.start, start, header.size)
+  @hubs.copy_items(old_start, start, size)
   @headers[node].start = start
 }
 

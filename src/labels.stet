@@ -1,9 +1,11 @@
 // Pruned landmark labeling. Each node has two labels: some hubs that it reaches, and some that
 // reach it. Of all the nodes that lie between two nodes, the heaviest is in both their labels, so
 // one leads to the other exactly when they share a hub.
-import ./building
+import hint
+import ./building { Built }
 import ./crossing { Crossing, Side }
 import ./digraph { Digraph }
+import ./header { Bit, Code, Slot, Tags, bit_count, share_bit, share_tag, slot_count }
 import ./intersection { intersect }
 import ./label_table { LabelTable }
 import ./links { Node }
@@ -17,6 +19,9 @@ pub type Labels {
   // How many entries there were when the labels were built, with two for each node added since.
   built_count: Size,
   weights: Weights,
+  // How each hub shows in the sketches.
+  codes: List<Code>,
+  tags: Tags,
   crossing: Crossing = Crossing.new(),
 }
 
@@ -29,23 +34,36 @@ pub spec fn Labels.fit(self, graph: Digraph) -> Bool {
 
 pub fn Labels.of(graph: Digraph) -> Labels {
   weights = Weights.of(graph)
-  (outgoing, incoming) = building.label_tables(graph, weights)
+  Built { outgoing, incoming, codes, tags } = take building.build(graph, weights)
   built_count = outgoing.entry_count + incoming.entry_count
-  Labels { outgoing, incoming, built_count, weights }
+  Labels { outgoing, incoming, built_count, weights, codes, tags }
 }
 
 pub fn Labels.entry_count(self) -> Size { @outgoing.entry_count + @incoming.entry_count }
 
+// The one branch is rarely taken, whatever the answer, so the processor can start on a caller's
+// next queries while this one waits for memory.
 pub simd fn Labels.share_hub(self, from: Node, to: Node) -> Bool {
+  left = @outgoing.headers[from]
+  right = @incoming.headers[to]
+  is_shown = share_tag(left, right)
+  if Int(share_bit(left, right)) > Int(is_shown) { return @labels_intersect(from, to) }
+  is_shown
+}
+
+simd fn Labels.labels_intersect(self, from: Node, to: Node) -> Bool {
+  hint.no_inline()
   intersect(@outgoing.run(from), @incoming.run(to))
 }
 
 // Catches up with a node that has just been added to the graph.
 pub fn Labels.add_node(edit self, node: Node) {
+  slot = Slot(u8(node % slot_count))
+  @codes.push(Code { tag: @tags.next(slot), slot, bit: Bit(u8(node % bit_count)) })
   @outgoing.add_node()
   @incoming.add_node()
-  @outgoing.insert(node, [node])
-  @incoming.insert(node, [node])
+  @outgoing.insert(node, [node], @codes)
+  @incoming.insert(node, [node], @codes)
   @built_count += 2
   @weights.add_node()
 }
@@ -64,6 +82,7 @@ pub fn Labels.cross_edge(edit self, graph: Digraph, from: Node, to: Node) {
       links: graph.successors,
       opposite: @outgoing,
       weights: @weights,
+      codes: @codes,
       near_end: from,
       far_end: to,
     },
@@ -78,6 +97,7 @@ pub fn Labels.cross_edge(edit self, graph: Digraph, from: Node, to: Node) {
       links: graph.predecessors,
       opposite: @incoming,
       weights: @weights,
+      codes: @codes,
       near_end: to,
       far_end: from,
     },

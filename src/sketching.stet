@@ -1,0 +1,203 @@
+// Chooses each hub's code as the labels are built, and draws the sketches. Any choice gives correct
+// answers, but a good one lets the sketches settle several times as many of the hard queries.
+//
+// It works from what the searches found, which includes some entries that are later dropped. Those
+// are true all the same.
+import parallel
+import ./header { Bit, Bits, Code, Header, Slot, Tags, bit_count, no_tag, set_bit, slot_count }
+import ./links { Node }
+import ./searching { Finds }
+
+// What some hubs found in each direction.
+pub data Found { hubs: List<Node>, outgoing: Finds, incoming: Finds }
+
+pub data Sketches { outgoing: List<Header>, incoming: List<Header>, codes: List<Code>, tags: Tags }
+
+// Slots and bits don't depend on each other, so each has a core.
+pub type Sketcher { slots: SlotChooser, bits: BitChooser }
+
+pub fn Sketcher.new(node_count: Size) -> Sketcher {
+  Sketcher {
+    slots: SlotChooser {
+      outgoing: SlotSide.new(node_count),
+      incoming: SlotSide.new(node_count),
+      codes: List.filled(node_count, Code { tag: no_tag, slot: 0, bit: 0 }),
+      tags: Tags.new(),
+    },
+    bits: BitChooser {
+      outgoing: BitSide.new(node_count),
+      incoming: BitSide.new(node_count),
+      chosen: List.filled(node_count, 0),
+    },
+  }
+}
+
+pub fn Sketcher.add(edit self, batch: [Found]) {
+  edit slots = @slots
+  edit bits = @bits
+  _ = parallel.both_complete(
+    () => {
+      for found in batch { slots.add(found) }
+    },
+    () => {
+      for found in batch { bits.add(found) }
+    },
+  )
+}
+
+pub fn Sketcher.finish(take self) -> Sketches {
+  var codes = take @slots.codes
+  for node, edit code in codes { code.bit = @bits.chosen[node] }
+  Sketches {
+    outgoing: with_bits(take @slots.outgoing.headers, @bits.outgoing.bits),
+    incoming: with_bits(take @slots.incoming.headers, @bits.incoming.bits),
+    codes,
+    tags: @slots.tags,
+  }
+}
+
+fn with_bits(take headers: List<Header>, bits: [Bits]) -> List<Header> {
+  headers.parallel_chunks(1 << 14, (first, edit chunk) => {
+    for at, edit header in chunk { header.bits = bits[first + at] }
+  })
+
+  headers
+}
+
+// How many entries ahead a node's state is fetched.
+const lookahead = 24
+
+// When a label has several hubs with one slot, its sketch keeps the nearest, as that's the
+// likeliest to be asked about. So a hub takes the slot where it's least in the way of other near
+// ones.
+type SlotChooser { outgoing: SlotSide, incoming: SlotSide, codes: List<Code>, tags: Tags }
+
+type SlotSide {
+  headers: List<Header>,
+  // How near the hub in each slot is, or 0 if there's none.
+  nearness: List<[u8; slot_count]>,
+}
+
+fn SlotSide.new(node_count: Size) -> SlotSide {
+  SlotSide {
+    headers: List.filled(node_count, Header {}),
+    nearness: List.filled(node_count, [u8(0); slot_count]),
+  }
+}
+
+// Only this many of a hub's nearest nodes, in each direction, have a say in its slot.
+const voter_count = 16
+
+simd fn SlotChooser.add(edit self, found: Found) {
+  for at, hub in found.hubs {
+    // A hub that's in no label but its own can't be shared, so it would waste a tag.
+    if found.outgoing.count(at) + found.incoming.count(at) <= 2 { continue }
+
+    var costs = [u16(0); slot_count]
+    @outgoing.add_costs(edit costs, found.outgoing, at)
+    @incoming.add_costs(edit costs, found.incoming, at)
+
+    // Slots take turns at winning ties, so that their tags last equally long.
+    var best = u32.max_value()
+    for slot in 0..slot_count {
+      cost = if @tags.are_used_up(slot) { u16.max_value() } else { costs[slot] }
+      best = min(best, (u32(cost) << 4) | (u32(slot) ^ u32(at % slot_count)))
+    }
+
+    slot = Slot(u8((best ^ u32(at % slot_count)) % slot_count))
+    code = Code { tag: @tags.next(slot), slot, bit: 0 }
+    @codes[hub] = code
+    if code.tag == no_tag { continue }
+    @outgoing.draw(code, found.outgoing, at)
+    @incoming.draw(code, found.incoming, at)
+  }
+}
+
+inline fn SlotSide.add_costs(self, edit costs: [u16; slot_count], finds: Finds, at: Size) {
+  start = finds.bounds[at]
+  for entry in start..min(finds.bounds[at + 1], start + voter_count) {
+    taken = @nearness[finds.nodes[entry]]
+    nearness = finds.nearness[entry]
+    for slot in 0..slot_count { costs[slot] += min(taken[slot], nearness) }
+  }
+}
+
+inline fn SlotSide.draw(edit self, code: Code, finds: Finds, at: Size) {
+  for entry in finds.bounds[at]..finds.bounds[at + 1] {
+    upcoming = finds.nodes[min(entry + lookahead, finds.nodes.size - 1)]
+    @nearness.prefetch(upcoming)
+    @headers.prefetch(upcoming)
+
+    node = finds.nodes[entry]
+    if finds.nearness[entry] > @nearness[node][code.slot] {
+      @nearness[node][code.slot] = finds.nearness[entry]
+      @headers[node].tags[code.slot] = code.tag
+    }
+  }
+}
+
+// If a outgoing labels and b incoming ones have a bit, it leaves a * b pairs unsettled. So a hub
+// takes the bit for which that grows least. It's often one that most of its labels have already.
+type BitChooser { outgoing: BitSide, incoming: BitSide, chosen: List<Bit> }
+
+type BitSide {
+  bits: List<Bits>,
+  // How many labels have each bit.
+  holders: [F32; bit_count],
+}
+
+fn BitSide.new(node_count: Size) -> BitSide {
+  BitSide { bits: List.filled(node_count, [u8(0); 16]), holders: [0.0; bit_count] }
+}
+
+simd fn BitChooser.add(edit self, found: Found) {
+  var more_out = [F32(0); bit_count], more_in = [F32(0); bit_count]
+  for at, hub in found.hubs {
+    @outgoing.count_lacking(edit more_out, found.outgoing, at)
+    @incoming.count_lacking(edit more_in, found.incoming, at)
+
+    // Floats that aren't negative are in the order of their bits.
+    var best = u32.max_value()
+    for bit in 0..bit_count {
+      cost = more_out[bit] * (@incoming.holders[bit] + more_in[bit])
+        + more_in[bit] * @outgoing.holders[bit]
+      best = min(best, (cost.bits() & 0xffff_ff80) | u32(bit))
+    }
+
+    bit = Bit(u8(best % bit_count))
+    @chosen[hub] = bit
+    @outgoing.draw(bit, more_out[bit], found.outgoing, at)
+    @incoming.draw(bit, more_in[bit], found.incoming, at)
+  }
+}
+
+const bit_in_byte: [u8; bit_count] = bits_in_bytes()
+
+fn bits_in_bytes() -> [u8; bit_count] {
+  var bytes = [u8(0); bit_count]
+  for bit in 0..bit_count { bytes[bit] = u8(1) << (bit / 16) }
+  bytes
+}
+
+// Counts, for each bit, how many of a hub's labels don't have it yet.
+inline fn BitSide.count_lacking(self, edit lacking: [F32; bit_count], finds: Finds, at: Size) {
+  for bit in 0..bit_count { lacking[bit] = 0.0 }
+  end = finds.bounds[at + 1]
+  for start in finds.bounds[at]..end by 255 {
+    var low = [u8(0); 64], high = [u8(0); 64]
+    for entry in start..min(start + 255, end) {
+      @bits.prefetch(finds.nodes[min(entry + lookahead, finds.nodes.size - 1)])
+      bits = @bits[finds.nodes[entry]]
+      for k in 0..64 { low[k] +%= u8(bits[k % 16] & bit_in_byte[k] == 0) }
+      for k in 0..64 { high[k] +%= u8(bits[k % 16] & bit_in_byte[64 + k] == 0) }
+    }
+
+    for k in 0..64 { lacking[k] += F32(low[k]) }
+    for k in 0..64 { lacking[64 + k] += F32(high[k]) }
+  }
+}
+
+inline fn BitSide.draw(edit self, bit: Bit, lacking: F32, finds: Finds, at: Size) {
+  @holders[bit] += lacking
+  for node in finds.nodes[finds.bounds[at]..finds.bounds[at + 1]] { set_bit(edit @bits[node], bit) }
+}
