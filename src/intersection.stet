@@ -3,7 +3,6 @@ import masks
 import ./links { Node }
 
 pub const block_size = 16
-const keys_per_step = 8
 
 // A strictly increasing list, which is the first `size` of `items`. A short one is read as a whole
 // block, so whatever stores one leaves a block of padding after its last, unless it's empty.
@@ -17,10 +16,11 @@ pub inline fn intersect(left: Run, right: Run) -> Bool {
     false
   } else if long.size <= block_size {
     any_in_block(short.nodes(), long)
-  } else if short.size < keys_per_step or long.size > 6 * short.size {
-    any_found(short.nodes(), long.nodes())
   } else {
-    any_merged(short.nodes(), long.nodes())
+    finder = Finder.of(long.nodes())
+    var found: u16 = 0
+    for key in short.nodes() { found |= finder.matches(key) }
+    found != 0
   }
 }
 
@@ -39,40 +39,29 @@ inline fn any_in_block(keys: [Node], run: Run) -> Bool {
   Int(found) & ((1 << run.size) - 1) != 0
 }
 
-// Does a binary search for each key. No branch depends on the nodes, so the searches overlap.
-inline fn any_found(keys: [Node], nodes: [Node]) -> Bool {
-  var found: u16 = 0
-  for key in keys {
-    var at: Size = 0, width = nodes.size
-    while width > block_size {
-      half = width / 2
-      at += half * Int(nodes[at + half] <= key)
-      width -= half
-    }
+// Looks for keys in a list that's longer than a block. The pivots divide it into 16 parts, and
+// reading them fetches all of those at once. No branch depends on the nodes, so searches overlap.
+pub type Finder { nodes: [Node], pivots: [Node; 16], part_size: Size }
 
-    found |= matches(nodes, min(at, nodes.size - block_size), key)
-  }
+pub inline fn Finder.of(nodes: [Node]) -> Finder {
+  require nodes.size > block_size
 
-  found != 0
+  var pivots = [Node(0); 16]
+  for part in 0..15 { pivots[part] = nodes[(part + 1) * nodes.size / 16] }
+  pivots[15] = nodes[nodes.size - 1]
+  Finder { nodes, pivots, part_size: max(nodes.size.ceil_div(16), block_size) }
 }
 
-// Compares some keys with a block, and moves on from whichever ends first. The last step in each
-// list overlaps the one before.
-inline fn any_merged(keys: [Node], nodes: [Node]) -> Bool {
-  require keys.size >= keys_per_step, nodes.size >= block_size
+pub inline fn Finder.has(self, key: Node) -> Bool { @matches(key) != 0 }
 
-  var i: Size = 0, j: Size = 0
-  while (i < keys.size) & (j < nodes.size) {
-    first_key = min(i, keys.size - keys_per_step)
-    at = min(j, nodes.size - block_size)
-    var found: u16 = 0
-    for k in 0..keys_per_step { found |= matches(nodes, at, keys[first_key + k]) }
-    if found != 0 { return true }
-
-    keys_end_first = keys[first_key + keys_per_step - 1] < nodes[at + block_size - 1]
-    i += keys_per_step * Int(keys_end_first)
-    j += block_size * Int(not keys_end_first)
+inline fn Finder.matches(self, key: Node) -> u16 {
+  part = masks.bitmask_x16(lane => @pivots[lane] <= key).count_ones()
+  var at: Size = min(part * @nodes.size / 16, @nodes.size - @part_size), width = @part_size
+  while width > block_size {
+    step = min(width / 2, width - block_size)
+    at += step * Int(@nodes[at + step] <= key)
+    width -= step
   }
 
-  false
+  matches(@nodes, at, key)
 }

@@ -8,8 +8,8 @@ fn padded(nodes: [Node], other: [Node]) -> List<Node> {
 test "two lists intersect just if they share a node, wherever it is" (seed: Int) {
   var rng = random.new(seed), left = List<Node>(), right = List<Node>()
   left_share = [0.02, 0.2, 0.5, 0.9][rng.below(4)]
-  lowest = [0, (1 << 31) - 10, (1 << 32) - 400][rng.below(3)]
-  for node in lowest..lowest + rng.below([12, 40, 401][rng.below(3)]) {
+  lowest = [0, (1 << 31) - 10, (1 << 32) - 700][rng.below(3)]
+  for node in lowest..lowest + rng.below([12, 40, 701][rng.below(3)]) {
     if rng.chance(left_share) { left.push(Node(node)) } else { right.push(Node(node)) }
   }
 
