@@ -10,6 +10,12 @@ pub data Run { items: [Node], size: Size }
 
 pub inline fn Run.nodes(self) -> [Node] { @items[..@size] }
 
+// Starts to fetch its ends, which for most lists is all of it.
+pub inline fn Run.prefetch(self) {
+  @items.prefetch(0)
+  @items.prefetch(@size - 1)
+}
+
 pub inline fn intersect(left: Run, right: Run) -> Bool {
   (short, long) = if left.size <= right.size { (left, right) } else { (right, left) }
   if short.size == 0 {

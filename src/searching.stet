@@ -1,6 +1,6 @@
 // Finds the labels that each hub of a batch belongs in, in one direction. Downstream, the links are
 // the successors and a label has hubs that reach its node. Upstream, every edge is reversed.
-import ./intersection { intersect }
+import ./intersection { Run, intersect }
 import ./links { Links, Node }
 import ./shards { Shard, run_of }
 
@@ -25,43 +25,147 @@ pub data Finds {
 
 pub inline fn Finds.count(self, at: Size) -> Int { @bounds[at + 1] - @bounds[at] }
 
+// A search gets to a node. Its hub is given by its place in the group.
+type Visit { node: Node, member: u32 }
+
+// Most searches are a few steps long, and alone they would mostly wait for memory. So a group of
+// them advances in step, a link at a time, and each stage fetches what it needs for many visits at
+// once.
+type Group {
+  frontier: List<Visit> = [],
+  next_frontier: List<Visit> = [],
+  candidates: List<Visit> = [],
+  seen: VisitSet = VisitSet { keys: [], size: 0 },
+  // The visits that weren't blocked, with their nearness.
+  passed: List<(Visit, u8)> = [],
+}
+
+// Groups are sized to make about this many visits, so that their lists stay in the cache.
+const visits_per_group = 2048
+const visits_per_stage = 128
+
 // Searches from each hub. A search doesn't enter a heavier node, or one whose label shows that a
 // hub of an earlier batch lies between. It returns none if it finds more than `limit` nodes in all.
-pub simd fn search(direction: Direction, hubs: [Node], limit: Int) -> Finds? {
-  var bounds: List<Size> = [0], nodes = List<Node>(), nearness = List<u8>()
-  var queue = List<Node>()
-  var seen = List<u64>.filled(direction.ranks.size.ceil_div(64), 0)
-  for hub in hubs {
-    rank = direction.ranks[hub]
-    ahead = run_of(direction.opposite, hub)
-    queue.clear()
-    queue.push(hub)
-
-    var next = 0, level_end = 1, level_nearness: u8 = 128
-    while next < queue.size {
-      if next == level_end {
-        (level_end, level_nearness) = (queue.size, max(level_nearness / 2, 1))
-      }
-
-      node = queue[next]
-      next += 1
-      if ahead.size > 0 and intersect(ahead, run_of(direction.labels, node)) { continue }
-
-      nodes.push(node)
-      nearness.push(level_nearness)
-      for target in direction.links.row(node) {
-        bit = u64(1) << (target % 64)
-        if direction.ranks[target] > rank and seen[target / 64] & bit == 0 {
-          seen[target / 64] |= bit
-          queue.push(target)
-        }
-      }
-    }
-
-    if nodes.size > limit { return none }
-    for node in queue { seen[node / 64] = 0 }
-    bounds.push(nodes.size)
+pub fn search(direction: Direction, hubs: [Node], limit: Int) -> Finds? {
+  var finds = Finds { bounds: [0], nodes: [], nearness: [] }, group = Group {}
+  var done = 0, group_size = 4
+  while done < hubs.size {
+    members = hubs[done..min(done + group_size, hubs.size)]
+    if not group.search(direction, members, limit - finds.nodes.size) { return none }
+    finds.add(group.passed, members.size)
+    done += members.size
+    group_size = (members.size * visits_per_group / (members.size + group.seen.size)).clamp(
+      1,
+      4 * members.size,
+    )
   }
 
-  Finds { bounds, nodes, nearness }
+  finds
+}
+
+// Returns false if it gave up at the limit.
+simd fn Group.search(edit self, direction: Direction, hubs: [Node], limit: Int) -> Bool {
+  ranks = hubs.map(hub => direction.ranks[hub])
+  aheads = hubs.map(hub => run_of(direction.opposite, hub))
+  for ahead in aheads { ahead.prefetch() }
+  @seen.clear(min(direction.ranks.size, visits_per_group))
+  @passed.clear()
+  @frontier.clear()
+  for member, hub in hubs { @frontier.push(Visit { node: hub, member: u32(member) }) }
+
+  var nearness: u8 = 128
+  while not @frontier.is_empty() {
+    @next_frontier.clear()
+    for visits in @frontier.chunks(visits_per_stage) {
+      for visit in visits {
+        run_of(direction.labels, visit.node).prefetch()
+        direction.links.prefetch_row(visit.node)
+      }
+
+      @candidates.clear()
+      for visit in visits {
+        if intersect(aheads[visit.member], run_of(direction.labels, visit.node)) { continue }
+        @passed.push((visit, nearness))
+        for node in direction.links.row(visit.node) {
+          @candidates.push(Visit { node, member: visit.member })
+        }
+      }
+
+      keep_lighter(edit @candidates, direction.ranks, ranks)
+      @seen.keep_new(@candidates, edit @next_frontier)
+    }
+
+    if @passed.size > limit { return false }
+    swap(edit @frontier, edit @next_frontier)
+    nearness = max(nearness / 2, 1)
+  }
+
+  true
+}
+
+// Keeps the visits to nodes that are lighter than their hubs, with no branch to wait for a rank.
+fn keep_lighter(edit visits: List<Visit>, ranks: [u32], hub_ranks: [u32]) {
+  var kept = 0
+  for at in 0..visits.size {
+    visit = visits[at]
+    visits[kept] = visit
+    kept += Int(ranks[visit.node] > hub_ranks[visit.member])
+  }
+
+  visits.truncate(kept)
+}
+
+// Adds a group's visits, sorted by hub.
+fn Finds.add(edit self, passed: [(Visit, u8)], hub_count: Size) {
+  var places = List<Size>.filled(hub_count, 0)
+  for (visit, _) in passed { places[visit.member] += 1 }
+
+  var end = @nodes.size
+  for edit place in places {
+    (place, end) = (end, end + place)
+    @bounds.push(end)
+  }
+
+  @nodes.grow_to(end, 0)
+  @nearness.grow_to(end, 0)
+  for (visit, nearness) in passed {
+    edit place = places[visit.member]
+    @nodes[place] = visit.node
+    @nearness[place] = nearness
+    place += 1
+  }
+}
+
+// A hash table with linear probing, which is at most half full. An empty place has 0.
+type VisitSet { keys: List<u64>, size: Size }
+
+fn VisitSet.clear(edit self, expected_size: Size) {
+  @keys.clear()
+  @keys.grow_to(1 << u64(2 * expected_size + 1).bit_width(), 0)
+  @size = 0
+}
+
+// Adds some visits, and pushes those that it didn't have to `new_visits`.
+fn VisitSet.keep_new(edit self, visits: [Visit], edit new_visits: List<Visit>) {
+  if 2 * (@size + visits.size) > @keys.size {
+    old_keys = @keys.take()
+    @keys.grow_to(2 << u64(2 * (@size + visits.size)).bit_width(), 0)
+    for key in old_keys {
+      if key != 0 { _ = add_key(edit @keys, key) }
+    }
+  }
+
+  for visit in visits {
+    if add_key(edit @keys, ((u64(visit.member) + 1) << 32) | u64(visit.node)) {
+      new_visits.push(visit)
+      @size += 1
+    }
+  }
+}
+
+// Returns whether the key is new.
+inline fn add_key(edit keys: [u64], key: u64) -> Bool {
+  var at = Int((key *% 0x9e37_79b9_7f4a_7c15).mul_high(u64(keys.size)))
+  while (keys[at] != 0) & (keys[at] != key) { at = (at + 1) & (keys.size - 1) }
+  replace(edit keys[at], key) == 0
 }
