@@ -152,6 +152,7 @@ pub fn Index.add_edge(edit self, from: Int, to: Int) -> ignorable Bool fails Unk
   }
 
   (source, target) = checked_ends(from, to, @node_count())
+  @labels.prefetch_ends(source, target)
   @graph.add_edge(source, target)
   if @labels.share_hub(source, target) { return false }
   @labels.cross_edge(@graph, source, target)

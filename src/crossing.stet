@@ -6,6 +6,7 @@
 // for each.
 import masks
 import ./header { Code }
+import ./intersection { Finder, block_size }
 import ./label_table { LabelTable }
 import ./links { Links, Node }
 import ./ranking { Weights }
@@ -29,12 +30,16 @@ pub type Crossing {
   // For each hub, the members that a label can do without if it has that hub. They're all empty
   // between calls.
   blocked_by: List<Members>,
+  // The hubs that block any.
+  blockers: List<Node>,
   // The nodes to visit, each with the members that got as far as the node before it.
   pending: List<(Node, Members)>,
   gained: List<Node>,
 }
 
-pub fn Crossing.new() -> Crossing { Crossing { blocked_by: [], pending: [], gained: [] } }
+pub fn Crossing.new() -> Crossing {
+  Crossing { blocked_by: [], blockers: [], pending: [], gained: [] }
+}
 
 // Spreads some hubs of the near end's label, which are in increasing order. It gives up once the
 // labels have more than `limit` entries.
@@ -44,44 +49,74 @@ pub fn Crossing.spread(edit self, edit labels: LabelTable, side: Side, hubs: [No
   for group in hubs.chunks(group_size) {
     members = @mark_blockers(labels, side, group)
     @flood(edit labels, side, group, members, limit)
-    for other in side.opposite.label(side.far_end) { @blocked_by[other] = 0 }
-    for hub in group {
-      for other in side.opposite.label(hub) { @blocked_by[other] = 0 }
-      @blocked_by[hub] = 0
-    }
+    for blocker in @blockers { @blocked_by[blocker] = 0 }
+    @blockers.clear()
   }
 }
 
-// Fills in `blocked_by`, and returns the members that nothing blocks on their way to the edge.
-fn Crossing.mark_blockers(edit self, labels: LabelTable, side: Side, group: [Node]) -> Members {
-  // Whatever is ahead of the edge comes between the members and the nodes that it leads to.
+// Finds the blockers, and returns the members that nothing blocks on their way to the edge.
+simd fn Crossing.mark_blockers(
+  edit self,
+  labels: LabelTable,
+  side: Side,
+  group: [Node],
+) -> Members {
   var weights = [0; group_size]
-  for at, hub in group { weights[at] = side.weights.at(hub) }
+  for at, hub in group {
+    weights[at] = side.weights.at(hub)
+    side.opposite.run(hub).prefetch()
+  }
+
+  // Whatever is ahead of the edge comes between the members and the nodes that it leads to.
   for other in side.opposite.label(side.far_end) {
     weight = side.weights.at(other)
-    for at in 0..group.size { @blocked_by[other] |= Members(weights[at] < weight) << at }
+    var lighter: Members = 0
+    for at in 0..group.size { lighter |= Members(weights[at] < weight) << at }
+    if lighter != 0 { @mark([other], lighter) }
   }
 
-  // So does whatever a member led to already.
-  var members: Members = 0
-  for at, hub in group {
-    members |= Members(1) << at
-    for other in side.opposite.label(hub) { @blocked_by[other] |= Members(other != hub) << at }
-  }
-
-  members &= ~@blocked(labels.label(side.near_end))
+  // So does whatever a member led to already. That includes itself, once it's past the edge.
+  for at, hub in group { @mark(side.opposite.label(hub), Members(1) << at) }
+  for at, hub in group { @blocked_by[hub] &= ~(Members(1) << at) }
+  members = @passing(labels.label(side.near_end), Members.max_value() >> (group_size - group.size))
   for at, hub in group { @blocked_by[hub] |= Members(1) << at }
   members
 }
 
-inline fn Crossing.blocked(self, label: [Node]) -> Members {
-  var members: Members = 0
-  for hub in label { members |= @blocked_by[hub] }
-  members
+inline fn Crossing.mark(edit self, hubs: [Node], members: Members) {
+  var count = @blockers.size
+  @blockers.grow_by(hubs.size, 0)
+  edit blockers = @blockers[..]
+  edit blocked_by = @blocked_by[..]
+  for hub in hubs {
+    blockers[count] = hub
+    count += Int(blocked_by[hub] == 0)
+    blocked_by[hub] |= members
+  }
+
+  @blockers.truncate(count)
 }
 
+// Those of the members that nothing in the label blocks.
+inline fn Crossing.passing(self, label: [Node], members: Members) -> Members {
+  var blocked: Members = 0
+  if label.size > 4 * @blockers.size + block_size {
+    finder = Finder.of(label)
+    for blocker in @blockers {
+      blocked |= @blocked_by[blocker] * Members(finder.has(blocker))
+    }
+  } else {
+    for hub in label { blocked |= @blocked_by[hub] }
+  }
+
+  members & ~blocked
+}
+
+// How many visits ahead a label is fetched.
+const lookahead = 4
+
 // Each member blocks itself, so a node that's met again gains nothing, and a loop is followed once.
-fn Crossing.flood(
+simd fn Crossing.flood(
   edit self,
   edit labels: LabelTable,
   side: Side,
@@ -91,12 +126,24 @@ fn Crossing.flood(
 ) {
   @pending.clear()
   @pending.push((side.far_end, members))
-  var next = 0
+  var next = 0, fetched = 0
   while next < @pending.size and labels.entry_count <= limit {
+    while fetched < min(next + lookahead, @pending.size) {
+      labels.prefetch_label(@pending[fetched].0)
+      side.links.prefetch_row(@pending[fetched].0)
+      fetched += 1
+    }
+
     (node, arrived) = @pending[next]
     next += 1
-    passing = arrived & ~@blocked(labels.label(node))
+    passing = @passing(labels.label(node), arrived)
     if passing == 0 { continue }
+
+    for target in side.links.row(node) {
+      labels.headers.prefetch(target)
+      side.links.prefetch_start(target)
+      @pending.push((target, passing))
+    }
 
     @gained.clear()
     var rest = passing
@@ -106,6 +153,5 @@ fn Crossing.flood(
     }
 
     labels.insert(node, @gained, side.codes)
-    for target in side.links.row(node) { @pending.push((target, passing)) }
   }
 }

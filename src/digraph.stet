@@ -32,6 +32,10 @@ pub fn Digraph.add_node(edit self) {
 
 // Does nothing if the edge is there already.
 pub fn Digraph.add_edge(edit self, from: Node, to: Node) {
+  // If the edge brings new hubs, they go along these next.
+  @successors.prefetch_row(to)
+  @predecessors.prefetch_row(from)
+
   if @has_edge(from, to) { return }
   @successors.push(from, to)
   @predecessors.push(to, from)

@@ -11,6 +11,8 @@ pub type LabelTable {
   hubs: List<Node>,
   // Labels before this place have no room to grow. One that has to is moved to the end.
   packed_size: Size,
+  // How many places they have left behind.
+  unused_count: Size = 0,
   pub readonly entry_count: Size,
 }
 
@@ -75,6 +77,14 @@ pub inline fn LabelTable.run(self, node: Node) -> Run {
   Run { items: @hubs[header.start..], size: header.size }
 }
 
+// Starts to fetch a label, or the first 256 hubs of a longer one.
+pub inline fn LabelTable.prefetch_label(self, node: Node) {
+  header = @headers[node]
+  for at in 0..min(header.size, 256) + block_size by block_size {
+    @hubs.prefetch(header.start + at)
+  }
+}
+
 // Adds a node whose label is empty.
 pub fn LabelTable.add_node(edit self) { @headers.push(Header {}) }
 
@@ -90,17 +100,27 @@ pub fn LabelTable.insert(edit self, node: Node, new_hubs: [Node], codes: [Code])
   edit label = @hubs[start..start + new_size]
   var unmoved = size
   for earlier, hub in reverse new_hubs {
-    while unmoved > 0 and label[unmoved - 1] > hub {
-      label[unmoved + earlier] = label[unmoved - 1]
-      unmoved -= 1
-    }
-
-    label[unmoved + earlier] = hub
+    place = place_of(hub, label[..unmoved])
+    label.copy_items(place, place + earlier + 1, unmoved - place)
+    label[place + earlier] = hub
+    unmoved = place
     @headers[node].show(codes[hub])
   }
 
   @headers[node].size = new_size
   @entry_count += new_hubs.size
+}
+
+// How many of the label's hubs come before this one.
+inline fn place_of(hub: Node, label: [Node]) -> Size {
+  var at: Size = 0, width = label.size
+  while width > 1 {
+    half = width / 2
+    at += half * Int(label[at + half - 1] < hub)
+    width -= half
+  }
+
+  at + Int(width == 1 and label[at] < hub)
 }
 
 // The room that a label has once it has been moved: 4, 6, 8, 12, 16, 24 and so on.
@@ -109,26 +129,38 @@ fn room_for(size: Size) -> Size {
 }
 
 fn LabelTable.move_to_end(edit self, node: Node, room: Size) {
-  if 2 * @hubs.size > 3 * @entry_count + 2 * @headers.size + 1024 { @pack() }
+  if 2 * @unused_count > @entry_count + @headers.size + 1024 { @pack() }
 
   (old_start, size) = (@headers[node].start, @headers[node].size)
+  @unused_count += if old_start < @packed_size { size } else { room_for(size) }
   start = @hubs.size - block_size
   @hubs.grow_by(room, 0)
   @hubs.copy_items(old_start, start, size)
   @headers[node].start = start
 }
 
-// Drops the space that moved labels have left behind.
+// Drops the places that moved labels have left behind. Those labels keep their room, since they're
+// the likeliest to grow again.
 fn LabelTable.pack(edit self) {
-  var hubs = List<Node>()
-  hubs.reserve_exact(@entry_count + @entry_count / 2 + block_size)
-  for edit header in @headers {
-    start = hubs.size
-    hubs.extend(@hubs[header.start..header.start + header.size])
-    header.start = start
+  var hubs = List<Node>(), moved = List<Size>()
+  hubs.reserve_exact(@hubs.size)
+  for node, edit header in @headers {
+    if header.start < @packed_size {
+      start = replace(edit header.start, hubs.size)
+      hubs.extend(@hubs[start..start + header.size])
+    } else {
+      moved.push(node)
+    }
   }
 
   @packed_size = hubs.size
+  for node in moved {
+    edit header = @headers[node]
+    start = replace(edit header.start, hubs.size)
+    hubs.extend(@hubs[start..start + room_for(header.size)])
+  }
+
   hubs.grow_by(block_size, 0)
   @hubs = hubs
+  @unused_count = 0
 }

@@ -68,6 +68,14 @@ pub fn Labels.add_node(edit self, node: Node) {
   @weights.add_node()
 }
 
+// Starts to fetch what an edge's addition reads first, so that those waits overlap.
+pub fn Labels.prefetch_ends(self, from: Node, to: Node) {
+  for node in [from, to] {
+    @outgoing.run(node).prefetch()
+    @incoming.run(node).prefetch()
+  }
+}
+
 // Catches up with an edge that has just been added to the graph. Only the hubs that had got as far
 // as one of its ends can cross it, and only those that are heavier than the other end, and weren't
 // connected to it yet.

@@ -99,6 +99,8 @@ pub inline fn Links.row(self, node: Node) -> [Node] {
   if @starts[node] & 1 == 0 { @packed_row(node) } else { @grown_row(node) }
 }
 
+pub inline fn Links.prefetch_start(self, node: Node) { @starts.prefetch(node) }
+
 pub inline fn Links.prefetch_row(self, node: Node) { @targets.prefetch(@starts[node] >> 1) }
 
 inline fn Links.packed_row(self, node: Node) -> [Node] {
