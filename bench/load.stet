@@ -40,13 +40,14 @@ fn measure(name: Str, take graph: Graph) {
   })
 
   rng.shuffle(edit later)
-  near = near_pairs(graph, query_count / 2, edit rng)
+  var near = near_pairs(graph, query_count / 2, edit rng)
   var pairs = List.filled_by(query_count, at => {
     if at % 2 == 0 { return near[at / 2] }
     (u32(rng.below(graph.node_count)), u32(rng.below(graph.node_count)))
   })
 
   rng.shuffle(edit pairs)
+  near = copy near[..path_count]
 
   started = Clock.monotonic()
   var index = Index.build(graph.node_count, graph.edges)
@@ -54,7 +55,7 @@ fn measure(name: Str, take graph: Graph) {
   built_entries = index.entry_count()
   yes_count = pairs.count(((from, to)) => index.reaches(from, to))
   queried = Clock.monotonic()
-  steps = near[..path_count].sum(((from, to)) => {
+  steps = near.sum(((from, to)) => {
     (index.path(from, to) else panic("near pairs are connected")).size - 1
   })
 

@@ -25,10 +25,18 @@ const max_jobs = 64
 // Both labels of every node, for the hubs of some batches.
 type Draft { outgoing: List<Shard>, incoming: List<Shard> }
 
-pub data Built { outgoing: LabelTable, incoming: LabelTable, codes: List<Code>, tags: Tags }
+pub data Built {
+  outgoing: LabelTable,
+  incoming: LabelTable,
+  codes: List<Code>,
+  tags: Tags,
+  weights: Weights,
+}
 
-pub fn build(graph: Digraph, weights: Weights) -> Built {
+pub fn build(graph: Digraph) -> Built {
   node_count = graph.node_count()
+  var (weights, sketcher) =
+    parallel.both_complete(() => Weights.of(graph), () => Sketcher.new(node_count))
   var hubs = List.filled_by(node_count, node => Node(node))
   parallel.sort_by_int(edit hubs, hub => -weights.at(hub))
   var ranks = List<u32>.filled(node_count, 0)
@@ -36,7 +44,7 @@ pub fn build(graph: Digraph, weights: Weights) -> Built {
 
   empty = List.filled(shard_count(node_count), Shard.empty())
   var draft = Draft { outgoing: empty, incoming: empty }, done = 0, batch_size = 1
-  var sketcher = Sketcher.new(node_count), unsketched = List<Found>()
+  var unsketched = List<Found>()
   while done < node_count {
     size = min(batch_size, node_count - done)
 
@@ -63,6 +71,7 @@ pub fn build(graph: Digraph, weights: Weights) -> Built {
     incoming: LabelTable.of(take sketches.incoming, take draft.incoming, is_hub),
     codes: take sketches.codes,
     tags: sketches.tags,
+    weights,
   }
 }
 

@@ -25,7 +25,15 @@ pub inline fn intersect(left: Run, right: Run) -> Bool {
   } else {
     finder = Finder.of(long.nodes())
     var found: u16 = 0
-    for key in short.nodes() { found |= finder.matches(key) }
+    keys = short.nodes()
+    var at = 0
+    while at < keys.size and keys[at] < long.items[0] { at += 1 }
+    last = long.items[long.size - 1]
+    while at < keys.size and keys[at] <= last {
+      found |= finder.matches(keys[at])
+      at += 1
+    }
+
     found != 0
   }
 }
@@ -55,7 +63,11 @@ pub inline fn Finder.of(nodes: [Node]) -> Finder {
   var pivots = [Node(0); 16]
   for part in 0..15 { pivots[part] = nodes[(part + 1) * nodes.size / 16] }
   pivots[15] = nodes[nodes.size - 1]
-  Finder { nodes, pivots, part_size: max(nodes.size.ceil_div(16), block_size) }
+  Finder {
+    nodes,
+    pivots,
+    part_size: 1 << u64(max((nodes.size - 1) / 16, block_size - 1)).bit_width(),
+  }
 }
 
 pub inline fn Finder.has(self, key: Node) -> Bool { @matches(key) != 0 }
@@ -64,9 +76,8 @@ inline fn Finder.matches(self, key: Node) -> u16 {
   part = masks.bitmask_x16(lane => @pivots[lane] <= key).count_ones()
   var at: Size = min(part * @nodes.size / 16, @nodes.size - @part_size), width = @part_size
   while width > block_size {
-    step = min(width / 2, width - block_size)
-    at += step * Int(@nodes[at + step] <= key)
-    width -= step
+    width /= 2
+    at += width & -Int(@nodes[at + width] <= key)
   }
 
   matches(@nodes, at, key)

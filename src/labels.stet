@@ -33,8 +33,7 @@ pub spec fn Labels.fit(self, graph: Digraph) -> Bool {
 }
 
 pub fn Labels.of(graph: Digraph) -> Labels {
-  weights = Weights.of(graph)
-  Built { outgoing, incoming, codes, tags } = take building.build(graph, weights)
+  Built { outgoing, incoming, codes, tags, weights } = take building.build(graph)
   built_count = outgoing.entry_count + incoming.entry_count
   Labels { outgoing, incoming, built_count, weights, codes, tags }
 }

@@ -41,32 +41,55 @@ fn exponent(worth: F64) -> u16 { u16(worth.bits() >> 52) }
 // A node on the way down, with how many of its links have been followed, and what they brought.
 type Visit { node: Node, followed: Size, total: F64 }
 
-const unseen = -1.0
-
 // Estimates how many nodes lie ahead of each node, counting itself. A node's total is divided among
 // the nodes that link to it, so none is counted twice, and a node that can be bypassed gets less. A
 // link that closes a loop brings nothing.
 fn shares_ahead(links: Links, back_links: Links) -> List<F64> {
-  var totals = List.filled(links.node_count(), unseen), trail = List<Visit>()
+  // A node's share is negative until it's visited, and then 0 until its total is known.
+  var totals = List.filled(links.node_count(), 0.0), shares = List.filled(links.node_count(), -1.0)
+
+  // The order of the visits only matters on the way to a loop. Other nodes can be done as soon as
+  // their links are, and if those go to higher numbers, one sweep does it much faster than a
+  // search.
+  for node in reverse 0..links.node_count() {
+    var total = 1.0, lowest = 0.0
+    for next in links.row(Node(node)) {
+      total += shares[next]
+      lowest = min(lowest, shares[next])
+    }
+
+    if lowest == 0.0 {
+      (totals[node], shares[node]) = (total, total / F64(back_links.row(Node(node)).size))
+    }
+  }
+
+  var trail = List<Visit>()
   for root in 0..links.node_count() {
-    if totals[root] != unseen { continue }
+    if shares[root] >= 0.0 { continue }
     var node = Node(root), followed: Size = 0, total = 1.0
-    totals[node] = 0.0
     loop {
       row = links.row(node)
-      while followed < row.size and totals[row[followed]] != unseen {
-        total += totals[row[followed]] / F64(back_links.row(row[followed]).size)
+      if followed == 0 {
+        shares[node] = 0.0
+        for next in row.first_items(8) {
+          links.prefetch_row(next)
+          shares.prefetch(next)
+        }
+      }
+
+      while followed < row.size and shares[row[followed]] >= 0.0 {
+        total += shares[row[followed]]
         followed += 1
       }
 
       if followed < row.size {
-        trail.push(Visit { node, followed, total })
+        trail.push(Visit { node, followed: followed + 1, total })
         (node, followed, total) = (row[followed], 0, 1.0)
-        totals[node] = 0.0
       } else {
-        totals[node] = total
+        share = total / F64(back_links.row(node).size)
+        (totals[node], shares[node]) = (total, share)
         visit = trail.pop() else break
-        (node, followed, total) = (visit.node, visit.followed, visit.total)
+        (node, followed, total) = (visit.node, visit.followed, visit.total + share)
       }
     }
   }

@@ -19,8 +19,8 @@ pub type Sketcher { slots: SlotChooser, bits: BitChooser }
 pub fn Sketcher.new(node_count: Size) -> Sketcher {
   Sketcher {
     slots: SlotChooser {
-      outgoing: SlotSide.new(node_count),
-      incoming: SlotSide.new(node_count),
+      outgoing: blank_headers(node_count),
+      incoming: blank_headers(node_count),
       codes: List.filled(node_count, Code { tag: no_tag, slot: 0, bit: 0 }),
       tags: Tags.new(),
     },
@@ -30,6 +30,11 @@ pub fn Sketcher.new(node_count: Size) -> Sketcher {
       chosen: List.filled(node_count, 0),
     },
   }
+}
+
+// Each is written to, so that the system provides its memory now.
+fn blank_headers(node_count: Size) -> List<Header> {
+  parallel.filled_by(node_count, node => Header { start: node })
 }
 
 pub fn Sketcher.add(edit self, batch: [Found]) {
@@ -49,8 +54,8 @@ pub fn Sketcher.finish(take self) -> Sketches {
   var codes = take @slots.codes
   for node, edit code in codes { code.bit = @bits.chosen[node] }
   Sketches {
-    outgoing: with_bits(take @slots.outgoing.headers, @bits.outgoing.bits),
-    incoming: with_bits(take @slots.incoming.headers, @bits.incoming.bits),
+    outgoing: with_bits(take @slots.outgoing, @bits.outgoing.bits),
+    incoming: with_bits(take @slots.incoming, @bits.incoming.bits),
     codes,
     tags: @slots.tags,
   }
@@ -70,20 +75,11 @@ const lookahead = 24
 // When a label has several hubs with one slot, its sketch keeps the nearest, as that's the
 // likeliest to be asked about. So a hub takes the slot where it's least in the way of other near
 // ones.
-type SlotChooser { outgoing: SlotSide, incoming: SlotSide, codes: List<Code>, tags: Tags }
+type SlotChooser { outgoing: List<Header>, incoming: List<Header>, codes: List<Code>, tags: Tags }
 
-type SlotSide {
-  headers: List<Header>,
-  // How near the hub in each slot is, or 0 if there's none.
-  nearness: List<[u8; slot_count]>,
-}
-
-fn SlotSide.new(node_count: Size) -> SlotSide {
-  SlotSide {
-    headers: List.filled(node_count, Header {}),
-    nearness: List.filled(node_count, [u8(0); slot_count]),
-  }
-}
+// How near the hub in each slot is, or 0 if there's none. That's kept in the place of the header's
+// bits, until those are copied in at the end.
+inline fn nearness_in(header: Header) -> edit [u8; slot_count] { header.bits }
 
 // Only this many of a hub's nearest nodes, in each direction, have a say in its slot.
 const voter_count = 16
@@ -94,8 +90,8 @@ simd fn SlotChooser.add(edit self, found: Found) {
     if found.outgoing.count(at) + found.incoming.count(at) <= 2 { continue }
 
     var costs = [u16(0); slot_count]
-    @outgoing.add_costs(edit costs, found.outgoing, at)
-    @incoming.add_costs(edit costs, found.incoming, at)
+    add_costs(edit costs, @outgoing, found.outgoing, at)
+    add_costs(edit costs, @incoming, found.incoming, at)
 
     // Slots take turns at winning ties, so that their tags last equally long.
     var best = u32.max_value()
@@ -108,31 +104,32 @@ simd fn SlotChooser.add(edit self, found: Found) {
     code = Code { tag: @tags.next(slot), slot, bit: 0 }
     @codes[hub] = code
     if code.tag == no_tag { continue }
-    @outgoing.draw(code, found.outgoing, at)
-    @incoming.draw(code, found.incoming, at)
+    draw_tag(edit @outgoing, code, found.outgoing, at)
+    draw_tag(edit @incoming, code, found.incoming, at)
   }
 }
 
-inline fn SlotSide.add_costs(self, edit costs: [u16; slot_count], finds: Finds, at: Size) {
+inline fn add_costs(edit costs: [u16; slot_count], headers: [Header], finds: Finds, at: Size) {
   start = finds.bounds[at]
   for entry in start..min(finds.bounds[at + 1], start + voter_count) {
-    taken = @nearness[finds.nodes[entry]]
+    taken = nearness_in(headers[finds.nodes[entry]])
     nearness = finds.nearness[entry]
     for slot in 0..slot_count { costs[slot] += min(taken[slot], nearness) }
   }
 }
 
-inline fn SlotSide.draw(edit self, code: Code, finds: Finds, at: Size) {
+inline fn draw_tag(edit headers: [Header], code: Code, finds: Finds, at: Size) {
   for entry in finds.bounds[at]..finds.bounds[at + 1] {
-    upcoming = finds.nodes[min(entry + lookahead, finds.nodes.size - 1)]
-    @nearness.prefetch(upcoming)
-    @headers.prefetch(upcoming)
-
-    node = finds.nodes[entry]
-    if finds.nearness[entry] > @nearness[node][code.slot] {
-      @nearness[node][code.slot] = finds.nearness[entry]
-      @headers[node].tags[code.slot] = code.tag
+    headers.prefetch(finds.nodes[min(entry + lookahead, finds.nodes.size - 1)])
+    edit header = headers[finds.nodes[entry]]
+    taken = nearness_in(header)[code.slot]
+    header.tags[code.slot] = if finds.nearness[entry] > taken {
+      code.tag
+    } else {
+      header.tags[code.slot]
     }
+
+    nearness_in(edit header)[code.slot] = max(taken, finds.nearness[entry])
   }
 }
 
