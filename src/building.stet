@@ -82,22 +82,22 @@ fn Draft.add(edit self, hubs: [Node], graph: Digraph, ranks: [u32]) -> List<Foun
   var batch = copy hubs
   numbers.sort_u32s(edit batch)
   jobs = divided(batch, graph)
-  limit = if batch.size == 1 {
-    ranks.size
-  } else {
-    (4 * ranks.size + @entry_count()) / min(jobs.size, 8)
-  }
 
+  // One hub finds each node at most once in each direction, so a batch of one is never refused.
+  limit = 4 * ranks.size + @entry_count()
+  job_limit = max(ranks.size, limit / min(jobs.size, 8))
   upstream = Direction { links: graph.predecessors, ranks, labels: @outgoing, opposite: @incoming }
   downstream = Direction { links: graph.successors, ranks, labels: @incoming, opposite: @outgoing }
   results = parallel.map(jobs, job => {
-    outgoing = try search(upstream, job, limit)
-    incoming = try search(downstream, job, limit)
+    outgoing = try search(upstream, job, job_limit)
+    incoming = try search(downstream, job, job_limit)
     some(Found { hubs: job, outgoing, incoming })
   })
 
   var found = List<Found>()
   for result in take results { found.push(try result) }
+  if found.sum(job => job.outgoing.nodes.size + job.incoming.nodes.size) > 2 * limit { return none }
+
   @absorb(Draft {
     outgoing: gathered(found, ranks.size, job => job.outgoing),
     incoming: gathered(found, ranks.size, job => job.incoming),

@@ -36,6 +36,7 @@ type Group {
   next_frontier: List<Visit> = [],
   candidates: List<Visit> = [],
   seen: VisitSet = VisitSet { keys: [], size: 0 },
+  marks: Marks = Marks {},
   // The visits that weren't blocked, with their nearness.
   passed: List<(Visit, u8)> = [],
 }
@@ -71,9 +72,9 @@ simd fn Group.search(edit self, direction: Direction, hubs: [Node], limit: Int) 
   @seen.clear(min(direction.ranks.size, visits_per_group))
   @passed.clear()
   @frontier.clear()
-  for member, hub in hubs { @frontier.push(Visit { node: hub, member: u32(member) }) }
+  for at, hub in hubs { @frontier.push(Visit { node: hub, member: u32(at) }) }
 
-  var nearness: u8 = 128
+  var nearness: u8 = 128, member: u32 = 0
   while not @frontier.is_empty() {
     @next_frontier.clear()
     for visits in @frontier.chunks(visits_per_stage) {
@@ -84,7 +85,19 @@ simd fn Group.search(edit self, direction: Direction, hubs: [Node], limit: Int) 
 
       @candidates.clear()
       for visit in visits {
-        if intersect(aheads[visit.member], run_of(direction.labels, visit.node)) { continue }
+        if visit.member != member {
+          @marks.clear(aheads[member])
+          member = visit.member
+        }
+
+        if @marks.intersect(
+          aheads[member],
+          run_of(direction.labels, visit.node),
+          direction.ranks.size,
+        ) {
+          continue
+        }
+
         @passed.push((visit, nearness))
         for node in direction.links.row(visit.node) {
           @candidates.push(Visit { node, member: visit.member })
@@ -92,7 +105,8 @@ simd fn Group.search(edit self, direction: Direction, hubs: [Node], limit: Int) 
       }
 
       keep_lighter(edit @candidates, direction.ranks, ranks)
-      @seen.keep_new(@candidates, edit @next_frontier)
+      @seen.keep_new(edit @candidates)
+      @next_frontier.extend(@candidates)
     }
 
     if @passed.size > limit { return false }
@@ -100,6 +114,7 @@ simd fn Group.search(edit self, direction: Direction, hubs: [Node], limit: Int) 
     nearness = max(nearness / 2, 1)
   }
 
+  @marks.clear(aheads[member])
   true
 }
 
@@ -136,31 +151,63 @@ fn Finds.add(edit self, passed: [(Visit, u8)], hub_count: Size) {
   }
 }
 
-// A hash table with linear probing, which is at most half full. An empty place has 0.
+// Speeds up a series of intersections with one list, by giving each of its nodes a bit.
+type Marks { bits: List<u64> = [], is_set: Bool = false, compared_count: Size = 0 }
+
+// The bits are only set once the series has cost about as much as that does.
+inline fn Marks.intersect(edit self, ahead: Run, label: Run, node_count: Size) -> Bool {
+  if ahead.size <= 8 or label.size > 3 * ahead.size { return intersect(ahead, label) }
+  if not @is_set {
+    @compared_count += label.size + 8
+    if 3 * @compared_count < ahead.size { return intersect(ahead, label) }
+    @bits.grow_to(node_count.ceil_div(64), 0)
+    for hub in ahead.nodes() { @bits[hub / 64] |= u64(1) << (hub % 64) }
+    @is_set = true
+  }
+
+  var found: u64 = 0
+  for hub in label.nodes() { found |= @bits[hub / 64] >> (hub % 64) }
+  found & 1 != 0
+}
+
+// Ends the series for this list.
+inline fn Marks.clear(edit self, ahead: Run) {
+  if @is_set {
+    for hub in ahead.nodes() { @bits[hub / 64] = 0 }
+  }
+
+  (@is_set, @compared_count) = (false, 0)
+}
+
+// A hash table with linear probing, which is at most a quarter full. An empty place has 0.
 type VisitSet { keys: List<u64>, size: Size }
 
 fn VisitSet.clear(edit self, expected_size: Size) {
   @keys.clear()
-  @keys.grow_to(1 << u64(2 * expected_size + 1).bit_width(), 0)
+  @keys.grow_to(1 << u64(4 * expected_size + 1).bit_width(), 0)
   @size = 0
 }
 
-// Adds some visits, and pushes those that it didn't have to `new_visits`.
-fn VisitSet.keep_new(edit self, visits: [Visit], edit new_visits: List<Visit>) {
-  if 2 * (@size + visits.size) > @keys.size {
+// Adds some visits, and keeps only those that it didn't have.
+fn VisitSet.keep_new(edit self, edit visits: List<Visit>) {
+  if 4 * (@size + visits.size) > @keys.size {
     old_keys = @keys.take()
-    @keys.grow_to(2 << u64(2 * (@size + visits.size)).bit_width(), 0)
+    @keys.grow_to(1 << u64(4 * (@size + visits.size)).bit_width(), 0)
     for key in old_keys {
       if key != 0 { _ = add_key(edit @keys, key) }
     }
   }
 
-  for visit in visits {
-    if add_key(edit @keys, ((u64(visit.member) + 1) << 32) | u64(visit.node)) {
-      new_visits.push(visit)
-      @size += 1
-    }
+  var new_count = 0
+  edit keys = @keys[..]
+  for at in 0..visits.size {
+    visit = visits[at]
+    visits[new_count] = visit
+    new_count += Int(add_key(edit keys, ((u64(visit.member) + 1) << 32) | u64(visit.node)))
   }
+
+  visits.truncate(new_count)
+  @size += new_count
 }
 
 // Returns whether the key is new.
