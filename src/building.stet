@@ -12,7 +12,7 @@ import ./label_table { LabelTable }
 import ./links { Node }
 import ./ranking { Weights }
 import ./searching { Direction, Finds, search }
-import ./shards { Delivery, Shard, run_of, shard_count, shard_size }
+import ./shards { Delivery, Shard, shard_count, shard_size }
 import ./sketching { Found, Sketcher }
 
 // Each batch is this many times the last. Larger ones find more entries that have to be dropped,
@@ -140,18 +140,9 @@ fn Draft.absorb(edit self, fresh: Draft) {
   edit outgoing = @outgoing[..]
   edit incoming = @incoming[..]
   parallel.each_index(fresh.outgoing.size, number => {
-    absorb_needed(edit outgoing[number], fresh.outgoing[number], fresh.incoming)
-    absorb_needed(edit incoming[number], fresh.incoming[number], fresh.outgoing)
+    outgoing[number].absorb(fresh.outgoing[number], fresh.incoming)
+    incoming[number].absorb(fresh.incoming[number], fresh.outgoing)
   })
-}
-
-// An entry is implied if its hub and its node have both found some other hub, which is then
-// heavier.
-simd fn absorb_needed(edit shard: Shard, fresh: Shard, opposite: [Shard]) {
-  shard.absorb(
-    fresh,
-    (hub, label) => label.size == 1 or not intersect(label, run_of(opposite, hub)),
-  )
 }
 
 // Each node belongs in its own labels, unless it's on a loop with a heavier one.

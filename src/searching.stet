@@ -2,7 +2,7 @@
 // the successors and a label has hubs that reach its node. Upstream, every edge is reversed.
 import ./intersection { Run, intersect }
 import ./links { Links, Node }
-import ./shards { Shard, run_of }
+import ./shards { Shard, prefetch_start, run_of }
 
 // What a search reads.
 pub data Direction {
@@ -106,6 +106,11 @@ simd fn Group.search(edit self, direction: Direction, hubs: [Node], limit: Int) 
 
       keep_lighter(edit @candidates, direction.ranks, ranks)
       @seen.keep_new(edit @candidates)
+      for visit in @candidates {
+        prefetch_start(direction.labels, visit.node)
+        direction.links.prefetch_start(visit.node)
+      }
+
       @next_frontier.extend(@candidates)
     }
 

@@ -1,6 +1,6 @@
 // Labels that are being built. They're divided into shards by node, so that each core can rewrite
 // its own, within its cache. A node's entry for itself is left out until the end.
-import ./intersection { Run, block_size }
+import ./intersection { Run, block_size, intersect }
 import ./links { Node }
 
 pub const shard_size = 1024
@@ -17,6 +17,10 @@ pub fn Shard.entry_count(self) -> Size { @starts.last() else 0 }
 
 pub inline fn run_of(shards: [Shard], node: Node) -> Run {
   shards[Int(node) / shard_size].run(Int(node) % shard_size)
+}
+
+pub inline fn prefetch_start(shards: [Shard], node: Node) {
+  shards[Int(node) / shard_size].starts.prefetch(Int(node) % shard_size)
 }
 
 pub inline fn Shard.run(self, place: Size) -> Run {
@@ -82,8 +86,13 @@ pub fn Shard.of(deliveries: [Delivery], number: Size, node_count: Size) -> Shard
   Shard { starts, hubs }
 }
 
-// Adds those entries of `fresh` that `keep` accepts. It's given the hub, and the fresh label.
-pub inline fn Shard.absorb(edit self, fresh: Shard, keep: fn(Node, Run) -> Bool) {
+// How many entries ahead a hub's label is fetched.
+const lookahead = 12
+
+// Adds the entries of `fresh` that aren't implied. One is if its hub and its node have both found
+// some other hub, which is then heavier. `opposite` has what the same batch found in the other
+// direction.
+pub simd fn Shard.absorb(edit self, fresh: Shard, opposite: [Shard]) {
   if fresh.starts.is_empty() { return }
   size = fresh.starts.size - 1
   @starts.grow_to(size + 1, 0)
@@ -98,8 +107,11 @@ pub inline fn Shard.absorb(edit self, fresh: Shard, keep: fn(Node, Run) -> Bool)
 
     hubs[copied + added..start + added].copy_from(@hubs[copied..start])
     copied = start
-    for hub in label.nodes() {
-      if not keep(hub, label) { continue }
+    for at, hub in label.nodes() {
+      prefetch_start(opposite, label.items[at + lookahead])
+      run_of(opposite, label.items[at + lookahead / 2]).prefetch()
+      if label.size > 1 and intersect(label, run_of(opposite, hub)) { continue }
+
       while copied < end and @hubs[copied] < hub {
         hubs[copied + added] = @hubs[copied]
         copied += 1
