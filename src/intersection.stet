@@ -24,17 +24,16 @@ pub inline fn intersect(left: Run, right: Run) -> Bool {
     any_in_block(short.nodes(), long)
   } else {
     finder = Finder.of(long.nodes())
-    var found: u16 = 0
     keys = short.nodes()
     var at = 0
     while at < keys.size and keys[at] < long.items[0] { at += 1 }
     last = long.items[long.size - 1]
     while at < keys.size and keys[at] <= last {
-      found |= finder.matches(keys[at])
+      if finder.has(keys[at]) { return true }
       at += 1
     }
 
-    found != 0
+    false
   }
 }
 

@@ -52,6 +52,8 @@ pub simd fn Labels.share_hub(self, from: Node, to: Node) -> Bool {
 
 simd fn Labels.labels_intersect(self, from: Node, to: Node) -> Bool {
   hint.no_inline()
+  @outgoing.prefetch_label(from)
+  @incoming.prefetch_label(to)
   intersect(@outgoing.run(from), @incoming.run(to))
 }
 
