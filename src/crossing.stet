@@ -12,8 +12,8 @@ import ./links { Links, Node }
 import ./ranking { Weights }
 
 // A bit for each hub of a group.
-type Members = u64
-const group_size = 64
+type Members = u32
+const group_size = 32
 
 // What a search reads. The new edge is a link from the near end to the far one.
 pub data Side {
@@ -103,7 +103,11 @@ inline fn Crossing.passing(self, label: [Node], members: Members) -> Members {
   if label.size > 4 * @blockers.size + block_size {
     finder = Finder.of(label)
     for blocker in @blockers {
-      blocked |= @blocked_by[blocker] * Members(finder.has(blocker))
+      if @blocked_by[blocker] & members & ~blocked != 0
+          and label[0] <= blocker <= label[label.size - 1]
+          and finder.has(blocker) {
+        blocked |= @blocked_by[blocker]
+      }
     }
   } else {
     for hub in label { blocked |= @blocked_by[hub] }
@@ -112,8 +116,8 @@ inline fn Crossing.passing(self, label: [Node], members: Members) -> Members {
   members & ~blocked
 }
 
-// How many visits ahead a label is fetched.
-const lookahead = 4
+// Labels are fetched for this many visits at a time, by when their headers have usually come.
+const visits_per_fetch = 16
 
 // Each member blocks itself, so a node that's met again gains nothing, and a loop is followed once.
 simd fn Crossing.flood(
@@ -128,10 +132,12 @@ simd fn Crossing.flood(
   @pending.push((side.far_end, members))
   var next = 0, fetched = 0
   while next < @pending.size and labels.entry_count <= limit {
-    while fetched < min(next + lookahead, @pending.size) {
-      labels.prefetch_label(@pending[fetched].0)
-      side.links.prefetch_row(@pending[fetched].0)
-      fetched += 1
+    if next == fetched {
+      fetched = min(next + visits_per_fetch, @pending.size)
+      for (upcoming, _) in @pending[next..fetched] {
+        labels.prefetch_label(upcoming)
+        side.links.prefetch_row(upcoming)
+      }
     }
 
     (node, arrived) = @pending[next]
@@ -146,7 +152,7 @@ simd fn Crossing.flood(
     }
 
     @gained.clear()
-    var rest = passing
+    var rest = u64(passing)
     while rest != 0 {
       @gained.push(group[masks.first_set_bit(rest)])
       rest = masks.clear_first_set_bit(rest)

@@ -1,4 +1,5 @@
 // One label for each node, all in one list. A label's hubs are in increasing order.
+import masks
 import parallel
 import ./header { Code, Header }
 import ./intersection { Run, block_size }
@@ -89,7 +90,7 @@ pub inline fn LabelTable.prefetch_label(self, node: Node) {
 pub fn LabelTable.add_node(edit self) { @headers.push(Header {}) }
 
 // Adds some hubs that the node's label doesn't have, which are in increasing order.
-pub fn LabelTable.insert(edit self, node: Node, new_hubs: [Node], codes: [Code]) {
+pub simd fn LabelTable.insert(edit self, node: Node, new_hubs: [Node], codes: [Code]) {
   size = @headers[node].size
   new_size = size + new_hubs.size
   if size == 0 or @headers[node].start < @packed_size or new_size > room_for(size) {
@@ -97,10 +98,10 @@ pub fn LabelTable.insert(edit self, node: Node, new_hubs: [Node], codes: [Code])
   }
 
   start = @headers[node].start
-  edit label = @hubs[start..start + new_size]
+  edit label = @hubs[start..]
   var unmoved = size
   for earlier, hub in reverse new_hubs {
-    place = place_of(hub, label[..unmoved])
+    place = place_of(hub, Run { items: label, size: unmoved })
     label.copy_items(place, place + earlier + 1, unmoved - place)
     label[place + earlier] = hub
     unmoved = place
@@ -112,15 +113,16 @@ pub fn LabelTable.insert(edit self, node: Node, new_hubs: [Node], codes: [Code])
 }
 
 // How many of the label's hubs come before this one.
-inline fn place_of(hub: Node, label: [Node]) -> Size {
+inline fn place_of(hub: Node, label: Run) -> Size {
+  items = label.items
   var at: Size = 0, width = label.size
-  while width > 1 {
+  while width > block_size {
     half = width / 2
-    at += half * Int(label[at + half - 1] < hub)
+    at += half & -Int(items[at + half - 1] < hub)
     width -= half
   }
 
-  at + Int(width == 1 and label[at] < hub)
+  at + (Int(masks.bitmask_x16(lane => items[at + lane] < hub)) & ((1 << width) - 1)).count_ones()
 }
 
 // The room that a label has once it has been moved: 4, 6, 8, 12, 16, 24 and so on.
