@@ -1,7 +1,7 @@
 // Times a whole session on each of the three workloads: a build, queries, paths and additions.
 // The answers go to standard output, so that two builds can be compared, and the times to the log.
 //
-// Usage: load [warehouse | catalog | pipeline] [shuffled]
+// Usage: load [warehouse | catalog | pipeline] [shuffled] [upstream]
 import random
 import reachability { Index }
 import ./workloads { Graph, Workload }
@@ -20,7 +20,7 @@ fn main() {
     if not named.is_empty() and not named.has(workload) { continue }
     var graph = workload.graph(100.0)
     if words.any(word => word == "shuffled") { renumber(edit graph) }
-    measure(workload.name, graph)
+    measure(workload.name, graph, words.any(word => word == "upstream"))
   }
 }
 
@@ -31,7 +31,7 @@ fn renumber(edit graph: Graph) {
   for edit edge in graph.edges { edge = (numbers[edge.0], numbers[edge.1]) }
 }
 
-fn measure(name: Str, take graph: Graph) {
+fn measure(name: Str, take graph: Graph, walks_upstream: Bool) {
   var rng = random.new(2), later = List<(Int, Int)>()
   graph.edges.retain(edge => {
     is_later = rng.chance(0.02)
@@ -40,7 +40,7 @@ fn measure(name: Str, take graph: Graph) {
   })
 
   rng.shuffle(edit later)
-  var near = near_pairs(graph, query_count / 2, edit rng)
+  var near = near_pairs(graph, query_count / 2, walks_upstream, edit rng)
   var pairs = List.filled_by(query_count, at => {
     if at % 2 == 0 { return near[at / 2] }
     (u32(rng.below(graph.node_count)), u32(rng.below(graph.node_count)))
@@ -72,17 +72,22 @@ fn measure(name: Str, take graph: Graph) {
   )
 }
 
-// Pairs that are joined by a random walk of one to ten steps, which ends early at a dead end.
-fn near_pairs(graph: Graph, count: Int, edit rng: random.Rng) -> List<Pair> {
-  var successors = List.filled(graph.node_count, List<u32>())
-  for (from, to) in graph.edges { successors[from].push(u32(to)) }
+// Pairs that are joined by a random walk of one to ten steps, which ends early at a dead end. Walks
+// that go upstream are longer, and mostly end at popular nodes.
+fn near_pairs(graph: Graph, count: Int, is_upstream: Bool, edit rng: random.Rng) -> List<Pair> {
+  var steps = List.filled(graph.node_count, List<u32>())
+  for (from, to) in graph.edges {
+    if is_upstream { steps[to].push(u32(from)) } else { steps[from].push(u32(to)) }
+  }
 
   var pairs = List<Pair>()
   while pairs.size < count {
-    from = u32(rng.below(graph.node_count))
-    var to = from
-    for _ in 0..rng.between(1, 10) { to = rng.choice(successors[to]) else break }
-    if to != from { pairs.push((from, to)) }
+    start = u32(rng.below(graph.node_count))
+    var end = start
+    for _ in 0..rng.between(1, 10) { end = rng.choice(steps[end]) else break }
+    if end != start {
+      pairs.push(if is_upstream { (end, start) } else { (start, end) })
+    }
   }
 
   pairs

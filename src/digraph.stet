@@ -42,7 +42,7 @@ pub fn Digraph.add_edge(edit self, from: Node, to: Node) {
 }
 
 // This looks in the shorter row, so that adding a million edges to one node stays quick.
-fn Digraph.has_edge(self, from: Node, to: Node) -> Bool {
+pub fn Digraph.has_edge(self, from: Node, to: Node) -> Bool {
   targets = @successors.row(from)
   sources = @predecessors.row(to)
   if targets.size <= sources.size { targets.has(to) } else { sources.has(from) }

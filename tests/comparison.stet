@@ -60,8 +60,12 @@ fn Twins.compare_all(edit self, pair_count: Int) {
     }
   }
 
-  var successors = List.filled(node_count, List<Int>())
-  for (from, to) in @edges { successors[from].push(to) }
+  var successors = List.filled(node_count, List<Int>()), predecessors = copy successors
+  for (from, to) in @edges {
+    successors[from].push(to)
+    predecessors[to].push(from)
+  }
+
   for at in 0..pair_count {
     from = @rng.below(node_count)
     var near = from
@@ -72,8 +76,19 @@ fn Twins.compare_all(edit self, pair_count: Int) {
       }
     }
 
-    if at % 8 == 0 and @fast.path(from, near) != @slow.path(from, near) {
-      fail Difference { what: "the path from {from} to {near}" }
+    if at % 8 == 0 { @compare_paths(from, near) }
+
+    // A walk upstream tends to end at a popular node, which takes the plain version much longer.
+    if at % 8 == 0 and at < 2000 {
+      var source = from
+      for _ in 0..@rng.between(1, 10) { source = @rng.choice(predecessors[source]) else break }
+      @compare_paths(source, from)
     }
+  }
+}
+
+fn Twins.compare_paths(self, from: Int, to: Int) {
+  if @fast.path(from, to) != @slow.path(from, to) {
+    fail Difference { what: "the path from {from} to {to}" }
   }
 }

@@ -18,3 +18,15 @@ test "the package matches its plain version when many hubs of a batch are on one
   edges += List.filled_by(400, at => (1800 + at, 1800 + (at + 1) % 400))
   compare(2200, edges, edges.size, 50)
 }
+
+test "the package gives its plain version's paths through a node with many edges" {
+  var rng = random.new(5), edges = Shape.lineage.edges(60)
+  edges += List.filled_by(600, at => (0, 60 + at))
+  edges += List.filled_by(30, _ => (60 + rng.below(600), 1 + rng.below(59)))
+  if each(false, true) { edges = edges.map(((from, to)) => (to, from)) }
+
+  (fast, slow) = (Index.build(660, edges), plain.Index.build(660, edges))
+  for node in 0..70 {
+    expect fast.path(0, node) == slow.path(0, node) and fast.path(node, 0) == slow.path(node, 0)
+  }
+}
