@@ -11,7 +11,7 @@ import ./intersection { intersect }
 import ./label_table { LabelTable }
 import ./links { Node }
 import ./ranking { Weights }
-import ./searching { Direction, Finds, search }
+import ./searching { Direction, Finds, TooManyFinds, search }
 import ./shards { Delivery, Shard, shard_count, shard_size }
 import ./sketching { Found, Sketcher }
 
@@ -43,23 +43,23 @@ pub fn build(graph: Digraph) -> Built {
   for rank, hub in hubs { ranks[hub] = u32(rank) }
 
   empty = List.filled(shard_count(node_count), Shard.empty())
-  var draft = Draft { outgoing: empty, incoming: empty }, done = 0, batch_size = 1
+  var draft = Draft { outgoing: empty, incoming: empty }
+  var schedule = Schedule {}
   var unsketched = List<Found>()
-  while done < node_count {
-    size = min(batch_size, node_count - done)
+  while schedule.done < node_count {
+    batch = schedule.next_batch(hubs, weights)
 
     // Sketching can't be divided much, so it goes on beside the next batch.
     (found, _) = parallel.both_complete(
-      () => draft.add(hubs[done..done + size], graph, ranks),
+      () => draft.add(batch, graph, ranks),
       () => sketcher.add(unsketched.take()),
     )
 
-    if take found is some(batch) {
-      unsketched = batch
-      done += size
-      batch_size *= growth
+    if take found is some(finds) {
+      unsketched = finds
+      schedule.accept(batch.size)
     } else {
-      batch_size = max(size / growth, 1)
+      schedule.refuse(batch.size)
     }
   }
 
@@ -75,6 +75,32 @@ pub fn build(graph: Digraph) -> Built {
   }
 }
 
+// Decides how many hubs each batch has.
+type Schedule { done: Size = 0, batch_size: Size = 1, has_refused: Bool = false }
+
+// Hubs of equal worth are shuffled, so the earlier ones usually stop the searches of the later. But
+// in a graph such as a grid, each worth has a region of its own, which no earlier hub is in. So
+// once a batch has been refused, each worth starts again with a small one.
+fn Schedule.next_batch(edit self, hubs: [Node], weights: Weights) -> [Node] {
+  from hubs
+
+  if not @has_refused { return hubs[@done..].first_items(@batch_size) }
+
+  worth = weights.worth_class(hubs[@done])
+  if @done > 0 and weights.worth_class(hubs[@done - 1]) != worth {
+    @batch_size = min(@batch_size, growth * growth)
+  }
+
+  batch = hubs[@done..].first_items(@batch_size)
+  batch[..batch.partition_point(hub => weights.worth_class(hub) == worth)]
+}
+
+fn Schedule.accept(edit self, size: Size) { (@done, @batch_size) = (@done + size, size * growth) }
+
+fn Schedule.refuse(edit self, size: Size) {
+  (@batch_size, @has_refused) = (max(size / (growth * growth), 1), true)
+}
+
 // Adds the entries of a batch of hubs, and returns what their searches found. If that's so much
 // that the batch should be smaller, it adds nothing and returns none. That's how it goes when its
 // hubs mostly imply each other, as those on one large loop do.
@@ -85,17 +111,19 @@ fn Draft.add(edit self, hubs: [Node], graph: Digraph, ranks: [u32]) -> List<Foun
 
   // One hub finds each node at most once in each direction, so a batch of one is never refused.
   limit = 4 * ranks.size + @entry_count()
-  job_limit = max(ranks.size, limit / min(jobs.size, 8))
+  job_limit = max(ranks.size, limit / min(jobs.size, 24))
   upstream = Direction { links: graph.predecessors, ranks, labels: @outgoing, opposite: @incoming }
   downstream = Direction { links: graph.successors, ranks, labels: @incoming, opposite: @outgoing }
-  results = parallel.map(jobs, job => {
-    outgoing = try search(upstream, job, job_limit)
-    incoming = try search(downstream, job, job_limit)
-    some(Found { hubs: job, outgoing, incoming })
-  })
+  found = parallel.map(jobs, job => {
+    Found {
+      hubs: job,
+      outgoing: search(upstream, job, job_limit),
+      incoming: search(downstream, job, job_limit),
+    }
+  }) catch TooManyFinds(_) {
+    return none
+  }
 
-  var found = List<Found>()
-  for result in take results { found.push(try result) }
   if found.sum(job => job.outgoing.nodes.size + job.incoming.nodes.size) > 2 * limit { return none }
 
   @absorb(Draft {

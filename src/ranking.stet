@@ -34,6 +34,9 @@ pub inline fn Weights.at(self, node: Node) -> Weight {
   (Int(@exponents[node]) << 32) + scrambled(node)
 }
 
+// Nodes with the same one are in the order of the shuffle.
+pub fn Weights.worth_class(self, node: Node) -> Int { @exponents[node] }
+
 // Only the worth's power of two counts, and the shuffle decides the rest. Along a chain, worth
 // changes a little at each step, so exact values would put its nodes in order.
 fn exponent(worth: F64) -> u16 { u16(worth.bits() >> 52) }

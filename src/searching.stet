@@ -25,6 +25,8 @@ pub data Finds {
 
 pub inline fn Finds.count(self, at: Size) -> Int { @bounds[at + 1] - @bounds[at] }
 
+pub data TooManyFinds {}
+
 // A search gets to a node. Its hub is given by its place in the group.
 type Visit { node: Node, member: u32 }
 
@@ -46,13 +48,13 @@ const visits_per_group = 2048
 const visits_per_stage = 128
 
 // Searches from each hub. A search doesn't enter a heavier node, or one whose label shows that a
-// hub of an earlier batch lies between. It returns none if it finds more than `limit` nodes in all.
-pub fn search(direction: Direction, hubs: [Node], limit: Int) -> Finds? {
+// hub of an earlier batch lies between. It fails if it finds more than `limit` nodes in all.
+pub fn search(direction: Direction, hubs: [Node], limit: Int) -> Finds fails TooManyFinds {
   var finds = Finds { bounds: [0], nodes: [], nearness: [] }, group = Group {}
   var done = 0, group_size = 4
   while done < hubs.size {
     members = hubs[done..min(done + group_size, hubs.size)]
-    if not group.search(direction, members, limit - finds.nodes.size) { return none }
+    group.search(direction, members, limit - finds.nodes.size)
     finds.add(group.passed, members.size)
     done += members.size
     group_size = (members.size * visits_per_group / (members.size + group.seen.size)).clamp(
@@ -64,8 +66,7 @@ pub fn search(direction: Direction, hubs: [Node], limit: Int) -> Finds? {
   finds
 }
 
-// Returns false if it gave up at the limit.
-simd fn Group.search(edit self, direction: Direction, hubs: [Node], limit: Int) -> Bool {
+simd fn Group.search(edit self, direction: Direction, hubs: [Node], limit: Int) {
   ranks = hubs.map(hub => direction.ranks[hub])
   aheads = hubs.map(hub => run_of(direction.opposite, hub))
   for ahead in aheads { ahead.prefetch() }
@@ -114,13 +115,12 @@ simd fn Group.search(edit self, direction: Direction, hubs: [Node], limit: Int) 
       @next_frontier.extend(@candidates)
     }
 
-    if @passed.size > limit { return false }
+    if @passed.size > limit { fail TooManyFinds {} }
     swap(edit @frontier, edit @next_frontier)
     nearness = max(nearness / 2, 1)
   }
 
   @marks.clear(aheads[member])
-  true
 }
 
 // Keeps the visits to nodes that are lighter than their hubs, with no branch to wait for a rank.
