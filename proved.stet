@@ -1,5 +1,6 @@
 // Laws about several calls, in terms of what a user sees. They don't mention how reachability is
-// defined, so they'd catch a slip in that definition. Users can't import this file.
+// defined, so they'd catch a slip in that definition. They're only tested for now. Users can't
+// import this file.
 import ./reachability { Index }
 
 // Something that was downstream is never reported as unaffected after an addition.

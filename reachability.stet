@@ -49,10 +49,10 @@ pub spec fn Index.leads(self, from: Int, to: Int) -> Bool {
 // Indexes a graph whose nodes are 0..node_count. Each edge is a pair (from, to), and may repeat.
 pub fn Index.build(node_count: Int, edges: [(Int, Int)]) -> Index
     fails InvalidNodeCount | UnknownNode uses nothing {
-  tested claim succeeds
+  claim succeeds
     == (0 <= node_count <= 1 << 32
       and every edge in edges { 0 <= edge.0 < node_count and 0 <= edge.1 < node_count })
-  tested claim if succeeds { result.node_count() == node_count }
+  claim if succeeds { result.node_count() == node_count }
   tested claim if succeeds {
     every from: Int {
       every to: Int { result.has_edge(from, to) == edges.has((from, to)) }
@@ -82,7 +82,7 @@ pub fn Index.entry_count(self) -> Size {
 
 // Whether following edges can lead from one node to the other. Every node reaches itself.
 pub fn Index.reaches(self, from: Int, to: Int) -> Bool fails UnknownNode {
-  tested claim succeeds == (@has_node(from) and @has_node(to))
+  claim succeeds == (@has_node(from) and @has_node(to))
   tested claim if succeeds { result == @leads(from, to) }
 
   (source, target) = checked_ends(from, to, @node_count())
@@ -92,7 +92,7 @@ pub fn Index.reaches(self, from: Int, to: Int) -> Bool fails UnknownNode {
 // Returns the nodes of a path with the fewest edges, including both ends, or none if there's no
 // path. Unlike `reaches`, this searches the part of the graph that lies between the two.
 pub fn Index.path(self, from: Int, to: Int) -> List<Int>? fails UnknownNode {
-  tested claim succeeds == (@has_node(from) and @has_node(to))
+  claim succeeds == (@has_node(from) and @has_node(to))
   tested claim if succeeds { (result is not none) == @leads(from, to) }
   tested claim if succeeds and result is some(nodes) {
     nodes.first() == from
@@ -106,8 +106,8 @@ pub fn Index.path(self, from: Int, to: Int) -> List<Int>? fails UnknownNode {
 
 // Adds a node that has no edges, and returns its number.
 pub fn Index.add_node(edit self) -> Int fails InvalidNodeCount uses nothing {
-  tested claim succeeds == ((old self).node_count() < 1 << 32)
-  tested claim if succeeds {
+  claim succeeds == ((old self).node_count() < 1 << 32)
+  claim if succeeds {
     result == (old self).node_count() and @node_count() == result + 1
   } else {
     identical(self, old self)
@@ -128,9 +128,9 @@ pub fn Index.add_node(edit self) -> Int fails InvalidNodeCount uses nothing {
 // as they were. If it would take them past twice their size when last built, it rebuilds them.
 pub fn Index.add_edge(edit self, from: Int, to: Int) -> ignorable Bool fails UnknownNode
     uses nothing {
-  tested claim succeeds == (@has_node(from) and @has_node(to))
-  tested claim if fails { identical(self, old self) }
-  tested claim @node_count() == (old self).node_count()
+  claim succeeds == (@has_node(from) and @has_node(to))
+  claim if fails { identical(self, old self) }
+  claim @node_count() == (old self).node_count()
   tested claim if succeeds {
     every a: Int {
       every b: Int {
@@ -141,6 +141,7 @@ pub fn Index.add_edge(edit self, from: Int, to: Int) -> ignorable Bool fails Unk
 
   tested claim if succeeds { result == not (old self).leads(from, to) }
   tested claim if (old self).leads(from, to) { identical(@labels, old @labels) }
+  claim if succeeds and not result { identical(@labels, old @labels) }
 
   // The edge is followed, and nothing that was downstream stops being so.
   tested claim if succeeds { @leads(from, to) }
@@ -162,7 +163,7 @@ pub fn Index.add_edge(edit self, from: Int, to: Int) -> ignorable Bool fails Unk
 // Chooses the hubs afresh, and drops any entries that additions have made redundant. No answer
 // changes.
 pub fn Index.rebuild(edit self) uses nothing {
-  tested claim identical(@graph, old @graph)
+  claim identical(@graph, old @graph)
 
   @labels = Labels.of(@graph)
 }

@@ -1,7 +1,6 @@
 // Pruned landmark labeling. Each node has two labels: some hubs that it reaches, and some that
 // reach it. Of all the nodes that lie between two nodes, the heaviest is in both their labels, so
 // one leads to the other exactly when they share a hub.
-import hint
 import ./building { Built }
 import ./crossing { Crossing, Side }
 import ./digraph { Digraph }
@@ -51,7 +50,6 @@ pub simd fn Labels.share_hub(self, from: Node, to: Node) -> Bool {
 }
 
 simd fn Labels.labels_intersect(self, from: Node, to: Node) -> Bool {
-  hint.no_inline()
   @outgoing.prefetch_label(from)
   @incoming.prefetch_label(to)
   intersect(@outgoing.run(from), @incoming.run(to))

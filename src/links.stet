@@ -1,6 +1,5 @@
 // The edges of a graph in one direction, as a row of nodes for each node. The rows lie end to end
 // in one list, which takes a fraction of the memory and of the time that a list for each would.
-import hint
 import sorted/numbers
 
 // Nodes are stored in 32 bits, which halves the memory of the edges and the labels.
@@ -108,7 +107,6 @@ inline fn Links.packed_row(self, node: Node) -> [Node] {
 }
 
 fn Links.grown_row(self, node: Node) -> [Node] {
-  hint.no_inline()
   @grown.get(node) else panic("a row that's marked as grown is there")
 }
 

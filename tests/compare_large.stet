@@ -17,6 +17,13 @@ fn main() -> u8 {
     failures += Int(differs(shape.name, Graph { node_count, edges: shape.edges(node_count) }))
   }
 
+  // At full size, this has more hubs than the sketches have tags.
+  many = 10 * node_count
+  failures += Int(differs("many hubs", Graph {
+    node_count: many,
+    edges: Shape.random_acyclic.edges(many),
+  }))
+
   u8(failures)
 }
 

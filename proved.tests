@@ -1,0 +1,12 @@
+import ./tests/model { sample }
+
+// These calls are what the laws' `tested` claims are checked on.
+test "the laws hold on random graphs" (seed: Int, ends: (u8, u8, u8, u8)) {
+  graph = sample(seed)
+  index = Index.build(graph.node_count, graph.edges)
+  (a, b) = (Int(ends.0) % graph.node_count, Int(ends.1) % graph.node_count)
+  (from, to) = (Int(ends.2) % graph.node_count, Int(ends.3) % graph.node_count)
+  expect reaches_after_adding(index, a, b, from, to) or not index.reaches(a, b)
+  expect reaches_along_added(index, from, to)
+  expect entries_added(index, from, to) == 0 or not index.reaches(from, to)
+}
