@@ -19,7 +19,7 @@ import ./sketching { Found, Sketcher }
 // and smaller ones rewrite the labels more often.
 const growth = 3
 
-// A batch is divided into at most this many jobs, in each direction.
+// A batch is divided into at most this many jobs.
 const max_jobs = 64
 
 // Both labels of every node, for the hubs of some batches.

@@ -37,7 +37,7 @@ type Group {
   frontier: List<Visit> = [],
   next_frontier: List<Visit> = [],
   candidates: List<Visit> = [],
-  seen: VisitSet = VisitSet { keys: [], size: 0 },
+  seen: VisitSet = VisitSet {},
   marks: Marks = Marks {},
   // The visits that weren't blocked, with their nearness.
   passed: List<(Visit, u8)> = [],
@@ -57,10 +57,8 @@ pub fn search(direction: Direction, hubs: [Node], limit: Int) -> Finds fails Too
     group.search(direction, members, limit - finds.nodes.size)
     finds.add(group.passed, members.size)
     done += members.size
-    group_size = (members.size * visits_per_group / (members.size + group.seen.size)).clamp(
-      1,
-      4 * members.size,
-    )
+    visits_per_hub = 1 + group.seen.visit_count / members.size
+    group_size = (visits_per_group / visits_per_hub).clamp(1, 4 * members.size)
   }
 
   finds
@@ -184,40 +182,52 @@ inline fn Marks.clear(edit self, ahead: Run) {
   (@is_set, @compared_count) = (false, 0)
 }
 
-// A hash table with linear probing, which is at most a quarter full. An empty place has 0.
-type VisitSet { keys: List<u64>, size: Size }
+// A hash table with linear probing, which is at most a quarter full. A word stands for one hub and
+// 16 consecutive nodes, with a bit for each, so a search that covers much of the graph needs few.
+// An empty place has 0.
+type VisitSet { words: List<u64> = [], word_count: Size = 0, visit_count: Size = 0 }
 
 fn VisitSet.clear(edit self, expected_size: Size) {
-  @keys.clear()
-  @keys.grow_to(1 << u64(4 * expected_size + 1).bit_width(), 0)
-  @size = 0
+  @words.clear()
+  @words.grow_to(1 << u64(4 * expected_size + 1).bit_width(), 0)
+  (@word_count, @visit_count) = (0, 0)
 }
 
 // Adds some visits, and keeps only those that it didn't have.
 fn VisitSet.keep_new(edit self, edit visits: List<Visit>) {
-  if 4 * (@size + visits.size) > @keys.size {
-    old_keys = @keys.take()
-    @keys.grow_to(1 << u64(4 * (@size + visits.size)).bit_width(), 0)
-    for key in old_keys {
-      if key != 0 { _ = add_key(edit @keys, key) }
+  var new_count = 0
+  for start in 0..visits.size by 1024 {
+    end = min(start + 1024, visits.size)
+    @make_room(end - start)
+    edit words = @words[..]
+    for at in start..end {
+      visit = visits[at]
+      key = (u64(visit.member) << 28) | u64(visit.node / 16)
+      bit = u64(1) << (visit.node % 16)
+      edit word = words[place_for(words, key)]
+      @word_count += Int(word == 0)
+      visits[new_count] = visit
+      new_count += Int(word & bit == 0)
+      word |= (key << 16) | bit
     }
   }
 
-  var new_count = 0
-  edit keys = @keys[..]
-  for at in 0..visits.size {
-    visit = visits[at]
-    visits[new_count] = visit
-    new_count += Int(add_key(edit keys, ((u64(visit.member) + 1) << 32) | u64(visit.node)))
-  }
-
   visits.truncate(new_count)
-  @size += new_count
+  @visit_count += new_count
 }
 
-// Returns whether the key is new.
-inline fn add_key(edit keys: [u64], key: u64) -> Bool {
-  var at = Int((key *% 0x9e37_79b9_7f4a_7c15).mul_high(u64(keys.size)))
-  while (keys[at] != 0) & (keys[at] != key) { at = (at + 1) & (keys.size - 1) }
-  replace(edit keys[at], key) == 0
+fn VisitSet.make_room(edit self, count: Size) {
+  if 4 * (@word_count + count) <= @words.size { return }
+  old_words = @words.take()
+  @words.grow_to(1 << u64(4 * (@word_count + count)).bit_width(), 0)
+  for word in old_words {
+    if word != 0 { @words[place_for(@words, word >> 16)] = word }
+  }
+}
+
+// The place that has the key, or else the empty one where it belongs.
+inline fn place_for(words: [u64], key: u64) -> Size {
+  var at = Int((key *% 0x9e37_79b9_7f4a_7c15).mul_high(u64(words.size)))
+  while (words[at] != 0) & (words[at] >> 16 != key) { at = (at + 1) & (words.size - 1) }
+  at
 }
