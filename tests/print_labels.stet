@@ -1,0 +1,38 @@
+// Prints a digest of the labels of several graphs, after a build and after additions. The graphs
+// are large enough for a build to divide its work, so the program has to be built.
+import codec
+import random
+import reachability { Index }
+import sha256
+import ../bench/shapes { Shape }
+import ../bench/workloads { Graph, Workload }
+
+fn main() {
+  for workload in Workload.all { print_digests(workload.name, workload.graph(5.0)) }
+  for shape in Shape.all {
+    print_digests(shape.name, Graph { node_count: 30_000, edges: shape.edges(30_000) })
+  }
+}
+
+fn print_digests(name: Str, take graph: Graph) {
+  var rng = random.new(4)
+  rng.shuffle(edit graph.edges)
+  built_count = graph.edges.size * 9 / 10
+  var index = Index.build(graph.node_count, graph.edges[..built_count])
+  Console.print("{name}, built: {digest(index)}")
+
+  for (from, to) in graph.edges[built_count..] { index.add_edge(from, to) }
+  Console.print("{name}, grown: {digest(index)}")
+}
+
+fn digest(index: Index) -> Text {
+  var bytes = List<u8>()
+  for node in 0..index.node_count() {
+    for label in [index.hubs_reached_by(node), index.hubs_reaching(node)] {
+      bytes.put_le32(u32(label.size))
+      for hub in label { bytes.put_le32(hub) }
+    }
+  }
+
+  codec.hex(sha256.sha256(bytes))
+}
