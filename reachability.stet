@@ -31,19 +31,19 @@ InvalidNodeCount is Shown {
 
 // Whatever makes or changes one says `uses nothing`, so its labels depend only on the input.
 pub type Index { graph: Digraph, labels: Labels }
-  tested claim @graph.is_valid() and @labels.fit(@graph)
+  tested claim @labels.fit(@graph)
 
 // The claims are written in terms of these definitions, which are never compiled.
 
 pub spec fn Index.has_node(self, node: Int) -> Bool { 0 <= node < @graph.node_count() }
 
 pub spec fn Index.has_edge(self, from: Int, to: Int) -> Bool {
-  is_link(@graph.successors.rows(), from, to)
+  is_link(@graph.successors.rows, from, to)
 }
 
 // Whether a plain search of the edges finds a way. It doesn't look at the labels.
 pub spec fn Index.leads(self, from: Int, to: Int) -> Bool {
-  walks.leads(@graph.successors.rows(), from, to)
+  walks.leads(@graph.successors.rows, from, to)
 }
 
 // Indexes a graph whose nodes are 0..node_count. Each edge is a pair (from, to), and may repeat.
@@ -53,7 +53,7 @@ pub fn Index.build(node_count: Int, edges: [(Int, Int)]) -> Index
     == (0 <= node_count <= 1 << 32
       and every edge in edges { 0 <= edge.0 < node_count and 0 <= edge.1 < node_count })
   claim if succeeds { result.node_count() == node_count }
-  tested claim if succeeds {
+  claim if succeeds {
     every from: Int {
       every to: Int { result.has_edge(from, to) == edges.has((from, to)) }
     }
@@ -70,7 +70,13 @@ pub fn Index.build(node_count: Int, edges: [(Int, Int)]) -> Index
 pub fn Index.node_count(self) -> Size { @graph.node_count() }
 
 // An edge that was supplied more than once is counted once.
-pub fn Index.edge_count(self) -> Size { @graph.edge_count() }
+pub fn Index.edge_count(self) -> Size {
+  claim result == range_list(0, @node_count())
+    .sum(from => range_list(0, @node_count()).count(to => @has_edge(from, to)))
+
+  proof walks.counts_pairs(@graph.successors.rows)
+  @graph.edge_count()
+}
 
 // The size of the index: how many hubs are listed, in both labels of every node.
 pub fn Index.entry_count(self) -> Size {
@@ -113,7 +119,7 @@ pub fn Index.add_node(edit self) -> Int fails InvalidNodeCount uses nothing {
     identical(self, old self)
   }
 
-  tested claim every from: Int {
+  claim every from: Int {
     every to: Int { @has_edge(from, to) == (old self).has_edge(from, to) }
   }
 
@@ -131,7 +137,7 @@ pub fn Index.add_edge(edit self, from: Int, to: Int) -> ignorable Bool fails Unk
   claim succeeds == (@has_node(from) and @has_node(to))
   claim if fails { identical(self, old self) }
   claim @node_count() == (old self).node_count()
-  tested claim if succeeds {
+  claim if succeeds {
     every a: Int {
       every b: Int {
         @has_edge(a, b) == ((old self).has_edge(a, b) or (a == from and b == to))

@@ -1,18 +1,17 @@
 // A directed graph that can be followed both ways. Its nodes are numbered from 0.
 import parallel
-import ./links { Links, Node }
-import ./walks { are_opposite }
+import ./links { Links, Node, max_nodes }
+import ./walks { adds_link, are_opposite, holds_exactly, is_link }
 
 pub type Digraph { pub readonly successors: Links, pub readonly predecessors: Links }
-
-pub spec fn Digraph.is_valid(self) -> Bool {
-  @successors.is_valid()
-    and @predecessors.is_valid()
-    and are_opposite(@successors.rows(), @predecessors.rows())
-}
+  claim are_opposite(@successors.rows, @predecessors.rows)
 
 // Keeps one copy of each edge. The order of the edges makes no difference to the result.
 pub fn Digraph.of(node_count: Size, edges: [(Int, Int)]) -> Digraph {
+  proved require node_count <= max_nodes
+  proved require every edge in edges { 0 <= edge.0 < node_count and 0 <= edge.1 < node_count }
+  claim result.successors.rows.size == node_count and holds_exactly(result.successors.rows, edges)
+
   (successors, predecessors) = parallel.both_complete(
     () => Links.of(node_count, edges, edge => edge),
     () => Links.of(node_count, edges, ((from, to)) => (to, from)),
@@ -26,12 +25,20 @@ pub fn Digraph.node_count(self) -> Size { @successors.node_count() }
 pub fn Digraph.edge_count(self) -> Size { @successors.count }
 
 pub fn Digraph.add_node(edit self) {
+  proved require @successors.rows.size < max_nodes
+  claim @successors.rows == old @successors.rows + [List<Node>()]
+  claim @predecessors.rows == old @predecessors.rows + [List<Node>()]
+
   @successors.add_node()
   @predecessors.add_node()
 }
 
 // Does nothing if the edge is there already.
 pub fn Digraph.add_edge(edit self, from: Node, to: Node) {
+  proved require from < @successors.rows.size and to < @successors.rows.size
+  claim adds_link(old @successors.rows, @successors.rows, from, to)
+  claim adds_link(old @predecessors.rows, @predecessors.rows, to, from)
+
   // If the edge brings new hubs, they go along these next.
   @successors.prefetch_row(to)
   @predecessors.prefetch_row(from)
@@ -43,6 +50,8 @@ pub fn Digraph.add_edge(edit self, from: Node, to: Node) {
 
 // This looks in the shorter row, so that adding a million edges to one node stays quick.
 pub fn Digraph.has_edge(self, from: Node, to: Node) -> Bool {
+  claim result == is_link(@successors.rows, from, to)
+
   targets = @successors.row(from)
   sources = @predecessors.row(to)
   if targets.size <= sources.size { targets.has(to) } else { sources.has(from) }

@@ -1,6 +1,8 @@
 // The edges of a graph in one direction, as a row of nodes for each node. The rows lie end to end
 // in one list, which takes a fraction of the memory and of the time that a list for each would.
 import sorted/numbers
+import ./buckets { Buckets, Tally, is_ascending, lays_out }
+import ./walks { adds_link, has_no_repeats, is_distinct, is_increasing, is_link, stays_inside }
 
 // Nodes are stored in 32 bits, which halves the memory of the edges and the labels.
 pub type Node = u32
@@ -14,22 +16,25 @@ pub type Links {
   // The whole of each row that has been added to since they were packed.
   grown: Map<Node, List<Node>> = Map(),
   pub readonly count: Size,
+  // The rows as plain lists, for claims.
+  pub readonly rows: ProofOnly<List<List<Node>>>,
 }
+  claim @rows.size <= max_nodes and stays_inside(@rows) and has_no_repeats(@rows)
+  claim @count == @rows.sum(row => row.size)
+  claim @starts.size == @rows.size + 1 and @starts[@rows.size] == 2 * @targets.size
+  claim every node, row in @rows {
+    if @starts[node] % 2 == 0 {
+      is_packed(@starts, @targets, node, row)
+    } else {
+      @grown.get(Node(node)) is some(whole) and whole == row
+    }
+  }
 
-// The rows as plain lists, for claims.
-pub spec fn Links.rows(self) -> List<List<Node>> {
-  range_list(0, @node_count()).map(node => @row(Node(node)).list())
-}
-
-// The rows lie in order, they're counted, and every link is to a node.
-pub spec fn Links.is_valid(self) -> Bool {
-  @starts.first().map(start => start >> 1) == 0
-    and @starts.last() == 2 * @targets.size
-    and (every node in 1..@starts.size { @starts[node - 1] >> 1 <= @starts[node] >> 1 })
-    and (every node in 0..@node_count() { @grown.has(Node(node)) == (@starts[node] & 1 == 1) })
-    and (every node in @grown.keys() { node < @node_count() })
-    and @count == @rows().sum(row => row.size)
-    and @rows().all(row => row.all(target => target < @node_count()))
+spec fn is_packed(starts: [Size], targets: [Node], node: Int, row: [Node]) -> Bool {
+  0 <= node < starts.size - 1
+    and starts[node + 1] / 2 == starts[node] / 2 + row.size
+    and starts[node + 1] / 2 <= targets.size
+    and every at, target in row { targets[starts[node] / 2 + at] == target }
 }
 
 // `link` says which row an edge belongs to, and what it puts there. Each row is sorted, and has no
@@ -37,52 +42,153 @@ pub spec fn Links.is_valid(self) -> Bool {
 pub fn Links.of(
   node_count: Size,
   edges: [(Int, Int)],
-  link: fn((Int, Int)) -> (Int, Int),
+  link: pure fn((Int, Int)) -> (Int, Int),
 ) -> Links {
-  // A row's count goes two places on, so that filling the rows leaves each start in its own place.
-  var starts = List<Size>.filled(node_count + 2, 0)
-  for edge in edges { starts[link(edge).0 + 2] += 1 }
-  for node in 0..node_count { starts[node + 2] += starts[node + 1] }
-
-  var targets = List<Node>.filled(edges.size, 0)
-  for edge in edges {
-    (from, to) = link(edge)
-    targets[starts[from + 1]] = Node(to)
-    starts[from + 1] += 1
+  proved require node_count <= max_nodes
+  proved require every edge in edges {
+    0 <= link(edge).0 < node_count and 0 <= link(edge).1 < node_count
   }
 
-  starts.pop()
-  var start = 0, kept = 0
-  for node in 0..node_count {
-    end = starts[node + 1]
-    sort(edit targets[start..end])
-    var previous = -1
-    for at in start..end {
-      target = targets[at]
-      targets[kept] = target
-      kept += Int(target != previous)
-      previous = target
+  claim result.rows.size == node_count
+  claim every a in 0..node_count {
+    every b in 0..node_count {
+      is_link(result.rows, a, b) == any edge in edges { link(edge) == (a, b) }
+    }
+  }
+
+  var tally = Tally.new(node_count)
+  for at, edge in edges {
+    invariant tally.keys == edges[..at].map(done => link(done).0)
+    invariant tally.counts.size == node_count + 2
+
+    tally.count(link(edge).0)
+  }
+
+  var buckets = Buckets<Node>.of(tally, 0)
+  for at, edge in edges {
+    invariant buckets.keys == edges[..at].map(done => link(done).0)
+    invariant buckets.counted == edges.map(all => link(all).0)
+    invariant buckets.lists.size == node_count and stays_inside(buckets.lists)
+    invariant every a in 0..node_count {
+      every b in 0..node_count {
+        is_link(buckets.lists, a, b) == any done in edges[..at] { link(done) == (a, b) }
+      }
     }
 
+    (from, to) = link(edge)
+    buckets.put(from, Node(to))
+  }
+
+  lists = buckets.lists
+  (starts, targets) = buckets.finish()
+  without_repeats(starts, targets, lists)
+}
+
+// Sorts each of some lists that lie end to end, and closes up the gaps that its repeats leave.
+fn without_repeats(
+  take starts: List<Size>,
+  take targets: List<Node>,
+  lists: ProofOnly<List<List<Node>>>,
+) -> Links {
+  proved require lays_out(starts, targets, lists) and stays_inside(lists)
+  proved require lists.size <= max_nodes
+  claim result.rows.size == lists.size
+  claim every node, list in lists {
+    every target: Node { result.rows[node].has(target) == list.has(target) }
+  }
+
+  spec (given_starts, given) = (starts, targets)
+  spec var rows = List<List<Node>>()
+  var start = 0, kept = 0
+  for node in 0..starts.size - 1 {
+    invariant starts.size == given_starts.size and targets.size == given.size and rows.size == node
+    invariant start == given_starts[node] and 0 <= kept <= start and starts[node] == 2 * kept
+    invariant every later in node + 1..starts.size { starts[later] == given_starts[later] }
+    invariant every at in start..given.size { targets[at] == given[at] }
+    invariant kept == rows.sum(row => row.size) and has_no_repeats(rows)
+    invariant every done, row in rows {
+      starts[done] % 2 == 0
+        and starts[done + 1] <= 2 * kept
+        and is_packed(starts, targets, done, row)
+    }
+
+    invariant every done, row in rows {
+      every target: Node { row.has(target) == lists[done].has(target) }
+    }
+
+    end = starts[node + 1]
+    prove targets[start..end] == lists[node]
+    sort(edit targets[start..end])
+    row_end = keep_distinct(edit targets, start, end, kept)
+    spec rows = rows + [targets[kept..row_end]]
+    (start, kept) = (end, row_end)
     starts[node + 1] = 2 * kept
-    start = end
   }
 
   targets.truncate(kept)
-  Links { starts, targets, count: kept }
+  Links { starts, targets, count: kept, rows: proof_only(rows) }
+}
+
+// Moves one of each node in a sorted range down to `place`, and returns where they now end.
+inline fn keep_distinct(edit targets: [Node], start: Int, end: Int, place: Int) -> Int {
+  proved require 0 <= place <= start <= end <= targets.size and is_in_order(targets[start..end])
+  claim place <= result <= end and is_increasing(targets[place..result])
+  claim every at in 0..targets.size { place <= at < end or targets[at] == (old targets)[at] }
+  claim every node: Node {
+    targets[place..result].has(node) == (old targets)[start..end].has(node)
+  }
+
+  var kept = place, previous = -1
+  for at in start..end {
+    invariant place <= kept <= at and is_increasing(targets[place..kept])
+    invariant every k in 0..targets.size { place <= k < at or targets[k] == (old targets)[k] }
+    invariant if at == start {
+      previous == -1 and kept == place
+    } else {
+      kept > place and previous == targets[kept - 1] and previous == (old targets)[at - 1]
+    }
+
+    invariant every node: Node {
+      targets[place..kept].has(node) == (old targets)[start..at].has(node)
+    }
+
+    target = targets[at]
+    targets[kept] = target
+    kept += Int(target != previous)
+    previous = target
+  }
+
+  kept
+}
+
+spec fn is_in_order(nodes: [Node]) -> Bool {
+  every j in 0..nodes.size {
+    every i in 0..j { nodes[i] <= nodes[j] }
+  }
 }
 
 // Most rows have only a few nodes, which an insertion sort is quickest for.
 inline fn sort(edit row: [Node]) {
+  claim is_in_order(row) and is_permutation(row, old row)
+
   if row.size > 16 {
     if not row.is_sorted() { numbers.sort_u32s(edit row) }
     return
   }
 
   for end in 1..row.size {
+    invariant is_in_order(row[..min(end, row.size)]) and is_permutation(row, old row)
+
     node = row[end]
     var at = end
     while at > 0 and row[at - 1] > node {
+      invariant 0 <= at <= end and is_permutation(row.with_item_at(at, node), old row)
+      invariant every j in 0..=end {
+        every i in 0..j { i == at or j == at or row[i] <= row[j] }
+      }
+
+      invariant every j in at + 1..=end { row[j] > node }
+
       row[at] = row[at - 1]
       at -= 1
     }
@@ -91,10 +197,16 @@ inline fn sort(edit row: [Node]) {
   }
 }
 
-pub fn Links.node_count(self) -> Size { @starts.size - 1 }
+pub fn Links.node_count(self) -> Size {
+  claim result == @rows.size
+
+  @starts.size - 1
+}
 
 // The nodes that are one step from this one. Any that were added come last, in that order.
 pub inline fn Links.row(self, node: Node) -> [Node] {
+  claim node < @rows.size and result == @rows[node]
+
   if @starts[node] & 1 == 0 { @packed_row(node) } else { @grown_row(node) }
 }
 
@@ -110,9 +222,18 @@ fn Links.grown_row(self, node: Node) -> [Node] {
   @grown.get(node) else panic("a row that's marked as grown is there")
 }
 
-pub fn Links.add_node(edit self) { @starts.push(2 * @targets.size) }
+pub fn Links.add_node(edit self) {
+  proved require @rows.size < max_nodes
+  claim @rows == old @rows + [List<Node>()]
+
+  @starts.push(2 * @targets.size)
+  @rows = proof_only(@rows + [List<Node>()])
+}
 
 pub fn Links.push(edit self, from: Node, to: Node) {
+  proved require from < @rows.size and to < @rows.size and not is_link(@rows, from, to)
+  claim @rows == (old @rows).with_item_at(from, (old @rows)[from] + [to])
+
   if @starts[from] & 1 == 0 {
     @grown[from] = copy @packed_row(from)
     @starts[from] += 1
@@ -120,6 +241,7 @@ pub fn Links.push(edit self, from: Node, to: Node) {
 
   @grown.get_or_insert(from, []).push(to)
   @count += 1
+  @rows = proof_only(@rows.with_item_at(from, @rows[from] + [to]))
 
   // A grown row is slower to read, and costs about as much as 16 packed nodes. The number of rows
   // decides, so that one long row isn't packed again after each addition.
@@ -127,14 +249,21 @@ pub fn Links.push(edit self, from: Node, to: Node) {
 }
 
 fn Links.pack(edit self) {
+  claim @rows == old @rows
+
   var starts = List<Size>(), targets = List<Node>()
   starts.reserve_exact(@starts.size)
   targets.reserve_exact(@count)
+  starts.push(0)
   for node in 0..@node_count() {
-    starts.push(2 * targets.size)
+    invariant starts.size == node + 1 and starts[node] == 2 * targets.size
+    invariant every done in 0..node {
+      starts[done] % 2 == 0 and is_packed(starts, targets, done, @rows[done])
+    }
+
     targets.extend(@row(Node(node)))
+    starts.push(2 * targets.size)
   }
 
-  starts.push(2 * targets.size)
-  self = Links { starts, targets, count: @count }
+  self = Links { starts, targets, count: @count, rows: @rows }
 }

@@ -14,6 +14,23 @@ pub spec fn stays_inside(links: Links) -> Bool {
   }
 }
 
+// No node has the same link twice.
+pub spec fn has_no_repeats(links: Links) -> Bool {
+  every targets in links { is_distinct(targets) }
+}
+
+pub spec fn is_distinct(nodes: [u32]) -> Bool {
+  every j in 0..nodes.size {
+    every i in 0..j { nodes[i] != nodes[j] }
+  }
+}
+
+pub spec fn is_increasing(nodes: [u32]) -> Bool {
+  every j in 0..nodes.size {
+    every i in 0..j { nodes[i] < nodes[j] }
+  }
+}
+
 pub spec fn holds_exactly(links: Links, edges: [(Int, Int)]) -> Bool {
   stays_inside(links) and every a in 0..links.size {
     every b in 0..links.size { is_link(links, a, b) == edges.has((a, b)) }
@@ -37,6 +54,44 @@ pub spec fn adds_link(before: Links, after: Links, from: Int, to: Int) -> Bool {
       is_link(after, a, b) == (is_link(before, a, b) or (a == from and b == to))
     }
   }
+}
+
+// With no repeats, the sizes of the rows add up to the number of pairs that are linked.
+pub proof fn counts_pairs(links: Links) {
+  require stays_inside(links), has_no_repeats(links)
+  claim links.sum(targets => targets.size) == range_list(0, links.size)
+    .sum(from => range_list(0, links.size).count(to => is_link(links, from, to)))
+
+  prove every from in 0..links.size {
+    links[from].size == range_list(0, links.size).count(to => is_link(links, from, to))
+  } by {
+    counts_members(links[from], links.size)
+    count_same(
+      range_list(0, links.size),
+      to => is_link(links, from, to),
+      to => is_member(links[from], to),
+    )
+  }
+}
+
+spec fn is_member(nodes: [u32], node: Int) -> Bool {
+  any other in nodes { other == node }
+}
+
+proof fn counts_members(nodes: [u32], node_count: Int) {
+  require is_distinct(nodes), every node in nodes { node < node_count }
+  claim nodes.size == range_list(0, node_count).count(node => is_member(nodes, node))
+  decreases nodes.size
+
+  if nodes.size == 0 { return }
+  earlier = nodes[..nodes.size - 1]
+  counts_members(earlier, node_count)
+  count_differs_at(
+    range_list(0, node_count),
+    nodes[nodes.size - 1],
+    node => is_member(nodes, node),
+    node => is_member(earlier, node),
+  )
 }
 
 pub spec data Steps { count: Int }

@@ -11,11 +11,11 @@ import ./coverage {
 import ./digraph { Digraph, Node }
 import ./ranking { Weight }
 import ./spreading {
-  Label, accounts_for, entries_in, extends, extends_twice, is_increasing, is_sound, spread,
-  stays_sound,
+  Label, accounts_for, entries_in, extends, extends_twice, is_sound, spread, stays_sound,
 }
 import /src/walks {
-  adds_link, is_link, leads, leads_back, leads_one_further, leads_through, leads_to_itself,
+  adds_link, is_increasing, is_link, leads, leads_back, leads_one_further, leads_through,
+  leads_to_itself,
 }
 
 pub type Labels {

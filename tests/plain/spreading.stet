@@ -3,17 +3,11 @@
 import ./digraph { Node }
 import ./ranking { Weight }
 import /src/walks {
-  Links, is_link, is_part_of, leads, leads_one_further, stays_inside, still_leads,
+  Links, is_increasing, is_link, is_part_of, leads, leads_one_further, stays_inside, still_leads,
 }
 
 // Hubs, in increasing order of their node numbers.
 pub type Label = List<Node>
-
-pub spec fn is_increasing(label: [Node]) -> Bool {
-  every j in 0..label.size {
-    every i in 0..j { label[i] < label[j] }
-  }
-}
 
 // Each node has a label, and every hub in it does lead there.
 pub spec fn is_sound(labels: [Label], links: Links) -> Bool {
