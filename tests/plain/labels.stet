@@ -4,14 +4,13 @@
 //
 // Hubs are spread through the graph heaviest first, and each stops wherever a heavier one already
 // accounts for it.
-import ./coverage {
-  crossing_completes, hub_is_shared, is_complete, is_complete_but, lacks_only_new_link,
-  shortcut_needs_nothing, stays_outweighed,
-}
 import ./digraph { Digraph, Node }
 import ./ranking { Weight }
-import ./spreading {
-  Label, accounts_for, entries_in, extends, extends_twice, is_sound, spread, stays_sound,
+import ./spreading { entries_in, spread }
+import /src/coverage {
+  Label, accounts_for, crossing_completes, extends, extends_twice, hub_is_shared, is_complete,
+  is_complete_but, is_sound, lacks_only_new_link, shortcut_needs_nothing, stays_outweighed,
+  stays_sound,
 }
 import /src/walks {
   adds_link, is_increasing, is_link, leads, leads_back, leads_one_further, leads_through,

@@ -1,11 +1,83 @@
 // Why the labels miss nothing. Each spread keeps a rule about single links, and it follows from
 // that rule that two connected nodes share a hub. Nothing here is compiled.
-import ./digraph { Node }
+import ./links { Node }
 import ./ranking { Weight, weight_limit }
-import ./spreading { Label, accounts_for, extends, is_outweighed, is_sound }
-import /src/walks {
-  Links, Steps, adds_link, are_opposite, is_link, is_part_of, leads, leads_back, leads_one_further,
-  leads_through, leads_within, stays_inside, still_leads,
+import ./walks {
+  Links, Steps, adds_link, are_opposite, is_increasing, is_link, is_part_of, leads, leads_back,
+  leads_one_further, leads_through, leads_within, stays_inside, still_leads,
+}
+
+// Hubs, in increasing order of their node numbers.
+pub type Label = List<Node>
+
+// Each node has a label, and every hub in it does lead there.
+pub spec fn is_sound(labels: [Label], links: Links) -> Bool {
+  labels.size == links.size
+    and (every label in labels { is_increasing(label) })
+    and every node, label in labels {
+      every hub in label { hub < links.size and leads(links, hub, node) }
+    }
+}
+
+pub proof fn stays_sound(labels: [Label], links: Links, more: Links) {
+  require is_sound(labels, links), is_part_of(links, more)
+  claim every node, label in labels {
+    every hub in label { leads(more, hub, node) }
+  } by {
+    still_leads(links, more, hub, node)
+  }
+}
+
+// A heavier hub lies between this one and the node, so the node's label can do without it.
+pub spec fn is_outweighed(links: Links, weights: [Weight], hub: Int, node: Int) -> Bool {
+  opaque
+  0 <= hub < weights.size and any other in 0..weights.size {
+    weights[other] > weights[hub] and leads(links, hub, other) and leads(links, other, node)
+  }
+}
+
+// The node's label has the hub, or can do without it.
+pub spec fn accounts_for(
+  labels: [Label],
+  links: Links,
+  weights: [Weight],
+  hub: Node,
+  node: Int,
+) -> Bool {
+  (0 <= node < labels.size and labels[node].has(hub)) or is_outweighed(links, weights, hub, node)
+}
+
+// No entry was removed, and each new one is accounted for one link further on.
+pub spec fn extends(before: [Label], after: [Label], links: Links, weights: [Weight]) -> Bool {
+  before.size == links.size
+    and after.size == links.size
+    and (every node, label in before {
+      every hub in label { after[node].has(hub) }
+    })
+    and every node, label in after {
+      every hub in label {
+        before[node].has(hub)
+          or every next in links[node] { accounts_for(after, links, weights, hub, next) }
+      }
+    }
+}
+
+pub proof fn extends_twice(
+  first: [Label],
+  second: [Label],
+  third: [Label],
+  links: Links,
+  weights: [Weight],
+) {
+  require extends(first, second, links, weights), extends(second, third, links, weights)
+  claim extends(first, third, links, weights)
+  claim every hub: Node {
+    every node: Node {
+      if accounts_for(second, links, weights, hub, node) {
+        accounts_for(third, links, weights, hub, node)
+      }
+    }
+  }
 }
 
 // Every hub is accounted for at its own node, and one link beyond each label that has it.
