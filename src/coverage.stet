@@ -161,7 +161,13 @@ proof fn is_accounted_for_within(
   }
 }
 
-proof fn outweighed_one_further(links: Links, weights: [Weight], hub: Node, node: Int, next: Int) {
+pub proof fn outweighed_one_further(
+  links: Links,
+  weights: [Weight],
+  hub: Node,
+  node: Int,
+  next: Int,
+) {
   require is_link(links, node, next)
   claim if is_outweighed(links, weights, hub, node) { is_outweighed(links, weights, hub, next) }
 
@@ -196,11 +202,17 @@ pub proof fn stays_outweighed(
   }
 }
 
-spec fn lies_between(links: Links, from: Int, node: Int, to: Int) -> Bool {
+pub spec fn lies_between(links: Links, from: Int, node: Int, to: Int) -> Bool {
   leads(links, from, node) and leads(links, node, to)
 }
 
-spec fn is_heaviest_between(links: Links, weights: [Weight], from: Int, hub: Int, to: Int) -> Bool {
+pub spec fn is_heaviest_between(
+  links: Links,
+  weights: [Weight],
+  from: Int,
+  hub: Int,
+  to: Int,
+) -> Bool {
   0 <= hub < weights.size
     and lies_between(links, from, hub, to)
     and every other in 0..weights.size {
@@ -209,7 +221,7 @@ spec fn is_heaviest_between(links: Links, weights: [Weight], from: Int, hub: Int
 }
 
 // If any node lies between two others, some node is the heaviest that does.
-proof fn heaviest_exists(links: Links, weights: [Weight], from: Int, node: Int, to: Int) {
+pub proof fn heaviest_exists(links: Links, weights: [Weight], from: Int, node: Int, to: Int) {
   require 0 <= node < weights.size, lies_between(links, from, node, to)
   claim any hub in 0..weights.size { is_heaviest_between(links, weights, from, hub, to) }
   decreases weight_limit - weights[node]
@@ -245,7 +257,7 @@ proof fn heaviest_is_listed(
   }
 }
 
-proof fn heaviest_both_ways(
+pub proof fn heaviest_both_ways(
   links: Links,
   back_links: Links,
   weights: [Weight],

@@ -2,7 +2,7 @@
 // much shorter labels.
 import parallel
 import ./digraph { Digraph }
-import ./links { Links, Node }
+import ./links { Links, Node, max_nodes }
 
 pub const weight_limit = 1 << 44  // A weight has 12 bits for its worth, and 32 for the shuffle.
 
@@ -10,27 +10,56 @@ pub const weight_limit = 1 << 44  // A weight has 12 bits for its worth, and 32 
 pub type Weight = Int where 0 <= it < weight_limit
 
 // The power of two of each node's worth. The rest of its weight comes from its number.
-pub type Weights { exponents: List<u16> }
+pub type Weights { exponents: List<u16>, pub readonly all: ProofOnly<List<Weight>> }
+  claim @all.size == @exponents.size <= max_nodes and are_different(@all)
+  claim every node, exponent in @exponents { @all[node] == weight_of(exponent, Node(node)) }
+
+pub spec fn are_different(weights: [Weight]) -> Bool {
+  every a, left in weights {
+    every b, right in weights { a == b or left != right }
+  }
+}
+
+spec fn weight_of(exponent: u16, node: Node) -> Int { exponent * (1 << 32) + scrambled(node) }
+
+spec fn weights_of(exponents: [u16]) -> List<Weight> {
+  require exponents.size <= max_nodes, every exponent in exponents { exponent < 1 << 12 }
+  claim result.size == exponents.size
+  claim every node, exponent in exponents { result[node] == weight_of(exponent, Node(node)) }
+  claim are_different(result)
+
+  range_list(0, exponents.size).map(node => Weight(weight_of(exponents[node], Node(node))))
+}
 
 // A hub with a nodes behind it and b ahead connects a * b pairs with a + b entries, so that ratio
 // is its worth. The number of its edges is a poor guide, since a bottleneck may have only two.
 pub fn Weights.of(graph: Digraph) -> Weights {
+  claim result.all.size == graph.successors.rows.size
+
   (ahead, behind) = parallel.both_complete(
     () => shares_ahead(graph.successors, graph.predecessors),
     () => shares_ahead(graph.predecessors, graph.successors),
   )
 
-  Weights {
-    exponents: List.filled_by(graph.node_count(), node => {
-      exponent(ahead[node] * behind[node] / (ahead[node] + behind[node]))
-    }),
-  }
+  exponents = List.filled_by(graph.node_count(), node => {
+    exponent(ahead[node] * behind[node] / (ahead[node] + behind[node]))
+  })
+
+  Weights { all: proof_only(weights_of(exponents)), exponents }
 }
 
 // The new node gets the weight that `of` gives one that has no edges.
-pub fn Weights.add_node(edit self) { @exponents.push(exponent(0.5)) }
+pub fn Weights.add_node(edit self) {
+  require @exponents.size < max_nodes
+  claim @all.size == old @all.size + 1 and (old @all).is_prefix_of(@all)
+
+  @exponents.push(exponent(0.5))
+  @all = proof_only(weights_of(@exponents))
+}
 
 pub inline fn Weights.at(self, node: Node) -> Weight {
+  claim node < @all.size and result == @all[node]
+
   (Int(@exponents[node]) << 32) + scrambled(node)
 }
 
@@ -104,8 +133,28 @@ fn shares_ahead(links: Links, back_links: Links) -> List<F64> {
 // labels would have n * n / 2 entries, and shuffled they have about 2 n ln n.
 fn scrambled(node: Node) -> u32 {
   // Each step can be undone, so different nodes get different numbers.
-  var bits = node +% 0x9e37_79b9
-  bits = (bits ^ (bits >> 16)) *% 0x85eb_ca6b
-  bits = (bits ^ (bits >> 13)) *% 0xc2b2_ae35
-  bits ^ (bits >> 16)
+  claim unscrambled(result) == node
+
+  first = folded(node +% 0x9e37_79b9, 16)
+  second = folded(first *% 0x85eb_ca6b, 13)
+  prove first *% 0x85eb_ca6b *% 0xa5cb_9243 == first
+  prove second *% 0xc2b2_ae35 *% 0x7ed1_b41d == second
+  folded(second *% 0xc2b2_ae35, 16)
+}
+
+inline fn folded(bits: u32, shift: Int) -> u32 {
+  require shift == 13 or shift == 16
+  claim unfolded(result, shift) == bits by bits
+
+  bits ^ (bits >> shift)
+}
+
+spec fn unfolded(bits: u32, shift: Int) -> u32 {
+  if shift == 16 { bits ^ (bits >> 16) } else { bits ^ (bits >> 13) ^ (bits >> 26) }
+}
+
+spec fn unscrambled(bits: u32) -> u32 {
+  second = unfolded(bits, 16) *% 0x7ed1_b41d
+  first = unfolded(second, 13) *% 0xa5cb_9243
+  unfolded(first, 16) -% 0x9e37_79b9
 }

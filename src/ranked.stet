@@ -1,0 +1,152 @@
+// Which hubs belong in which labels. That depends only on the graph and its weights, and not on how
+// the labels are found. Nothing here is compiled.
+import ./coverage {
+  Label, accounts_for, heaviest_both_ways, heaviest_exists, is_complete, is_heaviest_between,
+  is_outweighed, is_sound, lies_between, outweighed_one_further,
+}
+import ./digraph { Digraph }
+import ./links { Node, max_nodes }
+import ./ranking { Weight, Weights, are_different }
+import ./walks {
+  are_opposite, is_increasing, is_link, leads, leads_back, leads_one_further, leads_through,
+  leads_to_itself,
+}
+
+// A graph that's followed in one direction, with its weights. Downstream, the links are the
+// successors and a label has hubs that reach its node. Upstream, every edge is reversed.
+pub spec data Ranked {
+  links: List<List<Node>>,
+  back_links: List<List<Node>>,
+  weights: List<Weight>,
+}
+
+pub spec fn downstream_of(graph: Digraph, weights: Weights) -> Ranked {
+  Ranked { links: graph.successors.rows, back_links: graph.predecessors.rows, weights: weights.all }
+}
+
+pub spec fn Ranked.flipped(self) -> Ranked {
+  Ranked { links: @back_links, back_links: @links, weights: @weights }
+}
+
+pub spec fn Ranked.is_valid(self) -> Bool {
+  @weights.size == @links.size <= max_nodes
+    and are_opposite(@links, @back_links)
+    and are_different(@weights)
+}
+
+// The hub leads to the node, and is at least as heavy.
+pub spec fn Ranked.allows(self, hub: Int, node: Int) -> Bool {
+  0 <= hub < @weights.size
+    and 0 <= node < @weights.size
+    and leads(@links, hub, node)
+    and @weights[hub] >= @weights[node]
+}
+
+// The hub leads to the node, and nothing heavier lies between them.
+pub spec fn Ranked.needs(self, hub: Int, node: Int) -> Bool {
+  @allows(hub, node) and not is_outweighed(@links, @weights, hub, node)
+}
+
+// The labels are in order, and have only hubs that are allowed.
+pub spec fn Ranked.allows_all(self, labels: [Label]) -> Bool {
+  labels.size == @links.size and every node, label in labels {
+    is_increasing(label) and every hub in label { @allows(hub, node) }
+  }
+}
+
+// The labels are in order, and have just the hubs that are needed.
+pub spec fn Ranked.needs_exactly(self, labels: [Label]) -> Bool {
+  labels.size == @links.size and every node, label in labels {
+    is_increasing(label) and every hub: Node { label.has(hub) == @needs(hub, node) }
+  }
+}
+
+// A hub that leads to a node is either needed there or outweighed, if only by the node itself.
+pub proof fn Ranked.needed_or_outweighed(self, hub: Int, node: Int) {
+  require @is_valid(), 0 <= hub < @links.size, 0 <= node < @links.size, leads(@links, hub, node)
+  claim @needs(hub, node) or is_outweighed(@links, @weights, hub, node)
+
+  leads_to_itself(@links, node)
+}
+
+// If one node leads to another, the heaviest node between them is needed by both.
+pub proof fn Ranked.heaviest_is_needed(self, from: Int, middle: Int, to: Int) {
+  require @is_valid(), 0 <= from < @links.size, 0 <= middle < @links.size, 0 <= to < @links.size
+  require lies_between(@links, from, middle, to)
+  claim any hub in 0..@links.size {
+    @needs(hub, to) and @flipped().needs(hub, from) and @weights[hub] >= @weights[middle]
+  }
+
+  heaviest_exists(@links, @weights, from, middle, to)
+  prove every hub in 0..@links.size {
+    if is_heaviest_between(@links, @weights, from, hub, to) {
+      @needs(hub, to) and @flipped().needs(hub, from)
+    }
+  } by {
+    heaviest_both_ways(@links, @back_links, @weights, from, hub, to)
+    @heaviest_is_needed_ahead(from, hub, to)
+    @flipped().heaviest_is_needed_ahead(to, hub, from)
+  }
+}
+
+proof fn Ranked.heaviest_is_needed_ahead(self, from: Int, hub: Int, to: Int) {
+  require @is_valid(), 0 <= to < @links.size, is_heaviest_between(@links, @weights, from, hub, to)
+  claim @needs(hub, to)
+
+  @needed_or_outweighed(hub, to)
+  prove every other in 0..@weights.size {
+    if leads(@links, hub, other) { leads(@links, from, other) }
+  } by {
+    leads_through(@links, from, hub, other)
+  }
+}
+
+// A hub is outweighed at a node exactly when the two need some other hub.
+pub proof fn Ranked.outweighed_by_needed(self, hub: Int, node: Int) {
+  require @is_valid(), 0 <= node < @links.size, is_outweighed(@links, @weights, hub, node)
+  claim any other: Node {
+    @needs(other, node) and @flipped().needs(other, hub) and @weights[other] > @weights[hub]
+  }
+
+  prove every middle in 0..@links.size {
+    if @weights[middle] > @weights[hub] and lies_between(@links, hub, middle, node) {
+      any other: Node {
+        @needs(other, node) and @flipped().needs(other, hub) and @weights[other] > @weights[hub]
+      }
+    }
+  } by {
+    @heaviest_is_needed(hub, middle, node)
+  }
+}
+
+// A hub is outweighed wherever its own label and the node's have some other hub in common.
+pub proof fn Ranked.shared_hubs_outweigh(self, hub: Int, node: Int) {
+  require @is_valid()
+  claim every other: Node {
+    if other != hub and @flipped().allows(other, hub) and @allows(other, node) {
+      is_outweighed(@links, @weights, hub, node)
+    }
+  } by {
+    leads_back(@back_links, @links, other, hub)
+  }
+}
+
+pub proof fn Ranked.needed_is_complete(self, labels: [Label]) {
+  require @is_valid(), @needs_exactly(labels)
+  claim @allows_all(labels) and is_complete(labels, @links, @weights)
+
+  prove every hub: Node {
+    if hub < @links.size { accounts_for(labels, @links, @weights, hub, hub) }
+  } by {
+    leads_to_itself(@links, hub)
+  }
+
+  prove every node, label in labels {
+    every hub in label {
+      every next in @links[node] { accounts_for(labels, @links, @weights, hub, next) }
+    }
+  } by {
+    leads_one_further(@links, hub, node, next)
+    @needed_or_outweighed(hub, next)
+  }
+}
