@@ -38,7 +38,7 @@ pub inline fn Tally.count(edit self, key: Size) {
 // The second pass.
 pub type Buckets<T: Plain> {
   // The next place of each key's bucket is one place on.
-  places: List<Size>,
+  pub readonly places: List<Size>,
   items: List<T>,
   starts: ProofOnly<List<Size>>,
   // The keys that were counted, and those that have been put since.
@@ -91,7 +91,7 @@ pub inline fn Buckets.of(take tally: Tally, blank: T, padding: Size = 0) -> Buck
 }
 
 pub inline fn Buckets.put(edit self, key: Size, item: T) {
-  proved require key < @lists.size
+  require key + 2 < @places.size
   claim @counted == old @counted and @keys == old @keys + [key]
   claim identical(@lists, (old @lists).with_item_at(key, (old @lists)[key] + [item]))
 

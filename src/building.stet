@@ -6,12 +6,13 @@
 import parallel
 import sorted/numbers
 import ./digraph { Digraph }
+import ./finds { Finds }
 import ./header { Code, Tags }
 import ./intersection { intersect }
 import ./label_table { LabelTable }
 import ./links { Node }
 import ./ranking { Weights }
-import ./searching { Direction, Finds, TooManyFinds, search }
+import ./searching { Direction, TooManyFinds, search }
 import ./shards { Delivery, Shard, shard_count, shard_size }
 import ./sketching { Found, Sketcher }
 

@@ -4,9 +4,9 @@
 // It works from what the searches found, which includes some entries that are later dropped. Those
 // are true all the same.
 import parallel
+import ./finds { Finds }
 import ./header { Bit, Bits, Code, Header, Slot, Tags, bit_count, no_tag, set_bit, slot_count }
 import ./links { Node }
-import ./searching { Finds }
 
 // What some hubs found in each direction.
 pub data Found { hubs: List<Node>, outgoing: Finds, incoming: Finds }

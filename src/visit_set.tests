@@ -1,4 +1,5 @@
 import random
+import ./links { Node }
 
 test "a visit is new just once, as the table grows" (seed: Int) {
   var rng = random.new(seed), seen = VisitSet {}, expected = Set<(u32, u32)>()
@@ -8,7 +9,7 @@ test "a visit is new just once, as the table grows" (seed: Int) {
     drawn = List.filled_by(rng.below(60), _ => {
       Visit {
         node: Node(lowest + rng.below(100)),
-        member: u32([0, 1, visits_per_group - 1][rng.below(3)]),
+        member: u32([0, 1, 2047, max_members - 1][rng.below(4)]),
       }
     })
 
