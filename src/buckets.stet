@@ -16,6 +16,17 @@ pub spec fn is_ascending(starts: [Size]) -> Bool {
   }
 }
 
+pub proof fn lays_out_one_more<T: Exact>(
+  starts: [Size],
+  items: [T],
+  lists: [List<T>],
+  list: List<T>,
+) {
+  require lays_out(starts, items, lists), starts[lists.size] == items.size
+  require items.size + list.size <= 1 << 56
+  claim lays_out(starts + [Size(items.size + list.size)], items + list, lists + [list])
+}
+
 // The first pass. A key's count goes two places on, so that filling leaves each start in its own
 // place.
 pub type Tally { pub readonly counts: List<Size>, pub readonly keys: ProofOnly<List<Int>> }

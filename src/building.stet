@@ -158,9 +158,8 @@ fn divided(batch: [Node], graph: Digraph) -> List<[Node]> {
 
 // Turns lists of nodes for each hub into lists of hubs for each node.
 fn gathered(found: [Found], node_count: Size, side: pure fn(Found) -> read Finds) -> List<Shard> {
-  deliveries = parallel.map(found, job => {
-    Delivery.of(job.hubs, side(job).bounds, side(job).nodes, shard_count(node_count))
-  })
+  deliveries =
+    parallel.map(found, job => { Delivery.of(job.hubs, side(job), shard_count(node_count)) })
 
   parallel.filled_by(shard_count(node_count), number => Shard.of(deliveries, number, node_count))
 }

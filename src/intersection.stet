@@ -11,6 +11,8 @@ pub data Run { items: [Node], size: Size }
 
 pub spec fn Run.is_ordered(self) -> Bool { @size <= @items.size and is_increasing(@items[..@size]) }
 
+pub spec fn Run.holds(self, nodes: [Node]) -> Bool { @is_ordered() and @items[..@size] == nodes }
+
 pub inline fn Run.nodes(self) -> [Node] { @items[..@size] }
 
 // Starts to fetch its ends, which for most lists is all of it.

@@ -1,7 +1,10 @@
 // Labels that are being built. They're divided into shards by node, so that each core can rewrite
 // its own, within its cache. A node's entry for itself is left out until the end.
-import ./intersection { Run, block_size, intersect }
+import ./buckets { Buckets, Tally, is_ascending, lays_out, lays_out_one_more }
+import ./finds { Finds }
+import ./intersection { Run, block_size, intersect, share_node }
 import ./links { Node }
+import ./walks { is_increasing }
 
 pub const shard_size = 1024
 
@@ -9,13 +12,45 @@ pub fn shard_count(node_count: Size) -> Size { node_count.ceil_div(shard_size) }
 
 // The labels of consecutive nodes, end to end, and then a block of padding. Until it has an entry,
 // both lists are empty.
-pub type Shard { starts: List<Size> = [], hubs: List<Node> = [] }
+pub type Shard {
+  starts: List<Size> = [],
+  hubs: List<Node> = [],
+  pub readonly labels: ProofOnly<List<List<Node>>> = proof_only([]),
+}
+  claim if @starts.size == 0 { @labels.size == 0 } else { lays_out(@starts, @hubs, @labels) }
+  claim every label in @labels { is_increasing(label) }
+
+pub spec fn Shard.label(self, place: Int) -> [Node] {
+  if 0 <= place < @labels.size { @labels[place] } else { [] }
+}
+
+pub spec fn label_of(shards: [Shard], node: Int) -> [Node] {
+  if 0 <= node < shards.size * shard_size {
+    shards[node / shard_size].label(node % shard_size)
+  } else {
+    []
+  }
+}
+
+pub spec fn Shard.is_blank(self) -> Bool { @starts.size == 0 }
+
+// It has a label for each of its nodes, or none yet.
+pub spec fn Shard.fits(self, number: Int, node_count: Int) -> Bool {
+  @is_blank() or @labels.size == min(shard_size, node_count - number * shard_size)
+}
+
+pub spec fn all_fit(shards: [Shard], node_count: Int) -> Bool {
+  shards.size == (node_count + shard_size - 1) / shard_size
+    and every number, shard in shards { shard.fits(number, node_count) }
+}
 
 pub fn Shard.empty() -> Shard { Shard {} }
 
 pub fn Shard.entry_count(self) -> Size { @starts.last() else 0 }
 
 pub inline fn run_of(shards: [Shard], node: Node) -> Run {
+  claim result.holds(label_of(shards, node))
+
   shards[Int(node) / shard_size].run(Int(node) % shard_size)
 }
 
@@ -24,6 +59,8 @@ pub inline fn prefetch_start(shards: [Shard], node: Node) {
 }
 
 pub inline fn Shard.run(self, place: Size) -> Run {
+  claim result.holds(@label(place))
+
   if @starts.is_empty() { return Run { items: @hubs, size: 0 } }
   Run { items: @hubs[@starts[place]..], size: @starts[place + 1] - @starts[place] }
 }
@@ -31,59 +68,275 @@ pub inline fn Shard.run(self, place: Size) -> Run {
 pub data Entry { node: Node, hub: Node }
 
 // Entries that are grouped by shard, and otherwise in increasing order of their hubs.
-pub type Delivery { starts: List<Size>, entries: List<Entry> }
+pub type Delivery {
+  starts: List<Size>,
+  entries: List<Entry>,
+  pub readonly lists: ProofOnly<List<List<Entry>>>,
+}
+  claim lays_out(@starts, @entries, @lists) and every list in @lists { are_in_order(list) }
 
-// Hub `hubs[at]` goes to `nodes[bounds[at]..bounds[at + 1]]`, of which the first is itself.
-pub fn Delivery.of(hubs: [Node], bounds: [Size], nodes: [Node], shard_count: Size) -> Delivery {
-  // A shard's count goes two places on, so that filling leaves each start in its own place.
-  var starts = List<Size>.filled(shard_count + 2, 0)
-  for node in nodes { starts[Int(node) / shard_size + 2] += 1 }
-  for at, hub in hubs {
-    starts[Int(hub) / shard_size + 2] -= Int(bounds[at] < bounds[at + 1])
+spec fn place_of(entry: Entry) -> Int { Int(entry.node) % shard_size }
+
+// Each label's hubs are in increasing order.
+spec fn are_in_order(entries: [Entry]) -> Bool {
+  every j in 0..entries.size {
+    every i in 0..j {
+      place_of(entries[i]) != place_of(entries[j]) or entries[i].hub < entries[j].hub
+    }
   }
+}
 
-  for shard in 0..shard_count { starts[shard + 2] += starts[shard + 1] }
+spec fn brings(entries: [Entry], place: Int, hub: Node) -> Bool {
+  any entry in entries { place_of(entry) == place and entry.hub == hub }
+}
 
-  var entries = List.filled(starts[shard_count + 1], Entry { node: 0, hub: 0 })
-  for at, hub in hubs {
-    for found in bounds[at] + 1..bounds[at + 1] {
-      node = nodes[found]
-      edit next = starts[Int(node) / shard_size + 1]
-      entries[next] = Entry { node, hub }
-      next += 1
+spec fn Delivery.entries_for(self, number: Int) -> [Entry] {
+  if 0 <= number < @lists.size { @lists[number] } else { [] }
+}
+
+pub spec fn Delivery.has(self, number: Int, place: Int, hub: Node) -> Bool {
+  opaque
+  brings(@entries_for(number), place, hub)
+}
+
+// Each hub goes to the other nodes that it found.
+pub fn Delivery.of(hubs: [Node], finds: Finds, shard_count: Size) -> Delivery {
+  proved require is_increasing(hubs) and finds.lists.size == hubs.size
+  claim every number in 0..shard_count {
+    every place in 0..shard_size {
+      every hub: Node {
+        result.has(number, place, hub)
+          == goes_to(hubs, finds.lists, hub, number * shard_size + place)
+      }
     }
   }
 
-  Delivery { starts, entries }
+  var tally = Tally.new(shard_count)
+  for at, hub in hubs {
+    invariant tally.counts.size == shard_count + 2
+      and tally.keys == all_shards(hubs, finds.lists, at)
+
+    for found, node in finds.nodes_of(at) {
+      invariant tally.counts.size == shard_count + 2
+      invariant tally.keys
+        == all_shards(hubs, finds.lists, at) + shards_of(hub, finds.lists[at][..found])
+
+      if node != hub { tally.count(Int(node) / shard_size) }
+    }
+  }
+
+  var buckets = Buckets.of(tally, Entry { node: 0, hub: 0 })
+  for at, hub in hubs {
+    invariant buckets.counted == all_shards(hubs, finds.lists, hubs.size)
+    invariant buckets.keys == all_shards(hubs, finds.lists, at)
+    invariant buckets.lists.size == shard_count
+      and every list in buckets.lists { are_in_order(list) }
+    invariant every number, list in buckets.lists {
+      every entry: Entry {
+        list.has(entry)
+          == (Int(entry.node) / shard_size == number
+            and goes_to(hubs[..at], finds.lists, entry.hub, entry.node))
+      }
+    }
+
+    for found, node in finds.nodes_of(at) {
+      invariant buckets.counted == all_shards(hubs, finds.lists, hubs.size)
+      invariant buckets.keys
+        == all_shards(hubs, finds.lists, at) + shards_of(hub, finds.lists[at][..found])
+      invariant buckets.lists.size == shard_count
+        and every list in buckets.lists { are_in_order(list) }
+      invariant every number, list in buckets.lists {
+        every entry: Entry {
+          list.has(entry)
+            == (Int(entry.node) / shard_size == number
+              and (goes_to(hubs[..at], finds.lists, entry.hub, entry.node)
+                or (entry.hub == hub
+                  and entry.node != hub
+                  and finds.lists[at][..found].has(entry.node))))
+        }
+      }
+
+      if node != hub { buckets.put(Int(node) / shard_size, Entry { node, hub }) }
+    }
+  }
+
+  lists = buckets.lists
+  prove every number in 0..shard_count {
+    every place in 0..shard_size {
+      every hub: Node {
+        if goes_to(hubs, finds.lists, hub, number * shard_size + place) {
+          brings(lists[number], place, hub)
+        }
+      }
+    }
+  } by {
+    prove lists[number].has(Entry { node: Node(number * shard_size + place), hub })
+  }
+
+  (starts, entries) = buckets.finish()
+  Delivery { starts, entries, lists }
+}
+
+// The hub is one of these, and found the node.
+pub spec fn goes_to(hubs: [Node], found: [List<Node>], hub: Node, node: Int) -> Bool {
+  hub != node and any at, other in hubs {
+    other == hub and at < found.size and any reached in found[at] { reached == node }
+  }
+}
+
+spec fn shards_of(hub: Node, nodes: [Node]) -> [Int] {
+  nodes.filter(node => node != hub).map(node => Int(node) / shard_size)
+}
+
+// The shard of each entry that the first `count` hubs make.
+spec fn all_shards(hubs: [Node], found: [List<Node>], count: Int) -> [Int] {
+  if not 0 < count <= min(hubs.size, found.size) { return [] }
+  all_shards(hubs, found, count - 1) + shards_of(hubs[count - 1], found[count - 1])
 }
 
 inline fn Delivery.for_shard(self, number: Size) -> [Entry] {
+  claim result == @entries_for(number)
+
   @entries[@starts[number]..@starts[number + 1]]
 }
 
-// Gathers one shard's entries. Each delivery's hubs have to come after those of the one before.
-pub fn Shard.of(deliveries: [Delivery], number: Size, node_count: Size) -> Shard {
-  entry_count = deliveries.sum(delivery => delivery.for_shard(number).size)
-  if entry_count == 0 { return Shard {} }
-
-  size = min(shard_size, node_count - number * shard_size)
-  var starts = List<Size>.filled(size + 2, 0)
-  for delivery in deliveries {
-    for entry in delivery.for_shard(number) { starts[Int(entry.node) % shard_size + 2] += 1 }
+// Each delivery's hubs come after those of the ones before it.
+pub spec fn follow_each_other(deliveries: [Delivery], number: Int) -> Bool {
+  every j in 0..deliveries.size {
+    every i in 0..j {
+      every place in 0..shard_size {
+        every early: Node {
+          every late: Node {
+            if deliveries[i].has(number, place, early) and deliveries[j].has(number, place, late) {
+              early < late
+            }
+          }
+        }
+      }
+    }
   }
+}
 
-  for place in 0..size { starts[place + 2] += starts[place + 1] }
-  var hubs = List<Node>.filled(entry_count + block_size, 0)
-  for delivery in deliveries {
-    for entry in delivery.for_shard(number) {
-      edit next = starts[Int(entry.node) % shard_size + 1]
-      hubs[next] = entry.hub
-      next += 1
+// Gathers one shard's entries.
+pub fn Shard.of(deliveries: [Delivery], number: Size, node_count: Size) -> Shard {
+  proved require follow_each_other(deliveries, number)
+  claim result.fits(number, node_count)
+  claim every place in 0..shard_size {
+    every hub: Node {
+      result.label(place).has(hub)
+        == any delivery in deliveries { delivery.has(number, place, hub) }
     }
   }
 
-  starts.pop()
-  Shard { starts, hubs }
+  if deliveries.all(delivery => delivery.for_shard(number).is_empty()) { return Shard {} }
+
+  size = min(shard_size, node_count - number * shard_size)
+  var tally = Tally.new(size)
+  for at, delivery in deliveries {
+    invariant tally.counts.size == size + 2 and tally.keys == all_places(deliveries, number, at)
+
+    for done, entry in delivery.for_shard(number) {
+      invariant tally.counts.size == size + 2
+      invariant tally.keys
+        == all_places(deliveries, number, at) + places_of(delivery.entries_for(number)[..done])
+
+      tally.count(Int(entry.node) % shard_size)
+    }
+  }
+
+  var buckets = Buckets<Node>.of(tally, 0, padding: block_size)
+  for at, delivery in deliveries {
+    invariant buckets.counted == all_places(deliveries, number, deliveries.size)
+    invariant buckets.keys == all_places(deliveries, number, at)
+    invariant buckets.lists.size == size
+      and has_gathered(buckets.lists, deliveries[..at], number, [])
+
+    for done, entry in delivery.for_shard(number) {
+      spec entries = delivery.entries_for(number)[..done]
+
+      invariant buckets.counted == all_places(deliveries, number, deliveries.size)
+      invariant buckets.keys == all_places(deliveries, number, at) + places_of(entries)
+      invariant buckets.lists.size == size
+        and has_gathered(buckets.lists, deliveries[..at], number, entries)
+
+      proof comes_last(deliveries, number, at, done)
+      proof stays_in_order(buckets.lists, deliveries[..at], number, entries, entry)
+      buckets.put(Int(entry.node) % shard_size, entry.hub)
+    }
+  }
+
+  labels = buckets.lists
+  (starts, hubs) = buckets.finish()
+  Shard { starts, hubs, labels }
+}
+
+// An entry's hub is greater than any that its label was given before.
+proof fn comes_last(deliveries: [Delivery], number: Int, at: Int, done: Int) {
+  require follow_each_other(deliveries, number), 0 <= at < deliveries.size
+  require 0 <= done < deliveries[at].entries_for(number).size
+
+  entries = deliveries[at].entries_for(number)
+  entry = entries[done]
+  claim every hub: Node {
+    if brings(entries[..done], place_of(entry), hub) { hub < entry.hub }
+  }
+
+  claim every delivery in deliveries[..at] {
+    every hub: Node {
+      if delivery.has(number, place_of(entry), hub) { hub < entry.hub }
+    }
+  }
+
+  prove deliveries[at].has(number, place_of(entry), entry.hub)
+}
+
+proof fn stays_in_order(
+  labels: [List<Node>],
+  earlier: [Delivery],
+  number: Int,
+  entries: [Entry],
+  entry: Entry,
+) {
+  require has_gathered(labels, earlier, number, entries)
+  require every hub: Node {
+    if brings(entries, place_of(entry), hub) { hub < entry.hub }
+  }
+
+  require every delivery in earlier {
+    every hub: Node {
+      if delivery.has(number, place_of(entry), hub) { hub < entry.hub }
+    }
+  }
+
+  claim if place_of(entry) < labels.size { is_increasing(labels[place_of(entry)] + [entry.hub]) }
+
+  if place_of(entry) >= labels.size { return }
+  label = labels[place_of(entry)]
+  prove every at in 0..label.size { label[at] < entry.hub } by { prove label.has(label[at]) }
+}
+
+spec fn places_of(entries: [Entry]) -> [Int] { entries.map(entry => place_of(entry)) }
+
+// The place of each entry that the first `count` deliveries have for a shard.
+spec fn all_places(deliveries: [Delivery], number: Int, count: Int) -> [Int] {
+  if not 0 < count <= deliveries.size { return [] }
+  all_places(deliveries, number, count - 1) + places_of(deliveries[count - 1].entries_for(number))
+}
+
+// The labels have the hubs of some deliveries and of some more entries, in order.
+spec fn has_gathered(
+  labels: [List<Node>],
+  deliveries: [Delivery],
+  number: Int,
+  more: [Entry],
+) -> Bool {
+  (every label in labels { is_increasing(label) }) and every place in 0..shard_size {
+    every hub: Node {
+      (place < labels.size and labels[place].has(hub))
+        == (brings(more, place, hub)
+          or any delivery in deliveries { delivery.has(number, place, hub) })
+    }
+  }
 }
 
 // How many entries ahead a hub's label is fetched.
@@ -93,37 +346,141 @@ const lookahead = 12
 // some other hub, which is then heavier. `opposite` has what the same batch found in the other
 // direction.
 pub simd fn Shard.absorb(edit self, fresh: Shard, opposite: [Shard]) {
+  proved require @labels.size == fresh.labels.size or @is_blank() or fresh.is_blank()
+  proved require every place, label in fresh.labels { is_new(label, @label(place), opposite) }
+  claim if fresh.is_blank() { identical(self, old self) } else { @labels.size == fresh.labels.size }
+  claim every place: Int {
+    is_merged(@label(place), (old self).label(place), fresh.label(place), opposite)
+  }
+
   if fresh.starts.is_empty() { return }
   size = fresh.starts.size - 1
-  @starts.grow_to(size + 1, 0)
-
   var hubs = List<Node>.filled(@entry_count() + fresh.entry_count() + block_size, 0)
+  spec given = self
+  @starts.grow_to(size + 1, 0)
+  spec given_starts = @starts
+  prove is_ascending(given_starts) and given_starts[0] == 0 and given_starts[size] <= @hubs.size
+  prove every place in 0..size {
+    @hubs[given_starts[place]..given_starts[place + 1]] == given.label(place)
+  }
+
+  // Labels that gain nothing are copied later, many at a time.
   var copied: Size = 0, added: Size = 0
+  spec var labels = List<List<Node>>(), all = List<Node>(), starts: List<Size> = [0]
   for place in 0..size {
+    invariant @starts.size == size + 1 and labels.size == place and lays_out(starts, all, labels)
+    invariant every at in 0..=size {
+      @starts[at] == if at < place { starts[at] } else { given_starts[at] }
+    }
+
+    invariant copied <= given_starts[place] and copied + added <= hubs.size
+    invariant starts[place] == all.size == given_starts[place] + added
+    invariant all == hubs[..copied + added] + @hubs[copied..given_starts[place]]
+    invariant every at, label in labels {
+      is_increasing(label) and is_merged(label, given.label(at), fresh.label(at), opposite)
+    }
+
     (start, end) = (@starts[place], @starts[place + 1])
     @starts[place] = start + added
     label = fresh.run(place)
-    if label.size == 0 { continue }
-
-    hubs[copied + added..start + added].copy_from(@hubs[copied..start])
-    copied = start
-    for at, hub in label.nodes() {
-      prefetch_start(opposite, label.items[at + lookahead])
-      run_of(opposite, label.items[at + lookahead / 2]).prefetch()
-      if label.size > 1 and intersect(label, run_of(opposite, hub)) { continue }
-
-      while copied < end and @hubs[copied] < hub {
-        hubs[copied + added] = @hubs[copied]
-        copied += 1
-      }
-
-      hubs[copied + added] = hub
-      added += 1
+    spec var merged: List<Node> = given.label(place)
+    if label.size > 0 {
+      hubs[copied + added..start + added].copy_from(@hubs[copied..start])
+      first = start + added
+      prove hubs[..first] == all
+      (taken, written) = merge(edit hubs, first, @hubs[start..end], label, opposite)
+      spec merged = hubs[first..first + written] + @hubs[start + taken..end]
+      (copied, added) = (start + taken, added + written - taken)
     }
+
+    proof lays_out_one_more(starts, all, labels, merged)
+    spec starts = starts + [end + added]
+    spec labels = labels + [merged]
+    spec all = all + merged
   }
 
   end = @starts[size]
   hubs[copied + added..end + added].copy_from(@hubs[copied..end])
   @starts[size] = end + added
+  prove hubs[..end + added] == all and @starts == starts
   @hubs = hubs
+  @labels = proof_only(labels)
+}
+
+// The label has none of these hubs yet, and none of them has found itself.
+pub spec fn is_new(fresh: [Node], label: [Node], opposite: [Shard]) -> Bool {
+  every hub in fresh { not label.has(hub) and not label_of(opposite, hub).has(hub) }
+}
+
+pub spec fn is_implied(hub: Node, fresh: [Node], opposite: [Shard]) -> Bool {
+  opaque
+  share_node(fresh, label_of(opposite, hub))
+}
+
+pub spec fn is_merged(merged: [Node], label: [Node], fresh: [Node], opposite: [Shard]) -> Bool {
+  every hub: Node {
+    merged.has(hub) == (label.has(hub) or (fresh.has(hub) and not is_implied(hub, fresh, opposite)))
+  }
+}
+
+// Writes a label and its fresh hubs from `first` on, up to the last of those that isn't implied.
+// Returns how many of the label's hubs it took, and how many hubs it wrote.
+inline fn merge(
+  edit hubs: [Node],
+  first: Size,
+  label: [Node],
+  fresh: Run,
+  opposite: [Shard],
+) -> (Size, Size) {
+  spec new_hubs = fresh.items[..fresh.size]
+
+  proved require fresh.is_ordered() and is_increasing(label) and is_new(new_hubs, label, opposite)
+  proved require first <= hubs.size
+  claim result.0 <= label.size and result.0 <= result.1 and first + result.1 <= hubs.size
+  claim hubs[..first] == (old hubs)[..first]
+  claim is_increasing(hubs[first..first + result.1] + label[result.0..])
+  claim is_merged(hubs[first..first + result.1] + label[result.0..], label, new_hubs, opposite)
+
+  var taken: Size = 0, written: Size = 0
+  for at, hub in fresh.nodes() {
+    invariant taken <= label.size and taken <= written and first + written <= hubs.size
+    invariant hubs[..first] == (old hubs)[..first] and is_increasing(hubs[first..first + written])
+    invariant every other in hubs[first..first + written] {
+      (taken == label.size or other < label[taken])
+        and (at == new_hubs.size or other < new_hubs[at])
+    }
+
+    invariant every other: Node {
+      hubs[first..first + written].has(other)
+        == (label[..taken].has(other)
+          or (new_hubs[..at].has(other) and not is_implied(other, new_hubs, opposite)))
+    }
+
+    prefetch_start(opposite, fresh.items[at + lookahead])
+    run_of(opposite, fresh.items[at + lookahead / 2]).prefetch()
+    if fresh.size > 1 and intersect(fresh, run_of(opposite, hub)) { continue }
+
+    prove not is_implied(hub, new_hubs, opposite)
+    while taken < label.size and label[taken] < hub {
+      invariant taken <= label.size and taken <= written and first + written <= hubs.size
+      invariant hubs[..first] == (old hubs)[..first] and is_increasing(hubs[first..first + written])
+      invariant every other in hubs[first..first + written] {
+        (taken == label.size or other < label[taken]) and other < hub
+      }
+
+      invariant every other: Node {
+        hubs[first..first + written].has(other)
+          == (label[..taken].has(other)
+            or (new_hubs[..at].has(other) and not is_implied(other, new_hubs, opposite)))
+      }
+
+      hubs[first + written] = label[taken]
+      (taken, written) = (taken + 1, written + 1)
+    }
+
+    hubs[first + written] = hub
+    written += 1
+  }
+
+  (taken, written)
 }
