@@ -1,10 +1,12 @@
 // Finds the labels that each hub of a batch belongs in, in one direction. Downstream, the links are
 // the successors and a label has hubs that reach its node. Upstream, every edge is reversed.
-import ./finds { Finds, Visit }
-import ./intersection { Run, intersect }
+import ./finds { Finds, Visit, are_distinct }
+import ./intersection { Run, share_node }
 import ./links { Links, Node }
-import ./shards { Shard, prefetch_start, run_of }
-import ./visit_set { VisitSet }
+import ./marks { Marks }
+import ./shards { Shard, label_of, prefetch_start, run_of }
+import ./visit_set { VisitSet, max_members }
+import ./walks { is_link, leads, leads_one_further, leads_to_itself }
 
 // What a search reads.
 pub data Direction {
@@ -16,18 +18,47 @@ pub data Direction {
   opposite: [Shard],
 }
 
+// A hub of an earlier batch lies between the two.
+pub spec fn Direction.is_blocked(self, hub: Node, node: Node) -> Bool {
+  opaque
+  share_node(label_of(@opposite, hub), label_of(@labels, node))
+}
+
+pub spec fn Direction.is_lighter(self, node: Node, hub: Node) -> Bool {
+  node < @ranks.size and hub < @ranks.size and @ranks[node] > @ranks[hub]
+}
+
+// A search from the hub might get to the node.
+pub spec fn Direction.may_visit(self, hub: Node, node: Node) -> Bool {
+  leads(@links.rows, hub, node) and (node == hub or @is_lighter(node, hub))
+}
+
+// The search from a hub found these nodes, and went on from each as far as it could.
+pub spec fn Direction.is_searched(self, hub: Node, found: [Node]) -> Bool {
+  (found.has(hub) or @is_blocked(hub, hub))
+    and (every node in found { @may_visit(hub, node) and not @is_blocked(hub, node) })
+    and every node in found {
+      every next: Node {
+        if is_link(@links.rows, node, next) and @is_lighter(next, hub) {
+          found.has(next) or @is_blocked(hub, next)
+        }
+      }
+    }
+}
+
 pub data TooManyFinds {}
 
 // Most searches are a few steps long, and alone they would mostly wait for memory. So a group of
 // them advances in step, a link at a time, and each stage fetches what it needs for many visits at
 // once.
 type Group {
-  frontier: List<Visit> = [],
-  next_frontier: List<Visit> = [],
+  // Every visit so far, nearest first.
+  visits: List<Visit> = [],
+  // The visits that are one link on from those of a stage.
   candidates: List<Visit> = [],
   seen: VisitSet = VisitSet.new(),
-  marks: Marks = Marks {},
-  // The visits that weren't blocked, with their nearness.
+  marks: Marks = Marks.new(),
+  // The visits that weren't blocked, and their nearness.
   passed: List<Visit> = [],
   nearness: List<u8> = [],
 }
@@ -39,12 +70,34 @@ const visits_per_stage = 128
 // Searches from each hub. A search doesn't enter a heavier node, or one whose label shows that a
 // hub of an earlier batch lies between. It fails if it finds more than `limit` nodes in all.
 pub fn search(direction: Direction, hubs: [Node], limit: Int) -> Finds fails TooManyFinds {
+  claim if succeeds {
+    result.lists.size == hubs.size
+      and every at, hub in hubs { direction.is_searched(hub, result.lists[at]) }
+  }
+
   var finds = Finds.new(), group = Group {}
   var done = 0, group_size = 4
   while done < hubs.size {
+    invariant 0 <= done <= hubs.size and 0 <= group_size <= visits_per_group
+    invariant not group.marks.is_set and finds.lists.size == done
+    invariant every at in 0..done { direction.is_searched(hubs[at], finds.lists[at]) }
+
     members = hubs[done..min(done + group_size, hubs.size)]
     group.search(direction, members, limit - finds.nodes.size)
     finds.add(group.passed, group.nearness, members.size)
+    prove every at in done..done + members.size {
+      direction.is_searched(hubs[at], finds.lists[at])
+    } by {
+      member_is_searched(
+        direction,
+        members,
+        group.visits,
+        group.passed,
+        u32(at - done),
+        finds.lists[at],
+      )
+    }
+
     done += members.size
     visits_per_hub = 1 + group.seen.visit_count / members.size
     group_size = (visits_per_group / visits_per_hub).clamp(1, 4 * members.size)
@@ -53,69 +106,239 @@ pub fn search(direction: Direction, hubs: [Node], limit: Int) -> Finds fails Too
   finds
 }
 
+// Each hub has visited its own node, and no visit is made twice.
+spec fn are_visits(direction: Direction, hubs: [Node], visits: [Visit]) -> Bool {
+  are_distinct(visits)
+    and hubs.size <= min(visits.size, max_members)
+    and (every at, hub in hubs { visits[at] == Visit { node: hub, member: u32(at) } })
+    and every visit in visits {
+      visit.member < hubs.size and direction.may_visit(hubs[visit.member], visit.node)
+    }
+}
+
+// Of the visits that are done, these are the ones that weren't blocked.
+spec fn have_passed(direction: Direction, hubs: [Node], done: [Visit], passed: [Visit]) -> Bool {
+  are_distinct(passed) and every visit: Visit {
+    passed.has(visit)
+      == (done.has(visit)
+        and visit.member < hubs.size
+        and not direction.is_blocked(hubs[visit.member], visit.node))
+  }
+}
+
+spec fn follows(direction: Direction, visit: Visit, next: Visit) -> Bool {
+  opaque
+  next.member == visit.member and is_link(direction.links.rows, visit.node, next.node)
+}
+
+spec fn is_wanted(direction: Direction, hubs: [Node], visit: Visit) -> Bool {
+  visit.member < hubs.size and direction.is_lighter(visit.node, hubs[visit.member])
+}
+
+// Every link from a visit that passed has been followed, unless it's to a heavier node.
+spec fn are_followed(direction: Direction, hubs: [Node], passed: [Visit], visits: [Visit]) -> Bool {
+  every visit in passed {
+    every next: Visit {
+      if follows(direction, visit, next) and is_wanted(direction, hubs, next) { visits.has(next) }
+    }
+  }
+}
+
+proof fn member_is_searched(
+  direction: Direction,
+  hubs: [Node],
+  visits: [Visit],
+  passed: [Visit],
+  member: u32,
+  found: [Node],
+) {
+  require are_visits(direction, hubs, visits), have_passed(direction, hubs, visits, passed)
+  require are_followed(direction, hubs, passed, visits), member < hubs.size
+  require every node: Node { found.has(node) == passed.has(Visit { node, member }) }
+  claim direction.is_searched(hubs[member], found)
+
+  prove visits.has(Visit { node: hubs[member], member })
+  prove every node in found {
+    every next: Node {
+      if is_link(direction.links.rows, node, next) and direction.is_lighter(next, hubs[member]) {
+        visits.has(Visit { node: next, member })
+      }
+    }
+  } by {
+    prove follows(direction, Visit { node, member }, Visit { node: next, member })
+  }
+}
+
 simd fn Group.search(edit self, direction: Direction, hubs: [Node], limit: Int) {
+  proved require hubs.size <= max_members and not @marks.is_set
+  claim if succeeds {
+    are_visits(direction, hubs, @visits)
+      and have_passed(direction, hubs, @visits, @passed)
+      and are_followed(direction, hubs, @passed, @visits)
+      and not @marks.is_set
+  }
+
   ranks = hubs.map(hub => direction.ranks[hub])
   aheads = hubs.map(hub => run_of(direction.opposite, hub))
   for ahead in aheads { ahead.prefetch() }
   @seen.clear(min(direction.ranks.size, visits_per_group))
   @passed.clear()
   @nearness.clear()
-  @frontier.clear()
-  for at, hub in hubs { @frontier.push(Visit { node: hub, member: u32(at) }) }
+  @visits.clear()
+  for at, hub in hubs {
+    invariant are_visits(direction, hubs[..at], @visits) and @visits.size == at
 
-  var nearness: u8 = 128, member: u32 = 0
-  while not @frontier.is_empty() {
-    @next_frontier.clear()
-    for visits in @frontier.chunks(visits_per_stage) {
-      for visit in visits {
-        run_of(direction.labels, visit.node).prefetch()
-        direction.links.prefetch_row(visit.node)
-      }
-
-      @candidates.clear()
-      for visit in visits {
-        if visit.member != member {
-          @marks.clear(aheads[member])
-          member = visit.member
-        }
-
-        if @marks.intersect(
-          aheads[member],
-          run_of(direction.labels, visit.node),
-          direction.ranks.size,
-        ) {
-          continue
-        }
-
-        @passed.push(visit)
-        @nearness.push(nearness)
-        for node in direction.links.row(visit.node) {
-          @candidates.push(Visit { node, member: visit.member })
-        }
-      }
-
-      keep_lighter(edit @candidates, direction.ranks, ranks)
-      @seen.keep_new(edit @candidates)
-      for visit in @candidates {
-        prefetch_start(direction.labels, visit.node)
-        direction.links.prefetch_start(visit.node)
-      }
-
-      @next_frontier.extend(@candidates)
-    }
-
-    if @passed.size > limit { fail TooManyFinds {} }
-    swap(edit @frontier, edit @next_frontier)
-    nearness = max(nearness / 2, 1)
+    proof leads_to_itself(direction.links.rows, hub)
+    @visits.push(Visit { node: hub, member: u32(at) })
   }
 
-  @marks.clear(aheads[member])
+  // The visits up to `level_end` are as near as the next.
+  var done: Size = 0, level_end = @visits.size, nearness: u8 = 128
+  while done < @visits.size {
+    invariant done <= level_end <= @visits.size and are_visits(direction, hubs, @visits)
+    invariant have_passed(direction, hubs, @visits[..done], @passed)
+    invariant are_followed(direction, hubs, @passed, @visits) and @marks.is_for(aheads)
+    invariant @has_seen_all(direction, hubs)
+
+    end = min(done + visits_per_stage, level_end)
+    spec first = @passed.size
+    @follow(direction, proof_only(hubs), aheads, done, end, nearness)
+    @enqueue(direction, proof_only(hubs), ranks, proof_only(first))
+    done = end
+    if done == level_end {
+      if @passed.size > limit { fail TooManyFinds {} }
+      (level_end, nearness) = (@visits.size, max(nearness / 2, 1))
+    }
+  }
+
+  @marks.clear(aheads)
+}
+
+// A hub's visit to its own node is left out, since no link is followed there.
+spec fn Group.has_seen_all(self, direction: Direction, hubs: [Node]) -> Bool {
+  every visit: Visit {
+    @seen.has(visit) == (@visits.has(visit) and is_wanted(direction, hubs, visit))
+  }
+}
+
+// Passes those of some visits that aren't blocked, and lists where their links go.
+inline fn Group.follow(
+  edit self,
+  direction: Direction,
+  hubs: ProofOnly<List<Node>>,
+  aheads: [Run],
+  start: Size,
+  end: Size,
+  nearness: u8,
+) {
+  proved require start <= end <= @visits.size and are_distinct(@visits) and @marks.is_for(aheads)
+  proved require have_passed(direction, hubs, @visits[..start], @passed)
+  proved require aheads.size == hubs.size
+    and every at, hub in hubs { aheads[at].holds(label_of(direction.opposite, hub)) }
+  claim have_passed(direction, hubs, @visits[..end], @passed) and @marks.is_for(aheads)
+  claim (old @passed).is_prefix_of(@passed)
+  claim are_next(direction, @passed[old @passed.size..], @candidates)
+
+  for visit in @visits[start..end] {
+    run_of(direction.labels, visit.node).prefetch()
+    direction.links.prefetch_row(visit.node)
+  }
+
+  @candidates.clear()
+  for at in start..end {
+    invariant have_passed(direction, hubs, @visits[..at], @passed) and @marks.is_for(aheads)
+    invariant (old @passed).is_prefix_of(@passed)
+    invariant are_next(direction, @passed[old @passed.size..], @candidates)
+
+    visit = @visits[at]
+    label = run_of(direction.labels, visit.node)
+    if @marks.intersect(aheads, visit.member, label, direction.ranks.size) { continue }
+
+    @passed.push(visit)
+    @nearness.push(nearness)
+    add_next(edit @candidates, direction, visit)
+  }
+}
+
+// They're the visits that are one link on from some others.
+spec fn are_next(direction: Direction, visits: [Visit], candidates: [Visit]) -> Bool {
+  every next: Visit {
+    candidates.has(next) == any visit in visits { follows(direction, visit, next) }
+  }
+}
+
+inline fn add_next(edit candidates: List<Visit>, direction: Direction, visit: Visit) {
+  claim every next: Visit {
+    candidates.has(next) == ((old candidates).has(next) or follows(direction, visit, next))
+  }
+
+  row = direction.links.row(visit.node)
+  for at, node in row {
+    invariant every next: Visit {
+      candidates.has(next)
+        == ((old candidates).has(next)
+          or (next.member == visit.member and row[..at].has(next.node)))
+    }
+
+    candidates.push(Visit { node, member: visit.member })
+  }
+}
+
+// Adds the candidates that are lighter than their hubs, and are new. They follow the visits that
+// passed from `first` on.
+inline fn Group.enqueue(
+  edit self,
+  direction: Direction,
+  hubs: ProofOnly<List<Node>>,
+  ranks: [u32],
+  first: ProofOnly<Size>,
+) {
+  proved require are_visits(direction, hubs, @visits) and @has_seen_all(direction, hubs)
+  proved require first <= @passed.size and are_next(direction, @passed[first..], @candidates)
+  proved require are_followed(direction, hubs, @passed[..first], @visits)
+  proved require every visit in @passed { @visits.has(visit) }
+  proved require ranks.size == hubs.size and every at, hub in hubs {
+    hub < direction.ranks.size and ranks[at] == direction.ranks[hub]
+  }
+
+  claim are_visits(direction, hubs, @visits) and @has_seen_all(direction, hubs)
+  claim are_followed(direction, hubs, @passed, @visits) and (old @visits).is_prefix_of(@visits)
+
+  prove every visit in @passed {
+    every next: Visit {
+      if follows(direction, visit, next) {
+        next.member < hubs.size and leads(direction.links.rows, hubs[next.member], next.node)
+      }
+    }
+  } by {
+    leads_one_further(direction.links.rows, hubs[visit.member], visit.node, next.node)
+  }
+
+  keep_lighter(edit @candidates, direction.ranks, ranks)
+  @seen.keep_new(edit @candidates)
+  for visit in @candidates {
+    prefetch_start(direction.labels, visit.node)
+    direction.links.prefetch_start(visit.node)
+  }
+
+  @visits.extend(@candidates)
 }
 
 // Keeps the visits to nodes that are lighter than their hubs, with no branch to wait for a rank.
 fn keep_lighter(edit visits: List<Visit>, ranks: [u32], hub_ranks: [u32]) {
+  claim every visit: Visit {
+    visits.has(visit) == ((old visits).has(visit) and is_after(ranks, hub_ranks, visit))
+  }
+
   var kept = 0
   for at in 0..visits.size {
+    invariant 0 <= kept <= at and visits.size == old visits.size
+    invariant every later in at..visits.size { visits[later] == (old visits)[later] }
+    invariant every visit: Visit {
+      visits[..kept].has(visit)
+        == ((old visits)[..at].has(visit) and is_after(ranks, hub_ranks, visit))
+    }
+
     visit = visits[at]
     visits[kept] = visit
     kept += Int(ranks[visit.node] > hub_ranks[visit.member])
@@ -124,30 +347,8 @@ fn keep_lighter(edit visits: List<Visit>, ranks: [u32], hub_ranks: [u32]) {
   visits.truncate(kept)
 }
 
-// Speeds up a series of intersections with one list, by giving each of its nodes a bit.
-type Marks { bits: List<u64> = [], is_set: Bool = false, compared_count: Size = 0 }
-
-// The bits are only set once the series has cost about as much as that does.
-inline fn Marks.intersect(edit self, ahead: Run, label: Run, node_count: Size) -> Bool {
-  if ahead.size <= 8 or label.size > 3 * ahead.size { return intersect(ahead, label) }
-  if not @is_set {
-    @compared_count += label.size + 8
-    if 3 * @compared_count < ahead.size { return intersect(ahead, label) }
-    @bits.grow_to(node_count.ceil_div(64), 0)
-    for hub in ahead.nodes() { @bits[hub / 64] |= u64(1) << (hub % 64) }
-    @is_set = true
-  }
-
-  var found: u64 = 0
-  for hub in label.nodes() { found |= @bits[hub / 64] >> (hub % 64) }
-  found & 1 != 0
-}
-
-// Ends the series for this list.
-inline fn Marks.clear(edit self, ahead: Run) {
-  if @is_set {
-    for hub in ahead.nodes() { @bits[hub / 64] = 0 }
-  }
-
-  (@is_set, @compared_count) = (false, 0)
+spec fn is_after(ranks: [u32], hub_ranks: [u32], visit: Visit) -> Bool {
+  visit.node < ranks.size
+    and visit.member < hub_ranks.size
+    and ranks[visit.node] > hub_ranks[visit.member]
 }
