@@ -1,9 +1,17 @@
+// A test doesn't keep proof-only values, so any will do.
+fn any_batch() -> ProofOnly<Batch> {
+  proof_only(
+    Batch { graph: Ranked { links: [], back_links: [], weights: [] }, ranks: [], start: 0, end: 0 }
+  )
+}
+
 test "a batch is refused, and adds nothing, if its hubs would each go around one loop" {
   graph = Digraph.of(100, List.filled_by(100, node => (node, (node + 1) % 100)))
   hubs = List.filled_by(100, node => Node(node))
   var draft = Draft { outgoing: [Shard.empty()], incoming: [Shard.empty()] }
-  expect draft.add(hubs, graph, hubs) is none and draft.entry_count() == 0
-  expect draft.add(hubs[..1], graph, hubs) is not none and draft.entry_count() == 2 * 99
+  batch = any_batch()
+  expect draft.add(hubs, graph, hubs, batch) is none and draft.entry_count() == 0
+  expect draft.add(hubs[..1], graph, hubs, batch) is not none and draft.entry_count() == 2 * 99
 }
 
 test "after a refusal, a batch has hubs of only one worth" {

@@ -2,6 +2,8 @@
 // settle most queries, so the labels themselves, which would be another wait for memory, aren't
 // read.
 import masks
+import ./links { Node }
+import ./walks { Links, leads }
 
 pub const slot_count = 16
 pub const bit_count = 128
@@ -28,16 +30,61 @@ pub data Header {
   size: Size = 0,
 }
 
+pub spec fn holds_bit(bits: Bits, bit: Bit) -> Bool {
+  opaque
+  has_bit(bits[bit % 16], bit / 16)
+}
+
+// Each tag in a node's sketch is that of a hub which leads to the node.
+pub spec fn Header.is_true(self, tags: Tags, links: Links, node: Int) -> Bool {
+  every slot, tag in @tags { tag == no_tag or tags.leads(links, slot, tag, node) }
+}
+
+pub spec fn are_true(headers: [Header], tags: Tags, links: Links) -> Bool {
+  headers.size == links.size and every node, header in headers { header.is_true(tags, links, node) }
+}
+
+// The sketch has the bit of every one of these hubs.
+pub spec fn Header.covers(self, hubs: [Node], codes: [Code]) -> Bool {
+  every hub in hubs { hub < codes.size and holds_bit(@bits, codes[hub].bit) }
+}
+
 pub inline fn share_tag(left: Header, right: Header) -> Bool {
+  claim result == any slot, tag in left.tags { tag != no_tag and tag == right.tags[slot] }
+
   masks.bitmask_x16(slot => (left.tags[slot] == right.tags[slot]) & (left.tags[slot] != no_tag))
     != 0
 }
 
 pub inline fn share_bit(left: Header, right: Header) -> Bool {
+  claim every bit: Bit {
+    if holds_bit(left.bits, bit) and holds_bit(right.bits, bit) { result }
+  } by {
+    bytes_overlap(left.bits[bit % 16], right.bits[bit % 16], bit / 16)
+  }
+
   masks.bitmask_x16(at => left.bits[at] & right.bits[at] != 0) != 0
 }
 
-pub inline fn set_bit(edit bits: Bits, bit: Bit) { bits[bit % 16] |= u8(1) << (bit / 16) }
+proof fn bytes_overlap(left: u8, right: u8, bit: Int) {
+  require 0 <= bit < 8
+  claim if has_bit(left, bit) and has_bit(right, bit) { left & right != 0 }
+}
+
+pub inline fn set_bit(edit bits: Bits, bit: Bit) {
+  claim every other: Bit {
+    holds_bit(bits, other) == (other == bit or holds_bit(old bits, other))
+  }
+
+  bits[bit % 16] = with_bit(bits[bit % 16], bit / 16)
+}
+
+inline fn with_bit(byte: u8, bit: u8) -> u8 {
+  require bit < 8
+  claim every k in 0..8 { has_bit(result, k) == (k == bit or has_bit(byte, k)) }
+
+  byte | (u8(1) << bit)
+}
 
 // Shows a hub that the label has gained.
 pub inline fn Header.show(edit self, code: Code) {
@@ -47,15 +94,55 @@ pub inline fn Header.show(edit self, code: Code) {
 }
 
 // Hands out each tag of each slot once.
-pub type Tags { last: [u16; slot_count] }
+pub type Tags {
+  last: [u16; slot_count],
+  // For each slot, the hubs that got its tags.
+  owners: ProofOnly<List<List<Node>>>,
+}
+  claim @owners.size == slot_count and every slot, hubs in @owners { hubs.size == @last[slot] }
 
-pub fn Tags.new() -> Tags { Tags { last: [no_tag; slot_count] } }
+// The hub that got a tag, or -1.
+pub spec fn Tags.owner(self, slot: Int, tag: Int) -> Int {
+  opaque
+  if 0 <= slot < @owners.size and 0 < tag <= @owners[slot].size {
+    @owners[slot][tag - 1]
+  } else {
+    -1
+  }
+}
+
+pub spec fn Tags.leads(self, links: Links, slot: Int, tag: Int, node: Int) -> Bool {
+  0 <= @owner(slot, tag) < links.size and leads(links, @owner(slot, tag), node)
+}
+
+// Each hub's code has a tag that it was given, or none.
+pub spec fn Tags.agree_with(self, codes: [Code]) -> Bool {
+  every hub, code in codes { code.tag == no_tag or @owner(code.slot, code.tag) == hub }
+}
+
+pub spec fn Tags.extend(self, before: Tags) -> Bool {
+  every slot in 0..slot_count {
+    every tag: u16 {
+      before.owner(slot, tag) < 0 or @owner(slot, tag) == before.owner(slot, tag)
+    }
+  }
+}
+
+pub fn Tags.new() -> Tags {
+  Tags {
+    last: [no_tag; slot_count],
+    owners: proof_only(range_list(0, slot_count).map(_ => List<Node>())),
+  }
+}
 
 pub inline fn Tags.are_used_up(self, slot: Int) -> Bool { @last[slot] == u16.max_value() }
 
 // Returns `no_tag` once the slot has no more. Queries about such hubs just take longer.
-pub inline fn Tags.next(edit self, slot: Slot) -> u16 {
+pub inline fn Tags.next(edit self, slot: Slot, hub: ProofOnly<Node>) -> u16 {
+  claim @extend(old self) and (result == no_tag or @owner(slot, result) == hub)
+
   if @are_used_up(slot) { return no_tag }
   @last[slot] += 1
+  @owners = proof_only(@owners.with_item_at(slot, @owners[slot] + [hub]))
   @last[slot]
 }

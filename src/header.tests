@@ -28,6 +28,7 @@ test "each bit is its own" {
 
 test "a slot's tags are never handed out twice" {
   var tags = Tags.new()
-  for tag in 1..=65_535 { expect tags.next(5) == tag }
-  expect tags.next(5) == no_tag and tags.next(5) == no_tag and tags.next(6) == 1
+  hub: ProofOnly<Node> = proof_only(0)
+  for tag in 1..=65_535 { expect tags.next(5, hub) == tag }
+  expect tags.next(5, hub) == no_tag and tags.next(5, hub) == no_tag and tags.next(6, hub) == 1
 }

@@ -58,7 +58,12 @@ simd fn Labels.labels_intersect(self, from: Node, to: Node) -> Bool {
 // Catches up with a node that has just been added to the graph.
 pub fn Labels.add_node(edit self, node: Node) {
   slot = Slot(u8(node % slot_count))
-  @codes.push(Code { tag: @tags.next(slot), slot, bit: Bit(u8(node % bit_count)) })
+  @codes.push(Code {
+    tag: @tags.next(slot, proof_only(node)),
+    slot,
+    bit: Bit(u8(node % bit_count)),
+  })
+
   @outgoing.add_node()
   @incoming.add_node()
   @outgoing.insert(node, [node], @codes)

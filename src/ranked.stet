@@ -47,6 +47,13 @@ pub spec fn Ranked.needs(self, hub: Int, node: Int) -> Bool {
   @allows(hub, node) and not is_outweighed(@links, @weights, hub, node)
 }
 
+// The hub is allowed at all of these nodes, and needed at no others.
+pub spec fn Ranked.is_confined(self, hub: Node, nodes: [Node]) -> Bool {
+  (every node in nodes { @allows(hub, node) }) and every node: Node {
+    if @needs(hub, node) { nodes.has(node) }
+  }
+}
+
 // The labels are in order, and have only hubs that are allowed.
 pub spec fn Ranked.allows_all(self, labels: [Label]) -> Bool {
   labels.size == @links.size and every node, label in labels {

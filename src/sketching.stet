@@ -5,18 +5,51 @@
 // are true all the same.
 import parallel
 import ./finds { Finds }
-import ./header { Bit, Bits, Code, Header, Slot, Tags, bit_count, no_tag, set_bit, slot_count }
+import ./header {
+  Bit, Bits, Code, Header, Slot, Tags, are_true, bit_count, holds_bit, no_tag, set_bit, slot_count,
+}
 import ./links { Node }
+import ./ranked { Ranked }
 
 // What some hubs found in each direction.
 pub data Found { hubs: List<Node>, outgoing: Finds, incoming: Finds }
 
+// They found every node that needs them, and only nodes that they lead to or from.
+pub spec fn Found.is_right(self, graph: Ranked) -> Bool {
+  @incoming.lists.size == @hubs.size
+    and @outgoing.lists.size == @hubs.size
+    and every at, hub in @hubs {
+      hub < graph.links.size
+        and graph.is_confined(hub, @incoming.lists[at])
+        and graph.flipped().is_confined(hub, @outgoing.lists[at])
+    }
+}
+
 pub data Sketches { outgoing: List<Header>, incoming: List<Header>, codes: List<Code>, tags: Tags }
+
+// Each sketch has the bit of this hub if its label needs that.
+pub spec fn shows_hub(headers: [Header], codes: [Code], graph: Ranked, hub: Node) -> Bool {
+  hub < codes.size and every node, header in headers {
+    if graph.needs(hub, node) { holds_bit(header.bits, codes[hub].bit) }
+  }
+}
 
 // Slots and bits don't depend on each other, so each has a core.
 pub type Sketcher { slots: SlotChooser, bits: BitChooser }
 
+pub spec fn Sketcher.is_true(self, graph: Ranked) -> Bool { @slots.is_true(graph) }
+
+pub spec fn Sketcher.has_drawn(self, graph: Ranked, hub: Node) -> Bool {
+  @bits.has_drawn(graph, hub)
+}
+
 pub fn Sketcher.new(node_count: Size) -> Sketcher {
+  claim every graph: Ranked {
+    if graph.links.size == node_count and graph.back_links.size == node_count {
+      result.is_true(graph)
+    }
+  }
+
   Sketcher {
     slots: SlotChooser {
       outgoing: blank_headers(node_count),
@@ -34,23 +67,60 @@ pub fn Sketcher.new(node_count: Size) -> Sketcher {
 
 // Each is written to, so that the system provides its memory now.
 fn blank_headers(node_count: Size) -> List<Header> {
+  claim result.size == node_count and every header in result {
+    every tag in header.tags { tag == no_tag }
+  }
+
   parallel.filled_by(node_count, node => Header { start: node })
 }
 
-pub fn Sketcher.add(edit self, batch: [Found]) {
+pub fn Sketcher.add(edit self, batch: [Found], graph: ProofOnly<Ranked>) {
+  proved require @is_true(graph) and every found in batch { found.is_right(graph) }
+  claim @is_true(graph)
+  claim every hub: Node {
+    if (old self).has_drawn(graph, hub) or has_hub(batch, hub) { @has_drawn(graph, hub) }
+  }
+
   edit slots = @slots
   edit bits = @bits
   _ = parallel.both_complete(
     () => {
-      for found in batch { slots.add(found) }
+      for found in batch {
+        invariant slots.is_true(graph)
+
+        slots.add(found, graph)
+      }
     },
     () => {
-      for found in batch { bits.add(found) }
+      for at, found in batch {
+        invariant every hub: Node {
+          if (old self).has_drawn(graph, hub) or has_hub(batch[..at], hub) {
+            bits.has_drawn(graph, hub)
+          }
+        }
+
+        bits.add(found, graph)
+      }
     },
   )
 }
 
-pub fn Sketcher.finish(take self) -> Sketches {
+pub spec fn has_hub(batch: [Found], hub: Node) -> Bool {
+  any found in batch { found.hubs.has(hub) }
+}
+
+pub fn Sketcher.finish(take self, graph: ProofOnly<Ranked>) -> Sketches {
+  proved require @is_true(graph)
+  claim result.codes.size == graph.links.size and result.tags.agree_with(result.codes)
+  claim are_true(result.incoming, result.tags, graph.links)
+  claim are_true(result.outgoing, result.tags, graph.back_links)
+  claim every hub: Node {
+    if hub < graph.links.size and @has_drawn(graph, hub) {
+      shows_hub(result.incoming, result.codes, graph, hub)
+        and shows_hub(result.outgoing, result.codes, graph.flipped(), hub)
+    }
+  }
+
   var codes = take @slots.codes
   for node, edit code in codes { code.bit = @bits.chosen[node] }
   Sketches {
@@ -62,6 +132,10 @@ pub fn Sketcher.finish(take self) -> Sketches {
 }
 
 fn with_bits(take headers: List<Header>, bits: [Bits]) -> List<Header> {
+  claim result.size == headers.size and every node, header in result {
+    node < bits.size and header.bits == bits[node] and header.tags == headers[node].tags
+  }
+
   headers.parallel_chunks(1 << 14, (first, edit chunk) => {
     for at, edit header in chunk { header.bits = bits[first + at] }
   })
@@ -77,6 +151,13 @@ const lookahead = 24
 // ones.
 type SlotChooser { outgoing: List<Header>, incoming: List<Header>, codes: List<Code>, tags: Tags }
 
+spec fn SlotChooser.is_true(self, graph: Ranked) -> Bool {
+  @codes.size == graph.links.size == graph.back_links.size
+    and @tags.agree_with(@codes)
+    and are_true(@incoming, @tags, graph.links)
+    and are_true(@outgoing, @tags, graph.back_links)
+}
+
 // How near the hub in each slot is, or 0 if there's none. That's kept in the place of the header's
 // bits, until those are copied in at the end.
 inline fn nearness_in(header: Header) -> edit [u8; slot_count] { header.bits }
@@ -84,8 +165,13 @@ inline fn nearness_in(header: Header) -> edit [u8; slot_count] { header.bits }
 // Only this many of a hub's nearest nodes, in each direction, have a say in its slot.
 const voter_count = 16
 
-simd fn SlotChooser.add(edit self, found: Found) {
-  for at, hub in found.hubs {
+simd fn SlotChooser.add(edit self, found: Found, graph: ProofOnly<Ranked>) {
+  proved require @is_true(graph) and found.is_right(graph)
+  claim @is_true(graph)
+
+  for at in 0..found.hubs.size {
+    invariant @is_true(graph)
+
     // A hub that's in no label but its own can't be shared, so it would waste a tag.
     if found.outgoing.count(at) + found.incoming.count(at) <= 2 { continue }
 
@@ -101,12 +187,27 @@ simd fn SlotChooser.add(edit self, found: Found) {
     }
 
     slot = Slot(u8((best ^ u32(at % slot_count)) % slot_count))
-    code = Code { tag: @tags.next(slot), slot, bit: 0 }
-    @codes[hub] = code
-    if code.tag == no_tag { continue }
-    draw_tag(edit @outgoing, code, found.outgoing, at)
-    draw_tag(edit @incoming, code, found.incoming, at)
+    @give_tag(found, at, slot, graph)
   }
+}
+
+inline fn SlotChooser.give_tag(
+  edit self,
+  found: Found,
+  at: Size,
+  slot: Slot,
+  graph: ProofOnly<Ranked>,
+) {
+  proved require @is_true(graph) and found.is_right(graph)
+  claim @is_true(graph)
+
+  hub = found.hubs[at]
+  code = Code { tag: @tags.next(slot, proof_only(hub)), slot, bit: 0 }
+  @codes[hub] = code
+  prove @is_true(graph)
+  if code.tag == no_tag { return }
+  draw_tag(edit @outgoing, code, found.outgoing, at)
+  draw_tag(edit @incoming, code, found.incoming, at)
 }
 
 inline fn add_costs(edit costs: [u16; slot_count], headers: [Header], finds: Finds, at: Size) {
@@ -119,7 +220,12 @@ inline fn add_costs(edit costs: [u16; slot_count], headers: [Header], finds: Fin
 }
 
 inline fn draw_tag(edit headers: [Header], code: Code, finds: Finds, at: Size) {
+  claim at < finds.lists.size and has_tagged(old headers, headers, code, finds.lists[at])
+
   for entry in finds.bounds[at]..finds.bounds[at + 1] {
+    invariant has_tagged(old headers, headers, code, finds.lists[at])
+
+    prove finds.lists[at][entry - finds.bounds[at]] == finds.nodes[entry]
     headers.prefetch(finds.nodes[min(entry + lookahead, finds.nodes.size - 1)])
     edit header = headers[finds.nodes[entry]]
     taken = nearness_in(header)[code.slot]
@@ -133,9 +239,25 @@ inline fn draw_tag(edit headers: [Header], code: Code, finds: Finds, at: Size) {
   }
 }
 
+// No tag has changed, except to this one at these nodes.
+spec fn has_tagged(before: [Header], after: [Header], code: Code, nodes: [Node]) -> Bool {
+  after.size == before.size and every node, header in after {
+    every slot, tag in header.tags {
+      tag == before[node].tags[slot]
+        or (slot == code.slot and tag == code.tag and any other in nodes { other == node })
+    }
+  }
+}
+
 // If a outgoing labels and b incoming ones have a bit, it leaves a * b pairs unsettled. So a hub
 // takes the bit for which that grows least. It's often one that most of its labels have already.
 type BitChooser { outgoing: BitSide, incoming: BitSide, chosen: List<Bit> }
+
+spec fn BitChooser.has_drawn(self, graph: Ranked, hub: Node) -> Bool {
+  hub < @chosen.size
+    and @incoming.has_drawn(graph, hub, @chosen[hub])
+    and @outgoing.has_drawn(graph.flipped(), hub, @chosen[hub])
+}
 
 type BitSide {
   bits: List<Bits>,
@@ -143,13 +265,30 @@ type BitSide {
   holders: [F32; bit_count],
 }
 
+spec fn BitSide.has_drawn(self, graph: Ranked, hub: Node, bit: Bit) -> Bool {
+  every node: Node {
+    if graph.needs(hub, node) { node < @bits.size and holds_bit(@bits[node], bit) }
+  }
+}
+
 fn BitSide.new(node_count: Size) -> BitSide {
   BitSide { bits: List.filled(node_count, [u8(0); 16]), holders: [0.0; bit_count] }
 }
 
-simd fn BitChooser.add(edit self, found: Found) {
+simd fn BitChooser.add(edit self, found: Found, graph: ProofOnly<Ranked>) {
+  proved require found.is_right(graph)
+  claim every hub: Node {
+    if (old self).has_drawn(graph, hub) or found.hubs.has(hub) { @has_drawn(graph, hub) }
+  }
+
   var more_out = [F32(0); bit_count], more_in = [F32(0); bit_count]
   for at, hub in found.hubs {
+    invariant every other: Node {
+      if (old self).has_drawn(graph, other) or found.hubs[..at].has(other) {
+        @has_drawn(graph, other)
+      }
+    }
+
     @outgoing.count_lacking(edit more_out, found.outgoing, at)
     @incoming.count_lacking(edit more_in, found.incoming, at)
 
@@ -195,6 +334,24 @@ inline fn BitSide.count_lacking(self, edit lacking: [F32; bit_count], finds: Fin
 }
 
 inline fn BitSide.draw(edit self, bit: Bit, lacking: F32, finds: Finds, at: Size) {
+  claim at < finds.lists.size and @has_gained(old self, bit, finds.lists[at])
+
   @holders[bit] += lacking
-  for node in finds.nodes[finds.bounds[at]..finds.bounds[at + 1]] { set_bit(edit @bits[node], bit) }
+  nodes = finds.nodes_of(at)
+  for done, node in nodes {
+    invariant @has_gained(old self, bit, nodes[..done])
+
+    set_bit(edit @bits[node], bit)
+  }
+}
+
+// These nodes have the bit, and none has lost any.
+spec fn BitSide.has_gained(self, before: BitSide, bit: Bit, nodes: [Node]) -> Bool {
+  @bits.size == before.bits.size
+    and (every node in nodes { node < @bits.size and holds_bit(@bits[node], bit) })
+    and every node, bits in before.bits {
+      every other: Bit {
+        if holds_bit(bits, other) { holds_bit(@bits[node], other) }
+      }
+    }
 }

@@ -127,7 +127,7 @@ pub spec fn is_part_of(links: Links, more: Links) -> Bool {
   }
 }
 
-proof fn leads_in_steps(links: Links, from: Int, to: Int, steps: Steps) {
+pub proof fn leads_in_steps(links: Links, from: Int, to: Int, steps: Steps) {
   require leads_within(links, from, to, steps.count)
   claim leads(links, from, to)
 }

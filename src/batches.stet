@@ -1,0 +1,225 @@
+// Why a batch of hubs adds just the entries that are needed. Nothing here is compiled.
+import ./coverage { is_outweighed, outweighed_one_further }
+import ./finds { Finds }
+import ./links { Node }
+import ./ranked { Ranked }
+import ./ranking { Weight }
+import ./searching { Direction }
+import ./shards { Shard, all_fit, goes_to, is_implied, is_merged, is_new, label_of, shard_size }
+import ./walks { Steps, is_link, leads, leads_within }
+
+// The hubs whose ranks are in start..end, in one direction.
+pub spec data Batch { graph: Ranked, ranks: List<u32>, start: Int, end: Int }
+
+// A heavier node has a lower rank.
+pub spec fn are_ranks(ranks: [u32], weights: [Weight]) -> Bool {
+  ranks.size == weights.size and every a, left in ranks {
+    every b, right in ranks { (left < right) == (weights[a] > weights[b]) }
+  }
+}
+
+pub spec fn Batch.is_valid(self) -> Bool {
+  @graph.is_valid() and are_ranks(@ranks, @graph.weights) and @start <= @end
+}
+
+pub spec fn Batch.flipped(self) -> Batch { Batch { ..self, graph: @graph.flipped() } }
+
+pub spec fn Batch.has(self, hub: Node) -> Bool {
+  hub < @ranks.size and @start <= @ranks[hub] < @end
+}
+
+// The node needs this hub, which isn't itself, and is ranked below `bound`.
+pub spec fn is_due(graph: Ranked, ranks: [u32], bound: Int, hub: Node, node: Int) -> Bool {
+  hub != node and hub < ranks.size and ranks[hub] < bound and graph.needs(hub, node)
+}
+
+pub spec fn have_all_due(shards: [Shard], graph: Ranked, ranks: [u32], bound: Int) -> Bool {
+  all_fit(shards, ranks.size) and every node in 0..ranks.size {
+    every hub: Node {
+      label_of(shards, node).has(hub) == is_due(graph, ranks, bound, hub, node)
+    }
+  }
+}
+
+// A hub of an earlier batch lies between the two.
+pub spec fn Batch.stops(self, hub: Node, node: Int) -> Bool {
+  opaque
+  any other: Node {
+    is_due(@graph, @ranks, @start, other, node)
+      and is_due(@graph.flipped(), @ranks, @start, other, hub)
+  }
+}
+
+// It searches this graph, with the labels of the earlier batches.
+pub spec fn Batch.is_searched_by(self, direction: Direction) -> Bool {
+  direction.links.rows == @graph.links
+    and direction.ranks == @ranks
+    and have_all_due(direction.labels, @graph, @ranks, @start)
+    and have_all_due(direction.opposite, @graph.flipped(), @ranks, @start)
+}
+
+pub spec fn Batch.is_found(self, hub: Node, nodes: [Node]) -> Bool {
+  @graph.is_confined(hub, nodes) and every node in nodes { not @stops(hub, node) }
+}
+
+pub spec fn Batch.has_found(self, hubs: [Node], finds: Finds) -> Bool {
+  finds.lists.size == hubs.size and every at, hub in hubs { @is_found(hub, finds.lists[at]) }
+}
+
+// A search finds every node that needs its hub, since all those on the way there need it too.
+pub proof fn Batch.search_finds(self, direction: Direction, hub: Node, found: [Node]) {
+  require @is_valid(), @is_searched_by(direction), hub < @ranks.size
+  require direction.is_searched(hub, found)
+  claim @is_found(hub, found)
+
+  prove every node in found { not @stops(hub, node) } by { @stops_if_blocked(direction, hub, node) }
+  prove every node: Node {
+    if @graph.needs(hub, node) { found.has(node) }
+  } by {
+    prove every steps: Steps {
+      if leads_within(@graph.links, hub, node, steps.count) { found.has(node) }
+    } by {
+      @search_finds_within(direction, hub, found, node, steps.count)
+    }
+  }
+}
+
+proof fn Batch.stops_if_blocked(self, direction: Direction, hub: Node, node: Node) {
+  require @is_valid(), @is_searched_by(direction), hub < @ranks.size, node < @ranks.size
+  claim direction.is_blocked(hub, node) == @stops(hub, node)
+  claim if @stops(hub, node) { is_outweighed(@graph.links, @graph.weights, hub, node) }
+
+  @graph.shared_hubs_outweigh(hub, node)
+}
+
+proof fn Batch.search_finds_within(
+  self,
+  direction: Direction,
+  hub: Node,
+  found: [Node],
+  node: Node,
+  steps: Int,
+) {
+  require @is_valid(), @is_searched_by(direction), hub < @ranks.size, node < @ranks.size
+  require direction.is_searched(hub, found), leads_within(@graph.links, hub, node, steps)
+  require not is_outweighed(@graph.links, @graph.weights, hub, node)
+  claim found.has(node)
+  decreases steps
+
+  @stops_if_blocked(direction, hub, node)
+  if hub == node { return }
+  walks.leads_in_steps(@graph.links, hub, node, Steps { count: steps })
+  @graph.needed_or_outweighed(hub, node)
+  prove every before in 0..@ranks.size {
+    if is_link(@graph.links, before, node) and leads_within(@graph.links, hub, before, steps - 1) {
+      found.has(node)
+    }
+  } by {
+    outweighed_one_further(@graph.links, @graph.weights, hub, before, node)
+    @search_finds_within(direction, hub, found, Node(before), steps - 1)
+  }
+}
+
+pub spec fn Batch.may_list(self, hub: Node, node: Int) -> Bool {
+  hub != node and @has(hub) and @graph.allows(hub, node) and not @stops(hub, node)
+}
+
+pub spec fn Batch.must_list(self, hub: Node, node: Int) -> Bool {
+  hub != node and @has(hub) and @graph.needs(hub, node)
+}
+
+pub proof fn Batch.delivers(self, hubs: [Node], finds: Finds, hub: Node, node: Int) {
+  require @is_valid(), @has_found(hubs, finds), 0 <= node < @ranks.size
+  claim if hubs.has(hub) and @has(hub) {
+    if goes_to(hubs, finds.lists, hub, node) {
+      @may_list(hub, node)
+    } else {
+      not @must_list(hub, node)
+    }
+  }
+
+  prove every at, other in hubs {
+    if @graph.needs(other, Node(node)) { finds.lists[at].has(Node(node)) }
+  }
+}
+
+// The shards have what the batch's searches found.
+pub spec fn Batch.is_in(self, fresh: [Shard]) -> Bool {
+  all_fit(fresh, @ranks.size) and every node in 0..@ranks.size {
+    every hub: Node {
+      if label_of(fresh, node).has(hub) { @may_list(hub, node) } else { not @must_list(hub, node) }
+    }
+  }
+}
+
+// An entry that was found is implied just if it isn't needed. The heaviest node between its hub
+// and its node didn't stop the search, so that's in the same batch, and has found them both.
+proof fn Batch.implies_needless(self, fresh: [Shard], opposite: [Shard], hub: Node, node: Int) {
+  require @is_valid(), @is_in(fresh), @flipped().is_in(opposite)
+  require 0 <= node < @ranks.size, label_of(fresh, node).has(hub)
+  claim is_implied(hub, label_of(fresh, node), opposite) == not @graph.needs(hub, node)
+
+  @graph.shared_hubs_outweigh(hub, node)
+  if @graph.needs(hub, node) { return }
+  @graph.outweighed_by_needed(hub, node)
+  prove every other: Node {
+    if @graph.needs(other, node)
+        and @graph.flipped().needs(other, hub)
+        and @graph.weights[other] > @graph.weights[hub] {
+      label_of(fresh, node).has(other) and label_of(opposite, hub).has(other)
+    }
+  }
+}
+
+pub spec fn absorbs(
+  after: [Shard],
+  before: [Shard],
+  fresh: [Shard],
+  opposite: [Shard],
+  node_count: Int,
+) -> Bool {
+  all_fit(after, node_count) and every node in 0..node_count {
+    is_merged(label_of(after, node), label_of(before, node), label_of(fresh, node), opposite)
+  }
+}
+
+pub proof fn Batch.completes(
+  self,
+  after: [Shard],
+  before: [Shard],
+  fresh: [Shard],
+  opposite: [Shard],
+) {
+  require @is_valid(), @is_in(fresh), @flipped().is_in(opposite)
+  require have_all_due(before, @graph, @ranks, @start),
+    absorbs(after, before, fresh, opposite, @ranks.size)
+  claim have_all_due(after, @graph, @ranks, @end)
+
+  prove every node in 0..@ranks.size {
+    every hub in label_of(fresh, node) {
+      is_implied(hub, label_of(fresh, node), opposite) == not @graph.needs(hub, node)
+    }
+  } by {
+    @implies_needless(fresh, opposite, hub, node)
+  }
+}
+
+pub spec fn are_new(fresh: [Shard], shards: [Shard], opposite: [Shard], node_count: Int) -> Bool {
+  all_fit(fresh, node_count) and all_fit(shards, node_count) and every number, shard in fresh {
+    every place, label in shard.labels { is_new(label, shards[number].label(place), opposite) }
+  }
+}
+
+pub proof fn Batch.is_new(self, fresh: [Shard], shards: [Shard], opposite: [Shard]) {
+  require @is_valid(), @is_in(fresh), @flipped().is_in(opposite)
+  require have_all_due(shards, @graph, @ranks, @start)
+  claim are_new(fresh, shards, opposite, @ranks.size)
+
+  prove every number, shard in fresh {
+    every place, label in shard.labels { is_new(label, shards[number].label(place), opposite) }
+  } by {
+    node = number * shard_size + place
+    prove node < @ranks.size and label == label_of(fresh, node)
+    prove shards[number].label(place) == label_of(shards, node)
+  }
+}
