@@ -93,6 +93,30 @@ pub inline fn Header.show(edit self, code: Code) {
   tag = if tag == no_tag { code.tag } else { tag }
 }
 
+pub inline fn Header.show_all(edit self, hubs: [Node], codes: [Code]) {
+  claim @shows_more(old self, hubs, codes) and @start == old @start and @size == old @size
+
+  for at, hub in reverse hubs {
+    invariant @shows_more(old self, hubs[at..], codes)
+      and @start == old @start
+      and @size == old @size
+
+    @show(codes[hub])
+  }
+}
+
+// The sketch has lost no bit, and has gained those of these hubs, and no tags but theirs.
+pub spec fn Header.shows_more(self, before: Header, hubs: [Node], codes: [Code]) -> Bool {
+  @covers(hubs, codes)
+    and (every bit: Bit {
+      if holds_bit(before.bits, bit) { holds_bit(@bits, bit) }
+    })
+    and every slot, tag in @tags {
+      tag == before.tags[slot]
+        or any hub in hubs { codes[hub].slot == slot and codes[hub].tag == tag }
+    }
+}
+
 // Hands out each tag of each slot once.
 pub type Tags {
   last: [u16; slot_count],

@@ -80,14 +80,16 @@ inline fn any_in_block(keys: [Node], run: Run) -> Bool {
     found |= matches(run.items, 0, key)
   }
 
-  any_in_first(found, run.size)
+  first_lanes(found, run.size) != 0
 }
 
-inline fn any_in_first(lanes: u16, count: Size) -> Bool {
+pub inline fn first_lanes(lanes: u16, count: Size) -> u16 {
   proved require count <= block_size
-  claim result == any lane in 0..block_size { lane < count and has_bit(lanes, lane) }
+  claim every lane in 0..block_size {
+    has_bit(result, lane) == (lane < count and has_bit(lanes, lane))
+  }
 
-  Int(lanes) & ((1 << count) - 1) != 0
+  u16(Int(lanes) & ((1 << count) - 1))
 }
 
 // How many lanes are set. If those come before the others, that's where they end.

@@ -1,10 +1,11 @@
 // One label for each node, all in one list. A label's hubs are in increasing order.
 import masks
 import parallel
-import ./header { Code, Header }
-import ./intersection { Run, block_size }
-import ./links { Node }
-import ./shards { Shard, shard_size }
+import ./header { Code, Header, holds_bit }
+import ./intersection { Run, block_size, first_lanes, leading_count }
+import ./links { Node, max_nodes }
+import ./shards { Shard, all_fit, label_of, shard_size }
+import ./walks { is_increasing }
 
 pub type LabelTable {
   pub readonly headers: List<Header>,
@@ -15,13 +16,40 @@ pub type LabelTable {
   // How many places they have left behind.
   unused_count: Size = 0,
   pub readonly entry_count: Size,
+  // The labels as plain lists, for claims, and how many places each has to itself.
+  pub readonly labels: ProofOnly<List<List<Node>>>,
+  rooms: ProofOnly<List<Int>>,
+}
+  claim @entry_count == @labels.sum(label => label.size)
+  claim every label in @labels { is_increasing(label) }
+  claim @headers.size == @labels.size == @rooms.size and @packed_size + block_size <= @hubs.size
+  claim every node, header in @headers {
+    is_stored(@hubs, header, @labels[node])
+      and header.size <= @rooms[node]
+      and header.start + @rooms[node] + block_size <= @hubs.size
+      and (header.size == 0 or header.start < @packed_size or room_for(header.size) <= @rooms[node])
+  }
+
+  claim are_apart(@headers, @rooms)
+
+spec fn is_stored(hubs: [Node], header: Header, label: [Node]) -> Bool {
+  header.size == label.size
+    and header.start + header.size <= hubs.size
+    and every at, hub in label { hubs[header.start + at] == hub }
 }
 
-// Every label is inside the list, and its entries are counted.
-pub spec fn LabelTable.is_valid(self, node_count: Int) -> Bool {
-  @headers.size == node_count
-    and (every header in @headers { header.start + header.size + block_size <= @hubs.size })
-    and @entry_count == @headers.sum(header => header.size)
+spec fn are_apart(headers: [Header], rooms: [Int]) -> Bool {
+  headers.size == rooms.size and every a, left in headers {
+    every b, right in headers {
+      a == b or left.start + rooms[a] <= right.start or right.start + rooms[b] <= left.start
+    }
+  }
+}
+
+pub spec fn have_same_sketches(before: [Header], after: [Header]) -> Bool {
+  after.size == before.size and every node, header in after {
+    header.tags == before[node].tags and header.bits == before[node].bits
+  }
 }
 
 // Lays out the labels that were built, and puts each node that's a hub in its own. The headers
@@ -31,15 +59,42 @@ pub fn LabelTable.of(
   take shards: List<Shard>,
   is_hub: [Bool],
 ) -> LabelTable {
+  proved require headers.size == is_hub.size <= max_nodes and all_fit(shards, is_hub.size)
+  proved require every node in 0..is_hub.size { not label_of(shards, node).has(Node(node)) }
+  claim result.labels.size == is_hub.size and have_same_sketches(headers, result.headers)
+  claim every node, label in result.labels {
+    every hub: Node {
+      label.has(hub) == (label_of(shards, node).has(hub) or (hub == node and is_hub[node]))
+    }
+  }
+
+  spec labels = final_labels(shards, is_hub)
+  proof offsets_ascend(labels)
   var bounds: List<Int> = [0]
   for number, shard in shards {
+    invariant bounds.size == number + 1
+      and every k, bound in bounds { bound == offset(labels, k * shard_size) }
+
     own_count = is_hub.chunk_up_to(number, shard_size).count(flag => flag)
+    proof shard_is_counted(
+      shards,
+      is_hub,
+      number,
+      min(shard_size, is_hub.size - number * shard_size),
+    )
     bounds.push(bounds[number] + shard.entry_count() + own_count)
   }
 
+  spec sketched = headers
   headers.parallel_chunks(shard_size, (first, edit chunk) => {
+    invariant have_same_sketches(sketched, headers) and every node in 0..min(first, headers.size) {
+      headers[node].start == offset(labels, node) and headers[node].size == labels[node].size
+    }
+
     var start: Size = bounds[first / shard_size]
     for place, edit header in chunk {
+      invariant start == offset(labels, first + place)
+
       size = shards[first / shard_size].run(place).size + Int(is_hub[first + place])
       (header.start, header.size) = (start, size)
       start += size
@@ -48,32 +103,171 @@ pub fn LabelTable.of(
 
   size = bounds[shards.size]
   var hubs = List<Node>.filled(size + block_size, 0)
+  all: ProofOnly<List<List<Node>>> = proof_only(labels)
   parallel.parts(edit hubs, bounds, (number, edit part) => {
-    lay_out(edit part, shards[number], number * shard_size, is_hub.chunk_up_to(number, shard_size))
+    invariant hubs.size == size + block_size
+      and lie_in(hubs, labels, 0, min(number * shard_size, labels.size))
+
+    lay_out(
+      edit part,
+      shards[number],
+      number * shard_size,
+      is_hub.chunk_up_to(number, shard_size),
+      all,
+    )
   })
 
-  LabelTable { headers, hubs, packed_size: size, entry_count: size }
-}
+  prove every node, label in labels {
+    offset(labels, node) + label.size == offset(labels, node + 1)
+  }
 
-fn lay_out(edit hubs: [Node], shard: Shard, first_node: Size, is_hub: [Bool]) {
-  var start: Size = 0
-  for place, has_own in is_hub {
-    node = Node(first_node + place)
-    label = shard.run(place).nodes()
-    var own_place: Size = 0
-    for at, hub in label {
-      hubs[start + at + Int(has_own & (hub > node))] = hub
-      own_place += Int(hub < node)
-    }
-
-    if has_own { hubs[start + own_place] = node }
-    start += label.size + Int(has_own)
+  LabelTable {
+    headers,
+    hubs,
+    packed_size: size,
+    entry_count: size,
+    labels: all,
+    rooms: proof_only(labels.map(label => label.size)),
   }
 }
 
-pub inline fn LabelTable.label(self, node: Node) -> [Node] { @run(node).nodes() }
+spec fn final_labels(shards: [Shard], is_hub: [Bool]) -> List<List<Node>> {
+  opaque
+
+  require is_hub.size <= max_nodes
+  claim result.size == is_hub.size and every node, label in result {
+    label == with_own(label_of(shards, node), Node(node), is_hub[node])
+  }
+
+  range_list(0, is_hub.size).map(node => with_own(label_of(shards, node), Node(node), is_hub[node]))
+}
+
+// A label with its own node in its place, if that's a hub.
+spec fn with_own(label: [Node], node: Node, is_hub: Bool) -> List<Node> {
+  claim result.size == label.size + Int(is_hub)
+  claim every hub: Node {
+    result.has(hub) == (label.has(hub) or (is_hub and hub == node))
+  }
+
+  claim if is_increasing(label) and not label.has(node) { is_increasing(result) } by {
+    counts_lower(label, node)
+  }
+
+  place = label.count(hub => hub < node)
+  if is_hub { label[..place] + [node] + label[place..] } else { label }
+}
+
+proof fn counts_lower(label: [Node], node: Node) {
+  claim if is_increasing(label) {
+    every at, hub in label { (hub < node) == (at < label.count(other => other < node)) }
+  }
+
+  if label.size > 0 { counts_lower(label[..label.size - 1], node) }
+}
+
+// Where a node's label starts, when they lie end to end.
+spec fn offset(labels: [List<Node>], node: Int) -> Int {
+  labels[..max(0, min(node, labels.size))].sum(label => label.size)
+}
+
+proof fn offsets_ascend(labels: [List<Node>]) {
+  claim every node, label in labels {
+    offset(labels, node + 1) == offset(labels, node) + label.size
+  }
+
+  claim every b in 0..=labels.size {
+    every a in 0..=b { 0 <= offset(labels, a) <= offset(labels, b) }
+  }
+}
+
+// The labels of some nodes lie end to end.
+spec fn lie_in(hubs: [Node], labels: [List<Node>], first: Int, end: Int) -> Bool {
+  0 <= first and end <= labels.size and every node in first..end {
+    start = offset(labels, node) - offset(labels, first)
+    0 <= start
+      and start + labels[node].size <= hubs.size
+      and every at, hub in labels[node] { hubs[start + at] == hub }
+  }
+}
+
+// The labels of a shard's first nodes have the shard's entries, and one more for each hub.
+proof fn shard_is_counted(shards: [Shard], is_hub: [Bool], number: Int, count: Int) {
+  require is_hub.size <= max_nodes, 0 <= number < shards.size
+  require 0 <= count <= shard_size, number * shard_size + count <= is_hub.size
+
+  labels = final_labels(shards, is_hub)
+  first = number * shard_size
+  claim offset(labels, first + count)
+    == offset(labels, first)
+      + shards[number].entries_before(count)
+      + is_hub[first..first + count].count(flag => flag)
+
+  decreases count
+
+  if count == 0 { return }
+  shard_is_counted(shards, is_hub, number, count - 1)
+  prove label_of(shards, first + count - 1) == shards[number].label(count - 1)
+}
+
+fn lay_out(
+  edit hubs: [Node],
+  shard: Shard,
+  first_node: Size,
+  is_hub: [Bool],
+  labels: ProofOnly<List<List<Node>>>,
+) {
+  proved require first_node + is_hub.size <= labels.size <= max_nodes
+  proved require every place, has_own in is_hub {
+    labels[first_node + place] == with_own(shard.label(place), Node(first_node + place), has_own)
+      and not shard.label(place).has(Node(first_node + place))
+  }
+
+  claim lie_in(hubs, labels, first_node, first_node + is_hub.size)
+
+  proof offsets_ascend(labels)
+  var start: Size = 0
+  for place, has_own in is_hub {
+    invariant start == offset(labels, first_node + place) - offset(labels, first_node)
+      and start <= hubs.size
+    invariant lie_in(hubs, labels, first_node, first_node + place)
+
+    label = shard.run(place).nodes()
+    end = start + label.size + Int(has_own)
+    copy_with_own(edit hubs[start..end], label, Node(first_node + place), has_own)
+    start = end
+  }
+}
+
+inline fn copy_with_own(edit hubs: [Node], label: [Node], node: Node, has_own: Bool) {
+  proved require hubs.size == label.size + Int(has_own)
+    and is_increasing(label)
+    and not label.has(node)
+  claim hubs == with_own(label, node, has_own)
+
+  proof counts_lower(label, node)
+  var own_place: Size = 0
+  for at, hub in label {
+    invariant own_place == min(at, label.count(other => other < node))
+    invariant every done in 0..at {
+      hubs[done + Int(has_own and label[done] > node)] == label[done]
+    }
+
+    hubs[at + Int(has_own & (hub > node))] = hub
+    own_place += Int(hub < node)
+  }
+
+  if has_own { hubs[own_place] = node }
+}
+
+pub inline fn LabelTable.label(self, node: Node) -> [Node] {
+  claim node < @labels.size and result == @labels[node]
+
+  @run(node).nodes()
+}
 
 pub inline fn LabelTable.run(self, node: Node) -> Run {
+  claim node < @labels.size and result.holds(@labels[node])
+
   header = @headers[node]
   Run { items: @hubs[header.start..], size: header.size }
 }
@@ -87,50 +281,142 @@ pub inline fn LabelTable.prefetch_label(self, node: Node) {
 }
 
 // Adds a node whose label is empty.
-pub fn LabelTable.add_node(edit self) { @headers.push(Header {}) }
+pub fn LabelTable.add_node(edit self) {
+  claim @labels == old @labels + [List<Node>()] and @headers == old @headers + [Header {}]
+
+  @headers.push(Header {})
+  @labels = proof_only(@labels + [List<Node>()])
+  @rooms = proof_only(@rooms + [0])
+}
 
 // Adds some hubs that the node's label doesn't have, which are in increasing order.
 pub simd fn LabelTable.insert(edit self, node: Node, new_hubs: [Node], codes: [Code]) {
+  proved require node < @labels.size and are_new(new_hubs, @labels[node])
+  claim @has_gained(old self, node, new_hubs, codes)
+
   size = @headers[node].size
   new_size = size + new_hubs.size
+  proof room_is_stable(size, new_size)
   if size == 0 or @headers[node].start < @packed_size or new_size > room_for(size) {
     @move_to_end(node, room_for(new_size))
   }
 
   start = @headers[node].start
-  edit label = @hubs[start..]
-  var unmoved = size
-  for earlier, hub in reverse new_hubs {
-    place = place_of(hub, Run { items: label, size: unmoved })
-    label.copy_items(place, place + earlier + 1, unmoved - place)
-    label[place + earlier] = hub
-    unmoved = place
-    @headers[node].show(codes[hub])
-  }
-
+  prove room_for(new_size) <= @rooms[node] and @hubs[start..start + size] == @labels[node]
+  merge_into(edit @hubs[start..], size, new_hubs)
+  @headers[node].show_all(new_hubs, codes)
   @headers[node].size = new_size
   @entry_count += new_hubs.size
+  @labels = proof_only(@labels.with_item_at(node, @hubs[start..start + new_size]))
+}
+
+pub spec fn are_new(new_hubs: [Node], label: [Node]) -> Bool {
+  is_increasing(new_hubs) and every hub in new_hubs { not label.has(hub) }
+}
+
+// One label and its sketch have gained these hubs, and no other has changed.
+pub spec fn LabelTable.has_gained(
+  self,
+  before: LabelTable,
+  node: Node,
+  new_hubs: [Node],
+  codes: [Code],
+) -> Bool {
+  node < @labels.size == before.labels.size
+    and @entry_count == before.entry_count + new_hubs.size
+    and (every hub: Node {
+      @labels[node].has(hub) == (before.labels[node].has(hub) or new_hubs.has(hub))
+    })
+    and @headers[node].shows_more(before.headers[node], new_hubs, codes)
+    and every other, header in @headers {
+      other == node
+        or (@labels[other] == before.labels[other]
+          and header.tags == before.headers[other].tags
+          and header.bits == before.headers[other].bits)
+    }
+}
+
+// Merges new hubs into a label, which is the first `size` of the items.
+inline fn merge_into(edit items: [Node], size: Size, new_hubs: [Node]) {
+  spec label = (old items)[..size]
+  spec new_size = size + new_hubs.size
+
+  proved require new_size <= items.size and is_increasing(label) and are_new(new_hubs, label)
+  claim is_increasing(items[..new_size])
+    and every at in new_size..items.size { items[at] == (old items)[at] }
+  claim every hub: Node {
+    items[..new_size].has(hub) == (label.has(hub) or new_hubs.has(hub))
+  }
+
+  var unmoved = size
+  for earlier, hub in reverse new_hubs {
+    spec moved = items[unmoved + earlier..new_size]
+
+    invariant unmoved <= size
+      and every at in 0..items.size { unmoved <= at < new_size or items[at] == (old items)[at] }
+    invariant is_increasing(moved) and every other in moved {
+      (unmoved == 0 or label[unmoved - 1] < other)
+        and (earlier == 0 or new_hubs[earlier - 1] < other)
+    }
+
+    invariant every other: Node {
+      moved.has(other) == (label[unmoved..].has(other) or new_hubs[earlier..].has(other))
+    }
+
+    spec later = items[unmoved + earlier + 1..new_size]
+    place = place_of(hub, Run { items, size: unmoved })
+    items.copy_items(place, place + earlier + 1, unmoved - place)
+    items[place + earlier] = hub
+    prove items[place + earlier..new_size] == [hub] + label[place..unmoved] + later
+    unmoved = place
+  }
+
+  prove items[..new_size] == label[..unmoved] + items[unmoved..new_size]
 }
 
 // How many of the label's hubs come before this one.
 inline fn place_of(hub: Node, label: Run) -> Size {
+  proved require label.is_ordered()
+  claim result <= label.size
+    and every at in 0..label.size { (label.items[at] < hub) == (at < result) }
+
   items = label.items
   var at: Size = 0, width = label.size
   while width > block_size {
+    invariant at + width <= label.size and (every k in 0..at { items[k] < hub })
+    invariant every k in at + width..label.size { items[k] >= hub }
+
     half = width / 2
     at += half & -Int(items[at + half - 1] < hub)
     width -= half
   }
 
-  at + (Int(masks.bitmask_x16(lane => items[at + lane] < hub)) & ((1 << width) - 1)).count_ones()
+  at + leading_count(first_lanes(masks.bitmask_x16(lane => items[at + lane] < hub), width))
 }
 
 // The room that a label has once it has been moved: 4, 6, 8, 12, 16, 24 and so on.
-fn room_for(size: Size) -> Size {
+fn room_for(size: Size) -> Int {
+  claim result >= size
+  claim never panics
+
   if size <= 4 { 4 } else { size.round_up(1 << (u64(size).bit_width() - 2)) }
 }
 
+// A label that grows within its room doesn't need more.
+proof fn room_is_stable(size: Size, new_size: Size) {
+  claim if new_size <= room_for(size) and size <= new_size {
+    room_for(new_size) == room_for(size)
+  } by {
+    cases u64(size).bit_width()
+  }
+}
+
 fn LabelTable.move_to_end(edit self, node: Node, room: Size) {
+  proved require node < @labels.size and room_for(@labels[node].size) <= room
+  claim @labels == old @labels
+    and have_same_sketches(old @headers, @headers)
+    and @rooms[node] == room
+
   if 2 * @unused_count > @entry_count + @headers.size + 1024 { @pack() }
 
   (old_start, size) = (@headers[node].start, @headers[node].size)
@@ -139,30 +425,93 @@ fn LabelTable.move_to_end(edit self, node: Node, room: Size) {
   @hubs.grow_by(room, 0)
   @hubs.copy_items(old_start, start, size)
   @headers[node].start = start
+  @rooms = proof_only(@rooms.with_item_at(node, room))
 }
 
 // Drops the places that moved labels have left behind. Those labels keep their room, since they're
 // the likeliest to grow again.
 fn LabelTable.pack(edit self) {
+  claim @labels == old @labels and have_same_sketches(old @headers, @headers)
+
   var hubs = List<Node>(), moved = List<Size>()
   hubs.reserve_exact(@hubs.size)
-  for node, edit header in @headers {
+  spec var rooms = @rooms, is_copied = @rooms.map(_ => false)
+  for node in 0..@headers.size {
+    invariant (old self).is_copied_to(hubs, @headers, rooms, is_copied)
+    invariant every other, flag in is_copied {
+      flag == (other < node and (old @headers)[other].start < @packed_size)
+    }
+
+    invariant every other, flag in is_copied { not flag or rooms[other] == @headers[other].size }
+    invariant (every j in 0..moved.size {
+      every i in 0..j { moved[i] < moved[j] }
+    })
+
+    invariant every other in moved { other < node and not is_copied[other] }
+    invariant every other in 0..node { is_copied[other] or moved.has(other) }
+
+    edit header = @headers[node]
     if header.start < @packed_size {
       start = replace(edit header.start, hubs.size)
       hubs.extend(@hubs[start..start + header.size])
+      spec rooms = rooms.with_item_at(node, header.size)
+      spec is_copied = is_copied.with_item_at(node, true)
     } else {
       moved.push(node)
     }
   }
 
   @packed_size = hubs.size
-  for node in moved {
+  for at, node in moved {
+    invariant (old self).is_copied_to(hubs, @headers, rooms, is_copied)
+      and @packed_size <= hubs.size
+    invariant every other, flag in is_copied { flag == not moved[at..].has(other) }
+    invariant every other, header in @headers {
+      not is_copied[other]
+        or header.start + header.size <= @packed_size
+        or room_for(header.size) <= rooms[other]
+    }
+
     edit header = @headers[node]
     start = replace(edit header.start, hubs.size)
     hubs.extend(@hubs[start..start + room_for(header.size)])
+    spec rooms = rooms.with_item_at(node, room_for(header.size))
+    spec is_copied = is_copied.with_item_at(node, true)
   }
 
   hubs.grow_by(block_size, 0)
   @hubs = hubs
   @unused_count = 0
+  @rooms = proof_only(rooms)
+}
+
+// Some of the labels have places of their own in a new list, and the others haven't moved.
+spec fn LabelTable.is_copied_to(
+  self,
+  hubs: [Node],
+  headers: [Header],
+  rooms: [Int],
+  is_copied: [Bool],
+) -> Bool {
+  have_same_sketches(@headers, headers)
+    and rooms.size == headers.size == is_copied.size
+    and (every node, header in headers {
+      header.size == @labels[node].size
+        and if is_copied[node] {
+          is_stored(hubs, header, @labels[node])
+            and header.size <= rooms[node]
+            and header.start + rooms[node] <= hubs.size
+        } else {
+          header.start == @headers[node].start
+        }
+    })
+    and every a, left in headers {
+      every b, right in headers {
+        a == b
+          or not is_copied[a]
+          or not is_copied[b]
+          or left.start + rooms[a] <= right.start
+          or right.start + rooms[b] <= left.start
+      }
+    }
 }

@@ -26,8 +26,8 @@ pub type Labels {
 
 // Each node has two labels, and they're within their limit.
 pub spec fn Labels.fit(self, graph: Digraph) -> Bool {
-  @outgoing.is_valid(graph.node_count())
-    and @incoming.is_valid(graph.node_count())
+  @outgoing.labels.size == graph.node_count()
+    and @incoming.labels.size == graph.node_count()
     and @entry_count() <= 2 * @built_count
 }
 

@@ -46,6 +46,11 @@ pub spec fn all_fit(shards: [Shard], node_count: Int) -> Bool {
 
 pub fn Shard.empty() -> Shard { Shard {} }
 
+// How many entries its first labels have.
+pub spec fn Shard.entries_before(self, place: Int) -> Int {
+  if @is_blank() or place <= 0 { 0 } else { @starts[min(place, @labels.size)] }
+}
+
 pub fn Shard.entry_count(self) -> Size { @starts.last() else 0 }
 
 pub inline fn run_of(shards: [Shard], node: Node) -> Run {
