@@ -1,12 +1,13 @@
 // Why a batch of hubs adds just the entries that are needed. Nothing here is compiled.
 import ./coverage { is_outweighed, outweighed_one_further }
 import ./finds { Finds }
+import ./intersection { share_node }
 import ./links { Node }
 import ./ranked { Ranked }
 import ./ranking { Weight }
 import ./searching { Direction }
 import ./shards { Shard, all_fit, goes_to, is_implied, is_merged, is_new, label_of, shard_size }
-import ./walks { Steps, is_link, leads, leads_within }
+import ./walks { Steps, is_link, leads, leads_back, leads_to_itself, leads_within }
 
 // The hubs whose ranks are in start..end, in one direction.
 pub spec data Batch { graph: Ranked, ranks: List<u32>, start: Int, end: Int }
@@ -221,5 +222,35 @@ pub proof fn Batch.is_new(self, fresh: [Shard], shards: [Shard], opposite: [Shar
     node = number * shard_size + place
     prove node < @ranks.size and label == label_of(fresh, node)
     prove shards[number].label(place) == label_of(shards, node)
+  }
+}
+
+// Once every batch is done, a node needs itself just if its two labels have no hub in common.
+pub proof fn is_own_hub(
+  incoming: [Shard],
+  outgoing: [Shard],
+  graph: Ranked,
+  ranks: [u32],
+  node: Int,
+) {
+  require graph.is_valid(), ranks.size == graph.links.size, 0 <= node < ranks.size
+  require every rank in ranks { rank < ranks.size }
+  require have_all_due(incoming, graph, ranks, ranks.size),
+    have_all_due(outgoing, graph.flipped(), ranks, ranks.size)
+
+  is_on_loop = share_node(label_of(outgoing, node), label_of(incoming, node))
+  claim graph.needs(node, node) == not is_on_loop
+    and graph.flipped().needs(node, node) == not is_on_loop
+
+  leads_to_itself(graph.links, node)
+  leads_to_itself(graph.back_links, node)
+  graph.shared_hubs_outweigh(node, node)
+  graph.flipped().shared_hubs_outweigh(node, node)
+  if not graph.needs(node, node) { graph.outweighed_by_needed(node, node) }
+  if not graph.flipped().needs(node, node) { graph.flipped().outweighed_by_needed(node, node) }
+  prove every other: Node {
+    if other != node and graph.needs(other, node) and graph.flipped().needs(other, node) {
+      label_of(outgoing, node).has(other) and label_of(incoming, node).has(other)
+    }
   }
 }

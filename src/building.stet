@@ -5,10 +5,10 @@
 // only earlier batches can stop them. Then the entries that the batch's own hubs imply are dropped.
 import parallel
 import sorted/numbers
-import ./batches { Batch, absorbs, are_new, are_ranks, have_all_due, is_due }
+import ./batches { Batch, absorbs, are_new, are_ranks, have_all_due, is_own_hub }
 import ./digraph { Digraph }
 import ./finds { Finds }
-import ./header { Code, Tags, are_true }
+import ./header { Code, Header, Tags, are_true }
 import ./intersection { intersect, share_node }
 import ./label_table { LabelTable }
 import ./links { Node }
@@ -44,6 +44,16 @@ pub data Built {
 }
 
 pub fn build(graph: Digraph) -> Built {
+  spec built_for = downstream_of(graph, result.weights)
+
+  claim built_for.is_valid()
+    and result.codes.size == built_for.links.size
+    and result.tags.agree_with(result.codes)
+  claim result.incoming.is_true(built_for, result.codes, result.tags)
+    and built_for.needs_exactly(result.incoming.labels)
+  claim result.outgoing.is_true(built_for.flipped(), result.codes, result.tags)
+    and built_for.flipped().needs_exactly(result.outgoing.labels)
+
   node_count = graph.node_count()
   var (weights, sketcher) =
     parallel.both_complete(() => Weights.of(graph), () => Sketcher.new(node_count))
@@ -92,13 +102,56 @@ pub fn build(graph: Digraph) -> Built {
     () => sketcher.add(unsketched.take(), ranked),
   )
   var sketches = sketcher.finish(ranked)
+  prove every node, flag in is_hub {
+    flag == ranked.needs(node, node) and flag == ranked.flipped().needs(node, node)
+  } by {
+    is_own_hub(draft.incoming, draft.outgoing, ranked, ranks, node)
+  }
+
+  drawn: ProofOnly<Sketches> = proof_only(sketches)
   Built {
-    outgoing: LabelTable.of(take sketches.outgoing, take draft.outgoing, is_hub),
-    incoming: LabelTable.of(take sketches.incoming, take draft.incoming, is_hub),
+    outgoing: table_of(
+      take sketches.outgoing,
+      take draft.outgoing,
+      is_hub,
+      proof_only(ranked.flipped()),
+      proof_only(ranks),
+      drawn,
+    ),
+    incoming: table_of(
+      take sketches.incoming,
+      take draft.incoming,
+      is_hub,
+      ranked,
+      proof_only(ranks),
+      drawn,
+    ),
     codes: take sketches.codes,
     tags: sketches.tags,
     weights,
   }
+}
+
+inline fn table_of(
+  take headers: List<Header>,
+  take shards: List<Shard>,
+  is_hub: [Bool],
+  graph: ProofOnly<Ranked>,
+  ranks: ProofOnly<List<u32>>,
+  drawn: ProofOnly<Sketches>,
+) -> LabelTable {
+  proved require graph.is_valid() and ranks.size == is_hub.size == graph.links.size
+  proved require have_all_due(shards, graph, ranks, ranks.size)
+    and every rank in ranks { rank < ranks.size }
+  proved require every node, flag in is_hub { flag == graph.needs(node, node) }
+  proved require are_true(headers, drawn.tags, graph.links)
+  proved require every hub: Node {
+    if hub < ranks.size { shows_hub(headers, drawn.codes, graph, hub) }
+  }
+
+  claim result.is_true(graph, drawn.codes, drawn.tags) and graph.needs_exactly(result.labels)
+
+  LabelTable.of(headers, shards, is_hub)
 }
 
 // Returns the nodes in that order, and each node's place in it.

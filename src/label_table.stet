@@ -1,9 +1,10 @@
 // One label for each node, all in one list. A label's hubs are in increasing order.
 import masks
 import parallel
-import ./header { Code, Header, holds_bit }
+import ./header { Code, Header, Tags, are_true }
 import ./intersection { Run, block_size, first_lanes, leading_count }
 import ./links { Node, max_nodes }
+import ./ranked { Ranked }
 import ./shards { Shard, all_fit, label_of, shard_size }
 import ./walks { is_increasing }
 
@@ -44,6 +45,14 @@ spec fn are_apart(headers: [Header], rooms: [Int]) -> Bool {
       a == b or left.start + rooms[a] <= right.start or right.start + rooms[b] <= left.start
     }
   }
+}
+
+// Every entry and tag is true of the graph, and every entry shows in its sketch. Some entries that
+// are needed may be missing.
+pub spec fn LabelTable.is_true(self, graph: Ranked, codes: [Code], tags: Tags) -> Bool {
+  graph.allows_all(@labels)
+    and are_true(@headers, tags, graph.links)
+    and every node, header in @headers { header.covers(@labels[node], codes) }
 }
 
 pub spec fn have_same_sketches(before: [Header], after: [Header]) -> Bool {
