@@ -5,11 +5,16 @@
 // Either way the node's label shows it, so a whole group of hubs can share one search, with a bit
 // for each.
 import masks
-import ./header { Code }
+import ./coverage { Label, accounts_for, extends, extends_twice, is_outweighed }
+import ./header { Code, Tags }
 import ./intersection { Finder, block_size }
 import ./label_table { LabelTable }
 import ./links { Links, Node }
+import ./ranked { Ranked }
 import ./ranking { Weights }
+import ./walks {
+  is_increasing, is_link, leads, leads_back, leads_one_further, leads_through, leads_to_itself,
+}
 
 // A bit for each hub of a group.
 type Members = u32
@@ -23,6 +28,43 @@ pub data Side {
   codes: [Code],
   near_end: Node,
   far_end: Node,
+  graph: ProofOnly<Ranked>,
+  tags: ProofOnly<Tags>,
+}
+
+// It's all about one graph, which has the new edge, and so are these labels.
+pub spec fn Side.fits(self, labels: LabelTable) -> Bool {
+  @graph.is_valid()
+    and @links.rows == @graph.links
+    and @weights.all == @graph.weights
+    and is_link(@graph.links, @near_end, @far_end)
+    and @tags.agree_with(@codes)
+    and @graph.flipped().allows_all(@opposite.labels)
+    and labels.is_true(@graph, @codes, @tags)
+    and @graph.links_ahead(labels.labels, @opposite.labels[@far_end], @far_end)
+}
+
+// A label that has the other hub can do without this one.
+spec fn Side.blocks(self, other: Node, hub: Node) -> Bool {
+  opaque
+  @opposite.labels.size == @graph.weights.size
+    and hub < @graph.weights.size
+    and other < @graph.weights.size
+    and @far_end < @graph.weights.size
+    and (other == hub
+      or @opposite.labels[hub].has(other)
+      or (@opposite.labels[@far_end].has(other) and @graph.weights[other] > @graph.weights[hub]))
+}
+
+// They're in order, and each leads to the new edge.
+spec fn Side.can_spread(self, hubs: [Node]) -> Bool {
+  is_increasing(hubs) and every hub in hubs {
+    hub < @graph.links.size and leads(@graph.links, hub, @far_end)
+  }
+}
+
+spec fn is_member(hub: Node, group: [Node], members: Members) -> Bool {
+  any at, other in group { other == hub and has_bit(members, at) }
 }
 
 // Scratch space, which is kept from one edge to the next.
@@ -36,22 +78,84 @@ pub type Crossing {
   pending: List<(Node, Members)>,
   gained: List<Node>,
 }
+  claim every hub, members in @blocked_by {
+    members == 0 or any blocker in @blockers { blocker == hub }
+  }
+
+pub spec fn Crossing.is_clear(self) -> Bool {
+  every members in @blocked_by { members == 0 }
+}
+
+spec fn Crossing.is_blocker(self, other: Node, member: Int) -> Bool {
+  opaque
+  other < @blocked_by.size and has_bit(@blocked_by[other], member)
+}
+
+spec fn Crossing.is_marked(self, side: Side, group: [Node]) -> Bool {
+  group.size <= group_size and every at, hub in group {
+    every other: Node { @is_blocker(other, at) == side.blocks(other, hub) }
+  }
+}
 
 pub fn Crossing.new() -> Crossing {
+  claim result.is_clear()
+
   Crossing { blocked_by: [], blockers: [], pending: [], gained: [] }
 }
 
 // Spreads some hubs of the near end's label, which are in increasing order. It gives up once the
 // labels have more than `limit` entries.
 pub fn Crossing.spread(edit self, edit labels: LabelTable, side: Side, hubs: [Node], limit: Int) {
+  proved require @is_clear() and side.fits(labels) and side.can_spread(hubs)
+  claim @is_clear() and side.fits(labels)
+  claim labels.entry_count > limit or has_spread(old labels.labels, labels.labels, side, hubs)
+
   if hubs.is_empty() { return }
   @blocked_by.grow_to(side.links.node_count(), 0)
-  for group in hubs.chunks(group_size) {
+  var done: Size = 0
+  while done < hubs.size {
+    invariant done <= hubs.size and @is_clear() and side.fits(labels)
+    invariant labels.entry_count > limit
+      or has_spread(old labels.labels, labels.labels, side, hubs[..done])
+
+    group = hubs[done..].first_items(group_size)
+    spec before = labels
     members = @mark_blockers(labels, side, group)
     @flood(edit labels, side, group, members, limit)
-    for blocker in @blockers { @blocked_by[blocker] = 0 }
-    @blockers.clear()
+    @clear()
+    proof if labels.entry_count <= limit {
+      extends_twice(
+        old labels.labels,
+        before.labels,
+        labels.labels,
+        side.graph.links,
+        side.graph.weights,
+      )
+    }
+
+    done += group.size
   }
+}
+
+// Each of the hubs has crossed the edge, and every new entry has been followed through.
+pub spec fn has_spread(before: [Label], after: [Label], side: Side, hubs: [Node]) -> Bool {
+  extends(before, after, side.graph.links, side.graph.weights) and every hub in hubs {
+    accounts_for(after, side.graph.links, side.graph.weights, hub, side.far_end)
+  }
+}
+
+inline fn Crossing.clear(edit self) {
+  claim @is_clear()
+
+  for done, blocker in @blockers {
+    invariant every hub, members in @blocked_by {
+      members == 0 or any later in @blockers[done..] { later == hub }
+    }
+
+    @blocked_by[blocker] = 0
+  }
+
+  @blockers.clear()
 }
 
 // Finds the blockers, and returns the members that nothing blocks on their way to the edge.
@@ -61,34 +165,134 @@ simd fn Crossing.mark_blockers(
   side: Side,
   group: [Node],
 ) -> Members {
+  proved require @is_clear()
+    and side.fits(labels)
+    and side.can_spread(group)
+    and 0 < group.size <= group_size
+  claim @is_marked(side, group) and every at in group.size..group_size { not has_bit(result, at) }
+  claim every at, hub in group {
+    has_bit(result, at) or is_outweighed(side.graph.links, side.graph.weights, hub, side.far_end)
+  } by {
+    prove every other in labels.labels[side.near_end] {
+      if other != hub and side.blocks(other, hub) {
+        is_outweighed(side.graph.links, side.graph.weights, hub, side.far_end)
+      }
+    } by {
+      leads_one_further(side.graph.links, other, side.near_end, side.far_end)
+      side.blocker_outweighs(labels, other, hub, side.far_end)
+    }
+  }
+
   var weights = [0; group_size]
   for at, hub in group {
+    invariant every done in 0..at { weights[done] == side.graph.weights[group[done]] }
+
     weights[at] = side.weights.at(hub)
     side.opposite.run(hub).prefetch()
   }
 
   // Whatever is ahead of the edge comes between the members and the nodes that it leads to.
-  for other in side.opposite.label(side.far_end) {
-    weight = side.weights.at(other)
-    var lighter: Members = 0
-    for at in 0..group.size { lighter |= Members(weights[at] < weight) << at }
+  ahead = side.opposite.label(side.far_end)
+  for done, other in ahead {
+    invariant every at, hub in group {
+      every node: Node {
+        @is_blocker(node, at)
+          == (ahead[..done].has(node) and side.graph.weights[node] > side.graph.weights[hub])
+      }
+    }
+
+    lighter = lighter_than(side.weights.at(other), weights[..group.size])
     if lighter != 0 { @mark([other], lighter) }
   }
 
   // So does whatever a member led to already. That includes itself, once it's past the edge.
-  for at, hub in group { @mark(side.opposite.label(hub), Members(1) << at) }
-  for at, hub in group { @blocked_by[hub] &= ~(Members(1) << at) }
-  members = @passing(labels.label(side.near_end), Members.max_value() >> (group_size - group.size))
-  for at, hub in group { @blocked_by[hub] |= Members(1) << at }
+  for done, member in group {
+    invariant every at, hub in group {
+      every node: Node {
+        @is_blocker(node, at)
+          == if at < done {
+            node != hub and side.blocks(node, hub)
+          } else {
+            ahead.has(node) and side.graph.weights[node] > side.graph.weights[hub]
+          }
+      }
+    }
+
+    @mark(side.opposite.label(member), only(done))
+    @unmark(member, only(done))
+  }
+
+  members = @passing(labels.label(side.near_end), first_members(group.size))
+  for done, member in group {
+    invariant every at, hub in group {
+      every node: Node {
+        @is_blocker(node, at) == (side.blocks(node, hub) and (node != hub or at < done))
+      }
+    }
+
+    @mark([member], only(done))
+  }
+
   members
 }
 
+inline fn only(member: Size) -> Members {
+  require member < group_size
+  claim every at in 0..group_size { has_bit(result, at) == (at == member) }
+
+  Members(1) << member
+}
+
+inline fn first_members(count: Size) -> Members {
+  require 0 < count <= group_size
+  claim every at in 0..group_size { has_bit(result, at) == (at < count) }
+
+  Members.max_value() >> (group_size - count)
+}
+
+inline fn lighter_than(weight: Int, weights: [Int]) -> Members {
+  require weights.size <= group_size
+  claim every at, other in weights { has_bit(result, at) == (other < weight) }
+
+  var lighter: Members = 0
+  for at in 0..weights.size {
+    invariant every k in 0..group_size { has_bit(lighter, k) == (k < at and weights[k] < weight) }
+
+    lighter |= Members(weights[at] < weight) << at
+  }
+
+  lighter
+}
+
 inline fn Crossing.mark(edit self, hubs: [Node], members: Members) {
+  claim every at in 0..group_size {
+    every node: Node {
+      @is_blocker(node, at)
+        == ((old self).is_blocker(node, at) or (hubs.has(node) and has_bit(members, at)))
+    }
+  }
+
   var count = @blockers.size
   @blockers.grow_by(hubs.size, 0)
   edit blockers = @blockers[..]
   edit blocked_by = @blocked_by[..]
-  for hub in hubs {
+  for done, hub in hubs {
+    invariant count <= blockers.size and every node in hubs[..done] { node < blocked_by.size }
+    invariant every node, blocked in blocked_by {
+      blocked == 0 or any blocker in blockers[..count] { blocker == node }
+    }
+
+    invariant every node: Node {
+      if node < blocked_by.size {
+        blocked_by[node]
+          == if hubs[..done].has(node) {
+            (old @blocked_by)[node] | members
+          } else {
+            (old @blocked_by)[node]
+          }
+      }
+    }
+
     blockers[count] = hub
     count += Int(blocked_by[hub] == 0)
     blocked_by[hub] |= members
@@ -97,23 +301,77 @@ inline fn Crossing.mark(edit self, hubs: [Node], members: Members) {
   @blockers.truncate(count)
 }
 
+inline fn Crossing.unmark(edit self, hub: Node, members: Members) {
+  claim every at in 0..group_size {
+    every node: Node {
+      @is_blocker(node, at)
+        == ((old self).is_blocker(node, at) and not (node == hub and has_bit(members, at)))
+    }
+  }
+
+  @blocked_by[hub] &= ~members
+}
+
 // Those of the members that nothing in the label blocks.
 inline fn Crossing.passing(self, label: [Node], members: Members) -> Members {
+  proved require is_increasing(label)
+  claim every at in 0..group_size {
+    has_bit(result, at)
+      == (has_bit(members, at) and not any other in label { @is_blocker(other, at) })
+  }
+
   var blocked: Members = 0
   if label.size > 4 * @blockers.size + block_size {
     finder = Finder.of(label)
-    for blocker in @blockers {
-      if @blocked_by[blocker] & members & ~blocked != 0
+    for done, blocker in @blockers {
+      invariant every at in 0..group_size {
+        if has_bit(members, at) {
+          has_bit(blocked, at)
+            == any other in @blockers[..done] { label.has(other) and @is_blocker(other, at) }
+        }
+      }
+
+      if overlap(@blocked_by[blocker], without(members, blocked))
           and label[0] <= blocker <= label[label.size - 1]
           and finder.has(blocker) {
-        blocked |= @blocked_by[blocker]
+        blocked = joined(blocked, @blocked_by[blocker])
       }
     }
   } else {
-    for hub in label { blocked |= @blocked_by[hub] }
+    for done, hub in label {
+      invariant every at in 0..group_size {
+        has_bit(blocked, at) == any other in label[..done] { @is_blocker(other, at) }
+      }
+
+      blocked = joined(blocked, @blocked_by[hub])
+    }
   }
 
-  members & ~blocked
+  without(members, blocked)
+}
+
+inline fn joined(left: Members, right: Members) -> Members {
+  claim every at in 0..group_size {
+    has_bit(result, at) == (has_bit(left, at) or has_bit(right, at))
+  }
+
+  left | right
+}
+
+inline fn without(left: Members, right: Members) -> Members {
+  claim every at in 0..group_size {
+    has_bit(result, at) == (has_bit(left, at) and not has_bit(right, at))
+  }
+
+  left & ~right
+}
+
+inline fn overlap(left: Members, right: Members) -> Bool {
+  claim every at in 0..group_size {
+    if has_bit(left, at) and has_bit(right, at) { result }
+  }
+
+  left & right != 0
 }
 
 // Labels are fetched for this many visits at a time, by when their headers have usually come.
@@ -128,10 +386,34 @@ simd fn Crossing.flood(
   members: Members,
   limit: Int,
 ) {
+  spec links = side.graph.links
+  spec weights = side.graph.weights
+
+  proved require @is_marked(side, group) and side.fits(labels) and side.can_spread(group)
+  claim side.fits(labels) and labels.entry_count >= old labels.entry_count
+  claim labels.entry_count > limit or extends(old labels.labels, labels.labels, links, weights)
+  claim labels.entry_count > limit or every at, hub in group {
+    not has_bit(members, at) or accounts_for(labels.labels, links, weights, hub, side.far_end)
+  }
+
+  proof leads_to_itself(links, side.far_end)
   @pending.clear()
   @pending.push((side.far_end, members))
   var next = 0, fetched = 0
   while next < @pending.size and labels.entry_count <= limit {
+    invariant @blocked_by == old @blocked_by
+      and side.fits(labels)
+      and labels.entry_count >= old labels.entry_count
+    invariant 0 <= next <= @pending.size
+      and @pending.size > 0
+      and @pending[0] == (side.far_end, members)
+    invariant every visit in @pending {
+      visit.0 < links.size and leads(links, side.far_end, visit.0)
+    }
+
+    invariant every visit in @pending[..next] { side.has_arrived(labels.labels, group, visit) }
+    invariant has_passed_on(old labels.labels, labels.labels, links, group, @pending)
+
     if next == fetched {
       fetched = min(next + visits_per_fetch, @pending.size)
       for (upcoming, _) in @pending[next..fetched] {
@@ -142,22 +424,155 @@ simd fn Crossing.flood(
 
     (node, arrived) = @pending[next]
     next += 1
-    passing = @passing(labels.label(node), arrived)
-    if passing == 0 { continue }
-
-    for target in side.links.row(node) {
-      labels.headers.prefetch(target)
-      side.links.prefetch_start(target)
-      @pending.push((target, passing))
-    }
-
-    @gained.clear()
-    var rest = u64(passing)
-    while rest != 0 {
-      @gained.push(group[masks.first_set_bit(rest)])
-      rest = masks.clear_first_set_bit(rest)
-    }
-
-    labels.insert(node, @gained, side.codes)
+    @visit(edit labels, side, group, node, arrived)
   }
+}
+
+// The node accounts for each member that got to it.
+spec fn Side.has_arrived(self, labels: [Label], group: [Node], visit: (Node, Members)) -> Bool {
+  every at, hub in group {
+    not has_bit(visit.1, at) or accounts_for(labels, @graph.links, @graph.weights, hub, visit.0)
+  }
+}
+
+// No entry was removed, and each new one has a visit for every link from its node.
+spec fn has_passed_on(
+  before: [Label],
+  after: [Label],
+  links: [List<Node>],
+  group: [Node],
+  visits: [(Node, Members)],
+) -> Bool {
+  before.size == links.size
+    and after.size == links.size
+    and (every node, label in before {
+      every hub in label { after[node].has(hub) }
+    })
+    and every node, label in after {
+      every hub in label {
+        before[node].has(hub) or every next in links[node] { is_sent(hub, next, group, visits) }
+      }
+    }
+}
+
+spec fn is_sent(hub: Node, node: Node, group: [Node], visits: [(Node, Members)]) -> Bool {
+  any visit in visits { visit.0 == node and is_member(hub, group, visit.1) }
+}
+
+// Gives a node the members that its label doesn't block, and sends those on along its links.
+inline fn Crossing.visit(
+  edit self,
+  edit labels: LabelTable,
+  side: Side,
+  group: [Node],
+  node: Node,
+  arrived: Members,
+) {
+  spec links = side.graph.links
+
+  proved require @is_marked(side, group) and side.fits(labels) and side.can_spread(group)
+  proved require node < links.size and leads(links, side.far_end, node)
+  claim @blocked_by == old @blocked_by
+    and side.fits(labels)
+    and labels.entry_count >= old labels.entry_count
+  claim (old @pending).is_prefix_of(@pending)
+    and side.has_arrived(labels.labels, group, (node, arrived))
+  claim every visit in @pending[old @pending.size..] {
+    visit.0 < links.size and leads(links, side.far_end, visit.0)
+  }
+
+  claim has_passed_on(old labels.labels, labels.labels, links, group, @pending)
+
+  passing = @passing(labels.label(node), arrived)
+  prove every at, hub in group {
+    if has_bit(passing, at) {
+      side.graph.allows(hub, node) and not labels.labels[node].has(hub)
+    } else {
+      not has_bit(arrived, at) or accounts_for(labels.labels, links, side.graph.weights, hub, node)
+    }
+  } by {
+    side.gains_or_accounts(labels, hub, node)
+  }
+
+  if passing == 0 { return }
+
+  row = side.links.row(node)
+  for done, target in row {
+    invariant @pending == old @pending + row[..done].map(next => (next, passing))
+
+    labels.headers.prefetch(target)
+    side.links.prefetch_start(target)
+    @pending.push((target, passing))
+  }
+
+  prove every target in row { leads(links, side.far_end, target) } by {
+    leads_one_further(links, side.far_end, node, target)
+  }
+
+  prove every at, target in row { @pending[old @pending.size + at] == (target, passing) }
+  list_members(edit @gained, group, passing)
+  labels.insert(node, @gained, side.codes)
+  proof side.still_fits(old labels, labels, node, @gained)
+}
+
+inline fn list_members(edit hubs: List<Node>, group: [Node], members: Members) {
+  proved require is_increasing(group)
+  claim is_increasing(hubs) and every hub: Node { hubs.has(hub) == is_member(hub, group, members) }
+
+  hubs.clear()
+  var rest = u64(members)
+  spec var done = 0
+  while rest != 0 {
+    invariant 0 <= done <= group.size
+      and every at in 0..64 { has_bit(rest, at) == (at >= done and has_bit(members, at)) }
+    invariant is_increasing(hubs)
+      and every hub: Node { hubs.has(hub) == is_member(hub, group[..done], members) }
+    invariant every hub in hubs { hub <= group[done - 1] }
+
+    at = masks.first_set_bit(rest)
+    hubs.push(group[at])
+    spec done = at + 1
+    rest = masks.clear_first_set_bit(rest)
+  }
+}
+
+proof fn Side.blocker_outweighs(self, labels: LabelTable, other: Node, hub: Node, node: Node) {
+  require @fits(labels), leads(@graph.links, hub, @far_end), leads(@graph.links, other, node)
+  require other != hub, @blocks(other, hub)
+  claim is_outweighed(@graph.links, @graph.weights, hub, node)
+
+  if @opposite.labels[hub].has(other) {
+    leads_back(@graph.back_links, @graph.links, other, hub)
+  } else {
+    leads_back(@graph.back_links, @graph.links, other, @far_end)
+    leads_through(@graph.links, hub, @far_end, other)
+  }
+}
+
+// A node beyond the edge accounts for a hub that its label blocks, and may gain any other.
+proof fn Side.gains_or_accounts(self, labels: LabelTable, hub: Node, node: Node) {
+  require @fits(labels), hub < @graph.links.size, node < @graph.links.size
+  require leads(@graph.links, hub, @far_end), leads(@graph.links, @far_end, node)
+  claim if any other in labels.labels[node] { @blocks(other, hub) } {
+    accounts_for(labels.labels, @graph.links, @graph.weights, hub, node)
+  } else {
+    @graph.allows(hub, node) and not labels.labels[node].has(hub)
+  }
+
+  leads_through(@graph.links, hub, @far_end, node)
+  prove every other in labels.labels[node] {
+    if other != hub and @blocks(other, hub) {
+      is_outweighed(@graph.links, @graph.weights, hub, node)
+    }
+  } by {
+    @blocker_outweighs(labels, other, hub, node)
+  }
+}
+
+proof fn Side.still_fits(self, before: LabelTable, after: LabelTable, node: Node, hubs: [Node]) {
+  require @fits(before), after.has_gained(before, node, hubs, @codes)
+  require every hub in hubs { @graph.allows(hub, node) }
+  claim @fits(after)
+
+  after.stays_true(before, node, hubs, @graph, @codes, @tags)
 }

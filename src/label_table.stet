@@ -345,6 +345,21 @@ pub spec fn LabelTable.has_gained(
     }
 }
 
+pub proof fn LabelTable.stays_true(
+  self,
+  before: LabelTable,
+  node: Node,
+  new_hubs: [Node],
+  graph: Ranked,
+  codes: [Code],
+  tags: Tags,
+) {
+  require graph.is_valid(), tags.agree_with(codes), before.is_true(graph, codes, tags)
+  require @has_gained(before, node, new_hubs, codes),
+    every hub in new_hubs { graph.allows(hub, node) }
+  claim @is_true(graph, codes, tags)
+}
+
 // Merges new hubs into a label, which is the first `size` of the items.
 inline fn merge_into(edit items: [Node], size: Size, new_hubs: [Node]) {
   spec label = (old items)[..size]

@@ -2,12 +2,14 @@
 // reach it. Of all the nodes that lie between two nodes, the heaviest is in both their labels, so
 // one leads to the other exactly when they share a hub.
 import ./building { Built }
+import ./coverage { is_complete }
 import ./crossing { Crossing, Side }
 import ./digraph { Digraph }
 import ./header { Bit, Code, Slot, Tags, bit_count, share_bit, share_tag, slot_count }
 import ./intersection { intersect }
 import ./label_table { LabelTable }
 import ./links { Node }
+import ./ranked { Ranked, downstream_of }
 import ./ranking { Weights }
 
 pub type Labels {
@@ -97,6 +99,8 @@ pub fn Labels.cross_edge(edit self, graph: Digraph, from: Node, to: Node) {
       codes: @codes,
       near_end: from,
       far_end: to,
+      graph: proof_only(downstream_of(graph, @weights)),
+      tags: proof_only(@tags),
     },
     @incoming.label(from)
       .filter(hub => @weights.at(hub) > @weights.at(to) and not @share_hub(hub, to)),
@@ -112,6 +116,8 @@ pub fn Labels.cross_edge(edit self, graph: Digraph, from: Node, to: Node) {
       codes: @codes,
       near_end: to,
       far_end: from,
+      graph: proof_only(downstream_of(graph, @weights).flipped()),
+      tags: proof_only(@tags),
     },
     @outgoing.label(to)
       .filter(hub => @weights.at(hub) > @weights.at(from) and not @share_hub(from, hub)),

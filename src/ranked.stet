@@ -68,6 +68,15 @@ pub spec fn Ranked.needs_exactly(self, labels: [Label]) -> Bool {
   }
 }
 
+// Every node that `start` leads to has one of these hubs.
+pub spec fn Ranked.links_ahead(self, labels: [Label], hubs: [Node], start: Node) -> Bool {
+  labels.size == @weights.size and every node, label in labels {
+    if leads(@links, start, node) {
+      any hub in hubs { label.has(hub) }
+    }
+  }
+}
+
 // A hub that leads to a node is either needed there or outweighed, if only by the node itself.
 pub proof fn Ranked.needed_or_outweighed(self, hub: Int, node: Int) {
   require @is_valid(), 0 <= hub < @links.size, 0 <= node < @links.size, leads(@links, hub, node)
