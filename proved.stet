@@ -1,11 +1,10 @@
 // Laws about several calls, in terms of what a user sees. They don't mention how reachability is
-// defined, so they'd catch a slip in that definition. They're only tested for now. Users can't
-// import this file.
+// defined, so they'd catch a slip in that definition. Users can't import this file.
 import ./reachability { Index }
 
 // Something that was downstream is never reported as unaffected after an addition.
 pub fn reaches_after_adding(take index: Index, a: Int, b: Int, from: Int, to: Int) -> Bool {
-  tested claim if succeeds and (old index).reaches(a, b) { result }
+  claim if succeeds and (old index).reaches(a, b) { result }
 
   index.add_edge(from, to)
   index.reaches(a, b)
@@ -13,7 +12,7 @@ pub fn reaches_after_adding(take index: Index, a: Int, b: Int, from: Int, to: In
 
 // An edge that has been added is always followed.
 pub fn reaches_along_added(take index: Index, from: Int, to: Int) -> Bool {
-  tested claim if succeeds { result }
+  claim if succeeds { result }
 
   index.add_edge(from, to)
   index.reaches(from, to)
@@ -21,7 +20,7 @@ pub fn reaches_along_added(take index: Index, from: Int, to: Int) -> Bool {
 
 // Returns how many entries an edge adds, which is none if it changes no answer.
 pub fn entries_added(take index: Index, from: Int, to: Int) -> Int {
-  tested claim if succeeds and (old index).reaches(from, to) { result == 0 }
+  claim if succeeds and (old index).reaches(from, to) { result == 0 }
 
   before = index.entry_count()
   index.add_edge(from, to)

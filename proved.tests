@@ -1,6 +1,5 @@
 import ./tests/model { sample }
 
-// These calls are what the laws' `tested` claims are checked on.
 test "the laws hold on random graphs" (seed: Int, ends: (u8, u8, u8, u8)) {
   graph = sample(seed)
   index = Index.build(graph.node_count, graph.edges)

@@ -9,7 +9,7 @@ import ./src/digraph { Digraph }
 import ./src/links { Node }
 import ./src/labels { Labels }
 import ./src/paths
-import ./src/walks { is_link }
+import ./src/walks { is_increasing, is_link }
 
 pub const max_nodes = links.max_nodes
 
@@ -31,7 +31,7 @@ InvalidNodeCount is Shown {
 
 // Whatever makes or changes one says `uses nothing`, so its labels depend only on the input.
 pub type Index { graph: Digraph, labels: Labels }
-  tested claim @labels.fit(@graph)
+  claim @labels.describe(@graph)
 
 // The claims are written in terms of these definitions, which are never compiled.
 
@@ -52,7 +52,10 @@ pub fn Index.build(node_count: Int, edges: [(Int, Int)]) -> Index
   claim succeeds
     == (0 <= node_count <= 1 << 32
       and every edge in edges { 0 <= edge.0 < node_count and 0 <= edge.1 < node_count })
-  claim if succeeds { result.node_count() == node_count }
+  claim if succeeds {
+    result.node_count() == node_count and result.labels.imply_no_entry()
+  }
+
   claim if succeeds {
     every from: Int {
       every to: Int { result.has_edge(from, to) == edges.has((from, to)) }
@@ -80,8 +83,7 @@ pub fn Index.edge_count(self) -> Size {
 
 // The size of the index: how many hubs are listed, in both labels of every node.
 pub fn Index.entry_count(self) -> Size {
-  tested claim result == range_list(0, @node_count())
-    .sum(node => @labels.outgoing.label(Node(node)).size + @labels.incoming.label(Node(node)).size)
+  claim result == (@labels.outgoing.labels + @labels.incoming.labels).sum(label => label.size)
 
   @labels.entry_count()
 }
@@ -89,9 +91,10 @@ pub fn Index.entry_count(self) -> Size {
 // Whether following edges can lead from one node to the other. Every node reaches itself.
 pub fn Index.reaches(self, from: Int, to: Int) -> Bool fails UnknownNode {
   claim succeeds == (@has_node(from) and @has_node(to))
-  tested claim if succeeds { result == @leads(from, to) }
+  claim if succeeds { result == @leads(from, to) }
 
   (source, target) = checked_ends(from, to, @node_count())
+  proof @labels.agree_with_search(@graph)
   @labels.share_hub(source, target)
 }
 
@@ -126,7 +129,7 @@ pub fn Index.add_node(edit self) -> Int fails InvalidNodeCount uses nothing {
   node = @node_count()
   if node >= max_nodes { fail InvalidNodeCount { node_count: node + 1 } }
   @graph.add_node()
-  @labels.add_node(Node(node))
+  @labels.add_node(Node(node), proof_only(old @graph), proof_only(@graph))
   node
 }
 
@@ -145,42 +148,71 @@ pub fn Index.add_edge(edit self, from: Int, to: Int) -> ignorable Bool fails Unk
     }
   }
 
-  tested claim if succeeds { result == not (old self).leads(from, to) }
-  tested claim if (old self).leads(from, to) { identical(@labels, old @labels) }
+  claim if succeeds { result == not (old self).leads(from, to) }
+  claim if (old self).leads(from, to) { identical(@labels, old @labels) }
   claim if succeeds and not result { identical(@labels, old @labels) }
 
   // The edge is followed, and nothing that was downstream stops being so.
-  tested claim if succeeds { @leads(from, to) }
+  claim if succeeds { @leads(from, to) } by {
+    walks.leads_one_further(@graph.successors.rows, from, from, to)
+  }
 
-  tested claim every a in 0..@node_count() {
-    every b in 0..@node_count() {
+  claim every a: Int {
+    every b: Int {
       if (old self).leads(a, b) { @leads(a, b) }
     }
+  } by {
+    walks.still_leads(old @graph.successors.rows, @graph.successors.rows, a, b)
   }
 
   (source, target) = checked_ends(from, to, @node_count())
+  proof @labels.agree_with_search(@graph)
   @labels.prefetch_ends(source, target)
   @graph.add_edge(source, target)
-  if @labels.share_hub(source, target) { return false }
-  @labels.cross_edge(@graph, source, target)
+  if @labels.share_hub(source, target) {
+    proof @labels.allow_shortcut(old @graph, @graph, source, target)
+    return false
+  }
+
+  @labels.cross_edge(proof_only(old @graph), @graph, source, target)
   true
 }
 
 // Chooses the hubs afresh, and drops any entries that additions have made redundant. No answer
 // changes.
 pub fn Index.rebuild(edit self) uses nothing {
-  claim identical(@graph, old @graph)
+  claim identical(@graph, old @graph) and @labels.imply_no_entry()
 
   @labels = Labels.of(@graph)
 }
 
 // The hubs in a node's label that it reaches, in increasing order.
 pub fn Index.hubs_reached_by(self, node: Int) -> [u32] fails UnknownNode {
+  claim succeeds == @has_node(node)
+  claim if succeeds {
+    result == @labels.outgoing.labels[node] and is_increasing(result)
+  }
+
+  claim if succeeds {
+    every hub in result { @leads(node, hub) }
+  } by {
+    walks.leads_back(@graph.predecessors.rows, @graph.successors.rows, hub, node)
+  }
+
   @labels.outgoing.label(checked(node, @node_count()))
 }
 
 // The hubs in a node's label that reach it, in increasing order.
 pub fn Index.hubs_reaching(self, node: Int) -> [u32] fails UnknownNode {
+  claim succeeds == @has_node(node)
+  claim if succeeds {
+    result == @labels.incoming.labels[node] and is_increasing(result)
+  }
+
+  claim if succeeds {
+    every hub in result { @leads(hub, node) }
+  }
+
   @labels.incoming.label(checked(node, @node_count()))
 }
 

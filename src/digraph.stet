@@ -33,11 +33,18 @@ pub fn Digraph.add_node(edit self) {
   @predecessors.add_node()
 }
 
+// It has the edges that it had before, and this one.
+pub spec fn Digraph.adds_edge(self, before: Digraph, from: Node, to: Node) -> Bool {
+  from < before.successors.rows.size
+    and to < before.successors.rows.size
+    and adds_link(before.successors.rows, @successors.rows, from, to)
+    and adds_link(before.predecessors.rows, @predecessors.rows, to, from)
+}
+
 // Does nothing if the edge is there already.
 pub fn Digraph.add_edge(edit self, from: Node, to: Node) {
   proved require from < @successors.rows.size and to < @successors.rows.size
-  claim adds_link(old @successors.rows, @successors.rows, from, to)
-  claim adds_link(old @predecessors.rows, @predecessors.rows, to, from)
+  claim @adds_edge(old self, from, to)
 
   // If the edge brings new hubs, they go along these next.
   @successors.prefetch_row(to)

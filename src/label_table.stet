@@ -1,6 +1,7 @@
 // One label for each node, all in one list. A label's hubs are in increasing order.
 import masks
 import parallel
+import ./coverage { is_complete }
 import ./header { Code, Header, Tags, are_true }
 import ./intersection { Run, block_size, first_lanes, leading_count }
 import ./links { Node, max_nodes }
@@ -53,6 +54,11 @@ pub spec fn LabelTable.is_true(self, graph: Ranked, codes: [Code], tags: Tags) -
   graph.allows_all(@labels)
     and are_true(@headers, tags, graph.links)
     and every node, header in @headers { header.covers(@labels[node], codes) }
+}
+
+// No entry is missing either.
+pub spec fn LabelTable.describes(self, graph: Ranked, codes: [Code], tags: Tags) -> Bool {
+  @is_true(graph, codes, tags) and is_complete(@labels, graph.links, graph.weights)
 }
 
 pub spec fn have_same_sketches(before: [Header], after: [Header]) -> Bool {

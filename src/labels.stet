@@ -2,15 +2,17 @@
 // reach it. Of all the nodes that lie between two nodes, the heaviest is in both their labels, so
 // one leads to the other exactly when they share a hub.
 import ./building { Built }
-import ./coverage { is_complete }
+import ./coverage { hub_is_shared }
 import ./crossing { Crossing, Side }
 import ./digraph { Digraph }
+import ./growth
 import ./header { Bit, Code, Slot, Tags, bit_count, share_bit, share_tag, slot_count }
-import ./intersection { intersect }
+import ./intersection { intersect, share_node }
 import ./label_table { LabelTable }
 import ./links { Node }
-import ./ranked { Ranked, downstream_of }
+import ./ranked { Ranked, downstream_of, has_no_implied_entry }
 import ./ranking { Weights }
+import ./walks { leads, leads_back, leads_through }
 
 pub type Labels {
   // For each node, the hubs that it reaches.
@@ -26,24 +28,90 @@ pub type Labels {
   crossing: Crossing = Crossing.new(),
 }
 
-// Each node has two labels, and they're within their limit.
-pub spec fn Labels.fit(self, graph: Digraph) -> Bool {
-  @outgoing.labels.size == graph.node_count()
-    and @incoming.labels.size == graph.node_count()
-    and @entry_count() <= 2 * @built_count
+pub spec fn Labels.ranked(self, graph: Digraph) -> Ranked { downstream_of(graph, @weights) }
+
+// Every entry and tag is true of the graph, no entry is missing from a label or from its sketch,
+// and they're within their limit.
+pub spec fn Labels.describe(self, graph: Digraph) -> Bool {
+  ranked = @ranked(graph)
+  ranked.is_valid()
+    and @codes.size == ranked.links.size
+    and @tags.agree_with(@codes)
+    and @incoming.describes(ranked, @codes, @tags)
+    and @outgoing.describes(ranked.flipped(), @codes, @tags)
+    and @outgoing.entry_count + @incoming.entry_count <= 2 * @built_count
+    and @crossing.is_clear()
+}
+
+// An entry is implied if its node and its hub have some other hub in common.
+pub spec fn Labels.imply_no_entry(self) -> Bool {
+  has_no_implied_entry(@outgoing.labels, @incoming.labels)
+    and has_no_implied_entry(@incoming.labels, @outgoing.labels)
 }
 
 pub fn Labels.of(graph: Digraph) -> Labels {
+  claim result.describe(graph) and result.imply_no_entry()
+
   Built { outgoing, incoming, codes, tags, weights } = take building.build(graph)
+  spec ranked = downstream_of(graph, weights)
+  proof ranked.needed_is_complete(incoming.labels)
+  proof ranked.flipped().needed_is_complete(outgoing.labels)
+  proof ranked.needed_is_not_implied(incoming.labels, outgoing.labels)
+  proof ranked.flipped().needed_is_not_implied(outgoing.labels, incoming.labels)
   built_count = outgoing.entry_count + incoming.entry_count
   Labels { outgoing, incoming, built_count, weights, codes, tags }
 }
 
 pub fn Labels.entry_count(self) -> Size { @outgoing.entry_count + @incoming.entry_count }
 
+// What `share_hub` answers.
+pub spec fn Labels.connect(self, from: Node, to: Node) -> Bool {
+  opaque
+  if from >= @outgoing.labels.size or to >= @incoming.labels.size { return false }
+  (left, right) = (@outgoing.headers[from], @incoming.headers[to])
+  share_tag(left, right)
+    or (share_bit(left, right) and share_node(@outgoing.labels[from], @incoming.labels[to]))
+}
+
+// It answers yes exactly when one node leads to the other.
+pub proof fn Labels.agree_with_search(self, graph: Digraph) {
+  require @describe(graph)
+  claim every from: Node {
+    every to: Node {
+      if from < graph.successors.rows.size and to < graph.successors.rows.size {
+        @connect(from, to) == leads(graph.successors.rows, from, to)
+      }
+    }
+  } by {
+    @agree_on_pair(graph, from, to)
+  }
+}
+
+proof fn Labels.agree_on_pair(self, graph: Digraph, from: Node, to: Node) {
+  require @describe(graph), from < graph.successors.rows.size, to < graph.successors.rows.size
+  claim @connect(from, to) == leads(graph.successors.rows, from, to)
+
+  (links, back_links) = (graph.successors.rows, graph.predecessors.rows)
+  if leads(links, from, to) {
+    hub_is_shared(@outgoing.labels, @incoming.labels, links, back_links, @weights.all, from, to)
+    prove share_bit(@outgoing.headers[from], @incoming.headers[to])
+    return
+  }
+
+  // A shared hub would be a way from one to the other, and so would the owner of a shared tag.
+  prove every hub in 0..links.size {
+    not (leads(back_links, hub, from) and leads(links, hub, to))
+  } by {
+    leads_back(back_links, links, hub, from)
+    leads_through(links, from, hub, to)
+  }
+}
+
 // The one branch is rarely taken, whatever the answer, so the processor can start on a caller's
 // next queries while this one waits for memory.
 pub simd fn Labels.share_hub(self, from: Node, to: Node) -> Bool {
+  claim result == @connect(from, to)
+
   left = @outgoing.headers[from]
   right = @incoming.headers[to]
   is_shown = share_tag(left, right)
@@ -52,13 +120,25 @@ pub simd fn Labels.share_hub(self, from: Node, to: Node) -> Bool {
 }
 
 simd fn Labels.labels_intersect(self, from: Node, to: Node) -> Bool {
+  claim result == share_node(@outgoing.labels[from], @incoming.labels[to])
+
   @outgoing.prefetch_label(from)
   @incoming.prefetch_label(to)
   intersect(@outgoing.run(from), @incoming.run(to))
 }
 
 // Catches up with a node that has just been added to the graph.
-pub fn Labels.add_node(edit self, node: Node) {
+pub fn Labels.add_node(
+  edit self,
+  node: Node,
+  before: ProofOnly<Digraph>,
+  graph: ProofOnly<Digraph>,
+) {
+  proved require @describe(before) and node == before.successors.rows.size
+  proved require graph.successors.rows == before.successors.rows + [List<Node>()]
+  proved require graph.predecessors.rows == before.predecessors.rows + [List<Node>()]
+  claim @describe(graph)
+
   slot = Slot(u8(node % slot_count))
   @codes.push(Code {
     tag: @tags.next(slot, proof_only(node)),
@@ -66,12 +146,46 @@ pub fn Labels.add_node(edit self, node: Node) {
     bit: Bit(u8(node % bit_count)),
   })
 
-  @outgoing.add_node()
-  @incoming.add_node()
-  @outgoing.insert(node, [node], @codes)
-  @incoming.insert(node, [node], @codes)
   @built_count += 2
   @weights.add_node()
+
+  spec was = (old self).ranked(before)
+  spec now = downstream_of(graph, @weights)
+  prove now.is_valid() and @tags.agree_with(@codes)
+  @outgoing.add_node()
+  @incoming.add_node()
+  spec (blank_outgoing, blank_incoming) = (@outgoing, @incoming)
+  proof growth.makes_room(
+    old @outgoing,
+    @outgoing,
+    was.flipped(),
+    now.flipped(),
+    old @codes,
+    @codes,
+    old @tags,
+    @tags,
+  )
+  proof growth.makes_room(old @incoming, @incoming, was, now, old @codes, @codes, old @tags, @tags)
+  @outgoing.insert(node, [node], @codes)
+  @incoming.insert(node, [node], @codes)
+  proof growth.lists_new_node(
+    old @outgoing.labels,
+    blank_outgoing,
+    @outgoing,
+    was.flipped(),
+    now.flipped(),
+    @codes,
+    @tags,
+  )
+  proof growth.lists_new_node(
+    old @incoming.labels,
+    blank_incoming,
+    @incoming,
+    was,
+    now,
+    @codes,
+    @tags,
+  )
 }
 
 // Starts to fetch what an edge's addition reads first, so that those waits overlap.
@@ -85,10 +199,48 @@ pub fn Labels.prefetch_ends(self, from: Node, to: Node) {
 // Catches up with an edge that has just been added to the graph. Only the hubs that had got as far
 // as one of its ends can cross it, and only those that are heavier than the other end, and weren't
 // connected to it yet.
-pub fn Labels.cross_edge(edit self, graph: Digraph, from: Node, to: Node) {
+pub fn Labels.cross_edge(
+  edit self,
+  before: ProofOnly<Digraph>,
+  graph: Digraph,
+  from: Node,
+  to: Node,
+) {
+  proved require @describe(before) and graph.adds_edge(before, from, to)
+  claim @describe(graph)
+
   // The weights were chosen for an older graph, and may have missed what's now a bottleneck. Then
   // one edge could take an entry for every pair that it connects, so this can't wait for the end.
   limit = 2 * @built_count
+
+  behind = @incoming.label(from)
+    .filter(hub => @weights.at(hub) > @weights.at(to) and not @share_hub(hub, to))
+  ahead = @outgoing.label(to)
+    .filter(hub => @weights.at(hub) > @weights.at(from) and not @share_hub(from, hub))
+
+  spec was = @ranked(before)
+  spec now = @ranked(graph)
+  proof @agree_with_search(before)
+  prove every hub in @outgoing.labels[to] {
+    if @connect(from, hub) { leads(was.back_links, hub, from) }
+  } by {
+    leads_back(was.links, was.back_links, from, hub)
+  }
+
+  prove growth.are_crossing(behind, @incoming.labels, was, from, to)
+  prove growth.are_crossing(ahead, @outgoing.labels, was.flipped(), to, from)
+  proof growth.starts_crossing(@incoming, @outgoing, behind, was, now, @codes, @tags, from, to)
+  proof growth.starts_crossing(
+    @outgoing,
+    @incoming,
+    ahead,
+    was.flipped(),
+    now.flipped(),
+    @codes,
+    @tags,
+    to,
+    from,
+  )
 
   @crossing.spread(
     edit @incoming,
@@ -99,30 +251,56 @@ pub fn Labels.cross_edge(edit self, graph: Digraph, from: Node, to: Node) {
       codes: @codes,
       near_end: from,
       far_end: to,
-      graph: proof_only(downstream_of(graph, @weights)),
+      graph: proof_only(now),
       tags: proof_only(@tags),
     },
-    @incoming.label(from)
-      .filter(hub => @weights.at(hub) > @weights.at(to) and not @share_hub(hub, to)),
+    behind,
     limit - @outgoing.entry_count,
   )
 
-  @crossing.spread(
-    edit @outgoing,
-    Side {
-      links: graph.predecessors,
-      opposite: @incoming,
-      weights: @weights,
-      codes: @codes,
-      near_end: to,
-      far_end: from,
-      graph: proof_only(downstream_of(graph, @weights).flipped()),
-      tags: proof_only(@tags),
-    },
-    @outgoing.label(to)
-      .filter(hub => @weights.at(hub) > @weights.at(from) and not @share_hub(from, hub)),
-    limit - @incoming.entry_count,
-  )
+  if @entry_count() <= limit {
+    @crossing.spread(
+      edit @outgoing,
+      Side {
+        links: graph.predecessors,
+        opposite: @incoming,
+        weights: @weights,
+        codes: @codes,
+        near_end: to,
+        far_end: from,
+        graph: proof_only(now.flipped()),
+        tags: proof_only(@tags),
+      },
+      ahead,
+      limit - @incoming.entry_count,
+    )
+  }
 
-  if @entry_count() > limit { self = Labels.of(graph) }
+  if @entry_count() > limit {
+    self = Labels.of(graph)
+  } else {
+    proof growth.ends_crossing(old @incoming.labels, @incoming.labels, behind, was, now, from, to)
+    proof growth.ends_crossing(
+      old @outgoing.labels,
+      @outgoing.labels,
+      ahead,
+      was.flipped(),
+      now.flipped(),
+      to,
+      from,
+    )
+  }
+}
+
+// An edge that's only a shortcut needs nothing of the labels.
+pub proof fn Labels.allow_shortcut(self, before: Digraph, graph: Digraph, from: Node, to: Node) {
+  require @describe(before),
+    graph.adds_edge(before, from, to),
+    leads(before.successors.rows, from, to)
+  claim @describe(graph)
+
+  (was, now) = (@ranked(before), @ranked(graph))
+  leads_back(was.links, was.back_links, from, to)
+  growth.takes_shortcut(@incoming, was, now, @codes, @tags, from, to)
+  growth.takes_shortcut(@outgoing, was.flipped(), now.flipped(), @codes, @tags, to, from)
 }

@@ -166,3 +166,25 @@ pub proof fn Ranked.needed_is_complete(self, labels: [Label]) {
     @needed_or_outweighed(hub, next)
   }
 }
+
+// No hub's opposite label has another hub of a label that it's in.
+pub spec fn has_no_implied_entry(labels: [Label], opposite: [Label]) -> Bool {
+  every label in labels {
+    every hub in label {
+      hub < opposite.size and every other in label { other == hub or not opposite[hub].has(other) }
+    }
+  }
+}
+
+pub proof fn Ranked.needed_is_not_implied(self, labels: [Label], opposite: [Label]) {
+  require @is_valid(), @needs_exactly(labels), @flipped().needs_exactly(opposite)
+  claim has_no_implied_entry(labels, opposite)
+
+  prove every node, label in labels {
+    every hub in label {
+      hub < opposite.size and every other in label { other == hub or not opposite[hub].has(other) }
+    }
+  } by {
+    @shared_hubs_outweigh(hub, node)
+  }
+}

@@ -227,3 +227,38 @@ proof fn leads_back_within(links: Links, back_links: Links, from: Int, to: Int, 
     leads_through(back_links, to, before, from)
   }
 }
+
+// A new link doesn't add to what its own far end leads to.
+pub proof fn far_end_gains_nothing(links: Links, more: Links, from: Int, to: Int, node: Int) {
+  require adds_link(links, more, from, to), stays_inside(more), leads(more, to, node)
+  claim leads(links, to, node)
+
+  prove every steps: Steps {
+    if leads_within(more, to, node, steps.count) { leads(links, to, node) }
+  } by {
+    far_end_gains_nothing_within(links, more, from, to, node, steps.count)
+  }
+}
+
+proof fn far_end_gains_nothing_within(
+  links: Links,
+  more: Links,
+  from: Int,
+  to: Int,
+  node: Int,
+  steps: Int,
+) {
+  require adds_link(links, more, from, to), stays_inside(more), leads_within(more, to, node, steps)
+  claim leads(links, to, node)
+  decreases steps
+
+  if to == node { return }
+  prove every before in 0..more.size {
+    if is_link(more, before, node) and leads_within(more, to, before, steps - 1) {
+      leads(links, to, node)
+    }
+  } by {
+    far_end_gains_nothing_within(links, more, from, to, before, steps - 1)
+    leads_one_further(links, to, before, node)
+  }
+}
