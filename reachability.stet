@@ -46,6 +46,13 @@ pub spec fn Index.leads(self, from: Int, to: Int) -> Bool {
   walks.leads(@graph.successors.rows, from, to)
 }
 
+// The nodes run from one to the other, and each step is an edge.
+pub spec fn Index.is_path(self, nodes: [Int], from: Int, to: Int) -> Bool {
+  nodes.first() == from
+    and nodes.last() == to
+    and every at in 1..nodes.size { @has_edge(nodes[at - 1], nodes[at]) }
+}
+
 // Indexes a graph whose nodes are 0..node_count. Each edge is a pair (from, to), and may repeat.
 pub fn Index.build(node_count: Int, edges: [(Int, Int)]) -> Index
     fails InvalidNodeCount | UnknownNode uses nothing {
@@ -102,11 +109,12 @@ pub fn Index.reaches(self, from: Int, to: Int) -> Bool fails UnknownNode {
 // path. Unlike `reaches`, this searches the part of the graph that lies between the two.
 pub fn Index.path(self, from: Int, to: Int) -> List<Int>? fails UnknownNode {
   claim succeeds == (@has_node(from) and @has_node(to))
-  tested claim if succeeds { (result is not none) == @leads(from, to) }
-  tested claim if succeeds and result is some(nodes) {
-    nodes.first() == from
-      and nodes.last() == to
-      and every at in 1..nodes.size { @has_edge(nodes[at - 1], nodes[at]) }
+  claim if succeeds { (result is not none) == @leads(from, to) }
+  claim if succeeds and result is some(nodes) { @is_path(nodes, from, to) }
+  claim if succeeds and result is some(nodes) {
+    every other: List<Int> {
+      if @is_path(other, from, to) { nodes.size <= other.size }
+    }
   }
 
   (source, target) = checked_ends(from, to, @node_count())

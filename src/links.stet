@@ -8,6 +8,13 @@ import ./walks { adds_link, has_no_repeats, is_distinct, is_increasing, is_link,
 pub type Node = u32
 pub const max_nodes = 1 << 32
 
+// Every caller has to prove that it never gets here.
+pub fn impossible() -> never {
+  proved require false
+
+  panic("this is proved not to happen")
+}
+
 pub type Links {
   // Twice the place in `targets` where each row starts, plus one if the row is now in `grown`. The
   // last is where the rows end.
@@ -219,7 +226,9 @@ inline fn Links.packed_row(self, node: Node) -> [Node] {
 }
 
 fn Links.grown_row(self, node: Node) -> [Node] {
-  @grown.get(node) else panic("a row that's marked as grown is there")
+  proved require node < @rows.size and @starts[node] % 2 == 1
+
+  @grown.get(node) else impossible()
 }
 
 pub fn Links.add_node(edit self) {

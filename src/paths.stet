@@ -1,19 +1,24 @@
-// Finds a shortest path by searching breadth first from both ends. The labels keep each search to
-// the nodes that lie between the two.
+// Finds a shortest path by searching breadth first from both ends.
 import ./digraph { Digraph }
+import ./path_search { Heading, Region, Search }
 import ./labels { Labels }
-import ./links { Links, Node }
-
-// The search from one end.
-type Search {
-  // Each node that has been found, with the one that it was found from. The end itself has none.
-  parents: Map<Node, Node?>,
-  // The nodes that are furthest from the end, whose links are yet to be followed.
-  frontier: List<Node>,
+import ./links { Node, impossible }
+import ./walks {
+  Steps, is_link, is_path, leads, leads_back, leads_in_steps, leads_to_itself, leads_within_more,
+  none_is_shorter, path_leads,
 }
 
 // Returns the nodes of a path with the fewest edges, including both ends.
 pub fn shortest(graph: Digraph, labels: Labels, from: Node, to: Node) -> List<Int>? {
+  spec links = graph.successors.rows
+
+  proved require labels.describe(graph) and from < links.size and to < links.size
+  claim (result is not none) == leads(links, from, to)
+  claim if result is some(path) {
+    is_path(links, path, from, to) and none_is_shorter(links, from, to, path.size)
+  }
+
+  proof labels.agree_with_search(graph)
   if not labels.share_hub(from, to) { return none }
 
   if from == to { return [from] }
@@ -24,124 +29,110 @@ pub fn shortest(graph: Digraph, labels: Labels, from: Node, to: Node) -> List<In
   sources = graph.predecessors.row(to)
   if sources.size <= 16
       and sources.first_where(node => graph.has_edge(from, node)) is some(middle) {
+    prove is_link(graph.predecessors.rows, to, middle)
     return [from, middle, to]
   }
 
-  var forward = Search.from(from), backward = Search.from(to), region = Region.unknown()
-  loop {
-    if forward.frontier.is_empty() or backward.frontier.is_empty() {
-      panic("two nodes that share a hub have a path between them")
-    }
+  down = Heading { links: graph.successors, labels, start: from, goal: to, is_downstream: true }
+  up = Heading { links: graph.predecessors, labels, start: to, goal: from, is_downstream: false }
+  prove every node: Node {
+    leads(links, node, to) == leads(up.links.rows, to, node)
+      and leads(links, from, node) == leads(up.links.rows, node, from)
+  } by {
+    walks.leads_both_ways(links, up.links.rows, node, to)
+    walks.leads_both_ways(links, up.links.rows, from, node)
+  }
 
+  proof leads_to_itself(links, from)
+  proof leads_to_itself(links, to)
+  search_between(down, up)
+}
+
+// They're the two ends of a way, seen from each other.
+spec fn face_each_other(down: Heading, up: Heading) -> Bool {
+  down.is_valid()
+    and up.is_valid()
+    and walks.are_opposite(down.links.rows, up.links.rows)
+    and down.start == up.goal
+    and down.goal == up.start
+    and down.is_between(down.start)
+    and down.is_between(down.goal)
+    and every node: Node { down.is_between(node) == up.is_between(node) }
+}
+
+fn search_between(down: Heading, up: Heading) -> List<Int> {
+  proved require face_each_other(down, up) and down.start != down.goal
+  claim is_path(down.links.rows, result, down.start, down.goal)
+  claim none_is_shorter(down.links.rows, down.start, down.goal, result.size)
+
+  var forward = Search.from(down), backward = Search.from(up), region = Region.unknown()
+  loop {
+    invariant forward.is_level(down) and backward.is_level(up) and forward.avoids(backward)
+    invariant region.is_for(down)
+
+    proof forward.goes_on(down)
+    proof backward.goes_on(up)
+    if forward.frontier.is_empty() or backward.frontier.is_empty() { impossible() }
+
+    proof are_far_apart(forward, backward, down, up)
     meeting = if forward.frontier.size <= backward.frontier.size {
-      region.explore(
-        graph.predecessors,
-        to,
-        forward.link_count(graph.successors),
-        node => labels.share_hub(from, node),
-      )
-      forward.advance(graph.successors, backward, region, node => labels.share_hub(node, to))
+      region.explore(up, forward.link_count(down.links))
+      forward.advance(down, backward, region)
     } else {
-      region.explore(
-        graph.successors,
-        from,
-        backward.link_count(graph.predecessors),
-        node => labels.share_hub(node, to),
-      )
-      backward.advance(graph.predecessors, forward, region, node => labels.share_hub(from, node))
+      region.explore(down, backward.link_count(up.links))
+      backward.advance(up, forward, region)
     }
 
     if meeting is some(middle) {
-      path = forward.way_back(middle).reversed() + backward.way_back(middle)[1..]
-      return path.map(node => Int(node))
+      return joined(forward.way_back(middle, down), backward.way_back(middle, up), down, up)
     }
   }
 }
 
-// The nodes between the two ends. A popular node has thousands of links, of which few lead to the
-// other end, and then it's quicker to list them all from there than to ask the labels about each.
-type Region {
-  // It's empty until they're known.
-  nodes: Set<Node>,
-  // A bit for the last 16 bits of each, which rules out most other nodes without a lookup.
-  filter: List<u64>,
-  // It isn't worth looking for them to save following fewer links than this.
-  threshold: Size,
+// Both ways go from the middle back to their ends.
+fn joined(to_start: [Node], to_goal: [Node], down: Heading, up: Heading) -> List<Int> {
+  proved require walks.are_opposite(down.links.rows, up.links.rows)
+  proved require to_start.size > 0 and to_goal.size > 0 and to_start[0] == to_goal[0]
+  proved require every at in 1..to_start.size {
+    is_link(down.links.rows, to_start[at], to_start[at - 1])
+  }
+
+  proved require every at in 1..to_goal.size {
+    is_link(up.links.rows, to_goal[at], to_goal[at - 1])
+  }
+
+  claim result.size == to_start.size + to_goal.size - 1
+  claim is_path(down.links.rows, result, to_start[to_start.size - 1], to_goal[to_goal.size - 1])
+
+  (to_start.reversed() + to_goal[1..]).map(node => Int(node))
 }
 
-fn Region.unknown() -> Region { Region { nodes: Set(), filter: [], threshold: 256 } }
+// While the searches haven't met, every path has more edges than their two depths. Otherwise both
+// would have found one of its nodes.
+proof fn are_far_apart(forward: Search, backward: Search, down: Heading, up: Heading) {
+  require face_each_other(down, up), forward.avoids(backward)
+  require forward.has_all_near(down), backward.has_all_near(up)
+  claim every path: List<Int> {
+    if is_path(down.links.rows, path, down.start, down.goal) {
+      path.size >= forward.depth + backward.depth + 2
+    }
+  } by {
+    (links, back_links) = (down.links.rows, up.links.rows)
+    at = min(forward.depth, path.size - 1)
+    middle = path[at]
+    prove 0 <= middle < links.size by {
+      if at > 0 { prove is_link(links, path[at - 1], middle) }
+    }
 
-// Tries to list the nodes from one end, for less than it would cost to follow `link_count` links.
-fn Region.explore(
-  edit self,
-  links: Links,
-  end: Node,
-  link_count: Size,
-  is_between: fn(Node) -> Bool,
-) {
-  if link_count < @threshold or not @nodes.is_empty() { return }
-  @threshold = 4 * link_count
-
-  var nodes = Set.of([end]), pending: List<Node> = [end], allowance = link_count / 2
-  while pending.pop() is some(node) {
-    allowance -= links.row(node).size
-    if allowance < 0 { return }
-    for next in links.row(node) {
-      if nodes.has(next) or not is_between(next) { continue }
-      nodes.add(next)
-      pending.push(next)
+    path_leads(links, path[..at + 1], down.start, middle)
+    path_leads(back_links, path[at..].reversed(), down.goal, middle)
+    leads_in_steps(links, down.start, middle, Steps { count: at })
+    leads_in_steps(back_links, down.goal, middle, Steps { count: path.size - 1 - at })
+    leads_back(back_links, links, down.goal, middle)
+    leads_within_more(links, down.start, middle, at, forward.depth)
+    if path.size - 1 - at <= backward.depth {
+      leads_within_more(back_links, down.goal, middle, path.size - 1 - at, backward.depth)
+      prove down.is_between(Node(middle))
     }
   }
-
-  @filter = List.filled(1024, 0)
-  for node in nodes { @filter[node / 64 % 1024] |= u64(1) << (node % 64) }
-  @nodes = nodes
-}
-
-inline fn Region.has(self, node: Node) -> Bool {
-  (@filter[node / 64 % 1024] >> (node % 64)) & 1 == 1 and @nodes.has(node)
-}
-
-fn Search.from(end: Node) -> Search {
-  var parents = Map<Node, Node?>()
-  parents[end] = none
-  Search { parents, frontier: [end] }
-}
-
-fn Search.link_count(self, links: Links) -> Size { @frontier.sum(node => links.row(node).size) }
-
-// Goes one link further from every node of the frontier. It stops at the first node that the other
-// search has found too, and returns that.
-fn Search.advance(
-  edit self,
-  links: Links,
-  other: Search,
-  region: Region,
-  is_between: fn(Node) -> Bool,
-) -> Node? {
-  is_known = not region.nodes.is_empty()
-  for node in @frontier.take() {
-    for next in links.row(node) {
-      if not (if is_known { region.has(next) } else { is_between(next) }) or @parents.has(next) {
-        continue
-      }
-
-      @parents[next] = node
-      @frontier.push(next)
-      if other.parents.has(next) { return next }
-    }
-  }
-
-  none
-}
-
-// The nodes from one that was found back to the end that the search began at.
-fn Search.way_back(self, found: Node) -> List<Node> {
-  var way: List<Node> = [found], node = found
-  while (@parents.get(node) else panic("a parent is a node that was found")) is some(parent) {
-    way.push(parent)
-    node = parent
-  }
-
-  way
 }

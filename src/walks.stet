@@ -211,6 +211,14 @@ pub proof fn leads_back(links: Links, back_links: Links, from: Int, to: Int) {
   }
 }
 
+pub proof fn leads_both_ways(links: Links, back_links: Links, from: Int, to: Int) {
+  require are_opposite(links, back_links)
+  claim leads(links, from, to) == leads(back_links, to, from)
+
+  if leads(links, from, to) { leads_back(links, back_links, from, to) }
+  if leads(back_links, to, from) { leads_back(back_links, links, to, from) }
+}
+
 proof fn leads_back_within(links: Links, back_links: Links, from: Int, to: Int, steps: Int) {
   require are_opposite(links, back_links), leads_within(links, from, to, steps)
   claim leads(back_links, to, from)
@@ -260,5 +268,38 @@ proof fn far_end_gains_nothing_within(
   } by {
     far_end_gains_nothing_within(links, more, from, to, before, steps - 1)
     leads_one_further(links, to, before, node)
+  }
+}
+
+// A path is a way there, with one step fewer than it has nodes.
+pub proof fn path_leads(links: Links, path: [Int], from: Int, to: Int) {
+  require is_path(links, path, from, to)
+  claim leads_within(links, from, to, path.size - 1)
+  decreases path.size
+
+  if path.size > 1 {
+    path_leads(links, path[..path.size - 1], from, path[path.size - 2])
+  }
+}
+
+pub proof fn leads_within_more(links: Links, from: Int, to: Int, steps: Int, more: Int) {
+  require leads_within(links, from, to, steps), steps <= more
+  claim leads_within(links, from, to, more)
+  decreases steps
+
+  if from == to { return }
+  prove every before in 0..links.size {
+    if is_link(links, before, to) and leads_within(links, from, before, steps - 1) {
+      leads_within(links, from, to, more)
+    }
+  } by {
+    leads_within_more(links, from, before, steps - 1, more - 1)
+  }
+}
+
+// No path between the two has fewer nodes than this.
+pub spec fn none_is_shorter(links: Links, from: Int, to: Int, size: Int) -> Bool {
+  every path: List<Int> {
+    if is_path(links, path, from, to) { path.size >= size }
   }
 }

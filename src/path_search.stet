@@ -1,0 +1,378 @@
+// A breadth-first search from one end of a path. The labels keep it to the nodes that lie between
+// the two ends.
+import ./labels { Labels }
+import ./links { Links, Node, impossible }
+import ./walks {
+  Steps, is_link, leads, leads_in_steps, leads_one_further, leads_through, leads_within,
+}
+
+// From one end toward the other.
+pub data Heading {
+  links: read Links,
+  labels: read Labels,
+  start: Node,
+  goal: Node,
+  is_downstream: Bool,
+}
+
+// The labels know which nodes lead to the goal.
+pub spec fn Heading.is_valid(self) -> Bool {
+  @start < @links.rows.size and @goal < @links.rows.size and every node: Node {
+    if node < @links.rows.size {
+      leads(@links.rows, node, @goal)
+        == if @is_downstream { @labels.connect(node, @goal) } else { @labels.connect(@goal, node) }
+    }
+  }
+}
+
+pub spec fn Heading.is_between(self, node: Node) -> Bool {
+  opaque
+  node < @links.rows.size and leads(@links.rows, @start, node) and leads(@links.rows, node, @goal)
+}
+
+inline fn Heading.may_enter(self, node: Node) -> Bool {
+  claim if @is_valid() and @is_between(node) { result }
+
+  if @is_downstream { @labels.share_hub(node, @goal) } else { @labels.share_hub(@goal, node) }
+}
+
+// They have the start, and every node between the ends that's one link on from one of them.
+spec fn Heading.is_closed(self, nodes: Set<Node>) -> Bool {
+  nodes.has(@start) and every node: Node {
+    if nodes.has(node) { @has_followed(node, nodes) }
+  }
+}
+
+spec fn Heading.has_followed(self, node: Node, nodes: Set<Node>) -> Bool {
+  every next: Node {
+    if is_link(@links.rows, node, next) and @is_between(next) { nodes.has(next) }
+  }
+}
+
+proof fn Heading.closed_has_all(self, nodes: Set<Node>) {
+  require @is_closed(nodes)
+  claim every node: Node {
+    if @is_between(node) { nodes.has(node) }
+  } by {
+    prove every steps: Steps {
+      if leads_within(@links.rows, @start, node, steps.count) { nodes.has(node) }
+    } by {
+      @closed_has_within(nodes, node, steps.count)
+    }
+  }
+}
+
+proof fn Heading.closed_has_within(self, nodes: Set<Node>, node: Node, steps: Int) {
+  require @is_closed(nodes), @is_between(node), leads_within(@links.rows, @start, node, steps)
+  claim nodes.has(node)
+  decreases steps
+
+  if node == @start { return }
+  prove every before in 0..@links.rows.size {
+    if is_link(@links.rows, before, node) and leads_within(@links.rows, @start, before, steps - 1) {
+      nodes.has(node)
+    }
+  } by {
+    @one_before(Node(before), node, steps - 1)
+    @closed_has_within(nodes, Node(before), steps - 1)
+  }
+}
+
+proof fn Heading.one_before(self, before: Node, node: Node, steps: Int) {
+  require @is_between(node),
+    is_link(@links.rows, before, node),
+    leads_within(@links.rows, @start, before, steps)
+  claim @is_between(before)
+
+  leads_in_steps(@links.rows, @start, before, Steps { count: steps })
+  leads_one_further(@links.rows, before, before, node)
+  leads_through(@links.rows, before, node, @goal)
+}
+
+// The nodes between the two ends. A popular node has thousands of links, of which few lead to the
+// other end, and then it's quicker to list them all from there than to ask the labels about each.
+pub type Region {
+  // It's empty until they're known.
+  nodes: Set<Node>,
+  // A bit for the last 16 bits of each, which rules out most other nodes without a lookup.
+  filter: List<u64>,
+  // It isn't worth looking for them to save following fewer links than this.
+  threshold: Size,
+}
+  claim every node in @nodes { passes(@filter, node) }
+
+spec fn passes(filter: [u64], node: Node) -> Bool {
+  filter.size == 1024 and has_bit(filter[node / 64 % 1024], node % 64)
+}
+
+// It isn't known, or it has this node.
+pub spec fn Region.admits(self, node: Node) -> Bool { @nodes.size == 0 or @nodes.has(node) }
+
+pub spec fn Region.is_for(self, heading: Heading) -> Bool {
+  every node: Node {
+    if heading.is_between(node) { @admits(node) }
+  }
+}
+
+pub fn Region.unknown() -> Region {
+  claim every node: Node { result.admits(node) }
+
+  Region { nodes: Set(), filter: [], threshold: 256 }
+}
+
+// Tries to list the nodes from one end, for less than it would cost to follow `link_count` links.
+pub fn Region.explore(edit self, heading: Heading, link_count: Size) {
+  proved require heading.is_valid() and @is_for(heading)
+  claim @is_for(heading)
+
+  if link_count < @threshold or not @nodes.is_empty() { return }
+  @threshold = 4 * link_count
+
+  var nodes = Set.of([heading.start])
+  var pending: List<Node> = [heading.start]
+  var allowance = link_count / 2
+  while pending.pop() is some(node) {
+    invariant nodes.has(heading.start) and every found: Node {
+      if nodes.has(found) { pending.has(found) or heading.has_followed(found, nodes) }
+    }
+
+    row = heading.links.row(node)
+    allowance -= row.size
+    if allowance < 0 { return }
+    for at, next in row {
+      invariant nodes.has(heading.start) and every found: Node {
+        if nodes.has(found) {
+          found == node or pending.has(found) or heading.has_followed(found, nodes)
+        }
+      }
+
+      invariant every done in row[..at] {
+        if heading.is_between(done) { nodes.has(done) }
+      }
+
+      if nodes.has(next) or not heading.may_enter(next) { continue }
+      nodes.add(next)
+      pending.push(next)
+    }
+  }
+
+  proof heading.closed_has_all(nodes)
+  @filter = filter_of(nodes)
+  @nodes = nodes
+}
+
+fn filter_of(nodes: Set<Node>) -> List<u64> {
+  claim every node in nodes { passes(result, node) }
+
+  var filter = List<u64>.filled(1024, 0)
+  for node in nodes {
+    invariant filter.size == 1024
+      and every done in nodes { _rest.has(done) or passes(filter, done) }
+
+    filter[node / 64 % 1024] |= u64(1) << (node % 64)
+  }
+
+  filter
+}
+
+inline fn Region.has(self, node: Node) -> Bool {
+  claim result == @nodes.has(node)
+
+  (@filter[node / 64 % 1024] >> (node % 64)) & 1 == 1 and @nodes.has(node)
+}
+
+pub type Search {
+  // Each node that has been found, with the one that it was found from. The end itself has none.
+  parents: Map<Node, Node?>,
+  // The nodes that are furthest from the end, whose links are yet to be followed.
+  pub readonly frontier: List<Node>,
+  // How many links those are from the end, and the same for every node that has been found.
+  pub readonly depth: Size,
+  depths: ProofOnly<SpecMap<Node, Size>>,
+}
+
+pub spec fn Search.has(self, node: Node) -> Bool { @parents.has(node) }
+
+// It began at the start, and each node is one link on from its parent.
+pub spec fn Search.follows(self, heading: Heading) -> Bool {
+  @has(heading.start) and every node, parent in @parents {
+    @depths.has(node) and @depths[node] <= @depth and match parent {
+      some(before) => @has(before)
+        and is_link(heading.links.rows, before, node)
+        and @depths.has(before)
+        and @depths[node] == @depths[before] + 1
+      none => node == heading.start and @depths[node] == 0
+    }
+  }
+}
+
+// It has found every node between the ends that's within its depth, and has gone on from all but
+// the frontier.
+pub spec fn Search.is_level(self, heading: Heading) -> Bool {
+  @follows(heading)
+    and (every node in @frontier { @has(node) and @depths.has(node) and @depths[node] == @depth })
+    and (every node: Node {
+      if @has(node) { @frontier.has(node) or @has_followed(heading, node) }
+    })
+    and @has_all_near(heading)
+}
+
+pub spec fn Search.has_all_near(self, heading: Heading) -> Bool {
+  every node: Node {
+    if heading.is_between(node) and leads_within(heading.links.rows, heading.start, node, @depth) {
+      @has(node)
+    }
+  }
+}
+
+spec fn Search.has_followed(self, heading: Heading, node: Node) -> Bool {
+  every next: Node {
+    if is_link(heading.links.rows, node, next) and heading.is_between(next) { @has(next) }
+  }
+}
+
+pub spec fn Search.avoids(self, other: Search) -> Bool {
+  every node: Node { not (@has(node) and other.has(node)) }
+}
+
+pub fn Search.from(heading: Heading) -> Search {
+  claim result.is_level(heading) and result.depth == 0
+  claim every node: Node { result.has(node) == (node == heading.start) }
+
+  var parents = Map<Node, Node?>()
+  parents[heading.start] = none
+  Search {
+    parents,
+    frontier: [heading.start],
+    depth: 0,
+    depths: proof_only(SpecMap<Node, Size>().with_entry(heading.start, 0)),
+  }
+}
+
+pub fn Search.link_count(self, links: Links) -> Size { @frontier.sum(node => links.row(node).size) }
+
+// Goes one link further from every node of the frontier. It stops at the first node that the other
+// search has found too, and returns that.
+pub fn Search.advance(edit self, heading: Heading, other: Search, region: Region) -> Node? {
+  proved require heading.is_valid()
+    and region.is_for(heading)
+    and @is_level(heading)
+    and @avoids(other)
+  claim @follows(heading) and @depth == old @depth + 1
+  claim match result {
+    some(node) => @has(node) and other.has(node)
+    none => @is_level(heading) and @avoids(other)
+  }
+
+  is_known = not region.nodes.is_empty()
+  frontier = @frontier.take()
+  @depth += 1
+  for done, node in frontier {
+    invariant @has_advanced(old self, heading) and @avoids(other)
+    invariant every earlier in frontier[..done] { @has_followed(heading, earlier) }
+
+    row = heading.links.row(node)
+    for at, next in row {
+      invariant @has_advanced(old self, heading) and @avoids(other)
+      invariant every earlier in frontier[..done] { @has_followed(heading, earlier) }
+      invariant every seen in row[..at] {
+        if heading.is_between(seen) { @has(seen) }
+      }
+
+      if not (if is_known { region.has(next) } else { heading.may_enter(next) })
+          or @parents.has(next) {
+        continue
+      }
+
+      @parents[next] = node
+      @depths = proof_only(@depths.with_entry(next, @depth))
+      @frontier.push(next)
+      if other.parents.has(next) { return next }
+    }
+  }
+
+  proof @is_one_deeper(old self, heading)
+  none
+}
+
+// It has what it had, and a new frontier that's one link further.
+spec fn Search.has_advanced(self, before: Search, heading: Heading) -> Bool {
+  @follows(heading)
+    and @depth == before.depth + 1
+    and (every node: Node { @has(node) == (before.has(node) or @frontier.has(node)) })
+    and (every node in before.frontier { @depths.has(node) and @depths[node] == before.depth })
+    and every node in @frontier { @depths.has(node) and @depths[node] == @depth }
+}
+
+proof fn Search.is_one_deeper(self, before: Search, heading: Heading) {
+  require before.has_all_near(heading), @depth == before.depth + 1, @has(heading.start)
+  require every node: Node {
+    if before.has(node) { @has_followed(heading, node) }
+  }
+
+  claim @has_all_near(heading)
+
+  links = heading.links.rows
+  prove every node: Node {
+    if heading.is_between(node) and leads_within(links, heading.start, node, @depth) { @has(node) }
+  } by {
+    prove every last in 0..links.size {
+      if is_link(links, last, node) and leads_within(links, heading.start, last, before.depth) {
+        @has(node)
+      }
+    } by {
+      heading.one_before(Node(last), node, before.depth)
+    }
+  }
+}
+
+// A search can't run out of nodes before it gets to the goal.
+pub proof fn Search.goes_on(self, heading: Heading) {
+  require @is_level(heading), heading.is_between(heading.goal), not @has(heading.goal)
+  claim @frontier.size > 0
+
+  if @frontier.size > 0 { return }
+  prove every steps: Steps {
+    not leads_within(heading.links.rows, heading.start, heading.goal, steps.count)
+  } by {
+    @ended_has_within(heading, heading.goal, steps.count)
+  }
+}
+
+proof fn Search.ended_has_within(self, heading: Heading, node: Node, steps: Int) {
+  require @is_level(heading), @frontier.size == 0, heading.is_between(node)
+  claim if leads_within(heading.links.rows, heading.start, node, steps) { @has(node) }
+  decreases steps
+
+  if steps <= 0 { return }
+  links = heading.links.rows
+  prove every before in 0..links.size {
+    if is_link(links, before, node) and leads_within(links, heading.start, before, steps - 1) {
+      @has(node)
+    }
+  } by {
+    heading.one_before(Node(before), node, steps - 1)
+    @ended_has_within(heading, Node(before), steps - 1)
+  }
+}
+
+// The nodes from one that was found back to the end that the search began at.
+pub fn Search.way_back(self, found: Node, heading: Heading) -> List<Node> {
+  proved require @follows(heading) and @has(found)
+  claim 0 < result.size <= @depth + 1
+    and result[0] == found
+    and result[result.size - 1] == heading.start
+  claim every at in 1..result.size { is_link(heading.links.rows, result[at], result[at - 1]) }
+
+  var way: List<Node> = [found], node = found
+  while (@parents.get(node) else impossible()) is some(parent) {
+    invariant way.size > 0 and way[0] == found and way[way.size - 1] == node and @has(node)
+    invariant way.size + @depths[node] <= @depth + 1
+    invariant every at in 1..way.size { is_link(heading.links.rows, way[at], way[at - 1]) }
+
+    way.push(parent)
+    node = parent
+  }
+
+  way
+}
