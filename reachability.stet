@@ -97,6 +97,8 @@ pub fn Index.entry_count(self) -> Size {
 
 // Whether following edges can lead from one node to the other. Every node reaches itself.
 pub fn Index.reaches(self, from: Int, to: Int) -> Bool fails UnknownNode {
+  claim never panics
+  claim terminates
   claim succeeds == (@has_node(from) and @has_node(to))
   claim if succeeds { result == @leads(from, to) }
 
@@ -196,6 +198,8 @@ pub fn Index.rebuild(edit self) uses nothing {
 
 // The hubs in a node's label that it reaches, in increasing order.
 pub fn Index.hubs_reached_by(self, node: Int) -> [u32] fails UnknownNode {
+  claim never panics
+  claim terminates
   claim succeeds == @has_node(node)
   claim if succeeds {
     result == @labels.outgoing.labels[node] and is_increasing(result)
@@ -212,6 +216,8 @@ pub fn Index.hubs_reached_by(self, node: Int) -> [u32] fails UnknownNode {
 
 // The hubs in a node's label that reach it, in increasing order.
 pub fn Index.hubs_reaching(self, node: Int) -> [u32] fails UnknownNode {
+  claim never panics
+  claim terminates
   claim succeeds == @has_node(node)
   claim if succeeds {
     result == @labels.incoming.labels[node] and is_increasing(result)
