@@ -26,3 +26,20 @@ pub fn entries_added(take index: Index, from: Int, to: Int) -> Int {
   index.add_edge(from, to)
   index.entry_count() - before
 }
+
+// An addition only connects what's behind the edge to what's ahead of it.
+pub fn is_newly_reached(take index: Index, a: Int, b: Int, from: Int, to: Int) -> Bool {
+  claim if succeeds and result { (old index).reaches(a, from) and (old index).reaches(to, b) }
+
+  was_reached = index.reaches(a, b)
+  index.add_edge(from, to)
+  index.reaches(a, b) and not was_reached
+}
+
+// A rebuild changes no answer.
+pub fn reaches_after_rebuild(take index: Index, a: Int, b: Int) -> Bool {
+  claim if succeeds { result == (old index).reaches(a, b) }
+
+  index.rebuild()
+  index.reaches(a, b)
+}

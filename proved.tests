@@ -8,4 +8,6 @@ test "the laws hold on random graphs" (seed: Int, ends: (u8, u8, u8, u8)) {
   expect reaches_after_adding(index, a, b, from, to) or not index.reaches(a, b)
   expect reaches_along_added(index, from, to)
   expect entries_added(index, from, to) == 0 or not index.reaches(from, to)
+  expect not is_newly_reached(index, a, b, from, to) or index.reaches(a, from)
+  expect reaches_after_rebuild(index, a, b) == index.reaches(a, b)
 }

@@ -102,6 +102,14 @@ pub fn Index.reaches(self, from: Int, to: Int) -> Bool fails UnknownNode {
   claim succeeds == (@has_node(from) and @has_node(to))
   claim if succeeds { result == @leads(from, to) }
 
+  // No path is overlooked, whatever `leads` says.
+  claim every nodes: List<Int> {
+    if succeeds and @is_path(nodes, from, to) { result }
+  } by {
+    walks.path_leads(@graph.successors.rows, nodes, from, to)
+    walks.leads_in_steps(@graph.successors.rows, from, to, walks.Steps { count: nodes.size - 1 })
+  }
+
   (source, target) = checked_ends(from, to, @node_count())
   proof @labels.agree_with_search(@graph)
   @labels.share_hub(source, target)
@@ -173,6 +181,30 @@ pub fn Index.add_edge(edit self, from: Int, to: Int) -> ignorable Bool fails Unk
     }
   } by {
     walks.still_leads(old @graph.successors.rows, @graph.successors.rows, a, b)
+  }
+
+  // Nothing else becomes so.
+  claim every a: Int {
+    every b: Int {
+      if succeeds {
+        @leads(a, b)
+          == ((old self).leads(a, b) or ((old self).leads(a, from) and (old self).leads(to, b)))
+      }
+    }
+  } by {
+    walks.connects_exactly(old @graph.successors.rows, @graph.successors.rows, from, to, a, b)
+  }
+
+  claim every a: Int {
+    every b: Int {
+      if succeeds and not result { @leads(a, b) == (old self).leads(a, b) }
+    }
+  } by {
+    walks.connects_exactly(old @graph.successors.rows, @graph.successors.rows, from, to, a, b)
+    if (old self).leads(a, from) and (old self).leads(to, b) {
+      walks.leads_through(old @graph.successors.rows, a, from, to)
+      walks.leads_through(old @graph.successors.rows, a, to, b)
+    }
   }
 
   (source, target) = checked_ends(from, to, @node_count())

@@ -156,7 +156,7 @@ pub proof fn starts_crossing(
       any hub in opposite.labels[to] { label.has(hub) }
     }
   } by {
-    walks.far_end_gains_nothing(was.links, now.links, from, to, node)
+    walks.connects_exactly(was.links, now.links, from, to, to, node)
     hub_is_shared(
       opposite.labels,
       table.labels,

@@ -236,38 +236,59 @@ proof fn leads_back_within(links: Links, back_links: Links, from: Int, to: Int, 
   }
 }
 
-// A new link doesn't add to what its own far end leads to.
-pub proof fn far_end_gains_nothing(links: Links, more: Links, from: Int, to: Int, node: Int) {
-  require adds_link(links, more, from, to), stays_inside(more), leads(more, to, node)
-  claim leads(links, to, node)
+// A new link connects what's behind it to what's ahead of it, and nothing else.
+pub proof fn connects_exactly(links: Links, more: Links, from: Int, to: Int, a: Int, b: Int) {
+  require adds_link(links, more, from, to), stays_inside(links), stays_inside(more)
+  require 0 <= from < links.size, 0 <= to < links.size
+  claim leads(more, a, b) == leads_with_link(links, from, to, a, b)
 
   prove every steps: Steps {
-    if leads_within(more, to, node, steps.count) { leads(links, to, node) }
+    if leads_within(more, a, b, steps.count) { leads_with_link(links, from, to, a, b) }
   } by {
-    far_end_gains_nothing_within(links, more, from, to, node, steps.count)
+    connects_only_within(links, more, from, to, a, b, steps.count)
+  }
+
+  if leads(links, a, b) { still_leads(links, more, a, b) }
+  if leads(links, a, from) and leads(links, to, b) {
+    still_leads(links, more, a, from)
+    still_leads(links, more, to, b)
+    leads_one_further(more, a, from, to)
+    leads_through(more, a, to, b)
   }
 }
 
-proof fn far_end_gains_nothing_within(
+pub spec fn leads_with_link(links: Links, from: Int, to: Int, a: Int, b: Int) -> Bool {
+  leads(links, a, b) or (leads(links, a, from) and leads(links, to, b))
+}
+
+proof fn connects_only_within(
   links: Links,
   more: Links,
   from: Int,
   to: Int,
-  node: Int,
+  a: Int,
+  b: Int,
   steps: Int,
 ) {
-  require adds_link(links, more, from, to), stays_inside(more), leads_within(more, to, node, steps)
-  claim leads(links, to, node)
+  require adds_link(links, more, from, to), stays_inside(more), leads_within(more, a, b, steps)
+  claim leads_with_link(links, from, to, a, b)
   decreases steps
 
-  if to == node { return }
+  if a == b { return }
   prove every before in 0..more.size {
-    if is_link(more, before, node) and leads_within(more, to, before, steps - 1) {
-      leads(links, to, node)
+    if is_link(more, before, b) and leads_within(more, a, before, steps - 1) {
+      leads_with_link(links, from, to, a, b)
     }
   } by {
-    far_end_gains_nothing_within(links, more, from, to, before, steps - 1)
-    leads_one_further(links, to, before, node)
+    connects_only_within(links, more, from, to, a, before, steps - 1)
+    leads_to_itself(links, to)
+    if is_link(links, before, b) and leads(links, a, before) {
+      leads_one_further(links, a, before, b)
+    }
+
+    if is_link(links, before, b) and leads(links, to, before) {
+      leads_one_further(links, to, before, b)
+    }
   }
 }
 
