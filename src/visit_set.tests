@@ -23,3 +23,16 @@ test "a visit is new just once, as the table grows" (seed: Int) {
     expect visits == new_visits
   }
 }
+
+test "visits that all belong in the last place wrap around to the first" {
+  var seen = VisitSet.new()
+  seen.clear(8)
+  size = seen.words.size
+  crowded = List
+    .filled_by(1000, member => Visit { node: 5, member: u32(member) })
+    .filter(visit => home_of(key_of(visit), size) == size - 1)
+
+  var visits = crowded[..3] + crowded[..3]
+  seen.keep_new(edit visits)
+  expect visits == crowded[..3] and seen.words.size == size and seen.words[1] != 0
+}

@@ -42,6 +42,18 @@ test "paths are real and shortest on random graphs, after additions" (seed: Int,
   expect_shortest_paths(index, graph.edges)
 }
 
+test "a path is shortest when too many nodes lie between its ends to list them" {
+  // There are 600 ways of four edges from 0 to 1, and one of three.
+  var edges: List<(Int, Int)> = [(2, 3), (3, 1)]
+  for way in 0..600 {
+    first = 4 + 3 * way
+    edges += [(0, first), (first, first + 1), (first + 1, first + 2), (first + 2, 1)]
+  }
+
+  expect Index.build(1804, edges).path(0, 1).map(path => path.size) == 5
+  expect Index.build(1804, edges + [(0, 2)]).path(0, 1) == [0, 2, 3, 1]
+}
+
 test "a path can be far longer than a stack is deep" {
   index = Index.build(100_000, Shape.chain.edges(100_000))
   expect index.path(0, 99_999) == List.filled_by(100_000, node => node)
