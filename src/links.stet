@@ -100,8 +100,10 @@ fn without_repeats(
   proved require lays_out(starts, targets, lists) and stays_inside(lists)
   proved require lists.size <= max_nodes
   claim result.rows.size == lists.size
-  claim every node, list in lists {
-    every target: Node { result.rows[node].has(target) == list.has(target) }
+  claim every a in 0..lists.size {
+    every b in 0..lists.size { is_link(result.rows, a, b) == is_link(lists, a, b) }
+  } by {
+    prove result.rows[a].has(Node(b)) == lists[a].has(Node(b))
   }
 
   spec (given_starts, given) = (starts, targets)
