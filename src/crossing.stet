@@ -4,21 +4,20 @@
 // A node gains a hub unless the hub led there before, or something heavier now lies between them.
 // Either way the node's label shows it, so a whole group of hubs can share one search, with a bit
 // for each.
-import masks
 import ./coverage { Label, accounts_for, extends, extends_twice, is_outweighed }
 import ./header { Code, Tags }
 import ./intersection { Finder, block_size }
 import ./label_table { LabelTable }
 import ./links { Links, Node }
+import ./members {
+  Members, first_members, group_size, is_member, joined, lighter_than, list_members, only, overlap,
+  without,
+}
 import ./ranked { Ranked }
 import ./ranking { Weights }
 import ./walks {
   is_increasing, is_link, leads, leads_back, leads_one_further, leads_through, leads_to_itself,
 }
-
-// A bit for each hub of a group.
-type Members = u32
-const group_size = 32
 
 // What a search reads. The new edge is a link from the near end to the far one.
 pub data Side {
@@ -61,10 +60,6 @@ spec fn Side.can_spread(self, hubs: [Node]) -> Bool {
   is_increasing(hubs) and every hub in hubs {
     hub < @graph.links.size and leads(@graph.links, hub, @far_end)
   }
-}
-
-spec fn is_member(hub: Node, group: [Node], members: Members) -> Bool {
-  any at, other in group { other == hub and has_bit(members, at) }
 }
 
 // Scratch space, which is kept from one edge to the next.
@@ -236,34 +231,6 @@ simd fn Crossing.mark_blockers(
   members
 }
 
-inline fn only(member: Size) -> Members {
-  require member < group_size
-  claim every at in 0..group_size { has_bit(result, at) == (at == member) }
-
-  Members(1) << member
-}
-
-inline fn first_members(count: Size) -> Members {
-  require 0 < count <= group_size
-  claim every at in 0..group_size { has_bit(result, at) == (at < count) }
-
-  Members.max_value() >> (group_size - count)
-}
-
-inline fn lighter_than(weight: Int, weights: [Int]) -> Members {
-  require weights.size <= group_size
-  claim every at, other in weights { has_bit(result, at) == (other < weight) }
-
-  var lighter: Members = 0
-  for at in 0..weights.size {
-    invariant every k in 0..group_size { has_bit(lighter, k) == (k < at and weights[k] < weight) }
-
-    lighter |= Members(weights[at] < weight) << at
-  }
-
-  lighter
-}
-
 inline fn Crossing.mark(edit self, hubs: [Node], members: Members) {
   claim every at in 0..group_size {
     every node: Node {
@@ -348,30 +315,6 @@ inline fn Crossing.passing(self, label: [Node], members: Members) -> Members {
   }
 
   without(members, blocked)
-}
-
-inline fn joined(left: Members, right: Members) -> Members {
-  claim every at in 0..group_size {
-    has_bit(result, at) == (has_bit(left, at) or has_bit(right, at))
-  }
-
-  left | right
-}
-
-inline fn without(left: Members, right: Members) -> Members {
-  claim every at in 0..group_size {
-    has_bit(result, at) == (has_bit(left, at) and not has_bit(right, at))
-  }
-
-  left & ~right
-}
-
-inline fn overlap(left: Members, right: Members) -> Bool {
-  claim every at in 0..group_size {
-    if has_bit(left, at) and has_bit(right, at) { result }
-  }
-
-  left & right != 0
 }
 
 // Labels are fetched for this many visits at a time, by when their headers have usually come.
@@ -513,27 +456,6 @@ inline fn Crossing.visit(
   list_members(edit @gained, group, passing)
   labels.insert(node, @gained, side.codes)
   proof side.still_fits(old labels, labels, node, @gained)
-}
-
-inline fn list_members(edit hubs: List<Node>, group: [Node], members: Members) {
-  proved require is_increasing(group)
-  claim is_increasing(hubs) and every hub: Node { hubs.has(hub) == is_member(hub, group, members) }
-
-  hubs.clear()
-  var rest = u64(members)
-  spec var done = 0
-  while rest != 0 {
-    invariant 0 <= done <= group.size
-      and every at in 0..64 { has_bit(rest, at) == (at >= done and has_bit(members, at)) }
-    invariant is_increasing(hubs)
-      and every hub: Node { hubs.has(hub) == is_member(hub, group[..done], members) }
-    invariant every hub in hubs { hub <= group[done - 1] }
-
-    at = masks.first_set_bit(rest)
-    hubs.push(group[at])
-    spec done = at + 1
-    rest = masks.clear_first_set_bit(rest)
-  }
 }
 
 proof fn Side.blocker_outweighs(self, labels: LabelTable, other: Node, hub: Node, node: Node) {

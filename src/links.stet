@@ -2,18 +2,12 @@
 // in one list, which takes a fraction of the memory and of the time that a list for each would.
 import sorted/numbers
 import ./buckets { Buckets, Tally, is_ascending, lays_out }
+import ./impossible { impossible }
 import ./walks { adds_link, has_no_repeats, is_distinct, is_increasing, is_link, stays_inside }
 
 // Nodes are stored in 32 bits, which halves the memory of the edges and the labels.
 pub type Node = u32
 pub const max_nodes = 1 << 32
-
-// Every caller has to prove that it never gets here.
-pub fn impossible() -> never {
-  proved require false
-
-  panic("this is proved not to happen")
-}
 
 pub type Links {
   // Twice the place in `targets` where each row starts, plus one if the row is now in `grown`. The

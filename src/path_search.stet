@@ -1,7 +1,8 @@
 // A breadth-first search from one end of a path. The labels keep it to the nodes that lie between
 // the two ends.
+import ./impossible { impossible }
 import ./labels { Labels }
-import ./links { Links, Node, impossible }
+import ./links { Links, Node }
 import ./walks {
   Steps, is_link, leads, leads_in_steps, leads_one_further, leads_through, leads_within,
 }

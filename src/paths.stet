@@ -1,8 +1,9 @@
 // Finds a shortest path by searching breadth first from both ends.
 import ./digraph { Digraph }
 import ./path_search { Heading, Region, Search }
+import ./impossible { impossible }
 import ./labels { Labels }
-import ./links { Node, impossible }
+import ./links { Node }
 import ./walks {
   Steps, is_link, is_path, leads, leads_back, leads_in_steps, leads_to_itself, leads_within_more,
   none_is_shorter, path_leads,
