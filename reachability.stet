@@ -183,7 +183,7 @@ pub fn Index.add_edge(edit self, from: Int, to: Int) -> ignorable Bool fails Unk
     walks.still_leads(old @graph.successors.rows, @graph.successors.rows, a, b)
   }
 
-  // Nothing else becomes so.
+  // It connects what's behind it to what's ahead of it, and nothing else.
   claim every a: Int {
     every b: Int {
       if succeeds {
@@ -195,14 +195,16 @@ pub fn Index.add_edge(edit self, from: Int, to: Int) -> ignorable Bool fails Unk
     walks.connects_exactly(old @graph.successors.rows, @graph.successors.rows, from, to, a, b)
   }
 
+  // So if it returns false, no answer changes.
   claim every a: Int {
     every b: Int {
       if succeeds and not result { @leads(a, b) == (old self).leads(a, b) }
     }
   } by {
+    // A way through the new edge can go around it.
     walks.connects_exactly(old @graph.successors.rows, @graph.successors.rows, from, to, a, b)
     if (old self).leads(a, from) and (old self).leads(to, b) {
-      walks.leads_through(old @graph.successors.rows, a, from, to)
+      walks.leads_through(old @graph.successors.rows, a, from, to)  // To its far end.
       walks.leads_through(old @graph.successors.rows, a, to, b)
     }
   }

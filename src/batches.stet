@@ -73,7 +73,6 @@ pub proof fn Batch.search_finds(self, direction: Direction, hub: Node, found: [N
   require direction.is_searched(hub, found)
   claim @is_found(hub, found)
 
-  prove every node in found { not @stops(hub, node) } by { @stops_if_blocked(direction, hub, node) }
   prove every node: Node {
     if @graph.needs(hub, node) { found.has(node) }
   } by {
@@ -109,13 +108,13 @@ proof fn Batch.search_finds_within(
 
   @stops_if_blocked(direction, hub, node)
   if hub == node { return }
-  walks.leads_in_steps(@graph.links, hub, node, Steps { count: steps })
   @graph.needed_or_outweighed(hub, node)
   prove every before in 0..@ranks.size {
     if is_link(@graph.links, before, node) and leads_within(@graph.links, hub, before, steps - 1) {
       found.has(node)
     }
   } by {
+    // The node before needs the hub too, or this one wouldn't.
     outweighed_one_further(@graph.links, @graph.weights, hub, before, node)
     @search_finds_within(direction, hub, found, Node(before), steps - 1)
   }
@@ -138,10 +137,6 @@ pub proof fn Batch.delivers(self, hubs: [Node], finds: Finds, hub: Node, node: I
       not @must_list(hub, node)
     }
   }
-
-  prove every at, other in hubs {
-    if @graph.needs(other, Node(node)) { finds.lists[at].has(Node(node)) }
-  }
 }
 
 // The shards have what the batch's searches found.
@@ -163,13 +158,6 @@ proof fn Batch.implies_needless(self, fresh: [Shard], opposite: [Shard], hub: No
   @graph.shared_hubs_outweigh(hub, node)
   if @graph.needs(hub, node) { return }
   @graph.outweighed_by_needed(hub, node)
-  prove every other: Node {
-    if @graph.needs(other, node)
-        and @graph.flipped().needs(other, hub)
-        and @graph.weights[other] > @graph.weights[hub] {
-      label_of(fresh, node).has(other) and label_of(opposite, hub).has(other)
-    }
-  }
 }
 
 pub spec fn absorbs(
@@ -243,10 +231,11 @@ pub proof fn is_own_hub(
     and graph.flipped().needs(node, node) == not is_on_loop
 
   leads_to_itself(graph.links, node)
-  leads_to_itself(graph.back_links, node)
   graph.shared_hubs_outweigh(node, node)
   graph.flipped().shared_hubs_outweigh(node, node)
   if not graph.needs(node, node) { graph.outweighed_by_needed(node, node) }
+
+  // The same, going the other way.
   if not graph.flipped().needs(node, node) { graph.flipped().outweighed_by_needed(node, node) }
   prove every other: Node {
     if other != node and graph.needs(other, node) and graph.flipped().needs(other, node) {

@@ -82,14 +82,7 @@ pub inline fn Buckets.of(take tally: Tally, blank: T, padding: Size = 0) -> Buck
   Tally { counts, keys } = take tally
   var places = counts
   key_count = places.size - 2
-  for key in 0..key_count {
-    invariant places.size == key_count + 2 and places[0] == 0 and places[1] == 0
-    invariant every k in 0..key { places[k + 2] == places[k + 1] + keys.count_of(k) }
-    invariant every k in key..key_count { places[k + 2] == keys.count_of(k) }
-    invariant is_ascending(places[..key + 2])
-
-    places[key + 2] += places[key + 1]
-  }
+  for key in 0..key_count { places[key + 2] += places[key + 1] }
 
   Buckets {
     items: List.filled(places[key_count + 1] + padding, blank),

@@ -150,21 +150,13 @@ fn heaviest_first(weights: Weights, node_count: Size) -> (List<Node>, List<u32>)
   var hubs = List.filled_by(node_count, node => Node(node))
   spec numbered = hubs
   parallel.sort_by_int(edit hubs, hub => -weights.at(hub))
-  prove is_distinct(hubs) and every hub in hubs { hub < node_count }
   prove every node in 0..node_count { hubs.has(Node(node)) } by { prove numbered[node] == node }
-  prove every j in 0..node_count {
-    every i in 0..j { weights.all[hubs[i]] > weights.all[hubs[j]] }
-  }
 
   var ranks = List<u32>.filled(node_count, 0)
   for rank, hub in hubs {
     invariant ranks.size == node_count and every done in 0..rank { ranks[hubs[done]] == done }
 
     ranks[hub] = u32(rank)
-  }
-
-  prove every hub, rank in ranks { rank < node_count and hubs[rank] == hub } by {
-    prove hubs.has(Node(hub))
   }
 
   (hubs, ranks)

@@ -109,7 +109,6 @@ pub fn Crossing.spread(edit self, edit labels: LabelTable, side: Side, hubs: [No
   @blocked_by.grow_to(side.links.node_count(), 0)
   var done: Size = 0
   while done < hubs.size {
-    invariant done <= hubs.size and @is_clear() and side.fits(labels)
     invariant labels.entry_count > limit
       or has_spread(old labels.labels, labels.labels, side, hubs[..done])
 
@@ -142,13 +141,7 @@ pub spec fn has_spread(before: [Label], after: [Label], side: Side, hubs: [Node]
 inline fn Crossing.clear(edit self) {
   claim @is_clear()
 
-  for done, blocker in @blockers {
-    invariant every hub, members in @blocked_by {
-      members == 0 or any later in @blockers[done..] { later == hub }
-    }
-
-    @blocked_by[blocker] = 0
-  }
+  for blocker in @blockers { @blocked_by[blocker] = 0 }
 
   @blockers.clear()
 }
@@ -249,17 +242,6 @@ inline fn Crossing.mark(edit self, hubs: [Node], members: Members) {
       blocked == 0 or any blocker in blockers[..count] { blocker == node }
     }
 
-    invariant every node: Node {
-      if node < blocked_by.size {
-        blocked_by[node]
-          == if hubs[..done].has(node) {
-            (old @blocked_by)[node] | members
-          } else {
-            (old @blocked_by)[node]
-          }
-      }
-    }
-
     blockers[count] = hub
     count += Int(blocked_by[hub] == 0)
     blocked_by[hub] |= members
@@ -347,6 +329,8 @@ simd fn Crossing.flood(
     invariant @blocked_by == old @blocked_by
       and side.fits(labels)
       and labels.entry_count >= old labels.entry_count
+
+    // The first visit is to the far end, and all the others are beyond it.
     invariant 0 <= next <= @pending.size
       and @pending.size > 0
       and @pending[0] == (side.far_end, members)
@@ -452,7 +436,6 @@ inline fn Crossing.visit(
     leads_one_further(links, side.far_end, node, target)
   }
 
-  prove every at, target in row { @pending[old @pending.size + at] == (target, passing) }
   list_members(edit @gained, group, passing)
   labels.insert(node, @gained, side.codes)
   proof side.still_fits(old labels, labels, node, @gained)

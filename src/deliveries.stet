@@ -190,8 +190,6 @@ pub fn Shard.of(deliveries: [Delivery], number: Size, node_count: Size) -> Shard
     for done, entry in delivery.for_shard(number) {
       spec entries = delivery.entries_for(number)[..done]
 
-      invariant buckets.counted == all_places(deliveries, number, deliveries.size)
-      invariant buckets.keys == all_places(deliveries, number, at) + places_of(entries)
       invariant buckets.lists.size == size
         and has_gathered(buckets.lists, deliveries[..at], number, entries)
 
@@ -245,10 +243,6 @@ proof fn stays_in_order(
   }
 
   claim if place_of(entry) < labels.size { is_increasing(labels[place_of(entry)] + [entry.hub]) }
-
-  if place_of(entry) >= labels.size { return }
-  label = labels[place_of(entry)]
-  prove every at in 0..label.size { label[at] < entry.hub } by { prove label.has(label[at]) }
 }
 
 spec fn places_of(entries: [Entry]) -> [Int] { entries.map(entry => place_of(entry)) }

@@ -47,8 +47,6 @@ pub fn Draft.add(
 
   var in_order = copy hubs
   numbers.sort_u32s(edit in_order)
-  prove is_distinct(in_order)
-  prove is_increasing(in_order)
   jobs = divided(in_order, graph)
 
   // One hub finds each node at most once in each direction, so a batch of one is never refused.
@@ -68,6 +66,7 @@ pub fn Draft.add(
     incoming: gathered(found, ranks.size, :incoming, batch),
   }
 
+  // Neither direction has any of these entries yet.
   proof batch.is_new(fresh.incoming, @incoming, fresh.outgoing)
   proof batch.flipped().is_new(fresh.outgoing, @outgoing, fresh.incoming)
   @absorb(fresh, proof_only(ranks.size))
@@ -134,6 +133,7 @@ fn search_both(
   prove every at, hub in hubs {
     batch.is_found(hub, incoming.lists[at]) and batch.flipped().is_found(hub, outgoing.lists[at])
   } by {
+    // Each direction's search finds every node that needs the hub.
     batch.search_finds(downstream, hub, incoming.lists[at])
     batch.flipped().search_finds(upstream, hub, outgoing.lists[at])
   }
@@ -218,12 +218,6 @@ fn gathered(found: [Found], node_count: Size, side: Side, batch: ProofOnly<Batch
     }
   } by {
     (number, place) = (node / shard_size, node % shard_size)
-    prove label_of(shards, node).has(hub)
-      == any delivery in deliveries { delivery.has(number, place, hub) }
-    prove every at, job in found {
-      deliveries[at].has(number, place, hub)
-        == goes_to(job.hubs, finds_of(job, side).lists, hub, node)
-    }
 
     prove every at, job in found {
       if job.hubs.has(hub) {
@@ -252,51 +246,9 @@ fn Draft.absorb(edit self, fresh: Draft, node_count: ProofOnly<Size>) {
   edit outgoing = @outgoing[..]
   edit incoming = @incoming[..]
   parallel.each_index(fresh.outgoing.size, number => {
-    invariant have_absorbed(
-      outgoing,
-      old @outgoing,
-      fresh.outgoing,
-      fresh.incoming,
-      number,
-      node_count,
-    )
-    invariant have_absorbed(
-      incoming,
-      old @incoming,
-      fresh.incoming,
-      fresh.outgoing,
-      number,
-      node_count,
-    )
-
     outgoing[number].absorb(fresh.outgoing[number], fresh.incoming)
     incoming[number].absorb(fresh.incoming[number], fresh.outgoing)
   })
-}
-
-// The first `done` shards have absorbed theirs.
-spec fn have_absorbed(
-  after: [Shard],
-  before: [Shard],
-  fresh: [Shard],
-  opposite: [Shard],
-  done: Int,
-  node_count: Int,
-) -> Bool {
-  after.size == before.size and after.size == fresh.size and every number, shard in after {
-    if number < done {
-      shard.fits(number, node_count) and every place in 0..shard_size {
-        is_merged(
-          shard.label(place),
-          before[number].label(place),
-          fresh[number].label(place),
-          opposite,
-        )
-      }
-    } else {
-      identical(shard, before[number])
-    }
-  }
 }
 
 pub spec fn Draft.is_hub(self, node: Int) -> Bool {
@@ -310,9 +262,6 @@ pub fn Draft.hub_flags(self, node_count: Size) -> List<Bool> {
 
   var is_hub = List.filled(node_count, false)
   is_hub.parallel_chunks(shard_size, (start, edit flags) => {
-    invariant is_hub.size == node_count
-      and every node in 0..min(start, node_count) { is_hub[node] == @is_hub(node) }
-
     mark_hubs(edit flags, @outgoing[start / shard_size], @incoming[start / shard_size])
   })
 

@@ -53,15 +53,12 @@ pub fn Finds.add(edit self, visits: [Visit], nearness: [u8], hub_count: Size) {
   var tally = Tally.new(hub_count)
   for at, visit in visits {
     invariant tally.keys == visits[..at].map(done => Int(done.member))
-    invariant tally.counts.size == hub_count + 2
 
     tally.count(visit.member)
   }
 
   var by_hub = Buckets<Node>.of(tally, 0), nearness_by_hub = Buckets<u8>.of(tally, 0)
   for at, visit in visits {
-    invariant by_hub.keys == visits[..at].map(done => Int(done.member))
-    invariant by_hub.counted == visits.map(all => Int(all.member))
     invariant nearness_by_hub.keys == by_hub.keys and nearness_by_hub.counted == by_hub.counted
     invariant by_hub.lists.size == hub_count and every list in by_hub.lists { is_distinct(list) }
     invariant every other: Visit {

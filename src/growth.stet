@@ -194,7 +194,7 @@ pub proof fn ends_crossing(
       leads_to_itself(was.links, to)
       still_leads(was.links, now.links, hub, from)
       leads_one_further(now.links, hub, from, to)
-      now.needed_or_outweighed(hub, to)
+      now.needed_or_outweighed(hub, to)  // The far end outweighs a lighter hub.
     }
   }
 

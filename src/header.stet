@@ -59,16 +59,9 @@ pub inline fn share_tag(left: Header, right: Header) -> Bool {
 pub inline fn share_bit(left: Header, right: Header) -> Bool {
   claim every bit: Bit {
     if holds_bit(left.bits, bit) and holds_bit(right.bits, bit) { result }
-  } by {
-    bytes_overlap(left.bits[bit % 16], right.bits[bit % 16], bit / 16)
   }
 
   masks.bitmask_x16(at => left.bits[at] & right.bits[at] != 0) != 0
-}
-
-proof fn bytes_overlap(left: u8, right: u8, bit: Int) {
-  require 0 <= bit < 8
-  claim if has_bit(left, bit) and has_bit(right, bit) { left & right != 0 }
 }
 
 pub inline fn set_bit(edit bits: Bits, bit: Bit) {
@@ -96,13 +89,7 @@ pub inline fn Header.show(edit self, code: Code) {
 pub inline fn Header.show_all(edit self, hubs: [Node], codes: [Code]) {
   claim @shows_more(old self, hubs, codes) and @start == old @start and @size == old @size
 
-  for at, hub in reverse hubs {
-    invariant @shows_more(old self, hubs[at..], codes)
-      and @start == old @start
-      and @size == old @size
-
-    @show(codes[hub])
-  }
+  for hub in reverse hubs { @show(codes[hub]) }
 }
 
 // The sketch has lost no bit, and has gained those of these hubs, and no tags but theirs.

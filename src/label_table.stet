@@ -112,7 +112,6 @@ pub simd fn LabelTable.insert(edit self, node: Node, new_hubs: [Node], codes: [C
   }
 
   start = @headers[node].start
-  prove room_for(new_size) <= @rooms[node] and @hubs[start..start + size] == @labels[node]
   merge_into(edit @hubs[start..], size, new_hubs)
   @headers[node].show_all(new_hubs, codes)
   @headers[node].size = new_size
@@ -177,8 +176,6 @@ inline fn merge_into(edit items: [Node], size: Size, new_hubs: [Node]) {
   for earlier, hub in reverse new_hubs {
     spec moved = items[unmoved + earlier..new_size]
 
-    invariant unmoved <= size
-      and every at in 0..items.size { unmoved <= at < new_size or items[at] == (old items)[at] }
     invariant is_increasing(moved) and every other in moved {
       (unmoved == 0 or label[unmoved - 1] < other)
         and (earlier == 0 or new_hubs[earlier - 1] < other)
@@ -195,8 +192,6 @@ inline fn merge_into(edit items: [Node], size: Size, new_hubs: [Node]) {
     prove items[place + earlier..new_size] == [hub] + label[place..unmoved] + later
     unmoved = place
   }
-
-  prove items[..new_size] == label[..unmoved] + items[unmoved..new_size]
 }
 
 // How many of the label's hubs come before this one.
@@ -229,11 +224,7 @@ fn room_for(size: Size) -> Int {
 
 // A label that grows within its room doesn't need more.
 proof fn room_is_stable(size: Size, new_size: Size) {
-  claim if new_size <= room_for(size) and size <= new_size {
-    room_for(new_size) == room_for(size)
-  } by {
-    cases u64(size).bit_width()
-  }
+  claim if new_size <= room_for(size) and size <= new_size { room_for(new_size) == room_for(size) }
 }
 
 fn LabelTable.move_to_end(edit self, node: Node, room: Size) {
@@ -263,17 +254,12 @@ fn LabelTable.pack(edit self) {
   spec var rooms = @rooms, is_copied = @rooms.map(_ => false)
   for node in 0..@headers.size {
     invariant (old self).is_copied_to(hubs, @headers, rooms, is_copied)
-    invariant every other, flag in is_copied {
-      flag == (other < node and (old @headers)[other].start < @packed_size)
-    }
 
-    invariant every other, flag in is_copied { not flag or rooms[other] == @headers[other].size }
     invariant (every j in 0..moved.size {
       every i in 0..j { moved[i] < moved[j] }
     })
 
     invariant every other in moved { other < node and not is_copied[other] }
-    invariant every other in 0..node { is_copied[other] or moved.has(other) }
 
     edit header = @headers[node]
     if header.start < @packed_size {

@@ -55,8 +55,10 @@ pub fn Labels.of(graph: Digraph) -> Labels {
   Built { outgoing, incoming, codes, tags, weights } = take building.build(graph)
   spec ranked = downstream_of(graph, weights)
   proof ranked.needed_is_complete(incoming.labels)
+  proof ranked.needed_is_not_implied(incoming.labels, outgoing.labels)  // So none is spare.
+
+  // The same, going upstream.
   proof ranked.flipped().needed_is_complete(outgoing.labels)
-  proof ranked.needed_is_not_implied(incoming.labels, outgoing.labels)
   proof ranked.flipped().needed_is_not_implied(outgoing.labels, incoming.labels)
   built_count = outgoing.entry_count + incoming.entry_count
   Labels { outgoing, incoming, built_count, weights, codes, tags }
@@ -94,6 +96,8 @@ proof fn Labels.agree_on_pair(self, graph: Digraph, from: Node, to: Node) {
   (links, back_links) = (graph.successors.rows, graph.predecessors.rows)
   if leads(links, from, to) {
     hub_is_shared(@outgoing.labels, @incoming.labels, links, back_links, @weights.all, from, to)
+
+    // Both sketches have that hub's bit, so the query isn't turned away.
     prove share_bit(@outgoing.headers[from], @incoming.headers[to])
     return
   }
@@ -151,7 +155,6 @@ pub fn Labels.add_node(
 
   spec was = (old self).ranked(before)
   spec now = downstream_of(graph, @weights)
-  prove now.is_valid() and @tags.agree_with(@codes)
   @outgoing.add_node()
   @incoming.add_node()
   spec (blank_outgoing, blank_incoming) = (@outgoing, @incoming)

@@ -155,7 +155,6 @@ proof fn shard_is_counted(shards: [Shard], is_hub: [Bool], number: Int, count: I
 
   if count == 0 { return }
   shard_is_counted(shards, is_hub, number, count - 1)
-  prove label_of(shards, first + count - 1) == shards[number].label(count - 1)
 }
 
 fn lay_out(
@@ -178,7 +177,6 @@ fn lay_out(
   for place, has_own in is_hub {
     invariant start == offset(labels, first_node + place) - offset(labels, first_node)
       and start <= hubs.size
-    invariant lie_in(hubs, labels, first_node, first_node + place)
 
     label = shard.run(place).nodes()
     end = start + label.size + Int(has_own)
@@ -193,14 +191,8 @@ inline fn copy_with_own(edit hubs: [Node], label: [Node], node: Node, has_own: B
     and not label.has(node)
   claim hubs == with_own(label, node, has_own)
 
-  proof counts_lower(label, node)
   var own_place: Size = 0
   for at, hub in label {
-    invariant own_place == min(at, label.count(other => other < node))
-    invariant every done in 0..at {
-      hubs[done + Int(has_own and label[done] > node)] == label[done]
-    }
-
     hubs[at + Int(has_own & (hub > node))] = hub
     own_place += Int(hub < node)
   }

@@ -106,7 +106,6 @@ fn without_repeats(
   for node in 0..starts.size - 1 {
     invariant starts.size == given_starts.size and targets.size == given.size and rows.size == node
     invariant start == given_starts[node] and 0 <= kept <= start and starts[node] == 2 * kept
-    invariant every later in node + 1..starts.size { starts[later] == given_starts[later] }
     invariant every at in start..given.size { targets[at] == given[at] }
     invariant kept == rows.sum(row => row.size) and has_no_repeats(rows)
     invariant every done, row in rows {
@@ -120,7 +119,6 @@ fn without_repeats(
     }
 
     end = starts[node + 1]
-    prove targets[start..end] == lists[node]
     sort(edit targets[start..end])
     row_end = keep_distinct(edit targets, start, end, kept)
     spec rows = rows + [targets[kept..row_end]]
@@ -144,15 +142,10 @@ inline fn keep_distinct(edit targets: [Node], start: Int, end: Int, place: Int) 
   var kept = place, previous = -1
   for at in start..end {
     invariant place <= kept <= at and is_increasing(targets[place..kept])
-    invariant every k in 0..targets.size { place <= k < at or targets[k] == (old targets)[k] }
     invariant if at == start {
       previous == -1 and kept == place
     } else {
       kept > place and previous == targets[kept - 1] and previous == (old targets)[at - 1]
-    }
-
-    invariant every node: Node {
-      targets[place..kept].has(node) == (old targets)[start..at].has(node)
     }
 
     target = targets[at]
@@ -189,8 +182,6 @@ inline fn sort(edit row: [Node]) {
       invariant every j in 0..=end {
         every i in 0..j { i == at or j == at or row[i] <= row[j] }
       }
-
-      invariant every j in at + 1..=end { row[j] > node }
 
       row[at] = row[at - 1]
       at -= 1
@@ -262,9 +253,6 @@ fn Links.pack(edit self) {
   starts.push(0)
   for node in 0..@node_count() {
     invariant starts.size == node + 1 and starts[node] == 2 * targets.size
-    invariant every done in 0..node {
-      starts[done] % 2 == 0 and is_packed(starts, targets, done, @rows[done])
-    }
 
     targets.extend(@row(Node(node)))
     starts.push(2 * targets.size)

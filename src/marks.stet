@@ -91,11 +91,7 @@ inline fn set_bits(edit bits: [u64], nodes: [Node]) {
   proved require every word in bits { word == 0 }
   claim shows(bits, nodes)
 
-  for at, node in nodes {
-    invariant shows(bits, nodes[..at])
-
-    bits[node / 64] = with_bit(bits[node / 64], node % 64)
-  }
+  for node in nodes { bits[node / 64] = with_bit(bits[node / 64], node % 64) }
 }
 
 inline fn with_bit(word: u64, bit: u32) -> u64 {
@@ -111,13 +107,7 @@ inline fn any_is_set(bits: [u64], nodes: [Node]) -> Bool {
   }
 
   var found: u64 = 0
-  for at, node in nodes {
-    invariant (found & 1 != 0) == any done in nodes[..at] {
-      done / 64 < bits.size and has_bit(bits[done / 64], done % 64)
-    }
-
-    found |= bits[node / 64] >> (node % 64)
-  }
+  for node in nodes { found |= bits[node / 64] >> (node % 64) }
 
   found & 1 != 0
 }

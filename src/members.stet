@@ -29,11 +29,7 @@ pub inline fn lighter_than(weight: Int, weights: [Int]) -> Members {
   claim every at, other in weights { has_bit(result, at) == (other < weight) }
 
   var lighter: Members = 0
-  for at in 0..weights.size {
-    invariant every k in 0..group_size { has_bit(lighter, k) == (k < at and weights[k] < weight) }
-
-    lighter |= Members(weights[at] < weight) << at
-  }
+  for at in 0..weights.size { lighter |= Members(weights[at] < weight) << at }
 
   lighter
 }

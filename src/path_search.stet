@@ -85,7 +85,6 @@ proof fn Heading.one_before(self, before: Node, node: Node, steps: Int) {
     leads_within(@links.rows, @start, before, steps)
   claim @is_between(before)
 
-  leads_in_steps(@links.rows, @start, before, Steps { count: steps })
   leads_one_further(@links.rows, before, before, node)
   leads_through(@links.rows, before, node, @goal)
 }
@@ -166,12 +165,7 @@ fn filter_of(nodes: Set<Node>) -> List<u64> {
   claim every node in nodes { passes(result, node) }
 
   var filter = List<u64>.filled(1024, 0)
-  for node in nodes {
-    invariant filter.size == 1024
-      and every done in nodes { _rest.has(done) or passes(filter, done) }
-
-    filter[node / 64 % 1024] |= u64(1) << (node % 64)
-  }
+  for node in nodes { filter[node / 64 % 1024] |= u64(1) << (node % 64) }
 
   filter
 }
@@ -369,7 +363,6 @@ pub fn Search.way_back(self, found: Node, heading: Heading) -> List<Node> {
   while (@parents.get(node) else impossible()) is some(parent) {
     invariant way.size > 0 and way[0] == found and way[way.size - 1] == node and @has(node)
     invariant way.size + @depths[node] <= @depth + 1
-    invariant every at in 1..way.size { is_link(heading.links.rows, way[at], way[at - 1]) }
 
     way.push(parent)
     node = parent

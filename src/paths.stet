@@ -30,7 +30,6 @@ pub fn shortest(graph: Digraph, labels: Labels, from: Node, to: Node) -> List<In
   sources = graph.predecessors.row(to)
   if sources.size <= 16
       and sources.first_where(node => graph.has_edge(from, node)) is some(middle) {
-    prove is_link(graph.predecessors.rows, to, middle)
     return [from, middle, to]
   }
 
@@ -41,7 +40,7 @@ pub fn shortest(graph: Digraph, labels: Labels, from: Node, to: Node) -> List<In
       and leads(links, from, node) == leads(up.links.rows, node, from)
   } by {
     walks.leads_both_ways(links, up.links.rows, node, to)
-    walks.leads_both_ways(links, up.links.rows, from, node)
+    walks.leads_both_ways(links, up.links.rows, from, node)  // The same, for the other end.
   }
 
   proof leads_to_itself(links, from)
@@ -69,7 +68,6 @@ fn search_between(down: Heading, up: Heading) -> List<Int> {
   var forward = Search.from(down), backward = Search.from(up), region = Region.unknown()
   loop {
     invariant forward.is_level(down) and backward.is_level(up) and forward.avoids(backward)
-    invariant region.is_for(down)
 
     proof forward.goes_on(down)
     proof backward.goes_on(up)
@@ -121,14 +119,9 @@ proof fn are_far_apart(forward: Search, backward: Search, down: Heading, up: Hea
     (links, back_links) = (down.links.rows, up.links.rows)
     at = min(forward.depth, path.size - 1)
     middle = path[at]
-    prove 0 <= middle < links.size by {
-      if at > 0 { prove is_link(links, path[at - 1], middle) }
-    }
 
     path_leads(links, path[..at + 1], down.start, middle)
     path_leads(back_links, path[at..].reversed(), down.goal, middle)
-    leads_in_steps(links, down.start, middle, Steps { count: at })
-    leads_in_steps(back_links, down.goal, middle, Steps { count: path.size - 1 - at })
     leads_back(back_links, links, down.goal, middle)
     leads_within_more(links, down.start, middle, at, forward.depth)
     if path.size - 1 - at <= backward.depth {

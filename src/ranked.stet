@@ -81,8 +81,6 @@ pub spec fn Ranked.links_ahead(self, labels: [Label], hubs: [Node], start: Node)
 pub proof fn Ranked.needed_or_outweighed(self, hub: Int, node: Int) {
   require @is_valid(), 0 <= hub < @links.size, 0 <= node < @links.size, leads(@links, hub, node)
   claim @needs(hub, node) or is_outweighed(@links, @weights, hub, node)
-
-  leads_to_itself(@links, node)
 }
 
 // If one node leads to another, the heaviest node between them is needed by both.
@@ -101,7 +99,7 @@ pub proof fn Ranked.heaviest_is_needed(self, from: Int, middle: Int, to: Int) {
   } by {
     heaviest_both_ways(@links, @back_links, @weights, from, hub, to)
     @heaviest_is_needed_ahead(from, hub, to)
-    @flipped().heaviest_is_needed_ahead(to, hub, from)
+    @flipped().heaviest_is_needed_ahead(to, hub, from)  // And behind.
   }
 }
 
@@ -109,7 +107,6 @@ proof fn Ranked.heaviest_is_needed_ahead(self, from: Int, hub: Int, to: Int) {
   require @is_valid(), 0 <= to < @links.size, is_heaviest_between(@links, @weights, from, hub, to)
   claim @needs(hub, to)
 
-  @needed_or_outweighed(hub, to)
   prove every other in 0..@weights.size {
     if leads(@links, hub, other) { leads(@links, from, other) }
   } by {
@@ -150,12 +147,6 @@ pub proof fn Ranked.shared_hubs_outweigh(self, hub: Int, node: Int) {
 pub proof fn Ranked.needed_is_complete(self, labels: [Label]) {
   require @is_valid(), @needs_exactly(labels)
   claim @allows_all(labels) and is_complete(labels, @links, @weights)
-
-  prove every hub: Node {
-    if hub < @links.size { accounts_for(labels, @links, @weights, hub, hub) }
-  } by {
-    leads_to_itself(@links, hub)
-  }
 
   prove every node, label in labels {
     every hub in label {

@@ -78,9 +78,7 @@ pub fn search(direction: Direction, hubs: [Node], limit: Int) -> Finds fails Too
   var finds = Finds.new(), group = Group {}
   var done = 0, group_size = 4
   while done < hubs.size {
-    invariant 0 <= done <= hubs.size and 0 <= group_size <= visits_per_group
     invariant not group.marks.is_set and finds.lists.size == done
-    invariant every at in 0..done { direction.is_searched(hubs[at], finds.lists[at]) }
 
     members = hubs[done..min(done + group_size, hubs.size)]
     group.search(direction, members, limit - finds.nodes.size)
@@ -156,17 +154,6 @@ proof fn member_is_searched(
   require are_followed(direction, hubs, passed, visits), member < hubs.size
   require every node: Node { found.has(node) == passed.has(Visit { node, member }) }
   claim direction.is_searched(hubs[member], found)
-
-  prove visits.has(Visit { node: hubs[member], member })
-  prove every node in found {
-    every next: Node {
-      if is_link(direction.links.rows, node, next) and direction.is_lighter(next, hubs[member]) {
-        visits.has(Visit { node: next, member })
-      }
-    }
-  } by {
-    prove follows(direction, Visit { node, member }, Visit { node: next, member })
-  }
 }
 
 simd fn Group.search(edit self, direction: Direction, hubs: [Node], limit: Int) {
@@ -196,9 +183,10 @@ simd fn Group.search(edit self, direction: Direction, hubs: [Node], limit: Int) 
   var done: Size = 0, level_end = @visits.size, nearness: u8 = 128
   while done < @visits.size {
     invariant done <= level_end <= @visits.size and are_visits(direction, hubs, @visits)
+
+    // Each visit that's done was blocked, or else has queued the visits that follow it.
     invariant have_passed(direction, hubs, @visits[..done], @passed)
-    invariant are_followed(direction, hubs, @passed, @visits) and @marks.is_for(aheads)
-    invariant @has_seen_all(direction, hubs)
+      and are_followed(direction, hubs, @passed, @visits)
 
     end = min(done + visits_per_stage, level_end)
     spec first = @passed.size
@@ -247,8 +235,6 @@ inline fn Group.follow(
   @candidates.clear()
   for at in start..end {
     invariant have_passed(direction, hubs, @visits[..at], @passed) and @marks.is_for(aheads)
-    invariant (old @passed).is_prefix_of(@passed)
-    invariant are_next(direction, @passed[old @passed.size..], @candidates)
 
     visit = @visits[at]
     label = run_of(direction.labels, visit.node)
@@ -273,15 +259,7 @@ inline fn add_next(edit candidates: List<Visit>, direction: Direction, visit: Vi
   }
 
   row = direction.links.row(visit.node)
-  for at, node in row {
-    invariant every next: Visit {
-      candidates.has(next)
-        == ((old candidates).has(next)
-          or (next.member == visit.member and row[..at].has(next.node)))
-    }
-
-    candidates.push(Visit { node, member: visit.member })
-  }
+  for node in row { candidates.push(Visit { node, member: visit.member }) }
 }
 
 // Adds the candidates that are lighter than their hubs, and are new. They follow the visits that
@@ -332,13 +310,6 @@ fn keep_lighter(edit visits: List<Visit>, ranks: [u32], hub_ranks: [u32]) {
 
   var kept = 0
   for at in 0..visits.size {
-    invariant 0 <= kept <= at and visits.size == old visits.size
-    invariant every later in at..visits.size { visits[later] == (old visits)[later] }
-    invariant every visit: Visit {
-      visits[..kept].has(visit)
-        == ((old visits)[..at].has(visit) and is_after(ranks, hub_ranks, visit))
-    }
-
     visit = visits[at]
     visits[kept] = visit
     kept += Int(ranks[visit.node] > hub_ranks[visit.member])

@@ -92,7 +92,6 @@ pub simd fn Shard.absorb(edit self, fresh: Shard, opposite: [Shard]) {
   spec given = self
   @starts.grow_to(size + 1, 0)
   spec given_starts = @starts
-  prove is_ascending(given_starts) and given_starts[0] == 0 and given_starts[size] <= @hubs.size
   prove every place in 0..size {
     @hubs[given_starts[place]..given_starts[place + 1]] == given.label(place)
   }
@@ -108,6 +107,8 @@ pub simd fn Shard.absorb(edit self, fresh: Shard, opposite: [Shard]) {
 
     invariant copied <= given_starts[place] and copied + added <= hubs.size
     invariant starts[place] == all.size == given_starts[place] + added
+
+    // The labels so far are what has been written, and then what's yet to be copied.
     invariant all == hubs[..copied + added] + @hubs[copied..given_starts[place]]
     invariant every at, label in labels {
       is_increasing(label) and is_merged(label, given.label(at), fresh.label(at), opposite)
@@ -176,7 +177,6 @@ inline fn merge(
 
   var taken: Size = 0, written: Size = 0
   for at, hub in fresh.nodes() {
-    invariant taken <= label.size and taken <= written and first + written <= hubs.size
     invariant hubs[..first] == (old hubs)[..first] and is_increasing(hubs[first..first + written])
     invariant every other in hubs[first..first + written] {
       (taken == label.size or other < label[taken])
@@ -193,10 +193,8 @@ inline fn merge(
     run_of(opposite, fresh.items[at + lookahead / 2]).prefetch()
     if fresh.size > 1 and intersect(fresh, run_of(opposite, hub)) { continue }
 
-    prove not is_implied(hub, new_hubs, opposite)
     while taken < label.size and label[taken] < hub {
       invariant taken <= label.size and taken <= written and first + written <= hubs.size
-      invariant hubs[..first] == (old hubs)[..first] and is_increasing(hubs[first..first + written])
       invariant every other in hubs[first..first + written] {
         (taken == label.size or other < label[taken]) and other < hub
       }

@@ -85,22 +85,10 @@ pub fn Sketcher.add(edit self, batch: [Found], graph: ProofOnly<Ranked>) {
   edit bits = @bits
   _ = parallel.both_complete(
     () => {
-      for found in batch {
-        invariant slots.is_true(graph)
-
-        slots.add(found, graph)
-      }
+      for found in batch { slots.add(found, graph) }
     },
     () => {
-      for at, found in batch {
-        invariant every hub: Node {
-          if (old self).has_drawn(graph, hub) or has_hub(batch[..at], hub) {
-            bits.has_drawn(graph, hub)
-          }
-        }
-
-        bits.add(found, graph)
-      }
+      for found in batch { bits.add(found, graph) }
     },
   )
 }
@@ -170,8 +158,6 @@ simd fn SlotChooser.add(edit self, found: Found, graph: ProofOnly<Ranked>) {
   claim @is_true(graph)
 
   for at in 0..found.hubs.size {
-    invariant @is_true(graph)
-
     // A hub that's in no label but its own can't be shared, so it would waste a tag.
     if found.outgoing.count(at) + found.incoming.count(at) <= 2 { continue }
 
@@ -223,9 +209,6 @@ inline fn draw_tag(edit headers: [Header], code: Code, finds: Finds, at: Size) {
   claim at < finds.lists.size and has_tagged(old headers, headers, code, finds.lists[at])
 
   for entry in finds.bounds[at]..finds.bounds[at + 1] {
-    invariant has_tagged(old headers, headers, code, finds.lists[at])
-
-    prove finds.lists[at][entry - finds.bounds[at]] == finds.nodes[entry]
     headers.prefetch(finds.nodes[min(entry + lookahead, finds.nodes.size - 1)])
     edit header = headers[finds.nodes[entry]]
     taken = nearness_in(header)[code.slot]
@@ -338,11 +321,7 @@ inline fn BitSide.draw(edit self, bit: Bit, lacking: F32, finds: Finds, at: Size
 
   @holders[bit] += lacking
   nodes = finds.nodes_of(at)
-  for done, node in nodes {
-    invariant @has_gained(old self, bit, nodes[..done])
-
-    set_bit(edit @bits[node], bit)
-  }
+  for node in nodes { set_bit(edit @bits[node], bit) }
 }
 
 // These nodes have the bit, and none has lost any.

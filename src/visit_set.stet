@@ -44,14 +44,10 @@ pub fn VisitSet.keep_new(edit self, edit visits: List<Visit>) {
 
   var new_count = 0, start = 0
   while start < visits.size {
-    invariant is_table(@words)
-    invariant has_sifted(old @words, old visits, @words, visits, start, new_count)
-
     end = min(start + 1024, visits.size)
     @make_room(end - start)
     edit words = @words[..]
     for at in start..end {
-      invariant is_table(words)
       invariant has_sifted(old @words, old visits, words, visits, at, new_count)
 
       visit = visits[at]
@@ -102,9 +98,10 @@ inline fn put(edit words: [u64], visit: Visit) -> (Bool, Bool) {
   place = place_for(words, key)
   (word, is_new) = with_bit(words[place], key, visit.node % 16)
   was_empty = words[place] == 0
+
+  // No other word has this key, so none of them has the visit.
   proof one_place_each(words, key, place)
   words[place] = word
-  proof stays_table(old words, words, place)
   (was_empty, is_new)
 }
 
@@ -128,9 +125,6 @@ fn VisitSet.make_room(edit self, count: Size) {
   @words.grow_to(1 << u64(4 * (@word_count + count)).bit_width(), 0)
   for at, word in old_words {
     invariant is_table(@words)
-    invariant every other: u64 {
-      other == 0 or @words.has(other) == old_words[..at].has(other)
-    }
 
     if word == 0 { continue }
     place = place_for(@words, word >> 16)
@@ -147,8 +141,6 @@ inline fn place_for(words: [u64], key: u64) -> Size {
 
   var at = home_of(key, words.size)
   while (words[at] != 0) & (words[at] >> 16 != key) {
-    invariant at >= 0 and has_passed(words, key, at)
-
     at = if at + 1 == words.size { 0 } else { at + 1 }
   }
 

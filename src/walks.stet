@@ -66,11 +66,6 @@ pub proof fn counts_pairs(links: Links) {
     links[from].size == range_list(0, links.size).count(to => is_link(links, from, to))
   } by {
     counts_members(links[from], links.size)
-    count_same(
-      range_list(0, links.size),
-      to => is_link(links, from, to),
-      to => is_member(links[from], to),
-    )
   }
 }
 
@@ -216,6 +211,8 @@ pub proof fn leads_both_ways(links: Links, back_links: Links, from: Int, to: Int
   claim leads(links, from, to) == leads(back_links, to, from)
 
   if leads(links, from, to) { leads_back(links, back_links, from, to) }
+
+  // And the other way.
   if leads(back_links, to, from) { leads_back(back_links, links, to, from) }
 }
 
@@ -249,6 +246,8 @@ pub proof fn connects_exactly(links: Links, more: Links, from: Int, to: Int, a: 
   }
 
   if leads(links, a, b) { still_leads(links, more, a, b) }
+
+  // The way to the new link, across it, and on from it.
   if leads(links, a, from) and leads(links, to, b) {
     still_leads(links, more, a, from)
     still_leads(links, more, to, b)
@@ -281,6 +280,8 @@ proof fn connects_only_within(
     }
   } by {
     connects_only_within(links, more, from, to, a, before, steps - 1)
+
+    // The last link is the new one, or it goes on from a way that did or didn't take that.
     leads_to_itself(links, to)
     if is_link(links, before, b) and leads(links, a, before) {
       leads_one_further(links, a, before, b)
