@@ -6,9 +6,9 @@
 
 ## What must always hold
 1. I'm told that one node leads to another exactly when a plain search of my edges finds a way, with or without loops, and after any additions.
-2. A path that I'm given starts and ends where I asked, and uses only edges that I supplied. I get one whenever there is one.
+2. A path that I'm given starts and ends where I asked, uses only edges that I supplied, and is as short as any. I get one whenever there is one.
 3. An edge that creates no new reachability adds no label entries.
-4. The same input in the same order always gives me the same labels.
+4. The same input in the same order always gives me the same labels, on any number of cores.
 5. Freshly built labels have no entry that the others already imply.
 6. The size that the index reports is the size that it has.
 7. A node that doesn't exist is refused, and the index stays as it was.

@@ -64,34 +64,49 @@ Most queries are settled by a 64-byte sketch of each label, and the rest read th
 The hubs are chosen by an estimate, so nothing guarantees that labels are short. A well-connected graph with no loops or bottlenecks can need hundreds of entries a node, or more.
 
 ## What's proved
-These hold for every call that returns.
-- `build`, `reaches`, `path`, `add_edge` and `add_node` fail exactly when a node or a count is out of range, and a failure changes nothing.
-- `node_count` is the count given to `build`. `add_node` raises it by one, and `add_edge` leaves it alone.
-- An `add_edge` that returns false leaves the labels as they were, and `rebuild` leaves the edges as they were.
+These are proved of the code that you call, with its sketches, vector search and parallel build. They hold for any graph, with or without loops, after any additions and rebuilds, for every call that returns.
+- The index has exactly the edges that it was given, and **`reaches` says yes exactly when following them leads from one node to the other.**
+- `path` gives a path exactly when there is one. It starts and ends where you asked, each step is an edge, and no path has fewer.
+- `add_edge` connects what's behind the edge to what's ahead of it, and nothing else. It returns false for just the edges that create no new reachability, and those leave the labels as they were.
+- `rebuild` changes no edge and no answer.
+- After `build` or `rebuild`, no entry is implied by the others: a node and one of its hubs have no other hub in common.
+- `node_count`, `edge_count` and `entry_count` are exact.
+- `hubs_reached_by` and `hubs_reaching` list, in increasing order, only hubs that the node reaches or that reach it.
+- A call fails exactly when a node or a count is out of range, and a failure changes nothing.
+- `reaches`, `hubs_reached_by` and `hubs_reaching` always finish, and never panic.
 
 The compiler also checks that building or changing an index uses no clock, randomness or other outside input, so the same input in the same order gives the same labels.
 
-## What's only tested
-**That the answers are right is only tested.** It's proved of a slower, plain version in tests/plain, but the package isn't proved to match that.
+The proofs take as given the claims of Stet's own libraries, and that a parallel loop has the result of a plain one. They say nothing about time or memory.
 
-The tests compare the index with a plain search, on every graph of four nodes and on random larger ones. They also check that it gives the very same labels, answers and paths as the plain version, after a build, additions and a rebuild. test/compare.sh does that on all the graphs above at a smaller size, and slow/compare.sh on the first three at full size and on others of up to two million nodes.
-- The index has exactly the edges that it was given, and `reaches` says yes exactly when following them leads from one node to the other.
-- `path` gives a path exactly when there is one. It starts and ends where you asked, each step is an edge, and no path has fewer.
-- `add_edge` returns false for just the edges that create no new reachability.
-- Freshly built labels have no entry that the others imply, and an addition brings no such entry. It may make older ones redundant.
-- Labels are short on the graphs of bench/main.stet, whether they're built at once or grown.
-- `entry_count`, `edge_count`, the two calls that return labels, and that the order of the edges given to `build` doesn't matter.
-- Calls finish without a panic. Many indexes and sums are checked at run time, and so is that the search in `path` finds the path that the labels promise.
+## What's only tested
+- **That `build`, `rebuild`, `add_edge`, `add_node` and `path` finish without a panic.** The three panics that they spell out are proved never to be reached. But many of their indexes and sums are only checked at run time, so a slip there would panic, and not give a wrong answer. That goes for the sum in `entry_count` too.
+- The labels are the same on 1, 2, 3 and 8 cores (test/cores.sh), and the order of the edges given to `build` doesn't change them.
+- An addition brings no entry that the others imply, though it may make older ones redundant. It rebuilds the labels only when it has to.
+- Labels are short on the graphs of bench/main.stet, whether they're built at once or grown. Nothing is proved about how good the weights are, or how many queries the sketches settle.
+
+The tests also compare the index with a plain search, on every graph of four nodes and on random larger ones, and test/many_hubs.sh does so on a graph that has more hubs than the sketches have tags. They check that it gives the very same labels, answers and paths as a slower, plain version in tests/plain, after a build, additions and a rebuild. test/compare.sh does that on all the graphs above at a smaller size, and slow/compare.sh on the first three at full size and on others of up to two million nodes.
 
 ## The code
-reachability.stet has the calls and their claims, and proved.stet has laws about several calls, which are only tested for now. The rest is in src/.
+reachability.stet has the calls and their claims, and proved.stet has laws about several calls. The rest is in src/. Each packed structure keeps what it stands for as plain lists, in a proof-only field that takes no memory, and its type's claims tie the two together. To read a file without its proofs, run `stet doc FILE --code`.
 
 | Files | What they do |
 |-|-|
 | digraph, links | Store the edges. |
 | ranking | Weighs the hubs. |
-| labels, label_table, header, intersection | Store the labels and their sketches, and answer queries. |
-| building, searching, shards, sketching | Build the labels in batches of hubs, and draw the sketches. |
-| crossing | Spreads hubs across an added edge. |
-| paths | Finds paths. |
-| walks | Defines reachability, for claims and the plain version's proofs. |
+| labels, label_table, layout, header, intersection | Store the labels and their sketches, and answer queries. |
+| building, drafts, shards, deliveries, sketching | Build the labels in batches of hubs, and draw the sketches. |
+| searching, finds, marks, visit_set | Search from the hubs of a batch. |
+| crossing, members | Spread hubs across an added edge. |
+| paths, path_search | Find paths. |
+| buckets, impossible | A counting sort, and a panic that its callers have to rule out. |
+
+These are only for proofs.
+
+| File | What it says |
+|-|-|
+| walks | What it means for one node to lead to another. |
+| coverage | Why two connected nodes share a hub. |
+| ranked | Which hubs a label needs. |
+| batches | Why a batch adds just those. |
+| growth | Why the labels keep up with a new node or edge. |
