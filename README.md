@@ -82,7 +82,7 @@ The proofs take as given the claims of Stet's own libraries, and that a parallel
 ## What's only tested
 - **That `build`, `rebuild`, `add_edge`, `add_node` and `path` finish without a panic.** The three panics that they spell out are proved never to be reached. But many of their indexes and sums are only checked at run time, so a slip there would panic, and not give a wrong answer. That goes for the sum in `entry_count` too.
 - The labels are the same on 1, 2, 3 and 8 cores (test/cores.sh), and the order of the edges given to `build` doesn't change them.
-- An addition brings no entry that the others imply, though it may make older ones redundant. It rebuilds the labels only when it has to.
+- An addition brings no entry that the others imply, though it may make older ones redundant. It rebuilds the labels only if they would more than double.
 - Labels are short on the graphs of bench/main.stet, whether they're built at once or grown. Nothing is proved about how good the weights are, or how many queries the sketches settle.
 
 The tests also compare the index with a plain search, on every graph of four nodes and on random larger ones, and test/many_hubs.sh does so on a graph that has more hubs than the sketches have tags. They check that it gives the very same labels, answers and paths as a slower, plain version in tests/plain, after a build, additions and a rebuild. test/compare.sh does that on all the graphs above at a smaller size, and slow/compare.sh on the first three at full size and on others of up to two million nodes.
