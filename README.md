@@ -88,7 +88,9 @@ The proofs take as given the claims of Stet's own libraries, and that a parallel
 The tests also compare the index with a plain search, on every graph of four nodes and on random larger ones, and test/many_hubs.sh does so on a graph that has more hubs than the sketches have tags. They check that it gives the very same labels, answers and paths as a slower, plain version in tests/plain, after a build, additions and a rebuild. test/compare.sh does that on all the graphs above at a smaller size, and slow/compare.sh on the first three at full size and on others of up to two million nodes.
 
 ## The code
-reachability.stet has the calls and their claims, and proved.stet has laws about several calls. The rest is in src/. Each packed structure keeps what it stands for as plain lists, in a proof-only field that takes no memory, and its type's claims tie the two together. To read a file without its proofs, run `stet doc FILE --code`.
+reachability.stet names what you can import, src/index.stet has the calls and their claims, and proved.stet has laws about several calls. The rest is in src/ too. A function there that has a `proved require` has to be `internal`, or every program that imports the package would prove all of it again, which test/importer.sh would notice.
+
+Each packed structure keeps what it stands for as plain lists, in a proof-only field that takes no memory, and its type's claims tie the two together. To read a file without its proofs, run `stet doc FILE --code`.
 
 | Files | What they do |
 |-|-|

@@ -107,7 +107,7 @@ pub inline fn Buckets.put(edit self, key: Size, item: T) {
 }
 
 // Returns where each bucket starts and the last one ends, and the items.
-pub inline fn Buckets.finish(take self) -> (List<Size>, List<T>) {
+internal inline fn Buckets.finish(take self) -> (List<Size>, List<T>) {
   proved require @keys == @counted
   claim lays_out(result.0, result.1, @lists)
 

@@ -100,7 +100,13 @@ pub fn Crossing.new() -> Crossing {
 
 // Spreads some hubs of the near end's label, which are in increasing order. It gives up once the
 // labels have more than `limit` entries.
-pub fn Crossing.spread(edit self, edit labels: LabelTable, side: Side, hubs: [Node], limit: Int) {
+internal fn Crossing.spread(
+  edit self,
+  edit labels: LabelTable,
+  side: Side,
+  hubs: [Node],
+  limit: Int,
+) {
   proved require @is_clear() and side.fits(labels) and side.can_spread(hubs)
   claim @is_clear() and side.fits(labels)
   claim labels.entry_count > limit or has_spread(old labels.labels, labels.labels, side, hubs)

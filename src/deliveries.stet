@@ -36,7 +36,7 @@ pub spec fn Delivery.has(self, number: Int, place: Int, hub: Node) -> Bool {
 }
 
 // Each hub goes to the other nodes that it found.
-pub fn Delivery.of(hubs: [Node], finds: Finds, shard_count: Size) -> Delivery {
+internal fn Delivery.of(hubs: [Node], finds: Finds, shard_count: Size) -> Delivery {
   proved require is_increasing(hubs) and finds.lists.size == hubs.size
   claim every number in 0..shard_count {
     every place in 0..shard_size {
@@ -154,7 +154,7 @@ pub spec fn follow_each_other(deliveries: [Delivery], number: Int) -> Bool {
 }
 
 // Gathers one shard's entries.
-pub fn Shard.of(deliveries: [Delivery], number: Size, node_count: Size) -> Shard {
+internal fn Shard.of(deliveries: [Delivery], number: Size, node_count: Size) -> Shard {
   proved require follow_each_other(deliveries, number)
   claim result.fits(number, node_count)
   claim every place in 0..shard_size {

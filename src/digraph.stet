@@ -7,7 +7,7 @@ pub type Digraph { pub readonly successors: Links, pub readonly predecessors: Li
   claim are_opposite(@successors.rows, @predecessors.rows)
 
 // Keeps one copy of each edge. The order of the edges makes no difference to the result.
-pub fn Digraph.of(node_count: Size, edges: [(Int, Int)]) -> Digraph {
+internal fn Digraph.of(node_count: Size, edges: [(Int, Int)]) -> Digraph {
   proved require node_count <= max_nodes
   proved require every edge in edges { 0 <= edge.0 < node_count and 0 <= edge.1 < node_count }
   claim result.successors.rows.size == node_count and holds_exactly(result.successors.rows, edges)
@@ -24,7 +24,7 @@ pub fn Digraph.node_count(self) -> Size { @successors.node_count() }
 
 pub fn Digraph.edge_count(self) -> Size { @successors.count }
 
-pub fn Digraph.add_node(edit self) {
+internal fn Digraph.add_node(edit self) {
   proved require @successors.rows.size < max_nodes
   claim @successors.rows == old @successors.rows + [List<Node>()]
   claim @predecessors.rows == old @predecessors.rows + [List<Node>()]
@@ -42,7 +42,7 @@ pub spec fn Digraph.adds_edge(self, before: Digraph, from: Node, to: Node) -> Bo
 }
 
 // Does nothing if the edge is there already.
-pub fn Digraph.add_edge(edit self, from: Node, to: Node) {
+internal fn Digraph.add_edge(edit self, from: Node, to: Node) {
   proved require from < @successors.rows.size and to < @successors.rows.size
   claim @adds_edge(old self, from, to)
 

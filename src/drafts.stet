@@ -27,7 +27,7 @@ pub spec fn Draft.is_done(self, graph: Ranked, ranks: [u32], bound: Int) -> Bool
 // Adds the entries of a batch of hubs, and returns what their searches found. If that's so much
 // that the batch should be smaller, it adds nothing and returns none. That's how it goes when its
 // hubs mostly imply each other, as those on one large loop do.
-pub fn Draft.add(
+internal fn Draft.add(
   edit self,
   hubs: [Node],
   graph: Digraph,

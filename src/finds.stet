@@ -39,7 +39,7 @@ pub inline fn Finds.nodes_of(self, at: Size) -> [Node] {
 }
 
 // Adds a group's visits, sorted by hub. Each has a nearness.
-pub fn Finds.add(edit self, visits: [Visit], nearness: [u8], hub_count: Size) {
+internal fn Finds.add(edit self, visits: [Visit], nearness: [u8], hub_count: Size) {
   spec first = old @lists.size
 
   proved require are_distinct(visits)

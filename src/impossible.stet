@@ -1,5 +1,5 @@
 // Every caller has to prove that it never gets here.
-pub fn impossible() -> never {
+internal fn impossible() -> never {
   proved require false
 
   panic("this is proved not to happen")

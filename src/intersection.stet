@@ -83,7 +83,7 @@ inline fn any_in_block(keys: [Node], run: Run) -> Bool {
   first_lanes(found, run.size) != 0
 }
 
-pub inline fn first_lanes(lanes: u16, count: Size) -> u16 {
+internal inline fn first_lanes(lanes: u16, count: Size) -> u16 {
   proved require count <= block_size
   claim every lane in 0..block_size {
     has_bit(result, lane) == (lane < count and has_bit(lanes, lane))

@@ -100,7 +100,7 @@ pub fn LabelTable.add_node(edit self) {
 }
 
 // Adds some hubs that the node's label doesn't have, which are in increasing order.
-pub simd fn LabelTable.insert(edit self, node: Node, new_hubs: [Node], codes: [Code]) {
+internal simd fn LabelTable.insert(edit self, node: Node, new_hubs: [Node], codes: [Code]) {
   proved require node < @labels.size and are_new(new_hubs, @labels[node])
   claim @has_gained(old self, node, new_hubs, codes)
 

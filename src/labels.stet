@@ -132,7 +132,7 @@ simd fn Labels.labels_intersect(self, from: Node, to: Node) -> Bool {
 }
 
 // Catches up with a node that has just been added to the graph.
-pub fn Labels.add_node(
+internal fn Labels.add_node(
   edit self,
   node: Node,
   before: ProofOnly<Digraph>,
@@ -202,7 +202,7 @@ pub fn Labels.prefetch_ends(self, from: Node, to: Node) {
 // Catches up with an edge that has just been added to the graph. Only the hubs that had got as far
 // as one of its ends can cross it, and only those that are heavier than the other end, and weren't
 // connected to it yet.
-pub fn Labels.cross_edge(
+internal fn Labels.cross_edge(
   edit self,
   before: ProofOnly<Digraph>,
   graph: Digraph,

@@ -3,7 +3,7 @@ part of label_table
 
 // Lays out the labels that were built, and puts each node that's a hub in its own. The headers
 // have their sketches already.
-pub fn LabelTable.of(
+internal fn LabelTable.of(
   take headers: List<Header>,
   take shards: List<Shard>,
   is_hub: [Bool],

@@ -40,7 +40,7 @@ spec fn is_packed(starts: [Size], targets: [Node], node: Int, row: [Node]) -> Bo
 
 // `link` says which row an edge belongs to, and what it puts there. Each row is sorted, and has no
 // repeats.
-pub fn Links.of(
+internal fn Links.of(
   node_count: Size,
   edges: [(Int, Int)],
   link: pure fn((Int, Int)) -> (Int, Int),
@@ -218,7 +218,7 @@ fn Links.grown_row(self, node: Node) -> [Node] {
   @grown.get(node) else impossible()
 }
 
-pub fn Links.add_node(edit self) {
+internal fn Links.add_node(edit self) {
   proved require @rows.size < max_nodes
   claim @rows == old @rows + [List<Node>()]
 
@@ -226,7 +226,7 @@ pub fn Links.add_node(edit self) {
   @rows = proof_only(@rows + [List<Node>()])
 }
 
-pub fn Links.push(edit self, from: Node, to: Node) {
+internal fn Links.push(edit self, from: Node, to: Node) {
   proved require from < @rows.size and to < @rows.size and not is_link(@rows, from, to)
   claim @rows == (old @rows).with_item_at(from, (old @rows)[from] + [to])
 

@@ -39,7 +39,7 @@ pub fn Marks.new() -> Marks {
 }
 
 // The bits are only set once the series has cost about as much as that does.
-pub inline fn Marks.intersect(
+internal inline fn Marks.intersect(
   edit self,
   lists: [Run],
   member: u32,
@@ -69,7 +69,7 @@ pub inline fn Marks.intersect(
 }
 
 // Ends the series.
-pub inline fn Marks.clear(edit self, lists: [Run]) {
+internal inline fn Marks.clear(edit self, lists: [Run]) {
   proved require @is_for(lists)
   claim not @is_set
 

@@ -59,7 +59,7 @@ pub inline fn overlap(left: Members, right: Members) -> Bool {
 }
 
 // Replaces `hubs` with the members, in order.
-pub inline fn list_members(edit hubs: List<Node>, group: [Node], members: Members) {
+internal inline fn list_members(edit hubs: List<Node>, group: [Node], members: Members) {
   proved require is_increasing(group)
   claim is_increasing(hubs) and every hub: Node { hubs.has(hub) == is_member(hub, group, members) }
 

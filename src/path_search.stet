@@ -121,7 +121,7 @@ pub fn Region.unknown() -> Region {
 }
 
 // Tries to list the nodes from one end, for less than it would cost to follow `link_count` links.
-pub fn Region.explore(edit self, heading: Heading, link_count: Size) {
+internal fn Region.explore(edit self, heading: Heading, link_count: Size) {
   proved require heading.is_valid() and @is_for(heading)
   claim @is_for(heading)
 
@@ -248,7 +248,7 @@ pub fn Search.link_count(self, links: Links) -> Size { @frontier.sum(node => lin
 
 // Goes one link further from every node of the frontier. It stops at the first node that the other
 // search has found too, and returns that.
-pub fn Search.advance(edit self, heading: Heading, other: Search, region: Region) -> Node? {
+internal fn Search.advance(edit self, heading: Heading, other: Search, region: Region) -> Node? {
   proved require heading.is_valid()
     and region.is_for(heading)
     and @is_level(heading)
@@ -352,7 +352,7 @@ proof fn Search.ended_has_within(self, heading: Heading, node: Node, steps: Int)
 }
 
 // The nodes from one that was found back to the end that the search began at.
-pub fn Search.way_back(self, found: Node, heading: Heading) -> List<Node> {
+internal fn Search.way_back(self, found: Node, heading: Heading) -> List<Node> {
   proved require @follows(heading) and @has(found)
   claim 0 < result.size <= @depth + 1
     and result[0] == found

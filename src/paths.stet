@@ -10,7 +10,7 @@ import ./walks {
 }
 
 // Returns the nodes of a path with the fewest edges, including both ends.
-pub fn shortest(graph: Digraph, labels: Labels, from: Node, to: Node) -> List<Int>? {
+internal fn shortest(graph: Digraph, labels: Labels, from: Node, to: Node) -> List<Int>? {
   spec links = graph.successors.rows
 
   proved require labels.describe(graph) and from < links.size and to < links.size

@@ -78,7 +78,7 @@ const lookahead = 12
 // Adds the entries of `fresh` that aren't implied. One is if its hub and its node have both found
 // some other hub, which is then heavier. `opposite` has what the same batch found in the other
 // direction.
-pub simd fn Shard.absorb(edit self, fresh: Shard, opposite: [Shard]) {
+internal simd fn Shard.absorb(edit self, fresh: Shard, opposite: [Shard]) {
   proved require @labels.size == fresh.labels.size or @is_blank() or fresh.is_blank()
   proved require every place, label in fresh.labels { is_new(label, @label(place), opposite) }
   claim if fresh.is_blank() { identical(self, old self) } else { @labels.size == fresh.labels.size }

@@ -74,7 +74,7 @@ fn blank_headers(node_count: Size) -> List<Header> {
   parallel.filled_by(node_count, node => Header { start: node })
 }
 
-pub fn Sketcher.add(edit self, batch: [Found], graph: ProofOnly<Ranked>) {
+internal fn Sketcher.add(edit self, batch: [Found], graph: ProofOnly<Ranked>) {
   proved require @is_true(graph) and every found in batch { found.is_right(graph) }
   claim @is_true(graph)
   claim every hub: Node {
@@ -97,7 +97,7 @@ pub spec fn has_hub(batch: [Found], hub: Node) -> Bool {
   any found in batch { found.hubs.has(hub) }
 }
 
-pub fn Sketcher.finish(take self, graph: ProofOnly<Ranked>) -> Sketches {
+internal fn Sketcher.finish(take self, graph: ProofOnly<Ranked>) -> Sketches {
   proved require @is_true(graph)
   claim result.codes.size == graph.links.size and result.tags.agree_with(result.codes)
   claim are_true(result.incoming, result.tags, graph.links)

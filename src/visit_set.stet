@@ -30,7 +30,7 @@ pub fn VisitSet.clear(edit self, expected_size: Size) {
 }
 
 // Adds some visits, and keeps only those that it didn't have.
-pub fn VisitSet.keep_new(edit self, edit visits: List<Visit>) {
+internal fn VisitSet.keep_new(edit self, edit visits: List<Visit>) {
   proved require every visit in visits { visit.member < max_members }
   claim every visit: Visit {
     @has(visit) == ((old self).has(visit) or (old visits).has(visit))

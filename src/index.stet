@@ -1,0 +1,266 @@
+// The package's calls, and their claims.
+import ./digraph { Digraph }
+import ./links { Node, max_nodes }
+import ./labels { Labels }
+import ./paths
+import ./walks { is_increasing, is_link }
+
+// A number that isn't one of the graph's nodes.
+pub data UnknownNode { node: Int, node_count: Int }
+
+UnknownNode is Shown {
+  fn text(self) -> LogLine { "there is no node {@node} in a graph of {@node_count} nodes" }
+}
+
+// A number of nodes that's negative, or more than max_nodes.
+pub data InvalidNodeCount { node_count: Int }
+
+InvalidNodeCount is Shown {
+  fn text(self) -> LogLine {
+    "a graph can have 0 to {max_nodes} nodes, but not {@node_count}"
+  }
+}
+
+// Whatever makes or changes one says `uses nothing`, so its labels depend only on the input.
+pub type Index { graph: Digraph, labels: Labels }
+  claim @labels.describe(@graph)
+
+// The claims are written in terms of these definitions, which are never compiled.
+
+pub spec fn Index.has_node(self, node: Int) -> Bool { 0 <= node < @graph.node_count() }
+
+pub spec fn Index.has_edge(self, from: Int, to: Int) -> Bool {
+  is_link(@graph.successors.rows, from, to)
+}
+
+// Whether a plain search of the edges finds a way. It doesn't look at the labels.
+pub spec fn Index.leads(self, from: Int, to: Int) -> Bool {
+  walks.leads(@graph.successors.rows, from, to)
+}
+
+// The nodes run from one to the other, and each step is an edge.
+pub spec fn Index.is_path(self, nodes: [Int], from: Int, to: Int) -> Bool {
+  nodes.first() == from
+    and nodes.last() == to
+    and every at in 1..nodes.size { @has_edge(nodes[at - 1], nodes[at]) }
+}
+
+// Indexes a graph whose nodes are 0..node_count. Each edge is a pair (from, to), and may repeat.
+pub fn Index.build(node_count: Int, edges: [(Int, Int)]) -> Index
+    fails InvalidNodeCount | UnknownNode uses nothing {
+  claim succeeds
+    == (0 <= node_count <= 1 << 32
+      and every edge in edges { 0 <= edge.0 < node_count and 0 <= edge.1 < node_count })
+  claim if succeeds {
+    result.node_count() == node_count and result.labels.imply_no_entry()
+  }
+
+  claim if succeeds {
+    every from: Int {
+      every to: Int { result.has_edge(from, to) == edges.has((from, to)) }
+    }
+  }
+
+  if not 0 <= node_count <= max_nodes { fail InvalidNodeCount { node_count } }
+  for (from, to) in edges { _ = checked_ends(from, to, node_count) }
+
+  graph = Digraph.of(node_count, edges)
+  labels = Labels.of(graph)
+  Index { graph, labels }
+}
+
+pub fn Index.node_count(self) -> Size { @graph.node_count() }
+
+// An edge that was supplied more than once is counted once.
+pub fn Index.edge_count(self) -> Size {
+  claim result == range_list(0, @node_count())
+    .sum(from => range_list(0, @node_count()).count(to => @has_edge(from, to)))
+
+  proof walks.counts_pairs(@graph.successors.rows)
+  @graph.edge_count()
+}
+
+// The size of the index: how many hubs are listed, in both labels of every node.
+pub fn Index.entry_count(self) -> Size {
+  claim result == (@labels.outgoing.labels + @labels.incoming.labels).sum(label => label.size)
+
+  @labels.entry_count()
+}
+
+// Whether following edges can lead from one node to the other. Every node reaches itself.
+pub fn Index.reaches(self, from: Int, to: Int) -> Bool fails UnknownNode {
+  claim never panics
+  claim terminates
+  claim succeeds == (@has_node(from) and @has_node(to))
+  claim if succeeds { result == @leads(from, to) }
+
+  // No path is overlooked, whatever `leads` says.
+  claim every nodes: List<Int> {
+    if succeeds and @is_path(nodes, from, to) { result }
+  } by {
+    walks.path_leads(@graph.successors.rows, nodes, from, to)
+    walks.leads_in_steps(@graph.successors.rows, from, to, walks.Steps { count: nodes.size - 1 })
+  }
+
+  (source, target) = checked_ends(from, to, @node_count())
+  proof @labels.agree_with_search(@graph)
+  @labels.share_hub(source, target)
+}
+
+// Returns the nodes of a path with the fewest edges, including both ends, or none if there's no
+// path. Unlike `reaches`, this searches the part of the graph that lies between the two.
+pub fn Index.path(self, from: Int, to: Int) -> List<Int>? fails UnknownNode {
+  claim succeeds == (@has_node(from) and @has_node(to))
+  claim if succeeds { (result is not none) == @leads(from, to) }
+  claim if succeeds and result is some(nodes) { @is_path(nodes, from, to) }
+  claim if succeeds and result is some(nodes) {
+    every other: List<Int> {
+      if @is_path(other, from, to) { nodes.size <= other.size }
+    }
+  }
+
+  (source, target) = checked_ends(from, to, @node_count())
+  paths.shortest(@graph, @labels, source, target)
+}
+
+// Adds a node that has no edges, and returns its number.
+pub fn Index.add_node(edit self) -> Int fails InvalidNodeCount uses nothing {
+  claim succeeds == ((old self).node_count() < 1 << 32)
+  claim if succeeds {
+    result == (old self).node_count() and @node_count() == result + 1
+  } else {
+    identical(self, old self)
+  }
+
+  claim every from: Int {
+    every to: Int { @has_edge(from, to) == (old self).has_edge(from, to) }
+  }
+
+  node = @node_count()
+  if node >= max_nodes { fail InvalidNodeCount { node_count: node + 1 } }
+  @graph.add_node()
+  @labels.add_node(Node(node), proof_only(old @graph), proof_only(@graph))
+  node
+}
+
+// Adds an edge, and returns whether it created any new reachability. If it didn't, the labels stay
+// as they were. If it would take them past twice their size when last built, it rebuilds them.
+pub fn Index.add_edge(edit self, from: Int, to: Int) -> ignorable Bool fails UnknownNode
+    uses nothing {
+  claim succeeds == (@has_node(from) and @has_node(to))
+  claim if fails { identical(self, old self) }
+  claim @node_count() == (old self).node_count()
+  claim if succeeds {
+    every a: Int {
+      every b: Int {
+        @has_edge(a, b) == ((old self).has_edge(a, b) or (a == from and b == to))
+      }
+    }
+  }
+
+  claim if succeeds { result == not (old self).leads(from, to) }
+  claim if (old self).leads(from, to) { identical(@labels, old @labels) }
+  claim if succeeds and not result { identical(@labels, old @labels) }
+
+  // The edge is followed, and nothing that was downstream stops being so.
+  claim if succeeds { @leads(from, to) } by {
+    walks.leads_one_further(@graph.successors.rows, from, from, to)
+  }
+
+  claim every a: Int {
+    every b: Int {
+      if (old self).leads(a, b) { @leads(a, b) }
+    }
+  } by {
+    walks.still_leads(old @graph.successors.rows, @graph.successors.rows, a, b)
+  }
+
+  // It connects what's behind it to what's ahead of it, and nothing else.
+  claim every a: Int {
+    every b: Int {
+      if succeeds {
+        @leads(a, b)
+          == ((old self).leads(a, b) or ((old self).leads(a, from) and (old self).leads(to, b)))
+      }
+    }
+  } by {
+    walks.connects_exactly(old @graph.successors.rows, @graph.successors.rows, from, to, a, b)
+  }
+
+  // So if it returns false, no answer changes.
+  claim every a: Int {
+    every b: Int {
+      if succeeds and not result { @leads(a, b) == (old self).leads(a, b) }
+    }
+  } by {
+    // A way through the new edge can go around it.
+    walks.connects_exactly(old @graph.successors.rows, @graph.successors.rows, from, to, a, b)
+    if (old self).leads(a, from) and (old self).leads(to, b) {
+      walks.leads_through(old @graph.successors.rows, a, from, to)  // To its far end.
+      walks.leads_through(old @graph.successors.rows, a, to, b)
+    }
+  }
+
+  (source, target) = checked_ends(from, to, @node_count())
+  proof @labels.agree_with_search(@graph)
+  @labels.prefetch_ends(source, target)
+  @graph.add_edge(source, target)
+  if @labels.share_hub(source, target) {
+    proof @labels.allow_shortcut(old @graph, @graph, source, target)
+    return false
+  }
+
+  @labels.cross_edge(proof_only(old @graph), @graph, source, target)
+  true
+}
+
+// Chooses the hubs afresh, and drops any entries that additions have made redundant. No answer
+// changes.
+pub fn Index.rebuild(edit self) uses nothing {
+  claim identical(@graph, old @graph) and @labels.imply_no_entry()
+
+  @labels = Labels.of(@graph)
+}
+
+// The hubs in a node's label that it reaches, in increasing order.
+pub fn Index.hubs_reached_by(self, node: Int) -> [u32] fails UnknownNode {
+  claim never panics
+  claim terminates
+  claim succeeds == @has_node(node)
+  claim if succeeds {
+    result == @labels.outgoing.labels[node] and is_increasing(result)
+  }
+
+  claim if succeeds {
+    every hub in result { @leads(node, hub) }
+  } by {
+    walks.leads_back(@graph.predecessors.rows, @graph.successors.rows, hub, node)
+  }
+
+  @labels.outgoing.label(checked(node, @node_count()))
+}
+
+// The hubs in a node's label that reach it, in increasing order.
+pub fn Index.hubs_reaching(self, node: Int) -> [u32] fails UnknownNode {
+  claim never panics
+  claim terminates
+  claim succeeds == @has_node(node)
+  claim if succeeds {
+    result == @labels.incoming.labels[node] and is_increasing(result)
+  }
+
+  claim if succeeds {
+    every hub in result { @leads(hub, node) }
+  }
+
+  @labels.incoming.label(checked(node, @node_count()))
+}
+
+fn checked_ends(from: Int, to: Int, node_count: Int) -> (Node, Node) {
+  (checked(from, node_count), checked(to, node_count))
+}
+
+fn checked(node: Int, node_count: Int) -> Node {
+  if not 0 <= node < node_count { fail UnknownNode { node, node_count } }
+  Node(node)
+}

@@ -1,0 +1,17 @@
+#!/bin/sh
+# Checks that a program which imports the package can be proved, without proving the package again.
+set -e
+package=$PWD
+folder=$(mktemp -d)
+trap 'rm -rf "$folder"' EXIT
+stet new "$folder/importer" tool empty
+cd "$folder/importer"
+stet add "$package" local/reachability
+rm -f src/main.tests
+sed -n '/^```stet$/,/^```$/p' "$package/README.md" | grep -v '^```' > src/main.stet
+
+test "$(stet run src/main.stet | head -n 2)" = "true false
+[0, 1, 2, 3]"
+stet prove -v > proved.txt
+cat proved.txt
+if grep -q 'deps/.*proved' proved.txt; then exit 1; fi
