@@ -77,7 +77,7 @@ These are proved of the code that you call, with its sketches, vector search and
 
 The compiler also checks that building or changing an index uses no clock, randomness or other outside input, so the same input in the same order gives the same labels.
 
-The proofs take as given the claims of Stet's own libraries, and that a parallel loop has the result of a plain one. They say nothing about time or memory.
+The proofs take as given the claims of Stet's own libraries, and that a parallel loop has the result of a plain one. They say nothing about time or memory. Your program doesn't prove them again, unless one of its own claims relies on them. Then its first proof takes a few minutes, as slow/importer_claim.sh does.
 
 ## What's only tested
 - **That `build`, `rebuild`, `add_edge`, `add_node` and `path` finish without a panic.** The three panics that they spell out are proved never to be reached. But many of their indexes and sums are only checked at run time, so a slip there would panic, and not give a wrong answer. That goes for the sum in `entry_count` too.

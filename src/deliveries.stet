@@ -35,17 +35,22 @@ pub spec fn Delivery.has(self, number: Int, place: Int, hub: Node) -> Bool {
   brings(@entries_for(number), place, hub)
 }
 
-// Each hub goes to the other nodes that it found.
-internal fn Delivery.of(hubs: [Node], finds: Finds, shard_count: Size) -> Delivery {
-  proved require is_increasing(hubs) and finds.lists.size == hubs.size
-  claim every number in 0..shard_count {
+pub spec fn Delivery.delivers(self, hubs: [Node], finds: Finds, shard_count: Int) -> Bool {
+  every number in 0..shard_count {
     every place in 0..shard_size {
       every hub: Node {
-        result.has(number, place, hub)
-          == goes_to(hubs, finds.lists, hub, number * shard_size + place)
+        @has(number, place, hub) == goes_to(hubs, finds.lists, hub, number * shard_size + place)
       }
     }
   }
+}
+
+pub fn Delivery.empty() -> Delivery { Delivery { starts: [0], entries: [], lists: proof_only([]) } }
+
+// Each hub goes to the other nodes that it found.
+internal fn Delivery.of(hubs: [Node], finds: Finds, shard_count: Size) -> Delivery {
+  proved require is_increasing(hubs) and finds.lists.size == hubs.size
+  claim result.delivers(hubs, finds, shard_count)
 
   var tally = Tally.new(shard_count)
   for at, hub in hubs {
@@ -153,16 +158,18 @@ pub spec fn follow_each_other(deliveries: [Delivery], number: Int) -> Bool {
   }
 }
 
+pub spec fn Shard.gathers(self, deliveries: [Delivery], number: Int) -> Bool {
+  every place in 0..shard_size {
+    every hub: Node {
+      @label(place).has(hub) == any delivery in deliveries { delivery.has(number, place, hub) }
+    }
+  }
+}
+
 // Gathers one shard's entries.
 internal fn Shard.of(deliveries: [Delivery], number: Size, node_count: Size) -> Shard {
   proved require follow_each_other(deliveries, number)
-  claim result.fits(number, node_count)
-  claim every place in 0..shard_size {
-    every hub: Node {
-      result.label(place).has(hub)
-        == any delivery in deliveries { delivery.has(number, place, hub) }
-    }
-  }
+  claim result.fits(number, node_count) and result.gathers(deliveries, number)
 
   if deliveries.all(delivery => delivery.for_shard(number).is_empty()) { return Shard {} }
 

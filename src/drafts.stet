@@ -66,12 +66,7 @@ internal fn Draft.add(
     incoming: gathered(found, ranks.size, :incoming, batch),
   }
 
-  // Neither direction has any of these entries yet.
-  proof batch.is_new(fresh.incoming, @incoming, fresh.outgoing)
-  proof batch.flipped().is_new(fresh.outgoing, @outgoing, fresh.incoming)
-  @absorb(fresh, proof_only(ranks.size))
-  proof batch.completes(@incoming, old @incoming, fresh.incoming, fresh.outgoing)
-  proof batch.flipped().completes(@outgoing, old @outgoing, fresh.outgoing, fresh.incoming)
+  @absorb(fresh, batch)
   found
 }
 
@@ -118,11 +113,14 @@ fn search_both(
   limit: Int,
   batch: ProofOnly<Batch>,
 ) -> Found? {
-  proved require batch.is_valid()
+  // This isn't a `proved require`, since an importer's proof of `parallel.map` would have to meet
+  // that for any values that the closure could capture.
+  spec is_for_batch = batch.is_valid()
     and batch.is_searched_by(downstream)
     and batch.flipped().is_searched_by(upstream)
-  proved require every hub in hubs { batch.has(hub) }
-  claim if result is some(job) {
+    and every hub in hubs { batch.has(hub) }
+
+  claim if is_for_batch and result is some(job) {
     job.hubs == hubs
       and batch.has_found(hubs, job.incoming)
       and batch.flipped().has_found(hubs, job.outgoing)
@@ -131,7 +129,9 @@ fn search_both(
   outgoing = search(upstream, hubs, limit) catch TooManyFinds(_) { return none }
   incoming = search(downstream, hubs, limit) catch TooManyFinds(_) { return none }
   prove every at, hub in hubs {
-    batch.is_found(hub, incoming.lists[at]) and batch.flipped().is_found(hub, outgoing.lists[at])
+    if is_for_batch {
+      batch.is_found(hub, incoming.lists[at]) and batch.flipped().is_found(hub, outgoing.lists[at])
+    }
   } by {
     // Each direction's search finds every node that needs the hub.
     batch.search_finds(downstream, hub, incoming.lists[at])
@@ -206,8 +206,27 @@ fn gathered(found: [Found], node_count: Size, side: Side, batch: ProofOnly<Batch
   claim batch.is_in(result)
 
   count = shard_count(node_count)
-  deliveries = parallel.map(found, job => Delivery.of(job.hubs, finds_of(job, side), count))
-  shards = parallel.filled_by(count, number => Shard.of(deliveries, number, node_count))
+
+  // An importer's proof of `parallel.map` or `filled_by` couldn't meet these calls'
+  // `proved require`.
+  var deliveries = List.filled(found.size, Delivery.empty())
+  parallel.each_index(found.size, at => {
+    invariant deliveries.size == found.size and every done in 0..at {
+      deliveries[done].delivers(found[done].hubs, finds_of(found[done], side), count)
+    }
+
+    deliveries[at] = Delivery.of(found[at].hubs, finds_of(found[at], side), count)
+  })
+
+  var shards = List.filled(count, Shard.empty())
+  parallel.each_index(count, number => {
+    invariant shards.size == count and every done in 0..number {
+      shards[done].fits(done, node_count) and shards[done].gathers(deliveries, done)
+    }
+
+    shards[number] = Shard.of(deliveries, number, node_count)
+  })
+
   prove every node in 0..node_count {
     every hub: Node {
       if label_of(shards, node).has(hub) {
@@ -237,7 +256,20 @@ fn gathered(found: [Found], node_count: Size, side: Side, batch: ProofOnly<Batch
   shards
 }
 
-fn Draft.absorb(edit self, fresh: Draft, node_count: ProofOnly<Size>) {
+fn Draft.absorb(edit self, fresh: Draft, batch: ProofOnly<Batch>) {
+  proved require batch.is_valid() and @is_done(batch.graph, batch.ranks, batch.start)
+  proved require batch.is_in(fresh.incoming) and batch.flipped().is_in(fresh.outgoing)
+  claim @is_done(batch.graph, batch.ranks, batch.end)
+
+  // Neither direction has any of these entries yet.
+  proof batch.is_new(fresh.incoming, @incoming, fresh.outgoing)
+  proof batch.flipped().is_new(fresh.outgoing, @outgoing, fresh.incoming)
+  @absorb_shards(fresh, proof_only(batch.ranks.size))
+  proof batch.completes(@incoming, old @incoming, fresh.incoming, fresh.outgoing)
+  proof batch.flipped().completes(@outgoing, old @outgoing, fresh.outgoing, fresh.incoming)
+}
+
+fn Draft.absorb_shards(edit self, fresh: Draft, node_count: ProofOnly<Int>) {
   proved require are_new(fresh.outgoing, @outgoing, fresh.incoming, node_count)
   proved require are_new(fresh.incoming, @incoming, fresh.outgoing, node_count)
   claim absorbs(@outgoing, old @outgoing, fresh.outgoing, fresh.incoming, node_count)
