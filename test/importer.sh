@@ -14,4 +14,4 @@ test "$(stet run src/main.stet | head -n 2)" = "true false
 [0, 1, 2, 3]"
 stet prove -v > proved.txt
 cat proved.txt
-if grep -q 'deps/.*proved' proved.txt; then exit 1; fi
+if grep -q -e '^Proved' -e 'deps/' proved.txt; then exit 1; fi
