@@ -230,6 +230,8 @@ pub proof fn is_own_hub(
   claim graph.needs(node, node) == not is_on_loop
     and graph.flipped().needs(node, node) == not is_on_loop
 
+  // A node leads to itself, so it's needed unless it's outweighed, which is what a shared hub
+  // shows.
   leads_to_itself(graph.links, node)
   graph.shared_hubs_outweigh(node, node)
   graph.flipped().shared_hubs_outweigh(node, node)

@@ -148,9 +148,7 @@ fn heaviest_first(weights: Weights, node_count: Size) -> (List<Node>, List<u32>)
   claim every hub, rank in result.1 { rank < node_count and result.0[rank] == hub }
 
   var hubs = List.filled_by(node_count, node => Node(node))
-  spec numbered = hubs
   parallel.sort_by_int(edit hubs, hub => -weights.at(hub))
-  prove every node in 0..node_count { hubs.has(Node(node)) } by { prove numbered[node] == node }
 
   var ranks = List<u32>.filled(node_count, 0)
   for rank, hub in hubs {

@@ -242,8 +242,7 @@ inline fn Crossing.mark(edit self, hubs: [Node], members: Members) {
   @blockers.grow_by(hubs.size, 0)
   edit blockers = @blockers[..]
   edit blocked_by = @blocked_by[..]
-  for done, hub in hubs {
-    invariant count <= blockers.size and every node in hubs[..done] { node < blocked_by.size }
+  for hub in hubs {
     invariant every node, blocked in blocked_by {
       blocked == 0 or any blocker in blockers[..count] { blocker == node }
     }

@@ -265,6 +265,8 @@ fn Draft.absorb(edit self, fresh: Draft, batch: ProofOnly<Batch>) {
   proof batch.is_new(fresh.incoming, @incoming, fresh.outgoing)
   proof batch.flipped().is_new(fresh.outgoing, @outgoing, fresh.incoming)
   @absorb_shards(fresh, proof_only(batch.ranks.size))
+
+  // So both now have just what's needed of this batch too.
   proof batch.completes(@incoming, old @incoming, fresh.incoming, fresh.outgoing)
   proof batch.flipped().completes(@outgoing, old @outgoing, fresh.outgoing, fresh.incoming)
 }

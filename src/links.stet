@@ -60,15 +60,12 @@ internal fn Links.of(
   var tally = Tally.new(node_count)
   for at, edge in edges {
     invariant tally.keys == edges[..at].map(done => link(done).0)
-    invariant tally.counts.size == node_count + 2
 
     tally.count(link(edge).0)
   }
 
   var buckets = Buckets<Node>.of(tally, 0)
   for at, edge in edges {
-    invariant buckets.keys == edges[..at].map(done => link(done).0)
-    invariant buckets.counted == edges.map(all => link(all).0)
     invariant buckets.lists.size == node_count and stays_inside(buckets.lists)
     invariant every a in 0..node_count {
       every b in 0..node_count {
@@ -179,9 +176,6 @@ inline fn sort(edit row: [Node]) {
     var at = end
     while at > 0 and row[at - 1] > node {
       invariant 0 <= at <= end and is_permutation(row.with_item_at(at, node), old row)
-      invariant every j in 0..=end {
-        every i in 0..j { i == at or j == at or row[i] <= row[j] }
-      }
 
       row[at] = row[at - 1]
       at -= 1

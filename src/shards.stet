@@ -127,6 +127,7 @@ internal simd fn Shard.absorb(edit self, fresh: Shard, opposite: [Shard]) {
       (copied, added) = (start + taken, added + written - taken)
     }
 
+    // This label comes straight after the others.
     proof lays_out_one_more(starts, all, labels, merged)
     spec starts = starts + [end + added]
     spec labels = labels + [merged]
