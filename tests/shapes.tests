@@ -45,3 +45,46 @@ test "one edge that connects a million pairs doesn't take an entry for each" {
   expect index.reaches(0, 3999) and not index.reaches(0, 3)
   expect index.entry_count() <= 4 * 4002
 }
+
+// Adds 200 chains of 20 nodes from node 100 on. Half lead to node 0, and half start from `outlet`.
+fn with_teams(take edges: List<(Int, Int)>, outlet: Int) -> Index {
+  for team in 0..200 {
+    first = 100 + 20 * team
+    for node in first + 1..first + 20 { edges.push((node - 1, node)) }
+    edges.push(if team % 2 == 0 { (first + 19, 0) } else { (outlet, first) })
+  }
+
+  Index.build(4100, edges)
+}
+
+test "labels are short around a bottleneck that has loops" {
+  // Each of its steps also leads back to the one before, or to itself.
+  back = each(1, 0)
+  var edges = List<(Int, Int)>()
+  for step in 1..30 { edges += [(step - 1, step), (step, step - back)] }
+  expect with_teams(edges, 29).entry_count() <= 15 * 4100
+}
+
+test "labels are short around a bottleneck whose steps each have an input and an output" {
+  var edges = List<(Int, Int)>()
+  for step in 1..30 {
+    edges += [(step - 1, step), (30 + step, step), (step, 60 + step)]
+  }
+
+  expect with_teams(edges, 29).entry_count() <= 15 * 4100
+}
+
+test "labels are short when each day's job adds to a running total" {
+  // A job has nine inputs and nine reports. It may also read settings that are carried forward.
+  has_settings = each(false, true)
+  var edges = List<(Int, Int)>()
+  for day in 0..1500 {
+    (job, total, settings) = (21 * day + 9, 21 * day + 19, 21 * day + 20)
+    for step in 1..=9 { edges += [(job - step, job), (job, job + step)] }
+    edges.push((job, total))
+    if has_settings { edges.push((settings, job)) }
+    if day > 0 { edges += [(total - 21, total), (settings - 21, settings)] }
+  }
+
+  expect Index.build(21 * 1500, edges).entry_count() <= 15 * 21 * 1500
+}
