@@ -1,10 +1,13 @@
 // Decides which nodes are preferred as hubs. Any weights give correct answers, but good ones give
 // much shorter labels.
 import parallel
+import ./components { Components }
 import ./digraph { Digraph }
 import ./links { Links, Node, max_nodes }
 
 pub const weight_limit = 1 << 44  // A weight has 12 bits for its worth, and 32 for the shuffle.
+
+const lone_worth = 0.5  // That of a node with no edges.
 
 // A heavier node is preferred. No two nodes have the same weight.
 pub type Weight = Int where 0 <= it < weight_limit
@@ -36,15 +39,20 @@ spec fn weights_of(exponents: [u16]) -> List<Weight> {
 pub fn Weights.of(graph: Digraph) -> Weights {
   claim result.all.size == graph.successors.rows.size
 
+  upstream_first = Components.of(graph.predecessors)
   (ahead, behind) = parallel.both_complete(
-    () => shares_ahead(graph.successors, graph.predecessors),
-    () => shares_ahead(graph.predecessors, graph.successors),
+    () => counts_ahead(graph.successors, graph.predecessors, upstream_first, is_reversed: true),
+    () => counts_ahead(graph.predecessors, graph.successors, upstream_first, is_reversed: false),
   )
 
-  exponents = List.filled_by(graph.node_count(), node => {
-    exponent(ahead[node] * behind[node] / (ahead[node] + behind[node]))
-  })
+  // A loop needs only one hub, so its first node has all of its worth.
+  var worths = List.filled(graph.node_count(), lone_worth)
+  for component in 0..upstream_first.count() {
+    (a, b) = (behind[component], ahead[component])
+    worths[upstream_first.members(component)[0]] = a * b / (a + b)
+  }
 
+  exponents = worths.map(worth => exponent(worth))
   Weights { all: proof_only(weights_of(exponents)), exponents }
 }
 
@@ -53,7 +61,7 @@ pub fn Weights.add_node(edit self) {
   require @exponents.size < max_nodes
   claim @all.size == old @all.size + 1 and (old @all).is_prefix_of(@all)
 
-  @exponents.push(exponent(0.5))
+  @exponents.push(exponent(lone_worth))
   @all = proof_only(weights_of(@exponents))
 }
 
@@ -70,63 +78,35 @@ pub fn Weights.worth_class(self, node: Node) -> Int { @exponents[node] }
 // changes a little at each step, so exact values would put its nodes in order.
 fn exponent(worth: F64) -> u16 { u16(worth.bits() >> 52) }
 
-// A node on the way down, with how many of its links have been followed, and what they brought.
-type Visit { node: Node, followed: Size, total: F64 }
+// Estimates how many nodes lie ahead of each component, counting its own. A component's total is
+// divided among the links to it, so none is counted twice, and one that can be bypassed gets less.
+fn counts_ahead(
+  links: Links,
+  back_links: Links,
+  components: Components,
+  is_reversed: Bool,
+) -> List<F64> {
+  var counts = List.filled(components.count(), 0.0)
 
-// Estimates how many nodes lie ahead of each node, counting itself. A node's total is divided among
-// the nodes that link to it, so none is counted twice, and a node that can be bypassed gets less. A
-// link that closes a loop brings nothing.
-fn shares_ahead(links: Links, back_links: Links) -> List<F64> {
-  // A node's share is negative until it's visited, and then 0 until its total is known.
-  var totals = List.filled(links.node_count(), 0.0), shares = List.filled(links.node_count(), -1.0)
-
-  // The order of the visits only matters on the way to a loop. Other nodes can be done as soon as
-  // their links are, and if those go to higher numbers, one sweep does it much faster than a
-  // search.
-  for node in reverse 0..links.node_count() {
-    var total = 1.0, lowest = 0.0
-    for next in links.row(Node(node)) {
-      total += shares[next]
-      lowest = min(lowest, shares[next])
+  // A node's share is 0 until its component has been counted.
+  var shares = List.filled(links.node_count(), 0.0)
+  for done in 0..components.count() {
+    component = if is_reversed { components.count() - 1 - done } else { done }
+    members = components.members(component)
+    var total = F64(members.size), link_count = 0
+    for member in members {
+      link_count += back_links.row(member).size
+      for next in links.row(member) {
+        total += shares[next]
+        link_count -= Int(shares[next] == 0.0)  // A link within the component gets no share.
+      }
     }
 
-    if lowest == 0.0 {
-      (totals[node], shares[node]) = (total, total / F64(back_links.row(Node(node)).size))
-    }
+    for member in members { shares[member] = total / F64(link_count) }
+    counts[component] = total
   }
 
-  var trail = List<Visit>()
-  for root in 0..links.node_count() {
-    if shares[root] >= 0.0 { continue }
-    var node = Node(root), followed: Size = 0, total = 1.0
-    loop {
-      row = links.row(node)
-      if followed == 0 {
-        shares[node] = 0.0
-        for next in row.first_items(8) {
-          links.prefetch_row(next)
-          shares.prefetch(next)
-        }
-      }
-
-      while followed < row.size and shares[row[followed]] >= 0.0 {
-        total += shares[row[followed]]
-        followed += 1
-      }
-
-      if followed < row.size {
-        trail.push(Visit { node, followed: followed + 1, total })
-        (node, followed, total) = (row[followed], 0, 1.0)
-      } else {
-        share = total / F64(back_links.row(node).size)
-        (totals[node], shares[node]) = (total, share)
-        visit = trail.pop() else break
-        (node, followed, total) = (visit.node, visit.followed, visit.total + share)
-      }
-    }
-  }
-
-  totals
+  counts
 }
 
 // A fixed shuffle of the node numbers. If hubs were taken in order along a chain of n nodes, its

@@ -10,14 +10,26 @@ test "a bottleneck outweighs nodes that have more edges" {
   expect [0, 1, 2, 6, 7, 8, 9].all(other => ranked[4] > ranked[other])
 }
 
-test "a node's total is divided among the nodes that link to it" {
-  diamond = Digraph.of(4, [(0, 1), (0, 2), (1, 3), (2, 3)])
-  expect shares_ahead(diamond.successors, diamond.predecessors) == [4.0, 1.5, 1.5, 1.0]
+// Each node gets the count of its component.
+fn counts(graph: Digraph) -> List<F64> {
+  components = Components.of(graph.successors)
+  ahead = counts_ahead(graph.successors, graph.predecessors, components, is_reversed: false)
+  var by_node = List.filled(graph.node_count(), 0.0)
+  for component, count in ahead {
+    for node in components.members(component) { by_node[node] = count }
+  }
+
+  by_node
 }
 
-test "a link that closes a loop brings nothing" {
-  graph = Digraph.of(5, [(0, 1), (1, 2), (2, 0), (1, 3), (4, 4)])
-  expect shares_ahead(graph.successors, graph.predecessors) == [4.0, 3.0, 1.0, 1.0, 1.0]
+test "a node's total is divided among the nodes that link to it" {
+  diamond = Digraph.of(4, [(0, 1), (0, 2), (1, 3), (2, 3)])
+  expect counts(diamond) == [4.0, 1.5, 1.5, 1.0]
+}
+
+test "a loop is counted as a whole, and passes all of that on" {
+  graph = Digraph.of(6, [(0, 1), (1, 2), (2, 0), (1, 3), (4, 4), (4, 2), (5, 4)])
+  expect counts(graph) == [4.0, 4.0, 4.0, 1.0, 5.0, 6.0]
 }
 
 test "nodes of equal worth have different weights" {

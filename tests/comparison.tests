@@ -12,11 +12,15 @@ test "the package matches its plain version on every shape of graph" {
   compare(600, edges, edges.size * each(0, 90) / 100, 600)
 }
 
-test "the package matches its plain version when many hubs of a batch are on one loop" {
-  // The second loop is shorter, so its nodes only become hubs after those of the first.
+test "the package matches its plain version on long loops" {
   var edges = List.filled_by(1800, node => (node, (node + 1) % 1800))
   edges += List.filled_by(400, at => (1800 + at, 1800 + (at + 1) % 400))
   compare(2200, edges, edges.size, 50)
+}
+
+test "the package matches its plain version on a grid that's large enough for a refused batch" {
+  edges = Shape.grid.edges(8000)
+  compare(8000, edges, edges.size, 50)
 }
 
 test "the package gives its plain version's paths through a node with many edges" {

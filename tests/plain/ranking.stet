@@ -1,5 +1,6 @@
 // Decides which nodes are preferred as hubs. Any weights give correct answers, but good ones give
 // much shorter labels.
+import graph { Graph }
 import ./digraph { Digraph, Node }
 import /src/walks { Links }
 
@@ -10,14 +11,21 @@ pub type Weight = Int where 0 <= it < weight_limit
 
 // A hub with a nodes behind it and b ahead connects a * b pairs with a + b entries, so that ratio
 // is its worth. The number of its edges is a poor guide, since a bottleneck may have only two.
-pub fn weights(graph: Digraph) -> List<Weight> {
-  claim result.size == graph.successors.size
+pub fn weights(digraph: Digraph) -> List<Weight> {
+  claim result.size == digraph.successors.size
 
-  ahead = shares_ahead(graph.successors, graph.predecessors)
-  behind = shares_ahead(graph.predecessors, graph.successors)
-  List.filled_by(graph.node_count(), node => {
-    weight(Node(node), ahead[node] * behind[node] / (ahead[node] + behind[node]))
-  })
+  downstream_first = components(digraph.successors)
+  ahead = counts_ahead(digraph.successors, digraph.predecessors, downstream_first)
+  behind = counts_ahead(digraph.predecessors, digraph.successors, downstream_first.reversed())
+
+  // A loop needs only one hub, so its first node has all of its worth.
+  var all = List.filled_by(digraph.node_count(), node => lone_weight(Node(node)))
+  for members in downstream_first {
+    node = members[0]
+    all[node] = weight(node, ahead[node] * behind[node] / (ahead[node] + behind[node]))
+  }
+
+  all
 }
 
 // The weight that `weights` gives a node that has no edges.
@@ -30,39 +38,27 @@ fn weight(node: Node, worth: F64) -> Weight {
   (exponent << 32) + scrambled(node)
 }
 
-// Estimates how many nodes lie ahead of each node, counting itself. A node's total is divided among
-// the nodes that link to it, so none is counted twice, and a node that can be bypassed gets less. A
-// link that closes a loop brings nothing.
-fn shares_ahead(links: Links, back_links: Links) -> List<F64> {
-  var totals = List.filled(links.size, 0.0)
-  for node in postorder(links) {
-    var total = 1.0
-    for next in links[node] { total += totals[next] / F64(back_links[next].size) }
-    totals[node] = total
+// Groups the nodes that all lead to each other. Each group comes after those that it links to.
+fn components(links: Links) -> List<List<Node>> {
+  found = Graph.of_u32_lists(links).strongly_connected_components()
+  List.filled_by(found.count, component => found.members(component).sorted())
+}
+
+// Estimates how many nodes lie ahead of each node, counting its own component. A component's total
+// is divided among the links to it, so none is counted twice, and one that can be bypassed gets
+// less.
+fn counts_ahead(links: Links, back_links: Links, in_order: [List<Node>]) -> List<F64> {
+  var totals = List.filled(links.size, 0.0), link_counts = List.filled(links.size, 0)
+  for members in in_order {
+    inside = Set.of(members)
+    ahead = members.flat_map(node => links[node].filter(next => not inside.has(next)))
+    link_count = members.sum(node => back_links[node].count(before => not inside.has(before)))
+    var total = F64(members.size)
+    for next in ahead { total += totals[next] / F64(link_counts[next]) }
+    for node in members { (totals[node], link_counts[node]) = (total, link_count) }
   }
 
   totals
-}
-
-// Lists every node after those that it links to, as far as loops allow.
-fn postorder(links: Links) -> List<Node> {
-  var order = List<Node>(), is_seen = List.filled(links.size, false)
-
-  // The nodes on the way down, each with the number of its links that have been followed.
-  var trail = List<(Node, Size)>()
-  for root in 0..links.size {
-    if not replace(edit is_seen[root], true) { trail.push((Node(root), 0)) }
-    while trail.pop() is some((node, followed)) {
-      if links[node].get(followed) is some(next) {
-        trail.push((node, followed + 1))
-        if not replace(edit is_seen[next], true) { trail.push((next, 0)) }
-      } else {
-        order.push(node)
-      }
-    }
-  }
-
-  order
 }
 
 // A fixed shuffle of the node numbers. If hubs were taken in order along a chain of n nodes, its
