@@ -78,8 +78,15 @@ pub fn Weights.worth_class(self, node: Node) -> Int { @exponents[node] }
 // changes a little at each step, so exact values would put its nodes in order.
 fn exponent(worth: F64) -> u16 { u16(worth.bits() >> 52) }
 
-// Estimates how many nodes lie ahead of each component, counting its own. A component's total is
-// divided among the links to it, so none is counted twice, and one that can be bypassed gets less.
+// What a node passes back along each link to it. Both are 0 until its component has been counted.
+type Passed { share: F64, least: F64 }
+
+// Estimates how many nodes lie ahead of each component, counting its own. It takes the geometric
+// mean of two counts, since each misses some bottlenecks.
+// - A component's total is divided among the links to it, so one that can be bypassed gets less.
+//   But each side input takes a part too, and after a few of them nothing is left.
+// - A component leads to at least as many nodes as any that it links to. That's never diluted, but
+//   is the same for a bottleneck as for each of the many nodes that feed it.
 fn counts_ahead(
   links: Links,
   back_links: Links,
@@ -87,23 +94,26 @@ fn counts_ahead(
   is_reversed: Bool,
 ) -> List<F64> {
   var counts = List.filled(components.count(), 0.0)
-
-  // A node's share is 0 until its component has been counted.
-  var shares = List.filled(links.node_count(), 0.0)
+  var passed = List.filled(links.node_count(), Passed { share: 0.0, least: 0.0 })
   for done in 0..components.count() {
     component = if is_reversed { components.count() - 1 - done } else { done }
     members = components.members(component)
-    var total = F64(members.size), link_count = 0
+    var total = F64(members.size), most = 0.0, link_count = 0
     for member in members {
       link_count += back_links.row(member).size
       for next in links.row(member) {
-        total += shares[next]
-        link_count -= Int(shares[next] == 0.0)  // A link within the component gets no share.
+        total += passed[next].share
+        most = max(most, passed[next].least)
+        link_count -= Int(passed[next].least == 0.0)  // A link within the component gets no share.
       }
     }
 
-    for member in members { shares[member] = total / F64(link_count) }
-    counts[component] = total
+    least = max(total, most + F64(members.size))
+    for member in members {
+      passed[member] = Passed { share: total / F64(link_count), least }
+    }
+
+    counts[component] = (total * least).sqrt()
   }
 
   counts

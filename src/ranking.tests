@@ -24,7 +24,13 @@ fn counts(graph: Digraph) -> List<F64> {
 
 test "a node's total is divided among the nodes that link to it" {
   diamond = Digraph.of(4, [(0, 1), (0, 2), (1, 3), (2, 3)])
-  expect counts(diamond) == [4.0, 1.5, 1.5, 1.0]
+  expect counts(diamond) == [4.0, (1.5 * 2.0).sqrt(), (1.5 * 2.0).sqrt(), 1.0]
+}
+
+test "a side input takes part of the total, but not of the least that lies ahead" {
+  // Node 0 has a total of 1 + 6 / 2, and leads to at least 1 + 6 nodes.
+  graph = Digraph.of(8, [(0, 2), (1, 2)] + List.filled_by(5, at => (2, 3 + at)))
+  expect counts(graph)[0] == (4.0 * 7.0).sqrt()
 }
 
 test "a loop is counted as a whole, and passes all of that on" {

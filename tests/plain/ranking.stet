@@ -44,21 +44,25 @@ fn components(links: Links) -> List<List<Node>> {
   List.filled_by(found.count, component => found.members(component).sorted())
 }
 
-// Estimates how many nodes lie ahead of each node, counting its own component. A component's total
-// is divided among the links to it, so none is counted twice, and one that can be bypassed gets
-// less.
+// Estimates how many nodes lie ahead of each node, counting its own component. That's the geometric
+// mean of a total, which a component divides among the links to it, and a least, which it doesn't.
 fn counts_ahead(links: Links, back_links: Links, in_order: [List<Node>]) -> List<F64> {
   var totals = List.filled(links.size, 0.0), link_counts = List.filled(links.size, 0)
+  var leasts = List.filled(links.size, 0.0)
   for members in in_order {
     inside = Set.of(members)
     ahead = members.flat_map(node => links[node].filter(next => not inside.has(next)))
     link_count = members.sum(node => back_links[node].count(before => not inside.has(before)))
     var total = F64(members.size)
     for next in ahead { total += totals[next] / F64(link_counts[next]) }
-    for node in members { (totals[node], link_counts[node]) = (total, link_count) }
+    var least = total
+    for next in ahead { least = max(least, leasts[next] + F64(members.size)) }
+    for node in members {
+      (totals[node], link_counts[node], leasts[node]) = (total, link_count, least)
+    }
   }
 
-  totals
+  List.filled_by(links.size, node => (totals[node] * leasts[node]).sqrt())
 }
 
 // A fixed shuffle of the node numbers. If hubs were taken in order along a chain of n nodes, its
