@@ -12,7 +12,10 @@ const lone_worth = 0.5  // That of a node with no edges.
 // A heavier node is preferred. No two nodes have the same weight.
 pub type Weight = Int where 0 <= it < weight_limit
 
-// The power of two of each node's worth. The rest of its weight comes from its number.
+type Exponent = u16 where it < 1 << 12
+
+// The power of two of each node's worth, after any promotion. The rest of its weight comes from its
+// number.
 pub type Weights { exponents: List<u16>, pub readonly all: ProofOnly<List<Weight>> }
   claim @all.size == @exponents.size <= max_nodes and are_different(@all)
   claim every node, exponent in @exponents { @all[node] == weight_of(exponent, Node(node)) }
@@ -52,7 +55,7 @@ pub fn Weights.of(graph: Digraph) -> Weights {
     worths[upstream_first.members(component)[0]] = a * b / (a + b)
   }
 
-  exponents = worths.map(worth => exponent(worth))
+  exponents = List.filled_by(graph.node_count(), node => exponent(Node(node), worths[node]))
   Weights { all: proof_only(weights_of(exponents)), exponents }
 }
 
@@ -61,7 +64,7 @@ pub fn Weights.add_node(edit self) {
   require @exponents.size < max_nodes
   claim @all.size == old @all.size + 1 and (old @all).is_prefix_of(@all)
 
-  @exponents.push(exponent(lone_worth))
+  @exponents.push(exponent(Node(@exponents.size), lone_worth))
   @all = proof_only(weights_of(@exponents))
 }
 
@@ -76,7 +79,12 @@ pub fn Weights.worth_class(self, node: Node) -> Int { @exponents[node] }
 
 // Only the worth's power of two counts, and the shuffle decides the rest. Along a chain, worth
 // changes a little at each step, so exact values would put its nodes in order.
-fn exponent(worth: F64) -> u16 { u16(worth.bits() >> 52) }
+fn exponent(node: Node, worth: F64) -> Exponent { u16(worth.bits() >> 52) + promotion(node) }
+
+// One node in 16 counts as worth at least twice as much, one in 64 four times, and so on. So where
+// a long run of nodes is undervalued, a few of them still come early and cut it up. Otherwise every
+// hub beside the run would be in the labels of all of it.
+fn promotion(node: Node) -> u16 { u16(max(30 - scrambled(node).bit_width(), 0) / 2) }
 
 // What a node passes back along each link to it. Both are 0 until its component has been counted.
 type Passed { share: F64, least: F64 }

@@ -38,6 +38,12 @@ test "a loop is counted as a whole, and passes all of that on" {
   expect counts(graph) == [4.0, 4.0, 4.0, 1.0, 5.0, 6.0]
 }
 
+test "about one node in 16 is promoted, and one in 64 further" {
+  promotions = List.filled_by(64_000, node => promotion(Node(node)))
+  expect 3800 < promotions.count(steps => steps >= 1) < 4200
+  expect 900 < promotions.count(steps => steps >= 2) < 1100
+}
+
 test "nodes of equal worth have different weights" {
   expect Set.of(weights(Digraph.of(10_000, []))).size == 10_000
 }

@@ -34,7 +34,13 @@ pub fn lone_weight(node: Node) -> Weight { weight(node, 0.5) }
 // Only the worth's power of two counts, and the shuffle decides the rest. Along a chain, worth
 // changes a little at each step, so exact values would put its nodes in order.
 fn weight(node: Node, worth: F64) -> Weight {
-  exponent = Int(worth.bits() >> 52)
+  var exponent = Int(worth.bits() >> 52)
+
+  // One node in 16 counts as worth at least twice as much, one in 64 four times, and so on.
+  for bits in 0..=28 by 2 {
+    if scrambled(node) < 1 << bits { exponent += 1 }
+  }
+
   (exponent << 32) + scrambled(node)
 }
 
