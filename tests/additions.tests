@@ -81,3 +81,15 @@ test "an edge with an unknown end is refused, and changes nothing" {
   expect index.add_edge(2, node) fails UnknownNode { node, node_count: 3 }
   expect all_labels(index) == before and index.edge_count() == 1
 }
+
+// This runs out of time if each edge costs as much as all those before it.
+test "one node can be given a great many edges, one at a time" {
+  is_source = each(true, false)
+  var index = Index.build(1, [])
+  for _ in 0..300_000 {
+    node = index.add_node()
+    expect if is_source { index.add_edge(0, node) } else { index.add_edge(node, 0) }
+  }
+
+  expect index.reaches(0, 300_000) == is_source and index.reaches(300_000, 0) != is_source
+}
