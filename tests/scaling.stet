@@ -1,6 +1,7 @@
-// Checks that the index grows about as fast as its graph does, on graphs that allow it. They have
-// to be large for that to show, so the program has to be built.
+// Checks that the size of the index, and the time to add its edges, grow about as fast as its graph
+// does, on graphs that allow it. They have to be large, so the program has to be built.
 import reachability { Index }
+import ../bench/workloads { Graph }
 import ./narrow { Layout }
 
 const seed_count = 200
@@ -13,10 +14,18 @@ table most_entries_per_node(layout: Layout) -> Int {
   :around_core => 20
 }
 
+// A series takes longer to add, as its labels are longer.
+table timed_seed_count(layout: Layout) -> Int {
+  :series      => 8
+  :around_core => 80
+}
+
 fn main() -> u8 {
   var failures = 0
   for layout in Layout.all {
     for seed in 0..seed_count { failures += Int(not has_short_labels(layout, seed)) }
+
+    for seed in 0..timed_seed_count(layout) { failures += Int(not grows_steadily(layout, seed)) }
   }
 
   u8(failures > 0)
@@ -31,4 +40,28 @@ fn has_short_labels(layout: Layout, seed: Int) -> Bool {
   }
 
   is_short
+}
+
+// One large graph takes up to three times as long to add as 32 small ones, or about 20 times if
+// each edge costs as much as those before it. A busy machine can slow any one run, so it gets
+// three.
+fn grows_steadily(layout: Layout, seed: Int) -> Bool {
+  (small, large) = (layout.graph(seed, 2000), layout.graph(seed, 32 * 2000))
+  for _ in 0..3 {
+    if time_to_add(large, times: 1) <= time_to_add(small, times: 32) * 8 { return true }
+  }
+
+  Console.print("{layout.name} {seed} gets much slower to add to as it grows")
+  false
+}
+
+fn time_to_add(graph: Graph, times: Int) -> Duration {
+  start = Clock.monotonic()
+  for _ in 0..times {
+    var index = Index.build(0, [])
+    for _ in 0..graph.node_count { _ = index.add_node() }
+    for (from, to) in graph.edges { index.add_edge(from, to) }
+  }
+
+  Clock.monotonic() - start
 }
