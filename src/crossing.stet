@@ -6,12 +6,12 @@
 // for each.
 import ./coverage { Label, accounts_for, extends, extends_twice, is_outweighed }
 import ./header { Code, Tags }
-import ./intersection { Finder, block_size }
+import ./intersection { Finder, block_size, share_other }
 import ./label_table { LabelTable }
 import ./links { Links, Node }
 import ./members {
-  Members, first_members, group_size, is_member, joined, lighter_than, list_members, only, overlap,
-  without,
+  Members, first_members, group_size, includes, is_member, joined, lighter_than, list_members, only,
+  overlap, without,
 }
 import ./ranked { Ranked }
 import ./ranking { Weights }
@@ -44,14 +44,17 @@ pub spec fn Side.fits(self, labels: LabelTable) -> Bool {
 }
 
 // A label that has the other hub can do without this one.
-spec fn Side.blocks(self, other: Node, hub: Node) -> Bool {
+spec fn Side.blocks(self, other: Node, hub: Node) -> Bool { @marks(other, hub, false) }
+
+// The same, but leaving out the hub's own label if that's too long to mark.
+spec fn Side.marks(self, other: Node, hub: Node, is_long: Bool) -> Bool {
   opaque
   @opposite.labels.size == @graph.weights.size
     and hub < @graph.weights.size
     and other < @graph.weights.size
     and @far_end < @graph.weights.size
     and (other == hub
-      or @opposite.labels[hub].has(other)
+      or (not is_long and @opposite.labels[hub].has(other))
       or (@opposite.labels[@far_end].has(other) and @graph.weights[other] > @graph.weights[hub]))
 }
 
@@ -69,6 +72,8 @@ pub type Crossing {
   blocked_by: List<Members>,
   // The hubs that block any.
   blockers: List<Node>,
+  // The members whose opposite labels are too long to mark, and are searched instead.
+  long: Members,
   // The nodes to visit, each with the members that got as far as the node before it.
   pending: List<(Node, Members)>,
   gained: List<Node>,
@@ -88,14 +93,16 @@ spec fn Crossing.is_blocker(self, other: Node, member: Int) -> Bool {
 
 spec fn Crossing.is_marked(self, side: Side, group: [Node]) -> Bool {
   group.size <= group_size and every at, hub in group {
-    every other: Node { @is_blocker(other, at) == side.blocks(other, hub) }
+    every other: Node {
+      @is_blocker(other, at) == side.marks(other, hub, has_bit(@long, at))
+    }
   }
 }
 
 pub fn Crossing.new() -> Crossing {
   claim result.is_clear()
 
-  Crossing { blocked_by: [], blockers: [], pending: [], gained: [] }
+  Crossing { blocked_by: [], blockers: [], long: 0, pending: [], gained: [] }
 }
 
 // Spreads some hubs of the near end's label, which are in increasing order. It gives up once the
@@ -177,12 +184,17 @@ simd fn Crossing.mark_blockers(
     }
   }
 
+  // A popular node can have most of the graph in its label, and gain an edge for each of those.
+  longest_marked = 64 * (labels.entry_count / side.links.node_count() + 4)
+  @long = 0
   var weights = [0; group_size]
   for at, hub in group {
     invariant every done in 0..at { weights[done] == side.graph.weights[group[done]] }
 
     weights[at] = side.weights.at(hub)
-    side.opposite.run(hub).prefetch()
+    run = side.opposite.run(hub)
+    run.prefetch()
+    if run.size > longest_marked { @long = joined(@long, only(at)) }
   }
 
   // Whatever is ahead of the edge comes between the members and the nodes that it leads to.
@@ -205,22 +217,23 @@ simd fn Crossing.mark_blockers(
       every node: Node {
         @is_blocker(node, at)
           == if at < done {
-            node != hub and side.blocks(node, hub)
+            node != hub and side.marks(node, hub, has_bit(@long, at))
           } else {
             ahead.has(node) and side.graph.weights[node] > side.graph.weights[hub]
           }
       }
     }
 
-    @mark(side.opposite.label(member), only(done))
+    if not includes(@long, done) { @mark(side.opposite.label(member), only(done)) }
     @unmark(member, only(done))
   }
 
-  members = @passing(labels.label(side.near_end), first_members(group.size))
+  members = @passing(side, group, labels.label(side.near_end), first_members(group.size))
   for done, member in group {
     invariant every at, hub in group {
       every node: Node {
-        @is_blocker(node, at) == (side.blocks(node, hub) and (node != hub or at < done))
+        @is_blocker(node, at)
+          == (side.marks(node, hub, has_bit(@long, at)) and (node != hub or at < done))
       }
     }
 
@@ -267,7 +280,50 @@ inline fn Crossing.unmark(edit self, hub: Node, members: Members) {
 }
 
 // Those of the members that nothing in the label blocks.
-inline fn Crossing.passing(self, label: [Node], members: Members) -> Members {
+inline fn Crossing.passing(
+  self,
+  side: Side,
+  group: [Node],
+  label: [Node],
+  members: Members,
+) -> Members {
+  proved require is_increasing(label) and group.size <= group_size
+  claim every at in 0..group_size {
+    has_bit(result, at)
+      == (has_bit(members, at)
+        and not (any other in label { @is_blocker(other, at) })
+        and not (at < group.size and has_bit(@long, at) and side.led_to(label, group[at])))
+  }
+
+  unmarked = @unmarked(label, members)
+  if not overlap(unmarked, @long) { return unmarked }
+
+  var passing = unmarked
+  for done, member in group {
+    invariant every at in 0..group_size {
+      has_bit(passing, at)
+        == (has_bit(unmarked, at)
+          and not (at < done and has_bit(@long, at) and side.led_to(label, group[at])))
+    }
+
+    if includes(unmarked, done)
+        and includes(@long, done)
+        and share_other(side.opposite.label(member), label, member) {
+      passing = without(passing, only(done))
+    }
+  }
+
+  passing
+}
+
+// The label has some other hub that this one led to already.
+spec fn Side.led_to(self, label: [Node], hub: Node) -> Bool {
+  hub < @opposite.labels.size
+    and any other in label { other != hub and @opposite.labels[hub].has(other) }
+}
+
+// Those of the members that no hub in the label is marked as blocking.
+inline fn Crossing.unmarked(self, label: [Node], members: Members) -> Members {
   proved require is_increasing(label)
   claim every at in 0..group_size {
     has_bit(result, at)
@@ -415,7 +471,7 @@ inline fn Crossing.visit(
 
   claim has_passed_on(old labels.labels, labels.labels, links, group, @pending)
 
-  passing = @passing(labels.label(node), arrived)
+  passing = @passing(side, group, labels.label(node), arrived)
   prove every at, hub in group {
     if has_bit(passing, at) {
       side.graph.allows(hub, node) and not labels.labels[node].has(hub)

@@ -59,6 +59,19 @@ pub inline fn intersect(left: Run, right: Run) -> Bool {
   }
 }
 
+// Whether two increasing lists have some node in common besides this one.
+pub simd fn share_other(left: [Node], right: [Node], node: Node) -> Bool {
+  claim if is_increasing(left) and is_increasing(right) {
+    result == any other in right { other != node and left.has(other) }
+  }
+
+  (short, long) = if left.size <= right.size { (left, right) } else { (right, left) }
+  if long.size <= block_size { return short.any(key => key != node and long.has(key)) }
+
+  finder = Finder.of(long)
+  short.any(key => key != node and finder.has(key))
+}
+
 // A bit for each node of the block at `at` that is the key.
 inline fn matches(nodes: [Node], at: Size, key: Node) -> u16 {
   require at + block_size <= nodes.size

@@ -18,6 +18,12 @@ test "two lists intersect just if they share a node, wherever it is" (seed: Int)
   for node in right { expect intersect_lists((left + [node]).sorted(), right) }
 }
 
+test "the node that's left out doesn't count as shared, in a short list or a long one" {
+  evens = List.filled_by(each(3, 100), at => Node(2 * at))
+  expect not share_other(evens, [1, 2, 3], 2) and not share_other([1, 2, 3], evens, 2)
+  expect share_other(evens, [2, 3, 4], 2) and share_other([2, 3, 4], evens, 2)
+}
+
 fn intersect_lists(left: [Node], right: [Node]) -> Bool {
   (left_items, right_items) = (padded(left, right), padded(right, left))
   intersect(

@@ -17,6 +17,13 @@ pub inline fn only(member: Size) -> Members {
   Members(1) << member
 }
 
+pub inline fn includes(members: Members, member: Size) -> Bool {
+  require member < group_size
+  claim result == has_bit(members, member)
+
+  (members >> member) & 1 == 1
+}
+
 pub inline fn first_members(count: Size) -> Members {
   require 0 < count <= group_size
   claim every at in 0..group_size { has_bit(result, at) == (at < count) }

@@ -23,6 +23,19 @@ test "the package matches its plain version on a grid that's large enough for a 
   compare(8000, edges, edges.size, 50)
 }
 
+test "the package matches its plain version when popular nodes with long labels gain edges" {
+  // Three nodes feed most of the others, and then gain more edges among those, and to each other.
+  var rng = random.new(each(0..4))
+  var edges = List.filled_by(4500, _ => (rng.below(3), rng.between(3, 2999)))
+  for _ in 0..1500 {
+    from = if rng.chance(0.5) { rng.below(3) } else { rng.below(3000) }
+    edges.push((from, if rng.chance(0.002) { rng.below(3) } else { rng.below(3000) }))
+  }
+
+  if each(false, true) { edges = edges.map(((from, to)) => (to, from)) }
+  compare(3000, edges, 4500, 50)
+}
+
 test "the package gives its plain version's paths through a node with many edges" {
   var rng = random.new(5), edges = Shape.lineage.edges(60)
   edges += List.filled_by(600, at => (0, 60 + at))
