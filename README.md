@@ -30,38 +30,40 @@ demo/main.stet is a longer example, which gives its nodes names.
 | `node_count()`, `edge_count()`, `entry_count()` | Report the size. An entry is one hub in one label, and takes 4 bytes. Each node takes about 150 more, and each edge 8. |
 | `hubs_reached_by(node)`, `hubs_reaching(node)` | Return a node's two labels. |
 
-A number that isn't a node fails with `UnknownNode`. A negative count of nodes, or one over 2^32, fails with `InvalidNodeCount`. Edges and nodes can't be removed.
+A number that isn't a node fails with `UnknownNode`. A negative count of nodes, or one over 2^32, fails with `InvalidNodeCount`. A count that doesn't fit in memory isn't refused, and stops the program. Edges and nodes can't be removed.
 
 ## Speed
-A build uses all cores, and everything else uses the caller's. The labels are the same on any number of cores. These times are from a machine with four.
+A build or a rebuild uses all cores, and everything else uses the caller's. The labels are the same on any number of cores. These times are from a machine with four.
 
 bench/load.stet builds each graph from 98% of its edges, asks about 10 million pairs (half random, half up to ten steps apart) and for 10,000 paths, and then adds the other edges and 1,000 nodes, with queries in between. To run it, use `stet build bench/load.stet -o tmp/load && tmp/load`.
 
 | Graph | Nodes | Entries a node | Build | Queries | Paths | Additions | In all | Peak memory |
 |-|-:|-:|-:|-:|-:|-:|-:|-:|
-| Warehouse | 1,000,000 | 12 | 0.69 s | 0.39 s | 14 ms | 0.40 s | 1.5 s | 380 MB |
-| Package catalog | 300,000 | 27 | 0.57 s | 0.35 s | 4 ms | 0.35 s | 1.3 s | 180 MB |
-| Pipeline runs | 100,000 | 82 | 0.35 s | 0.57 s | 20 ms | 0.38 s | 1.3 s | 120 MB |
+| Warehouse | 1,000,000 | 13 | 0.80 s | 0.41 s | 13 ms | 0.25 s | 1.5 s | 380 MB |
+| Package catalog | 300,000 | 28 | 0.75 s | 0.39 s | 4 ms | 0.40 s | 1.5 s | 190 MB |
+| Pipeline runs | 100,000 | 73 | 0.45 s | 0.57 s | 16 ms | 0.38 s | 1.4 s | 100 MB |
 
-The peak includes the list of edges, but not the benchmark's pairs. On one core, the builds take 1.3 to 2 s.
+The peak includes the list of edges, but not the benchmark's pairs. On one core, the builds take 1.9 to 2.7 s.
 
 bench/main.stet has other shapes, with a million nodes and one to three million edges. To run it, use `stet build bench/main.stet -o tmp/bench && tmp/bench 1000000`, which takes about two minutes and 1.7 GB.
 
 | Graph | Entries a node | Build | A random query | Adding each edge instead, on average |
 |-|-:|-:|-:|-:|
-| Random, with loops | 2 | 0.8 s | 37 ns | 3 µs |
-| Random, without loops | 7 | 0.5 s | 33 ns | 2 µs |
-| Tree | 6 | 0.3 s | 34 ns | 3 µs |
-| Hourglass | 19 | 0.3 s | 39 ns | 2 µs |
-| Chain | 32 | 0.7 s | 57 ns | 8 µs |
-| Lineage | 36 | 1.2 s | 95 ns | 6 µs |
-| Grid | 93 | 7.2 s | 120 ns | 29 µs |
+| Random, with loops | 2 | 0.9 s | 53 ns | 4 µs |
+| Random, without loops | 7 | 0.7 s | 48 ns | 3 µs |
+| Tree | 5 | 0.6 s | 53 ns | 3 µs |
+| Hourglass | 19 | 0.7 s | 60 ns | 4 µs |
+| Chain | 26 | 1.3 s | 67 ns | 8 µs |
+| Lineage | 34 | 3.4 s | 115 ns | 10 µs |
+| Grid | 84 | 9.6 s | 128 ns | 28 µs |
 
 So pass the edges that you already have to `build`. An `add_edge` that would take the labels past twice their size when last built rebuilds them, and that call takes about as long as a build. The build is made for large graphs, and takes about 5 µs for one of four nodes, and 0.4 ms for 400.
 
+One node's label can be long even when the average is short. A node that feeds a million others lists about half of them. Adding its edges one at a time takes 1 s if they go to higher and higher numbers, but up to 16 s in other orders, because the label is kept sorted. That time grows with the square of their number.
+
 Most queries are settled by a 64-byte sketch of each label, and the rest read the labels. Sketches can name about a million hubs, so in a larger graph more of the queries whose answer is yes take the slower way.
 
-The hubs are chosen by an estimate, so nothing guarantees that labels are short. A well-connected graph with no loops or bottlenecks can need hundreds of entries a node, or more.
+The hubs are chosen by an estimate, so nothing guarantees that labels are short. A well-connected graph with no loops or bottlenecks can need hundreds of entries a node, or more. The estimate can also miss a bottleneck of many steps that each have side edges, if what feeds it comes in pieces of thousands of nodes. One such graph of 200,000 nodes takes 78 entries a node. And ties are broken by a fixed shuffle, so someone who can choose how nodes are numbered or joined can make a chain of 20,000 take 5,000 entries a node.
 
 ## What's proved
 These are proved of the code that you call, with its sketches, vector search and parallel build. They hold for any graph, with or without loops, after any additions and rebuilds, for every call that returns.
@@ -83,7 +85,7 @@ The proofs take as given the claims of Stet's own libraries, and that a parallel
 - **That `build`, `rebuild`, `add_edge`, `add_node` and `path` finish without a panic.** The three panics that they spell out are proved never to be reached. But many of their indexes and sums are only checked at run time, so a slip there would panic, and not give a wrong answer. That goes for the sum in `entry_count` too.
 - The labels are the same on 1, 2, 3 and 8 cores (test/cores.sh), and the order of the edges given to `build` doesn't change them.
 - An addition brings no entry that the others imply, though it may make older ones redundant. It rebuilds the labels only if they would more than double.
-- Labels are short on the graphs of bench/main.stet, whether they're built at once or grown. Nothing is proved about how good the weights are, or how many queries the sketches settle.
+- Labels are short on the graphs of bench/main.stet, whether they're built at once or grown. They're also short on 400 random graphs that a few nodes cut apart, and additions to some of those don't slow down as they grow (test/scaling.sh). Nothing is proved about how good the weights are, or how many queries the sketches settle.
 
 The tests also compare the index with a plain search, on every graph of four nodes and on random larger ones, and test/many_hubs.sh does so on a graph that has more hubs than the sketches have tags. They check that it gives the very same labels, answers and paths as a slower, plain version in tests/plain, after a build, additions and a rebuild. test/compare.sh does that on all the graphs above at a smaller size, and slow/compare.sh on the first three at full size and on others of up to two million nodes.
 
@@ -95,7 +97,7 @@ Each packed structure keeps what it stands for as plain lists, in a proof-only f
 | Files | What they do |
 |-|-|
 | digraph, links | Store the edges. |
-| ranking | Weighs the hubs. |
+| ranking, components | Weigh the hubs, taking each loop as one node. |
 | labels, label_table, layout, header, intersection | Store the labels and their sketches, and answer queries. |
 | building, drafts, shards, deliveries, sketching | Build the labels in batches of hubs, and draw the sketches. |
 | searching, finds, marks, visit_set | Search from the hubs of a batch. |
