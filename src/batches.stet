@@ -234,7 +234,9 @@ pub proof fn is_own_hub(
   // shows.
   leads_to_itself(graph.links, node)
   graph.shared_hubs_outweigh(node, node)
-  graph.flipped().shared_hubs_outweigh(node, node)
+  graph.flipped().shared_hubs_outweigh(node, node)  // Upstream too.
+
+  // If it's outweighed, that's by a hub that it needs.
   if not graph.needs(node, node) { graph.outweighed_by_needed(node, node) }
 
   // The same, going the other way.

@@ -274,9 +274,6 @@ pub proof fn heaviest_both_ways(
   // And no other node has come to be.
   prove every other in 0..weights.size {
     if lies_between(back_links, to, other, from) { lies_between(links, from, other, to) }
-  } by {
-    leads_back(back_links, links, to, other)
-    leads_back(back_links, links, other, from)
   }
 }
 

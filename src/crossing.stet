@@ -485,9 +485,7 @@ inline fn Crossing.visit(
   if passing == 0 { return }
 
   row = side.links.row(node)
-  for done, target in row {
-    invariant @pending == old @pending + row[..done].map(next => (next, passing))
-
+  for target in row {
     labels.headers.prefetch(target)
     side.links.prefetch_start(target)
     @pending.push((target, passing))

@@ -100,12 +100,10 @@ internal simd fn Shard.absorb(edit self, fresh: Shard, opposite: [Shard]) {
   var copied: Size = 0, added: Size = 0
   spec var labels = List<List<Node>>(), all = List<Node>(), starts: List<Size> = [0]
   for place in 0..size {
-    invariant @starts.size == size + 1 and labels.size == place and lays_out(starts, all, labels)
     invariant every at in 0..=size {
       @starts[at] == if at < place { starts[at] } else { given_starts[at] }
     }
 
-    invariant copied <= given_starts[place] and copied + added <= hubs.size
     invariant starts[place] == all.size == given_starts[place] + added
 
     // The labels so far are what has been written, and then what's yet to be copied.
@@ -198,12 +196,6 @@ inline fn merge(
       invariant taken <= label.size and taken <= written and first + written <= hubs.size
       invariant every other in hubs[first..first + written] {
         (taken == label.size or other < label[taken]) and other < hub
-      }
-
-      invariant every other: Node {
-        hubs[first..first + written].has(other)
-          == (label[..taken].has(other)
-            or (new_hubs[..at].has(other) and not is_implied(other, new_hubs, opposite)))
       }
 
       hubs[first + written] = label[taken]

@@ -288,7 +288,7 @@ proof fn connects_only_within(
     }
 
     if is_link(links, before, b) and leads(links, to, before) {
-      leads_one_further(links, to, before, b)
+      leads_one_further(links, to, before, b)  // This way did take it.
     }
   }
 }

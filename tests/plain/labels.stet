@@ -128,9 +128,7 @@ pub fn Labels.cross_edge(edit self, graph: Digraph, from: Node, to: Node) {
   }
 
   // The same, going upstream.
-  prove every hub in ahead { leads(graph.predecessors, hub, from) } by {
-    leads_one_further(graph.predecessors, hub, to, from)
-  }
+  prove every hub in ahead { leads(graph.predecessors, hub, from) }
 
   hubs = @heaviest_first(behind + ahead)
   for at, hub in hubs {
