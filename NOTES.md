@@ -1,19 +1,23 @@
 # Notes
 
 ## Open questions about the spec
-- Does a node reach itself when it isn't on a loop? The spec doesn't say. Here it does, as it would in a plain search that starts there.
-- Do additions have to remove older entries that they make redundant? Here they don't. Those stay until the labels are next rebuilt.
-- How short do labels have to be, and can the graph come from someone hostile? The spec gives no bound. Here the hubs are chosen by an estimate and a fixed shuffle, which a graph that's made for the purpose can defeat, until it runs out of memory. The alternatives are a seed that the caller keeps secret, or a limit on entries at which a build fails.
-- Does adding millions of edges to one node, in any order, have to be quick? Here each one moves part of that node's sorted label. Avoiding that would mean that `hubs_reached_by` and `hubs_reaching` return a copy.
+None.
 
 ## What must always hold
-1. I'm told that one node leads to another exactly when a plain search of my edges finds a way, with or without loops, and after any additions.
-2. A path that I'm given starts and ends where I asked, uses only edges that I supplied, and is as short as any. I get one whenever there is one.
+1. I'm told that one node leads to another exactly when a plain search of my remaining edges finds a way, with or without loops, and after any mix of additions and removals.
+2. A path that I'm given starts and ends where I asked, uses only edges that I supplied and haven't removed, and is as short as any. I get one whenever there is one.
 3. An edge that creates no new reachability adds no label entries.
-4. The same input in the same order always gives me the same labels, on any number of cores.
-5. Freshly built labels have no entry that the others already imply.
-6. The size that the index reports is the size that it has.
-7. A node that doesn't exist is refused, and the index stays as it was.
+4. A call that removes edges but loses no reachability leaves every label as it was.
+5. The same calls in the same order always give me the same labels, on any number of cores.
+6. Freshly built labels have no entry that the others already imply. After a rebuild, they're those of a fresh build from the same nodes and the remaining edges.
+7. No label lists a hub that isn't connected to its node in that direction.
+8. The size that the index reports is the size that it has.
+9. A node that doesn't exist is refused, even in a list of edges, and the index stays as it was.
 
 ## Other rules
-- An addition rebuilds the labels if it would take them past twice their size when last built, where each node added since counts as two entries. An edge that creates no new reachability never does.
+- Every node reaches itself, whether or not it's on a loop.
+- Entries that additions or removals have made redundant may stay until the labels are next rebuilt.
+- An addition or a removal rebuilds the labels if it would take them past twice their size when last built, where each node added since counts as two entries. A removal may also rebuild them where that's quicker. A call that changes no reachability never does.
+- Graphs aren't hostile, and labels have no promised size.
+- Giving one node a million edges out of order may be slow.
+- A count of nodes that doesn't fit in memory may stop the program.
