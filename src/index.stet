@@ -123,6 +123,34 @@ pub fn Index.path(self, from: Int, to: Int) -> List<Int>? fails UnknownNode {
   paths.shortest(@graph, @labels, source, target)
 }
 
+// The nodes that this one has an edge to, in increasing order.
+pub fn Index.successors(self, node: Int) -> List<Int> fails UnknownNode {
+  claim succeeds == @has_node(node)
+  claim if succeeds {
+    every other: Int { result.has(other) == @has_edge(node, other) }
+  }
+
+  claim if succeeds {
+    every at in 1..result.size { result[at - 1] < result[at] }
+  }
+
+  @graph.successors.sorted_row(checked(node, @node_count()))
+}
+
+// The nodes that have an edge to this one, in increasing order.
+pub fn Index.predecessors(self, node: Int) -> List<Int> fails UnknownNode {
+  claim succeeds == @has_node(node)
+  claim if succeeds {
+    every other: Int { result.has(other) == @has_edge(other, node) }
+  }
+
+  claim if succeeds {
+    every at in 1..result.size { result[at - 1] < result[at] }
+  }
+
+  @graph.predecessors.sorted_row(checked(node, @node_count()))
+}
+
 // Adds a node that has no edges, and returns its number.
 pub fn Index.add_node(edit self) -> Int fails InvalidNodeCount uses nothing {
   claim succeeds == ((old self).node_count() < 1 << 32)

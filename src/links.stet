@@ -198,6 +198,13 @@ pub inline fn Links.row(self, node: Node) -> [Node] {
   if @starts[node] & 1 == 0 { @packed_row(node) } else { @grown_row(node) }
 }
 
+pub fn Links.sorted_row(self, node: Node) -> List<Int> {
+  claim every other: Int { result.has(other) == is_link(@rows, node, other) }
+  claim every at in 1..result.size { result[at - 1] < result[at] }
+
+  @row(node).map(other => Int(other)).sorted()
+}
+
 pub inline fn Links.prefetch_start(self, node: Node) { @starts.prefetch(node) }
 
 pub inline fn Links.prefetch_row(self, node: Node) { @targets.prefetch(@starts[node] >> 1) }
