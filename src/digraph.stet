@@ -1,7 +1,7 @@
 // A directed graph that can be followed both ways. Its nodes are numbered from 0.
 import parallel
-import ./links { Links, Node, max_nodes }
-import ./walks { adds_link, are_opposite, holds_exactly, is_link }
+import ./links { Link, Links, Node, max_nodes, turned_around }
+import ./walks { adds_link, are_opposite, holds_exactly, is_link, removes_links }
 
 pub type Digraph { pub readonly successors: Links, pub readonly predecessors: Links }
   claim are_opposite(@successors.rows, @predecessors.rows)
@@ -53,6 +53,37 @@ internal fn Digraph.add_edge(edit self, from: Node, to: Node) {
   if @has_edge(from, to) { return }
   @successors.push(from, to)
   @predecessors.push(to, from)
+}
+
+// It had all of these edges before, and now has just the others.
+pub spec fn Digraph.removes_edges(self, before: Digraph, gone: [Link]) -> Bool {
+  removes_links(before.successors.rows, @successors.rows, gone)
+    and every edge in gone { is_link(before.successors.rows, edge.0, edge.1) }
+}
+
+// Returns those of the edges that it had, without repeats.
+pub fn Digraph.remove_edges(edit self, edges: [Link]) -> List<Link> {
+  claim removes_links(old @successors.rows, @successors.rows, edges)
+  claim @removes_edges(old self, result)
+
+  var gone = edges.filter(((from, to)) => @has_edge(from, to))
+  gone.sort_by_int(edge => edge.1)
+  @predecessors.remove(turned_around(gone))
+  gone.sort_by_int(edge => edge.0)
+  gone.dedup()
+  @successors.remove(gone)
+  gone
+}
+
+// The edges into and out of a node. One to itself is listed twice.
+pub fn Digraph.edges_at(self, node: Node) -> List<Link> {
+  claim every a: Node {
+    every b: Node {
+      result.has((a, b)) == (is_link(@successors.rows, a, b) and (a == node or b == node))
+    }
+  }
+
+  @predecessors.row(node).map(from => (from, node)) + @successors.row(node).map(to => (node, to))
 }
 
 // This looks in the shorter row, so that adding a million edges to one node stays quick.

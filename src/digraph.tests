@@ -31,3 +31,12 @@ test "rows keep their order when enough have grown for them to be packed again" 
 
   expect rows(graph.successors).all(row => row == [50, 70, 60]) and graph.edge_count() == 300
 }
+
+test "removed edges go from both directions, and the others keep their order" {
+  var graph = Digraph.of(4, [(0, 2), (0, 3), (1, 2), (2, 2)])
+  graph.add_edge(0, 1)
+  expect graph.remove_edges([(2, 2), (0, 2), (3, 0), (2, 2)]) == [(0, 2), (2, 2)]
+  expect rows(graph.successors) == [[3, 1], [2], [], []]
+  expect rows(graph.predecessors) == [[], [0], [1], [0]]
+  expect graph.edge_count() == 3
+}

@@ -1,6 +1,6 @@
 // The package's calls, and their claims.
 import ./digraph { Digraph }
-import ./links { Node, max_nodes }
+import ./links { Link, Node, max_nodes }
 import ./labels { Labels }
 import ./paths
 import ./walks { is_increasing, is_link }
@@ -21,6 +21,10 @@ InvalidNodeCount is Shown {
   }
 }
 
+// What came of removing an edge. There was no such edge, or it's gone and every node reaches what
+// it did, or it's gone and some reachability went with it.
+pub type Removal = absent | still_connected | cut
+
 // Whatever makes or changes one says `uses nothing`, so its labels depend only on the input.
 pub type Index { graph: Digraph, labels: Labels }
   claim @labels.describe(@graph)
@@ -36,6 +40,13 @@ pub spec fn Index.has_edge(self, from: Int, to: Int) -> Bool {
 // Whether a plain search of the edges finds a way. It doesn't look at the labels.
 pub spec fn Index.leads(self, from: Int, to: Int) -> Bool {
   walks.leads(@graph.successors.rows, from, to)
+}
+
+// Every node leads to just those that it does in the other index.
+pub spec fn Index.leads_as(self, other: Index) -> Bool {
+  every a: Int {
+    every b: Int { @leads(a, b) == other.leads(a, b) }
+  }
 }
 
 // The nodes run from one to the other, and each step is an edge.
@@ -242,8 +253,88 @@ pub fn Index.add_edge(edit self, from: Int, to: Int) -> ignorable Bool fails Unk
   true
 }
 
-// Chooses the hubs afresh, and drops any entries that additions have made redundant. No answer
-// changes.
+// Removes an edge, however many times it was supplied. Unless that's a cut, the labels stay as they
+// were.
+pub fn Index.remove_edge(edit self, from: Int, to: Int) -> ignorable Removal fails UnknownNode
+    uses nothing {
+  claim succeeds == (@has_node(from) and @has_node(to))
+  claim if fails or not (old self).has_edge(from, to) { identical(self, old self) }
+  claim @node_count() == (old self).node_count()
+  claim every a: Int {
+    every b: Int {
+      @has_edge(a, b) == ((old self).has_edge(a, b) and not (a == from and b == to))
+    }
+  }
+
+  claim if succeeds { (result == :absent) == not (old self).has_edge(from, to) }
+  claim if succeeds { (result == :cut) == not @leads_as(old self) }
+  claim if succeeds and result != :absent { (result == :still_connected) == @leads(from, to) }
+  claim if @leads_as(old self) { identical(@labels, old @labels) }
+
+  (source, target) = checked_ends(from, to, @node_count())
+  if not @graph.has_edge(source, target) { return :absent }
+  if @remove([(source, target)]) { :cut } else { :still_connected }
+}
+
+// Removes those of the edges that it has, and returns how many went. If no reachability goes with
+// them, the labels stay as they were.
+pub fn Index.remove_edges(edit self, edges: [(Int, Int)]) -> ignorable Int fails UnknownNode
+    uses nothing {
+  claim succeeds == every edge in edges { @has_node(edge.0) and @has_node(edge.1) }
+  claim if fails { identical(self, old self) }
+  claim @node_count() == (old self).node_count()
+  claim if succeeds {
+    every a: Int {
+      every b: Int {
+        @has_edge(a, b) == ((old self).has_edge(a, b) and not edges.has((a, b)))
+      }
+    }
+  }
+
+  claim if succeeds { result == (old self).edge_count() - @edge_count() }
+  claim if @leads_as(old self) { identical(@labels, old @labels) }
+
+  for (from, to) in edges { _ = checked_ends(from, to, @node_count()) }
+
+  count_before = @edge_count()
+  @remove(edges.map(((from, to)) => (Node(from), Node(to))))
+  count_before - @edge_count()
+}
+
+// Removes every edge into or out of a node, and returns how many went. The node stays.
+pub fn Index.disconnect(edit self, node: Int) -> ignorable Int fails UnknownNode uses nothing {
+  claim succeeds == @has_node(node)
+  claim if fails { identical(self, old self) }
+  claim @node_count() == (old self).node_count()
+  claim every a: Int {
+    every b: Int {
+      @has_edge(a, b) == ((old self).has_edge(a, b) and a != node and b != node)
+    }
+  }
+
+  claim if succeeds { result == (old self).edge_count() - @edge_count() }
+  claim if @leads_as(old self) { identical(@labels, old @labels) }
+
+  count_before = @edge_count()
+  @remove(@graph.edges_at(checked(node, @node_count())))
+  count_before - @edge_count()
+}
+
+// Returns whether any reachability went with the edges.
+fn Index.remove(edit self, edges: [Link]) -> ignorable Bool {
+  claim walks.removes_links(old @graph.successors.rows, @graph.successors.rows, edges)
+  claim result == not @leads_as(old self)
+  claim result or identical(@labels, old @labels)
+  claim if result {
+    any edge in edges { not @leads(edge.0, edge.1) }
+  }
+
+  gone = @graph.remove_edges(edges)
+  @labels.lose_edges(proof_only(old @graph), @graph, gone)
+}
+
+// Chooses the hubs afresh, and drops any entries that additions or removals have made redundant. No
+// answer changes.
 pub fn Index.rebuild(edit self) uses nothing {
   claim identical(@graph, old @graph) and @labels.imply_no_entry()
 

@@ -9,7 +9,7 @@ import ./growth
 import ./header { Bit, Code, Slot, Tags, bit_count, share_bit, share_tag, slot_count }
 import ./intersection { intersect, share_node }
 import ./label_table { LabelTable }
-import ./links { Node }
+import ./links { Link, Node }
 import ./ranked { Ranked, downstream_of, has_no_implied_entry }
 import ./ranking { Weights }
 import ./walks { leads, leads_back, leads_through }
@@ -306,4 +306,22 @@ pub proof fn Labels.allow_shortcut(self, before: Digraph, graph: Digraph, from: 
   leads_back(was.links, was.back_links, from, to)
   growth.takes_shortcut(@incoming, was, now, @codes, @tags, from, to)
   growth.takes_shortcut(@outgoing, was.flipped(), now.flipped(), @codes, @tags, to, from)
+}
+
+// Catches up with edges that have just been removed from the graph, and returns whether any
+// reachability went with them.
+internal fn Labels.lose_edges(
+  edit self,
+  before: ProofOnly<Digraph>,
+  graph: Digraph,
+  gone: [Link],
+) -> Bool {
+  proved require @describe(before) and graph.removes_edges(before, gone)
+  claim @describe(graph) and (result or identical(self, old self))
+  claim result == any edge in gone { not leads(graph.successors.rows, edge.0, edge.1) }
+
+  fresh = Labels.of(graph)
+  if gone.all(((from, to)) => fresh.share_hub(from, to)) { return false }
+  self = fresh
+  true
 }

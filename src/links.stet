@@ -3,19 +3,32 @@
 import sorted/numbers
 import ./buckets { Buckets, Tally, is_ascending, lays_out }
 import ./impossible { impossible }
-import ./walks { adds_link, has_no_repeats, is_distinct, is_increasing, is_link, stays_inside }
+import ./walks {
+  adds_link, has_no_repeats, is_distinct, is_increasing, is_link, removes_links, stays_inside,
+}
 
 // Nodes are stored in 32 bits, which halves the memory of the edges and the labels.
 pub type Node = u32
 pub const max_nodes = 1 << 32
 
+// From one node to another.
+pub type Link = (Node, Node)
+
+pub fn turned_around(links: [Link]) -> List<Link> {
+  claim every a: Node {
+    every b: Node { result.has((a, b)) == links.has((b, a)) }
+  }
+
+  links.map(((from, to)) => (to, from))
+}
+
 pub type Links {
-  // Twice the place in `targets` where each row starts, plus one if the row is now in `grown`. The
-  // last is where the rows end.
+  // Twice the place in `targets` where each row starts, plus one if the row is now in `changed`.
+  // The last is where the rows end.
   starts: List<Size>,
   targets: List<Node>,
-  // The whole of each row that has been added to since they were packed.
-  grown: Map<Node, List<Node>> = Map(),
+  // The whole of each row that has changed since they were packed.
+  changed: Map<Node, List<Node>> = Map(),
   pub readonly count: Size,
   // The rows as plain lists, for claims.
   pub readonly rows: ProofOnly<List<List<Node>>>,
@@ -27,7 +40,7 @@ pub type Links {
     if @starts[node] % 2 == 0 {
       is_packed(@starts, @targets, node, row)
     } else {
-      @grown.get(Node(node)) is some(whole) and whole == row
+      @changed.get(Node(node)) is some(whole) and whole == row
     }
   }
 
@@ -195,7 +208,7 @@ pub fn Links.node_count(self) -> Size {
 pub inline fn Links.row(self, node: Node) -> [Node] {
   claim node < @rows.size and result == @rows[node]
 
-  if @starts[node] & 1 == 0 { @packed_row(node) } else { @grown_row(node) }
+  if @starts[node] & 1 == 0 { @packed_row(node) } else { @changed_row(node) }
 }
 
 pub fn Links.sorted_row(self, node: Node) -> List<Int> {
@@ -213,10 +226,10 @@ inline fn Links.packed_row(self, node: Node) -> [Node] {
   @targets[@starts[node] >> 1..@starts[Int(node) + 1] >> 1]
 }
 
-fn Links.grown_row(self, node: Node) -> [Node] {
+fn Links.changed_row(self, node: Node) -> [Node] {
   proved require node < @rows.size and @starts[node] % 2 == 1
 
-  @grown.get(node) else impossible()
+  @changed.get(node) else impossible()
 }
 
 internal fn Links.add_node(edit self) {
@@ -231,18 +244,64 @@ internal fn Links.push(edit self, from: Node, to: Node) {
   proved require from < @rows.size and to < @rows.size and not is_link(@rows, from, to)
   claim @rows == (old @rows).with_item_at(from, (old @rows)[from] + [to])
 
-  if @starts[from] & 1 == 0 {
-    @grown[from] = copy @packed_row(from)
-    @starts[from] += 1
-  }
-
-  @grown.get_or_insert(from, []).push(to)
+  @unpack(from)
+  @changed.get_or_insert(from, []).push(to)
   @count += 1
   @rows = proof_only(@rows.with_item_at(from, @rows[from] + [to]))
+  @pack_if_due()
+}
 
-  // A grown row is slower to read, and costs about as much as 16 packed nodes. The number of rows
+// Links from one node should be next to each other, so that its row is only read once.
+internal fn Links.remove(edit self, links: [Link]) {
+  proved require every link in links { link.0 < @rows.size }
+  claim removes_links(old @rows, @rows, links)
+
+  var targets = List<Node>()
+  for at, (from, to) in links {
+    targets.push(to)
+    if at + 1 < links.size and links[at + 1].0 == from { continue }
+    sort(edit targets)
+    @remove_from_row(from, targets)
+    targets.clear()
+  }
+}
+
+fn Links.remove_from_row(edit self, from: Node, targets: [Node]) {
+  proved require from < @rows.size and is_in_order(targets)
+  claim @rows == (old @rows).with_item_at(from, (old @rows)[from].filter(to => not targets.has(to)))
+
+  @unpack(from)
+  edit row = @changed.get_or_insert(from, [])
+  size = row.size
+  row.retain(to => not is_among(to, targets))
+  @count -= size - row.size
+  @rows = proof_only(@rows.with_item_at(from, row))
+  @pack_if_due()
+}
+
+inline fn is_among(node: Node, nodes: [Node]) -> Bool {
+  claim if is_in_order(nodes) { result == nodes.has(node) }
+
+  nodes.get(nodes.partition_point(other => other < node)) == node
+}
+
+// Gives a row a list of its own, so that its size can change.
+inline fn Links.unpack(edit self, node: Node) {
+  proved require node < @rows.size
+  claim @rows == old @rows and @starts[node] % 2 == 1
+
+  if @starts[node] & 1 == 0 {
+    @changed[node] = copy @packed_row(node)
+    @starts[node] += 1
+  }
+}
+
+inline fn Links.pack_if_due(edit self) {
+  claim @rows == old @rows
+
+  // A changed row is slower to read, and costs about as much as 16 packed nodes. The number of rows
   // decides, so that one long row isn't packed again after each addition.
-  if 16 * @grown.size > @starts.size + @targets.size + 256 { @pack() }
+  if 16 * @changed.size > @starts.size + @targets.size + 256 { @pack() }
 }
 
 fn Links.pack(edit self) {

@@ -56,6 +56,15 @@ pub spec fn adds_link(before: Links, after: Links, from: Int, to: Int) -> Bool {
   }
 }
 
+// The later links are the earlier ones, without these.
+pub spec fn removes_links(before: Links, after: Links, gone: [(u32, u32)]) -> Bool {
+  after.size == before.size and every a: u32 {
+    every b: u32 {
+      is_link(after, a, b) == (is_link(before, a, b) and not gone.has((a, b)))
+    }
+  }
+}
+
 // With no repeats, the sizes of the rows add up to the number of pairs that are linked.
 pub proof fn counts_pairs(links: Links) {
   require stays_inside(links), has_no_repeats(links)
