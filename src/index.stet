@@ -1,4 +1,5 @@
 // The package's calls, and their claims.
+import ./budget { Budget }
 import ./digraph { Digraph }
 import ./links { Link, Node, max_nodes }
 import ./labels { Labels }
@@ -330,7 +331,8 @@ fn Index.remove(edit self, edges: [Link]) -> ignorable Bool {
   }
 
   gone = @graph.remove_edges(edges)
-  @labels.lose_edges(proof_only(old @graph), @graph, gone)
+  budget = Budget.for_index(@graph.node_count(), @graph.edge_count(), @labels.entry_count())
+  @labels.lose_edges(proof_only(old @graph), @graph, gone, budget)
 }
 
 // Chooses the hubs afresh, and drops any entries that additions or removals have made redundant. No

@@ -1,6 +1,7 @@
 // Pruned landmark labeling. Each node has two labels: some hubs that it reaches, and some that
 // reach it. Of all the nodes that lie between two nodes, the heaviest is in both their labels, so
 // one leads to the other exactly when they share a hub.
+import ./budget { Budget }
 import ./building { Built }
 import ./coverage { hub_is_shared }
 import ./crossing { Crossing, Side }
@@ -10,6 +11,7 @@ import ./header { Bit, Code, Slot, Tags, bit_count, share_bit, share_tag, slot_c
 import ./intersection { intersect, share_node }
 import ./label_table { LabelTable }
 import ./links { Link, Node }
+import ./paths
 import ./ranked { Ranked, downstream_of, has_no_implied_entry }
 import ./ranking { Weights }
 import ./walks { leads, leads_back, leads_through }
@@ -73,6 +75,16 @@ pub spec fn Labels.connect(self, from: Node, to: Node) -> Bool {
   (left, right) = (@outgoing.headers[from], @incoming.headers[to])
   share_tag(left, right)
     or (share_bit(left, right) and share_node(@outgoing.labels[from], @incoming.labels[to]))
+}
+
+// It answers yes whenever one node leads to the other.
+pub spec fn Labels.miss_nothing(self, graph: Digraph) -> Bool {
+  links = graph.successors.rows
+  every from: Node {
+    every to: Node {
+      if from < links.size and to < links.size and leads(links, from, to) { @connect(from, to) }
+    }
+  }
 }
 
 // It answers yes exactly when one node leads to the other.
@@ -309,19 +321,48 @@ pub proof fn Labels.allow_shortcut(self, before: Digraph, graph: Digraph, from: 
 }
 
 // Catches up with edges that have just been removed from the graph, and returns whether any
-// reachability went with them.
+// reachability went with them. Once the budget is spent, it turns to a build.
 internal fn Labels.lose_edges(
   edit self,
   before: ProofOnly<Digraph>,
   graph: Digraph,
   gone: [Link],
+  take budget: Budget,
 ) -> Bool {
   proved require @describe(before) and graph.removes_edges(before, gone)
   claim @describe(graph) and (result or identical(self, old self))
   claim result == any edge in gone { not leads(graph.successors.rows, edge.0, edge.1) }
 
+  if @cuts_among(gone, graph, edit budget) is some(cuts) {
+    if cuts.is_empty() { return false }
+  }
+
+  // The searches may not have finished, and labels that are still right have to stay.
   fresh = Labels.of(graph)
   if gone.all(((from, to)) => fresh.share_hub(from, to)) { return false }
   self = fresh
   true
+}
+
+// The removed edges that there's no way around, or none if the budget runs out.
+fn Labels.cuts_among(self, gone: [Link], graph: Digraph, edit budget: Budget) -> List<Link>? {
+  spec links = graph.successors.rows
+
+  proved require @miss_nothing(graph)
+  proved require every edge in gone { edge.0 < links.size and edge.1 < links.size }
+  claim if result is some(cuts) {
+    every edge: Link {
+      cuts.has(edge) == (gone.has(edge) and not leads(links, edge.0, edge.1))
+    }
+  }
+
+  // Starting the searches is paid for first, so that a long list goes straight to a build.
+  budget.spend(visits: 32 * gone.size)
+  var cuts = List<Link>()
+  for (from, to) in gone {
+    if budget.is_spent() { return none }
+    if not paths.has_way(graph, self, from, to, edit budget) { cuts.push((from, to)) }
+  }
+
+  cuts
 }

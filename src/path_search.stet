@@ -16,12 +16,12 @@ pub data Heading {
   is_downstream: Bool,
 }
 
-// The labels know which nodes lead to the goal.
+// The labels know of every node that leads to the goal. If they haven't caught up with a removal,
+// they may name others too.
 pub spec fn Heading.is_valid(self) -> Bool {
   @start < @links.rows.size and @goal < @links.rows.size and every node: Node {
-    if node < @links.rows.size {
-      leads(@links.rows, node, @goal)
-        == if @is_downstream { @labels.connect(node, @goal) } else { @labels.connect(@goal, node) }
+    if node < @links.rows.size and leads(@links.rows, node, @goal) {
+      if @is_downstream { @labels.connect(node, @goal) } else { @labels.connect(@goal, node) }
     }
   }
 }

@@ -1,4 +1,5 @@
 // Finds a shortest path by searching breadth first from both ends.
+import ./budget { Budget }
 import ./digraph { Digraph }
 import ./path_search { Heading, Region, Search }
 import ./impossible { impossible }
@@ -33,6 +34,45 @@ internal fn shortest(graph: Digraph, labels: Labels, from: Node, to: Node) -> Li
     return [from, middle, to]
   }
 
+  some(search(graph, labels, from, to).path else impossible())
+}
+
+// Whether there's still a way from one node to another. The labels may be those of a graph that had
+// more edges.
+internal fn has_way(
+  graph: Digraph,
+  labels: Labels,
+  from: Node,
+  to: Node,
+  edit budget: Budget,
+) -> Bool {
+  spec links = graph.successors.rows
+
+  proved require labels.miss_nothing(graph) and from < links.size and to < links.size
+  claim result == leads(links, from, to)
+
+  if from == to { return true }
+  outcome = search(graph, labels, from, to)
+  budget.spend(visits: 4 * outcome.link_count)  // Each takes a query and some lookups.
+  outcome.path is not none
+}
+
+// A shortest path, if there's any, and how many links the search had to follow.
+type Outcome { path: List<Int>?, link_count: Size }
+
+spec fn Outcome.is_right(self, links: walks.Links, from: Node, to: Node) -> Bool {
+  match @path {
+    some(path) => is_path(links, path, from, to) and none_is_shorter(links, from, to, path.size)
+    none => not leads(links, from, to)
+  }
+}
+
+fn search(graph: Digraph, labels: Labels, from: Node, to: Node) -> Outcome {
+  spec links = graph.successors.rows
+
+  proved require labels.miss_nothing(graph) and from < links.size and to < links.size and from != to
+  claim result.is_right(links, from, to)
+
   down = Heading { links: graph.successors, labels, start: from, goal: to, is_downstream: true }
   up = Heading { links: graph.predecessors, labels, start: to, goal: from, is_downstream: false }
   prove every node: Node {
@@ -43,47 +83,56 @@ internal fn shortest(graph: Digraph, labels: Labels, from: Node, to: Node) -> Li
     walks.leads_both_ways(links, up.links.rows, from, node)  // The same, for the other end.
   }
 
-  proof leads_to_itself(links, from)
-  proof leads_to_itself(links, to)
   search_between(down, up)
 }
 
-// They're the two ends of a way, seen from each other.
+// They're the two ends, seen from each other.
 spec fn face_each_other(down: Heading, up: Heading) -> Bool {
   down.is_valid()
     and up.is_valid()
     and walks.are_opposite(down.links.rows, up.links.rows)
     and down.start == up.goal
     and down.goal == up.start
-    and down.is_between(down.start)
-    and down.is_between(down.goal)
     and every node: Node { down.is_between(node) == up.is_between(node) }
 }
 
-fn search_between(down: Heading, up: Heading) -> List<Int> {
+fn search_between(down: Heading, up: Heading) -> Outcome {
   proved require face_each_other(down, up) and down.start != down.goal
-  claim is_path(down.links.rows, result, down.start, down.goal)
-  claim none_is_shorter(down.links.rows, down.start, down.goal, result.size)
+  claim result.is_right(down.links.rows, down.start, down.goal)
 
   var forward = Search.from(down), backward = Search.from(up), region = Region.unknown()
+  var link_count: Size = 0
   loop {
     invariant forward.is_level(down) and backward.is_level(up) and forward.avoids(backward)
 
-    proof forward.goes_on(down)
-    proof backward.goes_on(up)
-    if forward.frontier.is_empty() or backward.frontier.is_empty() { impossible() }
+    proof if leads(down.links.rows, down.start, down.goal) {
+      leads_to_itself(down.links.rows, down.start)
+      leads_to_itself(down.links.rows, down.goal)
+      prove down.is_between(down.start) and down.is_between(down.goal)
+      forward.goes_on(down)
+      backward.goes_on(up)
+    }
+
+    if forward.frontier.is_empty() or backward.frontier.is_empty() {
+      return Outcome { path: none, link_count }
+    }
 
     proof are_far_apart(forward, backward, down, up)
     meeting = if forward.frontier.size <= backward.frontier.size {
-      region.explore(up, forward.link_count(down.links))
+      count = forward.link_count(down.links)
+      link_count += count
+      region.explore(up, count)
       forward.advance(down, backward, region)
     } else {
-      region.explore(down, backward.link_count(up.links))
+      count = backward.link_count(up.links)
+      link_count += count
+      region.explore(down, count)
       backward.advance(up, forward, region)
     }
 
     if meeting is some(middle) {
-      return joined(forward.way_back(middle, down), backward.way_back(middle, up), down, up)
+      path = joined(forward.way_back(middle, down), backward.way_back(middle, up), down, up)
+      return Outcome { path, link_count }
     }
   }
 }
