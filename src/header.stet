@@ -92,6 +92,22 @@ pub inline fn Header.show_all(edit self, hubs: [Node], codes: [Code]) {
   for hub in reverse hubs { @show(codes[hub]) }
 }
 
+// Shows these hubs and no others. One whose tag was showing keeps its slot, as that was chosen with
+// care. A sketch from a build can have tags of hubs that aren't in its label, and those go too.
+pub inline fn Header.redraw(edit self, hubs: [Node], codes: [Code]) {
+  claim @shows_more(Header {}, hubs, codes) and @start == old @start and @size == old @size
+
+  shown = @tags
+  self = Header { start: @start, size: @size }
+  for done, hub in hubs {
+    invariant @shows_more(Header {}, hubs[..done], codes)
+
+    code = codes[hub]
+    @show(code)
+    if shown[code.slot] == code.tag { @tags[code.slot] = code.tag }
+  }
+}
+
 // The sketch has lost no bit, and has gained those of these hubs, and no tags but theirs.
 pub spec fn Header.shows_more(self, before: Header, hubs: [Node], codes: [Code]) -> Bool {
   @covers(hubs, codes)

@@ -7,6 +7,7 @@ import ./coverage { is_complete }
 import ./header { Code, Header, Tags, are_true }
 import ./intersection { Run, block_size, first_lanes, leading_count }
 import ./links { Node, max_nodes }
+import ./node_set { NodeSet }
 import ./ranked { Ranked }
 import ./shards { Shard, all_fit, label_of, shard_size }
 import ./walks { is_increasing }
@@ -158,6 +159,61 @@ pub proof fn LabelTable.stays_true(
   require @has_gained(before, node, new_hubs, codes),
     every hub in new_hubs { graph.allows(hub, node) }
   claim @is_true(graph, codes, tags)
+}
+
+// Takes any of these hubs out of the node's label, and draws its sketch from those that are left.
+internal fn LabelTable.remove(edit self, node: Node, unwanted: NodeSet, codes: [Code]) {
+  proved require node < @labels.size
+  claim @has_lost(old self, node, unwanted.nodes, codes)
+
+  (start, size) = (@headers[node].start, @headers[node].size)
+  new_size = keep_others(edit @hubs[start..start + size], unwanted)
+  @headers[node].redraw(@hubs[start..start + new_size], codes)
+  @headers[node].size = new_size
+  @entry_count -= size - new_size
+  @unused_count += if start < @packed_size {
+    size - new_size
+  } else {
+    room_for(size) - room_for(new_size)
+  }
+
+  @labels = proof_only(@labels.with_item_at(node, @hubs[start..start + new_size]))
+}
+
+// One label has none of these hubs, its sketch shows just the rest, and no other has changed.
+pub spec fn LabelTable.has_lost(
+  self,
+  before: LabelTable,
+  node: Node,
+  unwanted: [Node],
+  codes: [Code],
+) -> Bool {
+  node < @labels.size == before.labels.size
+    and (every hub: Node {
+      @labels[node].has(hub) == (before.labels[node].has(hub) and not unwanted.has(hub))
+    })
+    and @headers[node].shows_more(Header {}, @labels[node], codes)
+    and every other, header in @headers {
+      other == node or (@labels[other] == before.labels[other] and header == before.headers[other])
+    }
+}
+
+// Moves the hubs that are wanted to the front of a label, and returns how many there are.
+inline fn keep_others(edit label: [Node], unwanted: NodeSet) -> Size {
+  proved require is_increasing(label)
+  claim result <= label.size and is_increasing(label[..result])
+  claim every hub: Node {
+    label[..result].has(hub) == ((old label).has(hub) and not unwanted.nodes.has(hub))
+  }
+
+  var kept: Size = 0
+  for at in 0..label.size {
+    hub = label[at]
+    label[kept] = hub
+    kept += Int(not unwanted.has(hub))
+  }
+
+  kept
 }
 
 // Merges new hubs into a label, which is the first `size` of the items.
