@@ -331,8 +331,8 @@ fn Index.remove(edit self, edges: [Link]) -> ignorable Bool {
   }
 
   gone = @graph.remove_edges(edges)
-  budget = Budget.for_index(@graph.node_count(), @graph.edge_count(), @labels.entry_count())
-  @labels.lose_edges(proof_only(old @graph), @graph, gone, budget)
+  var budget = Budget.for_index(@graph.node_count(), @graph.edge_count(), @labels.entry_count())
+  @labels.lose_edges(proof_only(old @graph), @graph, gone, edit budget)
 }
 
 // Chooses the hubs afresh, and drops any entries that additions or removals have made redundant. No

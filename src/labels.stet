@@ -1,6 +1,7 @@
 // Pruned landmark labeling. Each node has two labels: some hubs that it reaches, and some that
 // reach it. Of all the nodes that lie between two nodes, the heaviest is in both their labels, so
 // one leads to the other exactly when they share a hub.
+import ./affected { Affected }
 import ./budget { Budget }
 import ./building { Built }
 import ./coverage { hub_is_shared }
@@ -10,7 +11,8 @@ import ./growth
 import ./header { Bit, Code, Slot, Tags, bit_count, share_bit, share_tag, slot_count }
 import ./intersection { intersect, share_node }
 import ./label_table { LabelTable }
-import ./links { Link, Node }
+import ./links { Link, Node, turned_around }
+import ./mending
 import ./paths
 import ./ranked { Ranked, downstream_of, has_no_implied_entry }
 import ./ranking { Weights }
@@ -327,7 +329,7 @@ internal fn Labels.lose_edges(
   before: ProofOnly<Digraph>,
   graph: Digraph,
   gone: [Link],
-  take budget: Budget,
+  edit budget: Budget,
 ) -> Bool {
   proved require @describe(before) and graph.removes_edges(before, gone)
   claim @describe(graph) and (result or identical(self, old self))
@@ -335,9 +337,14 @@ internal fn Labels.lose_edges(
 
   if @cuts_among(gone, graph, edit budget) is some(cuts) {
     if cuts.is_empty() { return false }
+    if not @mend(graph, cuts, edit budget) or @entry_count() > 2 * @built_count {
+      self = Labels.of(graph)
+    }
+
+    return true
   }
 
-  // The searches may not have finished, and labels that are still right have to stay.
+  // Fresh labels settle all the edges at once, but if nothing was lost the old ones have to stay.
   fresh = Labels.of(graph)
   if gone.all(((from, to)) => fresh.share_hub(from, to)) { return false }
   self = fresh
@@ -365,4 +372,50 @@ fn Labels.cuts_among(self, gone: [Link], graph: Digraph, edit budget: Budget) ->
   }
 
   cuts
+}
+
+// Returns false if the budget runs out, and then the labels have to be rebuilt.
+fn Labels.mend(edit self, graph: Digraph, cuts: [Link], edit budget: Budget) -> Bool {
+  back_cuts = turned_around(cuts)
+  Affected { behind, ahead } = Affected.of(
+    affected.Side {
+      links: graph.successors,
+      back_links: graph.predecessors,
+      labels: @incoming,
+      opposite: @outgoing,
+      weights: @weights,
+      cuts,
+    },
+    affected.Side {
+      links: graph.predecessors,
+      back_links: graph.successors,
+      labels: @outgoing,
+      opposite: @incoming,
+      weights: @weights,
+      cuts: back_cuts,
+    },
+    edit budget,
+  ) else return false
+
+  mending.mend(
+    edit @incoming,
+    edit @outgoing,
+    mending.Side {
+      links: graph.successors,
+      back_links: graph.predecessors,
+      weights: @weights,
+      codes: @codes,
+      hubs: behind,
+      nodes: ahead,
+    },
+    mending.Side {
+      links: graph.predecessors,
+      back_links: graph.successors,
+      weights: @weights,
+      codes: @codes,
+      hubs: ahead,
+      nodes: behind,
+    },
+    edit budget,
+  )
 }

@@ -31,6 +31,16 @@ test "a rebuild leaves no implied entry, and changes no answer" (seed: Int) {
   expect index.entry_count() == all_labels(index).counted()
 }
 
+// That isn't promised, but it's what keeps the labels short.
+test "removals from a fresh build leave no implied entry" (seed: Int) {
+  graph = sample(seed)
+  var index = Index.build(graph.node_count, graph.edges)
+  for (from, to) in graph.edges {
+    index.remove_edge(from, to)
+    expect_no_implied_entry(all_labels(index))
+  }
+}
+
 test "a node's labels are in order, and list hubs that it reaches or that reach it" (seed: Int) {
   graph = sample(seed)
   labels = all_labels(Index.build(graph.node_count, graph.edges))
