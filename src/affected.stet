@@ -4,6 +4,7 @@
 // Two connected nodes rely on the heaviest hub between them. A cut strands a hub if that may no
 // longer get across it, and a pair can only be affected if both of its labels have such a hub.
 import ./budget { Budget }
+import ./holders
 import ./intersection { intersect }
 import ./label_table { LabelTable }
 import ./links { Link, Links, Node }
@@ -71,19 +72,5 @@ fn Side.affected_nodes(
   stranded: NodeSet,
   edit budget: Budget,
 ) -> NodeSet? {
-  var found = NodeSet.of(@cuts.map(cut => cut.1) + hubs_beyond, @links.node_count())
-  var done = 0
-  while done < found.nodes.size {
-    for next in @links.row(found.nodes[done]) {
-      if found.has(next) { continue }
-      label = @labels.label(next)
-      budget.spend(visits: 1, entries: label.size)
-      if budget.is_spent() { return none }
-      if label.any(hub => stranded.has(hub)) { found.add(next) }
-    }
-
-    done += 1
-  }
-
-  found
+  holders.search(@links, @labels, @cuts.map(cut => cut.1) + hubs_beyond, stranded, edit budget)
 }

@@ -11,6 +11,8 @@ pub fn Budget.for_index(node_count: Size, edge_count: Size, entry_count: Size) -
   Budget { steps: 6 * entry_count + steps_per_visit * (node_count + edge_count + 256) }
 }
 
+pub fn Budget.for_visits(count: Size) -> Budget { Budget { steps: steps_per_visit * count } }
+
 pub inline fn Budget.spend(edit self, visits: Size, entries: Size = 0) {
   @steps -= steps_per_visit * visits + entries
 }

@@ -83,7 +83,7 @@ pub fn Digraph.edges_at(self, node: Node) -> List<Link> {
     }
   }
 
-  @predecessors.row(node).map(from => (from, node)) + @successors.row(node).map(to => (node, to))
+  turned_around(@predecessors.all_from([node])) + @successors.all_from([node])
 }
 
 // This looks in the shorter row, so that adding a million edges to one node stays quick.

@@ -218,6 +218,22 @@ pub fn Links.sorted_row(self, node: Node) -> List<Int> {
   @row(node).map(other => Int(other)).sorted()
 }
 
+// Every link from any of these nodes.
+pub fn Links.all_from(self, nodes: [Node]) -> List<Link> {
+  claim every a: Node {
+    every b: Node {
+      result.has((a, b)) == (nodes.has(a) and is_link(@rows, a, b))
+    }
+  }
+
+  var links = List<Link>()
+  for from in nodes {
+    for to in @row(from) { links.push((from, to)) }
+  }
+
+  links
+}
+
 pub inline fn Links.prefetch_start(self, node: Node) { @starts.prefetch(node) }
 
 pub inline fn Links.prefetch_row(self, node: Node) { @targets.prefetch(@starts[node] >> 1) }

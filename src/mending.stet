@@ -2,9 +2,10 @@
 // hubs again from the labels that still have them.
 import ./budget { Budget }
 import ./header { Code }
+import ./holders
 import ./intersection { share_other }
 import ./label_table { LabelTable }
-import ./links { Links, Node }
+import ./links { Link, Links, Node, turned_around }
 import ./node_set { NodeSet }
 import ./ranking { Weights }
 
@@ -56,24 +57,36 @@ fn Side.drop_entries(self, edit labels: LabelTable, edit budget: Budget) {
 
 // Offers each node itself, and the hubs that are one link before it. The heaviest come last.
 fn Side.first_offers(self, labels: LabelTable, edit budget: Budget) -> List<Offer>? {
-  var offers = List<Offer>()
-  for node in @nodes.nodes {
-    if @hubs.has(node) { offers.push(Offer { hub: node, node }) }
-    for source in @back_links.row(node) {
-      label = labels.label(source)
-      budget.spend(visits: 1, entries: label.size)
-      if budget.is_spent() { return none }
-      for hub in label {
-        if @hubs.has(hub) {
-          offers.push(Offer { hub, node })
-          budget.spend(visits: 1)
-        }
+  var offers = @nodes.nodes.filter(node => @hubs.has(node)).map(node => Offer { hub: node, node })
+  for (source, node) in @ways_in(labels, edit budget) {
+    label = labels.label(source)
+    budget.spend(visits: 1, entries: label.size)
+    if budget.is_spent() { return none }
+    for hub in label {
+      if @hubs.has(hub) {
+        offers.push(Offer { hub, node })
+        budget.spend(visits: 1)
       }
     }
   }
 
   offers.sort_by_int(offer => @weights.at(offer.hub))
   offers
+}
+
+// The links that may bring one of the hubs to one of the nodes. A popular node has thousands of
+// links, of which few do, so it first tries to find them for less from the hubs' end.
+fn Side.ways_in(self, labels: LabelTable, edit budget: Budget) -> List<Link> {
+  trial_visits = @nodes.nodes.sum(node => @back_links.row(node).size) / 4
+  budget.spend(trial_visits)
+
+  var trial = Budget.for_visits(trial_visits)
+  if holders.search(@links, labels, @hubs.nodes + @nodes.nodes, @hubs, edit trial)
+      is some(sources) {
+    return @links.all_from(sources.nodes).filter(link => @nodes.has(link.1))
+  }
+
+  turned_around(@back_links.all_from(@nodes.nodes))
 }
 
 inline fn Side.last_weight(self, offers: [Offer]) -> Int {
