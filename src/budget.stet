@@ -8,7 +8,7 @@ const steps_per_visit = 24
 
 // Somewhat less work than it takes to build an index of this size.
 pub fn Budget.for_index(node_count: Size, edge_count: Size, entry_count: Size) -> Budget {
-  Budget { steps: 6 * entry_count + steps_per_visit * (node_count + edge_count + 256) }
+  Budget { steps: 5 * entry_count + steps_per_visit * ((node_count + edge_count) / 2 + 512) }
 }
 
 pub fn Budget.for_visits(count: Size) -> Budget { Budget { steps: steps_per_visit * count } }

@@ -1,5 +1,6 @@
 // A breadth-first search from one end of a path. The labels keep it to the nodes that lie between
 // the two ends.
+import ./budget { Budget }
 import ./impossible { impossible }
 import ./labels { Labels }
 import ./links { Links, Node }
@@ -120,8 +121,25 @@ pub fn Region.unknown() -> Region {
   Region { nodes: Set(), filter: [], threshold: 256 }
 }
 
+// Gets ready for a search to go one link further, and charges for that.
+internal fn Region.prepare(
+  edit self,
+  search: Search,
+  heading: Heading,
+  opposite: Heading,
+  edit budget: Budget,
+) {
+  proved require opposite.is_valid() and @is_for(opposite)
+  claim @is_for(opposite)
+
+  link_count = search.link_count(heading.links)
+  @explore(opposite, link_count)
+  query_count = if @nodes.is_empty() { link_count } else { 0 }
+  budget.spend(visits: 4 * search.frontier.size + 2 * query_count, entries: link_count)
+}
+
 // Tries to list the nodes from one end, for less than it would cost to follow `link_count` links.
-internal fn Region.explore(edit self, heading: Heading, link_count: Size) {
+fn Region.explore(edit self, heading: Heading, link_count: Size) {
   proved require heading.is_valid() and @is_for(heading)
   claim @is_for(heading)
 
@@ -244,7 +262,7 @@ pub fn Search.from(heading: Heading) -> Search {
   }
 }
 
-pub fn Search.link_count(self, links: Links) -> Size { @frontier.sum(node => links.row(node).size) }
+fn Search.link_count(self, links: Links) -> Size { @frontier.sum(node => links.row(node).size) }
 
 // Goes one link further from every node of the frontier. It stops at the first node that the other
 // search has found too, and returns that.

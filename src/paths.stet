@@ -2,7 +2,6 @@
 import ./budget { Budget }
 import ./digraph { Digraph }
 import ./path_search { Heading, Region, Search }
-import ./impossible { impossible }
 import ./labels { Labels }
 import ./links { Node }
 import ./walks {
@@ -34,7 +33,8 @@ internal fn shortest(graph: Digraph, labels: Labels, from: Node, to: Node) -> Li
     return [from, middle, to]
   }
 
-  some(search(graph, labels, from, to).path else impossible())
+  var unheeded = Budget.for_visits(0)
+  search(graph, labels, from, to, edit unheeded)
 }
 
 // Whether there's still a way from one node to another. The labels may be those of a graph that had
@@ -51,27 +51,23 @@ internal fn has_way(
   proved require labels.miss_nothing(graph) and from < links.size and to < links.size
   claim result == leads(links, from, to)
 
-  if from == to { return true }
-  outcome = search(graph, labels, from, to)
-  budget.spend(visits: 4 * outcome.link_count)  // Each takes a query and some lookups.
-  outcome.path is not none
+  from == to or search(graph, labels, from, to, edit budget) is not none
 }
 
-// A shortest path, if there's any, and how many links the search had to follow.
-type Outcome { path: List<Int>?, link_count: Size }
-
-spec fn Outcome.is_right(self, links: walks.Links, from: Node, to: Node) -> Bool {
-  match @path {
+// It's a shortest path, or there's none.
+spec fn is_best(links: walks.Links, found: List<Int>?, from: Node, to: Node) -> Bool {
+  match found {
     some(path) => is_path(links, path, from, to) and none_is_shorter(links, from, to, path.size)
     none => not leads(links, from, to)
   }
 }
 
-fn search(graph: Digraph, labels: Labels, from: Node, to: Node) -> Outcome {
+// It charges the budget for its work, but finishes even if that's spent.
+fn search(graph: Digraph, labels: Labels, from: Node, to: Node, edit budget: Budget) -> List<Int>? {
   spec links = graph.successors.rows
 
   proved require labels.miss_nothing(graph) and from < links.size and to < links.size and from != to
-  claim result.is_right(links, from, to)
+  claim is_best(links, result, from, to)
 
   down = Heading { links: graph.successors, labels, start: from, goal: to, is_downstream: true }
   up = Heading { links: graph.predecessors, labels, start: to, goal: from, is_downstream: false }
@@ -83,7 +79,7 @@ fn search(graph: Digraph, labels: Labels, from: Node, to: Node) -> Outcome {
     walks.leads_both_ways(links, up.links.rows, from, node)  // The same, for the other end.
   }
 
-  search_between(down, up)
+  search_between(down, up, edit budget)
 }
 
 // They're the two ends, seen from each other.
@@ -96,12 +92,11 @@ spec fn face_each_other(down: Heading, up: Heading) -> Bool {
     and every node: Node { down.is_between(node) == up.is_between(node) }
 }
 
-fn search_between(down: Heading, up: Heading) -> Outcome {
+fn search_between(down: Heading, up: Heading, edit budget: Budget) -> List<Int>? {
   proved require face_each_other(down, up) and down.start != down.goal
-  claim result.is_right(down.links.rows, down.start, down.goal)
+  claim is_best(down.links.rows, result, down.start, down.goal)
 
   var forward = Search.from(down), backward = Search.from(up), region = Region.unknown()
-  var link_count: Size = 0
   loop {
     invariant forward.is_level(down) and backward.is_level(up) and forward.avoids(backward)
 
@@ -113,26 +108,19 @@ fn search_between(down: Heading, up: Heading) -> Outcome {
       backward.goes_on(up)
     }
 
-    if forward.frontier.is_empty() or backward.frontier.is_empty() {
-      return Outcome { path: none, link_count }
-    }
+    if forward.frontier.is_empty() or backward.frontier.is_empty() { return none }
 
     proof are_far_apart(forward, backward, down, up)
     meeting = if forward.frontier.size <= backward.frontier.size {
-      count = forward.link_count(down.links)
-      link_count += count
-      region.explore(up, count)
+      region.prepare(forward, down, up, edit budget)
       forward.advance(down, backward, region)
     } else {
-      count = backward.link_count(up.links)
-      link_count += count
-      region.explore(down, count)
+      region.prepare(backward, up, down, edit budget)
       backward.advance(up, forward, region)
     }
 
     if meeting is some(middle) {
-      path = joined(forward.way_back(middle, down), backward.way_back(middle, up), down, up)
-      return Outcome { path, link_count }
+      return joined(forward.way_back(middle, down), backward.way_back(middle, up), down, up)
     }
   }
 }

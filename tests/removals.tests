@@ -82,3 +82,17 @@ test "a ring can be cut twice, and rebuilt" {
   remaining = ring.filter(((from, to)) => from != 499 and from != 0 and to != 0)
   expect remaining.size == 997 and all_labels(index) == all_labels(Index.build(1000, remaining))
 }
+
+// A rebuild would drop the entries that became redundant as a separate loop was closed.
+test "one of a popular node's many edges goes without a rebuild" {
+  is_source = each(true, false)
+  edges = List.filled_by(20_000, at => if is_source { (0, at + 1) } else { (at + 1, 0) })
+  var index = Index.build(20_100, edges)
+  for node in 20_001..20_100 { index.add_edge(node, 20_001 + (node - 20_000) % 99) }
+  loop_labels = copy all_labels(index).outgoing[20_001..]
+
+  for (from, to) in edges[..20] { expect index.remove_edge(from, to) == :cut }
+  expect all_labels(index).outgoing[20_001..] == loop_labels
+  index.rebuild()
+  expect all_labels(index).outgoing[20_001..] != loop_labels
+}
