@@ -8,7 +8,8 @@ pub data Difference { what: Text }
 type Twins { fast: Index, slow: plain.Index, edges: List<(Int, Int)>, rng: random.Rng }
 
 // Builds both from the first `built_count` edges, adds the rest and some nodes, and rebuilds them.
-// After each stage, it compares every label and `pair_count` pairs of each kind.
+// After each stage, it compares every label and `pair_count` pairs of each kind. Then it goes on to
+// removals.
 pub fn compare(node_count: Int, edges: [(Int, Int)], built_count: Int, pair_count: Int) {
   var twins = Twins {
     fast: Index.build(node_count, edges[..built_count]),
@@ -27,6 +28,37 @@ pub fn compare(node_count: Int, edges: [(Int, Int)], built_count: Int, pair_coun
   twins.fast.rebuild()
   twins.slow.rebuild()
   twins.compare_all(pair_count)
+  twins.compare_removals(pair_count)
+}
+
+// Removes edges in each of the three ways, adds some of them back, and rebuilds. Until then, the
+// labels may differ.
+fn Twins.compare_removals(edit self, pair_count: Int) {
+  singles = @rng.sample(@edges, min(@edges.size / 4, 100))
+  listed = @rng.sample(@edges, min(@edges.size / 8, 20))
+  node = @rng.below(@slow.node_count())
+  gone = Set.of(singles + listed + @edges.filter(((from, to)) => from == node or to == node))
+  @edges.retain(edge => not gone.has(edge))
+
+  var count = @fast.disconnect(node)
+  count += @fast.remove_edges(listed)
+  for (from, to) in singles { count += Int(@fast.remove_edge(from, to) != :absent) }
+  if count != @slow.remove_edges(gone.keys()) or @fast.edge_count() != @slow.edge_count() {
+    fail Difference { what: "how many edges went" }
+  }
+
+  @compare_answers(pair_count)
+  for (from, to) in singles[..singles.size / 2] {
+    @edges.push((from, to))
+    if @fast.add_edge(from, to) != @slow.add_edge(from, to) {
+      fail Difference { what: "adding {from} -> {to} back" }
+    }
+  }
+
+  @compare_answers(pair_count)
+  @fast.rebuild()
+  @slow.rebuild()
+  @compare_labels()
 }
 
 fn Twins.add_edge(edit self, from: Int, to: Int) {
@@ -47,6 +79,11 @@ fn Twins.add_node(edit self) {
 }
 
 fn Twins.compare_all(edit self, pair_count: Int) {
+  @compare_labels()
+  @compare_answers(pair_count)
+}
+
+fn Twins.compare_labels(self) {
   node_count = @slow.node_count()
   if (@fast.node_count(), @fast.edge_count(), @fast.entry_count())
       != (node_count, @slow.edge_count(), @slow.entry_count()) {
@@ -59,7 +96,10 @@ fn Twins.compare_all(edit self, pair_count: Int) {
       fail Difference { what: "the labels of {node}" }
     }
   }
+}
 
+fn Twins.compare_answers(edit self, pair_count: Int) {
+  node_count = @slow.node_count()
   var successors = List.filled(node_count, List<Int>()), predecessors = copy successors
   for (from, to) in @edges {
     successors[from].push(to)

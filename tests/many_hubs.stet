@@ -32,6 +32,10 @@ fn main() {
   }
 
   compare(index, edges)
+
+  gone = Set.of(rng.sample(edges, 20_000))
+  for (from, to) in gone { index.remove_edge(from, to) }
+  compare(index, edges.filter(edge => not gone.has(edge)))
   Console.print("The answers are right, with {hub_count} hubs for {tag_count} tags.")
 }
 

@@ -1,5 +1,5 @@
-// Prints a digest of the labels of several graphs, after a build and after additions. The graphs
-// are large enough for a build to divide its work, so the program has to be built.
+// Prints a digest of the labels of several graphs, after a build, additions and removals. The
+// graphs are large enough for a build to divide its work, so the program has to be built.
 import codec
 import random
 import reachability { Index }
@@ -23,6 +23,12 @@ fn print_digests(name: Str, take graph: Graph) {
 
   for (from, to) in graph.edges[built_count..] { index.add_edge(from, to) }
   Console.print("{name}, grown: {digest(index)}")
+
+  // Some of these mend the labels, and others turn to a build.
+  index.remove_edges(graph.edges[built_count..])
+  index.disconnect(graph.edges[0].0)
+  for (from, to) in graph.edges[..30] { index.remove_edge(from, to) }
+  Console.print("{name}, cut: {digest(index)}")
 }
 
 fn digest(index: Index) -> Text {

@@ -1,5 +1,7 @@
 // A directed graph that can be followed both ways. Its nodes are numbered from 0.
-import /src/walks { Links, adds_link, are_opposite, holds_exactly, is_link, stays_inside }
+import /src/walks {
+  Links, adds_link, are_opposite, holds_exactly, is_link, removes_links, stays_inside,
+}
 
 // Nodes are stored in 32 bits, which halves the memory of the edges and the labels.
 pub type Node = u32
@@ -94,6 +96,16 @@ pub fn Digraph.add_edge(edit self, from: Node, to: Node) {
   @successors[from].push(to)
   @predecessors[to].push(from)
   @edge_count += 1
+}
+
+pub fn Digraph.remove_edge(edit self, from: Node, to: Node) {
+  proved require from < @successors.size and to < @successors.size
+  claim removes_links(old @successors, @successors, [(from, to)])
+
+  if not @has_edge(from, to) { return }
+  @successors[from].retain(node => node != to)
+  @predecessors[to].retain(node => node != from)
+  @edge_count -= 1
 }
 
 // This looks in the shorter list, so that adding a million edges to one node stays quick.

@@ -158,6 +158,17 @@ pub fn Index.add_edge(edit self, from: Int, to: Int) -> ignorable Bool fails Unk
   true
 }
 
+// Removes those of the edges that it has, and returns how many went. Unlike the package, it always
+// rebuilds, so their labels are only the same again after the package's next rebuild.
+pub fn Index.remove_edges(edit self, edges: [(Int, Int)]) -> Int fails UnknownNode uses nothing {
+  for (from, to) in edges { _ = checked_ends(from, to, @node_count()) }
+
+  count_before = @edge_count()
+  for (from, to) in edges { @graph.remove_edge(Node(from), Node(to)) }
+  @labels = Labels.of(@graph)
+  count_before - @edge_count()
+}
+
 // Chooses the hubs afresh, and drops any entries that additions have made redundant. No answer
 // changes.
 pub fn Index.rebuild(edit self) uses nothing {
