@@ -43,3 +43,27 @@ pub fn reaches_after_rebuild(take index: Index, a: Int, b: Int) -> Bool {
   index.rebuild()
   index.reaches(a, b)
 }
+
+// A removal never makes something downstream that wasn't.
+pub fn reaches_after_removing(take index: Index, a: Int, b: Int, edges: [(Int, Int)]) -> Bool {
+  claim if succeeds and result { (old index).reaches(a, b) }
+
+  index.remove_edges(edges)
+  index.reaches(a, b)
+}
+
+// If any answer changes, the caller is told of a cut.
+pub fn changes_unannounced(take index: Index, a: Int, b: Int, from: Int, to: Int) -> Bool {
+  claim if succeeds { not result }
+
+  was_reached = index.reaches(a, b)
+  index.remove_edge(from, to) != :cut and index.reaches(a, b) != was_reached
+}
+
+// A retired node is never reported upstream or downstream of another.
+pub fn is_tied_after_disconnecting(take index: Index, node: Int, other: Int) -> Bool {
+  claim if succeeds { result == (other == node) }
+
+  index.disconnect(node)
+  index.reaches(node, other) or index.reaches(other, node)
+}

@@ -10,4 +10,7 @@ test "the laws hold on random graphs" (seed: Int, ends: (u8, u8, u8, u8)) {
   expect entries_added(index, from, to) == 0 or not index.reaches(from, to)
   expect not is_newly_reached(index, a, b, from, to) or index.reaches(a, from)
   expect reaches_after_rebuild(index, a, b) == index.reaches(a, b)
+  expect not reaches_after_removing(index, a, b, graph.edges.first_items(5)) or index.reaches(a, b)
+  expect is_tied_after_disconnecting(index, a, b) == (a == b)
+  for (start, end) in graph.edges { expect not changes_unannounced(index, a, b, start, end) }
 }

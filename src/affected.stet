@@ -4,12 +4,15 @@
 // Two connected nodes rely on the heaviest hub between them. A cut strands a hub if that may no
 // longer get across it, and a pair can only be affected if both of its labels have such a hub.
 import ./budget { Budget }
+import ./coverage { hub_is_shared, is_accounted_for, is_complete }
 import ./holders
-import ./intersection { intersect }
+import ./intersection { intersect, share_node }
 import ./label_table { LabelTable }
 import ./links { Link, Links, Node }
+import ./loss { Loss }
 import ./node_set { NodeSet }
 import ./ranking { Weights }
+import ./walks { is_link, leads }
 
 // One direction. The links are those that remain, and the labels are still as they were.
 pub data Side {
@@ -19,6 +22,20 @@ pub data Side {
   opposite: read LabelTable,
   weights: read Weights,
   cuts: [Link],
+  loss: ProofOnly<Loss>,
+}
+
+pub spec fn Side.is_valid(self) -> Bool {
+  was = @loss.was
+  @loss.is_valid()
+    and @links.rows == @loss.now.links
+    and @back_links.rows == @loss.now.back_links
+    and @weights.all == was.weights
+    and @cuts == @loss.cuts
+    and was.allows_all(@labels.labels)
+    and was.flipped().allows_all(@opposite.labels)
+    and is_complete(@labels.labels, was.links, was.weights)
+    and is_complete(@opposite.labels, was.back_links, was.weights)
 }
 
 // Only a pair that goes from a node behind the cuts to one ahead of them is affected.
@@ -26,13 +43,26 @@ pub data Affected { behind: NodeSet, ahead: NodeSet }
 
 // Returns none if the budget runs out.
 internal fn Affected.of(down: Side, up: Side, edit budget: Budget) -> Affected? {
+  proved require down.is_valid() and up.is_valid() and down.loss.mirrors(up.loss)
+  claim if result is some(found) {
+    down.loss.affects_only(found.behind.nodes, found.ahead.nodes)
+      and up.loss.affects_only(found.ahead.nodes, found.behind.nodes)
+  }
+
   hubs_behind = try down.stranded_hubs(edit budget)
   hubs_ahead = try up.stranded_hubs(edit budget)
   stranded = NodeSet.of(hubs_behind + hubs_ahead, down.links.node_count())
-  Affected {
-    behind: try up.affected_nodes(hubs_behind, stranded, edit budget),
-    ahead: try down.affected_nodes(hubs_ahead, stranded, edit budget),
+  prove every hub: Node {
+    stranded.nodes.has(hub) == (hubs_behind.has(hub) or hubs_ahead.has(hub))
   }
+
+  behind = try up.affected_nodes(hubs_behind, stranded, edit budget)
+  ahead = try down.affected_nodes(hubs_ahead, stranded, edit budget)
+  prove down.loss.are_ahead(ahead.nodes, hubs_behind, hubs_ahead)
+  prove up.loss.are_ahead(behind.nodes, hubs_ahead, hubs_behind)
+  proof down.loss.spares_the_rest(up.loss, behind.nodes, ahead.nodes, hubs_behind, hubs_ahead)
+  proof up.loss.spares_the_rest(down.loss, ahead.nodes, behind.nodes, hubs_ahead, hubs_behind)
+  Affected { behind, ahead }
 }
 
 // Only this many of a node's links are tried as another way in. Missing one just makes more work.
@@ -41,27 +71,86 @@ const sources_tried = 16
 // The hubs that got to the near end of a cut, and aren't known to get to its far end some other
 // way.
 simd fn Side.stranded_hubs(self, edit budget: Budget) -> List<Node>? {
-  var stranded = List<Node>()
-  for (near_end, far_end) in @cuts {
-    if budget.is_spent() { return none }
+  proved require @is_valid()
+  claim if result is some(hubs) { @loss.are_stranded(hubs) }
 
-    // A source that's on a loop with the far end may have relied on the cut itself.
-    sources = @back_links.row(far_end)
-      .first_items(sources_tried)
-      .filter(source => not @led(far_end, source))
-    label = @labels.label(near_end)
-    budget.spend(visits: label.size * (1 + sources.size))
-    stranded += label.filter(hub => {
-      @weights.at(hub) > @weights.at(far_end) and not sources.any(source => @led(hub, source))
-    })
+  var stranded = List<Node>()
+  for at, cut in @cuts {
+    invariant every done in @cuts[..at] { @loss.are_stranded_at(stranded, done) }
+
+    if budget.is_spent() { return none }
+    stranded += @stranded_at(cut, edit budget)
   }
 
   stranded
 }
 
+inline fn Side.stranded_at(self, cut: Link, edit budget: Budget) -> List<Node> {
+  proved require @is_valid()
+  claim @loss.are_stranded_at(result, cut)
+
+  (near_end, far_end) = cut
+  proof @has_needed()
+
+  // A source that's on a loop with the far end may have relied on the cut itself.
+  sources =
+    @back_links.row(far_end).first_items(sources_tried).filter(source => not @led(far_end, source))
+  prove every source in sources {
+    is_link(@loss.now.links, source, far_end) and not leads(@loss.was.links, far_end, source)
+  }
+
+  label = @labels.label(near_end)
+  budget.spend(visits: label.size * (1 + sources.size))
+  label.filter(hub => @weights.at(hub) > @weights.at(far_end) and not @led_to_any(hub, sources))
+}
+
+inline fn Side.led_to_any(self, from: Node, nodes: [Node]) -> Bool {
+  claim if @is_valid() {
+    result == any node in nodes { leads(@loss.was.links, from, node) }
+  }
+
+  nodes.any(node => @led(from, node))
+}
+
 // Whether one node led to the other before the cuts.
 inline fn Side.led(self, from: Node, to: Node) -> Bool {
+  claim if @is_valid() { result == leads(@loss.was.links, from, to) }
+
+  proof if @is_valid() and from < @links.rows.size and to < @links.rows.size {
+    @agrees_with_search(from, to)
+  }
+
   intersect(@opposite.run(from), @labels.run(to))
+}
+
+proof fn Side.agrees_with_search(self, from: Node, to: Node) {
+  require @is_valid(), from < @links.rows.size, to < @links.rows.size
+  claim share_node(@opposite.labels[from], @labels.labels[to]) == leads(@loss.was.links, from, to)
+
+  was = @loss.was
+  if leads(was.links, from, to) {
+    hub_is_shared(
+      @opposite.labels, @labels.labels, was.links, was.back_links, was.weights, from, to,
+    )
+  }
+
+  prove every hub in @opposite.labels[from] {
+    if @labels.labels[to].has(hub) { leads(was.links, from, to) }
+  } by {
+    walks.leads_back(was.back_links, was.links, hub, from)
+    walks.leads_through(was.links, from, hub, to)
+  }
+}
+
+proof fn Side.has_needed(self) {
+  require @is_valid()
+  claim every hub: Node {
+    every node: Node {
+      if @loss.was.needs(hub, node) { @labels.labels[node].has(hub) }
+    }
+  } by {
+    is_accounted_for(@labels.labels, @loss.was.links, @loss.was.weights, hub, node)
+  }
 }
 
 // Searches on from the cuts, and from the hubs that are stranded beyond them, for as long as the
@@ -72,5 +161,13 @@ fn Side.affected_nodes(
   stranded: NodeSet,
   edit budget: Budget,
 ) -> NodeSet? {
+  proved require @is_valid()
+  claim if result is some(found) {
+    (every cut in @cuts { found.nodes.has(cut.1) })
+      and (every hub in hubs_beyond { found.nodes.has(hub) })
+      and every hub in stranded.nodes { @loss.was.has_followed(@links.rows, found.nodes, hub) }
+  }
+
+  proof @has_needed()
   holders.search(@links, @labels, @cuts.map(cut => cut.1) + hubs_beyond, stranded, edit budget)
 }

@@ -64,14 +64,33 @@ pub spec fn Digraph.removes_edges(self, before: Digraph, gone: [Link]) -> Bool {
 // Returns those of the edges that it had, without repeats.
 pub fn Digraph.remove_edges(edit self, edges: [Link]) -> List<Link> {
   claim removes_links(old @successors.rows, @successors.rows, edges)
-  claim @removes_edges(old self, result)
+  claim @removes_edges(old self, result) and every edge in result { edges.has(edge) }
 
   var gone = edges.filter(((from, to)) => @has_edge(from, to))
+  spec present = gone
+  prove every edge: Link {
+    present.has(edge) == (edges.has(edge) and is_link(@successors.rows, edge.0, edge.1))
+  }
+
   gone.sort_by_int(edge => edge.1)
+  prove every edge: Link { gone.has(edge) == present.has(edge) }
   @predecessors.remove(turned_around(gone))
   gone.sort_by_int(edge => edge.0)
+  prove every edge: Link { gone.has(edge) == present.has(edge) }
   gone.dedup()
+  prove every edge: Link { gone.has(edge) == present.has(edge) }
   @successors.remove(gone)
+  prove every a in 0..@successors.rows.size {
+    every b in 0..@successors.rows.size {
+      is_link(@successors.rows, a, b) == is_link(@predecessors.rows, b, a)
+    }
+  } by {
+    (from, to) = (Node(a), Node(b))
+    stays = is_link(old @successors.rows, from, to) and not present.has((from, to))
+    prove is_link(@successors.rows, from, to) == stays
+    prove is_link(@predecessors.rows, to, from) == stays
+  }
+
   gone
 }
 

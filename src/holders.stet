@@ -1,8 +1,27 @@
 // Follows some hubs through the labels that hold them.
 import ./budget { Budget }
+import ./intersection { share_node }
 import ./label_table { LabelTable }
 import ./links { Links, Node }
 import ./node_set { NodeSet }
+import ./walks { is_link }
+
+// They have each node that's one link on from this one, and that has any of the hubs.
+pub spec fn have_next(
+  found: [Node],
+  links: Links,
+  labels: LabelTable,
+  hubs: [Node],
+  node: Node,
+) -> Bool {
+  node < links.rows.size and every next: Node {
+    if is_link(links.rows, node, next)
+        and next < labels.labels.size
+        and share_node(labels.labels[next], hubs) {
+      found.has(next)
+    }
+  }
+}
 
 // Returns the starts, and the nodes that they lead to by way of labels that have any of the hubs,
 // or none if the budget runs out.
@@ -13,10 +32,29 @@ pub fn search(
   hubs: NodeSet,
   edit budget: Budget,
 ) -> NodeSet? {
+  claim if result is some(found) {
+    (every start in starts { found.nodes.has(start) })
+      and every node in found.nodes { have_next(found.nodes, links, labels, hubs.nodes, node) }
+  }
+
   var found = NodeSet.of(starts, links.node_count())
   var done: Size = 0
   while done < found.nodes.size {
-    for next in links.row(found.nodes[done]) {
+    invariant done <= found.nodes.size and every start in starts { found.nodes.has(start) }
+    invariant every at in 0..done {
+      have_next(found.nodes, links, labels, hubs.nodes, found.nodes[at])
+    }
+
+    spec before = found.nodes
+    row = links.row(found.nodes[done])
+    for at, next in row {
+      invariant before.is_prefix_of(found.nodes)
+      invariant every seen in row[..at] {
+        if seen < labels.labels.size and share_node(labels.labels[seen], hubs.nodes) {
+          found.nodes.has(seen)
+        }
+      }
+
       if found.has(next) { continue }
       label = labels.label(next)
       budget.spend(visits: 1, entries: label.size)

@@ -294,6 +294,13 @@ pub fn Index.remove_edges(edit self, edges: [(Int, Int)]) -> ignorable Int fails
 
   claim if succeeds { result == (old self).edge_count() - @edge_count() }
   claim if @leads_as(old self) { identical(@labels, old @labels) }
+  claim every a: Int {
+    every b: Int {
+      if @leads(a, b) { (old self).leads(a, b) }
+    }
+  } by {
+    walks.still_leads(@graph.successors.rows, old @graph.successors.rows, a, b)
+  }
 
   for (from, to) in edges { _ = checked_ends(from, to, @node_count()) }
 
@@ -315,6 +322,11 @@ pub fn Index.disconnect(edit self, node: Int) -> ignorable Int fails UnknownNode
 
   claim if succeeds { result == (old self).edge_count() - @edge_count() }
   claim if @leads_as(old self) { identical(@labels, old @labels) }
+  claim every other: Int {
+    @leads(node, other) == (other == node) and @leads(other, node) == (other == node)
+  } by {
+    walks.leads_nowhere(@graph.successors.rows, node, other)
+  }
 
   count_before = @edge_count()
   @remove(@graph.edges_at(checked(node, @node_count())))
@@ -331,6 +343,11 @@ fn Index.remove(edit self, edges: [Link]) -> ignorable Bool {
   }
 
   gone = @graph.remove_edges(edges)
+  prove every edge in gone { edges.has(edge) and (old self).leads(edge.0, edge.1) } by {
+    walks.leads_to_itself(old @graph.successors.rows, edge.0)
+    walks.leads_one_further(old @graph.successors.rows, edge.0, edge.0, edge.1)
+  }
+
   var budget = Budget.for_index(@graph.node_count(), @graph.edge_count(), @labels.entry_count())
   @labels.lose_edges(proof_only(old @graph), @graph, gone, edit budget)
 }

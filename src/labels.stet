@@ -12,6 +12,7 @@ import ./header { Bit, Code, Slot, Tags, bit_count, share_bit, share_tag, slot_c
 import ./intersection { intersect, share_node }
 import ./label_table { LabelTable }
 import ./links { Link, Node, turned_around }
+import ./loss { Loss }
 import ./mending
 import ./paths
 import ./ranked { Ranked, downstream_of, has_no_implied_entry }
@@ -334,10 +335,16 @@ internal fn Labels.lose_edges(
   proved require @describe(before) and graph.removes_edges(before, gone)
   claim @describe(graph) and (result or identical(self, old self))
   claim result == any edge in gone { not leads(graph.successors.rows, edge.0, edge.1) }
+  claim result or every a: Int {
+    every b: Int {
+      leads(graph.successors.rows, a, b) == leads(before.successors.rows, a, b)
+    }
+  }
 
+  proof @outlast_removal(before, graph, gone)
   if @cuts_among(gone, graph, edit budget) is some(cuts) {
     if cuts.is_empty() { return false }
-    if not @mend(graph, cuts, edit budget) or @entry_count() > 2 * @built_count {
+    if not @mend(before, graph, cuts, edit budget) or @entry_count() > 2 * @built_count {
       self = Labels.of(graph)
     }
 
@@ -346,9 +353,65 @@ internal fn Labels.lose_edges(
 
   // Fresh labels settle all the edges at once, but if nothing was lost the old ones have to stay.
   fresh = Labels.of(graph)
+  proof fresh.agree_with_search(graph)
   if gone.all(((from, to)) => fresh.share_hub(from, to)) { return false }
   self = fresh
   true
+}
+
+// Labels miss nothing after a removal, and are still right if there's a way around every edge.
+proof fn Labels.outlast_removal(self, before: Digraph, graph: Digraph, gone: [Link]) {
+  require @describe(before), graph.removes_edges(before, gone)
+
+  links = graph.successors.rows
+  has_no_cut = every edge in gone { leads(links, edge.0, edge.1) }
+  claim @miss_nothing(graph) and walks.is_part_of(links, before.successors.rows)
+  claim every a: Node {
+    every b: Node {
+      if walks.is_link(links, a, b) { leads(links, a, b) }
+    }
+  }
+
+  claim if has_no_cut {
+    @describe(graph) and every a: Int {
+      every b: Int { leads(links, a, b) == leads(before.successors.rows, a, b) }
+    }
+  }
+
+  @agree_with_search(before)
+  prove every a, targets in links {
+    every b in targets { walks.is_link(before.successors.rows, a, b) }
+  } by {
+    prove walks.is_link(links, Node(a), b)
+  }
+
+  prove every a: Node {
+    every b: Node {
+      if leads(links, a, b) { leads(before.successors.rows, a, b) }
+    }
+  } by {
+    walks.still_leads(links, before.successors.rows, a, b)
+  }
+
+  prove every a: Node {
+    every b: Node {
+      if walks.is_link(links, a, b) { leads(links, a, b) }
+    }
+  } by {
+    walks.leads_to_itself(links, a)
+    walks.leads_one_further(links, a, a, b)
+  }
+
+  if has_no_cut {
+    down = @loss(before, graph, [])
+    down.mirrors_flipped([])
+    down.changes_nothing(@incoming, @codes, @tags)
+    down.flipped([]).changes_nothing(@outgoing, @codes, @tags)
+  }
+}
+
+spec fn Labels.loss(self, before: Digraph, graph: Digraph, cuts: [Link]) -> Loss {
+  Loss { was: @ranked(before), now: @ranked(graph), cuts }
 }
 
 // The removed edges that there's no way around, or none if the budget runs out.
@@ -366,7 +429,11 @@ fn Labels.cuts_among(self, gone: [Link], graph: Digraph, edit budget: Budget) ->
   // Starting the searches is paid for first, so that a long list goes straight to a build.
   budget.spend(visits: 32 * gone.size)
   var cuts = List<Link>()
-  for (from, to) in gone {
+  for at, (from, to) in gone {
+    invariant every edge: Link {
+      cuts.has(edge) == (gone[..at].has(edge) and not leads(links, edge.0, edge.1))
+    }
+
     if budget.is_spent() { return none }
     if not paths.has_way(graph, self, from, to, edit budget) { cuts.push((from, to)) }
   }
@@ -375,8 +442,22 @@ fn Labels.cuts_among(self, gone: [Link], graph: Digraph, edit budget: Budget) ->
 }
 
 // Returns false if the budget runs out, and then the labels have to be rebuilt.
-fn Labels.mend(edit self, graph: Digraph, cuts: [Link], edit budget: Budget) -> Bool {
+fn Labels.mend(
+  edit self,
+  before: ProofOnly<Digraph>,
+  graph: Digraph,
+  cuts: [Link],
+  edit budget: Budget,
+) -> Bool {
+  proved require @describe(before) and @loss(before, graph, cuts).is_valid()
+  claim if result and @outgoing.entry_count + @incoming.entry_count <= 2 * @built_count {
+    @describe(graph)
+  }
+
   back_cuts = turned_around(cuts)
+  down: ProofOnly<Loss> = proof_only(@loss(before, graph, cuts))
+  up: ProofOnly<Loss> = proof_only(down.flipped(back_cuts))
+  proof down.mirrors_flipped(back_cuts)
   Affected { behind, ahead } = Affected.of(
     affected.Side {
       links: graph.successors,
@@ -385,6 +466,7 @@ fn Labels.mend(edit self, graph: Digraph, cuts: [Link], edit budget: Budget) -> 
       opposite: @outgoing,
       weights: @weights,
       cuts,
+      loss: down,
     },
     affected.Side {
       links: graph.predecessors,
@@ -393,6 +475,7 @@ fn Labels.mend(edit self, graph: Digraph, cuts: [Link], edit budget: Budget) -> 
       opposite: @incoming,
       weights: @weights,
       cuts: back_cuts,
+      loss: up,
     },
     edit budget,
   ) else return false
@@ -407,6 +490,8 @@ fn Labels.mend(edit self, graph: Digraph, cuts: [Link], edit budget: Budget) -> 
       codes: @codes,
       hubs: behind,
       nodes: ahead,
+      graph: proof_only(down.now),
+      tags: proof_only(@tags),
     },
     mending.Side {
       links: graph.predecessors,
@@ -415,7 +500,11 @@ fn Labels.mend(edit self, graph: Digraph, cuts: [Link], edit budget: Budget) -> 
       codes: @codes,
       hubs: ahead,
       nodes: behind,
+      graph: proof_only(up.now),
+      tags: proof_only(@tags),
     },
     edit budget,
+    down,
+    up,
   )
 }

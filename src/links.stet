@@ -15,9 +15,7 @@ pub const max_nodes = 1 << 32
 pub type Link = (Node, Node)
 
 pub fn turned_around(links: [Link]) -> List<Link> {
-  claim every a: Node {
-    every b: Node { result.has((a, b)) == links.has((b, a)) }
-  }
+  claim every link: Link { result.has(link) == links.has((link.1, link.0)) }
 
   links.map(((from, to)) => (to, from))
 }
@@ -220,15 +218,25 @@ pub fn Links.sorted_row(self, node: Node) -> List<Int> {
 
 // Every link from any of these nodes.
 pub fn Links.all_from(self, nodes: [Node]) -> List<Link> {
-  claim every a: Node {
-    every b: Node {
-      result.has((a, b)) == (nodes.has(a) and is_link(@rows, a, b))
-    }
+  claim every link: Link {
+    result.has(link) == (nodes.has(link.0) and is_link(@rows, link.0, link.1))
   }
 
   var links = List<Link>()
-  for from in nodes {
-    for to in @row(from) { links.push((from, to)) }
+  for done, from in nodes {
+    invariant every link: Link {
+      links.has(link) == (nodes[..done].has(link.0) and is_link(@rows, link.0, link.1))
+    }
+
+    spec earlier = links
+    row = @row(from)
+    for at, to in row {
+      invariant every link: Link {
+        links.has(link) == (earlier.has(link) or (link.0 == from and row[..at].has(link.1)))
+      }
+
+      links.push((from, to))
+    }
   }
 
   links
@@ -274,10 +282,30 @@ internal fn Links.remove(edit self, links: [Link]) {
 
   var targets = List<Node>()
   for at, (from, to) in links {
+    spec start = at - targets.size
+
+    invariant start >= 0 and removes_links(old @rows, @rows, links[..start])
+    invariant every k in start..at { at < links.size and links[k].0 == links[at].0 }
+    invariant every node: Node {
+      targets.has(node) == any k in start..at { links[k].1 == node }
+    }
+
     targets.push(to)
     if at + 1 < links.size and links[at + 1].0 == from { continue }
     sort(edit targets)
+    prove every link: Link {
+      links[..at + 1].has(link)
+        == (links[..start].has(link) or (link.0 == from and targets.has(link.1)))
+    }
+
+    spec before = @rows
     @remove_from_row(from, targets)
+    prove every a: Node {
+      every b: Node {
+        is_link(@rows, a, b) == (is_link(before, a, b) and not (a == from and targets.has(b)))
+      }
+    }
+
     targets.clear()
   }
 }

@@ -51,7 +51,11 @@ internal fn has_way(
   proved require labels.miss_nothing(graph) and from < links.size and to < links.size
   claim result == leads(links, from, to)
 
-  from == to or search(graph, labels, from, to, edit budget) is not none
+  if from == to { return true }
+  path = search(graph, labels, from, to, edit budget) else return false
+  proof path_leads(links, path, from, to)
+  proof leads_in_steps(links, from, to, Steps { count: path.size - 1 })
+  true
 }
 
 // It's a shortest path, or there's none.

@@ -8,8 +8,8 @@ import ./digraph { Digraph }
 import ./links { Node, max_nodes }
 import ./ranking { Weight, Weights, are_different }
 import ./walks {
-  are_opposite, is_increasing, is_link, leads, leads_back, leads_one_further, leads_through,
-  leads_to_itself,
+  Links, Steps, are_opposite, is_increasing, is_link, is_part_of, leads, leads_back,
+  leads_one_further, leads_through, leads_to_itself, leads_within,
 }
 
 // A graph that's followed in one direction, with its weights. Downstream, the links are the
@@ -81,6 +81,91 @@ pub spec fn Ranked.links_ahead(self, labels: [Label], hubs: [Node], start: Node)
 pub proof fn Ranked.needed_or_outweighed(self, hub: Int, node: Int) {
   require @is_valid(), 0 <= hub < @links.size, 0 <= node < @links.size, leads(@links, hub, node)
   claim @needs(hub, node) or is_outweighed(@links, @weights, hub, node)
+}
+
+// A hub is needed all the way to a node that needs it.
+pub proof fn Ranked.needed_between(self, hub: Node, middle: Node, node: Node) {
+  require @is_valid(),
+    @needs(hub, node),
+    middle < @links.size,
+    lies_between(@links, hub, middle, node)
+  claim @needs(hub, middle)
+
+  @needed_or_outweighed(hub, middle)
+  prove every other in 0..@weights.size {
+    if leads(@links, other, middle) { leads(@links, other, node) }
+  } by {
+    leads_through(@links, other, middle, node)
+  }
+}
+
+pub proof fn Ranked.needed_one_before(self, hub: Node, before: Node, node: Node) {
+  require @is_valid(), @needs(hub, node), leads(@links, hub, before), is_link(@links, before, node)
+  claim @needs(hub, before) and leads(@links, before, node)
+
+  leads_to_itself(@links, before)
+  leads_one_further(@links, before, before, node)
+  @needed_between(hub, before, node)
+}
+
+// The nodes have every node that needs the hub, and that's one of these links on from one of them.
+pub spec fn Ranked.has_followed(self, links: Links, nodes: [Node], hub: Node) -> Bool {
+  every node in nodes {
+    every next: Node {
+      if is_link(links, node, next) and @needs(hub, next) { nodes.has(next) }
+    }
+  }
+}
+
+// Then they have those that are any number of links on.
+pub proof fn Ranked.follows_to(
+  self,
+  links: Links,
+  nodes: [Node],
+  hub: Node,
+  start: Node,
+  end: Node,
+) {
+  require @is_valid(), is_part_of(links, @links), @has_followed(links, nodes, hub)
+  require nodes.has(start), leads(@links, hub, start), leads(links, start, end), @needs(hub, end)
+  claim nodes.has(end)
+
+  prove every steps: Steps {
+    if leads_within(links, start, end, steps.count) { nodes.has(end) }
+  } by {
+    @follows_within(links, nodes, hub, start, end, steps.count)
+  }
+}
+
+proof fn Ranked.follows_within(
+  self,
+  links: Links,
+  nodes: [Node],
+  hub: Node,
+  start: Node,
+  end: Node,
+  steps: Int,
+) {
+  require @is_valid(), is_part_of(links, @links), @has_followed(links, nodes, hub)
+  require nodes.has(start),
+    leads(@links, hub, start),
+    leads_within(links, start, end, steps),
+    @needs(hub, end)
+  claim nodes.has(end)
+  decreases steps
+
+  if start == end { return }
+  prove every before in 0..links.size {
+    if is_link(links, before, end) and leads_within(links, start, before, steps - 1) {
+      nodes.has(end)
+    }
+  } by {
+    walks.leads_in_steps(links, start, before, Steps { count: steps - 1 })
+    walks.still_leads(links, @links, start, before)
+    leads_through(@links, hub, start, before)
+    @needed_one_before(hub, Node(before), end)
+    @follows_within(links, nodes, hub, start, Node(before), steps - 1)
+  }
 }
 
 // If one node leads to another, the heaviest node between them is needed by both.

@@ -176,6 +176,32 @@ proof fn leads_through_within(links: Links, from: Int, middle: Int, to: Int, ste
   }
 }
 
+// A node with no links leads only to itself.
+pub proof fn leads_nowhere(links: Links, from: Int, to: Int) {
+  require stays_inside(links), every next in 0..links.size { not is_link(links, from, next) }
+  claim leads(links, from, to) == (to == from)
+
+  prove every steps: Steps {
+    if leads_within(links, from, to, steps.count) { to == from }
+  } by {
+    leads_nowhere_within(links, from, to, steps.count)
+  }
+}
+
+proof fn leads_nowhere_within(links: Links, from: Int, to: Int, steps: Int) {
+  require stays_inside(links), every next in 0..links.size { not is_link(links, from, next) }
+  require leads_within(links, from, to, steps)
+  claim to == from
+  decreases steps
+
+  if steps <= 0 { return }
+  prove every before in 0..links.size {
+    if leads_within(links, from, before, steps - 1) { before == from }
+  } by {
+    leads_nowhere_within(links, from, before, steps - 1)
+  }
+}
+
 // Adding nodes and edges takes no reachability away.
 pub proof fn still_leads(links: Links, more: Links, from: Int, to: Int) {
   require is_part_of(links, more), leads(links, from, to)
