@@ -59,7 +59,7 @@ internal fn Affected.of(down: Side, up: Side, edit budget: Budget) -> Affected? 
   behind = try up.affected_nodes(hubs_behind, stranded, edit budget)
   ahead = try down.affected_nodes(hubs_ahead, stranded, edit budget)
   prove down.loss.are_ahead(ahead.nodes, hubs_behind, hubs_ahead)
-  prove up.loss.are_ahead(behind.nodes, hubs_ahead, hubs_behind)
+  prove up.loss.are_ahead(behind.nodes, hubs_ahead, hubs_behind)  // The same, going upstream.
   proof down.loss.spares_the_rest(up.loss, behind.nodes, ahead.nodes, hubs_behind, hubs_ahead)
   proof up.loss.spares_the_rest(down.loss, ahead.nodes, behind.nodes, hubs_ahead, hubs_behind)
   Affected { behind, ahead }

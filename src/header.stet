@@ -99,9 +99,7 @@ pub inline fn Header.redraw(edit self, hubs: [Node], codes: [Code]) {
 
   shown = @tags
   self = Header { start: @start, size: @size }
-  for done, hub in hubs {
-    invariant @shows_more(Header {}, hubs[..done], codes)
-
+  for hub in hubs {
     code = codes[hub]
     @show(code)
     if shown[code.slot] == code.tag { @tags[code.slot] = code.tag }

@@ -40,15 +40,12 @@ pub fn search(
   var found = NodeSet.of(starts, links.node_count())
   var done: Size = 0
   while done < found.nodes.size {
-    invariant done <= found.nodes.size and every start in starts { found.nodes.has(start) }
     invariant every at in 0..done {
       have_next(found.nodes, links, labels, hubs.nodes, found.nodes[at])
     }
 
-    spec before = found.nodes
     row = links.row(found.nodes[done])
     for at, next in row {
-      invariant before.is_prefix_of(found.nodes)
       invariant every seen in row[..at] {
         if seen < labels.labels.size and share_node(labels.labels[seen], hubs.nodes) {
           found.nodes.has(seen)

@@ -381,8 +381,6 @@ proof fn Labels.outlast_removal(self, before: Digraph, graph: Digraph, gone: [Li
   @agree_with_search(before)
   prove every a, targets in links {
     every b in targets { walks.is_link(before.successors.rows, a, b) }
-  } by {
-    prove walks.is_link(links, Node(a), b)
   }
 
   prove every a: Node {
@@ -429,11 +427,7 @@ fn Labels.cuts_among(self, gone: [Link], graph: Digraph, edit budget: Budget) ->
   // Starting the searches is paid for first, so that a long list goes straight to a build.
   budget.spend(visits: 32 * gone.size)
   var cuts = List<Link>()
-  for at, (from, to) in gone {
-    invariant every edge: Link {
-      cuts.has(edge) == (gone[..at].has(edge) and not leads(links, edge.0, edge.1))
-    }
-
+  for (from, to) in gone {
     if budget.is_spent() { return none }
     if not paths.has_way(graph, self, from, to, edit budget) { cuts.push((from, to)) }
   }

@@ -223,11 +223,7 @@ pub fn Links.all_from(self, nodes: [Node]) -> List<Link> {
   }
 
   var links = List<Link>()
-  for done, from in nodes {
-    invariant every link: Link {
-      links.has(link) == (nodes[..done].has(link.0) and is_link(@rows, link.0, link.1))
-    }
-
+  for from in nodes {
     spec earlier = links
     row = @row(from)
     for at, to in row {
@@ -285,10 +281,9 @@ internal fn Links.remove(edit self, links: [Link]) {
     spec start = at - targets.size
 
     invariant start >= 0 and removes_links(old @rows, @rows, links[..start])
+
+    // The links since then are all from this node, and are waiting in `targets`.
     invariant every k in start..at { at < links.size and links[k].0 == links[at].0 }
-    invariant every node: Node {
-      targets.has(node) == any k in start..at { links[k].1 == node }
-    }
 
     targets.push(to)
     if at + 1 < links.size and links[at + 1].0 == from { continue }

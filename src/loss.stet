@@ -41,15 +41,6 @@ pub proof fn Loss.mirrors_flipped(self, back_cuts: [Link]) {
 
   prove every a, targets in @now.back_links {
     every b in targets { is_link(@was.back_links, a, b) }
-  } by {
-    prove is_link(@now.back_links, a, b)
-    prove is_link(@now.links, b, a)
-    prove is_link(@was.links, b, a)
-  }
-
-  prove every cut in back_cuts { is_link(@was.back_links, cut.0, cut.1) } by {
-    prove @cuts.has((cut.1, cut.0))
-    prove is_link(@was.links, cut.1, cut.0)
   }
 
   prove every a: Node {
@@ -59,7 +50,6 @@ pub proof fn Loss.mirrors_flipped(self, back_cuts: [Link]) {
       }
     }
   } by {
-    prove is_link(@was.links, b, a)
     leads_back(@now.links, @now.back_links, b, a)
   }
 }
@@ -95,14 +85,8 @@ proof fn Loss.keeps_or_cuts_within(self, from: Int, to: Int, steps: Int) {
     }
   } by {
     @keeps_or_cuts_within(from, before, steps - 1)
-    walks.leads_in_steps(@was.links, from, before, Steps { count: steps - 1 })
     if not @cuts.has((Node(before), Node(to))) {
       if leads(@now.links, from, before) { leads_through(@now.links, from, before, to) }
-      prove every cut in @cuts {
-        if leads(@now.links, cut.1, before) { leads(@now.links, cut.1, to) }
-      } by {
-        leads_through(@now.links, cut.1, before, to)
-      }
     }
   }
 }
@@ -123,14 +107,6 @@ pub proof fn Loss.changes_nothing(self, table: LabelTable, codes: [Code], tags: 
     if leads(@now.links, a, b) { still_leads(@now.links, @was.links, a, b) }
   }
 
-  prove every hub: Node {
-    every node: Node {
-      if is_outweighed(@was.links, @was.weights, hub, node) {
-        is_outweighed(@now.links, @now.weights, hub, node)
-      }
-    }
-  }
-
   prove every node, label in table.labels {
     every hub in label {
       every next in @now.links[node] {
@@ -138,7 +114,6 @@ pub proof fn Loss.changes_nothing(self, table: LabelTable, codes: [Code], tags: 
       }
     }
   } by {
-    prove is_link(@was.links, node, next)
     prove accounts_for(table.labels, @was.links, @was.weights, hub, next)
   }
 }
@@ -184,7 +159,6 @@ proof fn fewer_are_behind(links: Links, source: Node, node: Node, end: Int) {
 
   if end <= 0 { return }
   fewer_are_behind(links, source, node, end - 1)
-  leads_to_itself(links, node)
   if leads(links, end - 1, source) { leads_through(links, end - 1, source, node) }
 }
 
@@ -202,7 +176,6 @@ proof fn Loss.still_arrives(self, stranded: [Node], hub: Node, node: Node) {
     }
   } by {
     @needed_at_link(hub, cut, node)
-    prove hub == cut.1 or @has_other_source(hub, cut.1)
     prove every source: Node {
       if is_link(@now.links, source, cut.1)
           and leads(@was.links, hub, source)
@@ -230,7 +203,6 @@ proof fn Loss.needed_at_link(self, hub: Node, link: Link, node: Node) {
   still_leads(@now.links, @was.links, link.1, node)
   leads_one_further(@was.links, hub, link.0, link.1)
   @was.needed_between(hub, link.1, node)
-  @was.needed_one_before(hub, link.0, link.1)
   leads_through(@was.links, link.0, link.1, node)
 }
 
@@ -257,7 +229,6 @@ proof fn Loss.is_ahead(
   claim if hubs_ahead.has(hub) { ahead.has(node) }
 
   if leads(@now.links, hub, node) {
-    leads_to_itself(@was.links, hub)
     if hubs_ahead.has(hub) { @was.follows_to(@now.links, ahead, hub, hub, node) }
     return
   }
@@ -340,9 +311,9 @@ proof fn Loss.spares_by_hubs(self, from: Node, to: Node) {
 
   claim @spares(from, to)
 
+  // The heaviest node between the two is such a hub.
   if is_outweighed(@was.links, @was.weights, from, to) { @was.outweighed_by_needed(from, to) }
   if leads(@was.links, from, to) {
-    leads_to_itself(@was.links, from)
     @was.heaviest_is_needed(from, from, to)
     prove every hub in 0..@was.links.size {
       if @was.needs(hub, to) and @was.flipped().needs(hub, from) { leads(@now.links, from, to) }

@@ -2,7 +2,7 @@
 // hubs again from the labels that still have them.
 import ./budget { Budget }
 import ./coverage { Label, accounts_for }
-import ./header { Code, Header, Tags, no_tag }
+import ./header { Code, Header, Tags }
 import ./holders
 import ./intersection { share_other }
 import ./label_table { LabelTable }
@@ -155,23 +155,6 @@ proof fn Side.leaves_the_spared(self, before: LabelTable, after: LabelTable, los
     prove loss.spares(hub, Node(node))
   }
 
-  prove every node, header in after.headers {
-    header.covers(after.labels[node], @codes) and header.is_true(@tags, @graph.links, node)
-  } by {
-    if @nodes.nodes.has(Node(node)) {
-      prove header.shows_more(Header {}, after.labels[node], @codes)
-    } else {
-      prove every slot, tag in header.tags {
-        tag == no_tag or @tags.leads(@graph.links, slot, tag, node)
-      } by {
-        if tag != no_tag {
-          prove @tags.leads(loss.was.links, slot, tag, node)
-          prove loss.spares(Node(@tags.owner(slot, tag)), Node(node))
-        }
-      }
-    }
-  }
-
   prove every hub: Node {
     every node: Node {
       if @graph.needs(hub, node) and not (@hubs.nodes.has(hub) and @nodes.nodes.has(node)) {
@@ -240,18 +223,11 @@ proof fn Side.first_offers_are_due(self, offers: [Offer], labels: [Label], ways:
       if way.0 < labels.size and labels[way.0].has(offer.hub) {
         leads(@graph.links, offer.hub, way.1)
       }
-    } by {
-      leads_one_further(@graph.links, offer.hub, way.0, way.1)
     }
   }
 
   prove every hub: Node {
     if hub < labels.size { is_covered(offers, labels, @graph, hub, hub) }
-  } by {
-    leads_to_itself(@graph.links, hub)
-    @graph.needed_or_outweighed(hub, hub)
-    prove accounts_for(labels, @graph.links, @graph.weights, hub, hub)
-      or @is_first_offer(Offer { hub, node: hub }, labels, ways)
   }
 
   prove every node, label in labels {
@@ -260,11 +236,9 @@ proof fn Side.first_offers_are_due(self, offers: [Offer], labels: [Label], ways:
     }
   } by {
     leads_one_further(@graph.links, hub, node, next)
-    @graph.needed_or_outweighed(hub, next)
     if @graph.needs(hub, next) and not labels[next].has(hub) {
       @graph.needed_one_before(hub, Node(node), next)
       prove ways.has((Node(node), next))
-      prove @is_first_offer(Offer { hub, node: next }, labels, ways)
     }
   }
 }
@@ -402,7 +376,6 @@ proof fn Side.stay_due(
 
   claim are_due(offers, after.labels, @graph)
 
-  prove leads(@graph.links, taken.hub, taken.node)
   prove every offer in offers { leads(@graph.links, offer.hub, offer.node) } by {
     if not rest.has(offer) {
       leads_one_further(@graph.links, taken.hub, taken.node, offer.node)
@@ -415,9 +388,5 @@ proof fn Side.stay_due(
         is_covered(offers, after.labels, @graph, hub, node)
       }
     }
-  }
-
-  prove every next in @graph.links[taken.node] {
-    is_covered(offers, after.labels, @graph, taken.hub, next)
   }
 }

@@ -54,7 +54,6 @@ internal fn has_way(
   if from == to { return true }
   path = search(graph, labels, from, to, edit budget) else return false
   proof path_leads(links, path, from, to)
-  proof leads_in_steps(links, from, to, Steps { count: path.size - 1 })
   true
 }
 
@@ -106,9 +105,8 @@ fn search_between(down: Heading, up: Heading, edit budget: Budget) -> List<Int>?
 
     proof if leads(down.links.rows, down.start, down.goal) {
       leads_to_itself(down.links.rows, down.start)
-      leads_to_itself(down.links.rows, down.goal)
       prove down.is_between(down.start) and down.is_between(down.goal)
-      forward.goes_on(down)
+      forward.goes_on(down)  // So if either search runs out, there's no way.
       backward.goes_on(up)
     }
 

@@ -91,7 +91,6 @@ pub proof fn Ranked.needed_between(self, hub: Node, middle: Node, node: Node) {
     lies_between(@links, hub, middle, node)
   claim @needs(hub, middle)
 
-  @needed_or_outweighed(hub, middle)
   prove every other in 0..@weights.size {
     if leads(@links, other, middle) { leads(@links, other, node) }
   } by {
@@ -103,9 +102,8 @@ pub proof fn Ranked.needed_one_before(self, hub: Node, before: Node, node: Node)
   require @is_valid(), @needs(hub, node), leads(@links, hub, before), is_link(@links, before, node)
   claim @needs(hub, before) and leads(@links, before, node)
 
-  leads_to_itself(@links, before)
   leads_one_further(@links, before, before, node)
-  @needed_between(hub, before, node)
+  @needed_between(hub, before, node)  // It's on the way.
 }
 
 // The nodes have every node that needs the hub, and that's one of these links on from one of them.
@@ -160,7 +158,6 @@ proof fn Ranked.follows_within(
       nodes.has(end)
     }
   } by {
-    walks.leads_in_steps(links, start, before, Steps { count: steps - 1 })
     walks.still_leads(links, @links, start, before)
     leads_through(@links, hub, start, before)
     @needed_one_before(hub, Node(before), end)
