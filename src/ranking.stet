@@ -109,7 +109,12 @@ fn counts_ahead(
     var total = F64(members.size), most = 0.0, link_count = 0
     for member in members {
       link_count += back_links.row(member).size
-      for next in links.row(member) {
+
+      // How a sum rounds depends on its order, and a rebuild has to match a fresh build.
+      row = links.row(member)
+      reordered = if row.is_sorted() { List<Node>() } else { row.sorted() }
+      in_order = if reordered.is_empty() { row } else { reordered[..] }
+      for next in in_order {
         total += passed[next].share
         most = max(most, passed[next].least)
         link_count -= Int(passed[next].least == 0.0)  // A link within the component gets no share.

@@ -1,3 +1,5 @@
+import /tests/model { sample }
+
 fn weights(graph: Digraph) -> List<Weight> {
   all = Weights.of(graph)
   List.filled_by(graph.node_count(), node => all.at(Node(node)))
@@ -36,6 +38,13 @@ test "a side input takes part of the total, but not of the least that lies ahead
 test "a loop is counted as a whole, and passes all of that on" {
   graph = Digraph.of(6, [(0, 1), (1, 2), (2, 0), (1, 3), (4, 4), (4, 2), (5, 4)])
   expect counts(graph) == [4.0, 4.0, 4.0, 1.0, 5.0, 6.0]
+}
+
+test "the counts are the same to the last bit, whatever order the edges came in" (seed: Int) {
+  given = sample(seed)
+  var grown = Digraph.of(given.node_count, [])
+  for (from, to) in given.edges { grown.add_edge(Node(from), Node(to)) }
+  expect counts(grown) == counts(Digraph.of(given.node_count, given.edges))
 }
 
 test "about one node in 16 is promoted, and one in 64 further" {

@@ -31,6 +31,15 @@ test "a rebuild leaves no implied entry, and changes no answer" (seed: Int) {
   expect index.entry_count() == all_labels(index).counted()
 }
 
+// In this order, the sum behind one node's weight rounds to the other side of a power of two.
+test "a rebuild gives the labels of a fresh build, whatever order the edges were added in" {
+  edges = [(1, 3), (3, 4), (4, 8), (0, 2), (2, 5), (4, 6), (2, 4), (4, 7), (0, 5), (6, 7), (0, 3)]
+  var index = Index.build(9, [])
+  for (from, to) in edges { index.add_edge(from, to) }
+  index.rebuild()
+  expect all_labels(index) == all_labels(Index.build(9, edges))
+}
+
 // That isn't promised, but it's what keeps the labels short.
 test "removals from a fresh build leave no implied entry" (seed: Int) {
   graph = sample(seed)

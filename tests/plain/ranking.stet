@@ -57,7 +57,7 @@ fn counts_ahead(links: Links, back_links: Links, in_order: [List<Node>]) -> List
   var leasts = List.filled(links.size, 0.0)
   for members in in_order {
     inside = Set.of(members)
-    ahead = members.flat_map(node => links[node].filter(next => not inside.has(next)))
+    ahead = members.flat_map(node => links[node].sorted().filter(next => not inside.has(next)))
     link_count = members.sum(node => back_links[node].count(before => not inside.has(before)))
     var total = F64(members.size)
     for next in ahead { total += totals[next] / F64(link_counts[next]) }
