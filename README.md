@@ -1,5 +1,5 @@
 # reachability
-A Stet package that answers whether one node of a directed graph leads to another, without searching the graph. It gives each node two short lists of hubs, those that it reaches and those that reach it, and a query looks for a shared hub (pruned landmark labeling). The graph may have loops, and can grow afterward.
+A Stet package that answers whether one node of a directed graph leads to another, without searching the graph. It gives each node two short lists of hubs, those that it reaches and those that reach it, and a query looks for a shared hub (pruned landmark labeling). The graph may have loops, and its edges can be added and removed afterward.
 
 Add it to your project with `stet add PATH/TO/THIS/FOLDER local/reachability`, and then:
 
@@ -14,6 +14,8 @@ fn main() {
   index.add_edge(2, 3)
   if index.path(0, 3) is some(path) { Console.print("{path}") }  // [0, 1, 2, 3]
   Console.print("{index.entry_count()} label entries")
+
+  if index.remove_edge(1, 2) == :cut { Console.print("{index.reaches(0, 3)}") }  // false
 }
 ```
 
@@ -26,14 +28,18 @@ demo/main.stet is a longer example, which gives its nodes names.
 | `path(from, to)` | Returns a path with the fewest edges, or none. This does search, but only among the nodes that lie between the two. |
 | `add_edge(from, to)` | Adds an edge, and returns whether it created any new reachability. |
 | `add_node()` | Adds a node, and returns its number. |
-| `rebuild()` | Chooses the hubs afresh, and drops entries that additions have made redundant. |
+| `remove_edge(from, to)` | Removes an edge, however often it was supplied. It returns a `Removal`: `:absent` if there was no such edge, `:still_connected` if every node reaches what it did, or else `:cut`. |
+| `remove_edges(edges)` | Removes a list of edges, and returns how many went. Absent ones are skipped, and a repeated one counts once. |
+| `disconnect(node)` | Removes every edge into or out of a node, and returns how many went. The node stays, and keeps its number. |
+| `successors(node)`, `predecessors(node)` | List the nodes that it has an edge to, or that have an edge to it, in increasing order. |
+| `rebuild()` | Gives the labels of a fresh build, which drops entries that additions or removals have made redundant. |
 | `node_count()`, `edge_count()`, `entry_count()` | Report the size. An entry is one hub in one label, and takes 4 bytes. Each node takes about 150 more, and each edge 8. |
 | `hubs_reached_by(node)`, `hubs_reaching(node)` | Return a node's two labels. |
 
-A number that isn't a node fails with `UnknownNode`. A negative count of nodes, or one over 2^32, fails with `InvalidNodeCount`. A count that doesn't fit in memory isn't refused, and stops the program. Edges and nodes can't be removed.
+A number that isn't a node fails with `UnknownNode`, and if it's anywhere in a list, nothing is removed. A negative count of nodes, or one over 2^32, fails with `InvalidNodeCount`. A count that doesn't fit in memory isn't refused, and stops the program. Nodes can't be removed.
 
 ## Speed
-A build or a rebuild uses all cores, and everything else uses the caller's. The labels are the same on any number of cores. These times are from a machine with four.
+A build or a rebuild uses all cores, even within an addition or a removal, and everything else uses the caller's. The labels are the same on any number of cores. These times are from a machine with four.
 
 bench/load.stet builds each graph from 98% of its edges, asks about 10 million pairs (half random, half up to ten steps apart) and for 10,000 paths, and then adds the other edges and 1,000 nodes, with queries in between. To run it, use `stet build bench/load.stet -o tmp/load && tmp/load`.
 
@@ -65,11 +71,30 @@ Most queries are settled by a 64-byte sketch of each label, and the rest read th
 
 The hubs are chosen by an estimate, so nothing guarantees that labels are short. A well-connected graph with no loops or bottlenecks can need hundreds of entries a node, or more. The estimate can also miss a bottleneck of many steps that each have side edges, if what feeds it comes in pieces of thousands of nodes. One such graph of 200,000 nodes takes 78 entries a node. And ties are broken by a fixed shuffle, so someone who can choose how nodes are numbered or joined can make a chain of 20,000 take 5,000 entries a node.
 
+### Removals
+A removal first searches for a way around each edge. If there always is one, the labels stay as they were. Otherwise it mends the labels of the nodes that relied on a hub which may no longer get across. Once its work nears that of a build, it builds instead, and it also rebuilds if the labels would pass twice their size when last built. Even then, a call that loses no reachability keeps the old labels.
+
+bench/removals.stet removes 1,000 random edges one at a time, with queries in between. Then it starts again to disconnect 100 nodes, including the one with the most successors, and again for each of several lists. slow/removals.sh runs it. That fails if any call takes three builds, or if the warehouse's 1,000 removals take ten builds or have a median of a millisecond.
+
+| Graph | Build | One edge, median | All 1,000 | One node, median | A list of 100 | A list of half the edges | The longest call |
+|-|-:|-:|-:|-:|-:|-:|-:|
+| Warehouse | 0.98 s | 0.1 ms | 1.6 s | 1.2 ms | 20 ms | 0.85 s | 1.4 s |
+| Package catalog | 0.82 s | 0.4 ms | 0.8 s | 2.5 ms | 39 ms | 0.39 s | 1.0 s |
+| Pipeline runs | 0.66 s | 8 ms | 13 s | 34 ms | 1.0 s | 0.09 s | 1.0 s |
+
+These were measured later than the tables above, when the machine was slower. Mending uses one core, so with many more than four, the longest call is a larger multiple of a build.
+
+A cut takes longer the more nodes lose something, even if each loses little. So cutting one node off from a loop that has most of the graph costs a build. Removing an edge also reads the other edges of its two ends, at about 6 ms for a million, so remove many edges of one node in a single call.
+
 ## What's proved
-These are proved of the code that you call, with its sketches, vector search and parallel build. They hold for any graph, with or without loops, after any additions and rebuilds, for every call that returns.
-- The index has exactly the edges that it was given, and **`reaches` says yes exactly when following them leads from one node to the other.**
+These are proved of the code that you call, with its sketches, vector search and parallel build. They hold for any graph, with or without loops, after any mix of additions, removals and rebuilds, for every call that returns.
+- The index has exactly the edges that it was given and that haven't been removed, and **`reaches` says yes exactly when following them leads from one node to the other.**
 - `path` gives a path exactly when there is one. It starts and ends where you asked, each step is an edge, and no path has fewer.
 - `add_edge` connects what's behind the edge to what's ahead of it, and nothing else. It returns false for just the edges that create no new reachability, and those leave the labels as they were.
+- Each of the three removals takes away just the edges that it names. `remove_edges` and `disconnect` return how many went, and a disconnected node reaches and is reached by only itself.
+- `remove_edge` says `:absent` exactly when there was no such edge, and then changes nothing. It says `:cut` exactly when some node no longer reaches what it did.
+- **A removal that loses no reachability leaves every label as it was.**
+- `successors` and `predecessors` list exactly a node's direct edges, in increasing order without repeats.
 - `rebuild` changes no edge and no answer.
 - After `build` or `rebuild`, no entry is implied by the others: a node and one of its hubs have no other hub in common.
 - `node_count`, `edge_count` and `entry_count` are exact.
@@ -77,17 +102,18 @@ These are proved of the code that you call, with its sketches, vector search and
 - A call fails exactly when a node or a count is out of range, and a failure changes nothing.
 - `reaches`, `hubs_reached_by` and `hubs_reaching` always finish, and never panic.
 
-The compiler also checks that building or changing an index uses no clock, randomness or other outside input, so the same input in the same order gives the same labels.
+The compiler also checks that building or changing an index uses no clock, randomness or other outside input, so the same calls in the same order give the same labels.
 
 The proofs take as given the claims of Stet's own libraries, and that a parallel loop has the result of a plain one. They say nothing about time or memory. Your program doesn't prove them again, unless one of its own claims relies on them. Then its first proof takes a few minutes, as slow/importer_claim.sh does.
 
 ## What's only tested
-- **That `build`, `rebuild`, `add_edge`, `add_node` and `path` finish without a panic.** The three panics that they spell out are proved never to be reached. But many of their indexes and sums are only checked at run time, so a slip there would panic, and not give a wrong answer. That goes for the sum in `entry_count` too.
-- The labels are the same on 1, 2, 3 and 8 cores (test/cores.sh), and the order of the edges given to `build` doesn't change them.
+- **That `build`, `rebuild`, `add_edge`, `add_node`, `path`, `successors`, `predecessors` and the removals finish without a panic.** The two panics that they spell out are proved never to be reached. But many of their indexes and sums are only checked at run time, so a slip there would panic, and not give a wrong answer. That goes for the sum in `entry_count` too.
+- The labels are the same on 1, 2, 3 and 8 cores, after a build, additions and removals (test/cores.sh). The order of the edges given to `build` doesn't change them, and after `rebuild` they're those of a fresh build.
+- A removal that would more than double the labels rebuilds them. How long removals take is only measured.
 - An addition brings no entry that the others imply, though it may make older ones redundant. It rebuilds the labels only if they would more than double.
 - Labels are short on the graphs of bench/main.stet, whether they're built at once or grown. They're also short on 400 random graphs that a few nodes cut apart, and additions to some of those don't slow down as they grow (test/scaling.sh). Nothing is proved about how good the weights are, or how many queries the sketches settle.
 
-The tests also compare the index with a plain search, on every graph of four nodes and on random larger ones, and test/many_hubs.sh does so on a graph that has more hubs than the sketches have tags. They check that it gives the very same labels, answers and paths as a slower, plain version in tests/plain, after a build, additions and a rebuild. test/compare.sh does that on all the graphs above at a smaller size, and slow/compare.sh on the first three at full size and on others of up to two million nodes.
+The tests also compare the index with a plain search, on every graph of four nodes and on random larger ones, and test/many_hubs.sh does so on a graph that has more hubs than the sketches have tags. They check that it gives the very same labels, answers and paths as a slower, plain version in tests/plain, after a build, additions and a rebuild. After removals the answers and paths have to be the same, and the labels once they're rebuilt. test/compare.sh does that on all the graphs above at a smaller size, and slow/compare.sh on the first three at full size and on others of up to two million nodes.
 
 ## The code
 reachability.stet names what you can import, src/index.stet has the calls and their claims, and proved.stet has laws about several calls. The rest is in src/ too. A function there that has a `proved require` has to be `internal`, or every program that imports the package would prove all of it again, which test/importer.sh would notice.
@@ -102,7 +128,9 @@ Each packed structure keeps what it stands for as plain lists, in a proof-only f
 | building, drafts, shards, deliveries, sketching | Build the labels in batches of hubs, and draw the sketches. |
 | searching, finds, marks, visit_set | Search from the hubs of a batch. |
 | crossing, members | Spread hubs across an added edge. |
-| paths, path_search | Find paths. |
+| affected, mending, holders, node_set | Find the labels that a cut affects, and mend them. |
+| budget | Decides when a removal should turn to a build. |
+| paths, path_search | Find paths, and ways around removed edges. |
 | buckets, impossible | A counting sort, and a panic that its callers have to rule out. |
 
 These are only for proofs.
@@ -114,3 +142,4 @@ These are only for proofs.
 | ranked | Which hubs a label needs. |
 | batches | Why a batch adds just those. |
 | growth | Why the labels keep up with a new node or edge. |
+| loss | Which pairs of nodes a removal leaves alone. |

@@ -1,5 +1,5 @@
-// The plain version of the index. It's slow and fully proved, and the tests check that the package
-// gives the same answers, paths and labels. Users can't import it.
+// The plain version of the index. It's slow, and its answers are proved. The tests check that the
+// package gives the same answers, paths and labels. Users can't import it.
 import ./digraph { Digraph, Node }
 import ./labels { Labels }
 import ./paths
