@@ -13,5 +13,6 @@ pub const max_nodes = links.max_nodes
 // Their calls and claims are in src/index.stet.
 pub type Index = index.Index
 pub type Removal = index.Removal
+pub type EdgeChanges = index.EdgeChanges
 pub type UnknownNode = index.UnknownNode
 pub type InvalidNodeCount = index.InvalidNodeCount

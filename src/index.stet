@@ -26,6 +26,9 @@ InvalidNodeCount is Shown {
 // it did, or it's gone and some reachability went with it.
 pub type Removal = absent | still_connected | cut
 
+// How many edges came and went when a node's inputs were set.
+pub data EdgeChanges { added: Int, removed: Int }
+
 // Whatever makes or changes one says `uses nothing`, so its labels depend only on the input.
 pub type Index { graph: Digraph, labels: Labels }
   claim @labels.describe(@graph)
@@ -331,6 +334,25 @@ pub fn Index.disconnect(edit self, node: Int) -> ignorable Int fails UnknownNode
   count_before = @edge_count()
   @remove(@graph.edges_at(checked(node, @node_count())))
   count_before - @edge_count()
+}
+
+// Makes these the only nodes that have an edge to this one. Their order and any repeats make no
+// difference. If no reachability comes or goes, the labels stay as they were.
+pub fn Index.set_inputs(edit self, node: Int, inputs: [Int]) -> ignorable EdgeChanges
+    fails UnknownNode uses nothing {
+  target = checked(node, @node_count())
+  for input in inputs { _ = checked(input, @node_count()) }
+
+  wanted = Set.of(inputs.map(input => Node(input)))
+  present = @graph.predecessors.row(target)
+  missing = wanted.difference(Set.of(present)).keys().sorted()
+  unwanted = present.filter(source => not wanted.has(source))
+
+  // Adding comes first, so that a node which still gets here by a new input is never cut off.
+  for source in missing { @add_edge(source, target) }
+
+  @remove(unwanted.map(source => (source, target)))
+  EdgeChanges { added: missing.size, removed: unwanted.size }
 }
 
 // Returns whether any reachability went with the edges.

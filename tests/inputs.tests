@@ -1,0 +1,73 @@
+import reachability { EdgeChanges, Index, UnknownNode }
+import ./model { all_labels, answers, closure }
+
+test "one input replaces another, and a repeat counts once" {
+  var index = Index.build(5, [(0, 3), (1, 3), (3, 4)])
+  expect index.set_inputs(3, [2, 1, 2]) == EdgeChanges { added: 1, removed: 1 }
+  expect index.predecessors(3) == [1, 2] and index.successors(3) == [4]
+  expect index.edge_count() == 3
+  expect answers(index)[0] == [true, false, false, false, false]
+  expect index.path(2, 4) == [2, 3, 4]
+}
+
+test "an empty list leaves a node with no inputs" {
+  var index = Index.build(4, [(0, 2), (1, 2), (2, 3), (0, 3)])
+  expect index.set_inputs(2, []) == EdgeChanges { added: 0, removed: 2 }
+  expect index.edge_count() == 2
+  expect index.reaches(0, 3) and index.reaches(2, 3) and not index.reaches(1, 3)
+}
+
+test "a new node can be given inputs, and one that reaches it a longer way counts too" {
+  var index = Index.build(3, [(0, 1), (1, 2)])
+  expect index.add_node() == 3
+  expect index.set_inputs(3, [2, 0]) == EdgeChanges { added: 2, removed: 0 }
+  expect index.path(0, 3) == [0, 3] and index.path(1, 3) == [1, 2, 3]
+  expect index.edge_count() == 4
+}
+
+test "an input may be the node itself, or downstream of it" {
+  var index = Index.build(4, [(0, 1), (1, 2), (2, 3)])
+  expect index.set_inputs(1, [3, 1]) == EdgeChanges { added: 2, removed: 1 }
+  expect index.successors(1) == [1, 2] and index.predecessors(1) == [1, 3]
+  expect index.path(3, 2) == [3, 1, 2]
+  expect answers(index)[0] == [true, false, false, false]
+
+  expect index.set_inputs(1, [0]) == EdgeChanges { added: 1, removed: 2 }
+  expect index.reaches(0, 3) and answers(index)[3] == [false, false, false, true]
+}
+
+test "an unknown node or input is refused, and changes nothing" {
+  var index = Index.build(3, [(0, 1), (1, 2)])
+  before = all_labels(index)
+  node = each(-1, 3, 1 << 32)
+  expect index.set_inputs(node, [0]) fails UnknownNode { node, node_count: 3 }
+  expect index.set_inputs(node, []) fails UnknownNode { node, node_count: 3 }
+  expect index.set_inputs(0, [node]) fails UnknownNode { node, node_count: 3 }
+  expect index.set_inputs(1, [2, node]) fails UnknownNode { node, node_count: 3 }
+
+  // Of several, it names the node itself, or else the first in the list.
+  expect index.set_inputs(node, [7]) fails UnknownNode { node, node_count: 3 }
+  expect index.set_inputs(1, [2, node, -7, 7]) fails UnknownNode { node, node_count: 3 }
+
+  expect index.edge_count() == 2 and all_labels(index) == before
+  expect answers(index) == closure(3, [(0, 1), (1, 2)])
+}
+
+test "hundreds of inputs can come and go at once" {
+  var index = Index.build(1001, List.filled_by(600, from => (from, 1000)))
+  expect index.set_inputs(1000, List.filled_by(700, at => 999 - at))
+    == EdgeChanges { added: 400, removed: 300 }
+  expect index.edge_count() == 700
+  for from in 0..1000 { expect index.reaches(from, 1000) == (from >= 300) }
+}
+
+// Removing first would cut the node off for a moment, and this loop's labels would be mended.
+test "an input can be swapped for another on the same loop without a change to the labels" {
+  (old_input, new_input) = (each(0..4), each(0..4))
+  var index = Index.build(6, [(4, 5)])
+  for from in 0..4 { index.add_edge(from, (from + 1) % 4) }
+  index.add_edge(old_input, 4)
+  before = all_labels(index)
+  index.set_inputs(4, [new_input])
+  expect index.predecessors(4) == [new_input] and all_labels(index) == before
+}
