@@ -1,6 +1,6 @@
 // Takes the package and its plain version through the same session, and finds where they differ.
 import random
-import reachability { Index }
+import reachability { EdgeChanges, Index }
 import ./plain/index as plain
 
 pub data Difference { what: Text }
@@ -9,7 +9,7 @@ type Twins { fast: Index, slow: plain.Index, edges: List<(Int, Int)>, rng: rando
 
 // Builds both from the first `built_count` edges, adds the rest and some nodes, and rebuilds them.
 // After each stage, it compares every label and `pair_count` pairs of each kind. Then it goes on to
-// removals.
+// removals, and to setting inputs.
 pub fn compare(node_count: Int, edges: [(Int, Int)], built_count: Int, pair_count: Int) {
   var twins = Twins {
     fast: Index.build(node_count, edges[..built_count]),
@@ -29,6 +29,7 @@ pub fn compare(node_count: Int, edges: [(Int, Int)], built_count: Int, pair_coun
   twins.slow.rebuild()
   twins.compare_all(pair_count)
   twins.compare_removals(pair_count)
+  twins.compare_inputs(pair_count)
 }
 
 // Removes edges in each of the three ways, adds some of them back, and rebuilds. Until then, the
@@ -53,6 +54,29 @@ fn Twins.compare_removals(edit self, pair_count: Int) {
     if @fast.add_edge(from, to) != @slow.add_edge(from, to) {
       fail Difference { what: "adding {from} -> {to} back" }
     }
+  }
+
+  @compare_answers(pair_count)
+  @fast.rebuild()
+  @slow.rebuild()
+  @compare_labels()
+}
+
+// Has a few nodes keep about half of their inputs and gain some others, and rebuilds.
+fn Twins.compare_inputs(edit self, pair_count: Int) {
+  for _ in 0..3 {
+    node = @rng.below(@slow.node_count())
+    var inputs = @edges.filter(((_, to)) => to == node and @rng.chance(0.5)).map(edge => edge.0)
+    for _ in 0..@rng.below(4) { inputs.push(@rng.below(@slow.node_count())) }
+    @edges.retain(((_, to)) => to != node)
+    @edges += inputs.map(from => (from, node))
+
+    (added, removed) = @slow.set_inputs(node, inputs)
+    if @fast.set_inputs(node, inputs) != (EdgeChanges { added, removed }) {
+      fail Difference { what: "setting the inputs of {node}" }
+    }
+
+    @compare_paths(@rng.choice(inputs) else node, node)
   }
 
   @compare_answers(pair_count)

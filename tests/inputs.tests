@@ -61,13 +61,12 @@ test "hundreds of inputs can come and go at once" {
   for from in 0..1000 { expect index.reaches(from, 1000) == (from >= 300) }
 }
 
-// Removing first would cut the node off for a moment, and this loop's labels would be mended.
+// Removing first would cut the node off for a moment, and mending drops the redundant entries.
 test "an input can be swapped for another on the same loop without a change to the labels" {
-  (old_input, new_input) = (each(0..4), each(0..4))
-  var index = Index.build(6, [(4, 5)])
-  for from in 0..4 { index.add_edge(from, (from + 1) % 4) }
-  index.add_edge(old_input, 4)
+  var index = Index.build(21, List.filled_by(20, from => (from, from + 1)))
+  index.add_edge(19, 0)
   before = all_labels(index)
-  index.set_inputs(4, [new_input])
-  expect index.predecessors(4) == [new_input] and all_labels(index) == before
+  input = each(0..19)
+  expect index.set_inputs(20, [input]) == EdgeChanges { added: 1, removed: 1 }
+  expect all_labels(index) == before
 }

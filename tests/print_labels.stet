@@ -1,5 +1,6 @@
-// Prints a digest of the labels of several graphs, after a build, additions and removals. The
-// graphs are large enough for a build to divide its work, so the program has to be built.
+// Prints a digest of the labels of several graphs, after a build, additions, removals and new
+// inputs. The graphs are large enough for a build to divide its work, so the program has to be
+// built.
 import codec
 import random
 import reachability { Index }
@@ -29,6 +30,9 @@ fn print_digests(name: Str, take graph: Graph) {
   index.disconnect(graph.edges[0].0)
   for (from, to) in graph.edges[..30] { index.remove_edge(from, to) }
   Console.print("{name}, cut: {digest(index)}")
+
+  for at in 0..10 { index.set_inputs(graph.edges[at].1, [graph.edges[at + 1].0]) }
+  Console.print("{name}, given inputs: {digest(index)}")
 }
 
 fn digest(index: Index) -> Text {

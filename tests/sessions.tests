@@ -1,7 +1,7 @@
 // Mixes removals with additions, and checks all that should follow from each against a plain list
 // of the edges.
 import random
-import reachability { Index }
+import reachability { EdgeChanges, Index }
 import ./model { AllLabels, all_labels, answers, closure, distances, numbered_graph, sample }
 
 type Session { index: Index, edges: List<(Int, Int)> }
@@ -55,6 +55,23 @@ fn Session.add_edge(edit self, from: Int, to: Int) {
   expect answers(@index) == @closure()
 }
 
+fn Session.set_inputs(edit self, node: Int, inputs: [Int]) {
+  before = Before { closure: @closure(), labels: all_labels(@index) }
+  missing = Set.of(inputs).keys().sorted().filter(from => not @edges.has((from, node)))
+  var only_added = copy @index
+  for from in missing { only_added.add_edge(from, node) }
+
+  removed = @edges.count(((from, to)) => to == node and not inputs.has(from))
+  @edges.retain(((_, to)) => to != node)
+  for from in inputs { @edges.push_unique((from, node)) }
+  expect @index.set_inputs(node, inputs) == EdgeChanges { added: missing.size, removed }
+  @check_removal(before)
+  @check_ways_from(node)
+
+  // If nothing is lost, only the additions show in the labels.
+  if answers(only_added) == @closure() { expect all_labels(@index) == all_labels(only_added) }
+}
+
 fn Session.check_removal(self, before: Before) {
   (leads, labels) = (@closure(), all_labels(@index))
   expect answers(@index) == leads
@@ -102,6 +119,15 @@ test "any list of edges can be removed from any graph of three nodes" {
   }
 }
 
+test "any node of any graph of four nodes can be given any inputs" {
+  (target, bits) = (each(0..4), each(0..1 << 4))
+  inputs = [3, 2, 1, 0].filter(node => (bits >> node) & 1 == 1)
+  for number in 0..1 << 12 {
+    var session = Session(4, numbered_graph(4, number))
+    session.set_inputs(target, inputs)
+  }
+}
+
 // Usually one that's there.
 fn Session.some_edge(self, edit rng: random.Rng) -> (Int, Int) {
   if rng.chance(0.9) and rng.choice(@edges) is some(edge) { return edge }
@@ -120,6 +146,35 @@ test "removals and additions can be mixed, and a rebuild forgets them" (seed: In
       5 => session.disconnect(from)
       6 => expect session.index.add_node() == node_count
       else => session.add_edge(rng.below(node_count), rng.below(node_count))
+    }
+
+    session.check_ways_from(from)
+  }
+
+  session.index.rebuild()
+  expect all_labels(session.index)
+    == all_labels(Index.build(session.index.node_count(), session.edges))
+}
+
+// Most of those that the node has, and a few others, in any order and perhaps with repeats.
+fn Session.some_inputs(self, node: Int, edit rng: random.Rng) -> List<Int> {
+  var inputs = @index.predecessors(node).filter(_ => rng.chance(0.6))
+  for _ in 0..rng.below(4) { inputs.push(rng.below(@index.node_count())) }
+  rng.shuffle(edit inputs)
+  inputs
+}
+
+test "inputs can be set among other changes, and a rebuild forgets them" (seed: Int) {
+  graph = sample(seed)
+  var session = Session(graph.node_count, graph.edges), rng = random.new(seed)
+  for _ in 0..20 {
+    node_count = session.index.node_count()
+    (from, to) = session.some_edge(edit rng)
+    match rng.below(8) {
+      0 => session.remove_edge(from, to)
+      1 => session.add_edge(rng.below(node_count), rng.below(node_count))
+      2 => expect session.index.add_node() == node_count
+      else => session.set_inputs(to, session.some_inputs(to, edit rng))
     }
 
     session.check_ways_from(from)

@@ -169,6 +169,20 @@ pub fn Index.remove_edges(edit self, edges: [(Int, Int)]) -> Int fails UnknownNo
   count_before - @edge_count()
 }
 
+// Makes these the only nodes that have an edge to this one, and returns how many edges were added
+// and how many removed. It always rebuilds too.
+pub fn Index.set_inputs(edit self, node: Int, inputs: [Int]) -> (Int, Int) fails UnknownNode
+    uses nothing {
+  target = checked(node, @node_count())
+  for input in inputs { _ = checked(input, @node_count()) }
+
+  (before, after) = (Set.of(@graph.predecessors[node]), Set.of(inputs.map(input => Node(input))))
+  for source in before.difference(after) { @graph.remove_edge(source, target) }
+  for source in after.keys().sorted() { @graph.add_edge(source, target) }
+  @labels = Labels.of(@graph)
+  (after.difference(before).size, before.difference(after).size)
+}
+
 // Chooses the hubs afresh, and drops any entries that additions have made redundant. No answer
 // changes.
 pub fn Index.rebuild(edit self) uses nothing {
