@@ -70,3 +70,12 @@ test "an input can be swapped for another on the same loop without a change to t
   expect index.set_inputs(20, [input]) == EdgeChanges { added: 1, removed: 1 }
   expect all_labels(index) == before
 }
+
+// This runs out of time if the two lists are compared pair by pair.
+test "a node can be given a great many inputs, and keep half of them" {
+  var index = Index.build(600_001, List.filled_by(400_000, at => (at + 1, 0)))
+  inputs = List.filled_by(400_000, at => 600_000 - at)
+  expect index.set_inputs(0, inputs) == EdgeChanges { added: 200_000, removed: 200_000 }
+  expect index.predecessors(0) == inputs.reversed()
+  for from in 1..=600_000 { expect index.reaches(from, 0) == (from > 200_000) }
+}
