@@ -1,6 +1,6 @@
 // Laws about several calls, in terms of what a user sees. They don't mention how reachability is
 // defined, so they'd catch a slip in that definition. Users can't import this file.
-import ./reachability { Index }
+import ./reachability { EdgeChanges, Index }
 
 // Something that was downstream is never reported as unaffected after an addition.
 pub fn reaches_after_adding(take index: Index, a: Int, b: Int, from: Int, to: Int) -> Bool {
@@ -66,4 +66,37 @@ pub fn is_tied_after_disconnecting(take index: Index, node: Int, other: Int) -> 
 
   index.disconnect(node)
   index.reaches(node, other) or index.reaches(other, node)
+}
+
+// A deployed job reads just what's listed for it.
+pub fn is_input_after_setting(take index: Index, node: Int, inputs: [Int], other: Int) -> Bool {
+  claim if succeeds { result == inputs.has(other) }
+
+  index.set_inputs(node, inputs)
+  index.predecessors(node).has(other)
+}
+
+// Whatever a deployed job reads is reported upstream of it.
+pub fn reaches_after_setting(take index: Index, node: Int, inputs: [Int], other: Int) -> Bool {
+  claim if succeeds and inputs.has(other) { result }
+
+  index.set_inputs(node, inputs)
+  index.reaches(other, node)
+}
+
+// A deployment never changes what another job reads.
+pub fn disturbs_another(take index: Index, node: Int, inputs: [Int], from: Int, to: Int) -> Bool {
+  claim if succeeds and result { to == node }
+
+  was_input = index.predecessors(to).has(from)
+  index.set_inputs(node, inputs)
+  index.predecessors(to).has(from) != was_input
+}
+
+// A deployment that's sent twice reports no changes the second time.
+pub fn changes_on_repeating(take index: Index, node: Int, inputs: [Int]) -> EdgeChanges {
+  claim if succeeds { result.added == 0 and result.removed == 0 }
+
+  index.set_inputs(node, inputs)
+  index.set_inputs(node, inputs)
 }

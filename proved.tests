@@ -12,5 +12,9 @@ test "the laws hold on random graphs" (seed: Int, ends: (u8, u8, u8, u8)) {
   expect reaches_after_rebuild(index, a, b) == index.reaches(a, b)
   expect not reaches_after_removing(index, a, b, graph.edges.first_items(5)) or index.reaches(a, b)
   expect is_tied_after_disconnecting(index, a, b) == (a == b)
+  expect is_input_after_setting(index, a, [from, to], b) == (b == from or b == to)
+  expect reaches_after_setting(index, a, [from, to], from)
+  expect not disturbs_another(index, a, [b], from, to) or to == a
+  expect changes_on_repeating(index, a, [from, to]) == EdgeChanges { added: 0, removed: 0 }
   for (start, end) in graph.edges { expect not changes_unannounced(index, a, b, start, end) }
 }

@@ -4,7 +4,7 @@ import ./digraph { Digraph }
 import ./links { Link, Node, max_nodes }
 import ./labels { Labels }
 import ./paths
-import ./walks { is_increasing, is_link }
+import ./walks { is_increasing, is_link, is_member }
 
 // A number that isn't one of the graph's nodes.
 pub data UnknownNode { node: Int, node_count: Int }
@@ -51,6 +51,12 @@ pub spec fn Index.leads_as(self, other: Index) -> Bool {
   every a: Int {
     every b: Int { @leads(a, b) == other.leads(a, b) }
   }
+}
+
+// How many nodes have an edge to this one, but don't in the other index.
+pub spec fn Index.count_inputs_beyond(self, other: Index, node: Int) -> Int {
+  range_list(0, @node_count())
+    .count(from => @has_edge(from, node) and not other.has_edge(from, node))
 }
 
 // The nodes run from one to the other, and each step is an edge.
@@ -340,19 +346,100 @@ pub fn Index.disconnect(edit self, node: Int) -> ignorable Int fails UnknownNode
 // difference. If no reachability comes or goes, the labels stay as they were.
 pub fn Index.set_inputs(edit self, node: Int, inputs: [Int]) -> ignorable EdgeChanges
     fails UnknownNode uses nothing {
+  claim succeeds == (@has_node(node) and every input in inputs { @has_node(input) })
+  claim if fails { identical(self, old self) }
+  claim @node_count() == (old self).node_count()
+  claim if succeeds {
+    every a: Int {
+      every b: Int {
+        @has_edge(a, b) == if b == node { inputs.has(a) } else { (old self).has_edge(a, b) }
+      }
+    }
+  }
+
+  claim if succeeds {
+    result.added == @count_inputs_beyond(old self, node)
+      and result.removed == (old self).count_inputs_beyond(self, node)
+  }
+
+  claim if @leads_as(old self) { identical(@labels, old @labels) }
+  claim if succeeds {
+    every input in inputs { @leads(input, node) }
+  } by {
+    walks.leads_to_itself(@graph.successors.rows, input)
+    walks.leads_one_further(@graph.successors.rows, input, input, node)
+  }
+
   target = checked(node, @node_count())
   for input in inputs { _ = checked(input, @node_count()) }
 
-  wanted = Set.of(inputs.map(input => Node(input)))
+  wanted = inputs.map(input => Node(input))
   present = @graph.predecessors.row(target)
-  missing = wanted.difference(Set.of(present)).keys().sorted()
-  unwanted = present.filter(source => not wanted.has(source))
+  (missing, unwanted) = (sorted_difference(wanted, present), sorted_difference(present, wanted))
+  prove every a: Int {
+    is_member(missing, a) == (inputs.has(a) and not @has_edge(a, node))
+      and is_member(unwanted, a) == (@has_edge(a, node) and not inputs.has(a))
+  }
+
+  prove every source in missing { inputs.has(source) and @has_node(source) }
+  prove every source in unwanted { present.has(source) and @has_node(source) }
+  proof walks.counts_members(missing, @node_count())
+  proof walks.counts_members(unwanted, @node_count())
 
   // Adding comes first, so that a node which still gets here by a new input is never cut off.
-  for source in missing { @add_edge(source, target) }
+  @add_inputs(target, missing)
+  @remove_inputs(target, unwanted)
+  prove every source in missing { @leads(source, node) } by {
+    walks.leads_to_itself(@graph.successors.rows, source)
+    walks.leads_one_further(@graph.successors.rows, source, source, node)
+  }
 
-  @remove(unwanted.map(source => (source, target)))
   EdgeChanges { added: missing.size, removed: unwanted.size }
+}
+
+fn Index.add_inputs(edit self, node: Node, sources: [Node]) {
+  claim succeeds or not @has_node(node) or any source in sources { not @has_node(source) }
+  claim @node_count() == (old self).node_count()
+  claim if succeeds {
+    every a: Int {
+      every b: Int {
+        @has_edge(a, b) == ((old self).has_edge(a, b) or (b == node and is_member(sources, a)))
+      }
+    }
+  }
+
+  claim if every source in sources { (old self).leads(source, node) } {
+    @leads_as(old self) and identical(@labels, old @labels)
+  }
+
+  for at, source in sources {
+    invariant @node_count() == (old self).node_count()
+    invariant every a: Int {
+      every b: Int {
+        @has_edge(a, b)
+          == ((old self).has_edge(a, b) or (b == node and is_member(sources[..at], a)))
+      }
+    }
+
+    invariant if every done in sources[..at] { (old self).leads(done, node) } {
+      @leads_as(old self) and identical(@labels, old @labels)
+    }
+
+    @add_edge(source, node)
+  }
+}
+
+fn Index.remove_inputs(edit self, node: Node, sources: [Node]) {
+  claim @node_count() == (old self).node_count()
+  claim every a: Int {
+    every b: Int {
+      @has_edge(a, b) == ((old self).has_edge(a, b) and not (b == node and is_member(sources, a)))
+    }
+  }
+
+  claim if @leads_as(old self) { identical(@labels, old @labels) }
+
+  @remove(sources.map(source => (source, node)))
 }
 
 // Returns whether any reachability went with the edges.
@@ -423,4 +510,15 @@ fn checked_ends(from: Int, to: Int, node_count: Int) -> (Node, Node) {
 fn checked(node: Int, node_count: Int) -> Node {
   if not 0 <= node < node_count { fail UnknownNode { node, node_count } }
   Node(node)
+}
+
+// Those of the nodes that aren't among the others, in increasing order without repeats.
+fn sorted_difference(nodes: [Node], others: [Node]) -> List<Node> {
+  claim every node: Node {
+    result.has(node) == (nodes.has(node) and not others.has(node))
+  }
+
+  claim is_increasing(result)
+
+  Set.of(nodes).difference(Set.of(others)).keys().sorted()
 }

@@ -78,11 +78,11 @@ pub proof fn counts_pairs(links: Links) {
   }
 }
 
-spec fn is_member(nodes: [u32], node: Int) -> Bool {
+pub spec fn is_member(nodes: [u32], node: Int) -> Bool {
   any other in nodes { other == node }
 }
 
-proof fn counts_members(nodes: [u32], node_count: Int) {
+pub proof fn counts_members(nodes: [u32], node_count: Int) {
   require is_distinct(nodes), every node in nodes { node < node_count }
   claim nodes.size == range_list(0, node_count).count(node => is_member(nodes, node))
   decreases nodes.size
