@@ -397,6 +397,7 @@ pub fn Index.set_inputs(edit self, node: Int, inputs: [Int]) -> ignorable EdgeCh
   EdgeChanges { added: missing.size, removed: unwanted.size }
 }
 
+// If they all lead to the node already, the labels stay as they were.
 fn Index.add_inputs(edit self, node: Node, sources: [Node]) {
   claim succeeds or not @has_node(node) or any source in sources { not @has_node(source) }
   claim @node_count() == (old self).node_count()
@@ -413,7 +414,6 @@ fn Index.add_inputs(edit self, node: Node, sources: [Node]) {
   }
 
   for at, source in sources {
-    invariant @node_count() == (old self).node_count()
     invariant every a: Int {
       every b: Int {
         @has_edge(a, b)
@@ -421,6 +421,7 @@ fn Index.add_inputs(edit self, node: Node, sources: [Node]) {
       }
     }
 
+    // Shortcuts change no answer, so the next one is still a shortcut.
     invariant if every done in sources[..at] { (old self).leads(done, node) } {
       @leads_as(old self) and identical(@labels, old @labels)
     }
