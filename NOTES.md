@@ -21,5 +21,5 @@
 - An addition or a removal rebuilds the labels if it would take them past twice their size when last built, where each node added since counts as two entries. A removal may also rebuild them where that's quicker. A call that changes no reachability never does.
 - If several numbers are unknown when I set a node's inputs, the refusal names the node itself, or else the first of them in the list.
 - Graphs aren't hostile, and labels have no promised size.
-- Giving one node a million edges out of order may be slow.
+- Giving one node a million edges out of order, or a million inputs in one call, may be slow.
 - A count of nodes that doesn't fit in memory may stop the program.

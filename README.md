@@ -31,12 +31,13 @@ demo/main.stet is a longer example, which gives its nodes names.
 | `remove_edge(from, to)` | Removes an edge, however often it was supplied. It returns a `Removal`: `:absent` if there was no such edge, `:still_connected` if every node reaches what it did, or else `:cut`. |
 | `remove_edges(edges)` | Removes a list of edges, and returns how many went. Absent ones are skipped, and a repeated one counts once. |
 | `disconnect(node)` | Removes every edge into or out of a node, and returns how many went. The node stays, and keeps its number. |
+| `set_inputs(node, inputs)` | Makes the listed nodes the only ones that have an edge to this one, and returns an `EdgeChanges`, which says how many edges were `added` and how many `removed`. An input that stays counts in neither. The list may be empty or in any order, a repeat counts once, and it may name the node itself or one that's downstream. |
 | `successors(node)`, `predecessors(node)` | List the nodes that it has an edge to, or that have an edge to it, in increasing order. |
 | `rebuild()` | Gives the labels of a fresh build, which drops entries that additions or removals have made redundant. |
 | `node_count()`, `edge_count()`, `entry_count()` | Report the size. An entry is one hub in one label, and takes 4 bytes. Each node takes about 150 more, and each edge 8. |
 | `hubs_reached_by(node)`, `hubs_reaching(node)` | Return a node's two labels. |
 
-A number that isn't a node fails with `UnknownNode`, and if it's anywhere in a list, nothing is removed. A negative count of nodes, or one over 2^32, fails with `InvalidNodeCount`. A count that doesn't fit in memory isn't refused, and stops the program. Nodes can't be removed.
+A number that isn't a node fails with `UnknownNode`, and if it's anywhere in a list, nothing changes. A negative count of nodes, or one over 2^32, fails with `InvalidNodeCount`. A count that doesn't fit in memory isn't refused, and stops the program. Nodes can't be removed.
 
 ## Speed
 A build or a rebuild uses all cores, even within an addition or a removal, and everything else uses the caller's. The labels are the same on any number of cores. These times are from a machine with four.
@@ -86,14 +87,28 @@ These were measured later than the tables above, when the machine was slower. Me
 
 A cut takes longer the more nodes lose something, even if each loses little. So cutting one node off from a loop that has most of the graph costs a build. Removing an edge also reads the other edges of its two ends, at about 6 ms for a million, so remove many edges of one node in a single call.
 
+### Setting inputs
+`set_inputs` adds the new edges one at a time, from the lowest number up, and then removes the old ones as a list. So it costs what those calls do, and may rebuild the labels as they may. It also reads both lists, which takes 0.14 s for a million inputs that all stay.
+
+bench/inputs.stet changes an input or two of 1,000 nodes in the warehouse. slow/inputs.sh runs it, and fails if `set_inputs` takes half as long again as the separate calls do in their quicker order.
+
+| Way | Median | All 1,000 |
+|-|-:|-:|
+| `set_inputs` | 0.14 ms | 0.42 s |
+| Separate calls, adding first | 0.14 ms | 0.42 s |
+| Separate calls, removing first | 0.19 ms | 0.75 s |
+
+It then makes all million nodes the inputs of one. That takes 2 s for a new node, and 12 s for one in the first layer.
+
 ## What's proved
-These are proved of the code that you call, with its sketches, vector search and parallel build. They hold for any graph, with or without loops, after any mix of additions, removals and rebuilds, for every call that returns.
+These are proved of the code that you call, with its sketches, vector search and parallel build. They hold for any graph, with or without loops, after any mix of additions, removals, new inputs and rebuilds, for every call that returns.
 - The index has exactly the edges that it was given and that haven't been removed, and **`reaches` says yes exactly when following them leads from one node to the other.**
 - `path` gives a path exactly when there is one. It starts and ends where you asked, each step is an edge, and no path has fewer.
 - `add_edge` connects what's behind the edge to what's ahead of it, and nothing else. It returns false for just the edges that create no new reachability, and those leave the labels as they were.
 - Each of the three removals takes away just the edges that it names. `remove_edges` and `disconnect` return how many went, and a disconnected node reaches and is reached by only itself.
 - `remove_edge` says `:absent` exactly when there was no such edge, and then changes nothing. It says `:cut` exactly when some node no longer reaches what it did.
 - **A removal that loses no reachability leaves every label as it was.**
+- **After `set_inputs`, the node's inputs are exactly those listed, and no other edge has come or gone.** Its two numbers are exactly how many edges came and went. If every node reaches just what it did, the labels stay as they were.
 - `successors` and `predecessors` list exactly a node's direct edges, in increasing order without repeats.
 - `rebuild` changes no edge and no answer.
 - After `build` or `rebuild`, no entry is implied by the others: a node and one of its hubs have no other hub in common.
@@ -107,13 +122,14 @@ The compiler also checks that building or changing an index uses no clock, rando
 The proofs take as given the claims of Stet's own libraries, and that a parallel loop has the result of a plain one. They say nothing about time or memory. Your program doesn't prove them again, unless one of its own claims relies on them. Then its first proof takes a few minutes, as slow/importer_claim.sh does.
 
 ## What's only tested
-- **That `build`, `rebuild`, `add_edge`, `add_node`, `path`, `successors`, `predecessors` and the removals finish without a panic.** The two panics that they spell out are proved never to be reached. But many of their indexes and sums are only checked at run time, so a slip there would panic, and not give a wrong answer. That goes for the sum in `entry_count` too.
-- The labels are the same on 1, 2, 3 and 8 cores, after a build, additions and removals (test/cores.sh). The order of the edges given to `build` doesn't change them, and after `rebuild` they're those of a fresh build.
+- **That `build`, `rebuild`, `add_edge`, `add_node`, `set_inputs`, `path`, `successors`, `predecessors` and the removals finish without a panic.** The two panics that they spell out are proved never to be reached. But many of their indexes and sums are only checked at run time, so a slip there would panic, and not give a wrong answer. That goes for the sum in `entry_count` too.
+- The labels are the same on 1, 2, 3 and 8 cores, after a build, additions, removals and new inputs (test/cores.sh). The order of the edges given to `build` doesn't change them, and after `rebuild` they're those of a fresh build.
 - A removal that would more than double the labels rebuilds them. How long removals take is only measured.
+- If `set_inputs` gains reachability and loses none, the labels are those that its additions alone would give. If several of its numbers are unknown, it names the node, or else the first in the list. How long it takes is only measured.
 - An addition brings no entry that the others imply, though it may make older ones redundant. It rebuilds the labels only if they would more than double.
 - Labels are short on the graphs of bench/main.stet, whether they're built at once or grown. They're also short on 400 random graphs that a few nodes cut apart, and additions to some of those don't slow down as they grow (test/scaling.sh). Nothing is proved about how good the weights are, or how many queries the sketches settle.
 
-The tests also compare the index with a plain search, on every graph of four nodes and on random larger ones, and test/many_hubs.sh does so on a graph that has more hubs than the sketches have tags. They check that it gives the very same labels, answers and paths as a slower, plain version in tests/plain, after a build, additions and a rebuild. After removals the answers and paths have to be the same, and the labels once they're rebuilt. test/compare.sh does that on all the graphs above at a smaller size, and slow/compare.sh on the first three at full size and on others of up to two million nodes.
+The tests also compare the index with a plain search, on every graph of four nodes and on random larger ones, and test/many_hubs.sh does so on a graph that has more hubs than the sketches have tags. They check that it gives the very same labels, answers and paths as a slower, plain version in tests/plain, after a build, additions and a rebuild. After removals or new inputs, the answers and paths have to be the same, and the labels once they're rebuilt. test/compare.sh does that on all the graphs above at a smaller size, and slow/compare.sh on the first three at full size and on others of up to two million nodes.
 
 ## The code
 reachability.stet names what you can import, src/index.stet has the calls and their claims, and proved.stet has laws about several calls. The rest is in src/ too. A function there that has a `proved require` has to be `internal`, or every program that imports the package would prove all of it again, which test/importer.sh would notice.
