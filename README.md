@@ -101,33 +101,33 @@ bench/inputs.stet changes an input or two of 1,000 nodes in the warehouse. slow/
 It then makes all million nodes the inputs of one. That takes 2 s for a new node, and 12 s for one in the first layer.
 
 ## What's proved
-These are proved of the code that you call, with its sketches, vector search and parallel build. They hold for any graph, with or without loops, after any mix of additions, removals, new inputs and rebuilds, for every call that returns.
+These are proved of the very code that you call. They hold for any graph, with or without loops, after any mix of additions, removals, new inputs and rebuilds. They say what's true once a call returns. Except for the three calls in the last rule, it's only tested that a call does return.
 - The index has exactly the edges that it was given and that haven't been removed, and **`reaches` says yes exactly when following them leads from one node to the other.**
 - `path` gives a path exactly when there is one. It starts and ends where you asked, each step is an edge, and no path has fewer.
-- `add_edge` connects what's behind the edge to what's ahead of it, and nothing else. It returns false for just the edges that create no new reachability, and those leave the labels as they were.
+- `add_edge` adds just that edge, so whatever reached its start now reaches whatever its end did, and no other answer changes. It returns false exactly when the edge creates no new reachability, and then the labels stay as they were.
 - Each of the three removals takes away just the edges that it names. `remove_edges` and `disconnect` return how many went, and a disconnected node reaches and is reached by only itself.
 - `remove_edge` says `:absent` exactly when there was no such edge, and then changes nothing. It says `:cut` exactly when some node no longer reaches what it did.
 - **A removal that loses no reachability leaves every label as it was.**
 - **After `set_inputs`, the node's inputs are exactly those listed, and no other edge has come or gone.** Its two numbers are exactly how many edges came and went. If every node reaches just what it did, the labels stay as they were.
 - `successors` and `predecessors` list exactly a node's direct edges, in increasing order without repeats.
 - `rebuild` changes no edge and no answer.
-- After `build` or `rebuild`, no entry is implied by the others: a node and one of its hubs have no other hub in common.
+- After `build` or `rebuild`, no entry is implied by the others: a query between a node and one of its hubs finds no shared hub but that one.
 - `node_count`, `edge_count` and `entry_count` are exact.
 - `hubs_reached_by` and `hubs_reaching` list, in increasing order, only hubs that the node reaches or that reach it.
-- A call fails exactly when a node or a count is out of range, and a failure changes nothing.
+- A call fails exactly when a node or a count is out of range, and a failure changes nothing. Which number the failure names is only tested.
 - `reaches`, `hubs_reached_by` and `hubs_reaching` always finish, and never panic.
 
 The compiler also checks that building or changing an index uses no clock, randomness or other outside input, so the same calls in the same order give the same labels.
 
-The proofs take as given the claims of Stet's own libraries, and that a parallel loop has the result of a plain one. They say nothing about time or memory. Your program doesn't prove them again, unless one of its own claims relies on them. Then its first proof takes a few minutes, as slow/importer_claim.sh does.
+The proofs take as given the claims of Stet's own libraries, and that a parallel loop has the result of a plain one. They say nothing about time or memory. A program that imports the package doesn't repeat these proofs, unless one of its own claims relies on them. Then its first proof takes a few minutes, as slow/importer_claim.sh does.
 
 ## What's only tested
-- **That `build`, `rebuild`, `add_edge`, `add_node`, `set_inputs`, `path`, `successors`, `predecessors` and the removals finish without a panic.** The two panics that they spell out are proved never to be reached. But many of their indexes and sums are only checked at run time, so a slip there would panic, and not give a wrong answer. That goes for the sum in `entry_count` too.
+- **That `build`, `rebuild`, `add_edge`, `add_node`, `set_inputs`, `path`, `successors`, `predecessors` and the removals finish without a panic.** The two places where the code panics on purpose are proved never to be reached. But many list indexes and sums are only checked at run time, so a slip there would panic, and not give a wrong answer. That goes for the sum in `entry_count` too.
 - The labels are the same on 1, 2, 3 and 8 cores, after a build, additions, removals and new inputs (test/cores.sh). The order of the edges given to `build` doesn't change them, and after `rebuild` they're those of a fresh build.
 - A removal that would more than double the labels rebuilds them. How long removals take is only measured.
 - If `set_inputs` gains reachability and loses none, the labels are those that its additions alone would give. If several of its numbers are unknown, it names the node, or else the first in the list. How long it takes is only measured.
 - An addition brings no entry that the others imply, though it may make older ones redundant. It rebuilds the labels only if they would more than double.
-- Labels are short on the graphs of bench/main.stet, whether they're built at once or grown. They're also short on 400 random graphs that a few nodes cut apart, and additions to some of those don't slow down as they grow (test/scaling.sh). Nothing is proved about how good the weights are, or how many queries the sketches settle.
+- Labels are short on the graphs of bench/main.stet, whether they're built at once or grown. They're also short on 400 random graphs that a few nodes cut apart, and additions to some of those don't slow down as they grow (test/scaling.sh). Nothing is proved about how well the hubs are chosen, or how many queries the sketches settle.
 
 The tests also compare the index with a plain search, on every graph of four nodes and on random larger ones, and test/many_hubs.sh does so on a graph that has more hubs than the sketches have tags. They check that it gives the very same labels, answers and paths as a slower, plain version in tests/plain, after a build, additions and a rebuild. After removals or new inputs, the answers and paths have to be the same, and the labels once they're rebuilt. test/compare.sh does that on all the graphs above at a smaller size, and slow/compare.sh on the first three at full size and on others of up to two million nodes.
 
