@@ -32,3 +32,34 @@ pub fn side_by_side(parts: [Graph]) -> Graph {
 
   whole
 }
+
+// Each node reads all of them, itself included.
+pub fn clique(node_count: Int) -> Graph {
+  edges = List.filled_by(node_count * node_count, at => (at % node_count, at / node_count))
+  Graph { node_count, edges }
+}
+
+// Each day reads those of the window before it, or as many as there are.
+pub fn rolling_days(day_count: Int, window: Int) -> Graph {
+  var edges = List<(Int, Int)>()
+  for day in 0..day_count {
+    for earlier in max(day - window, 0)..day { edges.push((earlier, day)) }
+  }
+
+  Graph { node_count: day_count, edges }
+}
+
+// Each node reads the whole layer before its own.
+pub fn full_layers(layer_count: Int, width: Int) -> Graph {
+  var edges = List<(Int, Int)>()
+  for node in width..layer_count * width {
+    for place in 0..width { edges.push(((node / width - 1) * width + place, node)) }
+  }
+
+  Graph { node_count: layer_count * width, edges }
+}
+
+pub fn mirrored(take graph: Graph) -> Graph {
+  for edit edge in graph.edges { edge = (edge.1, edge.0) }
+  graph
+}
