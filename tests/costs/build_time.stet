@@ -3,10 +3,12 @@ import reachability { Index }
 import /bench/workloads { Graph }
 import ./graphs { chain, clique, rolling_days, side_by_side }
 import ./measuring { Times, check, check_time, time_to_build }
+import ./mixtures
 
 fn main() {
   check_chain_and_clique()
   check_chain_and_tables()
+  for seed in 1..=12 { check_parts("mixture {seed}", mixtures.parts(seed)) }
 }
 
 fn check_chain_and_clique() {
