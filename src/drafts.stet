@@ -7,7 +7,7 @@ import ./finds { Finds }
 import ./intersection { intersect, share_node }
 import ./links { Node }
 import ./ranked { Ranked }
-import ./searching { Direction, TooManyFinds, search }
+import ./searching { Allowance, Direction, OverAllowance, search }
 import ./shards { Delivery, Shard, goes_to, is_merged, label_of, shard_count, shard_size }
 import ./sketching { Found, has_hub }
 import ./walks { is_distinct, is_increasing }
@@ -16,7 +16,12 @@ import ./walks { is_distinct, is_increasing }
 const max_jobs = 64
 
 // Both labels of every node, for the hubs of some batches.
-pub data Draft { outgoing: List<Shard>, incoming: List<Shard> }
+pub data Draft {
+  outgoing: List<Shard>,
+  incoming: List<Shard>,
+  // How many links their searches followed.
+  link_count: Int = 0,
+}
 
 // It has just the entries that are needed of the hubs that are ranked below `bound`.
 pub spec fn Draft.is_done(self, graph: Ranked, ranks: [u32], bound: Int) -> Bool {
@@ -24,9 +29,9 @@ pub spec fn Draft.is_done(self, graph: Ranked, ranks: [u32], bound: Int) -> Bool
     and have_all_due(@outgoing, graph.flipped(), ranks, bound)
 }
 
-// Adds the entries of a batch of hubs, and returns what their searches found. If that's so much
-// that the batch should be smaller, it adds nothing and returns none. That's how it goes when its
-// hubs mostly imply each other, as those on one large loop do.
+// Adds the entries of a batch of hubs, and returns what their searches found. If they're so much
+// work that the batch should be smaller, it adds nothing and returns none. That's how it goes when
+// its hubs mostly imply each other, as those on one large loop or in a dense graph do.
 internal fn Draft.add(
   edit self,
   hubs: [Node],
@@ -49,12 +54,18 @@ internal fn Draft.add(
   numbers.sort_u32s(edit in_order)
   jobs = divided(in_order, graph)
 
-  // One hub finds each node at most once in each direction, so a batch of one is never refused.
+  // One hub finds each node and follows each link at most once in each direction, so a batch of one
+  // is never refused.
   limit = 4 * ranks.size + @entry_count()
-  job_limit = max(ranks.size, limit / min(jobs.size, 24))
+  link_limit = 4 * graph.edge_count() + @link_count
+  allowance = Allowance {
+    finds: max(ranks.size, limit / min(jobs.size, 24)),
+    links: max(graph.edge_count(), link_limit / min(jobs.size, 24)),
+  }
+
   upstream = Direction { links: graph.predecessors, ranks, labels: @outgoing, opposite: @incoming }
   downstream = Direction { links: graph.successors, ranks, labels: @incoming, opposite: @outgoing }
-  found = try search_all(upstream, downstream, jobs, job_limit, batch)
+  found = try search_all(upstream, downstream, jobs, allowance, batch)
   prove every at, job in found {
     job.hubs == jobs[at] and every hub in job.hubs { batch.has(hub) }
   }
@@ -67,15 +78,16 @@ internal fn Draft.add(
   }
 
   @absorb(fresh, batch)
+  @link_count += found.sum(job => job.link_count)
   found
 }
 
-// Returns none if a job finds more than `limit` nodes in either direction.
+// Returns none if a job needs more than the allowance in either direction.
 fn search_all(
   upstream: Direction,
   downstream: Direction,
   jobs: [[Node]],
-  limit: Int,
+  allowance: Allowance,
   batch: ProofOnly<Batch>,
 ) -> List<Found>? {
   proved require batch.is_valid()
@@ -93,7 +105,7 @@ fn search_all(
     }
   }
 
-  results = parallel.map(jobs, job => search_both(upstream, downstream, job, limit, batch))
+  results = parallel.map(jobs, job => search_both(upstream, downstream, job, allowance, batch))
   spec all = results
   var found = List<Found>()
   for at, job in take results {
@@ -110,7 +122,7 @@ fn search_both(
   upstream: Direction,
   downstream: Direction,
   hubs: [Node],
-  limit: Int,
+  allowance: Allowance,
   batch: ProofOnly<Batch>,
 ) -> Found? {
   // This isn't a `proved require`, since an importer's proof of `parallel.map` would have to meet
@@ -126,8 +138,9 @@ fn search_both(
       and batch.flipped().has_found(hubs, job.outgoing)
   }
 
-  outgoing = search(upstream, hubs, limit) catch TooManyFinds(_) { return none }
-  incoming = search(downstream, hubs, limit) catch TooManyFinds(_) { return none }
+  var up_left = allowance, down_left = allowance
+  outgoing = search(upstream, hubs, edit up_left) catch OverAllowance(_) { return none }
+  incoming = search(downstream, hubs, edit down_left) catch OverAllowance(_) { return none }
   prove every at, hub in hubs {
     if is_for_batch {
       batch.is_found(hub, incoming.lists[at]) and batch.flipped().is_found(hub, outgoing.lists[at])
@@ -138,7 +151,8 @@ fn search_both(
     batch.flipped().search_finds(upstream, hub, outgoing.lists[at])
   }
 
-  Found { hubs, outgoing, incoming }
+  link_count = 2 * allowance.links - up_left.links - down_left.links
+  Found { hubs, outgoing, incoming, link_count }
 }
 
 fn Draft.entry_count(self) -> Int {

@@ -25,3 +25,12 @@ test "a batch is refused if its jobs each find few enough nodes, but too many to
   expect draft.add(hubs[..6], graph, hubs, any_batch()) is none and draft.entry_count() == 0
   expect draft.add(hubs[..4], graph, hubs, any_batch()) is not none
 }
+
+test "a batch is refused if it finds few nodes, but follows their links over and over" {
+  // The first 40 nodes all read each other, so between them they find only 820.
+  graph = Digraph.of(1000, List.filled_by(1600, at => (at / 40, at % 40)))
+  hubs = List.filled_by(1000, node => Node(node))
+  var draft = Draft { outgoing: [Shard.empty()], incoming: [Shard.empty()] }
+  expect draft.add(hubs[..40], graph, hubs, any_batch()) is none and draft.link_count == 0
+  expect draft.add(hubs[..1], graph, hubs, any_batch()) is not none and draft.link_count == 2 * 1600
+}

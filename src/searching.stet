@@ -46,7 +46,18 @@ pub spec fn Direction.is_searched(self, hub: Node, found: [Node]) -> Bool {
     }
 }
 
-pub data TooManyFinds {}
+// How much some searches may do. The nodes that they find take memory until the batch is done. The
+// links that they follow take time even if they lead nowhere new, and memory while they're queued.
+pub data Allowance { finds: Int, links: Int }
+
+pub data OverAllowance {}
+
+// Pays for finding a node that has these links.
+inline fn Allowance.spend_on(edit self, row: [Node]) {
+  @finds -= 1
+  @links -= row.size
+  if @finds < 0 or @links < 0 { fail OverAllowance {} }
+}
 
 // Most searches are a few steps long, and alone they would mostly wait for memory. So a group of
 // them advances in step, a link at a time, and each stage fetches what it needs for many visits at
@@ -68,8 +79,9 @@ const visits_per_group = 2048
 const visits_per_stage = 128
 
 // Searches from each hub. A search doesn't enter a heavier node, or one whose label shows that a
-// hub of an earlier batch lies between. It fails if it finds more than `limit` nodes in all.
-pub fn search(direction: Direction, hubs: [Node], limit: Int) -> Finds fails TooManyFinds {
+// hub of an earlier batch lies between. It fails as soon as they've used up the allowance.
+pub fn search(direction: Direction, hubs: [Node], edit allowance: Allowance) -> Finds
+    fails OverAllowance {
   claim if succeeds {
     result.lists.size == hubs.size
       and every at, hub in hubs { direction.is_searched(hub, result.lists[at]) }
@@ -81,7 +93,7 @@ pub fn search(direction: Direction, hubs: [Node], limit: Int) -> Finds fails Too
     invariant not group.marks.is_set and finds.lists.size == done
 
     members = hubs[done..min(done + group_size, hubs.size)]
-    group.search(direction, members, limit - finds.nodes.size)
+    group.search(direction, members, edit allowance)
     finds.add(group.passed, group.nearness, members.size)
     prove every at in done..done + members.size {
       direction.is_searched(hubs[at], finds.lists[at])
@@ -156,7 +168,7 @@ proof fn member_is_searched(
   claim direction.is_searched(hubs[member], found)
 }
 
-simd fn Group.search(edit self, direction: Direction, hubs: [Node], limit: Int) {
+simd fn Group.search(edit self, direction: Direction, hubs: [Node], edit allowance: Allowance) {
   proved require hubs.size <= max_members and not @marks.is_set
   claim if succeeds {
     are_visits(direction, hubs, @visits)
@@ -190,13 +202,10 @@ simd fn Group.search(edit self, direction: Direction, hubs: [Node], limit: Int) 
 
     end = min(done + visits_per_stage, level_end)
     spec first = @passed.size
-    @follow(direction, proof_only(hubs), aheads, done, end, nearness)
+    @follow(direction, proof_only(hubs), aheads, done, end, nearness, edit allowance)
     @enqueue(direction, proof_only(hubs), ranks, proof_only(first))
     done = end
-    if done == level_end {
-      if @passed.size > limit { fail TooManyFinds {} }
-      (level_end, nearness) = (@visits.size, max(nearness / 2, 1))
-    }
+    if done == level_end { (level_end, nearness) = (@visits.size, max(nearness / 2, 1)) }
   }
 
   @marks.clear(aheads)
@@ -218,14 +227,18 @@ inline fn Group.follow(
   start: Size,
   end: Size,
   nearness: u8,
+  edit allowance: Allowance,
 ) {
   proved require start <= end <= @visits.size and are_distinct(@visits) and @marks.is_for(aheads)
   proved require have_passed(direction, hubs, @visits[..start], @passed)
   proved require aheads.size == hubs.size
     and every at, hub in hubs { aheads[at].holds(label_of(direction.opposite, hub)) }
-  claim have_passed(direction, hubs, @visits[..end], @passed) and @marks.is_for(aheads)
   claim (old @passed).is_prefix_of(@passed)
-  claim are_next(direction, @passed[old @passed.size..], @candidates)
+  claim if succeeds {
+    have_passed(direction, hubs, @visits[..end], @passed)
+      and @marks.is_for(aheads)
+      and are_next(direction, @passed[old @passed.size..], @candidates)
+  }
 
   for visit in @visits[start..end] {
     run_of(direction.labels, visit.node).prefetch()
@@ -240,6 +253,7 @@ inline fn Group.follow(
     label = run_of(direction.labels, visit.node)
     if @marks.intersect(aheads, visit.member, label, direction.ranks.size) { continue }
 
+    allowance.spend_on(direction.links.row(visit.node))
     @passed.push(visit)
     @nearness.push(nearness)
     add_next(edit @candidates, direction, visit)

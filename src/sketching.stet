@@ -11,8 +11,8 @@ import ./header {
 import ./links { Node }
 import ./ranked { Ranked }
 
-// What some hubs found in each direction.
-pub data Found { hubs: List<Node>, outgoing: Finds, incoming: Finds }
+// What some hubs found in each direction, and how many links they followed.
+pub data Found { hubs: List<Node>, outgoing: Finds, incoming: Finds, link_count: Int }
 
 // They found every node that needs them, and only nodes that they lead to or from.
 pub spec fn Found.is_right(self, graph: Ranked) -> Bool {
