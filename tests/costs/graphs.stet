@@ -63,3 +63,26 @@ pub fn mirrored(take graph: Graph) -> Graph {
   for edit edge in graph.edges { edge = (edge.1, edge.0) }
   graph
 }
+
+// Adds a start node that feeds every node with no inputs, and then an end node that reads every
+// node with no readers.
+pub fn with_ends(take graph: Graph) -> Graph {
+  (start, end) = (graph.node_count, graph.node_count + 1)
+  var has_input = List.filled(start, false), has_reader = List.filled(start, false)
+  for (from, to) in graph.edges { (has_reader[from], has_input[to]) = (true, true) }
+  for node in 0..start {
+    if not has_input[node] { graph.edges.push((start, node)) }
+    if not has_reader[node] { graph.edges.push((node, end)) }
+  }
+
+  graph.node_count += 2
+  graph
+}
+
+// Adds a node that reads this many of the last ones.
+pub fn with_monitor(take graph: Graph, input_count: Int) -> Graph {
+  monitor = graph.node_count
+  for node in monitor - input_count..monitor { graph.edges.push((node, monitor)) }
+  graph.node_count += 1
+  graph
+}
