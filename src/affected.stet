@@ -113,7 +113,7 @@ inline fn Side.led_to_any(self, from: Node, nodes: [Node]) -> Bool {
 }
 
 // Whether one node led to the other before the cuts.
-inline fn Side.led(self, from: Node, to: Node) -> Bool {
+pub inline fn Side.led(self, from: Node, to: Node) -> Bool {
   claim if @is_valid() { result == leads(@loss.was.links, from, to) }
 
   proof if @is_valid() and from < @links.rows.size and to < @links.rows.size {

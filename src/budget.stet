@@ -18,3 +18,12 @@ pub inline fn Budget.spend(edit self, visits: Size, entries: Size = 0) {
 }
 
 pub inline fn Budget.is_spent(self) -> Bool { @steps < 0 }
+
+// Sets aside enough for this many visits, or all that's left, for work that may be given up.
+pub fn Budget.lend(edit self, visits: Size) -> Budget {
+  lent = min(steps_per_visit * visits, @steps)
+  @steps -= lent
+  Budget { steps: lent }
+}
+
+pub fn Budget.take_back(edit self, rest: Budget) { @steps += rest.steps }

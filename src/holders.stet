@@ -23,6 +23,15 @@ pub spec fn have_next(
   }
 }
 
+spec fn have_none(nodes: Set<Node>, labels: LabelTable, hubs: [Node]) -> Bool {
+  every node in nodes {
+    node < labels.labels.size and not share_node(labels.labels[node], hubs)
+  }
+}
+
+// A label that's longer than this is only read once, since its node may have many links to it.
+const longest_reread = 256
+
 // Returns the starts, and the nodes that they lead to by way of labels that have any of the hubs,
 // or none if the budget runs out.
 pub fn search(
@@ -38,11 +47,13 @@ pub fn search(
   }
 
   var found = NodeSet.of(starts, links.node_count())
-  var done: Size = 0
+  var passed_over = Set<Node>(), done: Size = 0
   while done < found.nodes.size {
     invariant every at in 0..done {
       have_next(found.nodes, links, labels, hubs.nodes, found.nodes[at])
     }
+
+    invariant have_none(passed_over, labels, hubs.nodes)
 
     row = links.row(found.nodes[done])
     for at, next in row {
@@ -52,11 +63,19 @@ pub fn search(
         }
       }
 
+      invariant have_none(passed_over, labels, hubs.nodes)
+
       if found.has(next) { continue }
       label = labels.label(next)
+      is_long = label.size > longest_reread
+      if is_long and passed_over.has(next) { continue }
       budget.spend(visits: 1, entries: label.size)
       if budget.is_spent() { return none }
-      if label.any(hub => hubs.has(hub)) { found.add(next) }
+      if label.any(hub => hubs.has(hub)) {
+        found.add(next)
+      } else if is_long {
+        passed_over.add(next)
+      }
     }
 
     done += 1

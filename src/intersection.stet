@@ -59,6 +59,13 @@ pub inline fn intersect(left: Run, right: Run) -> Bool {
   }
 }
 
+// Whether an increasing list has the node.
+pub inline fn is_listed(node: Node, nodes: [Node]) -> Bool {
+  claim if is_increasing(nodes) { result == nodes.has(node) }
+
+  if nodes.size <= block_size { nodes.has(node) } else { Finder.of(nodes).has(node) }
+}
+
 // Whether two increasing lists have some node in common besides this one.
 pub simd fn share_other(left: [Node], right: [Node], node: Node) -> Bool {
   claim if is_increasing(left) and is_increasing(right) {

@@ -18,6 +18,7 @@ import ./paths
 import ./ranked { Ranked, downstream_of, has_no_implied_entry }
 import ./ranking { Weights }
 import ./walks { leads, leads_back, leads_through }
+import ./ways_in { WaysIn }
 
 pub type Labels {
   // For each node, the hubs that it reaches.
@@ -452,48 +453,49 @@ fn Labels.mend(
   down: ProofOnly<Loss> = proof_only(@loss(before, graph, cuts))
   up: ProofOnly<Loss> = proof_only(down.flipped(back_cuts))
   proof down.mirrors_flipped(back_cuts)
-  Affected { behind, ahead } = Affected.of(
-    affected.Side {
-      links: graph.successors,
-      back_links: graph.predecessors,
-      labels: @incoming,
-      opposite: @outgoing,
-      weights: @weights,
-      cuts,
-      loss: down,
-    },
-    affected.Side {
-      links: graph.predecessors,
-      back_links: graph.successors,
-      labels: @outgoing,
-      opposite: @incoming,
-      weights: @weights,
-      cuts: back_cuts,
-      loss: up,
-    },
-    edit budget,
-  ) else return false
+  downward = affected.Side {
+    links: graph.successors,
+    back_links: graph.predecessors,
+    labels: @incoming,
+    opposite: @outgoing,
+    weights: @weights,
+    cuts,
+    loss: down,
+  }
 
+  upward = affected.Side {
+    links: graph.predecessors,
+    back_links: graph.successors,
+    labels: @outgoing,
+    opposite: @incoming,
+    weights: @weights,
+    cuts: back_cuts,
+    loss: up,
+  }
+
+  Affected { behind, ahead } = Affected.of(downward, upward, edit budget) else return false
+  ways_down = WaysIn.of(downward, behind, ahead.nodes, edit budget) else return false
+  ways_up = WaysIn.of(upward, ahead, behind.nodes, edit budget) else return false
   mending.mend(
     edit @incoming,
     edit @outgoing,
     mending.Side {
       links: graph.successors,
-      back_links: graph.predecessors,
       weights: @weights,
       codes: @codes,
       hubs: behind,
       nodes: ahead,
+      ways_in: ways_down,
       graph: proof_only(down.now),
       tags: proof_only(@tags),
     },
     mending.Side {
       links: graph.predecessors,
-      back_links: graph.successors,
       weights: @weights,
       codes: @codes,
       hubs: ahead,
       nodes: behind,
+      ways_in: ways_up,
       graph: proof_only(up.now),
       tags: proof_only(@tags),
     },

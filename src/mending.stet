@@ -3,24 +3,24 @@
 import ./budget { Budget }
 import ./coverage { Label, accounts_for }
 import ./header { Code, Header, Tags }
-import ./holders
-import ./intersection { share_other }
+import ./intersection { is_listed, share_other }
 import ./label_table { LabelTable }
-import ./links { Link, Links, Node, turned_around }
+import ./links { Link, Links, Node }
 import ./loss { Loss }
 import ./node_set { NodeSet }
 import ./ranked { Ranked }
 import ./ranking { Weights }
 import ./walks { is_link, leads, leads_one_further, leads_to_itself }
+import ./ways_in { WaysIn }
 
 // One direction. The affected entries are those for one of the hubs, at one of the nodes.
 pub data Side {
   links: read Links,
-  back_links: read Links,
   weights: read Weights,
   codes: [Code],
   hubs: read NodeSet,
   nodes: read NodeSet,
+  ways_in: read WaysIn,
   graph: ProofOnly<Ranked>,
   tags: ProofOnly<Tags>,
 }
@@ -28,9 +28,9 @@ pub data Side {
 pub spec fn Side.is_valid(self) -> Bool {
   @graph.is_valid()
     and @links.rows == @graph.links
-    and @back_links.rows == @graph.back_links
     and @weights.all == @graph.weights
     and @tags.agree_with(@codes)
+    and @ways_in.cover(@graph, @hubs.nodes, @nodes.nodes)
 }
 
 // The labels were right before a loss that affects no other entries.
@@ -166,13 +166,14 @@ proof fn Side.leaves_the_spared(self, before: LabelTable, after: LabelTable, los
   }
 }
 
-// Offers each node itself, and the hubs that are one link before it. The heaviest come last.
+// Offers each node itself, and the hubs that have a way into it. The heaviest come last.
 fn Side.first_offers(self, labels: LabelTable, edit budget: Budget) -> List<Offer>? {
   proved require @fits(labels) and @lacks_only_affected(labels.labels)
   claim if result is some(all) { are_due(all, labels.labels, @graph) }
 
   var offers = @nodes.nodes.filter(node => @hubs.has(node)).map(node => Offer { hub: node, node })
-  ways = @ways_in(labels, edit budget)
+  for (hub, node) in @ways_in.routes { offers.push(Offer { hub, node }) }
+  ways = @ways_in.links[..]
   for at, (source, node) in ways {
     invariant every offer: Offer {
       offers.has(offer) == @is_first_offer(offer, labels.labels, ways[..at])
@@ -202,17 +203,16 @@ fn Side.first_offers(self, labels: LabelTable, edit budget: Budget) -> List<Offe
 }
 
 spec fn Side.is_first_offer(self, offer: Offer, labels: [Label], ways: [Link]) -> Bool {
-  @hubs.nodes.has(offer.hub)
-    and ((offer.hub == offer.node and @nodes.nodes.has(offer.node)) or any way in ways {
-      way.1 == offer.node and way.0 < labels.size and labels[way.0].has(offer.hub)
-    })
+  @ways_in.routes.has((offer.hub, offer.node))
+    or (@hubs.nodes.has(offer.hub)
+      and ((offer.hub == offer.node and @nodes.nodes.has(offer.node)) or any way in ways {
+        way.1 == offer.node and way.0 < labels.size and labels[way.0].has(offer.hub)
+      }))
 }
 
 proof fn Side.first_offers_are_due(self, offers: [Offer], labels: [Label], ways: [Link]) {
-  require @graph.is_valid(),
-    @graph.allows_all(labels),
-    @lacks_only_affected(labels),
-    @are_ways_in(ways)
+  require @is_valid(), @graph.allows_all(labels), @lacks_only_affected(labels)
+  require ways == @ways_in.links
   require every offer: Offer { offers.has(offer) == @is_first_offer(offer, labels, ways) }
   claim are_due(offers, labels, @graph)
 
@@ -223,6 +223,8 @@ proof fn Side.first_offers_are_due(self, offers: [Offer], labels: [Label], ways:
       if way.0 < labels.size and labels[way.0].has(offer.hub) {
         leads(@graph.links, offer.hub, way.1)
       }
+    } by {
+      leads_one_further(@graph.links, offer.hub, way.0, way.1)
     }
   }
 
@@ -238,50 +240,9 @@ proof fn Side.first_offers_are_due(self, offers: [Offer], labels: [Label], ways:
     leads_one_further(@graph.links, hub, node, next)
     if @graph.needs(hub, next) and not labels[next].has(hub) {
       @graph.needed_one_before(hub, Node(node), next)
-      prove ways.has((Node(node), next))
+      prove ways.has((Node(node), next)) or @ways_in.routes.has((hub, next))
     }
   }
-}
-
-// They're links, and have every one to an affected node from a node that needs an affected hub.
-spec fn Side.are_ways_in(self, ways: [Link]) -> Bool {
-  (every way in ways { is_link(@graph.links, way.0, way.1) }) and every hub in @hubs.nodes {
-    every source: Node {
-      every node in @nodes.nodes {
-        if @graph.needs(hub, source) and is_link(@graph.links, source, node) {
-          ways.has((source, node))
-        }
-      }
-    }
-  }
-}
-
-// The links that may bring one of the hubs to one of the nodes. A popular node has thousands of
-// links, of which few do, so it first tries to find them for less from the hubs' end.
-fn Side.ways_in(self, labels: LabelTable, edit budget: Budget) -> List<Link> {
-  proved require @is_valid() and @lacks_only_affected(labels.labels)
-  claim @are_ways_in(result)
-
-  trial_visits = @nodes.nodes.sum(node => @back_links.row(node).size) / 4
-  budget.spend(trial_visits)
-
-  var trial = Budget.for_visits(trial_visits)
-  if holders.search(@links, labels, @hubs.nodes + @nodes.nodes, @hubs, edit trial)
-      is some(sources) {
-    prove every hub in @hubs.nodes {
-      every source: Node {
-        if @graph.needs(hub, source) { sources.nodes.has(source) }
-      }
-    } by {
-      leads_to_itself(@graph.links, hub)
-      prove every node in @nodes.nodes { sources.nodes.has(node) }
-      @graph.follows_to(@graph.links, sources.nodes, hub, hub, source)
-    }
-
-    return @links.all_from(sources.nodes).filter(link => @nodes.has(link.1))
-  }
-
-  turned_around(@back_links.all_from(@nodes.nodes))
 }
 
 inline fn Side.last_weight(self, offers: [Offer]) -> Int {
@@ -353,9 +314,9 @@ inline fn Side.is_wanted(
   }
 
   (label, beyond_hub) = (labels.label(node), opposite.label(hub))
-  budget.spend(visits: 1, entries: min(label.size, beyond_hub.size) + label.size / 16)
+  budget.spend(visits: 1, entries: min(label.size, beyond_hub.size))
   proof @graph.shared_hubs_outweigh(hub, node)
-  not label.has(hub) and not share_other(beyond_hub, label, hub)
+  not is_listed(hub, label) and not share_other(beyond_hub, label, hub)
 }
 
 // An offer has become an entry, and has been passed on along each link.

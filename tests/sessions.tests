@@ -184,3 +184,27 @@ test "inputs can be set among other changes, and a rebuild forgets them" (seed: 
   expect all_labels(session.index)
     == all_labels(Index.build(session.index.node_count(), session.edges))
 }
+
+// Mending treats a node with many edges differently, and the other graphs here seldom have one.
+test "edges can be removed beside nodes that read or feed most of the others" (seed: Int) {
+  graph = sample(seed)
+  var rng = random.new(seed), edges = copy graph.edges
+  (reader, feeder) = (60, 61)
+  for node in 0..60 {
+    if rng.chance(0.7) { edges.push((node, reader)) }
+    if rng.chance(0.7) { edges.push((feeder, node)) }
+  }
+
+  // More steps make each a heavier hub.
+  for step in 0..rng.below(4) {
+    edges += [
+      (reader + 2 * step, reader + 2 * step + 2),
+      (feeder + 2 * step + 2, feeder + 2 * step),
+    ]
+  }
+
+  var session = Session(68, edges)
+  for _ in 0..10 {
+    session.remove_edges(List.filled_by(rng.between(1, 3), _ => session.some_edge(edit rng)))
+  }
+}

@@ -1,0 +1,255 @@
+// Finds how the hubs behind some cuts can get to the nodes ahead of them, while the labels are
+// still as they were.
+//
+// For most nodes, that's by any of their links. But one that reads much of the graph is ahead of
+// nearly every cut, and then it's far quicker to ask of each hub whether it still leads there.
+import ./affected { Side }
+import ./budget { Budget }
+import ./links { Link, Node }
+import ./node_set { NodeSet }
+import ./ranked { Ranked }
+import ./walks { Steps, is_link, leads, leads_back, leads_one_further, leads_through, leads_within }
+
+pub data WaysIn {
+  // The links into the nodes that have few.
+  links: List<Link>,
+  // Each hub that leads to one of the other nodes, and that node.
+  routes: List<Link>,
+}
+
+// They're all true, and show each way that one of the hubs has into one of the nodes.
+pub spec fn WaysIn.cover(self, graph: Ranked, hubs: [Node], nodes: [Node]) -> Bool {
+  (every link in @links { is_link(graph.links, link.0, link.1) })
+    and (every route in @routes { leads(graph.links, route.0, route.1) })
+    and every node in nodes { @cover_node(graph, hubs, node) }
+}
+
+spec fn WaysIn.cover_node(self, graph: Ranked, hubs: [Node], node: Node) -> Bool {
+  (every source: Node {
+    if is_link(graph.links, source, node) { @links.has((source, node)) }
+  })
+    or every hub in hubs {
+      if leads(graph.links, hub, node) { @routes.has((hub, node)) }
+    }
+}
+
+// Returns none if the budget runs out.
+internal fn WaysIn.of(side: Side, hubs: NodeSet, nodes: [Node], edit budget: Budget) -> WaysIn? {
+  proved require side.is_valid() and side.loss.affects_only(hubs.nodes, nodes)
+  claim if result is some(ways) { ways.cover(side.loss.now, hubs.nodes, nodes) }
+
+  var ways = WaysIn { links: [], routes: [] }
+  for at, node in nodes {
+    invariant ways.cover(side.loss.now, hubs.nodes, nodes[..at])
+
+    if budget.is_spent() { return none }
+    spec earlier = ways
+    if try_asking(side, hubs, node, edit budget) is some(leading) {
+      ways.routes += leading.map(hub => (hub, node))
+    } else {
+      sources = side.back_links.row(node)
+      for done, source in sources {
+        invariant every link: Link {
+          ways.links.has(link)
+            == (earlier.links.has(link) or (link.1 == node and sources[..done].has(link.0)))
+        }
+
+        ways.links.push((source, node))
+      }
+    }
+
+    prove ways.cover_node(side.loss.now, hubs.nodes, node)
+  }
+
+  ways
+}
+
+// Whatever led to the node still does, unless it's one of the hubs.
+spec fn spares_others(side: Side, hubs: [Node], node: Node) -> Bool {
+  side.is_valid() and every other: Node {
+    if max(other, node) < side.links.rows.size
+        and not hubs.has(other)
+        and leads(side.loss.was.links, other, node) {
+      leads(side.loss.now.links, other, node)
+    }
+  }
+}
+
+spec fn are_leading(graph: Ranked, leading: [Node], hubs: [Node], node: Node) -> Bool {
+  every hub: Node {
+    leading.has(hub) == (hubs.has(hub) and leads(graph.links, hub, node))
+  }
+}
+
+// Those of the hubs that still lead to the node, or none if its links are likely to be quicker.
+inline fn try_asking(side: Side, hubs: NodeSet, node: Node, edit budget: Budget) -> List<Node>? {
+  proved require spares_others(side, hubs.nodes, node)
+  claim if result is some(leading) { are_leading(side.loss.now, leading, hubs.nodes, node) }
+
+  link_count = side.back_links.row(node).size
+  if link_count <= 16 { return none }
+
+  // Each link may bring a whole label to visit the node, and each hub takes a few queries.
+  most_visits = link_count * side.labels.entry_count / side.links.node_count()
+  if most_visits < 8 * hubs.nodes.size { return none }
+
+  var trial = budget.lend(most_visits)
+  leading = still_leading(side, hubs, node, edit trial)
+  budget.take_back(trial)
+  leading
+}
+
+// The same, or none if the budget runs out.
+simd fn still_leading(side: Side, hubs: NodeSet, node: Node, edit budget: Budget) -> List<Node>? {
+  spec graph = side.loss.now
+
+  proved require spares_others(side, hubs.nodes, node) and node < graph.links.size
+  claim if result is some(leading) { are_leading(graph, leading, hubs.nodes, node) }
+
+  var found = Set<Node>()
+  for at, hub in hubs.nodes {
+    invariant all_lead(graph, found, hubs.nodes, node)
+    invariant every done in hubs.nodes[..at] {
+      found.has(done) or relies_on_hubs(graph, hubs.nodes, done, node)
+    }
+
+    if try gets_there_alone(side, hubs, hub, node, edit budget) { found.add(hub) }
+  }
+
+  // The others need a link to one that has been found.
+  var pending = found.keys()
+  while pending.pop() is some(hub) {
+    invariant all_lead(graph, found, hubs.nodes, node)
+      and every other in pending { found.has(other) }
+    invariant every other in hubs.nodes {
+      found.has(other) or relies_on_hubs(graph, hubs.nodes, other, node)
+    }
+
+    invariant every other in found {
+      pending.has(other) or has_sources(graph, found, hubs.nodes, other)
+    }
+
+    sources = side.back_links.row(hub)
+    budget.spend(visits: 1, entries: sources.size)
+    if budget.is_spent() { return none }
+    prove leads(graph.links, hub, node)
+    prove every source in sources { leads(graph.links, source, node) } by {
+      prove is_link(graph.back_links, hub, source) and is_link(graph.links, source, hub)
+      walks.leads_to_itself(graph.links, source)
+      leads_one_further(graph.links, source, source, hub)
+      leads_through(graph.links, source, hub, node)
+    }
+
+    fresh = sources.filter(source => hubs.has(source) and not found.has(source))
+    found.extend(fresh)
+    pending += fresh
+  }
+
+  prove every hub in hubs.nodes {
+    if leads(graph.links, hub, node) { found.has(hub) }
+  } by {
+    leads_back(graph.links, graph.back_links, hub, node)
+    prove every steps: Steps {
+      if leads_within(graph.back_links, node, hub, steps.count) { found.has(hub) }
+    } by {
+      is_found_within(graph, found, hubs.nodes, hub, node, steps.count)
+    }
+  }
+
+  found.keys()
+}
+
+spec fn all_lead(graph: Ranked, found: Set<Node>, hubs: [Node], node: Node) -> Bool {
+  every hub in found { hubs.has(hub) and leads(graph.links, hub, node) }
+}
+
+// If the hub leads to the node at all, its first step is to another hub.
+spec fn relies_on_hubs(graph: Ranked, hubs: [Node], hub: Node, node: Node) -> Bool {
+  hub != node and every next: Node {
+    if is_link(graph.links, hub, next) and leads(graph.links, next, node) { hubs.has(next) }
+  }
+}
+
+// Each of the hubs that links to this one has been found.
+spec fn has_sources(graph: Ranked, found: Set<Node>, hubs: [Node], hub: Node) -> Bool {
+  every source in hubs {
+    if is_link(graph.back_links, hub, source) { found.has(source) }
+  }
+}
+
+proof fn is_found_within(
+  graph: Ranked,
+  found: Set<Node>,
+  hubs: [Node],
+  hub: Node,
+  node: Node,
+  steps: Int,
+) {
+  require graph.is_valid(), hubs.has(hub), leads_within(graph.back_links, node, hub, steps)
+  require every other in hubs { found.has(other) or relies_on_hubs(graph, hubs, other, node) }
+  require every other in found { has_sources(graph, found, hubs, other) }
+  claim found.has(hub)
+  decreases steps
+
+  if found.has(hub) { return }
+  prove every next in 0..graph.back_links.size {
+    if is_link(graph.back_links, next, hub)
+        and leads_within(graph.back_links, node, next, steps - 1) {
+      found.has(hub)
+    }
+  } by {
+    walks.leads_in_steps(graph.back_links, node, next, Steps { count: steps - 1 })
+    leads_back(graph.back_links, graph.links, node, next)
+    is_found_within(graph, found, hubs, Node(next), node, steps - 1)
+  }
+}
+
+// Whether the hub links to the node, or to one that led there and has lost nothing. It's none if
+// the budget runs out.
+inline fn gets_there_alone(
+  side: Side,
+  hubs: NodeSet,
+  hub: Node,
+  node: Node,
+  edit budget: Budget,
+) -> Bool? {
+  spec was = side.loss.was
+  spec now = side.loss.now
+
+  proved require spares_others(side, hubs.nodes, node) and node < now.links.size
+  claim if result is some(does) {
+    if does { leads(now.links, hub, node) } else { relies_on_hubs(now, hubs.nodes, hub, node) }
+  }
+
+  row = side.links.row(hub)
+  proof walks.leads_to_itself(now.links, node)
+  prove every next in row {
+    if leads(now.links, next, node) {
+      leads(now.links, hub, node) and leads(was.links, hub, node) and leads(was.links, next, node)
+    }
+  } by {
+    leads_one_further(now.links, hub, hub, next)
+    leads_through(now.links, hub, next, node)
+    walks.still_leads(now.links, was.links, hub, node)
+    walks.still_leads(now.links, was.links, next, node)
+  }
+
+  if hub == node or row.has(node) { return true }
+  if not try led(side, hub, node, edit budget) { return false }
+  for at, next in row {
+    invariant every done in row[..at] { hubs.nodes.has(done) or not leads(was.links, done, node) }
+
+    if not hubs.has(next) and try led(side, next, node, edit budget) { return true }
+  }
+
+  false
+}
+
+inline fn led(side: Side, from: Node, to: Node, edit budget: Budget) -> Bool? {
+  proved require side.is_valid()
+  claim if result is some(did) { did == leads(side.loss.was.links, from, to) }
+
+  budget.spend(visits: 1, entries: min(side.opposite.run(from).size, side.labels.run(to).size))
+  if budget.is_spent() { return none }
+  side.led(from, to)
+}
