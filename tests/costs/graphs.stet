@@ -86,3 +86,20 @@ pub fn with_monitor(take graph: Graph, input_count: Int) -> Graph {
   graph.node_count += 1
   graph
 }
+
+// Each stage has this many tasks, which read the last step, and then a step that reads them, which
+// `relay_count` more steps follow. The edges are in the order that they'd be deployed in.
+pub fn stages(widths: [Int], relay_count: Int) -> Graph {
+  var edges = List<(Int, Int)>(), step = 0
+  for width in widths {
+    for task in step + 1..=step + width { edges.push((step, task)) }
+    for task in step + 1..=step + width { edges.push((task, step + width + 1)) }
+    step += width + 1
+    for _ in 0..relay_count {
+      edges.push((step, step + 1))
+      step += 1
+    }
+  }
+
+  Graph { node_count: step + 1, edges }
+}
