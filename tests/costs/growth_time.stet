@@ -1,7 +1,8 @@
 // Checks that adding edges around a bottleneck takes under 30 builds of the result.
+import random
 import reachability { Index }
 import /bench/workloads { Graph }
-import ./graphs { stages }
+import ./graphs { mirrored, stages }
 import ./measuring { Times, check, check_time, time_of, time_to_build }
 
 type Way = setting_inputs | adding_edges
@@ -11,6 +12,8 @@ fn main() {
     for width in [2000, 5000, 100] { check_stages(width, way) }
     for count in [40_000, 100_000, 10_000, 20_000, 50_000, 75_000] { check_replacement(count, way) }
   }
+
+  for seed in 1..=40 { check_drawn(seed) }
 }
 
 fn Way.give_inputs(self, edit index: Index, node: Int, inputs: [Int]) {
@@ -66,4 +69,57 @@ fn check_replacement(count: Int, way: Way) {
     check(not index.reaches(replacement, job), "the replacement doesn't reach the job")
     Times { taken, unit: time_to_build(after) }
   })
+}
+
+// The first edges are built, and the others are added one at a time.
+type Growth { graph: Graph, built_count: Int }
+
+fn check_drawn(seed: Int) {
+  var rng = random.new(seed)
+  growth = if seed % 2 == 0 { drawn_stages(edit rng) } else { drawn_replacements(edit rng) }
+  var graph = if rng.chance(0.5) { mirrored(growth.graph) } else { growth.graph }
+  match rng.below(4) {
+    0 => rng.shuffle(edit graph.edges[growth.built_count..])
+    1 => graph.edges[growth.built_count..].reverse()
+    else => {}
+  }
+
+  check_time("drawn growth {seed}", 30, () => {
+    var index = Index.build(graph.node_count, graph.edges[..growth.built_count])
+    taken = time_of(() => {
+      for (from, to) in graph.edges[growth.built_count..] { index.add_edge(from, to) }
+    })
+
+    Times { taken, unit: time_to_build(graph) }
+  })
+}
+
+fn drawn_stages(edit rng: random.Rng) -> Growth {
+  widest = [100, 1000, 4000][rng.below(3)]
+  widths = List.filled_by(100_000 / widest, _ => rng.between(1, widest))
+  graph = stages(widths, rng.below(3))
+  Growth { graph, built_count: rng.below(graph.edges.size / 2) }
+}
+
+// A job gets several replacements, each of which is a few steps long. Its inputs may have inputs of
+// their own, which makes them heavier hubs.
+fn drawn_replacements(edit rng: random.Rng) -> Growth {
+  (input_count, output_count) = (rng.between(2000, 20_000), rng.between(2000, 20_000))
+  job = input_count + output_count
+  var edges =
+    List.filled_by(job, node => if node < input_count { (node, job) } else { (job, node) })
+  if rng.chance(0.5) {
+    edges += List.filled_by(input_count - 1, at => (rng.below(at + 1), at + 1))
+  }
+
+  var later = List<(Int, Int)>(), last = job
+  for _ in 0..rng.between(1, 4) {
+    first = last + 1
+    last = first + rng.below(3)
+    for step in first..last { edges.push((step, step + 1)) }
+    for output in input_count..job { edges.push((last, output)) }
+    for input in 0..input_count { later.push((input, first)) }
+  }
+
+  Growth { graph: Graph { node_count: last + 1, edges: edges + later }, built_count: edges.size }
 }
