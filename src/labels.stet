@@ -15,6 +15,7 @@ import ./links { Link, Node, turned_around }
 import ./loss { Loss }
 import ./mending
 import ./paths
+import ./raising
 import ./ranked { Ranked, downstream_of, has_no_implied_entry }
 import ./ranking { Weights }
 import ./walks { leads, leads_back, leads_through }
@@ -36,16 +37,19 @@ pub type Labels {
 
 pub spec fn Labels.ranked(self, graph: Digraph) -> Ranked { downstream_of(graph, @weights) }
 
-// Every entry and tag is true of the graph, no entry is missing from a label or from its sketch,
-// and they're within their limit.
+// They're right, and within their limit.
 pub spec fn Labels.describe(self, graph: Digraph) -> Bool {
+  @are_right(graph) and @outgoing.entry_count + @incoming.entry_count <= 2 * @built_count
+}
+
+// Every entry and tag is true of the graph, and no entry is missing from a label or its sketch.
+pub spec fn Labels.are_right(self, graph: Digraph) -> Bool {
   ranked = @ranked(graph)
   ranked.is_valid()
     and @codes.size == ranked.links.size
     and @tags.agree_with(@codes)
     and @incoming.describes(ranked, @codes, @tags)
     and @outgoing.describes(ranked.flipped(), @codes, @tags)
-    and @outgoing.entry_count + @incoming.entry_count <= 2 * @built_count
     and @crossing.is_clear()
 }
 
@@ -93,7 +97,7 @@ pub spec fn Labels.miss_nothing(self, graph: Digraph) -> Bool {
 
 // It answers yes exactly when one node leads to the other.
 pub proof fn Labels.agree_with_search(self, graph: Digraph) {
-  require @describe(graph)
+  require @are_right(graph)
   claim every from: Node {
     every to: Node {
       if from < graph.successors.rows.size and to < graph.successors.rows.size {
@@ -106,7 +110,7 @@ pub proof fn Labels.agree_with_search(self, graph: Digraph) {
 }
 
 proof fn Labels.agree_on_pair(self, graph: Digraph, from: Node, to: Node) {
-  require @describe(graph), from < graph.successors.rows.size, to < graph.successors.rows.size
+  require @are_right(graph), from < graph.successors.rows.size, to < graph.successors.rows.size
   claim @connect(from, to) == leads(graph.successors.rows, from, to)
 
   (links, back_links) = (graph.successors.rows, graph.predecessors.rows)
@@ -215,6 +219,31 @@ pub fn Labels.prefetch_ends(self, from: Node, to: Node) {
   }
 }
 
+// Makes a node as heavy as one with this worth, unless it's heavier. No answer changes, but the
+// labels may go past their limit.
+fn Labels.raise(edit self, graph: Digraph, hub: Node, worth: F64) {
+  proved require @are_right(graph)
+  claim @are_right(graph)
+
+  was: ProofOnly<Ranked> = proof_only(@ranked(graph))
+  @weights.raise(hub, worth)
+  spec now = downstream_of(graph, @weights)
+  down = raising.Side {
+    hub,
+    links: graph.successors,
+    weights: @weights,
+    codes: @codes,
+    graph: proof_only(now),
+    tags: proof_only(@tags),
+  }
+
+  up = raising.Side { ..down, links: graph.predecessors, graph: proof_only(now.flipped()) }
+  down.drop_lighter(edit @incoming, was)
+  up.drop_lighter(edit @outgoing, proof_only(was.flipped()))
+  down.spread(edit @incoming, @outgoing)
+  up.spread(edit @outgoing, @incoming)
+}
+
 // Catches up with an edge that has just been added to the graph. Only the hubs that had got as far
 // as one of its ends can cross it, and only those that are heavier than the other end, and weren't
 // connected to it yet.
@@ -225,7 +254,7 @@ internal fn Labels.cross_edge(
   from: Node,
   to: Node,
 ) {
-  proved require @describe(before) and graph.adds_edge(before, from, to)
+  proved require @are_right(before) and graph.adds_edge(before, from, to)
   claim @describe(graph)
 
   // The weights were chosen for an older graph, and may have missed what's now a bottleneck. Then

@@ -35,3 +35,19 @@ test "a removal that would more than double the labels rebuilds them, whatever i
   expect labels.lose_edges(before, graph, gone, edit budget)
   expect labels.all() == Labels.of(graph).all() and labels.built_count == labels.entry_count()
 }
+
+test "any node can be made heavier, and no answer changes" (seed: Int) {
+  given = sample(seed)
+  graph = Digraph.of(given.node_count, given.edges)
+  expected = closure(given.node_count, given.edges)
+  var rng = random.new(seed), labels = Labels.of(graph)
+  for _ in 0..10 {
+    (node, worth) = (Node(rng.below(given.node_count)), F64(rng.between(1, 40)))
+    weight = max(labels.weights.at(node), ranking.weight_for(node, worth))
+    labels.raise(graph, node, worth)
+    expect labels.weights.at(node) == weight
+    for from, row in expected {
+      expect row == List.filled_by(row.size, to => labels.share_hub(Node(from), Node(to)))
+    }
+  }
+}

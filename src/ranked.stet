@@ -230,6 +230,20 @@ pub proof fn Ranked.needed_is_complete(self, labels: [Label]) {
   require @is_valid(), @needs_exactly(labels)
   claim @allows_all(labels) and is_complete(labels, @links, @weights)
 
+  @needed_suffices(labels)
+}
+
+// Labels are complete if they have the hubs that are needed, whatever others they're allowed.
+pub proof fn Ranked.needed_suffices(self, labels: [Label]) {
+  require @is_valid(), @allows_all(labels)
+  require every hub: Node {
+    every node: Node {
+      if @needs(hub, node) { labels[node].has(hub) }
+    }
+  }
+
+  claim is_complete(labels, @links, @weights)
+
   prove every node, label in labels {
     every hub in label {
       every next in @links[node] { accounts_for(labels, @links, @weights, hub, next) }

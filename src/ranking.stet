@@ -39,6 +39,8 @@ spec fn weights_of(exponents: [u16]) -> List<Weight> {
 
 // A hub with a nodes behind it and b ahead connects a * b pairs with a + b entries, so that ratio
 // is its worth. The number of its edges is a poor guide, since a bottleneck may have only two.
+pub inline fn worth_between(a: F64, b: F64) -> F64 { a * b / (a + b) }
+
 pub fn Weights.of(graph: Digraph) -> Weights {
   claim result.all.size == graph.successors.rows.size
 
@@ -51,8 +53,8 @@ pub fn Weights.of(graph: Digraph) -> Weights {
   // A loop needs only one hub, so its first node has all of its worth.
   var worths = List.filled(graph.node_count(), lone_worth)
   for component in 0..upstream_first.count() {
-    (a, b) = (behind[component], ahead[component])
-    worths[upstream_first.members(component)[0]] = a * b / (a + b)
+    worths[upstream_first.members(component)[0]] =
+      worth_between(behind[component], ahead[component])
   }
 
   exponents = List.filled_by(graph.node_count(), node => exponent(Node(node), worths[node]))
@@ -65,6 +67,20 @@ pub fn Weights.add_node(edit self) {
   claim @all.size == old @all.size + 1 and (old @all).is_prefix_of(@all)
 
   @exponents.push(exponent(Node(@exponents.size), lone_worth))
+  @all = proof_only(weights_of(@exponents))
+}
+
+// What the node would weigh if it had this worth.
+pub fn weight_for(node: Node, worth: F64) -> Weight {
+  (Int(exponent(node, worth)) << 32) + scrambled(node)
+}
+
+// Gives the node that weight, unless it's heavier already.
+pub fn Weights.raise(edit self, node: Node, worth: F64) {
+  claim node < @all.size == old @all.size and @all[node] >= (old @all)[node]
+  claim every other, weight in old @all { other == node or weight == @all[other] }
+
+  @exponents[node] = max(@exponents[node], exponent(node, worth))
   @all = proof_only(weights_of(@exponents))
 }
 
