@@ -253,12 +253,14 @@ pub fn Index.add_edge(edit self, from: Int, to: Int) -> ignorable Bool fails Unk
   (source, target) = checked_ends(from, to, @node_count())
   proof @labels.agree_with_search(@graph)
   @labels.prefetch_ends(source, target)
-  @graph.add_edge(source, target)
   if @labels.share_hub(source, target) {
+    @graph.add_edge(source, target)
     proof @labels.allow_shortcut(old @graph, @graph, source, target)
     return false
   }
 
+  @labels.reweigh_ends(@graph, source, target)
+  @graph.add_edge(source, target)
   @labels.cross_edge(proof_only(old @graph), @graph, source, target)
   true
 }

@@ -17,7 +17,8 @@ import ./mending
 import ./paths
 import ./raising
 import ./ranked { Ranked, downstream_of, has_no_implied_entry }
-import ./ranking { Weights }
+import ./ranking { Weights, weight_for }
+import ./reweighing { Gains, worth_of_bridge }
 import ./walks { leads, leads_back, leads_through }
 import ./ways_in { WaysIn }
 
@@ -33,6 +34,8 @@ pub type Labels {
   codes: List<Code>,
   tags: Tags,
   crossing: Crossing = Crossing.new(),
+  gained_successors: Gains = Gains.new(),
+  gained_predecessors: Gains = Gains.new(),
 }
 
 pub spec fn Labels.ranked(self, graph: Digraph) -> Ranked { downstream_of(graph, @weights) }
@@ -217,6 +220,33 @@ pub fn Labels.prefetch_ends(self, from: Node, to: Node) {
     @outgoing.run(node).prefetch()
     @incoming.run(node).prefetch()
   }
+}
+
+// Gets ready for an edge that creates reachability, by making one of its ends heavier if that has
+// become a bottleneck. This may take the labels past their limit.
+//
+// The end has to outweigh the hubs that the edge brings it, or they might imply its new entries.
+internal fn Labels.reweigh_ends(edit self, graph: Digraph, from: Node, to: Node) {
+  proved require @are_right(graph)
+  claim @are_right(graph)
+
+  (behind, ahead) = (@incoming.label(from), @outgoing.label(to))
+  bridge = worth_of_bridge(behind.size, ahead.size, @entry_count() / graph.node_count())
+  from_worth = @gained_successors.add(from, graph.successors, graph.predecessors) else bridge
+  to_worth = @gained_predecessors.add(to, graph.predecessors, graph.successors) else bridge
+  if from_worth is some(worth)
+      and @would_outweigh(from, worth, ahead.filter(hub => not @share_hub(from, hub))) {
+    @raise(graph, from, worth)
+  } else if to_worth is some(worth)
+      and @would_outweigh(to, worth, behind.filter(hub => not @share_hub(hub, to))) {
+    @raise(graph, to, worth)
+  }
+}
+
+// With this worth, the node would be heavier than it is, and than these hubs.
+fn Labels.would_outweigh(self, node: Node, worth: F64, hubs: [Node]) -> Bool {
+  weight = weight_for(node, worth)
+  weight > @weights.at(node) and hubs.all(hub => weight > @weights.at(hub))
 }
 
 // Makes a node as heavy as one with this worth, unless it's heavier. No answer changes, but the

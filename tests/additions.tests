@@ -1,5 +1,5 @@
 import reachability { Index, UnknownNode }
-import ./model { all_labels, answers, closure, numbered_graph, sample }
+import ./model { AllLabels, all_labels, answers, bottlenecks, closure, numbered_graph, sample }
 
 test "an added edge connects what's behind it to what's ahead" {
   var index = Index.build(4, [(0, 1), (2, 3)])
@@ -30,9 +30,11 @@ fn add_and_compare(edit index: Index, edit edges: List<(Int, Int)>, from: Int, t
   expect is_new == (closure_after != closure_before)
   if closure_after == closure_before { expect labels == labels_before }
   expect index.edge_count() == Set.of(edges).size and index.entry_count() == labels.counted()
+  expect_no_new_implied_entry(labels_before, labels)
+}
 
-  // No new entry is implied by the others.
-  for node in 0..index.node_count() {
+fn expect_no_new_implied_entry(labels_before: AllLabels, labels: AllLabels) {
+  for node in 0..labels.outgoing.size {
     for hub in labels.outgoing[node] {
       expect labels_before.outgoing[node].has(hub) or labels.shared_hubs(node, hub) == [hub]
     }
@@ -64,6 +66,24 @@ test "a random graph can be grown from nothing" (seed: Int) {
     for node in index.node_count()..=max(from, to) { expect index.add_node() == node }
     add_and_compare(edit index, edit edges, from, to)
   }
+}
+
+test "edges can be added around bottlenecks" (seed: Int) {
+  graph = bottlenecks(seed, 20)
+  var edges = List<(Int, Int)>(), index = Index.build(graph.node_count, [])
+  for (from, to) in graph.edges { add_and_compare(edit index, edit edges, from, to) }
+}
+
+// Node 0 becomes a bottleneck as it gains the edge to node 1, which is a larger one, and which has
+// the same readers. Those can do without node 0 however heavy that gets, short of outweighing 1.
+test "a node isn't made heavier by an edge that would imply its new entries" {
+  var edges = List.filled_by(100, at => (100 + at, 0))
+  for at in 0..2000 { edges += [(200 + at, 1), (1, 2200 + at)] }
+  var index = Index.build(4200, edges)
+  for reader in 2200..2211 { index.add_edge(0, reader) }
+  before = all_labels(index)
+  expect index.add_edge(0, 1)
+  expect_no_new_implied_entry(before, all_labels(index))
 }
 
 test "a new node reaches only itself" {

@@ -1,9 +1,14 @@
 import ../bench/shapes { Shape }
-import ./model { sample }
+import ./model { bottlenecks, sample }
 
 test "the package matches its plain version on random graphs" (seed: Int, split: u8) {
   graph = sample(seed)
   compare(graph.node_count, graph.edges, Int(split) % (graph.edges.size + 1), 80)
+}
+
+test "the package matches its plain version as bottlenecks are grown" (seed: Int) {
+  graph = bottlenecks(seed, 150)
+  compare(graph.node_count, graph.edges, 0, 20)
 }
 
 test "the package matches its plain version on every shape of graph" {

@@ -2,6 +2,7 @@
 // nothing of the package's.
 import random
 import reachability { Index }
+import ./costs/graphs { mirrored, stages }
 
 // How many edges it takes to get from start to each node, or none if there's no way.
 pub fn distances(node_count: Int, edges: [(Int, Int)], start: Int) -> List<Int?> {
@@ -76,4 +77,25 @@ pub fn AllLabels.counted(self) -> Int { (@outgoing + @incoming).sum(label => lab
 
 pub fn AllLabels.shared_hubs(self, from: Int, to: Int) -> List<u32> {
   @outgoing[from].filter(hub => @incoming[to].has(hub))
+}
+
+// Two or three bottlenecks in a row, with a few stray edges that may go around them or back. The
+// edges are in order, reversed or shuffled, and adding them makes some nodes heavier.
+pub fn bottlenecks(seed: Int, widest: Int) -> Sample {
+  var rng = random.new(seed)
+  widths = List.filled_by(rng.between(2, 3), _ => rng.between(widest / 2, widest))
+  var graph = stages(widths, rng.below(3))
+  for _ in 0..rng.below(6) {
+    stray = (rng.below(graph.node_count), rng.below(graph.node_count))
+    graph.edges.insert(rng.below(graph.edges.size), stray)
+  }
+
+  if rng.chance(0.5) { graph = mirrored(graph) }
+  match rng.below(3) {
+    0 => rng.shuffle(edit graph.edges)
+    1 => graph.edges.reverse()
+    else => {}
+  }
+
+  Sample { node_count: graph.node_count, edges: graph.edges }
 }

@@ -7,12 +7,19 @@ import reachability { Index }
 import sha256
 import ../bench/shapes { Shape }
 import ../bench/workloads { Graph, Workload }
+import ./costs/graphs { stages }
 
 fn main() {
   for workload in Workload.all { print_digests(workload.name, workload.graph(5.0)) }
   for shape in Shape.all {
     print_digests(shape.name, Graph { node_count: 30_000, edges: shape.edges(30_000) })
   }
+
+  // Nodes are only made heavier if most of their edges are added.
+  graph = stages(List.filled(20, 1000), 1)
+  var index = Index.build(graph.node_count, [])
+  for (from, to) in graph.edges { index.add_edge(from, to) }
+  Console.print("stages, grown: {digest(index)}")
 }
 
 fn print_digests(name: Str, take graph: Graph) {

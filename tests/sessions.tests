@@ -2,7 +2,9 @@
 // of the edges.
 import random
 import reachability { EdgeChanges, Index }
-import ./model { AllLabels, all_labels, answers, closure, distances, numbered_graph, sample }
+import ./model {
+  AllLabels, all_labels, answers, bottlenecks, closure, distances, numbered_graph, sample,
+}
 
 type Session { index: Index, edges: List<(Int, Int)> }
 
@@ -206,5 +208,17 @@ test "edges can be removed beside nodes that read or feed most of the others" (s
   var session = Session(68, edges)
   for _ in 0..10 {
     session.remove_edges(List.filled_by(rng.between(1, 3), _ => session.some_edge(edit rng)))
+  }
+}
+
+test "edges can be removed once additions have made some nodes heavier" (seed: Int) {
+  graph = bottlenecks(seed, 25)
+  var session = Session(graph.node_count, []), rng = random.new(seed)
+  session.edges = Set.of(graph.edges).keys()
+  for (from, to) in graph.edges { session.index.add_edge(from, to) }
+  for _ in 0..5 {
+    (from, to) = session.some_edge(edit rng)
+    session.remove_edge(from, to)
+    session.check_ways_from(from)
   }
 }

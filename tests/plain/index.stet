@@ -151,11 +151,12 @@ pub fn Index.add_edge(edit self, from: Int, to: Int) -> ignorable Bool fails Unk
 
   (source, target) = checked_ends(from, to, @node_count())
   proof @labels.agree_with_search(@graph, source, target)
+  is_new = not @labels.share_hub(source, target)
+  if is_new { @labels.reweigh_ends(@graph, source, target) }
   @graph.add_edge(source, target)
   proof @labels.lack_only_edge(old @graph, @graph, source, target)
-  if @labels.share_hub(source, target) { return false }
-  @labels.cross_edge(@graph, source, target)
-  true
+  if is_new { @labels.cross_edge(@graph, source, target) }
+  is_new
 }
 
 // Removes those of the edges that it has, and returns how many went. Unlike the package, it always

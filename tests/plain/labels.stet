@@ -5,6 +5,7 @@
 // Hubs are spread through the graph heaviest first, and each stops wherever a heavier one already
 // accounts for it.
 import ./digraph { Digraph, Node }
+import ./raising { drop_lighter, spread_further }
 import ./ranking { Weight }
 import ./spreading { entries_in, spread }
 import /src/coverage {
@@ -26,6 +27,9 @@ pub type Labels {
   // How many entries there were when the labels were built, with two for each node added since.
   built_count: Size,
   weights: List<Weight>,
+  // How many links of each kind each node has gained, for `earned_weight`.
+  successor_gains: List<Int>,
+  predecessor_gains: List<Int>,
   // Scratch space with a flag for each node. They're all false between calls.
   is_marked: List<Bool>,
 }
@@ -40,18 +44,21 @@ pub spec fn Labels.fit(self, graph: Digraph) -> Bool {
     and @entry_count == entries_in(@incoming) + entries_in(@outgoing)
 }
 
-// No entry is missing either, and they're within their limit.
+// They're right, and within their limit.
 pub spec fn Labels.describe(self, graph: Digraph) -> Bool {
+  @are_right(graph) and @entry_count <= 2 * @built_count
+}
+
+// No entry is missing either.
+pub spec fn Labels.are_right(self, graph: Digraph) -> Bool {
   @fit(graph)
-    and @entry_count <= 2 * @built_count
     and is_complete(@incoming, graph.successors, @weights)
     and is_complete(@outgoing, graph.predecessors, @weights)
 }
 
-// They would describe the graph, but for one edge that they haven't crossed.
+// They would be right, but for one edge that they haven't crossed.
 pub spec fn Labels.describe_but(self, graph: Digraph, from: Node, to: Node) -> Bool {
   @fit(graph)
-    and @entry_count <= 2 * @built_count
     and is_complete_but(@incoming, graph.successors, @weights, from, to)
     and is_complete_but(@outgoing, graph.predecessors, @weights, to, from)
 }
@@ -73,6 +80,8 @@ pub fn Labels.of(graph: Digraph) -> Labels {
     entry_count: 0,
     built_count: 0,
     weights: ranking.weights(graph),
+    successor_gains: List.filled(node_count, 0),
+    predecessor_gains: List.filled(node_count, 0),
     is_marked: List.filled(node_count, false),
   }
 
@@ -110,9 +119,59 @@ pub fn Labels.add_node(edit self, before: ProofOnly<Digraph>, graph: ProofOnly<D
   @entry_count += 2
   @built_count += 2
   @weights.push(ranking.lone_weight(node))
+  @successor_gains.push(0)
+  @predecessor_gains.push(0)
   @is_marked.push(false)
   proof stays_outweighed(before.successors, old @weights, graph.successors, @weights)
   proof stays_outweighed(before.predecessors, old @weights, graph.predecessors, @weights)
+}
+
+// Before an edge that creates reachability, one of its ends gets the weight that it has earned, if
+// that's more than its own, and than that of each hub that the edge would connect it to.
+pub fn Labels.reweigh_ends(edit self, graph: Digraph, from: Node, to: Node) {
+  proved require @are_right(graph) and from < @weights.size and to < @weights.size
+  claim @are_right(graph)
+
+  (links, back_links) = (graph.successors[..], graph.predecessors[..])
+  (behind, ahead, usual) = (@incoming[from].size, @outgoing[to].size, @entry_count / links.size)
+  from_weight = ranking.earned_weight(edit @successor_gains, links, back_links, from)
+    else ranking.bridge_weight(from, behind, ahead, usual)
+  to_weight = ranking.earned_weight(edit @predecessor_gains, back_links, links, to)
+    else ranking.bridge_weight(to, behind, ahead, usual)
+  if from_weight is some(weight)
+      and weight > @weights[from]
+      and @outgoing[to].all(hub => weight > @weights[hub] or @share_hub(from, hub)) {
+    @raise(graph, from, weight)
+  } else if to_weight is some(weight)
+      and weight > @weights[to]
+      and @incoming[from].all(hub => weight > @weights[hub] or @share_hub(hub, to)) {
+    @raise(graph, to, weight)
+  }
+}
+
+fn Labels.raise(edit self, graph: Digraph, hub: Node, weight: Weight) {
+  proved require @are_right(graph) and hub < @weights.size and weight > @weights[hub]
+  claim @are_right(graph)
+
+  (links, back_links) = (graph.successors[..], graph.predecessors[..])
+  was: ProofOnly<List<Weight>> = proof_only(@weights)
+  @weights[hub] = weight
+  @entry_count -= drop_lighter(edit @incoming, links, was, @weights, hub)
+  @entry_count -= drop_lighter(edit @outgoing, back_links, was, @weights, hub)
+
+  ahead = @outgoing[hub]
+  prove every other in ahead { leads(links, hub, other) } by {
+    leads_back(back_links, links, other, hub)
+  }
+
+  @entry_count += spread_further(edit @incoming, links, @weights, hub, ahead, edit @is_marked)
+
+  behind = @incoming[hub]
+  prove every other in behind { leads(back_links, hub, other) } by {
+    leads_back(links, back_links, other, hub)
+  }
+
+  @entry_count += spread_further(edit @outgoing, back_links, @weights, hub, behind, edit @is_marked)
 }
 
 // Catches up with an edge that has just been added to the graph. Only the hubs that had got as far
@@ -120,6 +179,12 @@ pub fn Labels.add_node(edit self, before: ProofOnly<Digraph>, graph: ProofOnly<D
 pub fn Labels.cross_edge(edit self, graph: Digraph, from: Node, to: Node) {
   proved require @describe_but(graph, from, to) and is_link(graph.successors, from, to)
   claim @describe(graph)
+
+  // Reweighing may have taken them past their limit.
+  if @entry_count > 2 * @built_count {
+    self = Labels.of(graph)
+    return
+  }
 
   behind = copy @incoming[from]
   ahead = copy @outgoing[to]
@@ -268,11 +333,11 @@ pub proof fn Labels.agree_with_search(self, graph: Digraph, from: Node, to: Node
 
 // A new edge is all that the labels lack, and if it's only a shortcut they lack nothing.
 pub proof fn Labels.lack_only_edge(self, before: Digraph, graph: Digraph, from: Node, to: Node) {
-  require @describe(before), from < before.successors.size, to < before.successors.size
+  require @are_right(before), from < before.successors.size, to < before.successors.size
   require adds_link(before.successors, graph.successors, from, to)
   require adds_link(before.predecessors, graph.predecessors, to, from)
   claim @describe_but(graph, from, to)
-  claim if leads(before.successors, from, to) { @describe(graph) }
+  claim if leads(before.successors, from, to) { @are_right(graph) }
 
   stays_sound(@incoming, before.successors, graph.successors)
   stays_sound(@outgoing, before.predecessors, graph.predecessors)

@@ -28,6 +28,41 @@ pub fn weights(digraph: Digraph) -> List<Weight> {
   all
 }
 
+// The weight that a node has earned by gaining links, if it's time to look and it's a bottleneck.
+// `gains` counts the links with new reachability that each node has gained once it had eight.
+pub fn earned_weight(edit gains: [Int], links: Links, back_links: Links, node: Node) -> Weight? {
+  if links[node].size < 8 { return none }
+  gains[node] += 1
+  var due = 4
+  while due < gains[node] { due *= 4 }
+  if gains[node] != due { return none }
+
+  // It's expected to have four times its links, and that many are followed on its other side. Each
+  // node there is divided among the links to it.
+  ahead = 4 * links[node].size
+  var pending = Deque<(Node, F64)>(), behind = 1.0, followed = 0
+  pending.push_back((node, 1.0))
+  while pending.pop_front() is some((later, share)) {
+    for earlier in back_links[later] {
+      if followed == ahead { break }
+      followed += 1
+      behind += share / F64(links[earlier].size)
+      pending.push_back((earlier, share / F64(links[earlier].size)))
+    }
+  }
+
+  if behind < 8.0 { return none }
+  weight(node, behind * F64(ahead) / (behind + F64(ahead)))
+}
+
+// The weight of an end of a new edge, if the labels on both sides of that are unusually long. There
+// are taken to be four times as many nodes as they list.
+pub fn bridge_weight(node: Node, behind: Int, ahead: Int, entries_per_node: Int) -> Weight? {
+  if [behind, ahead].any(size => size <= 2 * entries_per_node + 16) { return none }
+  (a, b) = (F64(4 * behind), F64(4 * ahead))
+  weight(node, a * b / (a + b))
+}
+
 // The weight that `weights` gives a node that has no edges.
 pub fn lone_weight(node: Node) -> Weight { weight(node, 0.5) }
 
