@@ -59,11 +59,11 @@ pub inline fn intersect(left: Run, right: Run) -> Bool {
   }
 }
 
-// Whether an increasing list has the node.
+// Whether an increasing list has the node. Unless it's long, a scan is quicker than a search.
 pub inline fn is_listed(node: Node, nodes: [Node]) -> Bool {
   claim if is_increasing(nodes) { result == nodes.has(node) }
 
-  if nodes.size <= block_size { nodes.has(node) } else { Finder.of(nodes).has(node) }
+  if nodes.size <= 16 * block_size { nodes.has(node) } else { Finder.of(nodes).has(node) }
 }
 
 // Whether two increasing lists have some node in common besides this one.

@@ -19,8 +19,8 @@ import ./raising
 import ./ranked { Ranked, downstream_of, has_no_implied_entry }
 import ./ranking { Weights, weight_for }
 import ./reweighing { Gains, worth_of_bridge }
+import ./routes { Routes }
 import ./walks { leads, leads_back, leads_through }
-import ./ways_in { WaysIn }
 
 pub type Labels {
   // For each node, the hubs that it reaches.
@@ -533,28 +533,30 @@ fn Labels.mend(
   }
 
   Affected { behind, ahead } = Affected.of(downward, upward, edit budget) else return false
-  ways_down = WaysIn.of(downward, behind, ahead.nodes, edit budget) else return false
-  ways_up = WaysIn.of(upward, ahead, behind.nodes, edit budget) else return false
+  routes_down = Routes.of(downward, behind, ahead.nodes, edit budget) else return false
+  routes_up = Routes.of(upward, ahead, behind.nodes, edit budget) else return false
   mending.mend(
     edit @incoming,
     edit @outgoing,
     mending.Side {
       links: graph.successors,
+      back_links: graph.predecessors,
       weights: @weights,
       codes: @codes,
       hubs: behind,
       nodes: ahead,
-      ways_in: ways_down,
+      routes: routes_down,
       graph: proof_only(down.now),
       tags: proof_only(@tags),
     },
     mending.Side {
       links: graph.predecessors,
+      back_links: graph.successors,
       weights: @weights,
       codes: @codes,
       hubs: ahead,
       nodes: behind,
-      ways_in: ways_up,
+      routes: routes_up,
       graph: proof_only(up.now),
       tags: proof_only(@tags),
     },

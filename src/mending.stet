@@ -3,24 +3,26 @@
 import ./budget { Budget }
 import ./coverage { Label, accounts_for }
 import ./header { Code, Header, Tags }
+import ./holders
 import ./intersection { is_listed, share_other }
 import ./label_table { LabelTable }
-import ./links { Link, Links, Node }
+import ./links { Link, Links, Node, turned_around }
 import ./loss { Loss }
 import ./node_set { NodeSet }
 import ./ranked { Ranked }
 import ./ranking { Weights }
+import ./routes { Routes }
 import ./walks { is_link, leads, leads_one_further, leads_to_itself }
-import ./ways_in { WaysIn }
 
 // One direction. The affected entries are those for one of the hubs, at one of the nodes.
 pub data Side {
   links: read Links,
+  back_links: read Links,
   weights: read Weights,
   codes: [Code],
   hubs: read NodeSet,
   nodes: read NodeSet,
-  ways_in: read WaysIn,
+  routes: read Routes,
   graph: ProofOnly<Ranked>,
   tags: ProofOnly<Tags>,
 }
@@ -28,9 +30,10 @@ pub data Side {
 pub spec fn Side.is_valid(self) -> Bool {
   @graph.is_valid()
     and @links.rows == @graph.links
+    and @back_links.rows == @graph.back_links
     and @weights.all == @graph.weights
     and @tags.agree_with(@codes)
-    and @ways_in.cover(@graph, @hubs.nodes, @nodes.nodes)
+    and @routes.cover(@graph, @hubs.nodes, @nodes.nodes)
 }
 
 // The labels were right before a loss that affects no other entries.
@@ -172,8 +175,8 @@ fn Side.first_offers(self, labels: LabelTable, edit budget: Budget) -> List<Offe
   claim if result is some(all) { are_due(all, labels.labels, @graph) }
 
   var offers = @nodes.nodes.filter(node => @hubs.has(node)).map(node => Offer { hub: node, node })
-  for (hub, node) in @ways_in.routes { offers.push(Offer { hub, node }) }
-  ways = @ways_in.links[..]
+  for (hub, node) in @routes.known { offers.push(Offer { hub, node }) }
+  ways = @ways_in(labels, edit budget)
   for at, (source, node) in ways {
     invariant every offer: Offer {
       offers.has(offer) == @is_first_offer(offer, labels.labels, ways[..at])
@@ -203,7 +206,7 @@ fn Side.first_offers(self, labels: LabelTable, edit budget: Budget) -> List<Offe
 }
 
 spec fn Side.is_first_offer(self, offer: Offer, labels: [Label], ways: [Link]) -> Bool {
-  @ways_in.routes.has((offer.hub, offer.node))
+  @routes.known.has((offer.hub, offer.node))
     or (@hubs.nodes.has(offer.hub)
       and ((offer.hub == offer.node and @nodes.nodes.has(offer.node)) or any way in ways {
         way.1 == offer.node and way.0 < labels.size and labels[way.0].has(offer.hub)
@@ -212,7 +215,7 @@ spec fn Side.is_first_offer(self, offer: Offer, labels: [Label], ways: [Link]) -
 
 proof fn Side.first_offers_are_due(self, offers: [Offer], labels: [Label], ways: [Link]) {
   require @is_valid(), @graph.allows_all(labels), @lacks_only_affected(labels)
-  require ways == @ways_in.links
+  require @are_ways_in(ways)
   require every offer: Offer { offers.has(offer) == @is_first_offer(offer, labels, ways) }
   claim are_due(offers, labels, @graph)
 
@@ -240,9 +243,52 @@ proof fn Side.first_offers_are_due(self, offers: [Offer], labels: [Label], ways:
     leads_one_further(@graph.links, hub, node, next)
     if @graph.needs(hub, next) and not labels[next].has(hub) {
       @graph.needed_one_before(hub, Node(node), next)
-      prove ways.has((Node(node), next)) or @ways_in.routes.has((hub, next))
+      prove ways.has((Node(node), next)) or @routes.known.has((hub, next))
     }
   }
+}
+
+// They're links, and have every one to an unasked node from a node that needs an affected hub.
+spec fn Side.are_ways_in(self, ways: [Link]) -> Bool {
+  (every way in ways { is_link(@graph.links, way.0, way.1) }) and every hub in @hubs.nodes {
+    every source: Node {
+      every node in @nodes.nodes {
+        if @routes.unasked.has(node)
+            and @graph.needs(hub, source)
+            and is_link(@graph.links, source, node) {
+          ways.has((source, node))
+        }
+      }
+    }
+  }
+}
+
+// The links that may bring one of the hubs to one of the unasked nodes. Between them, those may
+// have thousands of links, of which few do, so it first tries for less from the hubs' end.
+fn Side.ways_in(self, labels: LabelTable, edit budget: Budget) -> List<Link> {
+  proved require @is_valid() and @lacks_only_affected(labels.labels)
+  claim @are_ways_in(result)
+
+  trial_visits = @routes.unasked.sum(node => @back_links.row(node).size) / 4
+  budget.spend(trial_visits)
+
+  var trial = Budget.for_visits(trial_visits)
+  if holders.search(@links, labels, @hubs.nodes + @nodes.nodes, @hubs, edit trial)
+      is some(sources) {
+    prove every hub in @hubs.nodes {
+      every source: Node {
+        if @graph.needs(hub, source) { sources.nodes.has(source) }
+      }
+    } by {
+      leads_to_itself(@graph.links, hub)
+      prove every node in @nodes.nodes { sources.nodes.has(node) }
+      @graph.follows_to(@graph.links, sources.nodes, hub, hub, source)
+    }
+
+    return @links.all_from(sources.nodes).filter(link => @nodes.has(link.1))
+  }
+
+  turned_around(@back_links.all_from(@routes.unasked))
 }
 
 inline fn Side.last_weight(self, offers: [Offer]) -> Int {

@@ -1,8 +1,8 @@
-// Finds how the hubs behind some cuts can get to the nodes ahead of them, while the labels are
-// still as they were.
+// Finds which of the hubs behind some cuts still lead to a node that has many links, while the
+// labels are still as they were.
 //
-// For most nodes, that's by any of their links. But one that reads much of the graph is ahead of
-// nearly every cut, and then it's far quicker to ask of each hub whether it still leads there.
+// A node that reads much of the graph is ahead of nearly every cut. It's far quicker to ask about
+// each hub than to see what each of its links brings.
 import ./affected { Side }
 import ./budget { Budget }
 import ./links { Link, Node }
@@ -10,58 +10,45 @@ import ./node_set { NodeSet }
 import ./ranked { Ranked }
 import ./walks { Steps, is_link, leads, leads_back, leads_one_further, leads_through, leads_within }
 
-pub data WaysIn {
-  // The links into the nodes that have few.
-  links: List<Link>,
-  // Each hub that leads to one of the other nodes, and that node.
-  routes: List<Link>,
+pub data Routes {
+  // Each hub that leads to a node that was asked about, and that node.
+  known: List<Link>,
+  // The nodes that weren't asked about.
+  unasked: List<Node>,
 }
 
-// They're all true, and show each way that one of the hubs has into one of the nodes.
-pub spec fn WaysIn.cover(self, graph: Ranked, hubs: [Node], nodes: [Node]) -> Bool {
-  (every link in @links { is_link(graph.links, link.0, link.1) })
-    and (every route in @routes { leads(graph.links, route.0, route.1) })
+// They're all true, and none is missing from one of the hubs to a node that was asked about.
+pub spec fn Routes.cover(self, graph: Ranked, hubs: [Node], nodes: [Node]) -> Bool {
+  (every route in @known { leads(graph.links, route.0, route.1) })
     and every node in nodes { @cover_node(graph, hubs, node) }
 }
 
-spec fn WaysIn.cover_node(self, graph: Ranked, hubs: [Node], node: Node) -> Bool {
-  (every source: Node {
-    if is_link(graph.links, source, node) { @links.has((source, node)) }
-  })
-    or every hub in hubs {
-      if leads(graph.links, hub, node) { @routes.has((hub, node)) }
-    }
+spec fn Routes.cover_node(self, graph: Ranked, hubs: [Node], node: Node) -> Bool {
+  @unasked.has(node) or every hub in hubs {
+    if leads(graph.links, hub, node) { @known.has((hub, node)) }
+  }
 }
 
 // Returns none if the budget runs out.
-internal fn WaysIn.of(side: Side, hubs: NodeSet, nodes: [Node], edit budget: Budget) -> WaysIn? {
+internal fn Routes.of(side: Side, hubs: NodeSet, nodes: [Node], edit budget: Budget) -> Routes? {
   proved require side.is_valid() and side.loss.affects_only(hubs.nodes, nodes)
-  claim if result is some(ways) { ways.cover(side.loss.now, hubs.nodes, nodes) }
+  claim if result is some(routes) { routes.cover(side.loss.now, hubs.nodes, nodes) }
 
-  var ways = WaysIn { links: [], routes: [] }
+  var routes = Routes { known: [], unasked: [] }
   for at, node in nodes {
-    invariant ways.cover(side.loss.now, hubs.nodes, nodes[..at])
+    invariant routes.cover(side.loss.now, hubs.nodes, nodes[..at])
 
     if budget.is_spent() { return none }
-    spec earlier = ways
     if try_asking(side, hubs, node, edit budget) is some(leading) {
-      ways.routes += leading.map(hub => (hub, node))
+      routes.known += leading.map(hub => (hub, node))
     } else {
-      sources = side.back_links.row(node)
-      for done, source in sources {
-        invariant every link: Link {
-          ways.links.has(link)
-            == (earlier.links.has(link) or (link.1 == node and sources[..done].has(link.0)))
-        }
-
-        ways.links.push((source, node))
-      }
+      routes.unasked.push(node)
     }
 
-    prove ways.cover_node(side.loss.now, hubs.nodes, node)
+    prove routes.cover_node(side.loss.now, hubs.nodes, node)
   }
 
-  ways
+  routes
 }
 
 // Whatever led to the node still does, unless it's one of the hubs.
