@@ -54,6 +54,6 @@ fn share_within(links: Links, back_links: Links, start: Node, link_count: Size) 
 // One edge can make a bottleneck by itself, if the labels behind it and ahead of it both have far
 // more hubs than most. Returns what either of its ends is then worth.
 pub inline fn worth_of_bridge(behind: Size, ahead: Size, entries_per_node: Size) -> F64? {
-  if min(behind, ahead) <= 2 * (entries_per_node + narrow) { return none }
+  if min(behind, ahead) <= 8 * entries_per_node + 64 { return none }
   worth_between(F64(headroom * behind), F64(headroom * ahead))
 }

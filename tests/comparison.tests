@@ -7,7 +7,7 @@ test "the package matches its plain version on random graphs" (seed: Int, split:
 }
 
 test "the package matches its plain version as bottlenecks are grown" (seed: Int) {
-  graph = bottlenecks(seed, 150)
+  graph = bottlenecks(seed, 400)
   compare(graph.node_count, graph.edges, 0, 20)
 }
 

@@ -58,7 +58,7 @@ pub fn earned_weight(edit gains: [Int], links: Links, back_links: Links, node: N
 // The weight of an end of a new edge, if the labels on both sides of that are unusually long. There
 // are taken to be four times as many nodes as they list.
 pub fn bridge_weight(node: Node, behind: Int, ahead: Int, entries_per_node: Int) -> Weight? {
-  if [behind, ahead].any(size => size <= 2 * entries_per_node + 16) { return none }
+  if [behind, ahead].any(size => size <= 8 * (entries_per_node + 8)) { return none }
   (a, b) = (F64(4 * behind), F64(4 * ahead))
   weight(node, a * b / (a + b))
 }
