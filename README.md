@@ -66,11 +66,20 @@ bench/main.stet has other shapes, with a million nodes and one to three million 
 
 So pass the edges that you already have to `build`. An `add_edge` that would take the labels past twice their size when last built rebuilds them, and that call takes about as long as a build. The build is made for large graphs, and takes about 5 µs for one of four nodes, and 0.4 ms for 400.
 
+At its peak, a build takes up to about twice the memory of its list of edges and the finished index. Unrelated graphs take up to about twice as long to build together as apart.
+
 One node's label can be long even when the average is short. A node that feeds a million others lists about half of them. Adding its edges one at a time takes 1 s if they go to higher and higher numbers, but up to 16 s in other orders, because the label is kept sorted. That time grows with the square of their number.
+
+A query between two very long labels may be slower than a plain search. From a node that feeds 100,000 others to one that reads 100,000 different ones, it takes 0.9 ms, and with a million of each, 15 ms.
 
 Most queries are settled by a 64-byte sketch of each label, and the rest read the labels. Sketches can name about a million hubs, so in a larger graph more of the queries whose answer is yes take the slower way.
 
 The hubs are chosen by an estimate, so nothing guarantees that labels are short. A well-connected graph with no loops or bottlenecks can need hundreds of entries a node, or more. The estimate can also miss a bottleneck of many steps that each have side edges, if what feeds it comes in pieces of thousands of nodes. One such graph of 200,000 nodes takes 78 entries a node. And ties are broken by a fixed shuffle, so someone who can choose how nodes are numbered or joined can make a chain of 20,000 take 5,000 entries a node.
+
+### Additions
+When additions turn a node into a bottleneck, the index makes it a heavier hub, without a rebuild. So growing a workflow of 100 stages takes about 10 builds of the result, whether a stage has 100 tasks or 5,000. Giving a job's replacement its 100,000 inputs takes about two.
+
+That goes by an estimate too, and doesn't help a graph that's dense throughout. Rolling windows of 365 days take about 40 builds to add. Wide stages that are joined by a few steps in a row take about 30 if all their edges are shuffled.
 
 ### Removals
 A removal first searches for a way around each edge. If there always is one, the labels stay as they were. Otherwise it mends the labels of the nodes that relied on a hub which may no longer get across. Once its work nears that of a build, it builds instead, and it also rebuilds if the labels would pass twice their size when last built. Even then, a call that loses no reachability keeps the old labels.
@@ -85,7 +94,9 @@ bench/removals.stet removes 1,000 random edges one at a time, with queries in be
 
 These were measured later than the tables above, when the machine was slower. Mending uses one core, so with many more than four, the longest call is a larger multiple of a build.
 
-A cut takes longer the more nodes lose something, even if each loses little. So cutting one node off from a loop that has most of the graph costs a build. Removing an edge also reads the other edges of its two ends, at about 6 ms for a million, so remove many edges of one node in a single call.
+A cut takes longer the more nodes lose something, even if each loses little. So cutting one node off from a loop that has most of the graph costs a build, and so may retiring a node from a dense graph, even one that feeds nothing. Removing an edge also reads the other edges of its two ends, at about 6 ms for a million, so remove many edges of one node in a single call.
+
+A node that reads or feeds much of the graph has a long label, which most cuts have to rewrite. The warehouse's 1,000 removals take about 3 builds with a monitor that reads every node, and about 6 with a start node and an end node.
 
 ### Setting inputs
 `set_inputs` adds the new edges one at a time, from the lowest number up, and then removes the old ones as a list. So it costs what those calls do, and may rebuild the labels as they may. It also reads both lists, which takes 0.14 s for a million inputs that all stay.
@@ -98,7 +109,7 @@ bench/inputs.stet changes an input or two of 1,000 nodes in the warehouse. slow/
 | Separate calls, adding first | 0.14 ms | 0.42 s |
 | Separate calls, removing first | 0.19 ms | 0.75 s |
 
-It then makes all million nodes the inputs of one. That takes 2 s for a new node, and 12 s for one in the first layer.
+It then makes all million nodes the inputs of one. That takes 2 s for a new node, 3 s for one in the first layer, and 4 s for one in the middle.
 
 ## What's proved
 These are proved of the very code that you call. They hold for any graph, with or without loops, after any mix of additions, removals, new inputs and rebuilds. They say what's true once a call returns. Except for the three calls in the last rule, it's only tested that a call does return.
@@ -124,9 +135,13 @@ The proofs take as given the claims of Stet's own libraries, and that a parallel
 ## What's only tested
 - **That `build`, `rebuild`, `add_edge`, `add_node`, `set_inputs`, `path`, `successors`, `predecessors` and the removals finish without a panic.** The two places where the code panics on purpose are proved never to be reached. But many list indexes and sums are only checked at run time, so a slip there would panic, and not give a wrong answer. That goes for the sum in `entry_count` too.
 - The labels are the same on 1, 2, 3 and 8 cores, after a build, additions, removals and new inputs (test/cores.sh). The order of the edges given to `build` doesn't change them, and after `rebuild` they're those of a fresh build.
-- A removal that would more than double the labels rebuilds them. How long removals take is only measured.
+- A removal that would more than double the labels rebuilds them.
 - If `set_inputs` gains reachability and loses none, the labels are those that its additions alone would give. If several of its numbers are unknown, it names the node, or else the first in the list. How long it takes is only measured.
 - An addition brings no entry that the others imply, though it may make older ones redundant. It rebuilds the labels only if they would more than double.
+- Time and memory stay in bounds on the awkward graphs in tests/costs, at fixed sizes and at random ones. On other graphs, they're only measured.
+  - A build takes at most three times the memory of its edges and its index (test/build_memory.sh). Putting a busy node on a loop at most doubles the memory, and triples the time (test/looped_store.sh).
+  - Unrelated graphs take at most three times as long to build together as apart (test/build_time.sh).
+  - A thousand removals beside a monitor, or a start and an end, take under 30 builds (test/removal_time.sh), and so does adding wide stages or a job's replacement (test/growth_time.sh).
 - Labels are short on the graphs of bench/main.stet, whether they're built at once or grown. They're also short on 400 random graphs that a few nodes cut apart, and additions to some of those don't slow down as they grow (test/scaling.sh). Nothing is proved about how well the hubs are chosen, or how many queries the sketches settle.
 
 The tests also compare the index with a plain search, on every graph of four nodes and on random larger ones, and test/many_hubs.sh does so on a graph that has more hubs than the sketches have tags. They check that it gives the very same labels, answers and paths as a slower, plain version in tests/plain, after a build, additions and a rebuild. After removals or new inputs, the answers and paths have to be the same, and the labels once they're rebuilt. test/compare.sh does that on all the graphs above at a smaller size, and slow/compare.sh on the first three at full size and on others of up to two million nodes.
@@ -144,7 +159,8 @@ Each packed structure keeps what it stands for as plain lists, in a proof-only f
 | building, drafts, shards, deliveries, sketching | Build the labels in batches of hubs, and draw the sketches. |
 | searching, finds, marks, visit_set | Search from the hubs of a batch. |
 | crossing, members | Spread hubs across an added edge. |
-| affected, mending, holders, node_set | Find the labels that a cut affects, and mend them. |
+| reweighing, raising | Notice a node that additions have made a bottleneck, and make it a heavier hub. |
+| affected, routes, mending, holders, node_set | Find the labels that a cut affects, and mend them. |
 | budget | Decides when a removal should turn to a build. |
 | paths, path_search | Find paths, and ways around removed edges. |
 | buckets, impossible | A counting sort, and a panic that its callers have to rule out. |
