@@ -226,8 +226,6 @@ proof fn Side.first_offers_are_due(self, offers: [Offer], labels: [Label], ways:
       if way.0 < labels.size and labels[way.0].has(offer.hub) {
         leads(@graph.links, offer.hub, way.1)
       }
-    } by {
-      leads_one_further(@graph.links, offer.hub, way.0, way.1)
     }
   }
 

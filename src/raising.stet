@@ -149,7 +149,6 @@ proof fn Side.is_seen_within(self, labels: [Label], seen: Set<Node>, node: Node,
       seen.has(node)
     }
   } by {
-    walks.leads_in_steps(@graph.links, @hub, before, Steps { count: steps - 1 })
     @graph.needed_one_before(@hub, Node(before), node)
     @is_seen_within(labels, seen, Node(before), steps - 1)
   }

@@ -35,9 +35,7 @@ internal fn Routes.of(side: Side, hubs: NodeSet, nodes: [Node], edit budget: Bud
   claim if result is some(routes) { routes.cover(side.loss.now, hubs.nodes, nodes) }
 
   var routes = Routes { known: [], unasked: [] }
-  for at, node in nodes {
-    invariant routes.cover(side.loss.now, hubs.nodes, nodes[..at])
-
+  for node in nodes {
     if budget.is_spent() { return none }
     if try_asking(side, hubs, node, edit budget) is some(leading) {
       routes.known += leading.map(hub => (hub, node))
@@ -185,7 +183,6 @@ proof fn is_found_within(
       found.has(hub)
     }
   } by {
-    walks.leads_in_steps(graph.back_links, node, next, Steps { count: steps - 1 })
     leads_back(graph.back_links, graph.links, node, next)
     is_found_within(graph, found, hubs, Node(next), node, steps - 1)
   }

@@ -166,6 +166,7 @@ fn Labels.raise(edit self, graph: Digraph, hub: Node, weight: Weight) {
 
   @entry_count += spread_further(edit @incoming, links, @weights, hub, ahead, edit @is_marked)
 
+  // The same, going upstream.
   behind = @incoming[hub]
   prove every other in behind { leads(back_links, hub, other) } by {
     leads_back(links, back_links, other, hub)

@@ -70,14 +70,10 @@ pub fn spread_further(
   starts = starts_of(labels, links, hub)
   var added: Size = 0
   for at, start in starts {
-    invariant is_sound(labels, links) and not is_marked.has(true)
     invariant extends(old labels, labels, links, weights)
     invariant every done in starts[..at] { accounts_for(labels, links, weights, hub, done) }
-    invariant entries_in(labels) == entries_in(old labels) + added
 
-    spec earlier = labels
     added += spread(edit labels, links, weights, hub, start, ahead, edit is_marked)
-    proof extends_twice(old labels, earlier, labels, links, weights)
   }
 
   prove every node, label in old labels {
@@ -93,7 +89,6 @@ pub fn spread_further(
     if other < links.size { accounts_for(labels, links, weights, other, other) }
   } by {
     leads_to_itself(links, other)
-    prove starts.has(other) or accounts_for(old labels, links, weights, other, other)
   }
 
   added
@@ -110,7 +105,6 @@ fn starts_of(labels: [Label], links: Links, hub: Node) -> List<Node> {
     }
   }
 
-  proof leads_to_itself(links, hub)
   var starts: List<Node> = [hub]
   for node, label in labels {
     if not label.has(hub) { continue }
