@@ -1,5 +1,5 @@
 import random
-import reachability { Index, UnknownNode }
+import reachability { EdgeChanges, Index, UnknownNode }
 import ./model { AllLabels, all_labels, answers, closure, numbered_graph, sample }
 
 // An entry is implied if the node and its hub also share some other hub.
@@ -105,4 +105,40 @@ test "a known input gives known labels" {
   labels = grown_labels(6, [(0, 2), (1, 2), (2, 3), (3, 4), (3, 5), (4, 3)])
   expect labels.outgoing == [[0, 2], [1, 2], [2], [3], [3, 4], [5]]
   expect labels.incoming == [[0], [1], [2], [2, 3], [2, 3, 4], [2, 3, 5]]
+}
+
+test "an edge from a node to itself comes and goes without a change to the labels" {
+  var index = Index.build(3, [(0, 1), (2, 2)])
+  before = all_labels(index)
+  expect index.disconnect(2) == 1 and index.reaches(2, 2) and all_labels(index) == before
+  expect not index.add_edge(2, 2) and all_labels(index) == before
+  expect index.set_inputs(2, []) == EdgeChanges { added: 0, removed: 1 }
+  expect all_labels(index) == before
+}
+
+test "a cut mends only the labels that it affects, and leaves redundant entries to a rebuild" {
+  var index = Index.build(6, [(0, 2), (1, 2), (2, 3)])
+  for (from, to) in [(3, 4), (3, 5), (4, 3)] { index.add_edge(from, to) }
+  var expected = all_labels(index)
+  expect index.entry_count() == 20 and expected.outgoing[1] == [1, 2]
+
+  expected.outgoing[1] = [1]
+  expect index.remove_edge(1, 2) == :cut
+  expect index.entry_count() == 19 and all_labels(index) == expected
+  index.rebuild()
+  expect index.entry_count() == 16
+}
+
+test "additions may double the labels, and the next one rebuilds them" {
+  edges = List.filled_by(40, at => if at < 20 { (at + 1, 0) } else { (0, at + 1) })
+  var index = Index.build(41, edges[..20])
+  expect index.entry_count() == 102
+  for to in 21..=28 { index.add_edge(0, to) }
+  expect index.entry_count() == 204
+
+  index.add_edge(0, 29)
+  expect index.entry_count() == 111
+  expect all_labels(index) == all_labels(Index.build(41, edges[..29]))
+  for to in 30..=40 { index.add_edge(0, to) }
+  expect index.entry_count() == 122
 }

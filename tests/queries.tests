@@ -48,3 +48,19 @@ expect "{UnknownNode { node: 7, node_count: 3 }}" == "there is no node 7 in a gr
 
 expect "{InvalidNodeCount { node_count: -1 }}"
   == "a graph can have 0 to 4294967296 nodes, but not -1"
+
+test "a refusal names the first number that's wrong" {
+  edges = [(0, 1), (1, 9), (8, 0)]
+  expect Index.build(-1, [(5, 6)]) fails InvalidNodeCount { node_count: -1 }
+  expect Index.build(3, edges) fails UnknownNode { node: 9, node_count: 3 }
+
+  var index = Index.build(3, [(0, 1)])
+  expect index.remove_edges(edges) fails UnknownNode { node: 9, node_count: 3 }
+  expect index.successors(0) == [1]
+
+  unknown = UnknownNode { node: 7, node_count: 3 }
+  expect index.reaches(7, 5) fails unknown
+  expect index.path(7, 5) fails unknown
+  expect index.add_edge(7, 5) fails unknown
+  expect index.remove_edge(7, 5) fails unknown
+}

@@ -96,3 +96,25 @@ test "one of a popular node's many edges goes without a rebuild" {
   index.rebuild()
   expect all_labels(index).outgoing[20_001..] != loop_labels
 }
+
+test "a copy and its original change apart" {
+  var original = Index.build(4, [(0, 1), (1, 2)]), other = copy original
+  expect other.remove_edge(1, 2) == :cut and other.add_node() == 4
+  expect original.add_edge(2, 3)
+  expect original.node_count() == 4 and original.edge_count() == 3
+  expect original.path(0, 3) == [0, 1, 2, 3]
+  expect other.node_count() == 5 and other.edge_count() == 1
+  expect not other.reaches(0, 2) and not other.reaches(2, 3)
+}
+
+test "an index of no nodes can be rebuilt, lose no edges and gain a node" {
+  var index = Index.build(0, [])
+  index.rebuild()
+  expect index.remove_edges([]) == 0 and index.entry_count() == 0
+  expect index.disconnect(0) fails UnknownNode { node: 0, node_count: 0 }
+
+  expect index.add_node() == 0
+  expect index.node_count() == 1 and index.edge_count() == 0 and index.entry_count() == 2
+  expect index.path(0, 0) == [0]
+  expect index.disconnect(1) fails UnknownNode { node: 1, node_count: 1 }
+}
