@@ -31,7 +31,7 @@ pub data EdgeChanges { added: Int, removed: Int }
 
 // Whatever makes or changes one says `uses nothing`, so its labels depend only on the input.
 pub type Index { graph: Digraph, labels: Labels }
-  claim @labels.describe(@graph)
+  claim @labels.are_right_and_within_limit(@graph)
 
 // The claims are written in terms of these definitions, which are never compiled.
 

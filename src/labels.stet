@@ -40,9 +40,14 @@ pub type Labels {
 
 pub spec fn Labels.ranked(self, graph: Digraph) -> Ranked { downstream_of(graph, @weights) }
 
-// They're right, and within their limit.
-pub spec fn Labels.describe(self, graph: Digraph) -> Bool {
-  @are_right(graph) and @outgoing.entry_count + @incoming.entry_count <= 2 * @built_count
+// This holds between calls. Within one, the labels may be right but past their limit.
+pub spec fn Labels.are_right_and_within_limit(self, graph: Digraph) -> Bool {
+  @are_right(graph) and @are_within_limit()
+}
+
+// This doesn't call `entry_limit`, since it's what checks that.
+pub spec fn Labels.are_within_limit(self) -> Bool {
+  @outgoing.entry_count + @incoming.entry_count <= 2 * @built_count
 }
 
 // Every entry and tag is true of the graph, and no entry is missing from a label or its sketch.
@@ -63,7 +68,7 @@ pub spec fn Labels.imply_no_entry(self) -> Bool {
 }
 
 pub fn Labels.of(graph: Digraph) -> Labels {
-  claim result.describe(graph) and result.imply_no_entry()
+  claim result.are_right_and_within_limit(graph) and result.imply_no_entry()
 
   Built { outgoing, incoming, codes, tags, weights } = take building.build(graph)
   spec ranked = downstream_of(graph, weights)
@@ -78,6 +83,9 @@ pub fn Labels.of(graph: Digraph) -> Labels {
 }
 
 pub fn Labels.entry_count(self) -> Size { @outgoing.entry_count + @incoming.entry_count }
+
+// A change that would leave more entries than this rebuilds the labels.
+pub fn Labels.entry_limit(self) -> Int { 2 * @built_count }
 
 // What `share_hub` answers.
 pub spec fn Labels.connect(self, from: Node, to: Node) -> Bool {
@@ -161,10 +169,10 @@ internal fn Labels.add_node(
   before: ProofOnly<Digraph>,
   graph: ProofOnly<Digraph>,
 ) {
-  proved require @describe(before) and node == before.successors.rows.size
+  proved require @are_right_and_within_limit(before) and node == before.successors.rows.size
   proved require graph.successors.rows == before.successors.rows + [List<Node>()]
   proved require graph.predecessors.rows == before.predecessors.rows + [List<Node>()]
-  claim @describe(graph)
+  claim @are_right_and_within_limit(graph)
 
   slot = Slot(u8(node % slot_count))
   @codes.push(Code {
@@ -285,11 +293,11 @@ internal fn Labels.cross_edge(
   to: Node,
 ) {
   proved require @are_right(before) and graph.adds_edge(before, from, to)
-  claim @describe(graph)
+  claim @are_right_and_within_limit(graph)
 
   // The weights were chosen for an older graph, and may have missed what's now a bottleneck. Then
   // one edge could take an entry for every pair that it connects, so this can't wait for the end.
-  limit = 2 * @built_count
+  limit = @entry_limit()
 
   behind = @incoming.label(from)
     .filter(hub => @weights.at(hub) > @weights.at(to) and not @share_hub(hub, to))
@@ -372,10 +380,10 @@ internal fn Labels.cross_edge(
 
 // An edge that's only a shortcut needs nothing of the labels.
 pub proof fn Labels.allow_shortcut(self, before: Digraph, graph: Digraph, from: Node, to: Node) {
-  require @describe(before),
+  require @are_right_and_within_limit(before),
     graph.adds_edge(before, from, to),
     leads(before.successors.rows, from, to)
-  claim @describe(graph)
+  claim @are_right_and_within_limit(graph)
 
   (was, now) = (@ranked(before), @ranked(graph))
   leads_back(was.links, was.back_links, from, to)
@@ -392,8 +400,8 @@ internal fn Labels.lose_edges(
   gone: [Link],
   edit budget: Budget,
 ) -> Bool {
-  proved require @describe(before) and graph.removes_edges(before, gone)
-  claim @describe(graph) and (result or identical(self, old self))
+  proved require @are_right_and_within_limit(before) and graph.removes_edges(before, gone)
+  claim @are_right_and_within_limit(graph) and (result or identical(self, old self))
   claim result == any edge in gone { not leads(graph.successors.rows, edge.0, edge.1) }
   claim result or every a: Int {
     every b: Int {
@@ -404,7 +412,7 @@ internal fn Labels.lose_edges(
   proof @outlast_removal(before, graph, gone)
   if @cuts_among(gone, graph, edit budget) is some(cuts) {
     if cuts.is_empty() { return false }
-    if not @mend(before, graph, cuts, edit budget) or @entry_count() > 2 * @built_count {
+    if not @mend(before, graph, cuts, edit budget) or @entry_count() > @entry_limit() {
       self = Labels.of(graph)
     }
 
@@ -421,7 +429,7 @@ internal fn Labels.lose_edges(
 
 // Labels miss nothing after a removal, and are still right if there's a way around every edge.
 proof fn Labels.outlast_removal(self, before: Digraph, graph: Digraph, gone: [Link]) {
-  require @describe(before), graph.removes_edges(before, gone)
+  require @are_right_and_within_limit(before), graph.removes_edges(before, gone)
 
   links = graph.successors.rows
   has_no_cut = every edge in gone { leads(links, edge.0, edge.1) }
@@ -433,7 +441,7 @@ proof fn Labels.outlast_removal(self, before: Digraph, graph: Digraph, gone: [Li
   }
 
   claim if has_no_cut {
-    @describe(graph) and every a: Int {
+    @are_right_and_within_limit(graph) and every a: Int {
       every b: Int { leads(links, a, b) == leads(before.successors.rows, a, b) }
     }
   }
@@ -503,10 +511,8 @@ fn Labels.mend(
   cuts: [Link],
   edit budget: Budget,
 ) -> Bool {
-  proved require @describe(before) and @loss(before, graph, cuts).is_valid()
-  claim if result and @outgoing.entry_count + @incoming.entry_count <= 2 * @built_count {
-    @describe(graph)
-  }
+  proved require @are_right(before) and @loss(before, graph, cuts).is_valid()
+  claim if result { @are_right(graph) }
 
   back_cuts = turned_around(cuts)
   down: ProofOnly<Loss> = proof_only(@loss(before, graph, cuts))

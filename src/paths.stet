@@ -13,7 +13,7 @@ import ./walks {
 internal fn shortest(graph: Digraph, labels: Labels, from: Node, to: Node) -> List<Int>? {
   spec links = graph.successors.rows
 
-  proved require labels.describe(graph) and from < links.size and to < links.size
+  proved require labels.are_right_and_within_limit(graph) and from < links.size and to < links.size
   claim (result is not none) == leads(links, from, to)
   claim if result is some(path) {
     is_path(links, path, from, to) and none_is_shorter(links, from, to, path.size)
