@@ -4,6 +4,7 @@ import ./digraph { Digraph }
 import ./links { Link, Node, max_nodes }
 import ./labels { Labels }
 import ./paths
+import ./removing
 import ./walks { is_increasing, is_link, is_member }
 
 // A number that isn't one of the graph's nodes.
@@ -461,7 +462,7 @@ fn Index.remove(edit self, edges: [Link]) -> ignorable Bool {
   }
 
   var budget = Budget.for_index(@graph.node_count(), @graph.edge_count(), @labels.entry_count())
-  @labels.lose_edges(proof_only(old @graph), @graph, gone, edit budget)
+  removing.lose_edges(edit @labels, proof_only(old @graph), @graph, gone, edit budget)
 }
 
 // Chooses the hubs afresh, and drops any entries that additions or removals have made redundant. No

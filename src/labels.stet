@@ -1,8 +1,6 @@
 // Pruned landmark labeling. Each node has two labels: some hubs that it reaches, and some that
 // reach it. Of all the nodes that lie between two nodes, the heaviest is in both their labels, so
 // one leads to the other exactly when they share a hub.
-import ./affected { Affected }
-import ./budget { Budget }
 import ./building { Built }
 import ./coverage { hub_is_shared }
 import ./crossing { Crossing, Side }
@@ -11,22 +9,19 @@ import ./growth
 import ./header { Bit, Code, Slot, Tags, bit_count, share_bit, share_tag, slot_count }
 import ./intersection { intersect, share_node }
 import ./label_table { LabelTable }
-import ./links { Link, Node, turned_around }
-import ./loss { Loss }
-import ./mending
-import ./paths
+import ./links { Node }
 import ./raising
 import ./ranked { Ranked, downstream_of, has_no_implied_entry }
 import ./ranking { Weights, weight_for }
 import ./reweighing { Gains, worth_of_bridge }
-import ./routes { Routes }
 import ./walks { leads, leads_back, leads_through }
 
-pub type Labels {
+// The modules adding, reweighing and removing keep them up to date as the graph changes.
+pub data Labels {
   // For each node, the hubs that it reaches.
-  pub readonly outgoing: LabelTable,
+  outgoing: LabelTable,
   // For each node, the hubs that reach it.
-  pub readonly incoming: LabelTable,
+  incoming: LabelTable,
   // How many entries there were when the labels were built, with two for each node added since.
   built_count: Size,
   weights: Weights,
@@ -389,185 +384,4 @@ pub proof fn Labels.allow_shortcut(self, before: Digraph, graph: Digraph, from: 
   leads_back(was.links, was.back_links, from, to)
   growth.takes_shortcut(@incoming, was, now, @codes, @tags, from, to)
   growth.takes_shortcut(@outgoing, was.flipped(), now.flipped(), @codes, @tags, to, from)
-}
-
-// Catches up with edges that have just been removed from the graph, and returns whether any
-// reachability went with them. Once the budget is spent, it turns to a build.
-internal fn Labels.lose_edges(
-  edit self,
-  before: ProofOnly<Digraph>,
-  graph: Digraph,
-  gone: [Link],
-  edit budget: Budget,
-) -> Bool {
-  proved require @are_right_and_within_limit(before) and graph.removes_edges(before, gone)
-  claim @are_right_and_within_limit(graph) and (result or identical(self, old self))
-  claim result == any edge in gone { not leads(graph.successors.rows, edge.0, edge.1) }
-  claim result or every a: Int {
-    every b: Int {
-      leads(graph.successors.rows, a, b) == leads(before.successors.rows, a, b)
-    }
-  }
-
-  proof @outlast_removal(before, graph, gone)
-  if @cuts_among(gone, graph, edit budget) is some(cuts) {
-    if cuts.is_empty() { return false }
-    if not @mend(before, graph, cuts, edit budget) or @entry_count() > @entry_limit() {
-      self = Labels.of(graph)
-    }
-
-    return true
-  }
-
-  // Fresh labels settle all the edges at once, but if nothing was lost the old ones have to stay.
-  fresh = Labels.of(graph)
-  proof fresh.agree_with_search(graph)
-  if gone.all(((from, to)) => fresh.share_hub(from, to)) { return false }
-  self = fresh
-  true
-}
-
-// Labels miss nothing after a removal, and are still right if there's a way around every edge.
-proof fn Labels.outlast_removal(self, before: Digraph, graph: Digraph, gone: [Link]) {
-  require @are_right_and_within_limit(before), graph.removes_edges(before, gone)
-
-  links = graph.successors.rows
-  has_no_cut = every edge in gone { leads(links, edge.0, edge.1) }
-  claim @miss_nothing(graph) and walks.is_part_of(links, before.successors.rows)
-  claim every a: Node {
-    every b: Node {
-      if walks.is_link(links, a, b) { leads(links, a, b) }
-    }
-  }
-
-  claim if has_no_cut {
-    @are_right_and_within_limit(graph) and every a: Int {
-      every b: Int { leads(links, a, b) == leads(before.successors.rows, a, b) }
-    }
-  }
-
-  @agree_with_search(before)
-  prove every a, targets in links {
-    every b in targets { walks.is_link(before.successors.rows, a, b) }
-  }
-
-  prove every a: Node {
-    every b: Node {
-      if leads(links, a, b) { leads(before.successors.rows, a, b) }
-    }
-  } by {
-    walks.still_leads(links, before.successors.rows, a, b)
-  }
-
-  prove every a: Node {
-    every b: Node {
-      if walks.is_link(links, a, b) { leads(links, a, b) }
-    }
-  } by {
-    walks.leads_to_itself(links, a)
-    walks.leads_one_further(links, a, a, b)
-  }
-
-  if has_no_cut {
-    down = @loss(before, graph, [])
-    down.mirrors_flipped([])
-    down.changes_nothing(@incoming, @codes, @tags)
-    down.flipped([]).changes_nothing(@outgoing, @codes, @tags)
-  }
-}
-
-spec fn Labels.loss(self, before: Digraph, graph: Digraph, cuts: [Link]) -> Loss {
-  Loss { was: @ranked(before), now: @ranked(graph), cuts }
-}
-
-// The removed edges that there's no way around, or none if the budget runs out.
-fn Labels.cuts_among(self, gone: [Link], graph: Digraph, edit budget: Budget) -> List<Link>? {
-  spec links = graph.successors.rows
-
-  proved require @miss_nothing(graph)
-  proved require every edge in gone { edge.0 < links.size and edge.1 < links.size }
-  claim if result is some(cuts) {
-    every edge: Link {
-      cuts.has(edge) == (gone.has(edge) and not leads(links, edge.0, edge.1))
-    }
-  }
-
-  // Starting the searches is paid for first, so that a long list goes straight to a build.
-  budget.spend(visits: 32 * gone.size)
-  var cuts = List<Link>()
-  for (from, to) in gone {
-    if budget.is_spent() { return none }
-    if not paths.has_way(graph, self, from, to, edit budget) { cuts.push((from, to)) }
-  }
-
-  cuts
-}
-
-// Returns false if the budget runs out, and then the labels have to be rebuilt.
-fn Labels.mend(
-  edit self,
-  before: ProofOnly<Digraph>,
-  graph: Digraph,
-  cuts: [Link],
-  edit budget: Budget,
-) -> Bool {
-  proved require @are_right(before) and @loss(before, graph, cuts).is_valid()
-  claim if result { @are_right(graph) }
-
-  back_cuts = turned_around(cuts)
-  down: ProofOnly<Loss> = proof_only(@loss(before, graph, cuts))
-  up: ProofOnly<Loss> = proof_only(down.flipped(back_cuts))
-  proof down.mirrors_flipped(back_cuts)
-  downward = affected.Side {
-    links: graph.successors,
-    back_links: graph.predecessors,
-    labels: @incoming,
-    opposite: @outgoing,
-    weights: @weights,
-    cuts,
-    loss: down,
-  }
-
-  upward = affected.Side {
-    links: graph.predecessors,
-    back_links: graph.successors,
-    labels: @outgoing,
-    opposite: @incoming,
-    weights: @weights,
-    cuts: back_cuts,
-    loss: up,
-  }
-
-  Affected { behind, ahead } = Affected.of(downward, upward, edit budget) else return false
-  routes_down = Routes.of(downward, behind, ahead.nodes, edit budget) else return false
-  routes_up = Routes.of(upward, ahead, behind.nodes, edit budget) else return false
-  mending.mend(
-    edit @incoming,
-    edit @outgoing,
-    mending.Side {
-      links: graph.successors,
-      back_links: graph.predecessors,
-      weights: @weights,
-      codes: @codes,
-      hubs: behind,
-      nodes: ahead,
-      routes: routes_down,
-      graph: proof_only(down.now),
-      tags: proof_only(@tags),
-    },
-    mending.Side {
-      links: graph.predecessors,
-      back_links: graph.successors,
-      weights: @weights,
-      codes: @codes,
-      hubs: ahead,
-      nodes: behind,
-      routes: routes_up,
-      graph: proof_only(up.now),
-      tags: proof_only(@tags),
-    },
-    edit budget,
-    down,
-    up,
-  )
 }
