@@ -5,6 +5,7 @@ import ./links { Link, Node, max_nodes }
 import ./labels { Labels }
 import ./paths
 import ./removing
+import ./reweighing
 import ./walks { is_increasing, is_link, is_member }
 
 // A number that isn't one of the graph's nodes.
@@ -260,7 +261,7 @@ pub fn Index.add_edge(edit self, from: Int, to: Int) -> ignorable Bool fails Unk
     return false
   }
 
-  @labels.reweigh_ends(@graph, source, target)
+  reweighing.reweigh_ends(edit @labels, @graph, source, target)
   @graph.add_edge(source, target)
   @labels.cross_edge(proof_only(old @graph), @graph, source, target)
   true

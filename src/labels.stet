@@ -5,15 +5,14 @@ import ./building { Built }
 import ./coverage { hub_is_shared }
 import ./crossing { Crossing, Side }
 import ./digraph { Digraph }
+import ./gains { Gains }
 import ./growth
 import ./header { Bit, Code, Slot, Tags, bit_count, share_bit, share_tag, slot_count }
 import ./intersection { intersect, share_node }
 import ./label_table { LabelTable }
 import ./links { Node }
-import ./raising
 import ./ranked { Ranked, downstream_of, has_no_implied_entry }
-import ./ranking { Weights, weight_for }
-import ./reweighing { Gains, worth_of_bridge }
+import ./ranking { Weights }
 import ./walks { leads, leads_back, leads_through }
 
 // The modules adding, reweighing and removing keep them up to date as the graph changes.
@@ -223,58 +222,6 @@ pub fn Labels.prefetch_ends(self, from: Node, to: Node) {
     @outgoing.run(node).prefetch()
     @incoming.run(node).prefetch()
   }
-}
-
-// Gets ready for an edge that creates reachability, by making one of its ends heavier if that has
-// become a bottleneck. This may take the labels past their limit.
-//
-// The end has to outweigh the hubs that the edge brings it, or they might imply its new entries.
-internal fn Labels.reweigh_ends(edit self, graph: Digraph, from: Node, to: Node) {
-  proved require @are_right(graph)
-  claim @are_right(graph)
-
-  (behind, ahead) = (@incoming.label(from), @outgoing.label(to))
-  bridge = worth_of_bridge(behind.size, ahead.size, @entry_count() / graph.node_count())
-  from_worth = @gained_successors.add(from, graph.successors, graph.predecessors) else bridge
-  to_worth = @gained_predecessors.add(to, graph.predecessors, graph.successors) else bridge
-  if from_worth is some(worth)
-      and @would_outweigh(from, worth, ahead.filter(hub => not @share_hub(from, hub))) {
-    @raise(graph, from, worth)
-  } else if to_worth is some(worth)
-      and @would_outweigh(to, worth, behind.filter(hub => not @share_hub(hub, to))) {
-    @raise(graph, to, worth)
-  }
-}
-
-// With this worth, the node would be heavier than it is, and than these hubs.
-fn Labels.would_outweigh(self, node: Node, worth: F64, hubs: [Node]) -> Bool {
-  weight = weight_for(node, worth)
-  weight > @weights.at(node) and hubs.all(hub => weight > @weights.at(hub))
-}
-
-// Makes a node as heavy as one with this worth, unless it's heavier. No answer changes, but the
-// labels may go past their limit.
-fn Labels.raise(edit self, graph: Digraph, hub: Node, worth: F64) {
-  proved require @are_right(graph)
-  claim @are_right(graph)
-
-  was: ProofOnly<Ranked> = proof_only(@ranked(graph))
-  @weights.raise(hub, worth)
-  spec now = downstream_of(graph, @weights)
-  down = raising.Side {
-    hub,
-    links: graph.successors,
-    weights: @weights,
-    codes: @codes,
-    graph: proof_only(now),
-    tags: proof_only(@tags),
-  }
-
-  up = raising.Side { ..down, links: graph.predecessors, graph: proof_only(now.flipped()) }
-  down.drop_lighter(edit @incoming, was)
-  up.drop_lighter(edit @outgoing, proof_only(was.flipped()))
-  down.spread(edit @incoming, @outgoing)
-  up.spread(edit @outgoing, @incoming)
 }
 
 // Catches up with an edge that has just been added to the graph. Only the hubs that had got as far

@@ -1,17 +1,44 @@
-// Brings the labels of one direction up to date with a node that has been made heavier. It takes
-// the place of the lighter hubs in its own label, and gets further than it did.
+// Makes a node a heavier hub, without a rebuild. It takes the place of the lighter hubs in its own
+// labels, and gets further than it did.
 import ./coverage { Label, is_accounted_for, is_complete, is_outweighed, outweighed_one_further }
+import ./digraph { Digraph }
 import ./header { Code, Tags }
 import ./intersection { is_listed, share_other }
 import ./label_table { LabelTable }
+import ./labels { Labels }
 import ./links { Links, Node }
 import ./node_set { NodeSet }
-import ./ranked { Ranked }
+import ./ranked { Ranked, downstream_of }
 import ./ranking { Weights }
 import ./walks { Steps, is_link, leads, leads_one_further, leads_to_itself, leads_within }
 
+// Makes a node as heavy as one with this worth, unless it's heavier. No answer changes, but the
+// labels may go past their limit.
+internal fn raise(edit labels: Labels, graph: Digraph, hub: Node, worth: F64) {
+  proved require labels.are_right(graph)
+  claim labels.are_right(graph)
+
+  was: ProofOnly<Ranked> = proof_only(labels.ranked(graph))
+  labels.weights.raise(hub, worth)
+  spec now = downstream_of(graph, labels.weights)
+  down = Side {
+    hub,
+    links: graph.successors,
+    weights: labels.weights,
+    codes: labels.codes,
+    graph: proof_only(now),
+    tags: proof_only(labels.tags),
+  }
+
+  up = Side { ..down, links: graph.predecessors, graph: proof_only(now.flipped()) }
+  down.drop_lighter(edit labels.incoming, was)
+  up.drop_lighter(edit labels.outgoing, proof_only(was.flipped()))
+  down.spread(edit labels.incoming, labels.outgoing)
+  up.spread(edit labels.outgoing, labels.incoming)
+}
+
 // The weights are the new ones.
-pub data Side {
+data Side {
   hub: Node,
   links: read Links,
   weights: read Weights,
@@ -20,7 +47,7 @@ pub data Side {
   tags: ProofOnly<Tags>,
 }
 
-pub spec fn Side.is_valid(self) -> Bool {
+spec fn Side.is_valid(self) -> Bool {
   @graph.is_valid()
     and @hub < @graph.links.size
     and @links.rows == @graph.links
@@ -29,7 +56,7 @@ pub spec fn Side.is_valid(self) -> Bool {
 }
 
 // The graph was the same but for the hub's weight, which was no greater.
-pub spec fn Side.follows(self, was: Ranked) -> Bool {
+spec fn Side.follows(self, was: Ranked) -> Bool {
   @is_valid()
     and was.is_valid()
     and was.links == @graph.links
@@ -38,7 +65,7 @@ pub spec fn Side.follows(self, was: Ranked) -> Bool {
 }
 
 // The labels are true, and have every entry that's needed of the other hubs.
-pub spec fn Side.lacks_only_hub(self, labels: LabelTable) -> Bool {
+spec fn Side.lacks_only_hub(self, labels: LabelTable) -> Bool {
   labels.is_true(@graph, @codes, @tags) and every other: Node {
     every node: Node {
       if other != @hub and @graph.needs(other, node) { labels.labels[node].has(other) }
@@ -46,7 +73,7 @@ pub spec fn Side.lacks_only_hub(self, labels: LabelTable) -> Bool {
   }
 }
 
-internal fn Side.drop_lighter(self, edit labels: LabelTable, was: ProofOnly<Ranked>) {
+fn Side.drop_lighter(self, edit labels: LabelTable, was: ProofOnly<Ranked>) {
   proved require @follows(was) and labels.describes(was, @codes, @tags)
   claim @lacks_only_hub(labels)
 
@@ -68,7 +95,7 @@ proof fn Side.needs_no_more(self, labels: [Label], was: Ranked) {
 }
 
 // Searches from the hub as a build does, and so goes through the labels that have it already.
-internal simd fn Side.spread(self, edit labels: LabelTable, opposite: LabelTable) {
+simd fn Side.spread(self, edit labels: LabelTable, opposite: LabelTable) {
   proved require @is_valid() and @lacks_only_hub(labels)
   proved require @graph.flipped().allows_all(opposite.labels)
   claim labels.describes(@graph, @codes, @tags)

@@ -1,7 +1,11 @@
 // Notices a node that has become a bottleneck since the weights were chosen, such as one that was
 // added later. If it stayed light, each new edge would carry hubs past it to all that lies beyond.
+import ./digraph { Digraph }
+import ./gains { Gains }
+import ./labels { Labels }
 import ./links { Links, Node }
-import ./ranking { worth_between }
+import ./raising
+import ./ranking { weight_for, worth_between }
 
 // A node with fewer links than this, or with fewer nodes on its other side, is no bottleneck.
 const narrow = 8
@@ -9,21 +13,53 @@ const narrow = 8
 // What's seen of a bottleneck is multiplied by this, so that it's seldom reweighed again.
 const headroom = 4
 
-// In one direction, how many links that created reachability each node has gained while it was
-// wide.
-pub type Gains { counts: Map<Node, Int> = Map() }
+// Gets ready for an edge that creates reachability, by making one of its ends heavier if that has
+// become a bottleneck. This may take the labels past their limit.
+//
+// The end has to outweigh the hubs that the edge brings it, or they might imply its new entries.
+internal fn reweigh_ends(edit labels: Labels, graph: Digraph, from: Node, to: Node) {
+  proved require labels.are_right(graph)
+  claim labels.are_right(graph)
 
-pub fn Gains.new() -> Gains { Gains {} }
+  (behind, ahead) = (labels.incoming.label(from), labels.outgoing.label(to))
+  bridge = worth_of_bridge(behind.size, ahead.size, labels.entry_count() / graph.node_count())
+  from_worth = appraise_if_due(
+    edit labels.gained_successors,
+    from,
+    graph.successors,
+    graph.predecessors,
+  ) else bridge
+  to_worth = appraise_if_due(
+    edit labels.gained_predecessors,
+    to,
+    graph.predecessors,
+    graph.successors,
+  ) else bridge
+  if from_worth is some(worth)
+      and would_outweigh(
+        labels,
+        from,
+        worth,
+        ahead.filter(hub => not labels.share_hub(from, hub)),
+      ) {
+    raising.raise(edit labels, graph, from, worth)
+  } else if to_worth is some(worth)
+      and would_outweigh(labels, to, worth, behind.filter(hub => not labels.share_hub(hub, to))) {
+    raising.raise(edit labels, graph, to, worth)
+  }
+}
 
-// Counts a link that the node is about to gain. At the 4th, the 16th, the 64th and so on, it
-// returns the node's worth if that's a bottleneck. So its searches cost a few steps for each link.
-pub fn Gains.add(edit self, node: Node, links: Links, back_links: Links) -> F64? {
+// With this worth, the node would be heavier than it is, and than these hubs.
+fn would_outweigh(labels: Labels, node: Node, worth: F64, hubs: [Node]) -> Bool {
+  weight = weight_for(node, worth)
+  weight > labels.weights.at(node) and hubs.all(hub => weight > labels.weights.at(hub))
+}
+
+// Counts a link that the node is about to gain. If that makes it due for a look, this searches
+// behind it, and returns its worth if it has become a bottleneck.
+fn appraise_if_due(edit gains: Gains, node: Node, links: Links, back_links: Links) -> F64? {
   link_count = links.row(node).size
-  if link_count < narrow { return none }
-
-  edit count = @counts.get_or_insert(node, 0)
-  count += 1
-  if not is_power_of_four(count) { return none }
+  if link_count < narrow or not is_due(gains.add(node)) { return none }
 
   ahead = headroom * link_count
   behind = share_within(back_links, links, node, ahead)
@@ -31,8 +67,10 @@ pub fn Gains.add(edit self, node: Node, links: Links, back_links: Links) -> F64?
   worth_between(behind, F64(ahead))
 }
 
-fn is_power_of_four(count: Int) -> Bool {
-  count > 1 and count.count_ones() == 1 and u64(count).bit_width() % 2 == 1
+// A node is looked at on its 4th gain, its 16th, its 64th and so on. So the searches cost a few
+// steps for each link.
+fn is_due(gain_count: Int) -> Bool {
+  gain_count > 1 and gain_count.count_ones() == 1 and u64(gain_count).bit_width() % 2 == 1
 }
 
 // Estimates how many nodes lie beyond this one, by following at most this many links. As in a
@@ -53,7 +91,7 @@ fn share_within(links: Links, back_links: Links, start: Node, link_count: Size) 
 
 // One edge can make a bottleneck by itself, if the labels behind it and ahead of it both have far
 // more hubs than most. Returns what either of its ends is then worth.
-pub inline fn worth_of_bridge(behind: Size, ahead: Size, entries_per_node: Size) -> F64? {
+inline fn worth_of_bridge(behind: Size, ahead: Size, entries_per_node: Size) -> F64? {
   if min(behind, ahead) <= 8 * entries_per_node + 64 { return none }
   worth_between(F64(headroom * behind), F64(headroom * ahead))
 }

@@ -1,10 +1,8 @@
-import ./digraph { Digraph }
-
 // What node 0 is said to be worth as it gains each of 100 successors, at those where it's said.
 fn worths(node_count: Int, edges: [(Int, Int)]) -> List<(Int, F64)> {
   var graph = Digraph.of(node_count + 100, edges), gains = Gains.new(), said = List<(Int, F64)>()
   for count in 0..100 {
-    if gains.add(0, graph.successors, graph.predecessors) is some(worth) {
+    if appraise_if_due(edit gains, 0, graph.successors, graph.predecessors) is some(worth) {
       said.push((count, worth))
     }
 
