@@ -1,4 +1,5 @@
 // The package's calls, and their claims.
+import ./adding
 import ./budget { Budget }
 import ./digraph { Digraph }
 import ./links { Link, Node, max_nodes }
@@ -190,7 +191,7 @@ pub fn Index.add_node(edit self) -> Int fails InvalidNodeCount uses nothing {
   node = @node_count()
   if node >= max_nodes { fail InvalidNodeCount { node_count: node + 1 } }
   @graph.add_node()
-  @labels.add_node(Node(node), proof_only(old @graph), proof_only(@graph))
+  adding.add_node(edit @labels, Node(node), proof_only(old @graph), proof_only(@graph))
   node
 }
 
@@ -254,16 +255,16 @@ pub fn Index.add_edge(edit self, from: Int, to: Int) -> ignorable Bool fails Unk
 
   (source, target) = checked_ends(from, to, @node_count())
   proof @labels.agree_with_search(@graph)
-  @labels.prefetch_ends(source, target)
+  adding.prefetch_ends(@labels, source, target)
   if @labels.share_hub(source, target) {
     @graph.add_edge(source, target)
-    proof @labels.allow_shortcut(old @graph, @graph, source, target)
+    proof adding.allow_shortcut(@labels, old @graph, @graph, source, target)
     return false
   }
 
   reweighing.reweigh_ends(edit @labels, @graph, source, target)
   @graph.add_edge(source, target)
-  @labels.cross_edge(proof_only(old @graph), @graph, source, target)
+  adding.cross_edge(edit @labels, proof_only(old @graph), @graph, source, target)
   true
 }
 

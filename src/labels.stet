@@ -3,11 +3,10 @@
 // one leads to the other exactly when they share a hub.
 import ./building { Built }
 import ./coverage { hub_is_shared }
-import ./crossing { Crossing, Side }
+import ./crossing { Crossing }
 import ./digraph { Digraph }
 import ./gains { Gains }
-import ./growth
-import ./header { Bit, Code, Slot, Tags, bit_count, share_bit, share_tag, slot_count }
+import ./header { Code, Tags, share_bit, share_tag }
 import ./intersection { intersect, share_node }
 import ./label_table { LabelTable }
 import ./links { Node }
@@ -154,181 +153,4 @@ simd fn Labels.labels_intersect(self, from: Node, to: Node) -> Bool {
   @outgoing.prefetch_label(from)
   @incoming.prefetch_label(to)
   intersect(@outgoing.run(from), @incoming.run(to))
-}
-
-// Catches up with a node that has just been added to the graph.
-internal fn Labels.add_node(
-  edit self,
-  node: Node,
-  before: ProofOnly<Digraph>,
-  graph: ProofOnly<Digraph>,
-) {
-  proved require @are_right_and_within_limit(before) and node == before.successors.rows.size
-  proved require graph.successors.rows == before.successors.rows + [List<Node>()]
-  proved require graph.predecessors.rows == before.predecessors.rows + [List<Node>()]
-  claim @are_right_and_within_limit(graph)
-
-  slot = Slot(u8(node % slot_count))
-  @codes.push(Code {
-    tag: @tags.next(slot, proof_only(node)),
-    slot,
-    bit: Bit(u8(node % bit_count)),
-  })
-
-  @built_count += 2
-  @weights.add_node()
-
-  spec was = (old self).ranked(before)
-  spec now = downstream_of(graph, @weights)
-  @outgoing.add_node()
-  @incoming.add_node()
-  spec (blank_outgoing, blank_incoming) = (@outgoing, @incoming)
-  proof growth.makes_room(
-    old @outgoing,
-    @outgoing,
-    was.flipped(),
-    now.flipped(),
-    old @codes,
-    @codes,
-    old @tags,
-    @tags,
-  )
-  proof growth.makes_room(old @incoming, @incoming, was, now, old @codes, @codes, old @tags, @tags)
-  @outgoing.insert(node, [node], @codes)
-  @incoming.insert(node, [node], @codes)
-  proof growth.lists_new_node(
-    old @outgoing.labels,
-    blank_outgoing,
-    @outgoing,
-    was.flipped(),
-    now.flipped(),
-    @codes,
-    @tags,
-  )
-  proof growth.lists_new_node(
-    old @incoming.labels,
-    blank_incoming,
-    @incoming,
-    was,
-    now,
-    @codes,
-    @tags,
-  )
-}
-
-// Starts to fetch what an edge's addition reads first, so that those waits overlap.
-pub fn Labels.prefetch_ends(self, from: Node, to: Node) {
-  for node in [from, to] {
-    @outgoing.run(node).prefetch()
-    @incoming.run(node).prefetch()
-  }
-}
-
-// Catches up with an edge that has just been added to the graph. Only the hubs that had got as far
-// as one of its ends can cross it, and only those that are heavier than the other end, and weren't
-// connected to it yet.
-internal fn Labels.cross_edge(
-  edit self,
-  before: ProofOnly<Digraph>,
-  graph: Digraph,
-  from: Node,
-  to: Node,
-) {
-  proved require @are_right(before) and graph.adds_edge(before, from, to)
-  claim @are_right_and_within_limit(graph)
-
-  // The weights were chosen for an older graph, and may have missed what's now a bottleneck. Then
-  // one edge could take an entry for every pair that it connects, so this can't wait for the end.
-  limit = @entry_limit()
-
-  behind = @incoming.label(from)
-    .filter(hub => @weights.at(hub) > @weights.at(to) and not @share_hub(hub, to))
-  ahead = @outgoing.label(to)
-    .filter(hub => @weights.at(hub) > @weights.at(from) and not @share_hub(from, hub))
-
-  spec was = @ranked(before)
-  spec now = @ranked(graph)
-  proof @agree_with_search(before)
-  prove every hub in @outgoing.labels[to] {
-    if @connect(from, hub) { leads(was.back_links, hub, from) }
-  } by {
-    leads_back(was.links, was.back_links, from, hub)
-  }
-
-  prove growth.are_crossing(behind, @incoming.labels, was, from, to)
-  prove growth.are_crossing(ahead, @outgoing.labels, was.flipped(), to, from)
-  proof growth.starts_crossing(@incoming, @outgoing, behind, was, now, @codes, @tags, from, to)
-  proof growth.starts_crossing(
-    @outgoing,
-    @incoming,
-    ahead,
-    was.flipped(),
-    now.flipped(),
-    @codes,
-    @tags,
-    to,
-    from,
-  )
-
-  @crossing.spread(
-    edit @incoming,
-    Side {
-      links: graph.successors,
-      opposite: @outgoing,
-      weights: @weights,
-      codes: @codes,
-      near_end: from,
-      far_end: to,
-      graph: proof_only(now),
-      tags: proof_only(@tags),
-    },
-    behind,
-    limit - @outgoing.entry_count,
-  )
-
-  if @entry_count() <= limit {
-    @crossing.spread(
-      edit @outgoing,
-      Side {
-        links: graph.predecessors,
-        opposite: @incoming,
-        weights: @weights,
-        codes: @codes,
-        near_end: to,
-        far_end: from,
-        graph: proof_only(now.flipped()),
-        tags: proof_only(@tags),
-      },
-      ahead,
-      limit - @incoming.entry_count,
-    )
-  }
-
-  if @entry_count() > limit {
-    self = Labels.of(graph)
-  } else {
-    proof growth.ends_crossing(old @incoming.labels, @incoming.labels, behind, was, now, from, to)
-    proof growth.ends_crossing(
-      old @outgoing.labels,
-      @outgoing.labels,
-      ahead,
-      was.flipped(),
-      now.flipped(),
-      to,
-      from,
-    )
-  }
-}
-
-// An edge that's only a shortcut needs nothing of the labels.
-pub proof fn Labels.allow_shortcut(self, before: Digraph, graph: Digraph, from: Node, to: Node) {
-  require @are_right_and_within_limit(before),
-    graph.adds_edge(before, from, to),
-    leads(before.successors.rows, from, to)
-  claim @are_right_and_within_limit(graph)
-
-  (was, now) = (@ranked(before), @ranked(graph))
-  leads_back(was.links, was.back_links, from, to)
-  growth.takes_shortcut(@incoming, was, now, @codes, @tags, from, to)
-  growth.takes_shortcut(@outgoing, was.flipped(), now.flipped(), @codes, @tags, to, from)
 }
