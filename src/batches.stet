@@ -5,7 +5,7 @@ import ./intersection { share_node }
 import ./links { Node }
 import ./ranked { Ranked }
 import ./ranking { Weight }
-import ./searching { Direction }
+import ./searching { Searcher }
 import ./shards { Shard, all_fit, goes_to, is_implied, is_merged, is_new, label_of, shard_size }
 import ./walks { Steps, is_link, leads, leads_back, leads_to_itself, leads_within }
 
@@ -52,11 +52,11 @@ pub spec fn Batch.stops(self, hub: Node, node: Int) -> Bool {
 }
 
 // It searches this graph, with the labels of the earlier batches.
-pub spec fn Batch.is_searched_by(self, direction: Direction) -> Bool {
-  direction.links.rows == @graph.links
-    and direction.ranks == @ranks
-    and have_all_due(direction.labels, @graph, @ranks, @start)
-    and have_all_due(direction.opposite, @graph.flipped(), @ranks, @start)
+pub spec fn Batch.is_searched_by(self, searcher: Searcher) -> Bool {
+  searcher.direction.links.rows == @graph.links
+    and searcher.ranks == @ranks
+    and have_all_due(searcher.labels, @graph, @ranks, @start)
+    and have_all_due(searcher.opposite, @graph.flipped(), @ranks, @start)
 }
 
 pub spec fn Batch.is_found(self, hub: Node, nodes: [Node]) -> Bool {
@@ -68,9 +68,9 @@ pub spec fn Batch.has_found(self, hubs: [Node], finds: Finds) -> Bool {
 }
 
 // A search finds every node that needs its hub, since all those on the way there need it too.
-pub proof fn Batch.search_finds(self, direction: Direction, hub: Node, found: [Node]) {
-  require @is_valid(), @is_searched_by(direction), hub < @ranks.size
-  require direction.is_searched(hub, found)
+pub proof fn Batch.search_finds(self, searcher: Searcher, hub: Node, found: [Node]) {
+  require @is_valid(), @is_searched_by(searcher), hub < @ranks.size
+  require searcher.is_searched(hub, found)
   claim @is_found(hub, found)
 
   prove every node: Node {
@@ -79,14 +79,14 @@ pub proof fn Batch.search_finds(self, direction: Direction, hub: Node, found: [N
     prove every steps: Steps {
       if leads_within(@graph.links, hub, node, steps.count) { found.has(node) }
     } by {
-      @search_finds_within(direction, hub, found, node, steps.count)
+      @search_finds_within(searcher, hub, found, node, steps.count)
     }
   }
 }
 
-proof fn Batch.stops_if_blocked(self, direction: Direction, hub: Node, node: Node) {
-  require @is_valid(), @is_searched_by(direction), hub < @ranks.size, node < @ranks.size
-  claim direction.is_blocked(hub, node) == @stops(hub, node)
+proof fn Batch.stops_if_blocked(self, searcher: Searcher, hub: Node, node: Node) {
+  require @is_valid(), @is_searched_by(searcher), hub < @ranks.size, node < @ranks.size
+  claim searcher.is_blocked(hub, node) == @stops(hub, node)
   claim if @stops(hub, node) { is_outweighed(@graph.links, @graph.weights, hub, node) }
 
   @graph.shared_hubs_outweigh(hub, node)
@@ -94,19 +94,19 @@ proof fn Batch.stops_if_blocked(self, direction: Direction, hub: Node, node: Nod
 
 proof fn Batch.search_finds_within(
   self,
-  direction: Direction,
+  searcher: Searcher,
   hub: Node,
   found: [Node],
   node: Node,
   steps: Int,
 ) {
-  require @is_valid(), @is_searched_by(direction), hub < @ranks.size, node < @ranks.size
-  require direction.is_searched(hub, found), leads_within(@graph.links, hub, node, steps)
+  require @is_valid(), @is_searched_by(searcher), hub < @ranks.size, node < @ranks.size
+  require searcher.is_searched(hub, found), leads_within(@graph.links, hub, node, steps)
   require not is_outweighed(@graph.links, @graph.weights, hub, node)
   claim found.has(node)
   decreases steps
 
-  @stops_if_blocked(direction, hub, node)
+  @stops_if_blocked(searcher, hub, node)
   if hub == node { return }
   @graph.needed_or_outweighed(hub, node)
   prove every before in 0..@ranks.size {
@@ -116,7 +116,7 @@ proof fn Batch.search_finds_within(
   } by {
     // The node before needs the hub too, or this one wouldn't.
     outweighed_one_further(@graph.links, @graph.weights, hub, before, node)
-    @search_finds_within(direction, hub, found, Node(before), steps - 1)
+    @search_finds_within(searcher, hub, found, Node(before), steps - 1)
   }
 }
 

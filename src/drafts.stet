@@ -3,11 +3,12 @@ import parallel
 import sorted/numbers
 import ./batches { Batch, absorbs, are_new, have_all_due }
 import ./digraph { Digraph }
+import ./direction { Direction }
 import ./finds { Finds }
 import ./intersection { intersect, share_node }
 import ./links { Node }
 import ./ranked { Ranked }
-import ./searching { Allowance, Direction, OverAllowance, search }
+import ./searching { Allowance, OverAllowance, Searcher, search }
 import ./shards { Delivery, Shard, goes_to, is_merged, label_of, shard_count, shard_size }
 import ./sketching { Found, has_hub }
 import ./walks { is_distinct, is_increasing }
@@ -63,9 +64,9 @@ internal fn Draft.add(
     links: max(graph.edge_count(), link_limit / min(jobs.size, 24)),
   }
 
-  upstream = Direction { links: graph.predecessors, ranks, labels: @outgoing, opposite: @incoming }
-  downstream = Direction { links: graph.successors, ranks, labels: @incoming, opposite: @outgoing }
-  found = try search_all(upstream, downstream, jobs, allowance, batch)
+  direction = Direction.downstream(graph)
+  downstream = Searcher { direction, ranks, labels: @incoming, opposite: @outgoing }
+  found = try search_all(downstream.flipped(), downstream, jobs, allowance, batch)
   prove every at, job in found {
     job.hubs == jobs[at] and every hub in job.hubs { batch.has(hub) }
   }
@@ -84,8 +85,8 @@ internal fn Draft.add(
 
 // Returns none if a job needs more than the allowance in either direction.
 fn search_all(
-  upstream: Direction,
-  downstream: Direction,
+  upstream: Searcher,
+  downstream: Searcher,
   jobs: [[Node]],
   allowance: Allowance,
   batch: ProofOnly<Batch>,
@@ -119,8 +120,8 @@ fn search_all(
 }
 
 fn search_both(
-  upstream: Direction,
-  downstream: Direction,
+  upstream: Searcher,
+  downstream: Searcher,
   hubs: [Node],
   allowance: Allowance,
   batch: ProofOnly<Batch>,

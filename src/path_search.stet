@@ -1,6 +1,7 @@
 // A breadth-first search from one end of a path. The labels keep it to the nodes that lie between
 // the two ends.
 import ./budget { Budget }
+import ./direction { Direction }
 import ./impossible { impossible }
 import ./labels { Labels }
 import ./links { Links, Node }
@@ -8,70 +9,78 @@ import ./walks {
   Steps, is_link, leads, leads_in_steps, leads_one_further, leads_through, leads_within,
 }
 
-// From one end toward the other.
-pub data Heading {
-  links: read Links,
-  labels: read Labels,
-  start: Node,
-  goal: Node,
-  is_downstream: Bool,
+// From one end of a path toward the other.
+pub data Trip { direction: Direction, labels: read Labels, start: Node, goal: Node }
+
+pub inline fn Trip.flipped(self) -> Trip {
+  Trip { direction: @direction.flipped(), labels: @labels, start: @goal, goal: @start }
 }
+
+pub spec fn Trip.rows(self) -> walks.Links { @direction.links.rows }
 
 // The labels know of every node that leads to the goal. If they haven't caught up with a removal,
 // they may name others too.
-pub spec fn Heading.is_valid(self) -> Bool {
-  @start < @links.rows.size and @goal < @links.rows.size and every node: Node {
-    if node < @links.rows.size and leads(@links.rows, node, @goal) {
-      if @is_downstream { @labels.connect(node, @goal) } else { @labels.connect(@goal, node) }
+pub spec fn Trip.is_valid(self) -> Bool {
+  @start < @rows().size and @goal < @rows().size and every node: Node {
+    if node < @rows().size and leads(@rows(), node, @goal) {
+      if @direction.is_downstream {
+        @labels.connect(node, @goal)
+      } else {
+        @labels.connect(@goal, node)
+      }
     }
   }
 }
 
-pub spec fn Heading.is_between(self, node: Node) -> Bool {
+pub spec fn Trip.is_between(self, node: Node) -> Bool {
   opaque
-  node < @links.rows.size and leads(@links.rows, @start, node) and leads(@links.rows, node, @goal)
+  node < @rows().size and leads(@rows(), @start, node) and leads(@rows(), node, @goal)
 }
 
-inline fn Heading.may_enter(self, node: Node) -> Bool {
+inline fn Trip.may_enter(self, node: Node) -> Bool {
   claim if @is_valid() and @is_between(node) { result }
 
-  if @is_downstream { @labels.share_hub(node, @goal) } else { @labels.share_hub(@goal, node) }
+  if @direction.is_downstream {
+    @labels.share_hub(node, @goal)
+  } else {
+    @labels.share_hub(@goal, node)
+  }
 }
 
 // They have the start, and every node between the ends that's one link on from one of them.
-spec fn Heading.is_closed(self, nodes: Set<Node>) -> Bool {
+spec fn Trip.is_closed(self, nodes: Set<Node>) -> Bool {
   nodes.has(@start) and every node: Node {
     if nodes.has(node) { @has_followed(node, nodes) }
   }
 }
 
-spec fn Heading.has_followed(self, node: Node, nodes: Set<Node>) -> Bool {
+spec fn Trip.has_followed(self, node: Node, nodes: Set<Node>) -> Bool {
   every next: Node {
-    if is_link(@links.rows, node, next) and @is_between(next) { nodes.has(next) }
+    if is_link(@rows(), node, next) and @is_between(next) { nodes.has(next) }
   }
 }
 
-proof fn Heading.closed_has_all(self, nodes: Set<Node>) {
+proof fn Trip.closed_has_all(self, nodes: Set<Node>) {
   require @is_closed(nodes)
   claim every node: Node {
     if @is_between(node) { nodes.has(node) }
   } by {
     prove every steps: Steps {
-      if leads_within(@links.rows, @start, node, steps.count) { nodes.has(node) }
+      if leads_within(@rows(), @start, node, steps.count) { nodes.has(node) }
     } by {
       @closed_has_within(nodes, node, steps.count)
     }
   }
 }
 
-proof fn Heading.closed_has_within(self, nodes: Set<Node>, node: Node, steps: Int) {
-  require @is_closed(nodes), @is_between(node), leads_within(@links.rows, @start, node, steps)
+proof fn Trip.closed_has_within(self, nodes: Set<Node>, node: Node, steps: Int) {
+  require @is_closed(nodes), @is_between(node), leads_within(@rows(), @start, node, steps)
   claim nodes.has(node)
   decreases steps
 
   if node == @start { return }
-  prove every before in 0..@links.rows.size {
-    if is_link(@links.rows, before, node) and leads_within(@links.rows, @start, before, steps - 1) {
+  prove every before in 0..@rows().size {
+    if is_link(@rows(), before, node) and leads_within(@rows(), @start, before, steps - 1) {
       nodes.has(node)
     }
   } by {
@@ -80,14 +89,14 @@ proof fn Heading.closed_has_within(self, nodes: Set<Node>, node: Node, steps: In
   }
 }
 
-proof fn Heading.one_before(self, before: Node, node: Node, steps: Int) {
+proof fn Trip.one_before(self, before: Node, node: Node, steps: Int) {
   require @is_between(node),
-    is_link(@links.rows, before, node),
-    leads_within(@links.rows, @start, before, steps)
+    is_link(@rows(), before, node),
+    leads_within(@rows(), @start, before, steps)
   claim @is_between(before)
 
-  leads_one_further(@links.rows, before, before, node)
-  leads_through(@links.rows, before, node, @goal)
+  leads_one_further(@rows(), before, before, node)
+  leads_through(@rows(), before, node, @goal)
 }
 
 // The nodes between the two ends. A popular node has thousands of links, of which few lead to the
@@ -109,9 +118,9 @@ spec fn passes(filter: [u64], node: Node) -> Bool {
 // It isn't known, or it has this node.
 pub spec fn Region.admits(self, node: Node) -> Bool { @nodes.size == 0 or @nodes.has(node) }
 
-pub spec fn Region.is_for(self, heading: Heading) -> Bool {
+pub spec fn Region.is_for(self, trip: Trip) -> Bool {
   every node: Node {
-    if heading.is_between(node) { @admits(node) }
+    if trip.is_between(node) { @admits(node) }
   }
 }
 
@@ -125,56 +134,56 @@ pub fn Region.unknown() -> Region {
 internal fn Region.prepare(
   edit self,
   search: Search,
-  heading: Heading,
-  opposite: Heading,
+  trip: Trip,
+  opposite: Trip,
   edit budget: Budget,
 ) {
   proved require opposite.is_valid() and @is_for(opposite)
   claim @is_for(opposite)
 
-  link_count = search.link_count(heading.links)
+  link_count = search.link_count(trip.direction.links)
   @explore(opposite, link_count)
   query_count = if @nodes.is_empty() { link_count } else { 0 }
   budget.spend(visits: 4 * search.frontier.size + 2 * query_count, entries: link_count)
 }
 
 // Tries to list the nodes from one end, for less than it would cost to follow `link_count` links.
-fn Region.explore(edit self, heading: Heading, link_count: Size) {
-  proved require heading.is_valid() and @is_for(heading)
-  claim @is_for(heading)
+fn Region.explore(edit self, trip: Trip, link_count: Size) {
+  proved require trip.is_valid() and @is_for(trip)
+  claim @is_for(trip)
 
   if link_count < @threshold or not @nodes.is_empty() { return }
   @threshold = 4 * link_count
 
-  var nodes = Set.of([heading.start])
-  var pending: List<Node> = [heading.start]
+  var nodes = Set.of([trip.start])
+  var pending: List<Node> = [trip.start]
   var allowance = link_count / 2
   while pending.pop() is some(node) {
-    invariant nodes.has(heading.start) and every found: Node {
-      if nodes.has(found) { pending.has(found) or heading.has_followed(found, nodes) }
+    invariant nodes.has(trip.start) and every found: Node {
+      if nodes.has(found) { pending.has(found) or trip.has_followed(found, nodes) }
     }
 
-    row = heading.links.row(node)
+    row = trip.direction.links.row(node)
     allowance -= row.size
     if allowance < 0 { return }
     for at, next in row {
-      invariant nodes.has(heading.start) and every found: Node {
+      invariant nodes.has(trip.start) and every found: Node {
         if nodes.has(found) {
-          found == node or pending.has(found) or heading.has_followed(found, nodes)
+          found == node or pending.has(found) or trip.has_followed(found, nodes)
         }
       }
 
       invariant every done in row[..at] {
-        if heading.is_between(done) { nodes.has(done) }
+        if trip.is_between(done) { nodes.has(done) }
       }
 
-      if nodes.has(next) or not heading.may_enter(next) { continue }
+      if nodes.has(next) or not trip.may_enter(next) { continue }
       nodes.add(next)
       pending.push(next)
     }
   }
 
-  proof heading.closed_has_all(nodes)
+  proof trip.closed_has_all(nodes)
   @filter = filter_of(nodes)
   @nodes = nodes
 }
@@ -207,40 +216,38 @@ pub type Search {
 pub spec fn Search.has(self, node: Node) -> Bool { @parents.has(node) }
 
 // It began at the start, and each node is one link on from its parent.
-pub spec fn Search.follows(self, heading: Heading) -> Bool {
-  @has(heading.start) and every node, parent in @parents {
+pub spec fn Search.follows(self, trip: Trip) -> Bool {
+  @has(trip.start) and every node, parent in @parents {
     @depths.has(node) and @depths[node] <= @depth and match parent {
       some(before) => @has(before)
-        and is_link(heading.links.rows, before, node)
+        and is_link(trip.rows(), before, node)
         and @depths.has(before)
         and @depths[node] == @depths[before] + 1
-      none => node == heading.start and @depths[node] == 0
+      none => node == trip.start and @depths[node] == 0
     }
   }
 }
 
 // It has found every node between the ends that's within its depth, and has gone on from all but
 // the frontier.
-pub spec fn Search.is_level(self, heading: Heading) -> Bool {
-  @follows(heading)
+pub spec fn Search.is_level(self, trip: Trip) -> Bool {
+  @follows(trip)
     and (every node in @frontier { @has(node) and @depths.has(node) and @depths[node] == @depth })
     and (every node: Node {
-      if @has(node) { @frontier.has(node) or @has_followed(heading, node) }
+      if @has(node) { @frontier.has(node) or @has_followed(trip, node) }
     })
-    and @has_all_near(heading)
+    and @has_all_near(trip)
 }
 
-pub spec fn Search.has_all_near(self, heading: Heading) -> Bool {
+pub spec fn Search.has_all_near(self, trip: Trip) -> Bool {
   every node: Node {
-    if heading.is_between(node) and leads_within(heading.links.rows, heading.start, node, @depth) {
-      @has(node)
-    }
+    if trip.is_between(node) and leads_within(trip.rows(), trip.start, node, @depth) { @has(node) }
   }
 }
 
-spec fn Search.has_followed(self, heading: Heading, node: Node) -> Bool {
+spec fn Search.has_followed(self, trip: Trip, node: Node) -> Bool {
   every next: Node {
-    if is_link(heading.links.rows, node, next) and heading.is_between(next) { @has(next) }
+    if is_link(trip.rows(), node, next) and trip.is_between(next) { @has(next) }
   }
 }
 
@@ -248,17 +255,17 @@ pub spec fn Search.avoids(self, other: Search) -> Bool {
   every node: Node { not (@has(node) and other.has(node)) }
 }
 
-pub fn Search.from(heading: Heading) -> Search {
-  claim result.is_level(heading) and result.depth == 0
-  claim every node: Node { result.has(node) == (node == heading.start) }
+pub fn Search.from(trip: Trip) -> Search {
+  claim result.is_level(trip) and result.depth == 0
+  claim every node: Node { result.has(node) == (node == trip.start) }
 
   var parents = Map<Node, Node?>()
-  parents[heading.start] = none
+  parents[trip.start] = none
   Search {
     parents,
-    frontier: [heading.start],
+    frontier: [trip.start],
     depth: 0,
-    depths: proof_only(SpecMap<Node, Size>().with_entry(heading.start, 0)),
+    depths: proof_only(SpecMap<Node, Size>().with_entry(trip.start, 0)),
   }
 }
 
@@ -266,33 +273,30 @@ fn Search.link_count(self, links: Links) -> Size { @frontier.sum(node => links.r
 
 // Goes one link further from every node of the frontier. It stops at the first node that the other
 // search has found too, and returns that.
-internal fn Search.advance(edit self, heading: Heading, other: Search, region: Region) -> Node? {
-  proved require heading.is_valid()
-    and region.is_for(heading)
-    and @is_level(heading)
-    and @avoids(other)
-  claim @follows(heading) and @depth == old @depth + 1
+internal fn Search.advance(edit self, trip: Trip, other: Search, region: Region) -> Node? {
+  proved require trip.is_valid() and region.is_for(trip) and @is_level(trip) and @avoids(other)
+  claim @follows(trip) and @depth == old @depth + 1
   claim match result {
     some(node) => @has(node) and other.has(node)
-    none => @is_level(heading) and @avoids(other)
+    none => @is_level(trip) and @avoids(other)
   }
 
   is_known = not region.nodes.is_empty()
   frontier = @frontier.take()
   @depth += 1
   for done, node in frontier {
-    invariant @has_advanced(old self, heading) and @avoids(other)
-    invariant every earlier in frontier[..done] { @has_followed(heading, earlier) }
+    invariant @has_advanced(old self, trip) and @avoids(other)
+    invariant every earlier in frontier[..done] { @has_followed(trip, earlier) }
 
-    row = heading.links.row(node)
+    row = trip.direction.links.row(node)
     for at, next in row {
-      invariant @has_advanced(old self, heading) and @avoids(other)
-      invariant every earlier in frontier[..done] { @has_followed(heading, earlier) }
+      invariant @has_advanced(old self, trip) and @avoids(other)
+      invariant every earlier in frontier[..done] { @has_followed(trip, earlier) }
       invariant every seen in row[..at] {
-        if heading.is_between(seen) { @has(seen) }
+        if trip.is_between(seen) { @has(seen) }
       }
 
-      if not (if is_known { region.has(next) } else { heading.may_enter(next) })
+      if not (if is_known { region.has(next) } else { trip.may_enter(next) })
           or @parents.has(next) {
         continue
       }
@@ -304,78 +308,78 @@ internal fn Search.advance(edit self, heading: Heading, other: Search, region: R
     }
   }
 
-  proof @is_one_deeper(old self, heading)
+  proof @is_one_deeper(old self, trip)
   none
 }
 
 // It has what it had, and a new frontier that's one link further.
-spec fn Search.has_advanced(self, before: Search, heading: Heading) -> Bool {
-  @follows(heading)
+spec fn Search.has_advanced(self, before: Search, trip: Trip) -> Bool {
+  @follows(trip)
     and @depth == before.depth + 1
     and (every node: Node { @has(node) == (before.has(node) or @frontier.has(node)) })
     and (every node in before.frontier { @depths.has(node) and @depths[node] == before.depth })
     and every node in @frontier { @depths.has(node) and @depths[node] == @depth }
 }
 
-proof fn Search.is_one_deeper(self, before: Search, heading: Heading) {
-  require before.has_all_near(heading), @depth == before.depth + 1, @has(heading.start)
+proof fn Search.is_one_deeper(self, before: Search, trip: Trip) {
+  require before.has_all_near(trip), @depth == before.depth + 1, @has(trip.start)
   require every node: Node {
-    if before.has(node) { @has_followed(heading, node) }
+    if before.has(node) { @has_followed(trip, node) }
   }
 
-  claim @has_all_near(heading)
+  claim @has_all_near(trip)
 
-  links = heading.links.rows
+  links = trip.rows()
   prove every node: Node {
-    if heading.is_between(node) and leads_within(links, heading.start, node, @depth) { @has(node) }
+    if trip.is_between(node) and leads_within(links, trip.start, node, @depth) { @has(node) }
   } by {
     prove every last in 0..links.size {
-      if is_link(links, last, node) and leads_within(links, heading.start, last, before.depth) {
+      if is_link(links, last, node) and leads_within(links, trip.start, last, before.depth) {
         @has(node)
       }
     } by {
-      heading.one_before(Node(last), node, before.depth)
+      trip.one_before(Node(last), node, before.depth)
     }
   }
 }
 
 // A search can't run out of nodes before it gets to the goal.
-pub proof fn Search.goes_on(self, heading: Heading) {
-  require @is_level(heading), heading.is_between(heading.goal), not @has(heading.goal)
+pub proof fn Search.goes_on(self, trip: Trip) {
+  require @is_level(trip), trip.is_between(trip.goal), not @has(trip.goal)
   claim @frontier.size > 0
 
   if @frontier.size > 0 { return }
   prove every steps: Steps {
-    not leads_within(heading.links.rows, heading.start, heading.goal, steps.count)
+    not leads_within(trip.rows(), trip.start, trip.goal, steps.count)
   } by {
-    @ended_has_within(heading, heading.goal, steps.count)
+    @ended_has_within(trip, trip.goal, steps.count)
   }
 }
 
-proof fn Search.ended_has_within(self, heading: Heading, node: Node, steps: Int) {
-  require @is_level(heading), @frontier.size == 0, heading.is_between(node)
-  claim if leads_within(heading.links.rows, heading.start, node, steps) { @has(node) }
+proof fn Search.ended_has_within(self, trip: Trip, node: Node, steps: Int) {
+  require @is_level(trip), @frontier.size == 0, trip.is_between(node)
+  claim if leads_within(trip.rows(), trip.start, node, steps) { @has(node) }
   decreases steps
 
   if steps <= 0 { return }
-  links = heading.links.rows
+  links = trip.rows()
   prove every before in 0..links.size {
-    if is_link(links, before, node) and leads_within(links, heading.start, before, steps - 1) {
+    if is_link(links, before, node) and leads_within(links, trip.start, before, steps - 1) {
       @has(node)
     }
   } by {
-    heading.one_before(Node(before), node, steps - 1)
-    @ended_has_within(heading, Node(before), steps - 1)
+    trip.one_before(Node(before), node, steps - 1)
+    @ended_has_within(trip, Node(before), steps - 1)
   }
 }
 
 // The nodes from one that was found back to the end that the search began at.
-internal fn Search.way_back(self, found: Node, heading: Heading) -> List<Node> {
-  proved require @follows(heading) and @has(found)
+internal fn Search.way_back(self, found: Node, trip: Trip) -> List<Node> {
+  proved require @follows(trip) and @has(found)
   claim 0 < result.size <= @depth + 1
     and result[0] == found
-    and result[result.size - 1] == heading.start
-  claim every at in 1..result.size { is_link(heading.links.rows, result[at], result[at - 1]) }
+    and result[result.size - 1] == trip.start
+  claim every at in 1..result.size { is_link(trip.rows(), result[at], result[at - 1]) }
 
   var way: List<Node> = [found], node = found
   while (@parents.get(node) else impossible()) is some(parent) {

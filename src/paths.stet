@@ -1,7 +1,8 @@
 // Finds a shortest path by searching breadth first from both ends.
 import ./budget { Budget }
 import ./digraph { Digraph }
-import ./path_search { Heading, Region, Search }
+import ./direction { Direction }
+import ./path_search { Region, Search, Trip }
 import ./labels { Labels }
 import ./links { Node }
 import ./walks {
@@ -72,39 +73,39 @@ fn search(graph: Digraph, labels: Labels, from: Node, to: Node, edit budget: Bud
   proved require labels.miss_nothing(graph) and from < links.size and to < links.size and from != to
   claim is_best(links, result, from, to)
 
-  down = Heading { links: graph.successors, labels, start: from, goal: to, is_downstream: true }
-  up = Heading { links: graph.predecessors, labels, start: to, goal: from, is_downstream: false }
+  down = Trip { direction: Direction.downstream(graph), labels, start: from, goal: to }
+  up = down.flipped()
   prove every node: Node {
-    leads(links, node, to) == leads(up.links.rows, to, node)
-      and leads(links, from, node) == leads(up.links.rows, node, from)
+    leads(links, node, to) == leads(up.rows(), to, node)
+      and leads(links, from, node) == leads(up.rows(), node, from)
   } by {
-    walks.leads_both_ways(links, up.links.rows, node, to)
-    walks.leads_both_ways(links, up.links.rows, from, node)  // The same, for the other end.
+    walks.leads_both_ways(links, up.rows(), node, to)
+    walks.leads_both_ways(links, up.rows(), from, node)  // The same, for the other end.
   }
 
   search_between(down, up, edit budget)
 }
 
 // They're the two ends, seen from each other.
-spec fn face_each_other(down: Heading, up: Heading) -> Bool {
+spec fn face_each_other(down: Trip, up: Trip) -> Bool {
   down.is_valid()
     and up.is_valid()
-    and walks.are_opposite(down.links.rows, up.links.rows)
+    and walks.are_opposite(down.rows(), up.rows())
     and down.start == up.goal
     and down.goal == up.start
     and every node: Node { down.is_between(node) == up.is_between(node) }
 }
 
-fn search_between(down: Heading, up: Heading, edit budget: Budget) -> List<Int>? {
+fn search_between(down: Trip, up: Trip, edit budget: Budget) -> List<Int>? {
   proved require face_each_other(down, up) and down.start != down.goal
-  claim is_best(down.links.rows, result, down.start, down.goal)
+  claim is_best(down.rows(), result, down.start, down.goal)
 
   var forward = Search.from(down), backward = Search.from(up), region = Region.unknown()
   loop {
     invariant forward.is_level(down) and backward.is_level(up) and forward.avoids(backward)
 
-    proof if leads(down.links.rows, down.start, down.goal) {
-      leads_to_itself(down.links.rows, down.start)
+    proof if leads(down.rows(), down.start, down.goal) {
+      leads_to_itself(down.rows(), down.start)
       prove down.is_between(down.start) and down.is_between(down.goal)
       forward.goes_on(down)  // So if either search runs out, there's no way.
       backward.goes_on(up)
@@ -128,34 +129,32 @@ fn search_between(down: Heading, up: Heading, edit budget: Budget) -> List<Int>?
 }
 
 // Both ways go from the middle back to their ends.
-fn joined(to_start: [Node], to_goal: [Node], down: Heading, up: Heading) -> List<Int> {
-  proved require walks.are_opposite(down.links.rows, up.links.rows)
+fn joined(to_start: [Node], to_goal: [Node], down: Trip, up: Trip) -> List<Int> {
+  proved require walks.are_opposite(down.rows(), up.rows())
   proved require to_start.size > 0 and to_goal.size > 0 and to_start[0] == to_goal[0]
   proved require every at in 1..to_start.size {
-    is_link(down.links.rows, to_start[at], to_start[at - 1])
+    is_link(down.rows(), to_start[at], to_start[at - 1])
   }
 
-  proved require every at in 1..to_goal.size {
-    is_link(up.links.rows, to_goal[at], to_goal[at - 1])
-  }
+  proved require every at in 1..to_goal.size { is_link(up.rows(), to_goal[at], to_goal[at - 1]) }
 
   claim result.size == to_start.size + to_goal.size - 1
-  claim is_path(down.links.rows, result, to_start[to_start.size - 1], to_goal[to_goal.size - 1])
+  claim is_path(down.rows(), result, to_start[to_start.size - 1], to_goal[to_goal.size - 1])
 
   (to_start.reversed() + to_goal[1..]).map(node => Int(node))
 }
 
 // While the searches haven't met, every path has more edges than their two depths. Otherwise both
 // would have found one of its nodes.
-proof fn are_far_apart(forward: Search, backward: Search, down: Heading, up: Heading) {
+proof fn are_far_apart(forward: Search, backward: Search, down: Trip, up: Trip) {
   require face_each_other(down, up), forward.avoids(backward)
   require forward.has_all_near(down), backward.has_all_near(up)
   claim every path: List<Int> {
-    if is_path(down.links.rows, path, down.start, down.goal) {
+    if is_path(down.rows(), path, down.start, down.goal) {
       path.size >= forward.depth + backward.depth + 2
     }
   } by {
-    (links, back_links) = (down.links.rows, up.links.rows)
+    (links, back_links) = (down.rows(), up.rows())
     at = min(forward.depth, path.size - 1)
     middle = path[at]
 

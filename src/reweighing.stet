@@ -1,9 +1,10 @@
 // Notices a node that has become a bottleneck since the weights were chosen, such as one that was
 // added later. If it stayed light, each new edge would carry hubs past it to all that lies beyond.
 import ./digraph { Digraph }
+import ./direction { Direction }
 import ./gains { Gains }
 import ./labels { Labels }
-import ./links { Links, Node }
+import ./links { Node }
 import ./raising
 import ./ranking { weight_for, worth_between }
 
@@ -23,18 +24,9 @@ internal fn reweigh_ends(edit labels: Labels, graph: Digraph, from: Node, to: No
 
   (behind, ahead) = (labels.incoming.label(from), labels.outgoing.label(to))
   bridge = worth_of_bridge(behind.size, ahead.size, labels.entry_count() / graph.node_count())
-  from_worth = appraise_if_due(
-    edit labels.gained_successors,
-    from,
-    graph.successors,
-    graph.predecessors,
-  ) else bridge
-  to_worth = appraise_if_due(
-    edit labels.gained_predecessors,
-    to,
-    graph.predecessors,
-    graph.successors,
-  ) else bridge
+  down = Direction.downstream(graph)
+  from_worth = appraise_if_due(edit labels.gained_successors, from, down) else bridge
+  to_worth = appraise_if_due(edit labels.gained_predecessors, to, down.flipped()) else bridge
   if from_worth is some(worth)
       and would_outweigh(
         labels,
@@ -57,12 +49,12 @@ fn would_outweigh(labels: Labels, node: Node, worth: F64, hubs: [Node]) -> Bool 
 
 // Counts a link that the node is about to gain. If that makes it due for a look, this searches
 // behind it, and returns its worth if it has become a bottleneck.
-fn appraise_if_due(edit gains: Gains, node: Node, links: Links, back_links: Links) -> F64? {
-  link_count = links.row(node).size
+fn appraise_if_due(edit gains: Gains, node: Node, direction: Direction) -> F64? {
+  link_count = direction.links.row(node).size
   if link_count < narrow or not is_due(gains.add(node)) { return none }
 
   ahead = headroom * link_count
-  behind = share_within(back_links, links, node, ahead)
+  behind = share_within(direction.flipped(), node, ahead)
   if behind < F64(narrow) { return none }
   worth_between(behind, F64(ahead))
 }
@@ -75,12 +67,12 @@ fn is_due(gain_count: Int) -> Bool {
 
 // Estimates how many nodes lie beyond this one, by following at most this many links. As in a
 // build, each is divided among the links to it, so a popular node that can be bypassed counts few.
-fn share_within(links: Links, back_links: Links, start: Node, link_count: Size) -> F64 {
+fn share_within(direction: Direction, start: Node, link_count: Size) -> F64 {
   var shares: List<(Node, F64)> = [(start, 1.0)], done = 0
   while done < shares.size {
     (node, share) = shares[done]
-    for next in links.row(node).first_items(link_count + 1 - shares.size) {
-      shares.push((next, share / F64(back_links.row(next).size)))
+    for next in direction.links.row(node).first_items(link_count + 1 - shares.size) {
+      shares.push((next, share / F64(direction.back_links.row(next).size)))
     }
 
     done += 1

@@ -2,7 +2,7 @@
 fn worths(node_count: Int, edges: [(Int, Int)]) -> List<(Int, F64)> {
   var graph = Digraph.of(node_count + 100, edges), gains = Gains.new(), said = List<(Int, F64)>()
   for count in 0..100 {
-    if appraise_if_due(edit gains, 0, graph.successors, graph.predecessors) is some(worth) {
+    if appraise_if_due(edit gains, 0, Direction.downstream(graph)) is some(worth) {
       said.push((count, worth))
     }
 
