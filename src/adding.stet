@@ -2,10 +2,8 @@
 import ./crossing { Side }
 import ./digraph { Digraph }
 import ./growth
-import ./header { Bit, Code, Slot, bit_count, slot_count }
 import ./labels { Labels }
 import ./links { Node }
-import ./ranked { downstream_of }
 import ./walks { leads, leads_back }
 
 // Catches up with a node that has just been added to the graph.
@@ -20,51 +18,32 @@ internal fn add_node(
   proved require graph.predecessors.rows == before.predecessors.rows + [List<Node>()]
   claim labels.are_right_and_within_limit(graph)
 
-  slot = Slot(u8(node % slot_count))
-  labels.codes.push(Code {
-    tag: labels.tags.next(slot, proof_only(node)),
-    slot,
-    bit: Bit(u8(node % bit_count)),
-  })
-
+  labels.hub_table.add_node(node)
   labels.built_count += 2
-  labels.weights.add_node()
-
-  spec was = (old labels).ranked(before)
-  spec now = downstream_of(graph, labels.weights)
   labels.outgoing.add_node()
   labels.incoming.add_node()
+
+  spec (was, now) = ((old labels).ranked(before), labels.ranked(graph))
   spec (blank_outgoing, blank_incoming) = (labels.outgoing, labels.incoming)
+  spec (old_hub_table, hub_table) = (old labels.hub_table, labels.hub_table)
   proof growth.makes_room(
     old labels.outgoing,
-    labels.outgoing,
+    blank_outgoing,
     was.flipped(),
     now.flipped(),
-    old labels.codes,
-    labels.codes,
-    old labels.tags,
-    labels.tags,
+    old_hub_table,
+    hub_table,
   )
-  proof growth.makes_room(
-    old labels.incoming,
-    labels.incoming,
-    was,
-    now,
-    old labels.codes,
-    labels.codes,
-    old labels.tags,
-    labels.tags,
-  )
-  labels.outgoing.insert(node, [node], labels.codes)
-  labels.incoming.insert(node, [node], labels.codes)
+  proof growth.makes_room(old labels.incoming, blank_incoming, was, now, old_hub_table, hub_table)
+  labels.outgoing.insert(node, [node], labels.hub_table.codes)
+  labels.incoming.insert(node, [node], labels.hub_table.codes)
   proof growth.lists_new_node(
     old labels.outgoing.labels,
     blank_outgoing,
     labels.outgoing,
     was.flipped(),
     now.flipped(),
-    labels.codes,
-    labels.tags,
+    hub_table,
   )
   proof growth.lists_new_node(
     old labels.incoming.labels,
@@ -72,8 +51,7 @@ internal fn add_node(
     labels.incoming,
     was,
     now,
-    labels.codes,
-    labels.tags,
+    hub_table,
   )
 }
 
@@ -103,10 +81,9 @@ internal fn cross_edge(
   limit = labels.entry_limit()
 
   behind = labels.incoming.label(from)
-    .filter(hub => labels.weights.at(hub) > labels.weights.at(to) and not labels.share_hub(hub, to))
-  ahead = labels.outgoing.label(to).filter(
-    hub => labels.weights.at(hub) > labels.weights.at(from) and not labels.share_hub(from, hub)
-  )
+    .filter(hub => labels.weight(hub) > labels.weight(to) and not labels.share_hub(hub, to))
+  ahead = labels.outgoing.label(to)
+    .filter(hub => labels.weight(hub) > labels.weight(from) and not labels.share_hub(from, hub))
 
   spec was = labels.ranked(before)
   spec now = labels.ranked(graph)
@@ -120,7 +97,7 @@ internal fn cross_edge(
   prove growth.are_crossing(behind, labels.incoming.labels, was, from, to)
   prove growth.are_crossing(ahead, labels.outgoing.labels, was.flipped(), to, from)
   proof growth.starts_crossing(
-    labels.incoming, labels.outgoing, behind, was, now, labels.codes, labels.tags, from, to,
+    labels.incoming, labels.outgoing, behind, was, now, labels.hub_table, from, to,
   )
   proof growth.starts_crossing(
     labels.outgoing,
@@ -128,8 +105,7 @@ internal fn cross_edge(
     ahead,
     was.flipped(),
     now.flipped(),
-    labels.codes,
-    labels.tags,
+    labels.hub_table,
     to,
     from,
   )
@@ -139,12 +115,12 @@ internal fn cross_edge(
     Side {
       links: graph.successors,
       opposite: labels.outgoing,
-      weights: labels.weights,
-      codes: labels.codes,
+      weights: labels.hub_table.weights,
+      codes: labels.hub_table.codes,
       near_end: from,
       far_end: to,
       graph: proof_only(now),
-      tags: proof_only(labels.tags),
+      tags: proof_only(labels.hub_table.tags),
     },
     behind,
     limit - labels.outgoing.entry_count,
@@ -156,12 +132,12 @@ internal fn cross_edge(
       Side {
         links: graph.predecessors,
         opposite: labels.incoming,
-        weights: labels.weights,
-        codes: labels.codes,
+        weights: labels.hub_table.weights,
+        codes: labels.hub_table.codes,
         near_end: to,
         far_end: from,
         graph: proof_only(now.flipped()),
-        tags: proof_only(labels.tags),
+        tags: proof_only(labels.hub_table.tags),
       },
       ahead,
       limit - labels.incoming.entry_count,
@@ -201,14 +177,6 @@ pub proof fn allow_shortcut(labels: Labels, before: Digraph, graph: Digraph, fro
 
   (was, now) = (labels.ranked(before), labels.ranked(graph))
   leads_back(was.links, was.back_links, from, to)
-  growth.takes_shortcut(labels.incoming, was, now, labels.codes, labels.tags, from, to)
-  growth.takes_shortcut(
-    labels.outgoing,
-    was.flipped(),
-    now.flipped(),
-    labels.codes,
-    labels.tags,
-    to,
-    from,
-  )
+  growth.takes_shortcut(labels.incoming, was, now, labels.hub_table, from, to)
+  growth.takes_shortcut(labels.outgoing, was.flipped(), now.flipped(), labels.hub_table, to, from)
 }

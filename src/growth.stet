@@ -4,7 +4,8 @@ import ./coverage {
   Label, accounts_for, crossing_completes, extends, hub_is_shared, is_accounted_for, is_complete,
   lacks_only_new_link, shortcut_needs_nothing, stays_outweighed,
 }
-import ./header { Code, Header, Tags }
+import ./header { Header }
+import ./hub_table { HubTable }
 import ./label_table { LabelTable }
 import ./links { Node }
 import ./ranked { Ranked }
@@ -37,15 +38,13 @@ pub proof fn makes_room(
   after: LabelTable,
   was: Ranked,
   now: Ranked,
-  old_codes: [Code],
-  codes: [Code],
-  old_tags: Tags,
-  tags: Tags,
+  old_hub_table: HubTable,
+  hub_table: HubTable,
 ) {
-  require adds_node(was, now), old_codes.is_prefix_of(codes), tags.extend(old_tags)
-  require before.is_true(was, old_codes, old_tags)
+  require adds_node(was, now), hub_table.extends(old_hub_table)
+  require before.is_true(was, old_hub_table.codes, old_hub_table.tags)
   require after.labels == before.labels + [Label()], after.headers == before.headers + [Header {}]
-  claim after.is_true(now, codes, tags)
+  claim after.is_true(now, hub_table.codes, hub_table.tags)
 
   all_still_lead(was.links, now.links)
 }
@@ -57,20 +56,19 @@ pub proof fn lists_new_node(
   after: LabelTable,
   was: Ranked,
   now: Ranked,
-  codes: [Code],
-  tags: Tags,
+  hub_table: HubTable,
 ) {
-  require adds_node(was, now), is_complete(labels, was.links, was.weights), tags.agree_with(codes)
-  require blank.labels == labels + [Label()], blank.is_true(now, codes, tags)
+  require adds_node(was, now), is_complete(labels, was.links, was.weights), hub_table.is_valid()
+  require blank.labels == labels + [Label()], blank.is_true(now, hub_table.codes, hub_table.tags)
 
   node = Node(labels.size)
 
-  require after.has_gained(blank, node, [node], codes)
+  require after.has_gained(blank, node, [node], hub_table.codes)
 
-  claim after.describes(now, codes, tags)
+  claim after.describes(now, hub_table.codes, hub_table.tags)
 
   leads_to_itself(now.links, node)
-  after.stays_true(blank, node, [node], now, codes, tags)
+  after.stays_true(blank, node, [node], now, hub_table.codes, hub_table.tags)
   stays_outweighed(was.links, was.weights, now.links, now.weights)
 }
 
@@ -87,13 +85,12 @@ proof fn stays_true(
   table: LabelTable,
   was: Ranked,
   now: Ranked,
-  codes: [Code],
-  tags: Tags,
+  hub_table: HubTable,
   from: Node,
   to: Node,
 ) {
-  require adds_edge(was, now, from, to), table.is_true(was, codes, tags)
-  claim table.is_true(now, codes, tags)
+  require adds_edge(was, now, from, to), table.is_true(was, hub_table.codes, hub_table.tags)
+  claim table.is_true(now, hub_table.codes, hub_table.tags)
 
   all_still_lead(was.links, now.links)
 }
@@ -102,17 +99,16 @@ pub proof fn takes_shortcut(
   table: LabelTable,
   was: Ranked,
   now: Ranked,
-  codes: [Code],
-  tags: Tags,
+  hub_table: HubTable,
   from: Node,
   to: Node,
 ) {
   require adds_edge(was, now, from, to),
-    table.describes(was, codes, tags),
+    table.describes(was, hub_table.codes, hub_table.tags),
     leads(was.links, from, to)
-  claim table.describes(now, codes, tags)
+  claim table.describes(now, hub_table.codes, hub_table.tags)
 
-  stays_true(table, was, now, codes, tags, from, to)
+  stays_true(table, was, now, hub_table, from, to)
   shortcut_needs_nothing(table.labels, was.links, now.links, was.weights, from, to)
 }
 
@@ -136,21 +132,21 @@ pub proof fn starts_crossing(
   hubs: [Node],
   was: Ranked,
   now: Ranked,
-  codes: [Code],
-  tags: Tags,
+  hub_table: HubTable,
   from: Node,
   to: Node,
 ) {
   require adds_edge(was, now, from, to), are_crossing(hubs, table.labels, was, from, to)
-  require table.describes(was, codes, tags), opposite.describes(was.flipped(), codes, tags)
-  claim table.is_true(now, codes, tags) and is_link(now.links, from, to)
+  require table.describes(was, hub_table.codes, hub_table.tags),
+    opposite.describes(was.flipped(), hub_table.codes, hub_table.tags)
+  claim table.is_true(now, hub_table.codes, hub_table.tags) and is_link(now.links, from, to)
   claim every hub in hubs { hub < now.links.size and leads(now.links, hub, to) } by {
     leads_one_further(now.links, hub, from, to)
   }
 
   claim now.links_ahead(table.labels, opposite.labels[to], to)
 
-  stays_true(table, was, now, codes, tags, from, to)
+  stays_true(table, was, now, hub_table, from, to)
   prove every node, label in table.labels {
     if leads(now.links, to, node) {
       any hub in opposite.labels[to] { label.has(hub) }

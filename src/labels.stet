@@ -6,12 +6,12 @@ import ./coverage { hub_is_shared }
 import ./crossing { Crossing }
 import ./digraph { Digraph }
 import ./gains { Gains }
-import ./header { Code, Tags, share_bit, share_tag }
+import ./header { share_bit, share_tag }
+import ./hub_table { HubTable }
 import ./intersection { intersect, share_node }
 import ./label_table { LabelTable }
 import ./links { Node }
 import ./ranked { Ranked, downstream_of, has_no_implied_entry }
-import ./ranking { Weights }
 import ./walks { leads, leads_back, leads_through }
 
 // The modules adding, reweighing and removing keep them up to date as the graph changes.
@@ -22,16 +22,15 @@ pub data Labels {
   incoming: LabelTable,
   // How many entries there were when the labels were built, with two for each node added since.
   built_count: Size,
-  weights: Weights,
-  // How each hub shows in the sketches.
-  codes: List<Code>,
-  tags: Tags,
+  hub_table: HubTable,
   crossing: Crossing = Crossing.new(),
   gained_successors: Gains = Gains.new(),
   gained_predecessors: Gains = Gains.new(),
 }
 
-pub spec fn Labels.ranked(self, graph: Digraph) -> Ranked { downstream_of(graph, @weights) }
+pub spec fn Labels.ranked(self, graph: Digraph) -> Ranked {
+  downstream_of(graph, @hub_table.weights)
+}
 
 // This holds between calls. Within one, the labels may be right but past their limit.
 pub spec fn Labels.are_right_and_within_limit(self, graph: Digraph) -> Bool {
@@ -47,10 +46,9 @@ pub spec fn Labels.are_within_limit(self) -> Bool {
 pub spec fn Labels.are_right(self, graph: Digraph) -> Bool {
   ranked = @ranked(graph)
   ranked.is_valid()
-    and @codes.size == ranked.links.size
-    and @tags.agree_with(@codes)
-    and @incoming.describes(ranked, @codes, @tags)
-    and @outgoing.describes(ranked.flipped(), @codes, @tags)
+    and @hub_table.is_valid()
+    and @incoming.describes(ranked, @hub_table.codes, @hub_table.tags)
+    and @outgoing.describes(ranked.flipped(), @hub_table.codes, @hub_table.tags)
     and @crossing.is_clear()
 }
 
@@ -72,10 +70,16 @@ pub fn Labels.of(graph: Digraph) -> Labels {
   proof ranked.flipped().needed_is_complete(outgoing.labels)
   proof ranked.flipped().needed_is_not_implied(outgoing.labels, incoming.labels)
   built_count = outgoing.entry_count + incoming.entry_count
-  Labels { outgoing, incoming, built_count, weights, codes, tags }
+  Labels { outgoing, incoming, built_count, hub_table: HubTable { weights, codes, tags } }
 }
 
 pub fn Labels.entry_count(self) -> Size { @outgoing.entry_count + @incoming.entry_count }
+
+pub inline fn Labels.weight(self, node: Node) -> Int {
+  claim node < @hub_table.weights.all.size and result == @hub_table.weights.all[node]
+
+  @hub_table.weights.at(node)
+}
 
 // A change that would leave more entries than this rebuilds the labels.
 pub fn Labels.entry_limit(self) -> Int { 2 * @built_count }
@@ -119,7 +123,9 @@ proof fn Labels.agree_on_pair(self, graph: Digraph, from: Node, to: Node) {
 
   (links, back_links) = (graph.successors.rows, graph.predecessors.rows)
   if leads(links, from, to) {
-    hub_is_shared(@outgoing.labels, @incoming.labels, links, back_links, @weights.all, from, to)
+    hub_is_shared(
+      @outgoing.labels, @incoming.labels, links, back_links, @hub_table.weights.all, from, to,
+    )
 
     // Both sketches have that hub's bit, so the query isn't turned away.
     prove share_bit(@outgoing.headers[from], @incoming.headers[to])

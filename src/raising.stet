@@ -19,15 +19,15 @@ internal fn raise(edit labels: Labels, graph: Digraph, hub: Node, worth: F64) {
   claim labels.are_right(graph)
 
   was: ProofOnly<Ranked> = proof_only(labels.ranked(graph))
-  labels.weights.raise(hub, worth)
-  spec now = downstream_of(graph, labels.weights)
+  labels.hub_table.weights.raise(hub, worth)
+  spec now = downstream_of(graph, labels.hub_table.weights)
   down = Side {
     hub,
     links: graph.successors,
-    weights: labels.weights,
-    codes: labels.codes,
+    weights: labels.hub_table.weights,
+    codes: labels.hub_table.codes,
     graph: proof_only(now),
-    tags: proof_only(labels.tags),
+    tags: proof_only(labels.hub_table.tags),
   }
 
   up = Side { ..down, links: graph.predecessors, graph: proof_only(now.flipped()) }

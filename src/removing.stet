@@ -92,8 +92,8 @@ proof fn outlast_removal(labels: Labels, before: Digraph, graph: Digraph, gone: 
   if has_no_cut {
     down = loss_of(labels, before, graph, [])
     down.mirrors_flipped([])
-    down.changes_nothing(labels.incoming, labels.codes, labels.tags)
-    down.flipped([]).changes_nothing(labels.outgoing, labels.codes, labels.tags)
+    down.changes_nothing(labels.incoming, labels.hub_table.codes, labels.hub_table.tags)
+    down.flipped([]).changes_nothing(labels.outgoing, labels.hub_table.codes, labels.hub_table.tags)
   }
 }
 
@@ -144,7 +144,7 @@ fn mend(
     back_links: graph.predecessors,
     labels: labels.incoming,
     opposite: labels.outgoing,
-    weights: labels.weights,
+    weights: labels.hub_table.weights,
     cuts,
     loss: down,
   }
@@ -154,7 +154,7 @@ fn mend(
     back_links: graph.successors,
     labels: labels.outgoing,
     opposite: labels.incoming,
-    weights: labels.weights,
+    weights: labels.hub_table.weights,
     cuts: back_cuts,
     loss: up,
   }
@@ -168,24 +168,24 @@ fn mend(
     mending.Side {
       links: graph.successors,
       back_links: graph.predecessors,
-      weights: labels.weights,
-      codes: labels.codes,
+      weights: labels.hub_table.weights,
+      codes: labels.hub_table.codes,
       hubs: behind,
       nodes: ahead,
       routes: routes_down,
       graph: proof_only(down.now),
-      tags: proof_only(labels.tags),
+      tags: proof_only(labels.hub_table.tags),
     },
     mending.Side {
       links: graph.predecessors,
       back_links: graph.successors,
-      weights: labels.weights,
-      codes: labels.codes,
+      weights: labels.hub_table.weights,
+      codes: labels.hub_table.codes,
       hubs: ahead,
       nodes: behind,
       routes: routes_up,
       graph: proof_only(up.now),
-      tags: proof_only(labels.tags),
+      tags: proof_only(labels.hub_table.tags),
     },
     edit budget,
     down,

@@ -44,7 +44,7 @@ internal fn reweigh_ends(edit labels: Labels, graph: Digraph, from: Node, to: No
 // With this worth, the node would be heavier than it is, and than these hubs.
 fn would_outweigh(labels: Labels, node: Node, worth: F64, hubs: [Node]) -> Bool {
   weight = weight_for(node, worth)
-  weight > labels.weights.at(node) and hubs.all(hub => weight > labels.weights.at(hub))
+  weight > labels.weight(node) and hubs.all(hub => weight > labels.weight(hub))
 }
 
 // Counts a link that the node is about to gain. If that makes it due for a look, this searches
