@@ -1,6 +1,7 @@
 // Keeps the labels up to date as nodes and edges are added.
-import ./crossing { Side }
+import ./crossing { NewLink }
 import ./digraph { Digraph }
+import ./direction { Direction }
 import ./growth
 import ./labels { Labels }
 import ./links { Node }
@@ -110,38 +111,20 @@ internal fn cross_edge(
     from,
   )
 
-  labels.crossing.spread(
-    edit labels.incoming,
-    Side {
-      links: graph.successors,
-      opposite: labels.outgoing,
-      weights: labels.hub_table.weights,
-      codes: labels.hub_table.codes,
-      near_end: from,
-      far_end: to,
-      graph: proof_only(now),
-      tags: proof_only(labels.hub_table.tags),
-    },
-    behind,
-    limit - labels.outgoing.entry_count,
-  )
-
+  direction = Direction.downstream(graph)
+  hub_table = labels.hub_table
+  down = NewLink { direction, hub_table, opposite: labels.outgoing, near_end: from, far_end: to }
+  labels.crossing.spread(edit labels.incoming, down, behind, limit - labels.outgoing.entry_count)
   if labels.entry_count() <= limit {
-    labels.crossing.spread(
-      edit labels.outgoing,
-      Side {
-        links: graph.predecessors,
-        opposite: labels.incoming,
-        weights: labels.hub_table.weights,
-        codes: labels.hub_table.codes,
-        near_end: to,
-        far_end: from,
-        graph: proof_only(now.flipped()),
-        tags: proof_only(labels.hub_table.tags),
-      },
-      ahead,
-      limit - labels.incoming.entry_count,
-    )
+    up = NewLink {
+      direction: direction.flipped(),
+      hub_table,
+      opposite: labels.incoming,
+      near_end: to,
+      far_end: from,
+    }
+
+    labels.crossing.spread(edit labels.outgoing, up, ahead, limit - labels.incoming.entry_count)
   }
 
   if labels.entry_count() > limit {

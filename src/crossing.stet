@@ -1,67 +1,64 @@
-// Spreads hubs across a new edge, in one direction. Downstream, the links are the successors and a
-// label has hubs that reach its node. Upstream, it's the same with every edge reversed.
+// Spreads hubs across a new edge, in one direction.
 //
 // A node gains a hub unless the hub led there before, or something heavier now lies between them.
 // Either way the node's label shows it, so a whole group of hubs can share one search, with a bit
 // for each.
 import ./coverage { Label, accounts_for, extends, extends_twice, is_outweighed }
-import ./header { Code, Tags }
+import ./direction { Direction }
+import ./hub_table { HubTable }
 import ./intersection { Finder, block_size, share_other }
 import ./label_table { LabelTable }
-import ./links { Links, Node }
+import ./links { Node }
 import ./members {
   Members, first_members, group_size, includes, is_member, joined, lighter_than, list_members, only,
   overlap, without,
 }
 import ./ranked { Ranked }
-import ./ranking { Weights }
 import ./walks {
   is_increasing, is_link, leads, leads_back, leads_one_further, leads_through, leads_to_itself,
 }
 
-// What a search reads. The new edge is a link from the near end to the far one.
-pub data Side {
-  links: read Links,
+// The new edge, as a link from the near end to the far one, with all else that a search reads.
+pub data NewLink {
+  direction: Direction,
+  hub_table: read HubTable,
   opposite: read LabelTable,
-  weights: read Weights,
-  codes: [Code],
   near_end: Node,
   far_end: Node,
-  graph: ProofOnly<Ranked>,
-  tags: ProofOnly<Tags>,
 }
 
+pub spec fn NewLink.graph(self) -> Ranked { @direction.ranked(@hub_table) }
+
 // It's all about one graph, which has the new edge, and so are these labels.
-pub spec fn Side.fits(self, labels: LabelTable) -> Bool {
-  @graph.is_valid()
-    and @links.rows == @graph.links
-    and @weights.all == @graph.weights
-    and is_link(@graph.links, @near_end, @far_end)
-    and @tags.agree_with(@codes)
-    and @graph.flipped().allows_all(@opposite.labels)
-    and labels.is_true(@graph, @codes, @tags)
-    and @graph.links_ahead(labels.labels, @opposite.labels[@far_end], @far_end)
+pub spec fn NewLink.fits(self, labels: LabelTable) -> Bool {
+  @graph().is_valid()
+    and @hub_table.is_valid()
+    and is_link(@graph().links, @near_end, @far_end)
+    and @graph().flipped().allows_all(@opposite.labels)
+    and labels.is_true(@graph(), @hub_table.codes, @hub_table.tags)
+    and @graph().links_ahead(labels.labels, @opposite.labels[@far_end], @far_end)
 }
 
 // A label that has the other hub can do without this one.
-spec fn Side.blocks(self, other: Node, hub: Node) -> Bool { @marks(other, hub, false) }
+spec fn NewLink.blocks(self, other: Node, hub: Node) -> Bool { @marks(other, hub, false) }
 
 // The same, but leaving out the hub's own label if that's too long to mark.
-spec fn Side.marks(self, other: Node, hub: Node, is_long: Bool) -> Bool {
+spec fn NewLink.marks(self, other: Node, hub: Node, is_long: Bool) -> Bool {
   opaque
-  @opposite.labels.size == @graph.weights.size
-    and hub < @graph.weights.size
-    and other < @graph.weights.size
-    and @far_end < @graph.weights.size
+  @opposite.labels.size == @graph().weights.size
+    and hub < @graph().weights.size
+    and other < @graph().weights.size
+    and @far_end < @graph().weights.size
     and (other == hub
       or (not is_long and @opposite.labels[hub].has(other))
-      or (@opposite.labels[@far_end].has(other) and @graph.weights[other] > @graph.weights[hub]))
+      or (@opposite.labels[@far_end].has(other)
+        and @graph().weights[other] > @graph().weights[hub]))
 }
 
 // They're in order, and each leads to the new edge.
-spec fn Side.can_spread(self, hubs: [Node]) -> Bool {
+spec fn NewLink.can_spread(self, hubs: [Node]) -> Bool {
   is_increasing(hubs) and every hub in hubs {
-    hub < @graph.links.size and leads(@graph.links, hub, @far_end)
+    hub < @graph().links.size and leads(@graph().links, hub, @far_end)
   }
 }
 
@@ -91,10 +88,10 @@ spec fn Crossing.is_blocker(self, other: Node, member: Int) -> Bool {
   other < @blocked_by.size and has_bit(@blocked_by[other], member)
 }
 
-spec fn Crossing.is_marked(self, side: Side, group: [Node]) -> Bool {
+spec fn Crossing.is_marked(self, link: NewLink, group: [Node]) -> Bool {
   group.size <= group_size and every at, hub in group {
     every other: Node {
-      @is_blocker(other, at) == side.marks(other, hub, has_bit(@long, at))
+      @is_blocker(other, at) == link.marks(other, hub, has_bit(@long, at))
     }
   }
 }
@@ -110,33 +107,33 @@ pub fn Crossing.new() -> Crossing {
 internal fn Crossing.spread(
   edit self,
   edit labels: LabelTable,
-  side: Side,
+  link: NewLink,
   hubs: [Node],
   limit: Int,
 ) {
-  proved require @is_clear() and side.fits(labels) and side.can_spread(hubs)
-  claim @is_clear() and side.fits(labels)
-  claim labels.entry_count > limit or has_spread(old labels.labels, labels.labels, side, hubs)
+  proved require @is_clear() and link.fits(labels) and link.can_spread(hubs)
+  claim @is_clear() and link.fits(labels)
+  claim labels.entry_count > limit or has_spread(old labels.labels, labels.labels, link, hubs)
 
   if hubs.is_empty() { return }
-  @blocked_by.grow_to(side.links.node_count(), 0)
+  @blocked_by.grow_to(link.direction.links.node_count(), 0)
   var done: Size = 0
   while done < hubs.size {
     invariant labels.entry_count > limit
-      or has_spread(old labels.labels, labels.labels, side, hubs[..done])
+      or has_spread(old labels.labels, labels.labels, link, hubs[..done])
 
     group = hubs[done..].first_items(group_size)
     spec before = labels
-    members = @mark_blockers(labels, side, group)
-    @flood(edit labels, side, group, members, limit)
+    members = @mark_blockers(labels, link, group)
+    @flood(edit labels, link, group, members, limit)
     @clear()
     proof if labels.entry_count <= limit {
       extends_twice(
         old labels.labels,
         before.labels,
         labels.labels,
-        side.graph.links,
-        side.graph.weights,
+        link.graph().links,
+        link.graph().weights,
       )
     }
 
@@ -145,9 +142,9 @@ internal fn Crossing.spread(
 }
 
 // Each of the hubs has crossed the edge, and every new entry has been followed through.
-pub spec fn has_spread(before: [Label], after: [Label], side: Side, hubs: [Node]) -> Bool {
-  extends(before, after, side.graph.links, side.graph.weights) and every hub in hubs {
-    accounts_for(after, side.graph.links, side.graph.weights, hub, side.far_end)
+pub spec fn has_spread(before: [Label], after: [Label], link: NewLink, hubs: [Node]) -> Bool {
+  extends(before, after, link.graph().links, link.graph().weights) and every hub in hubs {
+    accounts_for(after, link.graph().links, link.graph().weights, hub, link.far_end)
   }
 }
 
@@ -163,51 +160,52 @@ inline fn Crossing.clear(edit self) {
 simd fn Crossing.mark_blockers(
   edit self,
   labels: LabelTable,
-  side: Side,
+  link: NewLink,
   group: [Node],
 ) -> Members {
   proved require @is_clear()
-    and side.fits(labels)
-    and side.can_spread(group)
+    and link.fits(labels)
+    and link.can_spread(group)
     and 0 < group.size <= group_size
-  claim @is_marked(side, group) and every at in group.size..group_size { not has_bit(result, at) }
+  claim @is_marked(link, group) and every at in group.size..group_size { not has_bit(result, at) }
   claim every at, hub in group {
-    has_bit(result, at) or is_outweighed(side.graph.links, side.graph.weights, hub, side.far_end)
+    has_bit(result, at)
+      or is_outweighed(link.graph().links, link.graph().weights, hub, link.far_end)
   } by {
-    prove every other in labels.labels[side.near_end] {
-      if other != hub and side.blocks(other, hub) {
-        is_outweighed(side.graph.links, side.graph.weights, hub, side.far_end)
+    prove every other in labels.labels[link.near_end] {
+      if other != hub and link.blocks(other, hub) {
+        is_outweighed(link.graph().links, link.graph().weights, hub, link.far_end)
       }
     } by {
-      leads_one_further(side.graph.links, other, side.near_end, side.far_end)
-      side.blocker_outweighs(labels, other, hub, side.far_end)
+      leads_one_further(link.graph().links, other, link.near_end, link.far_end)
+      link.blocker_outweighs(labels, other, hub, link.far_end)
     }
   }
 
   // A popular node can have most of the graph in its label, and gain an edge for each of those.
-  longest_marked = 64 * (labels.entry_count / side.links.node_count() + 4)
+  longest_marked = 64 * (labels.entry_count / link.direction.links.node_count() + 4)
   @long = 0
   var weights = [0; group_size]
   for at, hub in group {
-    invariant every done in 0..at { weights[done] == side.graph.weights[group[done]] }
+    invariant every done in 0..at { weights[done] == link.graph().weights[group[done]] }
 
-    weights[at] = side.weights.at(hub)
-    run = side.opposite.run(hub)
+    weights[at] = link.hub_table.weight(hub)
+    run = link.opposite.run(hub)
     run.prefetch()
     if run.size > longest_marked { @long = joined(@long, only(at)) }
   }
 
   // Whatever is ahead of the edge comes between the members and the nodes that it leads to.
-  ahead = side.opposite.label(side.far_end)
+  ahead = link.opposite.label(link.far_end)
   for done, other in ahead {
     invariant every at, hub in group {
       every node: Node {
         @is_blocker(node, at)
-          == (ahead[..done].has(node) and side.graph.weights[node] > side.graph.weights[hub])
+          == (ahead[..done].has(node) and link.graph().weights[node] > link.graph().weights[hub])
       }
     }
 
-    lighter = lighter_than(side.weights.at(other), weights[..group.size])
+    lighter = lighter_than(link.hub_table.weight(other), weights[..group.size])
     if lighter != 0 { @mark([other], lighter) }
   }
 
@@ -217,23 +215,23 @@ simd fn Crossing.mark_blockers(
       every node: Node {
         @is_blocker(node, at)
           == if at < done {
-            node != hub and side.marks(node, hub, has_bit(@long, at))
+            node != hub and link.marks(node, hub, has_bit(@long, at))
           } else {
-            ahead.has(node) and side.graph.weights[node] > side.graph.weights[hub]
+            ahead.has(node) and link.graph().weights[node] > link.graph().weights[hub]
           }
       }
     }
 
-    if not includes(@long, done) { @mark(side.opposite.label(member), only(done)) }
+    if not includes(@long, done) { @mark(link.opposite.label(member), only(done)) }
     @unmark(member, only(done))
   }
 
-  members = @passing(side, group, labels.label(side.near_end), first_members(group.size))
+  members = @passing(link, group, labels.label(link.near_end), first_members(group.size))
   for done, member in group {
     invariant every at, hub in group {
       every node: Node {
         @is_blocker(node, at)
-          == (side.marks(node, hub, has_bit(@long, at)) and (node != hub or at < done))
+          == (link.marks(node, hub, has_bit(@long, at)) and (node != hub or at < done))
       }
     }
 
@@ -282,7 +280,7 @@ inline fn Crossing.unmark(edit self, hub: Node, members: Members) {
 // Those of the members that nothing in the label blocks.
 inline fn Crossing.passing(
   self,
-  side: Side,
+  link: NewLink,
   group: [Node],
   label: [Node],
   members: Members,
@@ -292,7 +290,7 @@ inline fn Crossing.passing(
     has_bit(result, at)
       == (has_bit(members, at)
         and not (any other in label { @is_blocker(other, at) })
-        and not (at < group.size and has_bit(@long, at) and side.led_to(label, group[at])))
+        and not (at < group.size and has_bit(@long, at) and link.led_to(label, group[at])))
   }
 
   unmarked = @unmarked(label, members)
@@ -303,12 +301,12 @@ inline fn Crossing.passing(
     invariant every at in 0..group_size {
       has_bit(passing, at)
         == (has_bit(unmarked, at)
-          and not (at < done and has_bit(@long, at) and side.led_to(label, group[at])))
+          and not (at < done and has_bit(@long, at) and link.led_to(label, group[at])))
     }
 
     if includes(unmarked, done)
         and includes(@long, done)
-        and share_other(side.opposite.label(member), label, member) {
+        and share_other(link.opposite.label(member), label, member) {
       passing = without(passing, only(done))
     }
   }
@@ -317,7 +315,7 @@ inline fn Crossing.passing(
 }
 
 // The label has some other hub that this one led to already.
-spec fn Side.led_to(self, label: [Node], hub: Node) -> Bool {
+spec fn NewLink.led_to(self, label: [Node], hub: Node) -> Bool {
   hub < @opposite.labels.size
     and any other in label { other != hub and @opposite.labels[hub].has(other) }
 }
@@ -367,59 +365,59 @@ const visits_per_fetch = 16
 simd fn Crossing.flood(
   edit self,
   edit labels: LabelTable,
-  side: Side,
+  link: NewLink,
   group: [Node],
   members: Members,
   limit: Int,
 ) {
-  spec links = side.graph.links
-  spec weights = side.graph.weights
+  spec links = link.graph().links
+  spec weights = link.graph().weights
 
-  proved require @is_marked(side, group) and side.fits(labels) and side.can_spread(group)
-  claim side.fits(labels) and labels.entry_count >= old labels.entry_count
+  proved require @is_marked(link, group) and link.fits(labels) and link.can_spread(group)
+  claim link.fits(labels) and labels.entry_count >= old labels.entry_count
   claim labels.entry_count > limit or extends(old labels.labels, labels.labels, links, weights)
   claim labels.entry_count > limit or every at, hub in group {
-    not has_bit(members, at) or accounts_for(labels.labels, links, weights, hub, side.far_end)
+    not has_bit(members, at) or accounts_for(labels.labels, links, weights, hub, link.far_end)
   }
 
-  proof leads_to_itself(links, side.far_end)
+  proof leads_to_itself(links, link.far_end)
   @pending.clear()
-  @pending.push((side.far_end, members))
+  @pending.push((link.far_end, members))
   var next = 0, fetched = 0
   while next < @pending.size and labels.entry_count <= limit {
     invariant @blocked_by == old @blocked_by
-      and side.fits(labels)
+      and link.fits(labels)
       and labels.entry_count >= old labels.entry_count
 
     // The first visit is to the far end, and all the others are beyond it.
     invariant 0 <= next <= @pending.size
       and @pending.size > 0
-      and @pending[0] == (side.far_end, members)
+      and @pending[0] == (link.far_end, members)
     invariant every visit in @pending {
-      visit.0 < links.size and leads(links, side.far_end, visit.0)
+      visit.0 < links.size and leads(links, link.far_end, visit.0)
     }
 
-    invariant every visit in @pending[..next] { side.has_arrived(labels.labels, group, visit) }
+    invariant every visit in @pending[..next] { link.has_arrived(labels.labels, group, visit) }
     invariant has_passed_on(old labels.labels, labels.labels, links, group, @pending)
 
     if next == fetched {
       fetched = min(next + visits_per_fetch, @pending.size)
       for (upcoming, _) in @pending[next..fetched] {
         labels.prefetch_label(upcoming)
-        side.links.prefetch_row(upcoming)
+        link.direction.links.prefetch_row(upcoming)
       }
     }
 
     (node, arrived) = @pending[next]
     next += 1
-    @visit(edit labels, side, group, node, arrived)
+    @visit(edit labels, link, group, node, arrived)
   }
 }
 
 // The node accounts for each member that got to it.
-spec fn Side.has_arrived(self, labels: [Label], group: [Node], visit: (Node, Members)) -> Bool {
+spec fn NewLink.has_arrived(self, labels: [Label], group: [Node], visit: (Node, Members)) -> Bool {
   every at, hub in group {
-    not has_bit(visit.1, at) or accounts_for(labels, @graph.links, @graph.weights, hub, visit.0)
+    not has_bit(visit.1, at) or accounts_for(labels, @graph().links, @graph().weights, hub, visit.0)
   }
 }
 
@@ -451,92 +449,93 @@ spec fn is_sent(hub: Node, node: Node, group: [Node], visits: [(Node, Members)])
 inline fn Crossing.visit(
   edit self,
   edit labels: LabelTable,
-  side: Side,
+  link: NewLink,
   group: [Node],
   node: Node,
   arrived: Members,
 ) {
-  spec links = side.graph.links
+  spec links = link.graph().links
 
-  proved require @is_marked(side, group) and side.fits(labels) and side.can_spread(group)
-  proved require node < links.size and leads(links, side.far_end, node)
+  proved require @is_marked(link, group) and link.fits(labels) and link.can_spread(group)
+  proved require node < links.size and leads(links, link.far_end, node)
   claim @blocked_by == old @blocked_by
-    and side.fits(labels)
+    and link.fits(labels)
     and labels.entry_count >= old labels.entry_count
   claim (old @pending).is_prefix_of(@pending)
-    and side.has_arrived(labels.labels, group, (node, arrived))
+    and link.has_arrived(labels.labels, group, (node, arrived))
   claim every visit in @pending[old @pending.size..] {
-    visit.0 < links.size and leads(links, side.far_end, visit.0)
+    visit.0 < links.size and leads(links, link.far_end, visit.0)
   }
 
   claim has_passed_on(old labels.labels, labels.labels, links, group, @pending)
 
-  passing = @passing(side, group, labels.label(node), arrived)
+  passing = @passing(link, group, labels.label(node), arrived)
   prove every at, hub in group {
     if has_bit(passing, at) {
-      side.graph.allows(hub, node) and not labels.labels[node].has(hub)
+      link.graph().allows(hub, node) and not labels.labels[node].has(hub)
     } else {
-      not has_bit(arrived, at) or accounts_for(labels.labels, links, side.graph.weights, hub, node)
+      not has_bit(arrived, at)
+        or accounts_for(labels.labels, links, link.graph().weights, hub, node)
     }
   } by {
-    side.gains_or_accounts(labels, hub, node)
+    link.gains_or_accounts(labels, hub, node)
   }
 
   if passing == 0 { return }
 
-  row = side.links.row(node)
+  row = link.direction.links.row(node)
   for target in row {
     labels.headers.prefetch(target)
-    side.links.prefetch_start(target)
+    link.direction.links.prefetch_start(target)
     @pending.push((target, passing))
   }
 
-  prove every target in row { leads(links, side.far_end, target) } by {
-    leads_one_further(links, side.far_end, node, target)
+  prove every target in row { leads(links, link.far_end, target) } by {
+    leads_one_further(links, link.far_end, node, target)
   }
 
   list_members(edit @gained, group, passing)
-  labels.insert(node, @gained, side.codes)
-  proof side.still_fits(old labels, labels, node, @gained)
+  labels.insert(node, @gained, link.hub_table.codes)
+  proof link.still_fits(old labels, labels, node, @gained)
 }
 
-proof fn Side.blocker_outweighs(self, labels: LabelTable, other: Node, hub: Node, node: Node) {
-  require @fits(labels), leads(@graph.links, hub, @far_end), leads(@graph.links, other, node)
+proof fn NewLink.blocker_outweighs(self, labels: LabelTable, other: Node, hub: Node, node: Node) {
+  require @fits(labels), leads(@graph().links, hub, @far_end), leads(@graph().links, other, node)
   require other != hub, @blocks(other, hub)
-  claim is_outweighed(@graph.links, @graph.weights, hub, node)
+  claim is_outweighed(@graph().links, @graph().weights, hub, node)
 
   if @opposite.labels[hub].has(other) {
-    leads_back(@graph.back_links, @graph.links, other, hub)
+    leads_back(@graph().back_links, @graph().links, other, hub)
   } else {
-    leads_back(@graph.back_links, @graph.links, other, @far_end)
-    leads_through(@graph.links, hub, @far_end, other)
+    leads_back(@graph().back_links, @graph().links, other, @far_end)
+    leads_through(@graph().links, hub, @far_end, other)
   }
 }
 
 // A node beyond the edge accounts for a hub that its label blocks, and may gain any other.
-proof fn Side.gains_or_accounts(self, labels: LabelTable, hub: Node, node: Node) {
-  require @fits(labels), hub < @graph.links.size, node < @graph.links.size
-  require leads(@graph.links, hub, @far_end), leads(@graph.links, @far_end, node)
+proof fn NewLink.gains_or_accounts(self, labels: LabelTable, hub: Node, node: Node) {
+  require @fits(labels), hub < @graph().links.size, node < @graph().links.size
+  require leads(@graph().links, hub, @far_end), leads(@graph().links, @far_end, node)
   claim if any other in labels.labels[node] { @blocks(other, hub) } {
-    accounts_for(labels.labels, @graph.links, @graph.weights, hub, node)
+    accounts_for(labels.labels, @graph().links, @graph().weights, hub, node)
   } else {
-    @graph.allows(hub, node) and not labels.labels[node].has(hub)
+    @graph().allows(hub, node) and not labels.labels[node].has(hub)
   }
 
-  leads_through(@graph.links, hub, @far_end, node)
+  leads_through(@graph().links, hub, @far_end, node)
   prove every other in labels.labels[node] {
     if other != hub and @blocks(other, hub) {
-      is_outweighed(@graph.links, @graph.weights, hub, node)
+      is_outweighed(@graph().links, @graph().weights, hub, node)
     }
   } by {
     @blocker_outweighs(labels, other, hub, node)
   }
 }
 
-proof fn Side.still_fits(self, before: LabelTable, after: LabelTable, node: Node, hubs: [Node]) {
-  require @fits(before), after.has_gained(before, node, hubs, @codes)
-  require every hub in hubs { @graph.allows(hub, node) }
+proof fn NewLink.still_fits(self, before: LabelTable, after: LabelTable, node: Node, hubs: [Node]) {
+  require @fits(before), after.has_gained(before, node, hubs, @hub_table.codes)
+  require every hub in hubs { @graph().allows(hub, node) }
   claim @fits(after)
 
-  after.stays_true(before, node, hubs, @graph, @codes, @tags)
+  after.stays_true(before, node, hubs, @graph(), @hub_table.codes, @hub_table.tags)
 }

@@ -1,7 +1,7 @@
 // What's known of each node as a hub, which is the same in both directions.
 import ./header { Bit, Code, Slot, Tags, bit_count, slot_count }
 import ./links { Node }
-import ./ranking { Weights }
+import ./ranking { Weight, Weights }
 
 pub data HubTable {
   weights: Weights,
@@ -19,6 +19,12 @@ pub spec fn HubTable.extends(self, before: HubTable) -> Bool {
   before.weights.all.is_prefix_of(@weights.all)
     and before.codes.is_prefix_of(@codes)
     and @tags.extend(before.tags)
+}
+
+pub inline fn HubTable.weight(self, node: Node) -> Weight {
+  claim node < @weights.all.size and result == @weights.all[node]
+
+  @weights.at(node)
 }
 
 internal fn HubTable.add_node(edit self, node: Node) {

@@ -75,11 +75,7 @@ pub fn Labels.of(graph: Digraph) -> Labels {
 
 pub fn Labels.entry_count(self) -> Size { @outgoing.entry_count + @incoming.entry_count }
 
-pub inline fn Labels.weight(self, node: Node) -> Int {
-  claim node < @hub_table.weights.all.size and result == @hub_table.weights.all[node]
-
-  @hub_table.weights.at(node)
-}
+pub inline fn Labels.weight(self, node: Node) -> Int { @hub_table.weight(node) }
 
 // A change that would leave more entries than this rebuilds the labels.
 pub fn Labels.entry_limit(self) -> Int { 2 * @built_count }

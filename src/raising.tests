@@ -1,5 +1,6 @@
 import random
 import /tests/model { closure, sample }
+import ./ranking
 
 test "any node can be made heavier, and no answer changes" (seed: Int) {
   given = sample(seed)
