@@ -1,58 +1,91 @@
 // Mends the labels after a cut. It drops every entry for an affected pair, and then spreads those
 // hubs again from the labels that still have them.
+import ./affected { Affected, Damage, loss_of }
 import ./budget { Budget }
 import ./coverage { Label, accounts_for }
-import ./header { Code, Header, Tags }
+import ./digraph { Digraph }
+import ./direction { Direction }
+import ./header { Header }
 import ./holders
+import ./hub_table { HubTable }
 import ./intersection { is_listed, share_other }
 import ./label_table { LabelTable }
-import ./links { Link, Links, Node, turned_around }
+import ./labels { Labels }
+import ./links { Link, Node, turned_around }
 import ./loss { Loss }
 import ./node_set { NodeSet }
 import ./ranked { Ranked }
-import ./ranking { Weights }
 import ./routes { Routes }
 import ./walks { is_link, leads, leads_one_further, leads_to_itself }
 
-// One direction. The affected entries are those for one of the hubs, at one of the nodes.
-pub data Side {
-  links: read Links,
-  back_links: read Links,
-  weights: read Weights,
-  codes: [Code],
+// Returns false if the budget runs out, and then the labels have to be rebuilt.
+internal fn mend(
+  edit labels: Labels,
+  before: ProofOnly<Digraph>,
+  graph: Digraph,
+  take cuts: List<Link>,
+  edit budget: Budget,
+) -> Bool {
+  proved require labels.are_right(before) and loss_of(labels, before, graph, cuts).is_valid()
+  claim if result { labels.are_right(graph) }
+
+  down = Damage.downstream(labels, before, graph, cuts)
+  up = down.flipped()
+  Affected { behind, ahead } = Affected.of(down, up, edit budget) else return false
+  routes_down = Routes.of(down, behind, ahead.nodes, edit budget) else return false
+  routes_up = Routes.of(up, ahead, behind.nodes, edit budget) else return false
+  downward = Repair {
+    direction: Direction.downstream(graph),
+    hub_table: labels.hub_table,
+    hubs: behind,
+    nodes: ahead,
+    routes: routes_down,
+    loss: down.loss,
+  }
+
+  upward = downward.flipped(routes_up, up.loss)
+  repair(edit labels.incoming, edit labels.outgoing, downward, upward, edit budget)
+}
+
+// What has to be mended in one direction: the entries for one of the hubs, at one of the nodes.
+data Repair {
+  direction: Direction,
+  hub_table: read HubTable,
   hubs: read NodeSet,
   nodes: read NodeSet,
   routes: read Routes,
-  graph: ProofOnly<Ranked>,
-  tags: ProofOnly<Tags>,
+  loss: ProofOnly<Loss>,
 }
 
-pub spec fn Side.is_valid(self) -> Bool {
-  @graph.is_valid()
-    and @links.rows == @graph.links
-    and @back_links.rows == @graph.back_links
-    and @weights.all == @graph.weights
-    and @tags.agree_with(@codes)
-    and @routes.cover(@graph, @hubs.nodes, @nodes.nodes)
+inline fn Repair.flipped(self, routes: Routes, loss: ProofOnly<Loss>) -> Repair {
+  Repair { ..self, direction: @direction.flipped(), hubs: @nodes, nodes: @hubs, routes, loss }
+}
+
+spec fn Repair.graph(self) -> Ranked { @direction.ranked(@hub_table) }
+
+spec fn Repair.is_valid(self) -> Bool {
+  @graph().is_valid()
+    and @hub_table.is_valid()
+    and @routes.cover(@graph(), @hubs.nodes, @nodes.nodes)
 }
 
 // The labels were right before a loss that affects no other entries.
-pub spec fn Side.can_mend(self, labels: LabelTable, loss: Loss) -> Bool {
+spec fn Repair.can_mend(self, labels: LabelTable) -> Bool {
   @is_valid()
-    and loss.is_valid()
-    and loss.now == @graph
-    and loss.affects_only(@hubs.nodes, @nodes.nodes)
-    and labels.describes(loss.was, @codes, @tags)
+    and @loss.is_valid()
+    and @loss.now == @graph()
+    and @loss.affects_only(@hubs.nodes, @nodes.nodes)
+    and labels.describes(@loss.was, @hub_table.codes, @hub_table.tags)
 }
 
-spec fn Side.fits(self, labels: LabelTable) -> Bool {
-  @is_valid() and labels.is_true(@graph, @codes, @tags)
+spec fn Repair.fits(self, labels: LabelTable) -> Bool {
+  @is_valid() and labels.is_true(@graph(), @hub_table.codes, @hub_table.tags)
 }
 
-spec fn Side.lacks_only_affected(self, labels: [Label]) -> Bool {
-  labels.size == @graph.weights.size and every hub: Node {
+spec fn Repair.lacks_only_affected(self, labels: [Label]) -> Bool {
+  labels.size == @graph().weights.size and every hub: Node {
     every node: Node {
-      if @graph.needs(hub, node) {
+      if @graph().needs(hub, node) {
         labels[node].has(hub) or (@hubs.nodes.has(hub) and @nodes.nodes.has(node))
       }
     }
@@ -82,31 +115,29 @@ spec fn is_covered(offers: [Offer], labels: [Label], graph: Ranked, hub: Node, n
 }
 
 // Returns false if the budget runs out, and then the labels are of no use.
-internal simd fn mend(
+simd fn repair(
   edit incoming: LabelTable,
   edit outgoing: LabelTable,
-  down: Side,
-  up: Side,
+  down: Repair,
+  up: Repair,
   edit budget: Budget,
-  down_loss: ProofOnly<Loss>,
-  up_loss: ProofOnly<Loss>,
 ) -> Bool {
-  proved require down.can_mend(incoming, down_loss) and up.can_mend(outgoing, up_loss)
-  proved require up.graph == down.graph.flipped()
+  proved require down.can_mend(incoming) and up.can_mend(outgoing)
+  proved require up.graph() == down.graph().flipped()
   claim if result {
-    incoming.describes(down.graph, down.codes, down.tags)
-      and outgoing.describes(up.graph, up.codes, up.tags)
+    incoming.describes(down.graph(), down.hub_table.codes, down.hub_table.tags)
+      and outgoing.describes(up.graph(), up.hub_table.codes, up.hub_table.tags)
   }
 
-  down.drop_entries(edit incoming, edit budget, down_loss)
-  up.drop_entries(edit outgoing, edit budget, up_loss)
+  down.drop_entries(edit incoming, edit budget)
+  up.drop_entries(edit outgoing, edit budget)
   var downward = down.first_offers(incoming, edit budget) else return false
   var upward = up.first_offers(outgoing, edit budget) else return false
 
   // Any order gives right answers. Heaviest first, a hub finds those that can stop it in place.
   while not downward.is_empty() or not upward.is_empty() {
-    invariant down.fits(incoming) and are_due(downward, incoming.labels, down.graph)
-    invariant up.fits(outgoing) and are_due(upward, outgoing.labels, up.graph)
+    invariant down.fits(incoming) and are_due(downward, incoming.labels, down.graph())
+    invariant up.fits(outgoing) and are_due(upward, outgoing.labels, up.graph())
 
     if budget.is_spent() { return false }
     if down.last_weight(downward) >= up.last_weight(upward) {
@@ -119,60 +150,62 @@ internal simd fn mend(
   true
 }
 
-fn Side.drop_entries(self, edit labels: LabelTable, edit budget: Budget, loss: ProofOnly<Loss>) {
-  proved require @can_mend(labels, loss)
+fn Repair.drop_entries(self, edit labels: LabelTable, edit budget: Budget) {
+  proved require @can_mend(labels)
   claim @fits(labels) and @lacks_only_affected(labels.labels)
 
   for at, node in @nodes.nodes {
     invariant @has_dropped(old labels, labels, @nodes.nodes[..at])
 
     budget.spend(visits: 1, entries: 2 * labels.label(node).size)
-    labels.remove(node, @hubs, @codes)
+    labels.remove(node, @hubs, @hub_table.codes)
   }
 
-  proof @leaves_the_spared(old labels, labels, loss)
+  proof @leaves_the_spared(old labels, labels)
 }
 
 // These nodes have lost the hubs and have new sketches, and the others are as they were.
-spec fn Side.has_dropped(self, before: LabelTable, after: LabelTable, nodes: [Node]) -> Bool {
+spec fn Repair.has_dropped(self, before: LabelTable, after: LabelTable, nodes: [Node]) -> Bool {
   after.labels.size == before.labels.size and every node: Node {
     node >= after.labels.size
       or if nodes.has(node) {
-        after.headers[node].shows_more(Header {}, after.labels[node], @codes) and every hub: Node {
-          after.labels[node].has(hub) == (before.labels[node].has(hub) and not @hubs.nodes.has(hub))
-        }
+        after.headers[node].shows_more(Header {}, after.labels[node], @hub_table.codes)
+          and every hub: Node {
+            after.labels[node].has(hub)
+              == (before.labels[node].has(hub) and not @hubs.nodes.has(hub))
+          }
       } else {
         after.labels[node] == before.labels[node] and after.headers[node] == before.headers[node]
       }
   }
 }
 
-proof fn Side.leaves_the_spared(self, before: LabelTable, after: LabelTable, loss: Loss) {
-  require @can_mend(before, loss), @has_dropped(before, after, @nodes.nodes)
+proof fn Repair.leaves_the_spared(self, before: LabelTable, after: LabelTable) {
+  require @can_mend(before), @has_dropped(before, after, @nodes.nodes)
   claim @fits(after) and @lacks_only_affected(after.labels)
 
   prove every node, label in after.labels {
-    every hub in label { @graph.allows(hub, node) }
+    every hub in label { @graph().allows(hub, node) }
   } by {
-    prove before.labels[Node(node)].has(hub) and loss.was.allows(hub, node)
-    prove loss.spares(hub, Node(node))
+    prove before.labels[Node(node)].has(hub) and @loss.was.allows(hub, node)
+    prove @loss.spares(hub, Node(node))
   }
 
   prove every hub: Node {
     every node: Node {
-      if @graph.needs(hub, node) and not (@hubs.nodes.has(hub) and @nodes.nodes.has(node)) {
+      if @graph().needs(hub, node) and not (@hubs.nodes.has(hub) and @nodes.nodes.has(node)) {
         after.labels[node].has(hub)
       }
     }
   } by {
-    loss.had_needed(before.labels, hub, node)
+    @loss.had_needed(before.labels, hub, node)
   }
 }
 
 // Offers each node itself, and the hubs that have a way into it. The heaviest come last.
-fn Side.first_offers(self, labels: LabelTable, edit budget: Budget) -> List<Offer>? {
+fn Repair.first_offers(self, labels: LabelTable, edit budget: Budget) -> List<Offer>? {
   proved require @fits(labels) and @lacks_only_affected(labels.labels)
-  claim if result is some(all) { are_due(all, labels.labels, @graph) }
+  claim if result is some(all) { are_due(all, labels.labels, @graph()) }
 
   var offers = @nodes.nodes.filter(node => @hubs.has(node)).map(node => Offer { hub: node, node })
   for (hub, node) in @routes.known { offers.push(Offer { hub, node }) }
@@ -200,12 +233,12 @@ fn Side.first_offers(self, labels: LabelTable, edit budget: Budget) -> List<Offe
     }
   }
 
-  offers.sort_by_int(offer => @weights.at(offer.hub))
+  offers.sort_by_int(offer => @hub_table.weight(offer.hub))
   proof @first_offers_are_due(offers, labels.labels, ways)
   offers
 }
 
-spec fn Side.is_first_offer(self, offer: Offer, labels: [Label], ways: [Link]) -> Bool {
+spec fn Repair.is_first_offer(self, offer: Offer, labels: [Label], ways: [Link]) -> Bool {
   @routes.known.has((offer.hub, offer.node))
     or (@hubs.nodes.has(offer.hub)
       and ((offer.hub == offer.node and @nodes.nodes.has(offer.node)) or any way in ways {
@@ -213,47 +246,47 @@ spec fn Side.is_first_offer(self, offer: Offer, labels: [Label], ways: [Link]) -
       }))
 }
 
-proof fn Side.first_offers_are_due(self, offers: [Offer], labels: [Label], ways: [Link]) {
-  require @is_valid(), @graph.allows_all(labels), @lacks_only_affected(labels)
+proof fn Repair.first_offers_are_due(self, offers: [Offer], labels: [Label], ways: [Link]) {
+  require @is_valid(), @graph().allows_all(labels), @lacks_only_affected(labels)
   require @are_ways_in(ways)
   require every offer: Offer { offers.has(offer) == @is_first_offer(offer, labels, ways) }
-  claim are_due(offers, labels, @graph)
+  claim are_due(offers, labels, @graph())
 
-  prove every offer in offers { leads(@graph.links, offer.hub, offer.node) } by {
+  prove every offer in offers { leads(@graph().links, offer.hub, offer.node) } by {
     prove @is_first_offer(offer, labels, ways)
-    leads_to_itself(@graph.links, offer.hub)
+    leads_to_itself(@graph().links, offer.hub)
     prove every way in ways {
       if way.0 < labels.size and labels[way.0].has(offer.hub) {
-        leads(@graph.links, offer.hub, way.1)
+        leads(@graph().links, offer.hub, way.1)
       }
     }
   }
 
   prove every hub: Node {
-    if hub < labels.size { is_covered(offers, labels, @graph, hub, hub) }
+    if hub < labels.size { is_covered(offers, labels, @graph(), hub, hub) }
   }
 
   prove every node, label in labels {
     every hub in label {
-      every next in @graph.links[node] { is_covered(offers, labels, @graph, hub, next) }
+      every next in @graph().links[node] { is_covered(offers, labels, @graph(), hub, next) }
     }
   } by {
-    leads_one_further(@graph.links, hub, node, next)
-    if @graph.needs(hub, next) and not labels[next].has(hub) {
-      @graph.needed_one_before(hub, Node(node), next)
+    leads_one_further(@graph().links, hub, node, next)
+    if @graph().needs(hub, next) and not labels[next].has(hub) {
+      @graph().needed_one_before(hub, Node(node), next)
       prove ways.has((Node(node), next)) or @routes.known.has((hub, next))
     }
   }
 }
 
 // They're links, and have every one to an unasked node from a node that needs an affected hub.
-spec fn Side.are_ways_in(self, ways: [Link]) -> Bool {
-  (every way in ways { is_link(@graph.links, way.0, way.1) }) and every hub in @hubs.nodes {
+spec fn Repair.are_ways_in(self, ways: [Link]) -> Bool {
+  (every way in ways { is_link(@graph().links, way.0, way.1) }) and every hub in @hubs.nodes {
     every source: Node {
       every node in @nodes.nodes {
         if @routes.unasked.has(node)
-            and @graph.needs(hub, source)
-            and is_link(@graph.links, source, node) {
+            and @graph().needs(hub, source)
+            and is_link(@graph().links, source, node) {
           ways.has((source, node))
         }
       }
@@ -263,54 +296,54 @@ spec fn Side.are_ways_in(self, ways: [Link]) -> Bool {
 
 // The links that may bring one of the hubs to one of the unasked nodes. Between them, those may
 // have thousands of links, of which few do, so it first tries for less from the hubs' end.
-fn Side.ways_in(self, labels: LabelTable, edit budget: Budget) -> List<Link> {
+fn Repair.ways_in(self, labels: LabelTable, edit budget: Budget) -> List<Link> {
   proved require @is_valid() and @lacks_only_affected(labels.labels)
   claim @are_ways_in(result)
 
-  trial_visits = @routes.unasked.sum(node => @back_links.row(node).size) / 4
+  trial_visits = @routes.unasked.sum(node => @direction.back_links.row(node).size) / 4
   budget.spend(trial_visits)
 
   var trial = Budget.for_visits(trial_visits)
-  if holders.search(@links, labels, @hubs.nodes + @nodes.nodes, @hubs, edit trial)
+  if holders.search(@direction.links, labels, @hubs.nodes + @nodes.nodes, @hubs, edit trial)
       is some(sources) {
     prove every hub in @hubs.nodes {
       every source: Node {
-        if @graph.needs(hub, source) { sources.nodes.has(source) }
+        if @graph().needs(hub, source) { sources.nodes.has(source) }
       }
     } by {
-      leads_to_itself(@graph.links, hub)
+      leads_to_itself(@graph().links, hub)
       prove every node in @nodes.nodes { sources.nodes.has(node) }
-      @graph.follows_to(@graph.links, sources.nodes, hub, hub, source)
+      @graph().follows_to(@graph().links, sources.nodes, hub, hub, source)
     }
 
-    return @links.all_from(sources.nodes).filter(link => @nodes.has(link.1))
+    return @direction.links.all_from(sources.nodes).filter(link => @nodes.has(link.1))
   }
 
-  turned_around(@back_links.all_from(@routes.unasked))
+  turned_around(@direction.back_links.all_from(@routes.unasked))
 }
 
-inline fn Side.last_weight(self, offers: [Offer]) -> Int {
-  if offers.last() is some(offer) { @weights.at(offer.hub) } else { -1 }
+inline fn Repair.last_weight(self, offers: [Offer]) -> Int {
+  if offers.last() is some(offer) { @hub_table.weight(offer.hub) } else { -1 }
 }
 
 // Takes up the last offer, unless the node's label has its hub or can do without, and passes it on.
-inline fn Side.settle_last(
+inline fn Repair.settle_last(
   self,
   edit offers: List<Offer>,
   edit labels: LabelTable,
   opposite: LabelTable,
   edit budget: Budget,
 ) {
-  proved require @fits(labels) and are_due(offers, labels.labels, @graph)
-  proved require @graph.flipped().allows_all(opposite.labels)
-  claim @fits(labels) and are_due(offers, labels.labels, @graph)
+  proved require @fits(labels) and are_due(offers, labels.labels, @graph())
+  proved require @graph().flipped().allows_all(opposite.labels)
+  claim @fits(labels) and are_due(offers, labels.labels, @graph())
 
   offer = offers.pop() else return
   if not @is_wanted(offer, labels, opposite, edit budget) {
     prove every hub: Node {
       every node: Node {
-        if is_covered(old offers, labels.labels, @graph, hub, node) {
-          is_covered(offers, labels.labels, @graph, hub, node)
+        if is_covered(old offers, labels.labels, @graph(), hub, node) {
+          is_covered(offers, labels.labels, @graph(), hub, node)
         }
       }
     }
@@ -318,9 +351,16 @@ inline fn Side.settle_last(
     return
   }
 
-  labels.insert(offer.node, [offer.hub], @codes)
-  proof labels.stays_true(old labels, offer.node, [offer.hub], @graph, @codes, @tags)
-  row = @links.row(offer.node)
+  labels.insert(offer.node, [offer.hub], @hub_table.codes)
+  proof labels.stays_true(
+    old labels,
+    offer.node,
+    [offer.hub],
+    @graph(),
+    @hub_table.codes,
+    @hub_table.tags,
+  )
+  row = @direction.links.row(offer.node)
   budget.spend(visits: 1, entries: row.size)
   spec rest = offers
   for at, next in row {
@@ -336,35 +376,36 @@ inline fn Side.settle_last(
 }
 
 // Whether the node's label lacks the hub, and shows nothing heavier between them.
-inline fn Side.is_wanted(
+inline fn Repair.is_wanted(
   self,
   offer: Offer,
   labels: LabelTable,
   opposite: LabelTable,
   edit budget: Budget,
 ) -> Bool {
-  proved require @is_valid() and leads(@graph.links, offer.hub, offer.node)
-  proved require @graph.allows_all(labels.labels) and @graph.flipped().allows_all(opposite.labels)
+  proved require @is_valid() and leads(@graph().links, offer.hub, offer.node)
+  proved require @graph().allows_all(labels.labels)
+    and @graph().flipped().allows_all(opposite.labels)
   claim if result {
-    @graph.allows(offer.hub, offer.node) and not labels.labels[offer.node].has(offer.hub)
+    @graph().allows(offer.hub, offer.node) and not labels.labels[offer.node].has(offer.hub)
   } else {
-    accounts_for(labels.labels, @graph.links, @graph.weights, offer.hub, offer.node)
+    accounts_for(labels.labels, @graph().links, @graph().weights, offer.hub, offer.node)
   }
 
   Offer { hub, node } = offer
-  if @weights.at(hub) < @weights.at(node) {
-    proof @graph.needed_or_outweighed(hub, node)
+  if @hub_table.weight(hub) < @hub_table.weight(node) {
+    proof @graph().needed_or_outweighed(hub, node)
     return false
   }
 
   (label, beyond_hub) = (labels.label(node), opposite.label(hub))
   budget.spend(visits: 1, entries: min(label.size, beyond_hub.size))
-  proof @graph.shared_hubs_outweigh(hub, node)
+  proof @graph().shared_hubs_outweigh(hub, node)
   not is_listed(hub, label) and not share_other(beyond_hub, label, hub)
 }
 
 // An offer has become an entry, and has been passed on along each link.
-proof fn Side.stay_due(
+proof fn Repair.stay_due(
   self,
   rest: [Offer],
   taken: Offer,
@@ -372,25 +413,26 @@ proof fn Side.stay_due(
   before: LabelTable,
   after: LabelTable,
 ) {
-  require are_due(rest + [taken], before.labels, @graph),
-    after.has_gained(before, taken.node, [taken.hub], @codes)
+  require are_due(rest + [taken], before.labels, @graph()),
+    after.has_gained(before, taken.node, [taken.hub], @hub_table.codes)
   require every other: Offer {
     offers.has(other)
-      == (rest.has(other) or (other.hub == taken.hub and @graph.links[taken.node].has(other.node)))
+      == (rest.has(other)
+        or (other.hub == taken.hub and @graph().links[taken.node].has(other.node)))
   }
 
-  claim are_due(offers, after.labels, @graph)
+  claim are_due(offers, after.labels, @graph())
 
-  prove every offer in offers { leads(@graph.links, offer.hub, offer.node) } by {
+  prove every offer in offers { leads(@graph().links, offer.hub, offer.node) } by {
     if not rest.has(offer) {
-      leads_one_further(@graph.links, taken.hub, taken.node, offer.node)
+      leads_one_further(@graph().links, taken.hub, taken.node, offer.node)
     }
   }
 
   prove every hub: Node {
     every node: Node {
-      if is_covered(rest + [taken], before.labels, @graph, hub, node) {
-        is_covered(offers, after.labels, @graph, hub, node)
+      if is_covered(rest + [taken], before.labels, @graph(), hub, node) {
+        is_covered(offers, after.labels, @graph(), hub, node)
       }
     }
   }

@@ -1,14 +1,12 @@
 // Keeps the labels up to date as edges are removed. It first looks for a way around each edge, then
 // mends the labels if some were cuts, and builds them afresh if either takes too long.
-import ./affected { Affected }
+import ./affected { loss_of }
 import ./budget { Budget }
 import ./digraph { Digraph }
 import ./labels { Labels }
-import ./links { Link, Node, turned_around }
-import ./loss { Loss }
+import ./links { Link, Node }
 import ./mending
 import ./paths
-import ./routes { Routes }
 import ./walks { leads }
 
 // Catches up with edges that have just been removed from the graph, and returns whether any
@@ -32,7 +30,7 @@ internal fn lose_edges(
   proof outlast_removal(labels, before, graph, gone)
   if cuts_among(labels, gone, graph, edit budget) is some(cuts) {
     if cuts.is_empty() { return false }
-    if not mend(edit labels, before, graph, cuts, edit budget)
+    if not mending.mend(edit labels, before, graph, cuts, edit budget)
         or labels.entry_count() > labels.entry_limit() {
       labels = Labels.of(graph)
     }
@@ -97,10 +95,6 @@ proof fn outlast_removal(labels: Labels, before: Digraph, graph: Digraph, gone: 
   }
 }
 
-spec fn loss_of(labels: Labels, before: Digraph, graph: Digraph, cuts: [Link]) -> Loss {
-  Loss { was: labels.ranked(before), now: labels.ranked(graph), cuts }
-}
-
 // The removed edges that there's no way around, or none if the budget runs out.
 fn cuts_among(labels: Labels, gone: [Link], graph: Digraph, edit budget: Budget) -> List<Link>? {
   spec links = graph.successors.rows
@@ -122,73 +116,4 @@ fn cuts_among(labels: Labels, gone: [Link], graph: Digraph, edit budget: Budget)
   }
 
   cuts
-}
-
-// Returns false if the budget runs out, and then the labels have to be rebuilt.
-fn mend(
-  edit labels: Labels,
-  before: ProofOnly<Digraph>,
-  graph: Digraph,
-  cuts: [Link],
-  edit budget: Budget,
-) -> Bool {
-  proved require labels.are_right(before) and loss_of(labels, before, graph, cuts).is_valid()
-  claim if result { labels.are_right(graph) }
-
-  back_cuts = turned_around(cuts)
-  down: ProofOnly<Loss> = proof_only(loss_of(labels, before, graph, cuts))
-  up: ProofOnly<Loss> = proof_only(down.flipped(back_cuts))
-  proof down.mirrors_flipped(back_cuts)
-  downward = affected.Side {
-    links: graph.successors,
-    back_links: graph.predecessors,
-    labels: labels.incoming,
-    opposite: labels.outgoing,
-    weights: labels.hub_table.weights,
-    cuts,
-    loss: down,
-  }
-
-  upward = affected.Side {
-    links: graph.predecessors,
-    back_links: graph.successors,
-    labels: labels.outgoing,
-    opposite: labels.incoming,
-    weights: labels.hub_table.weights,
-    cuts: back_cuts,
-    loss: up,
-  }
-
-  Affected { behind, ahead } = Affected.of(downward, upward, edit budget) else return false
-  routes_down = Routes.of(downward, behind, ahead.nodes, edit budget) else return false
-  routes_up = Routes.of(upward, ahead, behind.nodes, edit budget) else return false
-  mending.mend(
-    edit labels.incoming,
-    edit labels.outgoing,
-    mending.Side {
-      links: graph.successors,
-      back_links: graph.predecessors,
-      weights: labels.hub_table.weights,
-      codes: labels.hub_table.codes,
-      hubs: behind,
-      nodes: ahead,
-      routes: routes_down,
-      graph: proof_only(down.now),
-      tags: proof_only(labels.hub_table.tags),
-    },
-    mending.Side {
-      links: graph.predecessors,
-      back_links: graph.successors,
-      weights: labels.hub_table.weights,
-      codes: labels.hub_table.codes,
-      hubs: ahead,
-      nodes: behind,
-      routes: routes_up,
-      graph: proof_only(up.now),
-      tags: proof_only(labels.hub_table.tags),
-    },
-    edit budget,
-    down,
-    up,
-  )
 }

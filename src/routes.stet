@@ -3,7 +3,7 @@
 //
 // A node that reads much of the graph is ahead of nearly every cut. It's far quicker to ask about
 // each hub than to see what each of its links brings.
-import ./affected { Side }
+import ./affected { Damage }
 import ./budget { Budget }
 import ./links { Link, Node }
 import ./node_set { NodeSet }
@@ -30,32 +30,37 @@ spec fn Routes.cover_node(self, graph: Ranked, hubs: [Node], node: Node) -> Bool
 }
 
 // Returns none if the budget runs out.
-internal fn Routes.of(side: Side, hubs: NodeSet, nodes: [Node], edit budget: Budget) -> Routes? {
-  proved require side.is_valid() and side.loss.affects_only(hubs.nodes, nodes)
-  claim if result is some(routes) { routes.cover(side.loss.now, hubs.nodes, nodes) }
+internal fn Routes.of(
+  damage: Damage,
+  hubs: NodeSet,
+  nodes: [Node],
+  edit budget: Budget,
+) -> Routes? {
+  proved require damage.is_valid() and damage.loss.affects_only(hubs.nodes, nodes)
+  claim if result is some(routes) { routes.cover(damage.loss.now, hubs.nodes, nodes) }
 
   var routes = Routes { known: [], unasked: [] }
   for node in nodes {
     if budget.is_spent() { return none }
-    if try_asking(side, hubs, node, edit budget) is some(leading) {
+    if try_asking(damage, hubs, node, edit budget) is some(leading) {
       routes.known += leading.map(hub => (hub, node))
     } else {
       routes.unasked.push(node)
     }
 
-    prove routes.cover_node(side.loss.now, hubs.nodes, node)
+    prove routes.cover_node(damage.loss.now, hubs.nodes, node)
   }
 
   routes
 }
 
 // Whatever led to the node still does, unless it's one of the hubs.
-spec fn spares_others(side: Side, hubs: [Node], node: Node) -> Bool {
-  side.is_valid() and every other: Node {
-    if max(other, node) < side.links.rows.size
+spec fn spares_others(damage: Damage, hubs: [Node], node: Node) -> Bool {
+  damage.is_valid() and every other: Node {
+    if max(other, node) < damage.direction.links.rows.size
         and not hubs.has(other)
-        and leads(side.loss.was.links, other, node) {
-      leads(side.loss.now.links, other, node)
+        and leads(damage.loss.was.links, other, node) {
+      leads(damage.loss.now.links, other, node)
     }
   }
 }
@@ -67,28 +72,38 @@ spec fn are_leading(graph: Ranked, leading: [Node], hubs: [Node], node: Node) ->
 }
 
 // Those of the hubs that still lead to the node, or none if its links are likely to be quicker.
-inline fn try_asking(side: Side, hubs: NodeSet, node: Node, edit budget: Budget) -> List<Node>? {
-  proved require spares_others(side, hubs.nodes, node)
-  claim if result is some(leading) { are_leading(side.loss.now, leading, hubs.nodes, node) }
+inline fn try_asking(
+  damage: Damage,
+  hubs: NodeSet,
+  node: Node,
+  edit budget: Budget,
+) -> List<Node>? {
+  proved require spares_others(damage, hubs.nodes, node)
+  claim if result is some(leading) { are_leading(damage.loss.now, leading, hubs.nodes, node) }
 
-  link_count = side.back_links.row(node).size
+  link_count = damage.direction.back_links.row(node).size
   if link_count <= 16 { return none }
 
   // Each link may bring a whole label to visit the node, and each hub takes a few queries.
-  most_visits = link_count * side.labels.entry_count / side.links.node_count()
+  most_visits = link_count * damage.labels.entry_count / damage.direction.links.node_count()
   if most_visits < 8 * hubs.nodes.size { return none }
 
   var trial = budget.lend(most_visits)
-  leading = still_leading(side, hubs, node, edit trial)
+  leading = still_leading(damage, hubs, node, edit trial)
   budget.take_back(trial)
   leading
 }
 
 // The same, or none if the budget runs out.
-simd fn still_leading(side: Side, hubs: NodeSet, node: Node, edit budget: Budget) -> List<Node>? {
-  spec graph = side.loss.now
+simd fn still_leading(
+  damage: Damage,
+  hubs: NodeSet,
+  node: Node,
+  edit budget: Budget,
+) -> List<Node>? {
+  spec graph = damage.loss.now
 
-  proved require spares_others(side, hubs.nodes, node) and node < graph.links.size
+  proved require spares_others(damage, hubs.nodes, node) and node < graph.links.size
   claim if result is some(leading) { are_leading(graph, leading, hubs.nodes, node) }
 
   var found = Set<Node>()
@@ -98,7 +113,7 @@ simd fn still_leading(side: Side, hubs: NodeSet, node: Node, edit budget: Budget
       found.has(done) or relies_on_hubs(graph, hubs.nodes, done, node)
     }
 
-    if try gets_there_alone(side, hubs, hub, node, edit budget) { found.add(hub) }
+    if try gets_there_alone(damage, hubs, hub, node, edit budget) { found.add(hub) }
   }
 
   // The others need a link to one that has been found.
@@ -114,7 +129,7 @@ simd fn still_leading(side: Side, hubs: NodeSet, node: Node, edit budget: Budget
       pending.has(other) or has_sources(graph, found, hubs.nodes, other)
     }
 
-    sources = side.back_links.row(hub)
+    sources = damage.direction.back_links.row(hub)
     budget.spend(visits: 1, entries: sources.size)
     if budget.is_spent() { return none }
     prove leads(graph.links, hub, node)
@@ -191,21 +206,21 @@ proof fn is_found_within(
 // Whether the hub links to the node, or to one that led there and has lost nothing. It's none if
 // the budget runs out.
 inline fn gets_there_alone(
-  side: Side,
+  damage: Damage,
   hubs: NodeSet,
   hub: Node,
   node: Node,
   edit budget: Budget,
 ) -> Bool? {
-  spec was = side.loss.was
-  spec now = side.loss.now
+  spec was = damage.loss.was
+  spec now = damage.loss.now
 
-  proved require spares_others(side, hubs.nodes, node) and node < now.links.size
+  proved require spares_others(damage, hubs.nodes, node) and node < now.links.size
   claim if result is some(does) {
     if does { leads(now.links, hub, node) } else { relies_on_hubs(now, hubs.nodes, hub, node) }
   }
 
-  row = side.links.row(hub)
+  row = damage.direction.links.row(hub)
   proof walks.leads_to_itself(now.links, node)
   prove every next in row {
     if leads(now.links, next, node) {
@@ -219,21 +234,21 @@ inline fn gets_there_alone(
   }
 
   if hub == node or row.has(node) { return true }
-  if not try led(side, hub, node, edit budget) { return false }
+  if not try led(damage, hub, node, edit budget) { return false }
   for at, next in row {
     invariant every done in row[..at] { hubs.nodes.has(done) or not leads(was.links, done, node) }
 
-    if not hubs.has(next) and try led(side, next, node, edit budget) { return true }
+    if not hubs.has(next) and try led(damage, next, node, edit budget) { return true }
   }
 
   false
 }
 
-inline fn led(side: Side, from: Node, to: Node, edit budget: Budget) -> Bool? {
-  proved require side.is_valid()
-  claim if result is some(did) { did == leads(side.loss.was.links, from, to) }
+inline fn led(damage: Damage, from: Node, to: Node, edit budget: Budget) -> Bool? {
+  proved require damage.is_valid()
+  claim if result is some(did) { did == leads(damage.loss.was.links, from, to) }
 
-  budget.spend(visits: 1, entries: min(side.opposite.run(from).size, side.labels.run(to).size))
+  budget.spend(visits: 1, entries: min(damage.opposite.run(from).size, damage.labels.run(to).size))
   if budget.is_spent() { return none }
-  side.led(from, to)
+  damage.led(from, to)
 }
