@@ -11,19 +11,21 @@ pub fn Budget.for_index(node_count: Size, edge_count: Size, entry_count: Size) -
   Budget { steps: 5 * entry_count + steps_per_visit * ((node_count + edge_count) / 2 + 512) }
 }
 
-pub fn Budget.for_visits(count: Size) -> Budget { Budget { steps: steps_per_visit * count } }
+pub inline fn steps_for(visits: Size, entries: Size = 0) -> Int {
+  steps_per_visit * visits + entries
+}
 
 pub inline fn Budget.spend(edit self, visits: Size, entries: Size = 0) {
-  @steps -= steps_per_visit * visits + entries
+  @steps -= steps_for(visits, entries)
 }
 
 pub inline fn Budget.is_spent(self) -> Bool { @steps < 0 }
 
-// Sets aside enough for this many visits, or all that's left, for work that may be given up.
-pub fn Budget.lend(edit self, visits: Size) -> Budget {
-  lent = min(steps_per_visit * visits, @steps)
-  @steps -= lent
-  Budget { steps: lent }
+// Sets some steps aside for a trial, which is work that's given up once it has spent them.
+pub fn Budget.lend(edit self, steps: Int) -> Budget {
+  @steps -= steps
+  Budget { steps }
 }
 
-pub fn Budget.take_back(edit self, rest: Budget) { @steps += rest.steps }
+// Takes back what a trial has left, or pays for what it overspent.
+pub fn Budget.take_back(edit self, trial: Budget) { @steps += trial.steps }

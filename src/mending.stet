@@ -1,21 +1,20 @@
 // Mends the labels after a cut. It drops every entry for an affected pair, and then spreads those
-// hubs again from the labels that still have them.
+// hubs again, starting from where routes.stet says that they get back in.
 import ./affected { Affected, Damage, loss_of }
 import ./budget { Budget }
 import ./coverage { Label, accounts_for }
 import ./digraph { Digraph }
 import ./direction { Direction }
 import ./header { Header }
-import ./holders
 import ./hub_table { HubTable }
 import ./intersection { is_listed, share_other }
 import ./label_table { LabelTable }
 import ./labels { Labels }
-import ./links { Link, Node, turned_around }
+import ./links { Link, Node }
 import ./loss { Loss }
 import ./node_set { NodeSet }
 import ./ranked { Ranked }
-import ./routes { Routes }
+import ./routes { Offer, Routes, lack_only }
 import ./walks { is_link, leads, leads_one_further, leads_to_itself }
 
 // Returns false if the budget runs out, and then the labels have to be rebuilt.
@@ -83,17 +82,8 @@ spec fn Repair.fits(self, labels: LabelTable) -> Bool {
 }
 
 spec fn Repair.lacks_only_affected(self, labels: [Label]) -> Bool {
-  labels.size == @graph().weights.size and every hub: Node {
-    every node: Node {
-      if @graph().needs(hub, node) {
-        labels[node].has(hub) or (@hubs.nodes.has(hub) and @nodes.nodes.has(node))
-      }
-    }
-  }
+  lack_only(labels, @graph(), @hubs.nodes, @nodes.nodes)
 }
-
-// A hub that leads to a node, whose label may need it.
-type Offer { hub: Node, node: Node }
 
 // Each offer is true, and the labels would be complete if they accounted for them all.
 spec fn are_due(offers: [Offer], labels: [Label], graph: Ranked) -> Bool {
@@ -208,11 +198,11 @@ fn Repair.first_offers(self, labels: LabelTable, edit budget: Budget) -> List<Of
   claim if result is some(all) { are_due(all, labels.labels, @graph()) }
 
   var offers = @nodes.nodes.filter(node => @hubs.has(node)).map(node => Offer { hub: node, node })
-  for (hub, node) in @routes.known { offers.push(Offer { hub, node }) }
-  ways = @ways_in(labels, edit budget)
-  for at, (source, node) in ways {
+  offers.extend(@routes.offers)
+  links_in = @routes.links_in(@direction, labels, @hubs, @nodes, edit budget, proof_only(@graph()))
+  for at, (source, node) in links_in {
     invariant every offer: Offer {
-      offers.has(offer) == @is_first_offer(offer, labels.labels, ways[..at])
+      offers.has(offer) == @is_first_offer(offer, labels.labels, links_in[..at])
     }
 
     label = labels.label(source)
@@ -234,30 +224,33 @@ fn Repair.first_offers(self, labels: LabelTable, edit budget: Budget) -> List<Of
   }
 
   offers.sort_by_int(offer => @hub_table.weight(offer.hub))
-  proof @first_offers_are_due(offers, labels.labels, ways)
+  proof @first_offers_are_due(offers, labels.labels, links_in)
   offers
 }
 
-spec fn Repair.is_first_offer(self, offer: Offer, labels: [Label], ways: [Link]) -> Bool {
-  @routes.known.has((offer.hub, offer.node))
+spec fn Repair.is_first_offer(self, offer: Offer, labels: [Label], links_in: [Link]) -> Bool {
+  @routes.offers.has(offer)
     or (@hubs.nodes.has(offer.hub)
-      and ((offer.hub == offer.node and @nodes.nodes.has(offer.node)) or any way in ways {
-        way.1 == offer.node and way.0 < labels.size and labels[way.0].has(offer.hub)
+      and ((offer.hub == offer.node and @nodes.nodes.has(offer.node)) or any link in links_in {
+        link.1 == offer.node and link.0 < labels.size and labels[link.0].has(offer.hub)
       }))
 }
 
-proof fn Repair.first_offers_are_due(self, offers: [Offer], labels: [Label], ways: [Link]) {
+proof fn Repair.first_offers_are_due(self, offers: [Offer], labels: [Label], links_in: [Link]) {
   require @is_valid(), @graph().allows_all(labels), @lacks_only_affected(labels)
-  require @are_ways_in(ways)
-  require every offer: Offer { offers.has(offer) == @is_first_offer(offer, labels, ways) }
+  require @routes.are_links_in(links_in, @graph(), @hubs.nodes, @nodes.nodes)
+  require every offer: Offer {
+    offers.has(offer) == @is_first_offer(offer, labels, links_in)
+  }
+
   claim are_due(offers, labels, @graph())
 
   prove every offer in offers { leads(@graph().links, offer.hub, offer.node) } by {
-    prove @is_first_offer(offer, labels, ways)
+    prove @is_first_offer(offer, labels, links_in)
     leads_to_itself(@graph().links, offer.hub)
-    prove every way in ways {
-      if way.0 < labels.size and labels[way.0].has(offer.hub) {
-        leads(@graph().links, offer.hub, way.1)
+    prove every link in links_in {
+      if link.0 < labels.size and labels[link.0].has(offer.hub) {
+        leads(@graph().links, offer.hub, link.1)
       }
     }
   }
@@ -274,52 +267,9 @@ proof fn Repair.first_offers_are_due(self, offers: [Offer], labels: [Label], way
     leads_one_further(@graph().links, hub, node, next)
     if @graph().needs(hub, next) and not labels[next].has(hub) {
       @graph().needed_one_before(hub, Node(node), next)
-      prove ways.has((Node(node), next)) or @routes.known.has((hub, next))
+      prove links_in.has((Node(node), next)) or @routes.offers.has(Offer { hub, node: next })
     }
   }
-}
-
-// They're links, and have every one to an unasked node from a node that needs an affected hub.
-spec fn Repair.are_ways_in(self, ways: [Link]) -> Bool {
-  (every way in ways { is_link(@graph().links, way.0, way.1) }) and every hub in @hubs.nodes {
-    every source: Node {
-      every node in @nodes.nodes {
-        if @routes.unasked.has(node)
-            and @graph().needs(hub, source)
-            and is_link(@graph().links, source, node) {
-          ways.has((source, node))
-        }
-      }
-    }
-  }
-}
-
-// The links that may bring one of the hubs to one of the unasked nodes. Between them, those may
-// have thousands of links, of which few do, so it first tries for less from the hubs' end.
-fn Repair.ways_in(self, labels: LabelTable, edit budget: Budget) -> List<Link> {
-  proved require @is_valid() and @lacks_only_affected(labels.labels)
-  claim @are_ways_in(result)
-
-  trial_visits = @routes.unasked.sum(node => @direction.back_links.row(node).size) / 4
-  budget.spend(trial_visits)
-
-  var trial = Budget.for_visits(trial_visits)
-  if holders.search(@direction.links, labels, @hubs.nodes + @nodes.nodes, @hubs, edit trial)
-      is some(sources) {
-    prove every hub in @hubs.nodes {
-      every source: Node {
-        if @graph().needs(hub, source) { sources.nodes.has(source) }
-      }
-    } by {
-      leads_to_itself(@graph().links, hub)
-      prove every node in @nodes.nodes { sources.nodes.has(node) }
-      @graph().follows_to(@graph().links, sources.nodes, hub, hub, source)
-    }
-
-    return @direction.links.all_from(sources.nodes).filter(link => @nodes.has(link.1))
-  }
-
-  turned_around(@direction.back_links.all_from(@routes.unasked))
 }
 
 inline fn Repair.last_weight(self, offers: [Offer]) -> Int {

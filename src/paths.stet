@@ -34,7 +34,7 @@ internal fn shortest(graph: Digraph, labels: Labels, from: Node, to: Node) -> Li
     return [from, middle, to]
   }
 
-  var unheeded = Budget.for_visits(0)
+  var unheeded = Budget { steps: 0 }
   search(graph, labels, from, to, edit unheeded)
 }
 

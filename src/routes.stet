@@ -1,35 +1,53 @@
-// Finds which of the hubs behind some cuts still lead to a node that has many links, while the
-// labels are still as they were.
+// Finds which of the hubs behind some cuts still get back to each node ahead of them. There are
+// three ways, and a node is settled by the first that works for it.
 //
-// A node that reads much of the graph is ahead of nearly every cut. It's far quicker to ask about
-// each hub than to see what each of its links brings.
+// 1. Ask about each hub (`ask_if_quicker`). This is tried for a node with many links into it, such
+//    as one that reads much of the graph, if the hubs are few. It needs the labels as they were, so
+//    `Routes.of` does it before any entry is dropped.
+// 2. Search on from the hubs, through the labels that still have them (`search_from_hubs`). This is
+//    tried once for all the other nodes, since few of the links into them may bring a hub.
+// 3. Take every link into those nodes, which always works.
+//
+// The first two are trials: each borrows from the removal's budget, and is given up if that runs
+// out. The first finds the hubs themselves. The other two find links, in `Routes.links_in`, and
+// mending then reads which hubs each link brings.
 import ./affected { Damage }
-import ./budget { Budget }
-import ./links { Link, Node }
+import ./budget { Budget, steps_for }
+import ./coverage { Label }
+import ./direction { Direction }
+import ./holders
+import ./label_table { LabelTable }
+import ./links { Link, Node, turned_around }
 import ./node_set { NodeSet }
 import ./ranked { Ranked }
-import ./walks { Steps, is_link, leads, leads_back, leads_one_further, leads_through, leads_within }
-
-pub data Routes {
-  // Each hub that leads to a node that was asked about, and that node.
-  known: List<Link>,
-  // The nodes that weren't asked about.
-  unasked: List<Node>,
+import ./walks {
+  Steps, is_link, leads, leads_back, leads_one_further, leads_through, leads_to_itself,
+  leads_within,
 }
 
-// They're all true, and none is missing from one of the hubs to a node that was asked about.
+// A hub that leads to a node, whose label may need it.
+pub data Offer { hub: Node, node: Node }
+
+pub type Routes {
+  // What asking found: every hub that leads to a node that it settled.
+  pub readonly offers: List<Offer>,
+  // The other nodes, which get their hubs by the links into them.
+  by_links: List<Node>,
+}
+
+// The offers are true, and none is missing but for the nodes that go by their links.
 pub spec fn Routes.cover(self, graph: Ranked, hubs: [Node], nodes: [Node]) -> Bool {
-  (every route in @known { leads(graph.links, route.0, route.1) })
+  (every offer in @offers { leads(graph.links, offer.hub, offer.node) })
     and every node in nodes { @cover_node(graph, hubs, node) }
 }
 
 spec fn Routes.cover_node(self, graph: Ranked, hubs: [Node], node: Node) -> Bool {
-  @unasked.has(node) or every hub in hubs {
-    if leads(graph.links, hub, node) { @known.has((hub, node)) }
+  @by_links.has(node) or every hub in hubs {
+    if leads(graph.links, hub, node) { @offers.has(Offer { hub, node }) }
   }
 }
 
-// Returns none if the budget runs out.
+// Settles the nodes that it can by the first way. Returns none if the budget runs out.
 internal fn Routes.of(
   damage: Damage,
   hubs: NodeSet,
@@ -39,13 +57,13 @@ internal fn Routes.of(
   proved require damage.is_valid() and damage.loss.affects_only(hubs.nodes, nodes)
   claim if result is some(routes) { routes.cover(damage.loss.now, hubs.nodes, nodes) }
 
-  var routes = Routes { known: [], unasked: [] }
+  var routes = Routes { offers: [], by_links: [] }
   for node in nodes {
     if budget.is_spent() { return none }
-    if try_asking(damage, hubs, node, edit budget) is some(leading) {
-      routes.known += leading.map(hub => (hub, node))
+    if ask_if_quicker(damage, hubs, node, edit budget) is some(leading) {
+      routes.offers += leading.map(hub => Offer { hub, node })
     } else {
-      routes.unasked.push(node)
+      routes.by_links.push(node)
     }
 
     prove routes.cover_node(damage.loss.now, hubs.nodes, node)
@@ -54,10 +72,98 @@ internal fn Routes.of(
   routes
 }
 
+// The labels have every entry that's needed, except for one of the hubs at one of the nodes.
+pub spec fn lack_only(labels: [Label], graph: Ranked, hubs: [Node], nodes: [Node]) -> Bool {
+  labels.size == graph.weights.size and every hub: Node {
+    every node: Node {
+      if graph.needs(hub, node) { labels[node].has(hub) or (hubs.has(hub) and nodes.has(node)) }
+    }
+  }
+}
+
+// They're links, and have every one that goes from a node that needs one of the hubs to a node that
+// goes by its links.
+pub spec fn Routes.are_links_in(
+  self,
+  links: [Link],
+  graph: Ranked,
+  hubs: [Node],
+  nodes: [Node],
+) -> Bool {
+  (every link in links { is_link(graph.links, link.0, link.1) }) and every hub in hubs {
+    every source: Node {
+      every node in nodes {
+        if @by_links.has(node) and graph.needs(hub, source) and is_link(graph.links, source, node) {
+          links.has((source, node))
+        }
+      }
+    }
+  }
+}
+
+// Returns the links that may bring a hub to one of the other nodes, by the second way or else the
+// third. The affected entries have been dropped from the labels by now.
+internal fn Routes.links_in(
+  self,
+  direction: Direction,
+  labels: LabelTable,
+  hubs: NodeSet,
+  nodes: NodeSet,
+  edit budget: Budget,
+  graph: ProofOnly<Ranked>,
+) -> List<Link> {
+  proved require graph.is_valid() and lack_only(labels.labels, graph, hubs.nodes, nodes.nodes)
+  proved require direction.links.rows == graph.links
+    and direction.back_links.rows == graph.back_links
+  claim @are_links_in(result, graph, hubs.nodes, nodes.nodes)
+
+  // This loan isn't taken back. It's the charge for finding the links, whichever way does.
+  link_count = @by_links.sum(node => direction.back_links.row(node).size)
+  var trial = budget.lend(steps_for(link_count / 4))
+  if search_from_hubs(direction, labels, hubs, nodes, edit trial, graph) is some(sources) {
+    return direction.links.all_from(sources.nodes).filter(link => nodes.has(link.1))
+  }
+
+  turned_around(direction.back_links.all_from(@by_links))
+}
+
+// Finds every node that needs one of the hubs, among others, or none if the budget runs out.
+inline fn search_from_hubs(
+  direction: Direction,
+  labels: LabelTable,
+  hubs: NodeSet,
+  nodes: NodeSet,
+  edit budget: Budget,
+  graph: ProofOnly<Ranked>,
+) -> NodeSet? {
+  proved require graph.is_valid() and lack_only(labels.labels, graph, hubs.nodes, nodes.nodes)
+  proved require direction.links.rows == graph.links
+  claim if result is some(found) {
+    every hub in hubs.nodes {
+      every source: Node {
+        if graph.needs(hub, source) { found.nodes.has(source) }
+      }
+    }
+  }
+
+  sources = try holders.search(direction.links, labels, hubs.nodes + nodes.nodes, hubs, edit budget)
+  prove every hub in hubs.nodes {
+    every source: Node {
+      if graph.needs(hub, source) { sources.nodes.has(source) }
+    }
+  } by {
+    leads_to_itself(graph.links, hub)
+    prove every node in nodes.nodes { sources.nodes.has(node) }
+    graph.follows_to(graph.links, sources.nodes, hub, hub, source)
+  }
+
+  sources
+}
+
 // Whatever led to the node still does, unless it's one of the hubs.
 spec fn spares_others(damage: Damage, hubs: [Node], node: Node) -> Bool {
   damage.is_valid() and every other: Node {
-    if max(other, node) < damage.direction.links.rows.size
+    if max(other, node) < damage.loss.now.links.size
         and not hubs.has(other)
         and leads(damage.loss.was.links, other, node) {
       leads(damage.loss.now.links, other, node)
@@ -72,7 +178,7 @@ spec fn are_leading(graph: Ranked, leading: [Node], hubs: [Node], node: Node) ->
 }
 
 // Those of the hubs that still lead to the node, or none if its links are likely to be quicker.
-inline fn try_asking(
+inline fn ask_if_quicker(
   damage: Damage,
   hubs: NodeSet,
   node: Node,
@@ -88,7 +194,7 @@ inline fn try_asking(
   most_visits = link_count * damage.labels.entry_count / damage.direction.links.node_count()
   if most_visits < 8 * hubs.nodes.size { return none }
 
-  var trial = budget.lend(most_visits)
+  var trial = budget.lend(min(steps_for(most_visits), budget.steps))
   leading = still_leading(damage, hubs, node, edit trial)
   budget.take_back(trial)
   leading
@@ -135,7 +241,7 @@ simd fn still_leading(
     prove leads(graph.links, hub, node)
     prove every source in sources { leads(graph.links, source, node) } by {
       prove is_link(graph.back_links, hub, source) and is_link(graph.links, source, hub)
-      walks.leads_to_itself(graph.links, source)
+      leads_to_itself(graph.links, source)
       leads_one_further(graph.links, source, source, hub)
       leads_through(graph.links, source, hub, node)
     }
@@ -221,7 +327,7 @@ inline fn gets_there_alone(
   }
 
   row = damage.direction.links.row(hub)
-  proof walks.leads_to_itself(now.links, node)
+  proof leads_to_itself(now.links, node)
   prove every next in row {
     if leads(now.links, next, node) {
       leads(now.links, hub, node) and leads(was.links, hub, node) and leads(was.links, next, node)
