@@ -19,6 +19,8 @@ pub inline fn Budget.spend(edit self, visits: Size, entries: Size = 0) {
   @steps -= steps_for(visits, entries)
 }
 
+pub inline fn Budget.spend_steps(edit self, steps: Int) { @steps -= steps }
+
 pub inline fn Budget.is_spent(self) -> Bool { @steps < 0 }
 
 // Sets some steps aside for a trial, which is work that's given up once it has spent them.

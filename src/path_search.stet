@@ -1,6 +1,6 @@
 // A breadth-first search from one end of a path. The labels keep it to the nodes that lie between
 // the two ends.
-import ./budget { Budget }
+import ./budget { steps_for }
 import ./direction { Direction }
 import ./impossible { impossible }
 import ./labels { Labels }
@@ -130,21 +130,15 @@ pub fn Region.unknown() -> Region {
   Region { nodes: Set(), filter: [], threshold: 256 }
 }
 
-// Gets ready for a search to go one link further, and charges for that.
-internal fn Region.prepare(
-  edit self,
-  search: Search,
-  trip: Trip,
-  opposite: Trip,
-  edit budget: Budget,
-) {
+// Gets ready for a search to go one link further, and returns how many steps that will take.
+internal fn Region.prepare(edit self, search: Search, trip: Trip, opposite: Trip) -> Int {
   proved require opposite.is_valid() and @is_for(opposite)
   claim @is_for(opposite)
 
   link_count = search.link_count(trip.direction.links)
   @explore(opposite, link_count)
   query_count = if @nodes.is_empty() { link_count } else { 0 }
-  budget.spend(visits: 4 * search.frontier.size + 2 * query_count, entries: link_count)
+  steps_for(visits: 4 * search.frontier.size + 2 * query_count, entries: link_count)
 }
 
 // Tries to list the nodes from one end, for less than it would cost to follow `link_count` links.

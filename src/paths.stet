@@ -1,5 +1,4 @@
 // Finds a shortest path by searching breadth first from both ends.
-import ./budget { Budget }
 import ./digraph { Digraph }
 import ./direction { Direction }
 import ./path_search { Region, Search, Trip }
@@ -34,44 +33,27 @@ internal fn shortest(graph: Digraph, labels: Labels, from: Node, to: Node) -> Li
     return [from, middle, to]
   }
 
-  var unheeded = Budget { steps: 0 }
-  search(graph, labels, from, to, edit unheeded)
+  search(graph, labels, from, to).path
 }
 
-// Whether there's still a way from one node to another. The labels may be those of a graph that had
-// more edges.
-internal fn has_way(
-  graph: Digraph,
-  labels: Labels,
-  from: Node,
-  to: Node,
-  edit budget: Budget,
-) -> Bool {
-  spec links = graph.successors.rows
-
-  proved require labels.miss_nothing(graph) and from < links.size and to < links.size
-  claim result == leads(links, from, to)
-
-  if from == to { return true }
-  path = search(graph, labels, from, to, edit budget) else return false
-  proof path_leads(links, path, from, to)
-  true
-}
+// What a search found, and how many steps of a removal's budget that was worth.
+pub data Outcome { path: List<Int>?, steps: Int }
 
 // It's a shortest path, or there's none.
-spec fn is_best(links: walks.Links, found: List<Int>?, from: Node, to: Node) -> Bool {
+pub spec fn is_best(links: walks.Links, found: List<Int>?, from: Node, to: Node) -> Bool {
   match found {
     some(path) => is_path(links, path, from, to) and none_is_shorter(links, from, to, path.size)
     none => not leads(links, from, to)
   }
 }
 
-// It charges the budget for its work, but finishes even if that's spent.
-fn search(graph: Digraph, labels: Labels, from: Node, to: Node, edit budget: Budget) -> List<Int>? {
+// Returns a shortest path between two different nodes, if there's any. The labels may be those of a
+// graph that had more edges.
+internal fn search(graph: Digraph, labels: Labels, from: Node, to: Node) -> Outcome {
   spec links = graph.successors.rows
 
   proved require labels.miss_nothing(graph) and from < links.size and to < links.size and from != to
-  claim is_best(links, result, from, to)
+  claim is_best(links, result.path, from, to)
 
   down = Trip { direction: Direction.downstream(graph), labels, start: from, goal: to }
   up = down.flipped()
@@ -83,7 +65,7 @@ fn search(graph: Digraph, labels: Labels, from: Node, to: Node, edit budget: Bud
     walks.leads_both_ways(links, up.rows(), from, node)  // The same, for the other end.
   }
 
-  search_between(down, up, edit budget)
+  search_between(down, up)
 }
 
 // They're the two ends, seen from each other.
@@ -96,11 +78,11 @@ spec fn face_each_other(down: Trip, up: Trip) -> Bool {
     and every node: Node { down.is_between(node) == up.is_between(node) }
 }
 
-fn search_between(down: Trip, up: Trip, edit budget: Budget) -> List<Int>? {
+fn search_between(down: Trip, up: Trip) -> Outcome {
   proved require face_each_other(down, up) and down.start != down.goal
-  claim is_best(down.rows(), result, down.start, down.goal)
+  claim is_best(down.rows(), result.path, down.start, down.goal)
 
-  var forward = Search.from(down), backward = Search.from(up), region = Region.unknown()
+  var forward = Search.from(down), backward = Search.from(up), region = Region.unknown(), steps = 0
   loop {
     invariant forward.is_level(down) and backward.is_level(up) and forward.avoids(backward)
 
@@ -111,19 +93,22 @@ fn search_between(down: Trip, up: Trip, edit budget: Budget) -> List<Int>? {
       backward.goes_on(up)
     }
 
-    if forward.frontier.is_empty() or backward.frontier.is_empty() { return none }
+    if forward.frontier.is_empty() or backward.frontier.is_empty() {
+      return Outcome { path: none, steps }
+    }
 
     proof are_far_apart(forward, backward, down, up)
     meeting = if forward.frontier.size <= backward.frontier.size {
-      region.prepare(forward, down, up, edit budget)
+      steps += region.prepare(forward, down, up)
       forward.advance(down, backward, region)
     } else {
-      region.prepare(backward, up, down, edit budget)
+      steps += region.prepare(backward, up, down)
       backward.advance(up, forward, region)
     }
 
     if meeting is some(middle) {
-      return joined(forward.way_back(middle, down), backward.way_back(middle, up), down, up)
+      path = joined(forward.way_back(middle, down), backward.way_back(middle, up), down, up)
+      return Outcome { path, steps }
     }
   }
 }

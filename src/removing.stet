@@ -7,7 +7,7 @@ import ./labels { Labels }
 import ./links { Link, Node }
 import ./mending
 import ./paths
-import ./walks { leads }
+import ./walks { leads, path_leads }
 
 // Catches up with edges that have just been removed from the graph, and returns whether any
 // reachability went with them. Once the budget is spent, it turns to a build.
@@ -112,8 +112,23 @@ fn cuts_among(labels: Labels, gone: [Link], graph: Digraph, edit budget: Budget)
   var cuts = List<Link>()
   for (from, to) in gone {
     if budget.is_spent() { return none }
-    if not paths.has_way(graph, labels, from, to, edit budget) { cuts.push((from, to)) }
+    if not has_way(graph, labels, from, to, edit budget) { cuts.push((from, to)) }
   }
 
   cuts
+}
+
+// Whether there's still a way from one node to another. It finishes even if the budget runs out.
+fn has_way(graph: Digraph, labels: Labels, from: Node, to: Node, edit budget: Budget) -> Bool {
+  spec links = graph.successors.rows
+
+  proved require labels.miss_nothing(graph) and from < links.size and to < links.size
+  claim result == leads(links, from, to)
+
+  if from == to { return true }
+  outcome = paths.search(graph, labels, from, to)
+  budget.spend_steps(outcome.steps)
+  path = outcome.path else return false
+  proof path_leads(links, path, from, to)
+  true
 }
