@@ -14,7 +14,7 @@ pub inline fn Components.members(self, component: Size) -> [Node] {
 
 // A node on the way down, with how many of its links have been followed, and the lowest place among
 // the open nodes that those led to.
-type Visit { node: Node, followed: Size, lowest: Int }
+type Descent { node: Node, followed: Size, lowest: Int }
 
 const unvisited = -1
 const closed = Int.max_value()
@@ -27,7 +27,7 @@ pub fn Components.of(links: Links) -> Components {
 
   // A node is open from its visit until its component is known, and then has a place in that list.
   var open = List<Node>(), places = List.filled(links.node_count(), unvisited)
-  var trail = List<Visit>()
+  var trail = List<Descent>()
   for root in 0..links.node_count() {
     if places[root] != unvisited { continue }
     var node = Node(root), followed: Size = 0, lowest = closed
@@ -48,7 +48,7 @@ pub fn Components.of(links: Links) -> Components {
       }
 
       if followed < row.size {
-        trail.push(Visit { node, followed: followed + 1, lowest })
+        trail.push(Descent { node, followed: followed + 1, lowest })
         (node, followed, lowest) = (row[followed], 0, closed)
         continue
       }

@@ -3,7 +3,7 @@
 import ./links { Node }
 import ./ranking { Weight, weight_limit }
 import ./walks {
-  Links, Steps, adds_link, are_opposite, is_increasing, is_link, is_part_of, leads, leads_back,
+  Rows, Steps, adds_link, are_opposite, is_increasing, is_link, is_part_of, leads, leads_back,
   leads_one_further, leads_through, leads_within, stays_inside, still_leads,
 }
 
@@ -11,7 +11,7 @@ import ./walks {
 pub type Label = List<Node>
 
 // Each node has a label, and every hub in it does lead there.
-pub spec fn is_sound(labels: [Label], links: Links) -> Bool {
+pub spec fn is_sound(labels: [Label], links: Rows) -> Bool {
   labels.size == links.size
     and (every label in labels { is_increasing(label) })
     and every node, label in labels {
@@ -19,7 +19,7 @@ pub spec fn is_sound(labels: [Label], links: Links) -> Bool {
     }
 }
 
-pub proof fn stays_sound(labels: [Label], links: Links, more: Links) {
+pub proof fn stays_sound(labels: [Label], links: Rows, more: Rows) {
   require is_sound(labels, links), is_part_of(links, more)
   claim every node, label in labels {
     every hub in label { leads(more, hub, node) }
@@ -29,7 +29,7 @@ pub proof fn stays_sound(labels: [Label], links: Links, more: Links) {
 }
 
 // A heavier hub lies between this one and the node, so the node's label can do without it.
-pub spec fn is_outweighed(links: Links, weights: [Weight], hub: Int, node: Int) -> Bool {
+pub spec fn is_outweighed(links: Rows, weights: [Weight], hub: Int, node: Int) -> Bool {
   opaque
   0 <= hub < weights.size and any other in 0..weights.size {
     weights[other] > weights[hub] and leads(links, hub, other) and leads(links, other, node)
@@ -39,7 +39,7 @@ pub spec fn is_outweighed(links: Links, weights: [Weight], hub: Int, node: Int) 
 // The node's label has the hub, or can do without it.
 pub spec fn accounts_for(
   labels: [Label],
-  links: Links,
+  links: Rows,
   weights: [Weight],
   hub: Node,
   node: Int,
@@ -48,7 +48,7 @@ pub spec fn accounts_for(
 }
 
 // No entry was removed, and each new one is accounted for one link further on.
-pub spec fn extends(before: [Label], after: [Label], links: Links, weights: [Weight]) -> Bool {
+pub spec fn extends(before: [Label], after: [Label], links: Rows, weights: [Weight]) -> Bool {
   before.size == links.size
     and after.size == links.size
     and (every node, label in before {
@@ -66,7 +66,7 @@ pub proof fn extends_twice(
   first: [Label],
   second: [Label],
   third: [Label],
-  links: Links,
+  links: Rows,
   weights: [Weight],
 ) {
   require extends(first, second, links, weights), extends(second, third, links, weights)
@@ -81,7 +81,7 @@ pub proof fn extends_twice(
 }
 
 // Every hub is accounted for at its own node, and one link beyond each label that has it.
-pub spec fn is_complete(labels: [Label], links: Links, weights: [Weight]) -> Bool {
+pub spec fn is_complete(labels: [Label], links: Rows, weights: [Weight]) -> Bool {
   labels.size == links.size
     and weights.size == links.size
     and (every hub: Node {
@@ -97,7 +97,7 @@ pub spec fn is_complete(labels: [Label], links: Links, weights: [Weight]) -> Boo
 // The same, except that the link from `from` to `to` may not have been crossed.
 pub spec fn is_complete_but(
   labels: [Label],
-  links: Links,
+  links: Rows,
   weights: [Weight],
   from: Node,
   to: Node,
@@ -119,7 +119,7 @@ pub spec fn is_complete_but(
 // A hub is accounted for at every node that it leads to.
 pub proof fn is_accounted_for(
   labels: [Label],
-  links: Links,
+  links: Rows,
   weights: [Weight],
   hub: Node,
   node: Int,
@@ -139,7 +139,7 @@ pub proof fn is_accounted_for(
 
 proof fn is_accounted_for_within(
   labels: [Label],
-  links: Links,
+  links: Rows,
   weights: [Weight],
   hub: Node,
   node: Int,
@@ -162,7 +162,7 @@ proof fn is_accounted_for_within(
 }
 
 pub proof fn outweighed_one_further(
-  links: Links,
+  links: Rows,
   weights: [Weight],
   hub: Node,
   node: Int,
@@ -179,12 +179,7 @@ pub proof fn outweighed_one_further(
 }
 
 // A hub that was outweighed still is, in a graph that has grown.
-pub proof fn stays_outweighed(
-  links: Links,
-  weights: [Weight],
-  more: Links,
-  more_weights: [Weight],
-) {
+pub proof fn stays_outweighed(links: Rows, weights: [Weight], more: Rows, more_weights: [Weight]) {
   require is_part_of(links, more), weights.is_prefix_of(more_weights)
   claim every hub: Node {
     every node: Node {
@@ -202,12 +197,12 @@ pub proof fn stays_outweighed(
   }
 }
 
-pub spec fn lies_between(links: Links, from: Int, node: Int, to: Int) -> Bool {
+pub spec fn lies_between(links: Rows, from: Int, node: Int, to: Int) -> Bool {
   leads(links, from, node) and leads(links, node, to)
 }
 
 pub spec fn is_heaviest_between(
-  links: Links,
+  links: Rows,
   weights: [Weight],
   from: Int,
   hub: Int,
@@ -221,7 +216,7 @@ pub spec fn is_heaviest_between(
 }
 
 // If any node lies between two others, some node is the heaviest that does.
-pub proof fn heaviest_exists(links: Links, weights: [Weight], from: Int, node: Int, to: Int) {
+pub proof fn heaviest_exists(links: Rows, weights: [Weight], from: Int, node: Int, to: Int) {
   require 0 <= node < weights.size, lies_between(links, from, node, to)
   claim any hub in 0..weights.size { is_heaviest_between(links, weights, from, hub, to) }
   decreases weight_limit - weights[node]
@@ -239,7 +234,7 @@ pub proof fn heaviest_exists(links: Links, weights: [Weight], from: Int, node: I
 // Nothing can outweigh the heaviest node between two others, so the far one's label has it.
 proof fn heaviest_is_listed(
   labels: [Label],
-  links: Links,
+  links: Rows,
   weights: [Weight],
   from: Int,
   hub: Node,
@@ -258,8 +253,8 @@ proof fn heaviest_is_listed(
 }
 
 pub proof fn heaviest_both_ways(
-  links: Links,
-  back_links: Links,
+  links: Rows,
+  back_links: Rows,
   weights: [Weight],
   from: Int,
   hub: Int,
@@ -281,8 +276,8 @@ pub proof fn heaviest_both_ways(
 pub proof fn hub_is_shared(
   outgoing: [Label],
   incoming: [Label],
-  links: Links,
-  back_links: Links,
+  links: Rows,
+  back_links: Rows,
   weights: [Weight],
   from: Node,
   to: Node,
@@ -307,8 +302,8 @@ pub proof fn hub_is_shared(
 // A new link is the only one that complete labels may not have crossed.
 pub proof fn lacks_only_new_link(
   labels: [Label],
-  links: Links,
-  more: Links,
+  links: Rows,
+  more: Rows,
   weights: [Weight],
   from: Node,
   to: Node,
@@ -332,8 +327,8 @@ pub proof fn lacks_only_new_link(
 // Labels stay complete if a new link is only a shortcut.
 pub proof fn shortcut_needs_nothing(
   labels: [Label],
-  links: Links,
-  more: Links,
+  links: Rows,
+  more: Rows,
   weights: [Weight],
   from: Node,
   to: Node,
@@ -357,7 +352,7 @@ pub proof fn shortcut_needs_nothing(
 pub proof fn crossing_completes(
   before: [Label],
   after: [Label],
-  links: Links,
+  links: Rows,
   weights: [Weight],
   from: Node,
   to: Node,

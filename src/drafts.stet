@@ -200,17 +200,23 @@ spec fn all_precede(early: [Node], late: [Node]) -> Bool {
   }
 }
 
-type Side = outgoing | incoming
+// Which of a node's two labels.
+type LabelKind = outgoing | incoming
 
-inline fn finds_of(job: Found, side: Side) -> read Finds {
-  if side is :outgoing { job.outgoing } else { job.incoming }
+inline fn finds_of(job: Found, kind: LabelKind) -> read Finds {
+  if kind is :outgoing { job.outgoing } else { job.incoming }
 }
 
 // Turns lists of nodes for each hub into lists of hubs for each node.
-fn gathered(found: [Found], node_count: Size, side: Side, batch: ProofOnly<Batch>) -> List<Shard> {
+fn gathered(
+  found: [Found],
+  node_count: Size,
+  kind: LabelKind,
+  batch: ProofOnly<Batch>,
+) -> List<Shard> {
   proved require node_count == batch.ranks.size and batch.is_valid()
   proved require every job in found {
-    is_increasing(job.hubs) and batch.has_found(job.hubs, finds_of(job, side))
+    is_increasing(job.hubs) and batch.has_found(job.hubs, finds_of(job, kind))
   }
 
   proved require every j in 0..found.size {
@@ -227,10 +233,10 @@ fn gathered(found: [Found], node_count: Size, side: Side, batch: ProofOnly<Batch
   var deliveries = List.filled(found.size, Delivery.empty())
   parallel.each_index(found.size, at => {
     invariant deliveries.size == found.size and every done in 0..at {
-      deliveries[done].delivers(found[done].hubs, finds_of(found[done], side), count)
+      deliveries[done].delivers(found[done].hubs, finds_of(found[done], kind), count)
     }
 
-    deliveries[at] = Delivery.of(found[at].hubs, finds_of(found[at], side), count)
+    deliveries[at] = Delivery.of(found[at].hubs, finds_of(found[at], kind), count)
   })
 
   var shards = List.filled(count, Shard.empty())
@@ -264,7 +270,7 @@ fn gathered(found: [Found], node_count: Size, side: Side, batch: ProofOnly<Batch
         not deliveries[at].has(number, place, hub)
       }
     } by {
-      batch.delivers(job.hubs, finds_of(job, side), hub, node)
+      batch.delivers(job.hubs, finds_of(job, kind), hub, node)
     }
   }
 

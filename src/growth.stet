@@ -10,11 +10,11 @@ import ./label_table { LabelTable }
 import ./links { Node }
 import ./ranked { Ranked }
 import ./walks {
-  Links, adds_link, is_increasing, is_link, is_part_of, leads, leads_one_further, leads_to_itself,
+  Rows, adds_link, is_increasing, is_link, is_part_of, leads, leads_one_further, leads_to_itself,
   still_leads,
 }
 
-proof fn all_still_lead(links: Links, more: Links) {
+proof fn all_still_lead(links: Rows, more: Rows) {
   require is_part_of(links, more)
   claim every from in 0..links.size {
     every to in 0..links.size {

@@ -3,7 +3,7 @@
 // read.
 import masks
 import ./links { Node }
-import ./walks { Links, leads }
+import ./walks { Rows, leads }
 
 pub const slot_count = 16
 pub const bit_count = 128
@@ -36,11 +36,11 @@ pub spec fn holds_bit(bits: Bits, bit: Bit) -> Bool {
 }
 
 // Each tag in a node's sketch is that of a hub which leads to the node.
-pub spec fn Header.is_true(self, tags: Tags, links: Links, node: Int) -> Bool {
+pub spec fn Header.is_true(self, tags: Tags, links: Rows, node: Int) -> Bool {
   every slot, tag in @tags { tag == no_tag or tags.leads(links, slot, tag, node) }
 }
 
-pub spec fn are_true(headers: [Header], tags: Tags, links: Links) -> Bool {
+pub spec fn are_true(headers: [Header], tags: Tags, links: Rows) -> Bool {
   headers.size == links.size and every node, header in headers { header.is_true(tags, links, node) }
 }
 
@@ -136,7 +136,7 @@ pub spec fn Tags.owner(self, slot: Int, tag: Int) -> Int {
   }
 }
 
-pub spec fn Tags.leads(self, links: Links, slot: Int, tag: Int, node: Int) -> Bool {
+pub spec fn Tags.leads(self, links: Rows, slot: Int, tag: Int, node: Int) -> Bool {
   0 <= @owner(slot, tag) < links.size and leads(links, @owner(slot, tag), node)
 }
 

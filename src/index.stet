@@ -7,7 +7,7 @@ import ./labels { Labels }
 import ./paths
 import ./removing
 import ./reweighing
-import ./walks { is_increasing, is_link, is_member }
+import ./walks { is_increasing, is_link, lists_node }
 
 // A number that isn't one of the graph's nodes.
 pub data UnknownNode { node: Int, node_count: Int }
@@ -382,8 +382,8 @@ pub fn Index.set_inputs(edit self, node: Int, inputs: [Int]) -> ignorable EdgeCh
   present = @graph.predecessors.row(target)
   (missing, unwanted) = (sorted_difference(wanted, present), sorted_difference(present, wanted))
   prove every a: Int {
-    is_member(missing, a) == (inputs.has(a) and not @has_edge(a, node))
-      and is_member(unwanted, a) == (@has_edge(a, node) and not inputs.has(a))
+    lists_node(missing, a) == (inputs.has(a) and not @has_edge(a, node))
+      and lists_node(unwanted, a) == (@has_edge(a, node) and not inputs.has(a))
   }
 
   prove every source in missing { inputs.has(source) and @has_node(source) }
@@ -409,7 +409,7 @@ fn Index.add_inputs(edit self, node: Node, sources: [Node]) {
   claim if succeeds {
     every a: Int {
       every b: Int {
-        @has_edge(a, b) == ((old self).has_edge(a, b) or (b == node and is_member(sources, a)))
+        @has_edge(a, b) == ((old self).has_edge(a, b) or (b == node and lists_node(sources, a)))
       }
     }
   }
@@ -422,7 +422,7 @@ fn Index.add_inputs(edit self, node: Node, sources: [Node]) {
     invariant every a: Int {
       every b: Int {
         @has_edge(a, b)
-          == ((old self).has_edge(a, b) or (b == node and is_member(sources[..at], a)))
+          == ((old self).has_edge(a, b) or (b == node and lists_node(sources[..at], a)))
       }
     }
 
@@ -439,7 +439,7 @@ fn Index.remove_inputs(edit self, node: Node, sources: [Node]) {
   claim @node_count() == (old self).node_count()
   claim every a: Int {
     every b: Int {
-      @has_edge(a, b) == ((old self).has_edge(a, b) and not (b == node and is_member(sources, a)))
+      @has_edge(a, b) == ((old self).has_edge(a, b) and not (b == node and lists_node(sources, a)))
     }
   }
 

@@ -5,7 +5,7 @@ import ./label_table { LabelTable }
 import ./links { Link, Node }
 import ./ranked { Ranked }
 import ./walks {
-  Links, Steps, is_link, is_part_of, leads, leads_back, leads_one_further, leads_through,
+  Rows, Steps, is_link, is_part_of, leads, leads_back, leads_one_further, leads_through,
   leads_to_itself, leads_within, still_leads,
 }
 
@@ -141,7 +141,7 @@ pub spec fn Loss.are_stranded(self, hubs: [Node]) -> Bool {
 }
 
 // How many of the nodes below `end` lead to this one.
-spec fn count_behind(links: Links, node: Int, end: Int) -> Int {
+spec fn count_behind(links: Rows, node: Int, end: Int) -> Int {
   claim result >= 0
   decreases end
 
@@ -152,7 +152,7 @@ spec fn count_behind(links: Links, node: Int, end: Int) -> Int {
   }
 }
 
-proof fn fewer_are_behind(links: Links, source: Node, node: Node, end: Int) {
+proof fn fewer_are_behind(links: Rows, source: Node, node: Node, end: Int) {
   require leads(links, source, node), not leads(links, node, source)
   claim count_behind(links, source, end) + Int(node < end) <= count_behind(links, node, end)
   decreases end

@@ -16,7 +16,7 @@ pub inline fn Trip.flipped(self) -> Trip {
   Trip { direction: @direction.flipped(), labels: @labels, start: @goal, goal: @start }
 }
 
-pub spec fn Trip.rows(self) -> walks.Links { @direction.links.rows }
+pub spec fn Trip.rows(self) -> walks.Rows { @direction.links.rows }
 
 // The labels know of every node that leads to the goal. If they haven't caught up with a removal,
 // they may name others too.

@@ -40,7 +40,7 @@ internal fn shortest(graph: Digraph, labels: Labels, from: Node, to: Node) -> Li
 pub data Outcome { path: List<Int>?, steps: Int }
 
 // It's a shortest path, or there's none.
-pub spec fn is_best(links: walks.Links, found: List<Int>?, from: Node, to: Node) -> Bool {
+pub spec fn is_best(links: walks.Rows, found: List<Int>?, from: Node, to: Node) -> Bool {
   match found {
     some(path) => is_path(links, path, from, to) and none_is_shorter(links, from, to, path.size)
     none => not leads(links, from, to)

@@ -8,7 +8,7 @@ import ./digraph { Digraph }
 import ./links { Node, max_nodes }
 import ./ranking { Weight, Weights, are_different }
 import ./walks {
-  Links, Steps, are_opposite, is_increasing, is_link, is_part_of, leads, leads_back,
+  Rows, Steps, are_opposite, is_increasing, is_link, is_part_of, leads, leads_back,
   leads_one_further, leads_through, leads_to_itself, leads_within,
 }
 
@@ -107,7 +107,7 @@ pub proof fn Ranked.needed_one_before(self, hub: Node, before: Node, node: Node)
 }
 
 // The nodes have every node that needs the hub, and that's one of these links on from one of them.
-pub spec fn Ranked.has_followed(self, links: Links, nodes: [Node], hub: Node) -> Bool {
+pub spec fn Ranked.has_followed(self, links: Rows, nodes: [Node], hub: Node) -> Bool {
   every node in nodes {
     every next: Node {
       if is_link(links, node, next) and @needs(hub, next) { nodes.has(next) }
@@ -118,7 +118,7 @@ pub spec fn Ranked.has_followed(self, links: Links, nodes: [Node], hub: Node) ->
 // Then they have those that are any number of links on.
 pub proof fn Ranked.follows_to(
   self,
-  links: Links,
+  links: Rows,
   nodes: [Node],
   hub: Node,
   start: Node,
@@ -137,7 +137,7 @@ pub proof fn Ranked.follows_to(
 
 proof fn Ranked.follows_within(
   self,
-  links: Links,
+  links: Rows,
   nodes: [Node],
   hub: Node,
   start: Node,

@@ -58,8 +58,8 @@ pub fn Sketcher.new(node_count: Size) -> Sketcher {
       tags: Tags.new(),
     },
     bits: BitChooser {
-      outgoing: BitSide.new(node_count),
-      incoming: BitSide.new(node_count),
+      outgoing: BitTable.new(node_count),
+      incoming: BitTable.new(node_count),
       chosen: List.filled(node_count, 0),
     },
   }
@@ -234,7 +234,7 @@ spec fn has_tagged(before: [Header], after: [Header], code: Code, nodes: [Node])
 
 // If a outgoing labels and b incoming ones have a bit, it leaves a * b pairs unsettled. So a hub
 // takes the bit for which that grows least. It's often one that most of its labels have already.
-type BitChooser { outgoing: BitSide, incoming: BitSide, chosen: List<Bit> }
+type BitChooser { outgoing: BitTable, incoming: BitTable, chosen: List<Bit> }
 
 spec fn BitChooser.has_drawn(self, graph: Ranked, hub: Node) -> Bool {
   hub < @chosen.size
@@ -242,20 +242,20 @@ spec fn BitChooser.has_drawn(self, graph: Ranked, hub: Node) -> Bool {
     and @outgoing.has_drawn(graph.flipped(), hub, @chosen[hub])
 }
 
-type BitSide {
+type BitTable {
   bits: List<Bits>,
   // How many labels have each bit.
   holders: [F32; bit_count],
 }
 
-spec fn BitSide.has_drawn(self, graph: Ranked, hub: Node, bit: Bit) -> Bool {
+spec fn BitTable.has_drawn(self, graph: Ranked, hub: Node, bit: Bit) -> Bool {
   every node: Node {
     if graph.needs(hub, node) { node < @bits.size and holds_bit(@bits[node], bit) }
   }
 }
 
-fn BitSide.new(node_count: Size) -> BitSide {
-  BitSide { bits: List.filled(node_count, [u8(0); 16]), holders: [0.0; bit_count] }
+fn BitTable.new(node_count: Size) -> BitTable {
+  BitTable { bits: List.filled(node_count, [u8(0); 16]), holders: [0.0; bit_count] }
 }
 
 simd fn BitChooser.add(edit self, found: Found, graph: ProofOnly<Ranked>) {
@@ -299,7 +299,7 @@ fn bits_in_bytes() -> [u8; bit_count] {
 }
 
 // Counts, for each bit, how many of a hub's labels don't have it yet.
-inline fn BitSide.count_lacking(self, edit lacking: [F32; bit_count], finds: Finds, at: Size) {
+inline fn BitTable.count_lacking(self, edit lacking: [F32; bit_count], finds: Finds, at: Size) {
   for bit in 0..bit_count { lacking[bit] = 0.0 }
   end = finds.bounds[at + 1]
   for start in finds.bounds[at]..end by 255 {
@@ -316,7 +316,7 @@ inline fn BitSide.count_lacking(self, edit lacking: [F32; bit_count], finds: Fin
   }
 }
 
-inline fn BitSide.draw(edit self, bit: Bit, lacking: F32, finds: Finds, at: Size) {
+inline fn BitTable.draw(edit self, bit: Bit, lacking: F32, finds: Finds, at: Size) {
   claim at < finds.lists.size and @has_gained(old self, bit, finds.lists[at])
 
   @holders[bit] += lacking
@@ -325,7 +325,7 @@ inline fn BitSide.draw(edit self, bit: Bit, lacking: F32, finds: Finds, at: Size
 }
 
 // These nodes have the bit, and none has lost any.
-spec fn BitSide.has_gained(self, before: BitSide, bit: Bit, nodes: [Node]) -> Bool {
+spec fn BitTable.has_gained(self, before: BitTable, bit: Bit, nodes: [Node]) -> Bool {
   @bits.size == before.bits.size
     and (every node in nodes { node < @bits.size and holds_bit(@bits[node], bit) })
     and every node, bits in before.bits {

@@ -16,7 +16,7 @@ pub type VisitSet {
 
 pub spec fn VisitSet.has(self, visit: Visit) -> Bool {
   opaque
-  is_listed(@words, visit)
+  has_visit(@words, visit)
 }
 
 pub fn VisitSet.new() -> VisitSet { VisitSet {} }
@@ -79,19 +79,19 @@ spec fn has_sifted(
     and (every at in done..given.size { visits[at] == given[at] })
     and are_distinct(visits[..kept])
     and (every visit: Visit {
-      is_listed(words, visit) == (is_listed(before, visit) or given[..done].has(visit))
+      has_visit(words, visit) == (has_visit(before, visit) or given[..done].has(visit))
     })
     and every visit: Visit {
-      visits[..kept].has(visit) == (is_listed(words, visit) and not is_listed(before, visit))
+      visits[..kept].has(visit) == (has_visit(words, visit) and not has_visit(before, visit))
     }
 }
 
 // Returns whether its word was empty, and whether the visit is new.
 inline fn put(edit words: [u64], visit: Visit) -> (Bool, Bool) {
   proved require is_table(words) and visit.member < max_members
-  claim is_table(words) and result.1 == not is_listed(old words, visit)
+  claim is_table(words) and result.1 == not has_visit(old words, visit)
   claim every other: Visit {
-    is_listed(words, other) == (other == visit or is_listed(old words, other))
+    has_visit(words, other) == (other == visit or has_visit(old words, other))
   }
 
   key = key_of(visit)
@@ -118,7 +118,7 @@ inline fn with_bit(word: u64, key: u64, lane: u32) -> (u64, Bool) {
 }
 
 fn VisitSet.make_room(edit self, count: Size) {
-  claim every visit: Visit { is_listed(@words, visit) == is_listed(old @words, visit) }
+  claim every visit: Visit { has_visit(@words, visit) == has_visit(old @words, visit) }
 
   if 4 * (@word_count + count) <= @words.size { return }
   old_words = @words.take()
@@ -153,7 +153,7 @@ inline fn home_of(key: u64, size: Size) -> Int {
   Int((key *% 0x9e37_79b9_7f4a_7c15).mul_high(u64(size)))
 }
 
-spec fn is_listed(words: [u64], visit: Visit) -> Bool {
+spec fn has_visit(words: [u64], visit: Visit) -> Bool {
   opaque
   any word in words {
     word != 0 and word >> 16 == key_of(visit) and has_bit(word, visit.node % 16)

@@ -2,20 +2,20 @@
 // Nothing here is compiled.
 
 // For each node, the nodes that are one step away in some direction.
-pub type Links = [List<u32>]
+pub type Rows = [List<u32>]
 
-pub spec fn is_link(links: Links, from: Int, to: Int) -> Bool {
+pub spec fn is_link(links: Rows, from: Int, to: Int) -> Bool {
   0 <= from < links.size and any next in links[from] { next == to }
 }
 
-pub spec fn stays_inside(links: Links) -> Bool {
+pub spec fn stays_inside(links: Rows) -> Bool {
   every targets in links {
     every next in targets { next < links.size }
   }
 }
 
 // No node has the same link twice.
-pub spec fn has_no_repeats(links: Links) -> Bool {
+pub spec fn has_no_repeats(links: Rows) -> Bool {
   every targets in links { is_distinct(targets) }
 }
 
@@ -31,14 +31,14 @@ pub spec fn is_increasing(nodes: [u32]) -> Bool {
   }
 }
 
-pub spec fn holds_exactly(links: Links, edges: [(Int, Int)]) -> Bool {
+pub spec fn holds_exactly(links: Rows, edges: [(Int, Int)]) -> Bool {
   stays_inside(links) and every a in 0..links.size {
     every b in 0..links.size { is_link(links, a, b) == edges.has((a, b)) }
   }
 }
 
 // They're the same edges, followed in opposite directions.
-pub spec fn are_opposite(links: Links, back_links: Links) -> Bool {
+pub spec fn are_opposite(links: Rows, back_links: Rows) -> Bool {
   links.size == back_links.size
     and stays_inside(links)
     and stays_inside(back_links)
@@ -48,7 +48,7 @@ pub spec fn are_opposite(links: Links, back_links: Links) -> Bool {
 }
 
 // The later links are the earlier ones, and one more.
-pub spec fn adds_link(before: Links, after: Links, from: Int, to: Int) -> Bool {
+pub spec fn adds_link(before: Rows, after: Rows, from: Int, to: Int) -> Bool {
   after.size == before.size and every a in 0..after.size {
     every b in 0..after.size {
       is_link(after, a, b) == (is_link(before, a, b) or (a == from and b == to))
@@ -57,7 +57,7 @@ pub spec fn adds_link(before: Links, after: Links, from: Int, to: Int) -> Bool {
 }
 
 // The later links are the earlier ones, without these.
-pub spec fn removes_links(before: Links, after: Links, gone: [(u32, u32)]) -> Bool {
+pub spec fn removes_links(before: Rows, after: Rows, gone: [(u32, u32)]) -> Bool {
   after.size == before.size and every a: u32 {
     every b: u32 {
       is_link(after, a, b) == (is_link(before, a, b) and not gone.has((a, b)))
@@ -66,7 +66,7 @@ pub spec fn removes_links(before: Links, after: Links, gone: [(u32, u32)]) -> Bo
 }
 
 // With no repeats, the sizes of the rows add up to the number of pairs that are linked.
-pub proof fn counts_pairs(links: Links) {
+pub proof fn counts_pairs(links: Rows) {
   require stays_inside(links), has_no_repeats(links)
   claim links.sum(targets => targets.size) == range_list(0, links.size)
     .sum(from => range_list(0, links.size).count(to => is_link(links, from, to)))
@@ -78,13 +78,13 @@ pub proof fn counts_pairs(links: Links) {
   }
 }
 
-pub spec fn is_member(nodes: [u32], node: Int) -> Bool {
+pub spec fn lists_node(nodes: [u32], node: Int) -> Bool {
   any other in nodes { other == node }
 }
 
 pub proof fn counts_members(nodes: [u32], node_count: Int) {
   require is_distinct(nodes), every node in nodes { node < node_count }
-  claim nodes.size == range_list(0, node_count).count(node => is_member(nodes, node))
+  claim nodes.size == range_list(0, node_count).count(node => lists_node(nodes, node))
   decreases nodes.size
 
   if nodes.size == 0 { return }
@@ -93,20 +93,20 @@ pub proof fn counts_members(nodes: [u32], node_count: Int) {
   count_differs_at(
     range_list(0, node_count),
     nodes[nodes.size - 1],
-    node => is_member(nodes, node),
-    node => is_member(earlier, node),
+    node => lists_node(nodes, node),
+    node => lists_node(earlier, node),
   )
 }
 
 pub spec data Steps { count: Int }
 
 // Whether a plain search that starts at one node would find the other.
-pub spec fn leads(links: Links, from: Int, to: Int) -> Bool {
+pub spec fn leads(links: Rows, from: Int, to: Int) -> Bool {
   opaque
   any steps: Steps { leads_within(links, from, to, steps.count) }
 }
 
-pub spec fn leads_within(links: Links, from: Int, to: Int, steps: Int) -> Bool {
+pub spec fn leads_within(links: Rows, from: Int, to: Int, steps: Int) -> Bool {
   decreases steps
 
   if from == to { return true }
@@ -117,7 +117,7 @@ pub spec fn leads_within(links: Links, from: Int, to: Int, steps: Int) -> Bool {
 }
 
 // It runs from one node to the other, and each of its steps is a link.
-pub spec fn is_path(links: Links, path: [Int], from: Int, to: Int) -> Bool {
+pub spec fn is_path(links: Rows, path: [Int], from: Int, to: Int) -> Bool {
   path.size > 0
     and path[0] == from
     and path[path.size - 1] == to
@@ -125,20 +125,20 @@ pub spec fn is_path(links: Links, path: [Int], from: Int, to: Int) -> Bool {
 }
 
 // Every link of the first is a link of the second.
-pub spec fn is_part_of(links: Links, more: Links) -> Bool {
+pub spec fn is_part_of(links: Rows, more: Rows) -> Bool {
   links.size <= more.size and every a, targets in links {
     every b in targets { is_link(more, a, b) }
   }
 }
 
-pub proof fn leads_in_steps(links: Links, from: Int, to: Int, steps: Steps) {
+pub proof fn leads_in_steps(links: Rows, from: Int, to: Int, steps: Steps) {
   require leads_within(links, from, to, steps.count)
   claim leads(links, from, to)
 }
 
-pub proof fn leads_to_itself(links: Links, node: Int) { claim leads(links, node, node) }
+pub proof fn leads_to_itself(links: Rows, node: Int) { claim leads(links, node, node) }
 
-pub proof fn leads_one_further(links: Links, from: Int, before: Int, to: Int) {
+pub proof fn leads_one_further(links: Rows, from: Int, before: Int, to: Int) {
   require leads(links, from, before), is_link(links, before, to)
   claim leads(links, from, to)
 
@@ -149,7 +149,7 @@ pub proof fn leads_one_further(links: Links, from: Int, before: Int, to: Int) {
   }
 }
 
-pub proof fn leads_through(links: Links, from: Int, middle: Int, to: Int) {
+pub proof fn leads_through(links: Rows, from: Int, middle: Int, to: Int) {
   require leads(links, from, middle), leads(links, middle, to)
   claim leads(links, from, to)
 
@@ -160,7 +160,7 @@ pub proof fn leads_through(links: Links, from: Int, middle: Int, to: Int) {
   }
 }
 
-proof fn leads_through_within(links: Links, from: Int, middle: Int, to: Int, steps: Int) {
+proof fn leads_through_within(links: Rows, from: Int, middle: Int, to: Int, steps: Int) {
   require leads(links, from, middle), leads_within(links, middle, to, steps)
   claim leads(links, from, to)
   decreases steps
@@ -177,7 +177,7 @@ proof fn leads_through_within(links: Links, from: Int, middle: Int, to: Int, ste
 }
 
 // A node with no links leads only to itself.
-pub proof fn leads_nowhere(links: Links, from: Int, to: Int) {
+pub proof fn leads_nowhere(links: Rows, from: Int, to: Int) {
   require stays_inside(links), every next in 0..links.size { not is_link(links, from, next) }
   claim leads(links, from, to) == (to == from)
 
@@ -188,7 +188,7 @@ pub proof fn leads_nowhere(links: Links, from: Int, to: Int) {
   }
 }
 
-proof fn leads_nowhere_within(links: Links, from: Int, to: Int, steps: Int) {
+proof fn leads_nowhere_within(links: Rows, from: Int, to: Int, steps: Int) {
   require stays_inside(links), every next in 0..links.size { not is_link(links, from, next) }
   require leads_within(links, from, to, steps)
   claim to == from
@@ -203,7 +203,7 @@ proof fn leads_nowhere_within(links: Links, from: Int, to: Int, steps: Int) {
 }
 
 // Adding nodes and edges takes no reachability away.
-pub proof fn still_leads(links: Links, more: Links, from: Int, to: Int) {
+pub proof fn still_leads(links: Rows, more: Rows, from: Int, to: Int) {
   require is_part_of(links, more), leads(links, from, to)
   claim leads(more, from, to)
 
@@ -214,7 +214,7 @@ pub proof fn still_leads(links: Links, more: Links, from: Int, to: Int) {
   }
 }
 
-proof fn still_leads_within(links: Links, more: Links, from: Int, to: Int, steps: Int) {
+proof fn still_leads_within(links: Rows, more: Rows, from: Int, to: Int, steps: Int) {
   require is_part_of(links, more), leads_within(links, from, to, steps)
   claim leads(more, from, to)
   decreases steps
@@ -230,7 +230,7 @@ proof fn still_leads_within(links: Links, more: Links, from: Int, to: Int, steps
   }
 }
 
-pub proof fn leads_back(links: Links, back_links: Links, from: Int, to: Int) {
+pub proof fn leads_back(links: Rows, back_links: Rows, from: Int, to: Int) {
   require are_opposite(links, back_links), leads(links, from, to)
   claim leads(back_links, to, from)
 
@@ -241,7 +241,7 @@ pub proof fn leads_back(links: Links, back_links: Links, from: Int, to: Int) {
   }
 }
 
-pub proof fn leads_both_ways(links: Links, back_links: Links, from: Int, to: Int) {
+pub proof fn leads_both_ways(links: Rows, back_links: Rows, from: Int, to: Int) {
   require are_opposite(links, back_links)
   claim leads(links, from, to) == leads(back_links, to, from)
 
@@ -251,7 +251,7 @@ pub proof fn leads_both_ways(links: Links, back_links: Links, from: Int, to: Int
   if leads(back_links, to, from) { leads_back(back_links, links, to, from) }
 }
 
-proof fn leads_back_within(links: Links, back_links: Links, from: Int, to: Int, steps: Int) {
+proof fn leads_back_within(links: Rows, back_links: Rows, from: Int, to: Int, steps: Int) {
   require are_opposite(links, back_links), leads_within(links, from, to, steps)
   claim leads(back_links, to, from)
   decreases steps
@@ -269,7 +269,7 @@ proof fn leads_back_within(links: Links, back_links: Links, from: Int, to: Int, 
 }
 
 // A new link connects what's behind it to what's ahead of it, and nothing else.
-pub proof fn connects_exactly(links: Links, more: Links, from: Int, to: Int, a: Int, b: Int) {
+pub proof fn connects_exactly(links: Rows, more: Rows, from: Int, to: Int, a: Int, b: Int) {
   require adds_link(links, more, from, to), stays_inside(links), stays_inside(more)
   require 0 <= from < links.size, 0 <= to < links.size
   claim leads(more, a, b) == leads_with_link(links, from, to, a, b)
@@ -291,13 +291,13 @@ pub proof fn connects_exactly(links: Links, more: Links, from: Int, to: Int, a: 
   }
 }
 
-pub spec fn leads_with_link(links: Links, from: Int, to: Int, a: Int, b: Int) -> Bool {
+pub spec fn leads_with_link(links: Rows, from: Int, to: Int, a: Int, b: Int) -> Bool {
   leads(links, a, b) or (leads(links, a, from) and leads(links, to, b))
 }
 
 proof fn connects_only_within(
-  links: Links,
-  more: Links,
+  links: Rows,
+  more: Rows,
   from: Int,
   to: Int,
   a: Int,
@@ -329,7 +329,7 @@ proof fn connects_only_within(
 }
 
 // A path is a way there, with one step fewer than it has nodes.
-pub proof fn path_leads(links: Links, path: [Int], from: Int, to: Int) {
+pub proof fn path_leads(links: Rows, path: [Int], from: Int, to: Int) {
   require is_path(links, path, from, to)
   claim leads_within(links, from, to, path.size - 1)
   decreases path.size
@@ -339,7 +339,7 @@ pub proof fn path_leads(links: Links, path: [Int], from: Int, to: Int) {
   }
 }
 
-pub proof fn leads_within_more(links: Links, from: Int, to: Int, steps: Int, more: Int) {
+pub proof fn leads_within_more(links: Rows, from: Int, to: Int, steps: Int, more: Int) {
   require leads_within(links, from, to, steps), steps <= more
   claim leads_within(links, from, to, more)
   decreases steps
@@ -355,7 +355,7 @@ pub proof fn leads_within_more(links: Links, from: Int, to: Int, steps: Int, mor
 }
 
 // No path between the two has fewer nodes than this.
-pub spec fn none_is_shorter(links: Links, from: Int, to: Int, size: Int) -> Bool {
+pub spec fn none_is_shorter(links: Rows, from: Int, to: Int, size: Int) -> Bool {
   every path: List<Int> {
     if is_path(links, path, from, to) { path.size >= size }
   }

@@ -1,6 +1,6 @@
 // A directed graph that can be followed both ways. Its nodes are numbered from 0.
 import /src/walks {
-  Links, adds_link, are_opposite, holds_exactly, is_link, removes_links, stays_inside,
+  Rows, adds_link, are_opposite, holds_exactly, is_link, removes_links, stays_inside,
 }
 
 // Nodes are stored in 32 bits, which halves the memory of the edges and the labels.
@@ -47,7 +47,7 @@ fn drop_repeats(edit nodes: List<Node>) {
   nodes.dedup()
 }
 
-fn reversed(links: Links) -> List<List<Node>> {
+fn reversed(links: Rows) -> List<List<Node>> {
   proved require links.size <= max_nodes and stays_inside(links)
   claim are_opposite(links, result)
 

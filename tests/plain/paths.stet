@@ -2,7 +2,7 @@
 // the nodes that lie between the two.
 import ./digraph { Digraph, Node }
 import ./labels { Labels }
-import /src/walks { Links, is_link, is_path, leads, stays_inside }
+import /src/walks { Rows, is_link, is_path, leads, stays_inside }
 
 // The search from one end.
 type Search {
@@ -13,7 +13,7 @@ type Search {
 }
 
 // The search began at `end`, and has only followed links.
-spec fn Search.follows(self, links: Links, end: Node) -> Bool {
+spec fn Search.follows(self, links: Rows, end: Node) -> Bool {
   (every node in @frontier { @parents.has(node) }) and every node, parent in @parents {
     node < links.size and match parent {
       some(before) => is_link(links, before, node)
@@ -62,7 +62,7 @@ fn Search.from(end: Node) -> Search {
 
 // Goes one link further from every node of the frontier. It stops at the first node that the other
 // search has found too, and returns that.
-fn Search.advance(edit self, links: Links, other: Search, is_between: fn(Node) -> Bool) -> Node? {
+fn Search.advance(edit self, links: Rows, other: Search, is_between: fn(Node) -> Bool) -> Node? {
   proved require stays_inside(links)
   claim every end: Node {
     if (old self).follows(links, end) { @follows(links, end) }

@@ -5,10 +5,10 @@ import ./spreading { entries_in, spread }
 import /src/coverage {
   Label, accounts_for, extends, extends_twice, is_accounted_for, is_complete, is_sound,
 }
-import /src/walks { Links, leads, leads_one_further, leads_to_itself, stays_inside }
+import /src/walks { Rows, leads, leads_one_further, leads_to_itself, stays_inside }
 
 // Every other hub is accounted for wherever it leads.
-pub spec fn lack_only(labels: [Label], links: Links, weights: [Weight], hub: Node) -> Bool {
+pub spec fn lack_only(labels: [Label], links: Rows, weights: [Weight], hub: Node) -> Bool {
   every other: Node {
     every node in 0..links.size {
       if other != hub and other < links.size and leads(links, other, node) {
@@ -21,7 +21,7 @@ pub spec fn lack_only(labels: [Label], links: Links, weights: [Weight], hub: Nod
 // Takes the hubs that it now outweighs out of its own label, and returns how many went.
 pub fn drop_lighter(
   edit labels: [Label],
-  links: Links,
+  links: Rows,
   was: ProofOnly<List<Weight>>,
   weights: [Weight],
   hub: Node,
@@ -54,7 +54,7 @@ pub fn drop_lighter(
 // that it leads to. Returns how many entries it added.
 pub fn spread_further(
   edit labels: [Label],
-  links: Links,
+  links: Rows,
   weights: [Weight],
   hub: Node,
   ahead: [Node],
@@ -95,7 +95,7 @@ pub fn spread_further(
 }
 
 // The hub's own node, and each that's one link on from a label that has it.
-fn starts_of(labels: [Label], links: Links, hub: Node) -> List<Node> {
+fn starts_of(labels: [Label], links: Rows, hub: Node) -> List<Node> {
   proved require is_sound(labels, links) and stays_inside(links) and hub < links.size
   claim result.has(hub)
     and every start in result { start < links.size and leads(links, hub, start) }

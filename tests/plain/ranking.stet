@@ -2,7 +2,7 @@
 // much shorter labels.
 import graph { Graph }
 import ./digraph { Digraph, Node }
-import /src/walks { Links }
+import /src/walks { Rows }
 
 pub const weight_limit = 1 << 44  // A weight has 12 bits for its worth, and 32 for the shuffle.
 
@@ -30,7 +30,7 @@ pub fn weights(digraph: Digraph) -> List<Weight> {
 
 // The weight that a node has earned by gaining links, if it's time to look and it's a bottleneck.
 // `gains` counts the links with new reachability that each node has gained once it had eight.
-pub fn earned_weight(edit gains: [Int], links: Links, back_links: Links, node: Node) -> Weight? {
+pub fn earned_weight(edit gains: [Int], links: Rows, back_links: Rows, node: Node) -> Weight? {
   if links[node].size < 8 { return none }
   gains[node] += 1
   var due = 4
@@ -80,14 +80,14 @@ fn weight(node: Node, worth: F64) -> Weight {
 }
 
 // Groups the nodes that all lead to each other. Each group comes after those that it links to.
-fn components(links: Links) -> List<List<Node>> {
+fn components(links: Rows) -> List<List<Node>> {
   found = Graph.of_u32_lists(links).strongly_connected_components()
   List.filled_by(found.count, component => found.members(component).sorted())
 }
 
 // Estimates how many nodes lie ahead of each node, counting its own component. That's the geometric
 // mean of a total, which a component divides among the links to it, and a least, which it doesn't.
-fn counts_ahead(links: Links, back_links: Links, in_order: [List<Node>]) -> List<F64> {
+fn counts_ahead(links: Rows, back_links: Rows, in_order: [List<Node>]) -> List<F64> {
   var totals = List.filled(links.size, 0.0), link_counts = List.filled(links.size, 0)
   var leasts = List.filled(links.size, 0.0)
   for members in in_order {

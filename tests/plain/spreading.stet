@@ -3,7 +3,7 @@
 import ./digraph { Node }
 import ./ranking { Weight }
 import /src/coverage { Label, accounts_for, extends, is_sound }
-import /src/walks { Links, is_increasing, leads, leads_one_further, stays_inside }
+import /src/walks { Rows, is_increasing, leads, leads_one_further, stays_inside }
 
 pub spec fn entries_in(labels: [Label]) -> Int { labels.sum(label => label.size) }
 
@@ -12,7 +12,7 @@ pub spec fn entries_in(labels: [Label]) -> Int { labels.sum(label => label.size)
 // space, with a flag for each node. Returns how many entries it added.
 pub fn spread(
   edit labels: [Label],
-  links: Links,
+  links: Rows,
   weights: [Weight],
   hub: Node,
   start: Node,
@@ -59,7 +59,7 @@ spec fn is_blocked(label: [Node], is_blocker: [Bool]) -> Bool {
 
 // Follows links from start, and adds hub to each label on the way. It doesn't enter or go past a
 // label that has a blocker. Hub is one itself, so a loop is only followed once.
-fn flood(edit labels: [Label], links: Links, hub: Node, start: Node, is_blocker: [Bool]) -> Size {
+fn flood(edit labels: [Label], links: Rows, hub: Node, start: Node, is_blocker: [Bool]) -> Size {
   proved require is_blocker.size == links.size and stays_inside(links) and is_sound(labels, links)
   proved require hub < links.size and start < links.size and leads(links, hub, start)
   proved require is_blocker[hub]
@@ -92,7 +92,7 @@ fn flood(edit labels: [Label], links: Links, hub: Node, start: Node, is_blocker:
 spec fn has_flooded(
   before: [Label],
   after: [Label],
-  links: Links,
+  links: Rows,
   hub: Node,
   is_blocker: [Bool],
   pending: [Node],
