@@ -6,9 +6,15 @@ pub data Budget { steps: Int }
 // Going to another node usually means a wait for memory.
 const steps_per_visit = 24
 
+// What a build is taken to cost for each entry that it makes, and however small its graph is. Both
+// values were just measured.
+const build_steps_per_entry = 5
+const build_setup_visits = 512
+
 // Somewhat less work than it takes to build an index of this size.
 pub fn Budget.for_index(node_count: Size, edge_count: Size, entry_count: Size) -> Budget {
-  Budget { steps: 5 * entry_count + steps_per_visit * ((node_count + edge_count) / 2 + 512) }
+  visits = (node_count + edge_count) / 2 + build_setup_visits
+  Budget { steps: build_steps_per_entry * entry_count + steps_per_visit * visits }
 }
 
 pub inline fn steps_for(visits: Size, entries: Size = 0) -> Int {

@@ -156,6 +156,12 @@ inline fn Crossing.clear(edit self) {
   @blockers.clear()
 }
 
+// A hub's label is too long to mark if it's over this many times the average. That's first raised
+// by a few entries, so that a graph of tiny labels doesn't make an ordinary one long. Both values
+// were just measured, and change only the speed.
+const long_factor = 64
+const average_margin = 4
+
 // Finds the blockers, and returns the members that nothing blocks on their way to the edge.
 simd fn Crossing.mark_blockers(
   edit self,
@@ -183,7 +189,8 @@ simd fn Crossing.mark_blockers(
   }
 
   // A popular node can have most of the graph in its label, and gain an edge for each of those.
-  longest_marked = 64 * (labels.entry_count / link.direction.links.node_count() + 4)
+  average = labels.entry_count / link.direction.links.node_count()
+  longest_marked = long_factor * (average + average_margin)
   @long = 0
   var weights = [0; group_size]
   for at, hub in group {
@@ -320,6 +327,9 @@ spec fn NewLink.led_to(self, label: [Node], hub: Node) -> Bool {
     and any other in label { other != hub and @opposite.labels[hub].has(other) }
 }
 
+// Looking up one blocker in a label takes about as long as reading this many of its entries.
+const entries_per_lookup = 4
+
 // Those of the members that no hub in the label is marked as blocking.
 inline fn Crossing.unmarked(self, label: [Node], members: Members) -> Members {
   proved require is_increasing(label)
@@ -329,7 +339,7 @@ inline fn Crossing.unmarked(self, label: [Node], members: Members) -> Members {
   }
 
   var blocked: Members = 0
-  if label.size > 4 * @blockers.size + block_size {
+  if label.size > entries_per_lookup * @blockers.size + block_size {
     finder = Finder.of(label)
     for done, blocker in @blockers {
       invariant every at in 0..group_size {

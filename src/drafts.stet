@@ -16,6 +16,18 @@ import ./walks { is_distinct, is_increasing }
 // A batch is divided into at most this many jobs.
 const max_jobs = 64
 
+// In each direction, a batch may do as much work as all those before it, and this many searches of
+// the whole graph. That goes both for the nodes that it finds and for the links that it follows.
+// The value was just measured.
+const whole_searches = 4
+
+// Jobs are uneven, so however many there are, each may use one in this many parts of the batch's
+// limit. The value was just measured.
+const max_shares = 24
+
+// A batch searches downstream and upstream, and has its limit for each.
+const direction_count = 2
+
 // Both labels of every node, for the hubs of some batches.
 pub data Draft {
   outgoing: List<Shard>,
@@ -57,11 +69,12 @@ internal fn Draft.add(
 
   // One hub finds each node and follows each link at most once in each direction, so a batch of one
   // is never refused.
-  limit = 4 * ranks.size + @entry_count()
-  link_limit = 4 * graph.edge_count() + @link_count
+  find_limit = whole_searches * ranks.size + @entry_count()
+  link_limit = whole_searches * graph.edge_count() + @link_count
+  shares = min(jobs.size, max_shares)
   allowance = Allowance {
-    finds: max(ranks.size, limit / min(jobs.size, 24)),
-    links: max(graph.edge_count(), link_limit / min(jobs.size, 24)),
+    finds: max(ranks.size, find_limit / shares),
+    links: max(graph.edge_count(), link_limit / shares),
   }
 
   direction = Direction.downstream(graph)
@@ -71,7 +84,8 @@ internal fn Draft.add(
     job.hubs == jobs[at] and every hub in job.hubs { batch.has(hub) }
   }
 
-  if found.sum(job => job.outgoing.nodes.size + job.incoming.nodes.size) > 2 * limit { return none }
+  find_count = found.sum(job => job.outgoing.nodes.size + job.incoming.nodes.size)
+  if find_count > direction_count * find_limit { return none }
 
   fresh = Draft {
     outgoing: gathered(found, ranks.size, :outgoing, proof_only(batch.flipped())),
@@ -152,7 +166,7 @@ fn search_both(
     batch.flipped().search_finds(upstream, hub, outgoing.lists[at])
   }
 
-  link_count = 2 * allowance.links - up_left.links - down_left.links
+  link_count = direction_count * allowance.links - up_left.links - down_left.links
   Found { hubs, outgoing, incoming, link_count }
 }
 

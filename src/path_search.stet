@@ -99,6 +99,16 @@ proof fn Trip.one_before(self, before: Node, node: Node, steps: Int) {
   leads_through(@rows(), before, node, @goal)
 }
 
+// A region is first looked for once a search has this many links to follow. After a try that fails,
+// it waits for this many times as many. Both values were just measured.
+const first_threshold = 256
+const threshold_growth = 4
+
+// What a search's work is counted as, for each node that it goes on from and for each query. Both
+// values were just measured.
+const visits_per_node = 4
+const visits_per_query = 2
+
 // The nodes between the two ends. A popular node has thousands of links, of which few lead to the
 // other end, and then it's quicker to list them all from there than to ask the labels about each.
 pub type Region {
@@ -127,7 +137,7 @@ pub spec fn Region.is_for(self, trip: Trip) -> Bool {
 pub fn Region.unknown() -> Region {
   claim every node: Node { result.admits(node) }
 
-  Region { nodes: Set(), filter: [], threshold: 256 }
+  Region { nodes: Set(), filter: [], threshold: first_threshold }
 }
 
 // Gets ready for a search to go one link further, and returns how many steps that will take.
@@ -138,7 +148,8 @@ internal fn Region.prepare(edit self, search: Search, trip: Trip, opposite: Trip
   link_count = search.link_count(trip.direction.links)
   @explore(opposite, link_count)
   query_count = if @nodes.is_empty() { link_count } else { 0 }
-  steps_for(visits: 4 * search.frontier.size + 2 * query_count, entries: link_count)
+  visits = visits_per_node * search.frontier.size + visits_per_query * query_count
+  steps_for(visits, entries: link_count)
 }
 
 // Tries to list the nodes from one end, for less than it would cost to follow `link_count` links.
@@ -147,7 +158,7 @@ fn Region.explore(edit self, trip: Trip, link_count: Size) {
   claim @is_for(trip)
 
   if link_count < @threshold or not @nodes.is_empty() { return }
-  @threshold = 4 * link_count
+  @threshold = threshold_growth * link_count
 
   var nodes = Set.of([trip.start])
   var pending: List<Node> = [trip.start]

@@ -9,6 +9,10 @@ import ./walks {
   none_is_shorter, path_leads,
 }
 
+// A path of two edges is looked for directly if its end has at most this many inputs. The value
+// changes only the speed.
+const few_inputs = 16
+
 // Returns the nodes of a path with the fewest edges, including both ends.
 internal fn shortest(graph: Digraph, labels: Labels, from: Node, to: Node) -> List<Int>? {
   spec links = graph.successors.rows
@@ -28,7 +32,7 @@ internal fn shortest(graph: Digraph, labels: Labels, from: Node, to: Node) -> Li
   // This finds the same path of two edges as the searches would, without following the source's
   // links.
   sources = graph.predecessors.row(to)
-  if sources.size <= 16
+  if sources.size <= few_inputs
       and sources.first_where(node => graph.has_edge(from, node)) is some(middle) {
     return [from, middle, to]
   }

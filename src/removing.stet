@@ -95,6 +95,9 @@ proof fn outlast_removal(labels: Labels, before: Digraph, graph: Digraph, gone: 
   }
 }
 
+// What it's charged to start the search for a way around one edge. The value was just measured.
+const visits_per_search = 32
+
 // The removed edges that there's no way around, or none if the budget runs out.
 fn cuts_among(labels: Labels, gone: [Link], graph: Digraph, edit budget: Budget) -> List<Link>? {
   spec links = graph.successors.rows
@@ -108,7 +111,7 @@ fn cuts_among(labels: Labels, gone: [Link], graph: Digraph, edit budget: Budget)
   }
 
   // Starting the searches is paid for first, so that a long list goes straight to a build.
-  budget.spend(visits: 32 * gone.size)
+  budget.spend(visits: visits_per_search * gone.size)
   var cuts = List<Link>()
   for (from, to) in gone {
     if budget.is_spent() { return none }

@@ -14,6 +14,12 @@ const narrow = 8
 // What's seen of a bottleneck is multiplied by this, so that it's seldom reweighed again.
 const headroom = 4
 
+// An edge is a bridge if the labels behind and ahead of it both have more than this many times the
+// average entries of a node, and this many more. Both were just measured: with lower ones, edges
+// that merge the loops of a random graph count as bridges, and its labels end up longer.
+const bridge_factor = 8
+const bridge_margin = 64
+
 // Gets ready for an edge that creates reachability, by making one of its ends heavier if that has
 // become a bottleneck. This may take the labels past their limit.
 //
@@ -84,6 +90,6 @@ fn share_within(direction: Direction, start: Node, link_count: Size) -> F64 {
 // One edge can make a bottleneck by itself, if the labels behind it and ahead of it both have far
 // more hubs than most. Returns what either of its ends is then worth.
 inline fn worth_of_bridge(behind: Size, ahead: Size, entries_per_node: Size) -> F64? {
-  if min(behind, ahead) <= 8 * entries_per_node + 64 { return none }
+  if min(behind, ahead) <= bridge_factor * entries_per_node + bridge_margin { return none }
   worth_between(F64(headroom * behind), F64(headroom * ahead))
 }

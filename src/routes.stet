@@ -25,6 +25,18 @@ import ./walks {
   leads_within,
 }
 
+// These three were just measured. Another value would change no answer, but it could change which
+// removals run out of budget, and so their labels.
+
+// A node with no more links into it than this is never asked about.
+const few_links = 16
+
+// Asking about one hub takes a few queries, which come to about this many visits.
+const visits_per_hub = 8
+
+// The search from the hubs gets one visit for this many of the links that it could spare.
+const links_per_trial_visit = 4
+
 // A hub that leads to a node, whose label may need it.
 pub data Offer { hub: Node, node: Node }
 
@@ -119,7 +131,7 @@ internal fn Routes.links_in(
 
   // This loan isn't taken back. It's the charge for finding the links, whichever way does.
   link_count = @by_links.sum(node => direction.back_links.row(node).size)
-  var trial = budget.lend(steps_for(link_count / 4))
+  var trial = budget.lend(steps_for(link_count / links_per_trial_visit))
   if search_from_hubs(direction, labels, hubs, nodes, edit trial, graph) is some(sources) {
     return direction.links.all_from(sources.nodes).filter(link => nodes.has(link.1))
   }
@@ -188,11 +200,11 @@ inline fn ask_if_quicker(
   claim if result is some(leading) { are_leading(damage.loss.now, leading, hubs.nodes, node) }
 
   link_count = damage.direction.back_links.row(node).size
-  if link_count <= 16 { return none }
+  if link_count <= few_links { return none }
 
-  // Each link may bring a whole label to visit the node, and each hub takes a few queries.
+  // Each link may bring a whole label to visit the node.
   most_visits = link_count * damage.labels.entry_count / damage.direction.links.node_count()
-  if most_visits < 8 * hubs.nodes.size { return none }
+  if most_visits < visits_per_hub * hubs.nodes.size { return none }
 
   var trial = budget.lend(min(steps_for(most_visits), budget.steps))
   leading = still_leading(damage, hubs, node, edit trial)
