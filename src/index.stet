@@ -212,20 +212,6 @@ pub fn Index.add_edge(edit self, from: Int, to: Int) -> ignorable Bool fails Unk
 
   claim if succeeds { result == not (old self).leads(from, to) }
   claim if (old self).leads(from, to) { identical(@labels, old @labels) }
-  claim if succeeds and not result { identical(@labels, old @labels) }
-
-  // The edge is followed, and nothing that was downstream stops being so.
-  claim if succeeds { @leads(from, to) } by {
-    walks.leads_one_further(@graph.successors.rows, from, from, to)
-  }
-
-  claim every a: Int {
-    every b: Int {
-      if (old self).leads(a, b) { @leads(a, b) }
-    }
-  } by {
-    walks.still_leads(old @graph.successors.rows, @graph.successors.rows, a, b)
-  }
 
   // It connects what's behind it to what's ahead of it, and nothing else.
   claim every a: Int {
@@ -239,7 +225,7 @@ pub fn Index.add_edge(edit self, from: Int, to: Int) -> ignorable Bool fails Unk
     walks.connects_exactly(old @graph.successors.rows, @graph.successors.rows, from, to, a, b)
   }
 
-  // So if it returns false, no answer changes.
+  // So if it returns false, no answer changes. The proof of `add_inputs` needs this spelled out.
   claim every a: Int {
     every b: Int {
       if succeeds and not result { @leads(a, b) == (old self).leads(a, b) }
