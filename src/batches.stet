@@ -7,7 +7,7 @@ import ./ranked { Ranked }
 import ./ranking { Weight }
 import ./searching { Searcher }
 import ./shards { Shard, all_fit, goes_to, is_implied, is_merged, is_new, label_of, shard_size }
-import ./walks { Steps, is_link, leads, leads_back, leads_to_itself, leads_within }
+import ./walks { Steps, is_link, leads_to_itself, leads_within }
 
 // The hubs whose ranks are in start..end, in one direction.
 pub spec data Batch { graph: Ranked, ranks: List<u32>, start: Int, end: Int }

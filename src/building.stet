@@ -14,7 +14,6 @@ import ./ranked { Ranked, downstream_of }
 import ./ranking { Weights }
 import ./shards { Shard, shard_count }
 import ./sketching { Found, Sketcher, Sketches, has_hub, shows_hub }
-import ./walks { is_distinct }
 
 // Each batch is this many times the last. Larger ones find more entries that have to be dropped,
 // and smaller ones rewrite the labels more often.

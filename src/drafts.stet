@@ -9,7 +9,7 @@ import ./intersection { intersect, share_node }
 import ./links { Node }
 import ./ranked { Ranked }
 import ./searching { Allowance, OverAllowance, Searcher, search }
-import ./shards { Delivery, Shard, goes_to, is_merged, label_of, shard_count, shard_size }
+import ./shards { Delivery, Shard, label_of, shard_count, shard_size }
 import ./sketching { Found, has_hub }
 import ./walks { is_distinct, is_increasing }
 

@@ -1,11 +1,9 @@
 // The edges of a graph in one direction, as a row of nodes for each node. The rows lie end to end
 // in one list, which takes a fraction of the memory and of the time that a list for each would.
 import sorted/numbers
-import ./buckets { Buckets, Tally, is_ascending, lays_out }
+import ./buckets { Buckets, Tally, lays_out }
 import ./impossible { impossible }
-import ./walks {
-  adds_link, has_no_repeats, is_distinct, is_increasing, is_link, removes_links, stays_inside,
-}
+import ./walks { has_no_repeats, is_increasing, is_link, removes_links, stays_inside }
 
 // Nodes are stored in 32 bits, which halves the memory of the edges and the labels.
 pub type Node = u32

@@ -15,7 +15,7 @@ import ./loss { Loss }
 import ./node_set { NodeSet }
 import ./ranked { Ranked }
 import ./routes { Offer, Routes, lack_only }
-import ./walks { is_link, leads, leads_one_further, leads_to_itself }
+import ./walks { leads, leads_one_further, leads_to_itself }
 
 // Returns false if the budget runs out, and then the labels have to be rebuilt.
 internal fn mend(

@@ -5,9 +5,7 @@ import ./direction { Direction }
 import ./impossible { impossible }
 import ./labels { Labels }
 import ./links { Links, Node }
-import ./walks {
-  Steps, is_link, leads, leads_in_steps, leads_one_further, leads_through, leads_within,
-}
+import ./walks { Steps, is_link, leads, leads_one_further, leads_through, leads_within }
 
 // From one end of a path toward the other.
 pub data Trip { direction: Direction, labels: read Labels, start: Node, goal: Node }

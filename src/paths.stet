@@ -5,8 +5,8 @@ import ./path_search { Region, Search, Trip }
 import ./labels { Labels }
 import ./links { Node }
 import ./walks {
-  Steps, is_link, is_path, leads, leads_back, leads_in_steps, leads_to_itself, leads_within_more,
-  none_is_shorter, path_leads,
+  is_link, is_path, leads, leads_back, leads_to_itself, leads_within_more, none_is_shorter,
+  path_leads,
 }
 
 // A path of two edges is looked for directly if its end has at most this many inputs. The value

@@ -1,6 +1,6 @@
 // Makes a node a heavier hub, without a rebuild. It takes the place of the lighter hubs in its own
 // labels, and gets further than it did.
-import ./coverage { Label, is_accounted_for, is_complete, is_outweighed, outweighed_one_further }
+import ./coverage { Label, is_accounted_for, is_complete }
 import ./digraph { Digraph }
 import ./direction { Direction }
 import ./hub_table { HubTable }

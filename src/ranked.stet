@@ -2,14 +2,14 @@
 // the labels are found. Nothing here is compiled.
 import ./coverage {
   Label, accounts_for, heaviest_both_ways, heaviest_exists, is_complete, is_heaviest_between,
-  is_outweighed, is_sound, lies_between, outweighed_one_further,
+  is_outweighed, lies_between,
 }
 import ./digraph { Digraph }
 import ./links { Node, max_nodes }
 import ./ranking { Weight, Weights, are_different }
 import ./walks {
   Rows, Steps, are_opposite, is_increasing, is_link, is_part_of, leads, leads_back,
-  leads_one_further, leads_through, leads_to_itself, leads_within,
+  leads_one_further, leads_through, leads_within,
 }
 
 // A graph that's followed in one direction, with its weights. Downstream, the links are the

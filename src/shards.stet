@@ -2,7 +2,7 @@
 // its own, within its cache. A node's entry for itself is left out until the end.
 part deliveries
 
-import ./buckets { Buckets, Tally, is_ascending, lays_out, lays_out_one_more }
+import ./buckets { Buckets, Tally, lays_out, lays_out_one_more }
 import ./finds { Finds }
 import ./intersection { Run, block_size, intersect, share_node }
 import ./links { Node }

@@ -2,9 +2,7 @@
 import ./digraph { Node }
 import ./ranking { Weight }
 import ./spreading { entries_in, spread }
-import /src/coverage {
-  Label, accounts_for, extends, extends_twice, is_accounted_for, is_complete, is_sound,
-}
+import /src/coverage { Label, accounts_for, extends, is_accounted_for, is_complete, is_sound }
 import /src/walks { Rows, leads, leads_one_further, leads_to_itself, stays_inside }
 
 // Every other hub is accounted for wherever it leads.
