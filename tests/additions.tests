@@ -1,5 +1,6 @@
 import reachability { Index, UnknownNode }
-import ./model { AllLabels, all_labels, answers, bottlenecks, closure, numbered_graph, sample }
+import ./model { all_labels, answers, bottlenecks, closure, numbered_graph, sample }
+import ./session { Session, expect_no_new_implied_entry }
 
 test "an added edge connects what's behind it to what's ahead" {
   var index = Index.build(4, [(0, 1), (2, 3)])
@@ -17,61 +18,33 @@ test "a shortcut, a repeat or an edge to itself adds no entries" {
   expect index.edge_count() == 4
 }
 
-// Adds an edge to both the index and the list, and checks all that should follow.
-fn add_and_compare(edit index: Index, edit edges: List<(Int, Int)>, from: Int, to: Int) {
-  closure_before = closure(index.node_count(), edges)
-  labels_before = all_labels(index)
-  is_new = index.add_edge(from, to)
-  edges.push((from, to))
-
-  closure_after = closure(index.node_count(), edges)
-  labels = all_labels(index)
-  expect answers(index) == closure_after
-  expect is_new == (closure_after != closure_before)
-  if closure_after == closure_before { expect labels == labels_before }
-  expect index.edge_count() == Set.of(edges).size and index.entry_count() == labels.counted()
-  expect_no_new_implied_entry(labels_before, labels)
-}
-
-fn expect_no_new_implied_entry(labels_before: AllLabels, labels: AllLabels) {
-  for node in 0..labels.outgoing.size {
-    for hub in labels.outgoing[node] {
-      expect labels_before.outgoing[node].has(hub) or labels.shared_hubs(node, hub) == [hub]
-    }
-
-    for hub in labels.incoming[node] {
-      expect labels_before.incoming[node].has(hub) or labels.shared_hubs(hub, node) == [hub]
-    }
-  }
-}
-
 test "any edge can be added to any graph of four nodes" {
   (from, to) = (each(0..4), each(0..4))
   for number in 0..1 << 12 {
-    var edges = numbered_graph(4, number), index = Index.build(4, edges)
-    add_and_compare(edit index, edit edges, from, to)
+    var session = Session(4, numbered_graph(4, number))
+    session.add_edge(from, to)
   }
 }
 
 test "a random graph can be built in part, and the rest added" (seed: Int, split: u8) {
   graph = sample(seed)
   built = Int(split) % (graph.edges.size + 1)
-  var edges = copy graph.edges[..built], index = Index.build(graph.node_count, edges)
-  for (from, to) in graph.edges[built..] { add_and_compare(edit index, edit edges, from, to) }
+  var session = Session(graph.node_count, graph.edges[..built])
+  for (from, to) in graph.edges[built..] { session.add_edge(from, to) }
 }
 
 test "a random graph can be grown from nothing" (seed: Int) {
-  var edges = List<(Int, Int)>(), index = Index.build(0, [])
+  var session = Session(0, [])
   for (from, to) in sample(seed).edges {
-    for node in index.node_count()..=max(from, to) { expect index.add_node() == node }
-    add_and_compare(edit index, edit edges, from, to)
+    while session.index.node_count() <= max(from, to) { session.add_node() }
+    session.add_edge(from, to)
   }
 }
 
 test "edges can be added around bottlenecks" (seed: Int) {
   graph = bottlenecks(seed, 20)
-  var edges = List<(Int, Int)>(), index = Index.build(graph.node_count, [])
-  for (from, to) in graph.edges { add_and_compare(edit index, edit edges, from, to) }
+  var session = Session(graph.node_count, [])
+  for (from, to) in graph.edges { session.add_edge(from, to) }
 }
 
 // Node 0 becomes a bottleneck as it gains the edge to node 1, which is a larger one, and which has

@@ -2,6 +2,7 @@
 // nothing of the package's.
 import random
 import reachability { Index }
+import ../bench/workloads { Graph }
 import ./costs/graphs { mirrored, stages }
 
 // How many edges it takes to get from start to each node, or none if there's no way.
@@ -44,11 +45,9 @@ pub fn numbered_graph(node_count: Int, number: Int) -> List<(Int, Int)> {
   edges
 }
 
-pub data Sample { node_count: Int, edges: List<(Int, Int)> }
-
 // A random graph of up to 40 nodes. Edges that point anywhere soon make one big loop, in which
 // every answer is yes, so most of these have few edges that point back, or none.
-pub fn sample(seed: Int) -> Sample {
+pub fn sample(seed: Int) -> Graph {
   var rng = random.new(seed), edges = List<(Int, Int)>()
   node_count = rng.between(1, 40)
   backward_share = [0.0, 0.05, 0.5][rng.below(3)]
@@ -60,7 +59,7 @@ pub fn sample(seed: Int) -> Sample {
     edges.push(if rng.chance(backward_share) { (late, early) } else { (early, late) })
   }
 
-  Sample { node_count, edges }
+  Graph { node_count, edges }
 }
 
 // Both labels of every node.
@@ -81,7 +80,7 @@ pub fn AllLabels.shared_hubs(self, from: Int, to: Int) -> List<u32> {
 
 // Two or three bottlenecks in a row, with a few stray edges that may go around them or back. The
 // edges are in order, reversed or shuffled, and adding them makes some nodes heavier.
-pub fn bottlenecks(seed: Int, widest: Int) -> Sample {
+pub fn bottlenecks(seed: Int, widest: Int) -> Graph {
   var rng = random.new(seed)
   widths = List.filled_by(rng.between(2, 3), _ => rng.between(widest / 2, widest))
   var graph = stages(widths, rng.below(3))
@@ -97,5 +96,5 @@ pub fn bottlenecks(seed: Int, widest: Int) -> Sample {
     else => {}
   }
 
-  Sample { node_count: graph.node_count, edges: graph.edges }
+  graph
 }

@@ -1,6 +1,7 @@
 import reachability { Index, UnknownNode }
 import ../bench/shapes { Shape }
-import ./model { distances, numbered_graph, sample }
+import ./model { numbered_graph, sample }
+import ./session { Session }
 
 test "a path lists its nodes, from one end to the other" {
   index = Index.build(5, [(0, 1), (1, 2), (2, 1), (2, 3), (0, 4)])
@@ -15,31 +16,16 @@ test "a path takes a shortcut that added nothing to the labels" {
   expect index.path(0, 3) == [0, 2, 3]
 }
 
-fn expect_shortest_paths(index: Index, edges: [(Int, Int)]) {
-  for from in 0..index.node_count() {
-    for to, distance in distances(index.node_count(), edges, from) {
-      found = index.path(from, to)
-      expect found.map(path => path.size - 1) == distance
-      path = found else continue
-      expect path.first() == from and path.last() == to
-      for step in 1..path.size { expect edges.has((path[step - 1], path[step])) }
-    }
-  }
-}
-
 test "paths are real and shortest on every graph of four nodes" {
-  for number in 0..1 << 12 {
-    edges = numbered_graph(4, number)
-    expect_shortest_paths(Index.build(4, edges), edges)
-  }
+  for number in 0..1 << 12 { Session(4, numbered_graph(4, number)).check_all_ways() }
 }
 
 test "paths are real and shortest on random graphs, after additions" (seed: Int, split: u8) {
   graph = sample(seed)
   built = Int(split) % (graph.edges.size + 1)
-  var index = Index.build(graph.node_count, graph.edges[..built])
-  for (from, to) in graph.edges[built..] { index.add_edge(from, to) }
-  expect_shortest_paths(index, graph.edges)
+  var session = Session(graph.node_count, graph.edges[..built])
+  for (from, to) in graph.edges[built..] { session.add_edge(from, to) }
+  session.check_all_ways()
 }
 
 test "a path is shortest when too many nodes lie between its ends to list them" {

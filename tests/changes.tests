@@ -1,102 +1,8 @@
-// Mixes removals with additions, and checks all that should follow from each against a plain list
-// of the edges.
+// Mixes removals, additions and new inputs, each of which is checked by a Session.
 import random
-import reachability { EdgeChanges, Index }
-import ./model {
-  AllLabels, all_labels, answers, bottlenecks, closure, distances, numbered_graph, sample,
-}
-
-type Session { index: Index, edges: List<(Int, Int)> }
-
-// What a removal is judged against.
-type Before { closure: List<List<Bool>>, labels: AllLabels }
-
-fn Session.new(node_count: Int, edges: [(Int, Int)]) -> Session {
-  Session { index: Index.build(node_count, edges), edges: Set.of(edges).keys() }
-}
-
-fn Session.closure(self) -> List<List<Bool>> { closure(@index.node_count(), @edges) }
-
-// Takes edges off the list. Returns how many it had, and how things stood.
-fn Session.strike(edit self, is_gone: fn((Int, Int)) -> Bool) -> (Int, Before) {
-  before = Before { closure: @closure(), labels: all_labels(@index) }
-  count = @edges.count(is_gone)
-  @edges.retain(edge => not is_gone(edge))
-  (count, before)
-}
-
-fn Session.remove_edge(edit self, from: Int, to: Int) {
-  (count, before) = @strike(edge => edge == (from, to))
-  expect @index.remove_edge(from, to)
-    == if count == 0 {
-      :absent
-    } else if @closure() == before.closure {
-      :still_connected
-    } else {
-      :cut
-    }
-
-  @check_removal(before)
-}
-
-fn Session.remove_edges(edit self, edges: [(Int, Int)]) {
-  (count, before) = @strike(edge => edges.has(edge))
-  expect @index.remove_edges(edges) == count
-  @check_removal(before)
-}
-
-fn Session.disconnect(edit self, node: Int) {
-  (count, before) = @strike(((from, to)) => from == node or to == node)
-  expect @index.disconnect(node) == count
-  @check_removal(before)
-}
-
-fn Session.add_edge(edit self, from: Int, to: Int) {
-  expect @index.add_edge(from, to) == not @closure()[from][to]
-  @edges.push_unique((from, to))
-  expect answers(@index) == @closure()
-}
-
-fn Session.set_inputs(edit self, node: Int, inputs: [Int]) {
-  before = Before { closure: @closure(), labels: all_labels(@index) }
-  missing = Set.of(inputs).keys().sorted().filter(from => not @edges.has((from, node)))
-  var only_added = copy @index
-  for from in missing { only_added.add_edge(from, node) }
-
-  removed = @edges.count(((from, to)) => to == node and not inputs.has(from))
-  @edges.retain(((_, to)) => to != node)
-  for from in inputs { @edges.push_unique((from, node)) }
-  expect @index.set_inputs(node, inputs) == EdgeChanges { added: missing.size, removed }
-  @check_removal(before)
-  @check_ways_from(node)
-
-  // If nothing is lost, only the additions show in the labels.
-  if answers(only_added) == @closure() { expect all_labels(@index) == all_labels(only_added) }
-}
-
-fn Session.check_removal(self, before: Before) {
-  (leads, labels) = (@closure(), all_labels(@index))
-  expect answers(@index) == leads
-  if leads == before.closure { expect labels == before.labels }
-  expect @index.edge_count() == @edges.size and @index.entry_count() == labels.counted()
-  for node in 0..@index.node_count() {
-    expect labels.outgoing[node].all(hub => leads[node][hub])
-    expect labels.incoming[node].all(hub => leads[hub][node])
-  }
-}
-
-fn Session.check_ways_from(self, start: Int) {
-  nodes = List.filled_by(@index.node_count(), node => node)
-  expect @index.successors(start) == nodes.filter(to => @edges.has((start, to)))
-  expect @index.predecessors(start) == nodes.filter(from => @edges.has((from, start)))
-  for end, distance in distances(nodes.size, @edges, start) {
-    path = @index.path(start, end)
-    expect path.map(way => way.size - 1) == distance
-    way = path else continue
-    expect way.first() == start and way.last() == end
-    for at in 1..way.size { expect @edges.has((way[at - 1], way[at])) }
-  }
-}
+import reachability { Index }
+import ./model { all_labels, bottlenecks, numbered_graph, sample }
+import ./session { Session }
 
 test "any edge can be removed from any graph of four nodes" {
   (from, to) = (each(0..4), each(0..4))
@@ -146,7 +52,7 @@ test "removals and additions can be mixed, and a rebuild forgets them" (seed: In
       0..=3 => session.remove_edge(from, to)
       4 => session.remove_edges(List.filled_by(rng.below(6), _ => session.some_edge(edit rng)))
       5 => session.disconnect(from)
-      6 => expect session.index.add_node() == node_count
+      6 => session.add_node()
       else => session.add_edge(rng.below(node_count), rng.below(node_count))
     }
 
@@ -175,7 +81,7 @@ test "inputs can be set among other changes, and a rebuild forgets them" (seed: 
     match rng.below(8) {
       0 => session.remove_edge(from, to)
       1 => session.add_edge(rng.below(node_count), rng.below(node_count))
-      2 => expect session.index.add_node() == node_count
+      2 => session.add_node()
       else => session.set_inputs(to, session.some_inputs(to, edit rng))
     }
 
