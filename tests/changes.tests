@@ -42,28 +42,6 @@ fn Session.some_edge(self, edit rng: random.Rng) -> (Int, Int) {
   (rng.below(@index.node_count()), rng.below(@index.node_count()))
 }
 
-test "removals and additions can be mixed, and a rebuild forgets them" (seed: Int) {
-  graph = sample(seed)
-  var session = Session(graph.node_count, graph.edges), rng = random.new(seed)
-  for _ in 0..30 {
-    node_count = session.index.node_count()
-    (from, to) = session.some_edge(edit rng)
-    match rng.below(12) {
-      0..=3 => session.remove_edge(from, to)
-      4 => session.remove_edges(List.filled_by(rng.below(6), _ => session.some_edge(edit rng)))
-      5 => session.disconnect(from)
-      6 => session.add_node()
-      else => session.add_edge(rng.below(node_count), rng.below(node_count))
-    }
-
-    session.check_ways_from(from)
-  }
-
-  session.index.rebuild()
-  expect all_labels(session.index)
-    == all_labels(Index.build(session.index.node_count(), session.edges))
-}
-
 // Most of those that the node has, and a few others, in any order and perhaps with repeats.
 fn Session.some_inputs(self, node: Int, edit rng: random.Rng) -> List<Int> {
   var inputs = @index.predecessors(node).filter(_ => rng.chance(0.6))
@@ -72,17 +50,25 @@ fn Session.some_inputs(self, node: Int, edit rng: random.Rng) -> List<Int> {
   inputs
 }
 
-test "inputs can be set among other changes, and a rebuild forgets them" (seed: Int) {
+type Change = remove_edge | remove_edges | disconnect | add_node | add_edge | set_inputs
+
+// Makes some changes to a random graph, each drawn as often as the mix says, and then rebuilds.
+fn check_mix(seed: Int, change_count: Int, mix: [(Change, Int)]) {
   graph = sample(seed)
+  changes = mix.flat_map(((change, share)) => List.filled(share, change))
   var session = Session(graph.node_count, graph.edges), rng = random.new(seed)
-  for _ in 0..20 {
+  for _ in 0..change_count {
     node_count = session.index.node_count()
     (from, to) = session.some_edge(edit rng)
-    match rng.below(8) {
-      0 => session.remove_edge(from, to)
-      1 => session.add_edge(rng.below(node_count), rng.below(node_count))
-      2 => session.add_node()
-      else => session.set_inputs(to, session.some_inputs(to, edit rng))
+    match changes[rng.below(changes.size)] {
+      :remove_edge => session.remove_edge(from, to)
+      :remove_edges => {
+        session.remove_edges(List.filled_by(rng.below(6), _ => session.some_edge(edit rng)))
+      }
+      :disconnect => session.disconnect(from)
+      :add_node => session.add_node()
+      :add_edge => session.add_edge(rng.below(node_count), rng.below(node_count))
+      :set_inputs => session.set_inputs(to, session.some_inputs(to, edit rng))
     }
 
     session.check_ways_from(from)
@@ -91,6 +77,20 @@ test "inputs can be set among other changes, and a rebuild forgets them" (seed: 
   session.index.rebuild()
   expect all_labels(session.index)
     == all_labels(Index.build(session.index.node_count(), session.edges))
+}
+
+test "removals and additions can be mixed, and a rebuild forgets them" (seed: Int) {
+  check_mix(seed, 30, [
+    (:remove_edge, 4),
+    (:remove_edges, 1),
+    (:disconnect, 1),
+    (:add_node, 1),
+    (:add_edge, 5),
+  ])
+}
+
+test "inputs can be set among other changes, and a rebuild forgets them" (seed: Int) {
+  check_mix(seed, 20, [(:remove_edge, 1), (:add_edge, 1), (:add_node, 1), (:set_inputs, 5)])
 }
 
 // Mending treats a node with many edges differently, and the other graphs here seldom have one.
