@@ -1,7 +1,8 @@
 // Times `set_inputs` on the warehouse against the separate calls that make the same changes, and
 // fails if it takes half as long again. Then it times lists of a million inputs.
 import random
-import reachability { Index }
+import reachability { EdgeChanges, Index }
+import ./timing { summary, time_of, total }
 import ./workloads { Workload }
 
 const deployment_count = 1000
@@ -45,22 +46,9 @@ fn everyday_deployments(index: Index, edges: [(Int, Int)]) -> List<Deployment> {
 }
 
 fn time_deployments(take index: Index, deployments: [Deployment], way: Way) -> Duration {
-  var times = List<Duration>(), total = 0s
-  for deployment in deployments {
-    start = Clock.monotonic()
-    deploy(edit index, deployment, way)
-    time = Clock.monotonic() - start
-    times.push(time)
-    total += time
-  }
-
-  times.sort()
-  (median, longest) = (times[times.size / 2], times[times.size - 1])
-  Console.print(
-    "{way.name}: median {median.micros()} µs, longest {longest.ms()} ms, in all {total.ms()} ms"
-  )
-
-  total
+  times = deployments.map(deployment => time_of(() => deploy(edit index, deployment, way)))
+  Console.print("{way.name}: {summary(times)}")
+  total(times)
 }
 
 fn deploy(edit index: Index, deployment: Deployment, way: Way) {
@@ -91,9 +79,8 @@ fn time_long_lists(take index: Index) {
 }
 
 fn time_list(edit index: Index, node: Int, inputs: [Int]) {
-  start = Clock.monotonic()
-  changes = index.set_inputs(node, inputs)
-  time = Clock.monotonic() - start
+  var changes = EdgeChanges { added: 0, removed: 0 }
+  time = time_of(() => { changes = index.set_inputs(node, inputs) })
   Console.print(
     "  {inputs.size} inputs, {changes.added} added and {changes.removed} removed: {time.ms()} ms"
   )

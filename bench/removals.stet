@@ -5,6 +5,7 @@
 import random
 import reachability { Index }
 import ./shapes { Shape }
+import ./timing { median, summary, time_of, total }
 import ./workloads { Graph, Workload }
 
 const queries_per_removal = 10
@@ -28,22 +29,26 @@ fn main() -> u8 {
 }
 
 // Each list has the times of single calls.
-type Times { build: Duration, edges: List<Duration>, nodes: List<Duration>, lists: List<Duration> }
+type RemovalTimes {
+  build: Duration,
+  edges: List<Duration>,
+  nodes: List<Duration>,
+  lists: List<Duration>,
+}
 
-fn Times.are_allowed(self, workload: Workload) -> Bool {
+fn RemovalTimes.are_allowed(self, workload: Workload) -> Bool {
   (@edges + @nodes + @lists).all(time => time < @build * 3)
     and (workload != :warehouse or (median(@edges) < 1ms and total(@edges) < @build * 10))
 }
 
-fn measure(name: Str, graph: Graph, removal_count: Int) -> Times {
+fn measure(name: Str, graph: Graph, removal_count: Int) -> RemovalTimes {
   var rng = random.new(2), edges = copy graph.edges
   rng.shuffle(edit edges)
-  start = Clock.monotonic()
-  index = Index.build(graph.node_count, graph.edges)
-  build = Clock.monotonic() - start
+  var index = Index.build(0, [])
+  build = time_of(() => { index = Index.build(graph.node_count, graph.edges) })
   Console.print("{name}: a build takes {build.ms()} ms")
 
-  Times {
+  RemovalTimes {
     build,
     edges: time_edges(index, edges[..removal_count], edit rng),
     nodes: time_nodes(index, removal_count / 10, edit rng),
@@ -61,9 +66,7 @@ fn measure(name: Str, graph: Graph, removal_count: Int) -> Times {
 fn time_edges(take index: Index, edges: [(Int, Int)], edit rng: random.Rng) -> List<Duration> {
   var times = List<Duration>(), cut_count = 0, yes_count = 0
   for (from, to) in edges {
-    start = Clock.monotonic()
-    cut_count += Int(index.remove_edge(from, to) == :cut)
-    times.push(Clock.monotonic() - start)
+    times.push(time_of(() => { cut_count += Int(index.remove_edge(from, to) == :cut) }))
     for _ in 0..queries_per_removal {
       yes_count += Int(index.reaches(rng.below(index.node_count()), rng.below(index.node_count())))
     }
@@ -73,25 +76,18 @@ fn time_edges(take index: Index, edges: [(Int, Int)], edit rng: random.Rng) -> L
   times
 }
 
-// Disconnects some random nodes, and then the one with the most edges.
+// Disconnects some random nodes, and then the one with the most successors.
 fn time_nodes(take index: Index, count: Int, edit rng: random.Rng) -> List<Duration> {
   all = List.filled_by(index.node_count(), node => node)
   busiest = all.max_by(node => index.successors(node).size) else panic("the graph has nodes")
-  var times = List<Duration>()
-  for node in rng.sample(all, count - 1) + [busiest] {
-    start = Clock.monotonic()
-    index.disconnect(node)
-    times.push(Clock.monotonic() - start)
-  }
-
+  nodes = rng.sample(all, count - 1) + [busiest]
+  times = nodes.map(node => time_of(() => { index.disconnect(node) }))
   Console.print("  {count} nodes: {summary(times)}")
   times
 }
 
 fn time_list(take index: Index, what: Str, edges: [(Int, Int)]) -> Duration {
-  start = Clock.monotonic()
-  index.remove_edges(edges)
-  time = Clock.monotonic() - start
+  time = time_of(() => { index.remove_edges(edges) })
   Console.print("  a list of {edges.size} {what}: {time.ms()} ms")
   time
 }
@@ -101,17 +97,4 @@ fn is_shortcut(index: Index, from: Int, to: Int) -> Bool {
   index.predecessors(to).any(other => {
     index.reaches(from, other) and not index.reaches(other, from) and not index.reaches(to, other)
   })
-}
-
-fn summary(times: [Duration]) -> Text {
-  longest = times.sorted()[times.size - 1]
-  "median {median(times).micros()} µs, longest {longest.ms()} ms, in all {total(times).ms()} ms"
-}
-
-fn median(times: [Duration]) -> Duration { times.sorted()[times.size / 2] }
-
-fn total(times: [Duration]) -> Duration {
-  var sum = 0s
-  for time in times { sum += time }
-  sum
 }

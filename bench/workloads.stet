@@ -1,4 +1,5 @@
-// The three graphs of the tuning load, as catalogs and lineage tools have them.
+// Three large graphs like those that catalogs and lineage tools have: the datasets of a warehouse,
+// a catalog of packages and the daily runs of a pipeline. The index is tuned for these.
 import random
 
 pub data Graph { node_count: Int, edges: List<(Int, Int)> }

@@ -1,6 +1,7 @@
 // Checks that the size of the index, and the time to add its edges, grow about as fast as its graph
 // does, on graphs that allow it. They have to be large, so the program has to be built.
 import reachability { Index }
+import ../bench/timing { time_of }
 import ../bench/workloads { Graph }
 import ./narrow { Layout }
 
@@ -56,12 +57,11 @@ fn grows_steadily(layout: Layout, seed: Int) -> Bool {
 }
 
 fn time_to_add(graph: Graph, times: Int) -> Duration {
-  start = Clock.monotonic()
-  for _ in 0..times {
-    var index = Index.build(0, [])
-    for _ in 0..graph.node_count { _ = index.add_node() }
-    for (from, to) in graph.edges { index.add_edge(from, to) }
-  }
-
-  Clock.monotonic() - start
+  time_of(() => {
+    for _ in 0..times {
+      var index = Index.build(0, [])
+      for _ in 0..graph.node_count { _ = index.add_node() }
+      for (from, to) in graph.edges { index.add_edge(from, to) }
+    }
+  })
 }

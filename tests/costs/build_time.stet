@@ -1,8 +1,9 @@
 // Checks that unrelated graphs take about as long to build together as they do apart.
 import reachability { Index }
+import /bench/timing { time_to_build }
 import /bench/workloads { Graph }
 import ./graphs { chain, clique, rolling_days, side_by_side }
-import ./measuring { Times, check, check_time, time_to_build }
+import ./measuring { Times, check, check_time }
 import ./mixtures
 
 fn main() {

@@ -1,9 +1,10 @@
 // Checks that adding edges around a bottleneck takes under 30 builds of the result.
 import random
 import reachability { Index }
+import /bench/timing { time_of, time_to_build }
 import /bench/workloads { Graph }
 import ./graphs { mirrored, stages }
-import ./measuring { Times, check, check_time, time_of, time_to_build }
+import ./measuring { Times, check, check_time }
 
 type Way = setting_inputs | adding_edges
 

@@ -2,9 +2,10 @@
 //
 // Usage: looped_store STEPS READERS
 import reachability { Index }
+import /bench/timing { time_of, time_to_build }
 import /bench/workloads { Graph }
 import ./graphs { chain, side_by_side, store, unused }
-import ./measuring { Times, check, check_memory, check_time, peak_memory, time_of, time_to_build }
+import ./measuring { Times, check, check_memory, check_time, peak_memory }
 
 fn main() -> u8 {
   [step_count, reader_count] = Env.args().filter_map(word => word.to_int()) else return 2

@@ -1,7 +1,5 @@
 // What the tests of time and memory share. Their graphs are large, so they have to be built.
-import reachability { Index }
 import unix
-import /bench/workloads { Graph }
 
 pub data Broken { rule: Text }
 
@@ -22,16 +20,6 @@ pub fn check_time<E>(what: Str, most: Int, measure: fn() -> Times fails E) {
   }
 
   fail Broken { rule: "the time of {what}" }
-}
-
-pub fn time_of<E>(work: fn() fails E) -> Duration {
-  start = Clock.monotonic()
-  work()
-  Clock.monotonic() - start
-}
-
-pub fn time_to_build(graph: Graph) -> Duration {
-  time_of(() => { _ = Index.build(graph.node_count, graph.edges) })
 }
 
 // The most bytes that this process has had so far. So each test of memory needs one of its own.

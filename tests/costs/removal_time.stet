@@ -1,9 +1,10 @@
 // Checks that nodes with a great many edges don't slow down the removal of other edges.
 import random
 import reachability { Index, Removal }
+import /bench/timing { time_of, time_to_build }
 import /bench/workloads { Graph, Workload }
 import ./graphs { mirrored, with_ends, with_monitor }
-import ./measuring { Times, check, check_time, time_of, time_to_build }
+import ./measuring { Times, check, check_time }
 
 fn main() {
   check_warehouse()
