@@ -12,5 +12,5 @@
 9. After I set a node's inputs, they're exactly those that I listed, and no other edge has come or gone.
 
 ## Other rules
-- When an addition makes one of its ends a heavier hub, some entries leave that node's labels, and other labels come to list it.
+- An addition that creates reachability may make one of its ends a heavier hub, which takes some entries out of that node's labels and lists it in others.
 - Each node added since the last build counts as two entries of that build, so it raises by four the size at which the labels are rebuilt.

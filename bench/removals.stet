@@ -1,5 +1,6 @@
-// Times removals on each of the three workloads, and fails if they're slower than the README says
-// that they may be. With `shapes`, it times the other shapes of graph instead.
+// Times removals on each of the three workloads, and fails if any call takes three builds, or if
+// the warehouse's single removals take ten builds or have a median of a millisecond. With `shapes`,
+// it times the other shapes of graph instead.
 //
 // Usage: removals [shapes]
 import random

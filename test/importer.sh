@@ -1,5 +1,6 @@
 #!/bin/sh
-# Checks that a program which imports the package can be proved, without proving the package again.
+# Checks that the README's example runs as shown, and can be proved without proving the package
+# again.
 set -e
 package=$PWD
 folder=$(mktemp -d)
@@ -10,8 +11,9 @@ stet add "$package" local/reachability
 rm -f src/main.tests
 sed -n '/^```stet$/,/^```$/p' "$package/README.md" | grep -v '^```' > src/main.stet
 
-test "$(stet run src/main.stet | head -n 2)" = "true false
-[0, 1, 2, 3]"
+test "$(stet run src/main.stet)" = "true false
+[0, 1, 2, 3]
+false"
 stet prove -v > proved.txt
 cat proved.txt
 if grep -q -e '^Proved' -e 'deps/' proved.txt; then exit 1; fi
