@@ -38,11 +38,8 @@ pub spec fn Trip.is_between(self, node: Node) -> Bool {
 inline fn Trip.may_enter(self, node: Node) -> Bool {
   claim if @is_valid() and @is_between(node) { result }
 
-  if @direction.is_downstream {
-    @labels.share_hub(node, @goal)
-  } else {
-    @labels.share_hub(@goal, node)
-  }
+  (from, to) = if @direction.is_downstream { (node, @goal) } else { (@goal, node) }
+  @labels.share_hub(from, to)
 }
 
 // They have the start, and every node between the ends that's one link on from one of them.
