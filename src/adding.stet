@@ -95,6 +95,7 @@ internal fn cross_edge(
     leads_back(was.links, was.back_links, from, hub)
   }
 
+  // In both directions, the hubs that were left out have no need to cross.
   prove growth.are_crossing(behind, labels.incoming.labels, was, from, to)
   prove growth.are_crossing(ahead, labels.outgoing.labels, was.flipped(), to, from)
   proof growth.starts_crossing(

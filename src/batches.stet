@@ -233,7 +233,7 @@ pub proof fn is_own_hub(
   // A node leads to itself, so it's needed unless it's outweighed, which is what a shared hub
   // shows.
   leads_to_itself(graph.links, node)
-  graph.shared_hubs_outweigh(node, node)
+  graph.shared_hubs_outweigh(node, node)            // Downstream.
   graph.flipped().shared_hubs_outweigh(node, node)  // Upstream too.
 
   // If it's outweighed, that's by a hub that it needs.

@@ -405,13 +405,6 @@ fn Index.add_inputs(edit self, node: Node, sources: [Node]) {
   }
 
   for at, source in sources {
-    invariant every a: Int {
-      every b: Int {
-        @has_edge(a, b)
-          == ((old self).has_edge(a, b) or (b == node and lists_node(sources[..at], a)))
-      }
-    }
-
     // Shortcuts change no answer, so the next one is still a shortcut.
     invariant if every done in sources[..at] { (old self).leads(done, node) } {
       @leads_as(old self) and identical(@labels, old @labels)

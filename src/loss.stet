@@ -188,7 +188,7 @@ proof fn Loss.still_arrives(self, stranded: [Node], hub: Node, node: Node) {
       fewer_are_behind(@was.links, source, node, @was.links.size)
       @still_arrives(stranded, hub, source)
       leads_one_further(@now.links, hub, source, cut.1)
-      leads_through(@now.links, hub, cut.1, node)
+      leads_through(@now.links, hub, cut.1, node)  // And on from beyond the cut.
     }
   }
 }

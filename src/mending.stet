@@ -248,11 +248,6 @@ proof fn Repair.first_offers_are_due(self, offers: [Offer], labels: [Label], lin
   prove every offer in offers { leads(@graph().links, offer.hub, offer.node) } by {
     prove @is_first_offer(offer, labels, links_in)
     leads_to_itself(@graph().links, offer.hub)
-    prove every link in links_in {
-      if link.0 < labels.size and labels[link.0].has(offer.hub) {
-        leads(@graph().links, offer.hub, link.1)
-      }
-    }
   }
 
   prove every hub: Node {

@@ -92,7 +92,6 @@ fn search_between(down: Trip, up: Trip) -> Outcome {
 
     proof if leads(down.rows(), down.start, down.goal) {
       leads_to_itself(down.rows(), down.start)
-      prove down.is_between(down.start) and down.is_between(down.goal)
       forward.goes_on(down)  // So if either search runs out, there's no way.
       backward.goes_on(up)
     }

@@ -102,8 +102,8 @@ pub proof fn Ranked.needed_one_before(self, hub: Node, before: Node, node: Node)
   require @is_valid(), @needs(hub, node), leads(@links, hub, before), is_link(@links, before, node)
   claim @needs(hub, before) and leads(@links, before, node)
 
-  leads_one_further(@links, before, before, node)
-  @needed_between(hub, before, node)  // It's on the way.
+  leads_one_further(@links, before, before, node)  // A link is a way.
+  @needed_between(hub, before, node)               // It's on the way.
 }
 
 // The nodes have every node that needs the hub, and that's one of these links on from one of them.

@@ -348,7 +348,7 @@ inline fn gets_there_alone(
     leads_one_further(now.links, hub, hub, next)
     leads_through(now.links, hub, next, node)
     walks.still_leads(now.links, was.links, hub, node)
-    walks.still_leads(now.links, was.links, next, node)
+    walks.still_leads(now.links, was.links, next, node)  // A way that remains was there before.
   }
 
   if hub == node or row.has(node) { return true }

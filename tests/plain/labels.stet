@@ -168,6 +168,8 @@ fn Labels.raise(edit self, graph: Digraph, hub: Node, weight: Weight) {
 
   // The same, going upstream.
   behind = @incoming[hub]
+
+  // The hub leads upstream to each of those.
   prove every other in behind { leads(back_links, hub, other) } by {
     leads_back(links, back_links, other, hub)
   }
